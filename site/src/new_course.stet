@@ -1,0 +1,36 @@
+// The form that creates a course.
+import locale
+import widgets/combobox { Option, SearchableSelect }
+import widgets/dialog { Dialog }
+import ../../src/courses
+import ./layout { Field }
+
+fn zone_option(zone: Str) -> Option { Option { value: zone, label: zone.replace("_", " ") } }
+
+pub view NewCourseDialog(on.close) {
+  live zones = Server.courses.zones()
+  live options = @zones.map(names => names.map(name => zone_option(name)))
+  var own_zone = zone_option(locale.zone_name() else "UTC")
+
+  <Dialog aria-label="Create a course" on.close={on.close()}>
+    <h2>"Create a course"</h2>
+    <form
+      on.submit={
+        _ = await Server.courses.create(form)
+        await on.close()
+      }
+    >
+      <Field label="Title" name="title" placeholder="MATH 221: Linear Algebra" required autofocus/>
+      <div>
+        <label>
+          "Your office's time zone"
+          <SearchableSelect name="zone" options={@options} initial={@own_zone}/>
+        </label>
+      </div>
+      <footer>
+        <button type="button" on.click={on.close()}>"Cancel"</button>
+        <button class="primary">"Create"</button>
+      </footer>
+    </form>
+  </Dialog>
+}

@@ -1,0 +1,17 @@
+// The tests behind `State.rules`. Each compares the data before a change with the data after it.
+import server/saved_state { Tx }
+import ./roles { Role }
+import ./state { State }
+
+pub fn only_own_name(before: State, after: State, tx: Tx) -> Bool {
+  tx.role >= Role.admin.rank()
+    or after.names.all_changes(before.names, (id, _, _) => id == tx.user_id)
+}
+
+pub fn only_own_courses(before: State, after: State, tx: Tx) -> Bool {
+  after.courses.all_changes(before.courses, (_, was, now) => {
+    roles.may_teach(tx.role)
+      and (was is none or was?.professor_id == tx.user_id)
+      and (now is none or now?.professor_id == tx.user_id)
+  })
+}

@@ -1,0 +1,43 @@
+// These tests break each rule on purpose. The mutations never do, so nothing else would notice if
+// one were weakened or removed.
+import ./state { Course }
+
+fn course_of(professor_id: Str) -> Course { Course { title: "Algebra", professor_id, zone: "UTC" } }
+
+// Noether teaches algebra.
+pub fn sample_state() -> State {
+  var db = State {}
+  db.courses.insert("algebra", course_of("noether"))
+  db
+}
+
+table role_of(user_id: Str) -> Role {
+  "admin"                => :admin
+  "noether" or "hilbert" => :professor
+  else                   => :student
+}
+
+// Returns the name of the first rule that the edit breaks.
+pub fn broken_rule(before: State, user_id: Str, now: Moment, make_edit: fn(edit State)) -> Text? {
+  var after = copy before, tx = saved_state.fake_tx(user_id, now, role_of(user_id).rank())
+  make_edit(edit after)
+  saved_state.run_rules(before, after, edit tx)
+  tx.broken_rule.map(rule => "{rule.text()}")
+}
+
+fn is_allowed(user_id: Str, make_edit: fn(edit State)) -> Bool {
+  broken_rule(sample_state(), user_id, Moment.epoch(), make_edit) is none
+}
+
+test "only an admin sets someone else's name" {
+  expect is_allowed(each("ann", "admin"), db => db.names.put("ann", "Ann"))
+  expect not is_allowed(each("bo", "noether"), db => db.names.put("ann", "Ann"))
+}
+
+test "only a professor has a course, and only they change it" {
+  expect is_allowed("hilbert", db => db.courses.put("logic", course_of("hilbert")))
+  expect not is_allowed("ann", db => db.courses.put("logic", course_of("ann")))
+  expect not is_allowed("hilbert", db => db.courses.put("logic", course_of("noether")))
+  expect not is_allowed("admin", db => db.courses.put("algebra", course_of("admin")))
+  expect not is_allowed("hilbert", db => db.courses.remove("algebra"))
+}
