@@ -1,0 +1,50 @@
+// Who is in one slot, and how that may change. These are plain values, with no store or caller.
+import ../share/requests { Note, Request }
+
+pub data Guest { student_id: Text, note: Note }
+
+// `request` is what the first student asked for. An empty slot has no Booking.
+pub data Booking { request: Request, guests: List<Guest> }
+  where guests.size == 1 or (guests.size > 1 and request is :shared(_))
+
+pub type Refusal = closed | other_topic | no_room | already_there
+
+pub fn Booking.has(self, student_id: Str) -> Bool {
+  claim result == any guest in @guests { guest.student_id == student_id }
+
+  @guests.any(guest => guest.student_id == student_id)
+}
+
+// Puts `newcomers` in this slot, whether they're one student who books or a group that's moved.
+pub fn Booking.joined_by(self, newcomers: Booking, seats: Int) -> Booking fails Refusal {
+  claim succeeds
+    == (@request is :shared(_)
+      and newcomers.request == @request
+      and @guests.size + newcomers.guests.size <= seats
+      and every guest in newcomers.guests { not @has(guest.student_id) })
+  claim if succeeds {
+    result.request == @request and result.guests == @guests + newcomers.guests
+  }
+
+  // Nobody walks in on someone who wanted to be alone, and nobody is left without a chair.
+  claim if @request is :private | :alone(_) or newcomers.request is :private | :alone(_) { fails }
+  claim if succeeds { result.guests.size <= seats }
+
+  if @request is not :shared(_) or newcomers.request is not :shared(_) { fail Refusal.closed }
+  if newcomers.request != @request { fail Refusal.other_topic }
+  if newcomers.guests.any(guest => @has(guest.student_id)) { fail Refusal.already_there }
+  if @guests.size + newcomers.guests.size > seats { fail Refusal.no_room }
+  Booking { request: @request, guests: @guests + newcomers.guests }
+}
+
+// What's left when a student leaves, or none if they were the last.
+pub fn Booking.without(self, student_id: Str) -> Booking? {
+  claim (result is none) == every guest in @guests { guest.student_id == student_id }
+  claim if result is some(rest) {
+    rest.request == @request
+      and rest.guests == @guests.filter(guest => guest.student_id != student_id)
+  }
+
+  guests = @guests.filter(guest => guest.student_id != student_id)
+  if guests.is_empty() { none } else { Booking { request: @request, guests } }
+}
