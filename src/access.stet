@@ -2,13 +2,16 @@
 // test the user themselves.
 import calls
 import server/backend { User }
+import ./join_codes
 import ./roles
-import ./state { Course, State }
+import ./state { Course, Enrollment, State }
+
+const no_such_course = "That course doesn't exist, or you aren't in it."
+
+// ## Professors
 
 // The professor of one course. Only this module can make one, so an export can't skip the test.
 pub check Professor { pub readonly course_id: Text, pub readonly course: Course }
-
-const no_such_course = "That course doesn't exist, or you aren't in it."
 
 pub fn check_may_teach(user: User) {
   if not roles.may_teach(user.role) { fail calls.forbidden("Only a professor can do that.") }
@@ -28,4 +31,41 @@ pub fn as_professor(db: State, user: User, course_id: Str) -> Professor {
 pub fn taught_by(db: State, user: User) -> List<Text> {
   if not roles.may_teach(user.role) { return [] }
   db.courses.all_with_key(it => it.professor, user.id).keys()
+}
+
+// Each comes with its student's id.
+pub fn Professor.enrollments(self, db: State) -> List<(Text, Enrollment)> {
+  db.enrollments.all().under(@course_id).map(row => (row.key().1, row.value()))
+}
+
+// ## Students
+
+// A student in one course.
+pub check Student {
+  pub readonly id: Text,
+  pub readonly course_id: Text,
+  pub readonly course: Course,
+}
+
+pub fn as_student(db: State, user: User, course_id: Str) -> Student {
+  claim succeeds
+    == (db.courses.row(course_id) is not none
+      and db.enrollments.row((course_id, user.id)) is not none)
+
+  course = db.courses.get(course_id) else fail calls.not_found(no_such_course)
+  if not db.enrollments.has((course_id, user.id)) { fail calls.not_found(no_such_course) }
+  Student { id: user.id, course_id, course }
+}
+
+// The ids of the courses that the user has joined.
+pub fn taken_by(db: State, user: User) -> List<Text> {
+  db.enrollments.all_with_key(it => it.student, user.id).map(row => row.key().0)
+}
+
+// Whoever has a course's code may see its title, and join it.
+pub fn course_with_code(db: State, typed: Str) -> (Text, Course) {
+  db.courses.find(it => it.code, join_codes.from_typed(typed)) else fail calls.invalid(
+    "No course has that code. Ask your professor for the current one.",
+    field: "code",
+  )
 }

@@ -4,6 +4,7 @@ import server/two_worlds
 import ./account { joined, signed_in }
 import ./main { play }
 import ./people { invited }
+import ./classroom { Classroom }
 import ./courses
 
 // This fails if a user can see or change what's another's, or use what's only for admins. It finds
@@ -14,6 +15,10 @@ test "each route keeps users apart" with scenarios {
     :shared("/_calls/account/join"),
     :shared("/_calls/reset/*"),
     :shared("/_calls/courses/zones"),
+
+    // A course's code works for whoever has it.
+    :shared_input("/_calls/roster/invitation", "code"),
+    :shared_input("/_calls/roster/join", "code"),
   ])
 }
 
@@ -34,11 +39,14 @@ test "only an admin can tell what a member's email address is" with scenarios {
 
 // This is called twice on one server, to set up two courses that have nobody in common.
 fn set_up_users(name: Str) -> Customer {
-  (student, signed_out, admin) = (joined(name), joined("old-{name}"), signed_in("admin"))
+  (signed_out, admin) = (joined("old-{name}"), signed_in("admin"))
   expect signed_out.post("/_calls/sign_out", "").status() == 204
-  (professor, _) = invited("prof-{name}", :professor)
+  (professor, professor_id) = invited("prof-{name}", :professor)
   (leaver, leaver_id) = invited("left-{name}", :professor)
-  _ = professor.send(Server.courses.create("Course of {name}", "UTC"))
+  _ = leaver.send(Server.courses.create("Old course of {name}", "UTC"))
+  id = professor.send(Server.courses.create("Course of {name}", "UTC"))
+  course = Classroom { professor: copy professor, professor_id, id }
+  student = course.student(name)
   Customer {
     people: [professor, student],
     staff: [copy admin],

@@ -4,6 +4,7 @@ import tzdata
 import server/backend { Tx, User }
 import ./access
 import ./account
+import ./join_codes
 import ./state { Course, CourseTitle, State }
 
 pub data CourseCard { key id: Text, title: Text, professor: Text, zone: Text }
@@ -15,6 +16,14 @@ pub fn card(db: State, id: Str, course: Course) -> CourseCard {
 
 export query taught(user: User, db: State) -> List<CourseCard> {
   access.taught_by(db, user).map(id => card(db, id, access.as_professor(db, user, id).course))
+}
+
+export query one_taught(user: User, db: State, id: Text) -> CourseCard {
+  card(db, id, access.as_professor(db, user, id).course)
+}
+
+export query taken(user: User, db: State) -> List<CourseCard> {
+  access.taken_by(db, user).map(id => card(db, id, access.as_student(db, user, id).course))
 }
 
 export query zones(_user: User) -> List<Text> { tzdata.names() }
@@ -33,6 +42,7 @@ export mutation create(
   }
 
   id = tx.new_id()
-  db.courses.insert(id, Course { title, professor_id: user.id, zone })
+  code = join_codes.from_secret(tx.new_id())
+  db.courses.insert(id, Course { title, professor_id: user.id, zone, code })
   id
 }

@@ -15,3 +15,14 @@ pub fn only_own_courses(before: State, after: State, tx: Tx) -> Bool {
       and (now is none or now?.professor_id == tx.user_id)
   })
 }
+
+fn teaches(db: State, tx: Tx, course_id: Str) -> Bool {
+  roles.may_teach(tx.role) and db.courses.get(course_id)?.professor_id == tx.user_id
+}
+
+pub fn only_own_enrollments(before: State, after: State, tx: Tx) -> Bool {
+  after.enrollments.all_changes(before.enrollments, (key, _, now) => {
+    (course_id, student_id) = key
+    student_id == tx.user_id or (now is none and teaches(before, tx, course_id))
+  })
+}

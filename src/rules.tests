@@ -1,14 +1,21 @@
 // These tests break each rule on purpose. The mutations never do, so nothing else would notice if
 // one were weakened or removed.
-import ./state { Course }
+import ./state { Course, Enrollment }
 
-fn course_of(professor_id: Str) -> Course { Course { title: "Algebra", professor_id, zone: "UTC" } }
+fn course_of(professor_id: Str, code: Str = "NEW") -> Course {
+  Course { title: "Algebra", professor_id, zone: "UTC", code }
+}
 
-// Noether teaches algebra.
+// Noether teaches algebra to five students.
 pub fn sample_state() -> State {
   var db = State {}
-  db.courses.insert("algebra", course_of("noether"))
+  db.courses.insert("algebra", course_of("noether", code: "OLD"))
+  for id in ["ann", "bo", "cy", "di", "ed"] { enroll(edit db, id) }
   db
+}
+
+fn enroll(edit db: State, student_id: Str) {
+  db.enrollments.put(("algebra", student_id), Enrollment { email: "" })
 }
 
 table role_of(user_id: Str) -> Role {
@@ -40,4 +47,11 @@ test "only a professor has a course, and only they change it" {
   expect not is_allowed("hilbert", db => db.courses.put("logic", course_of("noether")))
   expect not is_allowed("admin", db => db.courses.put("algebra", course_of("admin")))
   expect not is_allowed("hilbert", db => db.courses.remove("algebra"))
+}
+
+test "a student joins for themselves, and only they or the professor can undo it" {
+  expect is_allowed("flo", db => enroll(edit db, "flo"))
+  expect not is_allowed(each("ann", "noether"), db => enroll(edit db, "flo"))
+  expect is_allowed(each("ed", "noether"), db => db.enrollments.remove(("algebra", "ed")))
+  expect not is_allowed(each("bo", "hilbert"), db => db.enrollments.remove(("algebra", "ed")))
 }

@@ -13,19 +13,36 @@ pub type UserName = Text
 pub type CourseTitle = Text
   where not it.is_blank() and it.char_count() <= 80, "Enter a title of up to 80 characters."
 
-// `zone` names the time zone of the professor's office, as in "America/Chicago".
-pub data Course { title: CourseTitle, professor_id: Text, zone: Text }
+// `zone` names the time zone of the professor's office, as in "America/Chicago". Students join
+// with `code`.
+pub data Course { title: CourseTitle, professor_id: Text, zone: Text, code: Text }
 
-pub data CourseIndexes { professor: store.Index<Text> }
+pub data CourseIndexes { professor: store.Index<Text>, code: store.Index<Text> }
 
 pub CourseIndexes is store.Indexes<Text, Course> {
-  fn add_keys(edit self, _id: Text, course: Course) { @professor.add(course.professor_id) }
+  fn add_keys(edit self, _id: Text, course: Course) {
+    @professor.add(course.professor_id)
+    @code.add_unique(course.code)
+  }
+}
+
+// Anyone can choose any name, so the professor is also shown the address that they confirmed.
+pub data Enrollment { email: Text }
+
+pub data EnrollmentIndexes { student: store.Index<Text> }
+
+pub EnrollmentIndexes is store.Indexes<(Text, Text), Enrollment> {
+  fn add_keys(edit self, key: (Text, Text), _enrollment: Enrollment) { @student.add(key.1) }
 }
 
 pub type State {
   // By user id. Show these to others, and not email addresses.
   pub names: store.Table<Text, UserName> = store.Table(),
   pub courses: store.Table<Text, Course, store.InMemory, CourseIndexes> = store.Table(),
+
+  // By course and student.
+  pub enrollments: store.Table<(Text, Text), Enrollment, store.InMemory, EnrollmentIndexes> =
+    store.Table(),
 }
 
 pub State is store.Tables
@@ -50,7 +67,7 @@ pub State is saved_state.Stored {
   // `proved require`, it's also proved that no mutation breaks it. rules.stet spells each one out.
   fn rules(before: State, after: State, edit tx: saved_state.Tx) {
     // A new table won't compile until it's listed here, as a reminder to give it a rule.
-    State { names: _, courses: _ } = after
+    State { names: _, courses: _, enrollments: _ } = after
 
     names = tx.keeps_rule(
       "only an admin sets someone else's name",
@@ -63,5 +80,11 @@ pub State is saved_state.Stored {
       rules.only_own_courses(before, after, tx),
     )
     proved require courses
+
+    enrollments = tx.keeps_rule(
+      "a student joins for themselves, and only they or the professor can undo it",
+      rules.only_own_enrollments(before, after, tx),
+    )
+    proved require enrollments
   }
 }

@@ -2,12 +2,14 @@
 import icons { Icon }
 import ../../src/account
 import ../../src/courses { CourseCard }
+import ./join_course { JoinCourseForm }
 import ./layout { Shell }
 import ./new_course { NewCourseDialog }
 
 view Home() at "/" in Shell {
   live me = await Server.account.me()
   live taught = await Server.courses.taught()
+  live taken = await Server.courses.taken()
   var is_creating = false
 
   <title>"Your courses"</title>
@@ -19,9 +21,19 @@ view Home() at "/" in Shell {
       </button>
     }
   </header>
-  if @taught.is_empty() { <p class="empty">"You have no courses yet."</p> }
+  if @taught.is_empty() and @taken.is_empty() {
+    <p class="muted">
+      if @me.may_teach {
+        "Create a course, post some slots and topics, and give your students its code."
+      } else {
+        "Enter your course's code to see its office hours. If you teach, ask this site's admin to make you a professor."
+      }
+    </p>
+  }
   <div class="courses">
     for course in @taught { <CourseLink course={course} href="/teaching/{course.id}"/> }
+    for course in @taken { <CourseLink course={course} href="/courses/{course.id}"/> }
+    <JoinCourseForm/>
   </div>
   if @is_creating { <NewCourseDialog on.close={@is_creating = false}/> }
 }

@@ -14,6 +14,7 @@ pub view NewCourseDialog(on.close) {
 
   <Dialog aria-label="Create a course" on.close={on.close()}>
     <h2>"Create a course"</h2>
+    // allow(unchecked-edit): This adds a course, and only suggests the device's time zone.
     <form
       on.submit={
         _ = await Server.courses.create(form)

@@ -1,0 +1,21 @@
+// Goes around a professor's screens for one course.
+import icons { Icon }
+import router
+import ../../src/courses
+import ./layout { Shell }
+
+pub view Teaching(id: Text, children: view()) at "/teaching/{id}" in Shell {
+  live course = await Server.courses.one_taught(id)
+  live section = Text(router.segments().get(2) else "")
+
+  <title>{@course.title}</title>
+  <header>
+    <h1>{@course.title}</h1>
+  </header>
+  <nav class="sections" aria-label="Course">
+    <a href="/teaching/{id}/students" aria-current={if @section == "students" { "page" }}>
+      <Icon name={icons.users}/>"Students"
+    </a>
+  </nav>
+  children()
+}

@@ -1,0 +1,27 @@
+// The code that a professor gives their class.
+import sha256
+
+// These can't be mistaken for each other on a blackboard.
+const letters: Str = "ABCDEFGHJKMNPQRSTUVWXYZ23456789"
+const length = 8
+
+// `secret` is a new id, which nobody can guess.
+pub fn from_secret(secret: Str) -> Text {
+  var code = ""
+  for byte in sha256.sha256(secret)[..length] {
+    code.push_char(Char(letters[Int(byte) % letters.size]))
+  }
+
+  code
+}
+
+pub fn from_typed(typed: Str) -> Text {
+  typed.trim().upper_ascii().replace(" ", "").replace("-", "")
+}
+
+expect from_typed(" abcd-23 45\n") == "ABCD2345"
+
+test "a code can be typed just as it's shown" (secret: Text) {
+  code = from_secret(secret)
+  expect code.size == 8 and from_typed(code) == code
+}
