@@ -3,6 +3,7 @@
 import server/members
 import server/saved_state
 import server/store
+import ../share/requests { Topic }
 import ./roles { Role }
 import ./rules
 
@@ -15,7 +16,13 @@ pub type CourseTitle = Text
 
 // `zone` names the time zone of the professor's office, as in "America/Chicago". Students join
 // with `code`.
-pub data Course { title: CourseTitle, professor_id: Text, zone: Text, code: Text }
+pub data Course {
+  title: CourseTitle,
+  professor_id: Text,
+  zone: Text,
+  code: Text,
+  topics: List<Topic> = [],
+}
 
 pub data CourseIndexes { professor: store.Index<Text>, code: store.Index<Text> }
 

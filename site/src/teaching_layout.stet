@@ -13,6 +13,9 @@ pub view Teaching(id: Text, children: view()) at "/teaching/{id}" in Shell {
     <h1>{@course.title}</h1>
   </header>
   <nav class="sections" aria-label="Course">
+    <a href="/teaching/{id}/topics" aria-current={if @section == "topics" { "page" }}>
+      <Icon name={icons.list}/>"Topics"
+    </a>
     <a href="/teaching/{id}/students" aria-current={if @section == "students" { "page" }}>
       <Icon name={icons.users}/>"Students"
     </a>

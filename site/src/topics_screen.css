@@ -1,0 +1,2 @@
+.topics { max-width: 42rem }
+.title { flex: 1; font-weight: 500; overflow-wrap: anywhere }
