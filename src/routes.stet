@@ -5,8 +5,10 @@ import ./account
 import ./account_mail
 import ./courses
 import ./people
+import ./posting
 import ./reset
 import ./roster
+import ./sheet
 import ./state { database }
 import ./topics
 
@@ -22,8 +24,10 @@ pub fn add(edit router: backend.Router) {
   account.add_routes(edit router)
   courses.add_routes(edit router)
   people.add_routes(edit router)
+  posting.add_routes(edit router)
   reset.add_routes(edit router)
   roster.add_routes(edit router)
+  sheet.add_routes(edit router)
   topics.add_routes(edit router)
   backend.add_sign_out(edit router, database)
   router.background(() => account_mail.send_codes(database))

@@ -26,3 +26,21 @@ pub fn only_own_enrollments(before: State, after: State, tx: Tx) -> Bool {
     student_id == tx.user_id or (now is none and teaches(before, tx, course_id))
   })
 }
+
+pub fn only_own_slots(before: State, after: State, tx: Tx) -> Bool {
+  after.slots.all_changes(before.slots, (_, was, now) => match (was, now) {
+    (some(first), some(second)) => teaches(before, tx, first.course_id)
+      and second.course_id == first.course_id
+      and second.span == first.span
+    (some(slot), none) | (none, some(slot)) => teaches(before, tx, slot.course_id)
+    (none, none) => true
+  })
+}
+
+pub fn slots_are_apart(before: State, after: State) -> Bool {
+  after.slots.all_changes(before.slots, (_, _, now) => {
+    slot = now else return true
+    course = after.courses.get(slot.course_id) else return false
+    after.slots_during(course.professor_id, slot.span) == [slot]
+  })
+}

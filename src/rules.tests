@@ -1,17 +1,27 @@
 // These tests break each rule on purpose. The mutations never do, so nothing else would notice if
 // one were weakened or removed.
-import ./state { Course, Enrollment }
+import ../share/timetable { Span }
+import ./classroom { at, march }
+import ./state { Course, Enrollment, Slot }
 
 fn course_of(professor_id: Str, code: Str = "NEW") -> Course {
   Course { title: "Algebra", professor_id, zone: "UTC", code }
 }
 
-// Noether teaches algebra to five students.
+// Noether teaches algebra to five students, and has four slots of three seats, named for their
+// times.
 pub fn sample_state() -> State {
   var db = State {}
   db.courses.insert("algebra", course_of("noether", code: "OLD"))
   for id in ["ann", "bo", "cy", "di", "ed"] { enroll(edit db, id) }
+  for id in ["14:00", "14:15", "14:30", "14:45"] { db.slots.insert(id, slot_at(id)) }
   db
+}
+
+pub fn slot_at(time: Str) -> Slot {
+  starts = march(1).at(at(time))
+  span = Span { day: march(1), from: at(time), starts, ends: starts + 15m }
+  Slot { course_id: "algebra", span, place: "Room 4", seats: 3 }
 }
 
 fn enroll(edit db: State, student_id: Str) {
@@ -54,4 +64,20 @@ test "a student joins for themselves, and only they or the professor can undo it
   expect not is_allowed(each("ann", "noether"), db => enroll(edit db, "flo"))
   expect is_allowed(each("ed", "noether"), db => db.enrollments.remove(("algebra", "ed")))
   expect not is_allowed(each("bo", "hilbert"), db => db.enrollments.remove(("algebra", "ed")))
+}
+
+test "only its professor changes a course's slots, and a slot keeps its time" {
+  user_id = each("noether", "hilbert", "admin", "ann")
+  expect is_allowed(user_id, db => db.slots.put("new", slot_at("15:00"))) == (user_id == "noether")
+  expect is_allowed(user_id, db => db.slots.remove("14:00")) == (user_id == "noether")
+  roomier = Slot { ..slot_at("14:00"), seats: 9 }
+  expect is_allowed(user_id, db => db.slots.put("14:00", roomier)) == (user_id == "noether")
+  expect not is_allowed(user_id, db => db.slots.put("14:00", slot_at("15:00")))
+}
+
+test "a professor never has two slots at once" {
+  expect not is_allowed(
+    "noether",
+    db => db.slots.put("new", slot_at(each("13:46", "14:00", "14:59"))),
+  )
 }

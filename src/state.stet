@@ -1,9 +1,15 @@
 // What the server saves, and the rules that every change has to follow. Rows are held in memory,
 // and each change is synced to a log on disk before the reply is sent.
+part slot_lookups
+
+import time { Date }
+import tzdata
+import zone { Zone }
 import server/members
 import server/saved_state
 import server/store
 import ../share/requests { Topic }
+import ../share/timetable { Place, Seats, SlotCard, Span, max_minutes }
 import ./roles { Role }
 import ./rules
 
@@ -24,6 +30,10 @@ pub data Course {
   topics: List<Topic> = [],
 }
 
+pub fn Course.clocks(self) -> Zone {
+  tzdata.load(@zone) else panic("a course's zone is checked when it's created")
+}
+
 pub data CourseIndexes { professor: store.Index<Text>, code: store.Index<Text> }
 
 pub CourseIndexes is store.Indexes<Text, Course> {
@@ -42,10 +52,23 @@ pub EnrollmentIndexes is store.Indexes<(Text, Text), Enrollment> {
   fn add_keys(edit self, key: (Text, Text), _enrollment: Enrollment) { @student.add(key.1) }
 }
 
+pub data Slot { course_id: Text, span: Span, place: Place, seats: Seats }
+
+// Both begin with the course's id.
+pub data SlotIndexes { start: store.Index<(Text, Moment)>, day: store.Index<(Text, Date)> }
+
+pub SlotIndexes is store.Indexes<Text, Slot> {
+  fn add_keys(edit self, _id: Text, slot: Slot) {
+    @start.add((slot.course_id, slot.span.starts))
+    @day.add((slot.course_id, slot.span.day))
+  }
+}
+
 pub type State {
   // By user id. Show these to others, and not email addresses.
   pub names: store.Table<Text, UserName> = store.Table(),
   pub courses: store.Table<Text, Course, store.InMemory, CourseIndexes> = store.Table(),
+  pub slots: store.Table<Text, Slot, store.InMemory, SlotIndexes> = store.Table(),
 
   // By course and student.
   pub enrollments: store.Table<(Text, Text), Enrollment, store.InMemory, EnrollmentIndexes> =
@@ -74,7 +97,7 @@ pub State is saved_state.Stored {
   // `proved require`, it's also proved that no mutation breaks it. rules.stet spells each one out.
   fn rules(before: State, after: State, edit tx: saved_state.Tx) {
     // A new table won't compile until it's listed here, as a reminder to give it a rule.
-    State { names: _, courses: _, enrollments: _ } = after
+    State { names: _, courses: _, slots: _, enrollments: _ } = after
 
     names = tx.keeps_rule(
       "only an admin sets someone else's name",
@@ -93,5 +116,13 @@ pub State is saved_state.Stored {
       rules.only_own_enrollments(before, after, tx),
     )
     proved require enrollments
+
+    slots = tx.keeps_rule(
+      "only its professor changes a course's slots, and a slot keeps its time",
+      rules.only_own_slots(before, after, tx),
+    )
+    proved require slots
+
+    tx.guard_rule("a professor never has two slots at once", rules.slots_are_apart(before, after))
   }
 }

@@ -1,0 +1,43 @@
+// Ways to find slots. These say nothing of who has booked them. Lists are in order of time.
+part of state
+
+pub fn Slot.card(self, id: Str) -> SlotCard {
+  SlotCard { id, span: @span, place: @place, seats: @seats }
+}
+
+pub fn State.slots_on(self, course_id: Str, day: Date) -> List<SlotCard> {
+  slots =
+    @slots.all_with_key(it => it.day, (course_id, day)).map(row => row.value().card(row.key()))
+  slots.sorted_by(slot => slot.span.starts)
+}
+
+pub fn State.unfinished_slots(self, course_id: Str, now: Moment) -> List<SlotCard> {
+  recent = @slots.all_by(it => it.start).under(course_id).from((course_id, now - 1m * max_minutes))
+  recent.map(row => row.value().card(row.key())).filter(slot => now < slot.span.ends)
+}
+
+// The slots that overlap `span`, course by course, in all that this professor teaches.
+pub fn State.slots_during(self, professor_id: Str, span: Span) -> List<Slot> {
+  @courses.all_with_key(it => it.professor, professor_id).keys().flat_map(id => {
+    nearby = @slots
+      .all_by(it => it.start)
+      .from((id, span.starts - 1m * max_minutes))
+      .through((id, span.ends))
+    nearby.values().filter(slot => slot.span.overlaps(span))
+  })
+}
+
+// The days that have slots, from `first` on.
+pub fn State.days_from(self, course_id: Str, first: Date) -> List<Date> {
+  var days = List<Date>()
+  for slot in @slots.all_by(it => it.day).under(course_id).from((course_id, first)).values() {
+    if days.last() != slot.span.day { days.push(slot.span.day) }
+  }
+
+  days
+}
+
+pub fn State.day_before(self, course_id: Str, day: Date) -> Date? {
+  earlier = @slots.all_by(it => it.day).under(course_id).before((course_id, day))
+  earlier.reversed().limit(1).values().first()?.span.day
+}
