@@ -1,10 +1,11 @@
 import server/access_test { Customer }
 import server/scenarios { anonymous }
 import server/two_worlds
+import ../share/timetable { Hours }
 import ./account { joined, signed_in }
 import ./main { play }
 import ./people { invited }
-import ./classroom { Classroom }
+import ./classroom { Classroom, afternoon }
 import ./courses
 
 // This fails if a user can see or change what's another's, or use what's only for admins. It finds
@@ -46,6 +47,7 @@ fn set_up_users(name: Str) -> Customer {
   _ = leaver.send(Server.courses.create("Old course of {name}", "UTC"))
   id = professor.send(Server.courses.create("Course of {name}", "UTC"))
   course = Classroom { professor: copy professor, professor_id, id }
+  _ = course.post(Hours { ..afternoon(), place: "Office of {name}" })
   student = course.student(name)
   Customer {
     people: [professor, student],

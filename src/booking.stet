@@ -5,7 +5,11 @@ pub data Guest { student_id: Text, note: Note }
 
 // `request` is what the first student asked for. An empty slot has no Booking.
 pub data Booking { request: Request, guests: List<Guest> }
-  where guests.size == 1 or (guests.size > 1 and request is :shared(_))
+  where guests.size == 1 or (guests.size > 1 and request is :shared(_) and are_distinct(guests))
+
+fn are_distinct(guests: [Guest]) -> Bool {
+  guests.all(guest => guests.count(other => other.student_id == guest.student_id) == 1)
+}
 
 pub type Refusal = closed | other_topic | no_room | already_there
 

@@ -16,7 +16,7 @@ pub fn only_own_courses(before: State, after: State, tx: Tx) -> Bool {
   })
 }
 
-fn teaches(db: State, tx: Tx, course_id: Str) -> Bool {
+pub fn teaches(db: State, tx: Tx, course_id: Str) -> Bool {
   roles.may_teach(tx.role) and db.courses.get(course_id)?.professor_id == tx.user_id
 }
 

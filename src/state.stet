@@ -6,10 +6,13 @@ import time { Date }
 import tzdata
 import zone { Zone }
 import server/members
+import server/private_rows { Private }
 import server/saved_state
 import server/store
 import ../share/requests { Topic }
 import ../share/timetable { Place, Seats, SlotCard, Span, max_minutes }
+import ./booking { Booking }
+import ./booking_rules
 import ./roles { Role }
 import ./rules
 
@@ -70,6 +73,9 @@ pub type State {
   pub courses: store.Table<Text, Course, store.InMemory, CourseIndexes> = store.Table(),
   pub slots: store.Table<Text, Slot, store.InMemory, SlotIndexes> = store.Table(),
 
+  // By slot id. A row's owner is its course, so nothing on the outside says who booked it.
+  pub bookings: store.Table<Text, Private<Booking>> = store.Table(),
+
   // By course and student.
   pub enrollments: store.Table<(Text, Text), Enrollment, store.InMemory, EnrollmentIndexes> =
     store.Table(),
@@ -97,7 +103,7 @@ pub State is saved_state.Stored {
   // `proved require`, it's also proved that no mutation breaks it. rules.stet spells each one out.
   fn rules(before: State, after: State, edit tx: saved_state.Tx) {
     // A new table won't compile until it's listed here, as a reminder to give it a rule.
-    State { names: _, courses: _, slots: _, enrollments: _ } = after
+    State { names: _, courses: _, slots: _, bookings: _, enrollments: _ } = after
 
     names = tx.keeps_rule(
       "only an admin sets someone else's name",
@@ -124,5 +130,35 @@ pub State is saved_state.Stored {
     proved require slots
 
     tx.guard_rule("a professor never has two slots at once", rules.slots_are_apart(before, after))
+
+    closed = tx.keeps_rule(
+      "nobody is added to a private visit, or to a student who wants no company",
+      booking_rules.closed_slots_stay_closed(before, after),
+    )
+    proved require closed
+
+    topics = tx.keeps_rule(
+      "a shared slot keeps its topic until its last student leaves",
+      booking_rules.topics_are_kept(before, after),
+    )
+    proved require topics
+
+    seats = tx.keeps_rule(
+      "a slot never has more students than seats",
+      booking_rules.everyone_fits(before, after),
+    )
+    proved require seats
+
+    students = tx.keeps_rule(
+      "a student books and cancels only for themselves, in their own course",
+      booking_rules.students_act_for_themselves(before, after, tx),
+    )
+    proved require students
+
+    settled = tx.keeps_rule(
+      "once a slot has started, who is in it can't change",
+      booking_rules.started_slots_are_settled(before, after, tx),
+    )
+    proved require settled
   }
 }

@@ -1,0 +1,60 @@
+// The tests behind the rules about bookings. They look inside every course's rows, so a claim in
+// main.stet keeps anything but `State.rules` from calling them.
+import server/private_rows { Private }
+import server/saved_state { Tx }
+import ./booking { Booking, Guest }
+import ./rules { teaches }
+import ./state { State }
+
+fn opened(row: Private<Booking>?) -> Booking? {
+  stored = try row
+  stored.read(private_rows.read_as(stored.owner))
+}
+
+fn guests_in(row: Private<Booking>?) -> List<Guest> { opened(row)?.guests else [] }
+
+// A closed booking begins with one guest, by the `where` on its type.
+pub fn closed_slots_stay_closed(before: State, after: State) -> Bool {
+  after.bookings.all_changes(before.bookings, (_, was, now) => {
+    (some(first), some(second)) = (opened(was), opened(now)) else return true
+    first.request is :shared(_) or second == first
+  })
+}
+
+pub fn topics_are_kept(before: State, after: State) -> Bool {
+  after.bookings.all_changes(before.bookings, (_, was, now) => {
+    (some(first), some(second)) = (opened(was), opened(now)) else return true
+    second.request == first.request
+  })
+}
+
+// A slot could overflow by gaining a student, or by losing seats, as it does when it's removed.
+pub fn everyone_fits(before: State, after: State) -> Bool {
+  has_room_to_grow = after.bookings.all_changes(before.bookings, (id, was, now) => {
+    size = guests_in(now).size
+    size <= guests_in(was).size or size <= (after.slots.get(id)?.seats else 0)
+  })
+
+  has_room_to_grow and after.slots.all_changes(before.slots, (id, was, now) => {
+    seats: Int = now?.seats else 0
+    seats >= (was?.seats else 0) or guests_in(after.bookings.get(id)).size <= seats
+  })
+}
+
+pub fn students_act_for_themselves(before: State, after: State, tx: Tx) -> Bool {
+  after.bookings.all_changes(before.bookings, (id, was, now) => {
+    course_id = before.slots.get(id)?.course_id else return false
+    if now is some(row) and row.owner != course_id { return false }
+    if teaches(before, tx, course_id) { return true }
+
+    before.enrollments.has((course_id, tx.user_id))
+      and guests_in(was).filter(guest => guest.student_id != tx.user_id)
+        == guests_in(now).filter(guest => guest.student_id != tx.user_id)
+  })
+}
+
+pub fn started_slots_are_settled(before: State, after: State, tx: Tx) -> Bool {
+  after.bookings.all_changes(before.bookings, (id, _, _) => {
+    before.slots.get(id) is some(slot) and tx.now < slot.span.starts
+  })
+}
