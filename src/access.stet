@@ -1,17 +1,25 @@
 // Who may see and do what. Queries and mutations get their rows from these functions, and don't
 // test the user themselves.
 import calls
-import server/backend { User }
+import server/backend { Tx, User }
+import server/private_rows { Reader }
+import ./booking { Booking, Glimpse }
 import ./join_codes
 import ./roles
 import ./state { Course, Enrollment, State }
 
 const no_such_course = "That course doesn't exist, or you aren't in it."
 
+fn read_booking(db: State, reader: Reader, slot_id: Str) -> Booking? {
+  stored = try db.bookings.get(slot_id)
+  booking = stored.read(reader) else panic("the slot is in another course")
+  booking
+}
+
 // ## Professors
 
 // The professor of one course. Only this module can make one, so an export can't skip the test.
-pub check Professor { pub readonly course_id: Text, pub readonly course: Course }
+pub check Professor { pub readonly course_id: Text, pub readonly course: Course, reader: Reader }
 
 pub fn check_may_teach(user: User) {
   if not roles.may_teach(user.role) { fail calls.forbidden("Only a professor can do that.") }
@@ -20,11 +28,12 @@ pub fn check_may_teach(user: User) {
 pub fn as_professor(db: State, user: User, course_id: Str) -> Professor {
   claim succeeds
     == (roles.may_teach(user.role) and db.courses.row(course_id)?.professor_id == user.id)
+  claim if succeeds { result.reader.owner == course_id }
 
   check_may_teach(user)
   course = db.courses.get(course_id) else fail calls.not_found(no_such_course)
   if course.professor_id != user.id { fail calls.not_found(no_such_course) }
-  Professor { course_id, course }
+  Professor { course_id, course, reader: private_rows.read_as(course_id) }
 }
 
 // The ids of the courses that the user teaches, oldest first.
@@ -38,6 +47,10 @@ pub fn Professor.enrollments(self, db: State) -> List<(Text, Enrollment)> {
   db.enrollments.all().under(@course_id).map(row => (row.key().1, row.value()))
 }
 
+pub fn Professor.booking(self, db: State, slot_id: Str) -> Booking? {
+  read_booking(db, @reader, slot_id)
+}
+
 // ## Students
 
 // A student in one course.
@@ -45,21 +58,34 @@ pub check Student {
   pub readonly id: Text,
   pub readonly course_id: Text,
   pub readonly course: Course,
+  reader: Reader,
 }
 
 pub fn as_student(db: State, user: User, course_id: Str) -> Student {
   claim succeeds
     == (db.courses.row(course_id) is not none
       and db.enrollments.row((course_id, user.id)) is not none)
+  claim if succeeds { result.id == user.id and result.reader.owner == course_id }
 
   course = db.courses.get(course_id) else fail calls.not_found(no_such_course)
   if not db.enrollments.has((course_id, user.id)) { fail calls.not_found(no_such_course) }
-  Student { id: user.id, course_id, course }
+  Student { id: user.id, course_id, course, reader: private_rows.read_as(course_id) }
 }
 
 // The ids of the courses that the user has joined.
 pub fn taken_by(db: State, user: User) -> List<Text> {
   db.enrollments.all_with_key(it => it.student, user.id).map(row => row.key().0)
+}
+
+pub fn Student.glimpse(self, db: State, slot_id: Str) -> Glimpse {
+  booking = read_booking(db, @reader, slot_id) else return :empty
+  booking.seen_by(@id)
+}
+
+// Joining or leaving a slot takes its whole booking. Only a mutation has a Tx, so no query can get
+// one this way.
+pub fn Student.booking_to_change(self, db: State, _tx: Tx, slot_id: Str) -> Booking? {
+  read_booking(db, @reader, slot_id)
 }
 
 // Whoever has a course's code may see its title, and join it.

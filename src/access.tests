@@ -7,6 +7,7 @@ import ./main { play }
 import ./people { invited }
 import ./classroom { Classroom, afternoon }
 import ./courses
+import ./topics
 
 // This fails if a user can see or change what's another's, or use what's only for admins. It finds
 // each export by itself.
@@ -49,6 +50,10 @@ fn set_up_users(name: Str) -> Customer {
   course = Classroom { professor: copy professor, professor_id, id }
   _ = course.post(Hours { ..afternoon(), place: "Office of {name}" })
   student = course.student(name)
+  professor.send(Server.topics.add(id, "Topic of {name}"))
+  student.send(course.booking("14:00", :private, note: "Reason of {name}"))
+  student.send(course.booking("14:15", :shared("Topic of {name}")))
+  student.send(course.canceling("14:15", :shared("Topic of {name}")))
   Customer {
     people: [professor, student],
     staff: [copy admin],

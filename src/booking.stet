@@ -1,4 +1,5 @@
 // Who is in one slot, and how that may change. These are plain values, with no store or caller.
+import ../share/offers { Group }
 import ../share/requests { Note, Request }
 
 pub data Guest { student_id: Text, note: Note }
@@ -38,7 +39,7 @@ pub fn Booking.joined_by(self, newcomers: Booking, seats: Int) -> Booking fails 
   if newcomers.request != @request { fail Refusal.other_topic }
   if newcomers.guests.any(guest => @has(guest.student_id)) { fail Refusal.already_there }
   if @guests.size + newcomers.guests.size > seats { fail Refusal.no_room }
-  Booking { request: @request, guests: @guests + newcomers.guests }
+  Booking { request: @request, guests: @guests + copy newcomers.guests }
 }
 
 // What's left when a student leaves, or none if they were the last.
@@ -51,4 +52,21 @@ pub fn Booking.without(self, student_id: Str) -> Booking? {
 
   guests = @guests.filter(guest => guest.student_id != student_id)
   if guests.is_empty() { none } else { Booking { request: @request, guests } }
+}
+
+// All that one student may know of who is in a slot.
+pub type Glimpse = empty | taken | group(Group) | own(Seat)
+
+pub data Seat { request: Request, note: Text, companion_ids: List<Text> }
+
+pub fn Booking.seen_by(self, student_id: Str) -> Glimpse {
+  claim (result is :own(_)) == @has(student_id)
+  claim if not @has(student_id) and @request is not :shared(_) { result is :taken }
+
+  if @guests.first_where(guest => guest.student_id == student_id) is some(own) {
+    companion_ids = @guests.map(guest => guest.student_id).filter(id => id != student_id)
+    return :own(Seat { request: @request, note: own.note, companion_ids })
+  }
+
+  if @request is :shared(topic) { :group(Group { topic, size: @guests.size }) } else { :taken }
 }

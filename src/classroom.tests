@@ -1,6 +1,8 @@
 // The course that most scenes begin with.
+import calls { ExportCall, Seen }
 import time { Date, TimeOfDay }
 import server/scenarios { TestClient }
+import ../share/requests { Note, Request }
 import ../share/timetable { Hours }
 import ./account { joined }
 import ./courses
@@ -8,6 +10,8 @@ import ./people { invited }
 import ./posting
 import ./roster
 import ./sheet { Line }
+import ./topics
+import ./visits
 
 pub data Classroom { professor: TestClient, professor_id: Text, id: Text }
 
@@ -50,4 +54,44 @@ pub fn Classroom.post(self, hours: Hours) -> Int {
 
 pub fn Classroom.lines(self, day: Date? = none) -> List<Line> {
   copy @professor.send(Server.sheet.for_day(@id, day)).lines
+}
+
+// A course with three topics and this afternoon's slots.
+pub fn open_for_booking(professor_name: Str = "Noether") -> Classroom {
+  course = Classroom(professor_name)
+  for topic in ["Rings", "Fields", "Ideals"] {
+    course.professor.send(Server.topics.add(course.id, topic))
+  }
+
+  _ = course.post(afternoon())
+  course
+}
+
+pub fn Classroom.line(self, time: Str, day: Date? = none) -> Line {
+  copy (@lines(day).first_where(line => line.slot.span.from == at(time)) else panic("no such slot"))
+}
+
+pub fn Classroom.slot_id(self, time: Str) -> Text { copy @line(time).slot.id }
+
+pub fn Classroom.booking(
+  self,
+  time: Str,
+  request: Request,
+  note: Note = "",
+  day: Date? = none,
+) -> ExportCall<()> {
+  Server.visits.book(@id, @line(time, day).slot.id, request, note)
+}
+
+pub fn Classroom.canceling(self, time: Str, request: Request) -> ExportCall<()> {
+  Server.visits.cancel(@id, @slot_id(time), Seen.of(request))
+}
+
+// The booked slots on the professor's sheet, as in "14:00 Rings: Ann, Bo".
+pub fn Classroom.summary(self) -> List<Text> {
+  @lines().filter_map(line => {
+    (request, from) = (try line.request, line.slot.span.from)
+    names = line.attendees.map(attendee => attendee.name).join(", ")
+    some("{from.hour}:{from.minute.zero_pad(2)} {request.topic() else "private"}: {names}")
+  })
 }

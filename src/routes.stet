@@ -3,6 +3,7 @@ import server/backend
 import server/http
 import ./account
 import ./account_mail
+import ./board
 import ./courses
 import ./people
 import ./posting
@@ -11,6 +12,7 @@ import ./roster
 import ./sheet
 import ./state { database }
 import ./topics
+import ./visits
 
 // To keep one user from filling the server, add `calls_per_tenant` (`stet doc OVERLOAD`).
 pub fn config() -> http.Config {
@@ -22,6 +24,7 @@ pub fn config() -> http.Config {
 // A file's add_routes serves its queries and mutations.
 pub fn add(edit router: backend.Router) {
   account.add_routes(edit router)
+  board.add_routes(edit router)
   courses.add_routes(edit router)
   people.add_routes(edit router)
   posting.add_routes(edit router)
@@ -29,6 +32,7 @@ pub fn add(edit router: backend.Router) {
   roster.add_routes(edit router)
   sheet.add_routes(edit router)
   topics.add_routes(edit router)
+  visits.add_routes(edit router)
   backend.add_sign_out(edit router, database)
   router.background(() => account_mail.send_codes(database))
   router.background(() => account_mail.send_links(database))

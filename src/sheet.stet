@@ -1,11 +1,17 @@
 // A professor's sheet for one day.
 import time { Date }
 import server/backend { Now, User }
+import ../share/requests { Request }
 import ../share/timetable { SlotCard }
-import ./access
+import ./access { Professor }
+import ./account
 import ./state { State }
 
-pub data Line { slot: SlotCard }
+pub data Attendee { key id: Text, name: Text, note: Text }
+pub type Phase = upcoming | under_way | over
+
+// An empty slot has no `request`.
+pub data Line { slot: SlotCard, phase: Phase, request: Request?, attendees: List<Attendee> }
 
 pub data Sheet {
   day: Date,
@@ -23,6 +29,19 @@ export query for_day(user: User, db: State, now: Now, course_id: Text, day: Date
   shown = day else days.first() else today
   if not days.has(shown) { days.push(shown) }
 
-  lines = db.slots_on(course_id, shown).map(slot => Line { slot })
+  lines = db.slots_on(course_id, shown).map(slot => line(db, professor, slot, now))
   Sheet { day: shown, today, lines, earlier: db.day_before(course_id, shown), days: days.sorted() }
+}
+
+fn line(db: State, professor: Professor, slot: SlotCard, now: Moment) -> Line {
+  booking = professor.booking(db, slot.id)
+  attendees = (booking?.guests else []).map(guest => {
+    Attendee { id: guest.student_id, name: account.name_of(db, guest.student_id), note: guest.note }
+  })
+
+  Line { slot, phase: phase(slot, now), request: booking?.request, attendees }
+}
+
+fn phase(slot: SlotCard, now: Moment) -> Phase {
+  if now < slot.span.starts { :upcoming } else if now < slot.span.ends { :under_way } else { :over }
 }

@@ -5,6 +5,15 @@ pub fn Slot.card(self, id: Str) -> SlotCard {
   SlotCard { id, span: @span, place: @place, seats: @seats }
 }
 
+// Fails unless the slot is in this course, and can still be changed.
+pub fn State.upcoming_slot(self, course_id: Str, id: Str, now: Moment) -> Slot {
+  gone = calls.not_found("That slot has been canceled.")
+  slot = @slots.get(id) else fail gone
+  if slot.course_id != course_id { fail gone }
+  if slot.span.starts <= now { fail calls.invalid("That slot has already started.") }
+  slot
+}
+
 pub fn State.slots_on(self, course_id: Str, day: Date) -> List<SlotCard> {
   slots =
     @slots.all_with_key(it => it.day, (course_id, day)).map(row => row.value().card(row.key()))

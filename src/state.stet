@@ -2,6 +2,7 @@
 // and each change is synced to a log on disk before the reply is sent.
 part slot_lookups
 
+import calls
 import time { Date }
 import tzdata
 import zone { Zone }
@@ -82,6 +83,14 @@ pub type State {
 }
 
 pub State is store.Tables
+
+pub fn State.set_booking(edit self, course_id: Str, slot_id: Str, booking: Booking?) {
+  if booking is some(row) {
+    @bookings.put(slot_id, Private(course_id, row))
+  } else {
+    @bookings.remove(slot_id)
+  }
+}
 
 pub const database = saved_state.Database<State>.new()
 
