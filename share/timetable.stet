@@ -37,3 +37,5 @@ pub fn slot_count(from: TimeOfDay, until: TimeOfDay, minutes: Minutes) -> Int {
 }
 
 pub fn Span.overlaps(self, other: Span) -> Bool { @starts < other.ends and other.starts < @ends }
+
+pub fn Span.minutes(self) -> Int { (@ends - @starts).ms() / 60_000 }

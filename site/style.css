@@ -8,6 +8,15 @@
   --font-heading: Charter, "Bitstream Charter", "Iowan Old Style", Georgia, serif;
 }
 
+/* Each topic has a color. See `hue` in slot_parts.stet. */
+.topic-0 { --topic-ink: var(--foreground); --topic-tint: var(--accent) }
+.topic-1 { --topic-ink: var(--ink-1); --topic-tint: var(--tint-1) }
+.topic-2 { --topic-ink: var(--ink-2); --topic-tint: var(--tint-2) }
+.topic-3 { --topic-ink: var(--ink-3); --topic-tint: var(--tint-3) }
+.topic-4 { --topic-ink: var(--ink-4); --topic-tint: var(--tint-4) }
+.topic-5 { --topic-ink: var(--ink-5); --topic-tint: var(--tint-5) }
+.topic-6 { --topic-ink: var(--ink-6); --topic-tint: var(--tint-6) }
+
 .sign-in { width: 100%; max-width: 24rem; margin-inline: auto }
 .signed-out { visibility: hidden }
 .sign-in-again { width: 26rem; border: 0; background: none; box-shadow: none }

@@ -1,5 +1,6 @@
 // The course that most scenes begin with.
 import calls { ExportCall, Seen }
+import test_tabs { BrowserTab }
 import time { Date, TimeOfDay }
 import server/scenarios { TestClient }
 import ../share/requests { Note, Request }
@@ -95,3 +96,5 @@ pub fn Classroom.summary(self) -> List<Text> {
     some("{from.hour}:{from.minute.zero_pad(2)} {request.topic() else "private"}: {names}")
   })
 }
+
+pub fn Classroom.open_sheet(self) -> BrowserTab { @professor.open_tab("/teaching/{@id}") }

@@ -1,8 +1,9 @@
 // Posting office hours, which are saved as one row for each slot.
 import calls
+import time { Date, TimeOfDay }
 import zone
-import server/backend { Tx, User }
-import ../share/timetable { Hours, Span, slot_count }
+import server/backend { Now, Tx, User }
+import ../share/timetable { Hours, Minutes, Place, Seats, SlotCard, Span, slot_count }
 import ./access
 import ./state { Slot, State }
 import ./wording
@@ -68,4 +69,33 @@ fn spans_of(hours: Hours, clocks: zone.Zone) -> List<Span> {
   }
 
   spans
+}
+
+// Suggests the last hours that were posted, on the next free day that's the same weekday.
+export query suggestion(user: User, db: State, now: Now, course_id: Text) -> Hours {
+  today = access.as_professor(db, user, course_id).course.clocks().to_local(now).date
+  last_day = db.days_from(course_id, today).last() else db.day_before(course_id, today) else today
+  repeat_of(db.slots_on(course_id, last_day), today) else Hours {
+    day: today.plus_days(1) else today,
+    from: TimeOfDay { hour: 14, minute: 0, second: 0, ms: 0 },
+    until: TimeOfDay { hour: 16, minute: 0, second: 0, ms: 0 },
+    minutes: 15,
+    seats: 4,
+    place: "Office",
+    weeks: 1,
+  }
+}
+
+fn repeat_of(slots: [SlotCard], today: Date) -> Hours? {
+  (first, last) = (try slots.first(), try slots.last())
+  weeks_ago = max(0, time.days_between(first.span.day, today)) / 7
+  Hours {
+    day: try first.span.day.plus_days(7 * (weeks_ago + 1)),
+    from: first.span.from,
+    until: last.span.from.plus(last.span.ends - last.span.starts),
+    minutes: try Minutes.of(first.span.minutes()),
+    seats: try Seats.of(first.seats),
+    place: try Place.of(first.place),
+    weeks: 1,
+  }
 }

@@ -1,5 +1,6 @@
 // The form that creates a course.
 import locale
+import router
 import widgets/combobox { Option, SearchableSelect }
 import widgets/dialog { Dialog }
 import ../../src/courses
@@ -17,8 +18,8 @@ pub view NewCourseDialog(on.close) {
     // allow(unchecked-edit): This adds a course, and only suggests the device's time zone.
     <form
       on.submit={
-        _ = await Server.courses.create(form)
-        await on.close()
+        id = await Server.courses.create(form)
+        router.push("/teaching/{id}")
       }
     >
       <Field label="Title" name="title" placeholder="MATH 221: Linear Algebra" required autofocus/>

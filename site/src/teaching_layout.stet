@@ -3,6 +3,7 @@ import icons { Icon }
 import router
 import ../../src/courses
 import ./layout { Shell }
+import ./slot_parts { zone_label }
 
 pub view Teaching(id: Text, children: view()) at "/teaching/{id}" in Shell {
   live course = await Server.courses.one_taught(id)
@@ -10,9 +11,14 @@ pub view Teaching(id: Text, children: view()) at "/teaching/{id}" in Shell {
 
   <title>{@course.title}</title>
   <header>
-    <h1>{@course.title}</h1>
+    <hgroup>
+      <h1>{@course.title}</h1><p>"{@course.professor} · {zone_label(@course.zone)}"</p>
+    </hgroup>
   </header>
   <nav class="sections" aria-label="Course">
+    <a href="/teaching/{id}" aria-current={if @section == "" { "page" }}>
+      <Icon name={icons.calendar_clock}/>"Sheet"
+    </a>
     <a href="/teaching/{id}/topics" aria-current={if @section == "topics" { "page" }}>
       <Icon name={icons.list}/>"Topics"
     </a>

@@ -1,0 +1,48 @@
+// One slot on a professor's sheet.
+import avatar { Avatar }
+import icons { Icon }
+import ../../src/sheet { Line }
+import ./slot_parts { SeatDots, clock, hue }
+
+pub view SheetLine(line: Line, current_topics: [Text]) {
+  <li
+    class="line topic-{hue(current_topics, line.request?.topic())}"
+    class.over={line.phase is :over}
+  >
+    <div class="when">
+      <strong>{clock(line.slot.span)}</strong>
+      <small class="muted">"{line.slot.span.minutes()} min · {line.slot.place}"</small>
+      if line.phase is :under_way { <span class="badge success">"Now"</span> }
+    </div>
+    <div class="slot" class.vacant={line.request is none}>
+      <div class="subject"><Subject line={line}/></div>
+      for attendee in line.attendees {
+        <p class="attendee">
+          <Avatar name={attendee.name}/>
+          <span>
+            <span class="name">{attendee.name}</span>
+            if not attendee.note.is_blank() { <span class="note">{attendee.note}</span> }
+          </span>
+        </p>
+      }
+    </div>
+  </li>
+}
+
+view Subject(line: Line) {
+  match line.request {
+    none => <span class="muted">"Empty · {line.slot.seats.with_noun("seat", "seats")}"</span>
+    some(:shared(topic)) => {
+      <h3>{topic}</h3>
+      <SeatDots taken={line.attendees.size} seats={line.slot.seats}/>
+    }
+    some(:alone(topic)) => {
+      <h3>{topic}</h3>
+      <span class="badge"><Icon name={icons.user}/>"No company"</span>
+    }
+    some(:private) => {
+      <h3>"Private visit"</h3>
+      <span class="badge"><Icon name={icons.lock}/>"Only you see this"</span>
+    }
+  }
+}

@@ -1,0 +1,69 @@
+import test_tabs { css }
+import server/scenarios { becomes_true, wait }
+import ./classroom { Classroom, open_for_booking }
+import ./main { play }
+
+with scenarios
+
+test "a professor posts hours, after being told that the first try has passed" with test_tabs {
+  play(() => {
+    tab = Classroom().open_sheet()
+    expect tab.has_text(css(".empty"), "There are no slots on this day.")
+    tab.click("Post hours")
+    tab.type("Day", "2027-02-23")
+    tab.type("From", "13:00")
+    tab.type("Until", "14:10")
+    tab.type("Minutes per slot", "20")
+    tab.type("Seats per slot", "5")
+    tab.type("Weeks in a row", "2")
+    tab.type("Place", "Room 9")
+    tab.click("Post 6 slots")
+    expect tab.is_visible("That time has already passed.")
+
+    tab.type("Day", "2027-03-02")
+    tab.click("Post 6 slots")
+    expect tab.texts(css("[role=tab]")) == ["Tue, Mar 2", "Tue, Mar 9"]
+    expect tab.texts(css(".when strong")) == ["1:00 PM", "1:20 PM", "1:40 PM"]
+    expect tab.count(css("small", text: "20 min · Room 9")) == 3
+    expect tab.count(css(".subject", text: "Empty · 5 seats")) == 3
+
+    tab.click("Tue, Mar 9")
+    expect tab.is_visible("Tuesday, Mar 9")
+    tab.click("Earlier day")
+    expect tab.is_visible("Tuesday, Mar 2")
+
+    tab.click("Post hours")
+    suggested = ["Day", "From", "Until", "Minutes per slot", "Place"].map(it => tab.value(it))
+    expect suggested == ["2027-03-16", "13:00", "14:00", "20", "Room 9"]
+  })
+}
+
+test "the sheet lists topics, names and notes as students book, and adds them up" with test_tabs {
+  play(() => {
+    algebra = open_for_booking()
+    (tab, ann) = (algebra.open_sheet(), algebra.student("Ann"))
+    ann.send(algebra.booking("14:45", :private, note: "My grade"))
+    ann.send(algebra.booking("14:00", :shared("Rings")))
+    algebra.student("Bo").send(algebra.booking("14:00", :shared("Rings"), note: "Part b"))
+    algebra.student("Cy").send(algebra.booking("14:00", :shared("Rings")))
+    algebra.student("Di").send(algebra.booking("14:15", :alone("Fields")))
+
+    expect becomes_true(5s, () => tab.texts(css(".stats dd")) == ["4", "3 of 4", "2 slots"])
+    expect tab.texts(css(".when strong, .subject > *, .name, .note")).join(" | ")
+      == "2:00 PM | Rings | 3 of 3 seats | Ann | Bo | Part b | Cy | "
+        + "2:15 PM | Fields | No company | Di | "
+        + "2:30 PM | Empty · 3 seats | "
+        + "2:45 PM | Private visit | Only you see this | Ann | My grade"
+  })
+}
+
+test "the sheet marks the slot that's under way" with test_tabs {
+  play(() => {
+    algebra = open_for_booking()
+    wait(5h + 20m)
+    tab = algebra.open_sheet()
+    expect tab.texts(css(".over strong")) == ["2:00 PM"]
+    expect tab.texts(css(".when strong, .when .badge"))
+      == ["2:00 PM", "2:15 PM", "Now", "2:30 PM", "2:45 PM"]
+  })
+}
