@@ -1,7 +1,34 @@
 // Which slots a student is offered, and in what order.
+import ./requests { Request }
 import ./timetable { SlotCard }
 
 pub data Group { topic: Text, size: Int }
 
 // A slot with a free seat. It has no `group` if it's empty.
 pub data Opening { slot: SlotCard, group: Group? }
+
+// The groups that this request could join come first, and then the empty slots. Each kind keeps the
+// order that it has in `openings`.
+pub fn offers_for(openings: [Opening], request: Request) -> List<Opening> {
+  claim every opening in openings { result.has(opening) == suits(opening, request) }
+  claim every offer in result { openings.has(offer) }
+  claim every i in 1..result.size {
+    if result[i].group is not none { result[i - 1].group is not none }
+  }
+
+  // Someone who wants no company is never offered any.
+  claim if request is not :shared(_) {
+    every offer in result { offer.group is none }
+  }
+
+  groups = openings.filter(opening => request is :shared(topic) and opening.group?.topic == topic)
+  groups + openings.filter(opening => opening.group is none)
+}
+
+spec fn suits(opening: Opening, request: Request) -> Bool {
+  match (opening.group, request) {
+    (none, _) => true
+    (some(group), :shared(topic)) => group.topic == topic
+    else => false
+  }
+}

@@ -17,3 +17,17 @@ pub fn Request.topic(self) -> Topic? {
     :private => none
   }
 }
+
+const max_visits = 3
+
+// One student can't use up the professor's afternoon. `held` is what they've booked in this course,
+// and the result says why they can't book this too.
+pub fn Request.limit_reached(self, held: [Request]) -> Text? {
+  if held.any(other => other.topic() == @topic()) {
+    "You already have a visit for this. Cancel it to pick another time."
+  } else if held.size >= max_visits {
+    "You can hold {max_visits} visits at a time in a course. Cancel one to book another."
+  } else {
+    none
+  }
+}

@@ -98,3 +98,7 @@ pub fn Classroom.summary(self) -> List<Text> {
 }
 
 pub fn Classroom.open_sheet(self) -> BrowserTab { @professor.open_tab("/teaching/{@id}") }
+
+pub fn Classroom.open_board(self, student: TestClient) -> BrowserTab {
+  student.open_tab("/courses/{@id}")
+}

@@ -8,8 +8,6 @@ import ./board { Visit }
 import ./booking { Booking, Guest }
 import ./state { State }
 
-const max_visits = 3
-
 // The slot may have changed since the student saw it. They get it if it still suits their request,
 // so two who pick the same empty slot for the same topic end up sharing it.
 export mutation book(
@@ -27,7 +25,7 @@ export mutation book(
     fail calls.invalid("That topic is no longer on the list. Please pick another.")
   }
 
-  check_fair_share(board.my_visits(user, db, tx.now), course_id, slot.card(slot_id), request)
+  check_other_visits(board.my_visits(user, db, tx.now), course_id, slot.card(slot_id), request)
 
   var booking = Booking { request, guests: [Guest { student_id: user.id, note }] }
   if student.booking_to_change(db, tx, slot_id) is some(current) {
@@ -43,22 +41,13 @@ export mutation book(
   db.set_booking(course_id, slot_id, booking)
 }
 
-// One student can't use up the professor's afternoon, or hold two slots for the same moment.
-fn check_fair_share(held: [Visit], course_id: Str, slot: SlotCard, request: Request) {
+fn check_other_visits(held: [Visit], course_id: Str, slot: SlotCard, request: Request) {
   if held.any(visit => visit.slot.span.overlaps(slot.span)) {
     fail calls.invalid("You already have a visit at that time.")
   }
 
-  in_course = held.filter(visit => visit.course.id == course_id)
-  if in_course.any(visit => visit.request.topic() == request.topic()) {
-    fail calls.invalid("You already have a visit for this. Cancel it to pick another time.")
-  }
-
-  if in_course.size >= max_visits {
-    fail calls.invalid(
-      "You can hold {max_visits} visits at a time in a course. Cancel one to book another."
-    )
-  }
+  in_course = held.filter(visit => visit.course.id == course_id).map(visit => visit.request)
+  if request.limit_reached(in_course) is some(reason) { fail calls.invalid(reason) }
 }
 
 // `seen` is what the visit was for, so an old screen can't cancel a later visit in the same slot.

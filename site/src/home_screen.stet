@@ -1,15 +1,18 @@
-// The first screen lists a person's courses.
+// The first screen lists a person's courses, and the visits that they've booked.
 import icons { Icon }
 import ../../src/account
+import ../../src/board
 import ../../src/courses { CourseCard }
 import ./join_course { JoinCourseForm }
 import ./layout { Shell }
 import ./new_course { NewCourseDialog }
+import ./visit_list { VisitList }
 
 view Home() at "/" in Shell {
   live me = await Server.account.me()
   live taught = await Server.courses.taught()
   live taken = await Server.courses.taken()
+  live held = await Server.board.my_visits()
   var is_creating = false
 
   <title>"Your courses"</title>
@@ -35,6 +38,7 @@ view Home() at "/" in Shell {
     for course in @taken { <CourseLink course={course} href="/courses/{course.id}"/> }
     <JoinCourseForm/>
   </div>
+  <VisitList held={@held} names_course={true}/>
   if @is_creating { <NewCourseDialog on.close={@is_creating = false}/> }
 }
 

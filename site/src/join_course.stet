@@ -6,8 +6,8 @@ import ./layout { Shell }
 action join(code: Text) {
   skip if running
 
-  _ = await Server.roster.join(code)
-  router.push("/")
+  id = await Server.roster.join(code)
+  router.push("/courses/{id}")
 }
 
 pub view JoinCourseForm() {

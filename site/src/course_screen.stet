@@ -1,0 +1,85 @@
+// Where a student picks a question, and then a time.
+import icons { Icon }
+import ../../share/requests { Request, Topic }
+import ../../src/board { Board }
+import ./layout { Shell }
+import ./offer_list { OfferList }
+import ./slot_parts { hue, zone_label }
+import ./visit_list { VisitList }
+
+type Question = about(Topic) | private
+
+view CourseScreen(id: Text) at "/courses/{id}" in Shell {
+  live shown = await Server.board.for_course(id)
+  var question: Question? = none
+  var welcomes_company = true
+
+  live request: Request? = match @question {
+    some(:private) => some(:private)
+    some(:about(topic)) if @shown.topics.has(topic) =>
+      some(if @welcomes_company { :shared(topic) } else { :alone(topic) })
+    else => none
+  }
+
+  <title>{@shown.course.title}</title>
+  <header>
+    <hgroup>
+      <h1>{@shown.course.title}</h1>
+      <p>"Office hours with {@shown.course.professor} · {zone_label(@shown.course.zone)}"</p>
+    </hgroup>
+  </header>
+  <VisitList held={@shown.visits}/>
+  <div class="steps">
+    <div class="stack">
+      <h2>"What's your question?"</h2>
+      <Questions shown={@shown} question={edit @question}/>
+    </div>
+    <div class="stack">
+      <div class="row">
+        <h2>"Pick a time"</h2>
+        if @question is some(:about(_)) {
+          <label class="end">
+            <input type="checkbox" role="switch" checked={edit @welcomes_company}/>
+            "Company is welcome"
+          </label>
+        }
+      </div>
+      if @request is some(request) {
+        <OfferList shown={@shown} request={request} on.booked={@question = none}/>
+      } else {
+        <p class="empty">
+          "Pick a question first. If classmates have the same one, you can share their slot."
+        </p>
+      }
+    </div>
+  </div>
+}
+
+view Questions(shown: Board, edit question: Question?) {
+  <div class="questions">
+    for topic in shown.topics {
+      groups = shown.openings.count(opening => opening.group?.topic == topic)
+      <button
+        class="plain question topic-{hue(shown.topics, topic)}"
+        aria-pressed={@question == some(:about(topic))}
+        on.click={@question = :about(topic)}
+      >
+        <i></i>
+        <span class="title">{topic}</span>
+        if shown.visits.any(visit => visit.request.topic() == topic) {
+          <span class="badge success">"Booked"</span>
+        } else if groups > 0 {
+          <span class="badge">{groups.with_noun("group", "groups")}</span>
+        }
+      </button>
+    }
+    <button
+      class="plain question topic-0"
+      aria-pressed={@question is some(:private)}
+      on.click={@question = :private}
+    >
+      <Icon name={icons.lock}/>
+      <span class="title">"Something private"</span>
+    </button>
+  </div>
+}

@@ -1,0 +1,96 @@
+// The times that a student is offered for their question.
+import icons { Icon }
+import time { Date }
+import ../../share/offers { Opening, offers_for }
+import ../../share/requests { Request }
+import ../../src/board { Board }
+import ./book_dialog { BookDialog }
+import ./slot_parts { SeatDots, clock, hue, long_day, short_day }
+
+const days_at_first = 3
+
+pub view OfferList(shown: Board, request: Request, on.booked) {
+  live offered = offers_for(shown.openings, request)
+  live refusal = request.limit_reached(shown.visits.map(visit => visit.request))
+  var chosen: Opening? = none
+
+  if @refusal is some(reason) {
+    <p class="empty">{reason}</p>
+  } else if @offered.is_empty() {
+    <p class="empty">"There's no free time for this right now. New slots will show up here."</p>
+  } else {
+    <div class="stack topic-{hue(shown.topics, request.topic())}">
+      <Groups
+        offered={@offered.filter(offer => offer.group is not none)}
+        on.choose={@chosen = value}
+      />
+      <EmptySlots
+        offered={@offered.filter(offer => offer.group is none)}
+        request={request}
+        on.choose={@chosen = value}
+      />
+    </div>
+  }
+  if @chosen is some(offer) {
+    <BookDialog
+      course={shown.course}
+      offer={offer}
+      request={request}
+      on.booked={on.booked()}
+      on.close={@chosen = none}
+    />
+  }
+}
+
+view Groups(offered: [Opening], on.choose: Opening) {
+  if not offered.is_empty() { <h3>"Already on this topic"</h3> }
+  for offer in offered key offer.slot.id {
+    when: Text = "{short_day(offer.slot.span.day)} at {clock(offer.slot.span)}"
+    <div class="group">
+      <div>
+        <strong>{when}</strong>
+        <small class="muted">"{offer.slot.span.minutes()} min · {offer.slot.place}"</small>
+      </div>
+      <SeatDots taken={offer.group?.size else 0} seats={offer.slot.seats}/>
+      <button class="primary" aria-label="Join {when}" on.click={on.choose(offer)}>"Join"</button>
+    </div>
+  }
+}
+
+table promise_for(request: Request) -> Str {
+  :shared(_) => "Start a group. Classmates with the same question can join you."
+  :alone(_)  => "The slot will be yours alone, and classmates won't see it."
+  :private   => "Classmates will never see who booked it, or why."
+}
+
+view EmptySlots(offered: [Opening], request: Request, on.choose: Opening) {
+  live days = by_day(offered)
+  var shows_all = false
+
+  if offered.is_empty() { return }
+  <hgroup><h3>"Empty slots"</h3><p>{promise_for(request)}</p></hgroup>
+  for position, day in @days.keys() if @shows_all or position < days_at_first key day {
+    <div class="day">
+      <h4>{long_day(day)}</h4>
+      for offer in @days.get(day) else [] key offer.slot.id {
+        <button
+          aria-label="Book {short_day(day)} at {clock(offer.slot.span)}"
+          on.click={on.choose(offer)}
+        >
+          {clock(offer.slot.span)}
+        </button>
+      }
+    </div>
+  }
+  if @days.size > days_at_first and not @shows_all {
+    <button class="ghost" on.click={@shows_all = true}>
+      <Icon name={icons.chevron_down}/>"Show later days"
+    </button>
+  }
+}
+
+fn by_day(offered: [Opening]) -> Map<Date, List<Opening>> {
+  var days = Map<Date, List<Opening>>()
+  for offer in offered { days.get_or_insert(offer.slot.span.day, []).push(offer) }
+  days
+}

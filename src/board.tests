@@ -1,0 +1,121 @@
+import test_tabs { BrowserTab, css }
+import server/scenarios { becomes_true, wait }
+import ../share/timetable { Hours }
+import ./classroom { afternoon, march, open_for_booking }
+import ./main { play }
+
+with scenarios, test_tabs
+
+fn pick(tab: BrowserTab, question: Str) { tab.click(css(".question", showing: question)) }
+
+fn offered(tab: BrowserTab) -> List<Text> {
+  tab.texts(css(".group strong, .group .seats, .day button"))
+}
+
+test "groups on the topic are offered before earlier empty slots, unless company isn't welcome" {
+  play(() => {
+    algebra = open_for_booking()
+    (ann, bo) = (algebra.student("Ann"), algebra.student("Bo"))
+    ann.send(algebra.booking("14:45", :shared("Rings")))
+    bo.send(algebra.booking("14:45", :shared("Rings")))
+    bo.send(algebra.booking("14:15", :shared("Fields")))
+
+    tab = algebra.open_board(algebra.student("Cy"))
+    expect tab.texts(css(".question span"))
+      == ["Rings", "1 group", "Fields", "1 group", "Ideals", "Something private"]
+    pick(tab, "Rings")
+    expect offered(tab) == ["Mon, Mar 1 at 2:45 PM", "2 of 3 seats", "2:00 PM", "2:30 PM"]
+    expect tab.count(css(".seats i")) == 3 and tab.count(css(".seats i.taken")) == 2
+    tab.click("Company is welcome")
+    expect offered(tab) == ["2:00 PM", "2:30 PM"]
+
+    tab.click("Book Mon, Mar 1 at 2:30 PM")
+    tab.click("Book it")
+    expect algebra.line("14:30").request == some(:alone("Rings"))
+    pick(tab, "Rings")
+    expect tab.is_visible("You already have a visit for this. Cancel it to pick another time.")
+  })
+}
+
+test "a student learns a group's names by joining it, but not their notes, and can leave" {
+  play(() => {
+    algebra = open_for_booking()
+    algebra.student("Annika").send(algebra.booking("14:15", :shared("Rings"), note: "I'm lost"))
+    tab = algebra.open_board(algebra.student("Bo"))
+    pick(tab, "Rings")
+    expect not tab.received_text().contains("Annika")
+
+    tab.click("Join Mon, Mar 1 at 2:15 PM")
+    tab.type("Where are you stuck? (optional)", "Part b")
+    tab.click("Join the group")
+    expect tab.texts(css(".visit p, .visit h3"))
+      == ["Mon, Mar 1 at 2:15 PM", "Rings", "Room 4", "With Annika", "Part b"]
+    expect not tab.received_text().contains("I'm lost")
+
+    tab.visit("/")
+    expect tab.has_text(css(".visit"), "Algebra")
+    tab.click("Cancel Mon, Mar 1 at 2:15 PM")
+    tab.click("Cancel my visit")
+    expect not tab.is_visible("Your visits") and algebra.summary() == ["14:15 Rings: Annika"]
+  })
+}
+
+test "a full group and a private visit just drop out of the offers" {
+  play(() => {
+    algebra = open_for_booking()
+    tab = algebra.open_board(algebra.student("Ed"))
+    pick(tab, "Rings")
+    for name in ["Ann", "Bo", "Cy"] {
+      algebra.student(name).send(algebra.booking("14:00", :shared("Rings")))
+    }
+
+    algebra.student("Dimitra").send(algebra.booking("14:30", :private, note: "My grade"))
+    expect becomes_true(5s, () => offered(tab) == ["2:15 PM", "2:45 PM"])
+    expect not tab.received_text().contains("Dimitra")
+      and not tab.received_text().contains("My grade")
+  })
+}
+
+test "of two students who pick the same slot for a private visit, the second is told" {
+  play(() => {
+    algebra = open_for_booking()
+    tabs = ["Ann", "Bo"].map(name => algebra.open_board(algebra.student(name)))
+    for tab in tabs {
+      pick(tab, "Something private")
+      tab.click("Book Mon, Mar 1 at 2:00 PM")
+    }
+
+    tabs[0].click("Book it")
+    wait(3s)
+    tabs[1].click("Book it")
+    expect tabs[0].is_visible("Just you and Noether")
+    expect tabs[1].is_visible("That slot has just been taken. Please pick another time.")
+    expect algebra.summary() == ["14:00 private: Ann"]
+  })
+}
+
+test "a visit is booked once, whatever the network does" {
+  play(() => {
+    algebra = open_for_booking()
+    tab = algebra.open_board(algebra.student("Ann"))
+    pick(tab, "Rings")
+    tab.click("Book Mon, Mar 1 at 2:00 PM")
+    tab.set_network(each(:lost_request(1), :lost_reply(1), :repeat(5s)))
+    tab.click("Book it")
+    wait(45s)
+    expect tab.is_visible("Nobody else has joined yet") and not tab.is_visible("Book it")
+    expect algebra.summary() == ["14:00 Rings: Ann"]
+  })
+}
+
+test "later weeks are a click away" {
+  play(() => {
+    algebra = open_for_booking()
+    _ = algebra.post(Hours { ..afternoon(), day: march(3), weeks: 3 })
+    tab = algebra.open_board(algebra.student("Ann"))
+    pick(tab, "Ideals")
+    expect tab.texts(css("h4")) == ["Monday, Mar 1", "Wednesday, Mar 3", "Wednesday, Mar 10"]
+    tab.click("Show later days")
+    expect tab.is_visible("Wednesday, Mar 17") and offered(tab).size == 16
+  })
+}
