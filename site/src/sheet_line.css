@@ -1,4 +1,4 @@
-.line { display: grid; grid-template-columns: 9.5rem minmax(0, 1fr); gap: 0.25rem 1rem; break-inside: avoid }
+.line { display: grid; grid-template-columns: 9.5rem minmax(0, 1fr); gap: 0.25rem 1rem; margin: 0; break-inside: avoid }
 .line.over { --topic-ink: var(--muted-foreground); --topic-tint: var(--muted) }
 .when { display: grid; align-content: start; justify-items: start; padding-top: 0.3rem; overflow-wrap: anywhere }
 
@@ -16,8 +16,12 @@
 
 .slot.vacant { padding-block: 0.3rem; border: 1px dashed var(--input); background: none }
 .subject { display: flex; flex: 1 1 12rem; flex-wrap: wrap; align-items: center; gap: 0.2rem 0.75rem }
-.subject h3 { color: var(--topic-ink); font-size: 1.1rem }
-.attendee { display: flex; flex-basis: 100%; align-items: baseline; gap: 0.5rem }
+.subject h3 { color: var(--topic-ink); margin: 0; font-size: 1.05rem }
+.attendees { display: flex; flex-basis: 100%; flex-wrap: wrap; gap: 0.35rem 0.5rem }
+.attendees:empty { display: none }
+.attendee { display: flex; align-items: baseline; gap: 0.4rem }
+.attendee:has(.note) { flex-basis: 100% }
+.initials { flex: none; width: 1.5rem; height: 1.5rem; background: var(--card); font-size: 0.65rem }
 .name { margin-inline-end: 0.6rem; font-weight: 500 }
 .note { color: var(--muted-foreground) }
 

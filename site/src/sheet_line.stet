@@ -1,7 +1,7 @@
 // One slot on a professor's sheet.
 import avatar { Avatar }
 import icons { Icon }
-import ../../src/sheet { Line }
+import ../../src/sheet { Attendee, Line }
 import ./slot_parts { SeatDots, clock, hue }
 
 pub view SheetLine(line: Line, current_topics: [Text]) {
@@ -16,17 +16,21 @@ pub view SheetLine(line: Line, current_topics: [Text]) {
     </div>
     <div class="slot" class.vacant={line.request is none}>
       <div class="subject"><Subject line={line}/></div>
-      for attendee in line.attendees {
-        <p class="attendee">
-          <Avatar name={attendee.name}/>
-          <span>
-            <span class="name">{attendee.name}</span>
-            if not attendee.note.is_blank() { <span class="note">{attendee.note}</span> }
-          </span>
-        </p>
-      }
+      <div class="attendees">
+        for attendee in line.attendees { <Person attendee={attendee}/> }
+      </div>
     </div>
   </li>
+}
+
+view Person(attendee: Attendee) {
+  <div class="attendee">
+    <Avatar class="initials" name={attendee.name}/>
+    <span>
+      <span class="name">{attendee.name}</span>
+      if not attendee.note.is_blank() { <span class="note">{attendee.note}</span> }
+    </span>
+  </div>
 }
 
 view Subject(line: Line) {

@@ -71,12 +71,14 @@ view Day(shown: Sheet, current_topics: [Text]) {
       "There are no slots on this day. Post some hours for your students to book."
     </p>
   } else {
-    <Totals lines={shown.lines}/>
-    <ol class="lines">
-      for line in shown.lines key line.slot.id {
-        <SheetLine line={line} current_topics={current_topics}/>
-      }
-    </ol>
+    <div class="day">
+      <ol class="lines">
+        for line in shown.lines key line.slot.id {
+          <SheetLine line={line} current_topics={current_topics}/>
+        }
+      </ol>
+      <Totals lines={shown.lines}/>
+    </div>
   }
 }
 
