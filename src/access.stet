@@ -6,7 +6,7 @@ import server/private_rows { Reader }
 import ./booking { Booking, Glimpse }
 import ./join_codes
 import ./roles
-import ./state { Course, Enrollment, State }
+import ./state { Course, Enrollment, Message, State }
 
 const no_such_course = "That course doesn't exist, or you aren't in it."
 
@@ -94,4 +94,15 @@ pub fn course_with_code(db: State, typed: Str) -> (Text, Course) {
     "No course has that code. Ask your professor for the current one.",
     field: "code",
   )
+}
+
+// Each comes with its id.
+pub fn own_messages(db: State, user: User) -> List<(Text, Message)> {
+  claim before private_rows.read_as(owner) { owner == user.id }
+
+  reader = private_rows.read_as(user.id)
+  db.messages.all()
+    .under(user.id)
+    .to_list()
+    .filter_map(((key, stored)) => { some((key.1, copy (try stored.read(reader)))) })
 }

@@ -58,3 +58,14 @@ pub fn started_slots_are_settled(before: State, after: State, tx: Tx) -> Bool {
     before.slots.get(id) is some(slot) and tx.now < slot.span.starts
   })
 }
+
+pub fn losses_are_told(before: State, after: State, tx: Tx) -> Bool {
+  after.bookings.all_changes(before.bookings, (_, was, now) => {
+    guests_in(was).all(guest => {
+      id = guest.student_id
+      id == tx.user_id
+        or guests_in(now).has(guest)
+        or after.messages.count_under(id) > before.messages.count_under(id)
+    })
+  })
+}

@@ -3,7 +3,7 @@ import ../share/requests { Request }
 import ./booking { booking_of }
 import ./classroom { at, march }
 import ./rules { broken_rule, sample_state, slot_at }
-import ./state { Slot }
+import ./state { Message, Slot }
 
 fn force(edit db: State, slot_id: Str, request: Request, student_ids: [Str]) {
   db.bookings.put(slot_id, Private("algebra", booking_of(request, student_ids)))
@@ -62,4 +62,20 @@ test "once a slot has started, who is in it can't change" {
   expect verdict("di", time: "14:29:59", db => db.bookings.remove("14:30")) == "allowed"
   expect verdict(each("di", "noether"), time: "14:30", db => db.bookings.remove("14:30"))
     == "once a slot has started, who is in it can't change"
+}
+
+fn tell(edit db: State, student_id: Str) {
+  message = Message { course: "Algebra", text: "Sorry.", sent: Moment.epoch() }
+  db.messages.insert((student_id, "1"), Private(student_id, message))
+}
+
+test "nobody loses their slot without being told" {
+  told = each("di", "ann")
+  outcome = verdict("noether", db => {
+    db.bookings.remove("14:30")
+    tell(edit db, told)
+  })
+
+  expect outcome
+    == if told == "di" { "allowed" } else { "nobody loses their slot without being told" }
 }

@@ -7,6 +7,7 @@ import ../share/requests { Note, Request }
 import ../share/timetable { Hours }
 import ./account { joined }
 import ./courses
+import ./inbox
 import ./people { invited }
 import ./posting
 import ./roster
@@ -101,4 +102,8 @@ pub fn Classroom.open_sheet(self) -> BrowserTab { @professor.open_tab("/teaching
 
 pub fn Classroom.open_board(self, student: TestClient) -> BrowserTab {
   student.open_tab("/courses/{@id}")
+}
+
+pub fn updates(student: TestClient) -> List<Text> {
+  student.send(Server.inbox.list()).map(update => update.text)
 }

@@ -17,10 +17,11 @@ import ./people
 import ./routes
 import ./state { database }
 
-// Nothing else can look inside a booking.
+// Nothing else can look inside a booking or a message.
 claim never uses private_rows.read_as except [
   access.as_professor,
   access.as_student,
+  access.own_messages,
   state.State.rules,
 ]
 

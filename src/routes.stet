@@ -5,11 +5,13 @@ import ./account
 import ./account_mail
 import ./board
 import ./courses
+import ./inbox
 import ./people
 import ./posting
 import ./reset
 import ./roster
 import ./sheet
+import ./slot_changes
 import ./state { database }
 import ./topics
 import ./visits
@@ -26,11 +28,13 @@ pub fn add(edit router: backend.Router) {
   account.add_routes(edit router)
   board.add_routes(edit router)
   courses.add_routes(edit router)
+  inbox.add_routes(edit router)
   people.add_routes(edit router)
   posting.add_routes(edit router)
   reset.add_routes(edit router)
   roster.add_routes(edit router)
   sheet.add_routes(edit router)
+  slot_changes.add_routes(edit router)
   topics.add_routes(edit router)
   visits.add_routes(edit router)
   backend.add_sign_out(edit router, database)

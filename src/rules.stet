@@ -44,3 +44,7 @@ pub fn slots_are_apart(before: State, after: State) -> Bool {
     after.slots_during(course.professor_id, slot.span) == [slot]
   })
 }
+
+pub fn only_own_messages(before: State, after: State, tx: Tx) -> Bool {
+  after.messages.all_old_rows(before.messages, message => message.owner == tx.user_id)
+}

@@ -1,8 +1,9 @@
 // These tests break each rule on purpose. The mutations never do, so nothing else would notice if
 // one were weakened or removed.
+import server/private_rows { Private }
 import ../share/timetable { Span }
 import ./classroom { at, march }
-import ./state { Course, Enrollment, Slot }
+import ./state { Course, Enrollment, Message, Slot }
 
 fn course_of(professor_id: Str, code: Str = "NEW") -> Course {
   Course { title: "Algebra", professor_id, zone: "UTC", code }
@@ -80,4 +81,13 @@ test "a professor never has two slots at once" {
     "noether",
     db => db.slots.put("new", slot_at(each("13:46", "14:00", "14:59"))),
   )
+}
+
+test "only its student dismisses a message" {
+  var before = sample_state()
+  message = Message { course: "Algebra", text: "Canceled.", sent: Moment.epoch() }
+  before.messages.insert(("ann", "1"), Private("ann", message))
+  user_id = each("ann", "bo", "noether")
+  broken = broken_rule(before, user_id, Moment.epoch(), db => db.messages.remove(("ann", "1")))
+  expect (broken is none) == (user_id == "ann")
 }

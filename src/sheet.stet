@@ -33,6 +33,14 @@ export query for_day(user: User, db: State, now: Now, course_id: Text, day: Date
   Sheet { day: shown, today, lines, earlier: db.day_before(course_id, shown), days: days.sorted() }
 }
 
+pub const bookings_changed =
+  "Someone has booked or left since you looked. Check the sheet, and try again."
+
+// A line as it is now, for a mutation to compare with what the professor saw.
+pub fn upcoming_line(db: State, professor: Professor, slot_id: Str, now: Moment) -> Line {
+  line(db, professor, db.upcoming_slot(professor.course_id, slot_id, now).card(slot_id), now)
+}
+
 fn line(db: State, professor: Professor, slot: SlotCard, now: Moment) -> Line {
   booking = professor.booking(db, slot.id)
   attendees = (booking?.guests else []).map(guest => {

@@ -68,6 +68,8 @@ pub SlotIndexes is store.Indexes<Text, Slot> {
   }
 }
 
+pub data Message { course: Text, text: Text, sent: Moment }
+
 pub type State {
   // By user id. Show these to others, and not email addresses.
   pub names: store.Table<Text, UserName> = store.Table(),
@@ -76,6 +78,9 @@ pub type State {
 
   // By slot id. A row's owner is its course, so nothing on the outside says who booked it.
   pub bookings: store.Table<Text, Private<Booking>> = store.Table(),
+
+  // By student and id.
+  pub messages: store.Table<(Text, Text), Private<Message>> = store.Table(),
 
   // By course and student.
   pub enrollments: store.Table<(Text, Text), Enrollment, store.InMemory, EnrollmentIndexes> =
@@ -112,7 +117,7 @@ pub State is saved_state.Stored {
   // `proved require`, it's also proved that no mutation breaks it. rules.stet spells each one out.
   fn rules(before: State, after: State, edit tx: saved_state.Tx) {
     // A new table won't compile until it's listed here, as a reminder to give it a rule.
-    State { names: _, courses: _, slots: _, bookings: _, enrollments: _ } = after
+    State { names: _, courses: _, slots: _, bookings: _, messages: _, enrollments: _ } = after
 
     names = tx.keeps_rule(
       "only an admin sets someone else's name",
@@ -169,5 +174,14 @@ pub State is saved_state.Stored {
       booking_rules.started_slots_are_settled(before, after, tx),
     )
     proved require settled
+
+    tx.guard_rule(
+      "nobody loses their slot without being told",
+      booking_rules.losses_are_told(before, after, tx),
+    )
+    tx.guard_rule(
+      "only its student dismisses a message",
+      rules.only_own_messages(before, after, tx),
+    )
   }
 }

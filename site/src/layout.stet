@@ -4,7 +4,9 @@ import icons { Icon }
 import widgets/dialog
 import widgets/toasts
 import ../../src/account
+import ../../src/inbox
 import ./sign_in { SignInAgain }
+import ./updates { Updates }
 
 // Goes around every screen, including the sign-in form.
 pub view Layout(children: view()) {
@@ -28,6 +30,7 @@ pub view Doorway(children: view()) in Layout { <main class="flow narrow">childre
 // Goes around the screens that need an account.
 pub view Shell(children: view()) in Layout {
   live me = await Server.account.me()
+  live unread = await Server.inbox.list()
 
   task live { await Server.follow_changes() }
 
@@ -45,7 +48,10 @@ pub view Shell(children: view()) in Layout {
         </button>
       </div>
     </header>
-    <main class="flow">children()</main>
+    <main class="flow">
+      <Updates unread={@unread}/>
+      children()
+    </main>
   </div>
 }
 

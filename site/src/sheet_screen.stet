@@ -5,6 +5,7 @@ import widgets/tabs
 import ../../src/posting
 import ../../src/sheet { Line, Sheet }
 import ../../src/topics
+import ./cancel_slots { CancelSlotsDialog }
 import ./post_hours { PostHoursDialog }
 import ./sheet_line { SheetLine }
 import ./slot_parts { long_day, short_day }
@@ -50,7 +51,7 @@ view SheetScreen(id: Text, edit day: Date? = none) at "/teaching/{id}" in Teachi
     </button>
   </div>
   <tabs.Panel id="days" class="stack">
-    <Day shown={@shown} current_topics={@current_topics} key={@shown.day}/>
+    <Day course_id={id} shown={@shown} current_topics={@current_topics} key={@shown.day}/>
   </tabs.Panel>
   if @is_posting {
     <PostHoursDialog
@@ -62,10 +63,26 @@ view SheetScreen(id: Text, edit day: Date? = none) at "/teaching/{id}" in Teachi
   }
 }
 
-view Day(shown: Sheet, current_topics: [Text]) {
+view Day(course_id: Str, shown: Sheet, current_topics: [Text]) {
+  live upcoming = shown.lines.filter(line => line.phase is :upcoming)
+  var is_canceling = false
+
   <div class="row">
     <h2>{long_day(shown.day)}</h2>
+    if not @upcoming.is_empty() {
+      <button class="ghost small end" on.click={@is_canceling = true}>
+        <Icon name={icons.calendar_x}/>"Cancel the rest of the day"
+      </button>
+    }
   </div>
+  if @is_canceling {
+    <CancelSlotsDialog
+      course_id={course_id}
+      title="Cancel the rest of {long_day(shown.day)}?"
+      lines={@upcoming}
+      on.close={@is_canceling = false}
+    />
+  }
   if shown.lines.is_empty() {
     <p class="empty">
       "There are no slots on this day. Post some hours for your students to book."
@@ -74,7 +91,7 @@ view Day(shown: Sheet, current_topics: [Text]) {
     <div class="day">
       <ol class="lines">
         for line in shown.lines key line.slot.id {
-          <SheetLine line={line} current_topics={current_topics}/>
+          <SheetLine course_id={course_id} line={line} current_topics={current_topics}/>
         }
       </ol>
       <Totals lines={shown.lines}/>

@@ -1,0 +1,22 @@
+// Tells students when the professor has changed one of their visits.
+import server/backend { Tx, User }
+import server/private_rows { Private }
+import ./access { Professor }
+import ./state { Message, State }
+
+pub data Update { key id: Text, course: Text, text: Text, sent: Moment }
+
+// `text` should only give times and places, since others may see it over the student's shoulder.
+pub fn tell(edit db: State, edit tx: Tx, professor: Professor, student_id: Str, text: Str) {
+  message = Message { course: professor.course.title, text, sent: tx.now }
+  db.messages.insert((student_id, tx.new_id()), Private(student_id, message))
+}
+
+// Gives the oldest first, so that a visit that was moved twice reads in order.
+export query list(user: User, db: State) -> List<Update> {
+  access.own_messages(db, user).map(((id, message)) => {
+    Update { id, course: message.course, text: message.text, sent: message.sent }
+  })
+}
+
+export mutation dismiss(user: User, edit db: State, id: Text) { db.messages.remove((user.id, id)) }

@@ -1,0 +1,64 @@
+import test_tabs { css }
+import server/scenarios { becomes_true, wait }
+import ./classroom { Classroom, open_for_booking, updates }
+import ./main { play }
+
+with scenarios
+
+test "a professor cancels a slot, and just its students are told" with test_tabs {
+  play(() => {
+    algebra = open_for_booking()
+    (ann, bo, cy) = (algebra.student("Ann"), algebra.student("Bo"), algebra.student("Cy"))
+    joining = algebra.booking("14:00", :shared("Rings"))
+    ann.send(joining)
+    bo.send(joining)
+    cy.send(algebra.booking("14:15", :private))
+
+    (office, tab) = (algebra.open_sheet(), algebra.open_board(ann))
+    office.click("Options for 2:00 PM")
+    office.click("Cancel this slot")
+    expect office.is_visible("Ann and Bo will be told to book another time.")
+    office.click("Cancel 1 slot")
+    expect office.texts(css(".when strong")) == ["2:15 PM", "2:30 PM", "2:45 PM"]
+    expect cy.send(joining) fails e and e.message == "That slot has been canceled."
+
+    news = "Your visit on Monday, March 1 at 2:00 PM was canceled. Please book another time."
+    expect becomes_true(5s, () => tab.is_visible(news) and not tab.is_visible("Your visits"))
+    wait(1s)
+    tab.click("Got it")
+    expect updates(ann).is_empty() and updates(bo) == [news] and updates(cy).is_empty()
+  })
+}
+
+test "canceling the rest of a day keeps the slots that have started" with test_tabs {
+  play(() => {
+    algebra = open_for_booking()
+    wait(5h + 20m)
+    office = algebra.open_sheet()
+    office.click("Cancel the rest of the day")
+    office.click("Cancel 2 slots")
+    expect office.texts(css(".when strong")) == ["2:00 PM", "2:15 PM"]
+    expect not office.is_visible("Options for 2:15 PM")
+    expect algebra.professor.send(
+      Server.slot_changes.cancel(algebra.id, Seen.of(algebra.lines()))
+    ) fails e and e.message == "That slot has already started."
+  })
+}
+
+test "slots aren't canceled from a stale sheet, twice over, or by anyone else" {
+  play(() => {
+    (algebra, logic) = (open_for_booking(), Classroom("Hilbert"))
+    (ann, stale) = (algebra.student("Ann"), Seen.of(algebra.lines()))
+    ann.send(algebra.booking("14:45", :private))
+    expect algebra.professor.send(Server.slot_changes.cancel(algebra.id, stale)) fails e
+      and e.message.contains("has booked or left since")
+
+    (fresh, twice) = (Seen.of(algebra.lines()), Seen.of(algebra.lines() + algebra.lines()))
+    expect algebra.professor.send(Server.slot_changes.cancel(algebra.id, twice)) fails e
+      and e.kind is :not_found
+    expect ann.send(Server.slot_changes.cancel(algebra.id, fresh)) fails e and e.kind is :forbidden
+    expect logic.professor.send(Server.slot_changes.cancel(logic.id, fresh)) fails e
+      and e.kind is :not_found
+    expect algebra.lines().size == 4 and updates(ann).is_empty()
+  })
+}
