@@ -69,3 +69,19 @@ pub fn losses_are_told(before: State, after: State, tx: Tx) -> Bool {
     })
   })
 }
+
+pub fn moves_are_merges(before: State, after: State, tx: Tx) -> Bool {
+  after.bookings.all_changes(before.bookings, (id, was, now) => {
+    moved = guests_in(now)
+      .filter(guest => guest.student_id != tx.user_id and not guests_in(was).has(guest))
+    if moved.is_empty() { return true }
+
+    (some(slot), some(hosts)) = (before.slots.get(id), opened(was)) else return false
+    before.slots_on(slot.course_id, slot.span.day).any(source => {
+      opened(before.bookings.get(source.id)) is some(group)
+        and group.request == hosts.request
+        and group.guests == moved
+        and not after.bookings.has(source.id)
+    })
+  })
+}

@@ -79,3 +79,21 @@ test "nobody loses their slot without being told" {
   expect outcome
     == if told == "di" { "allowed" } else { "nobody loses their slot without being told" }
 }
+
+// The professor empties one slot, tells everyone, and says who is then in a group on rings.
+fn verdict_on_move(from: Str, into: Str, student_ids: [Str]) -> Text {
+  verdict("noether", db => {
+    db.bookings.remove(from)
+    force(edit db, into, :shared("Rings"), student_ids)
+    for id in ["ann", "bo", "cy", "di"] { tell(edit db, id) }
+  })
+}
+
+test "a student is only moved with their whole group, to their topic on their day" {
+  rule = "a student is only moved with their whole group, to their topic on their day"
+  expect verdict_on_move("14:00", "14:15", ["cy", "ann", "bo"]) == "allowed"
+  expect verdict_on_move("14:00", "14:15", ["cy", "ann"]) == rule
+  expect verdict_on_move("14:30", "14:15", ["cy", "di"]) == rule
+  expect verdict_on_move("14:45", "14:00", ["ann", "bo", "cy"]) == rule
+  expect verdict_on_move("14:15", "14:45", ["cy"]) == rule
+}

@@ -6,6 +6,7 @@ import ./account_mail
 import ./board
 import ./courses
 import ./inbox
+import ./merging
 import ./people
 import ./posting
 import ./reset
@@ -29,6 +30,7 @@ pub fn add(edit router: backend.Router) {
   board.add_routes(edit router)
   courses.add_routes(edit router)
   inbox.add_routes(edit router)
+  merging.add_routes(edit router)
   people.add_routes(edit router)
   posting.add_routes(edit router)
   reset.add_routes(edit router)

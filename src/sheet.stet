@@ -13,12 +13,15 @@ pub type Phase = upcoming | under_way | over
 // An empty slot has no `request`.
 pub data Line { slot: SlotCard, phase: Phase, request: Request?, attendees: List<Attendee> }
 
+pub data Merge { from_id: Text, into_id: Text }
+
 pub data Sheet {
   day: Date,
   today: Date,
   lines: List<Line>,
-  earlier: Date?,    // the last day before this one that has slots
-  days: List<Date>,  // this day, and each from today on that has slots
+  merges: List<Merge>,  // each way that one of these groups could move into another
+  earlier: Date?,       // the last day before this one that has slots
+  days: List<Date>,     // this day, and each from today on that has slots
 }
 
 // With no `day`, this gives today, or else the next day that has slots.
@@ -30,7 +33,29 @@ export query for_day(user: User, db: State, now: Now, course_id: Text, day: Date
   if not days.has(shown) { days.push(shown) }
 
   lines = db.slots_on(course_id, shown).map(slot => line(db, professor, slot, now))
-  Sheet { day: shown, today, lines, earlier: db.day_before(course_id, shown), days: days.sorted() }
+  merges = possible_merges(db, professor, lines)
+  Sheet {
+    day: shown,
+    today,
+    lines,
+    merges,
+    earlier: db.day_before(course_id, shown),
+    days: days.sorted(),
+  }
+}
+
+fn possible_merges(db: State, professor: Professor, lines: [Line]) -> List<Merge> {
+  movable = lines.filter(line => line.phase is :upcoming and line.request is some(:shared(_)))
+  groups = movable.filter_map(line => some((line.slot, try professor.booking(db, line.slot.id))))
+  var merges = List<Merge>()
+  for (from, movers) in groups {
+    for (into, hosts) in groups {
+      _ = hosts.joined_by(movers, into.seats) catch _ { continue }
+      merges.push(Merge { from_id: from.id, into_id: into.id })
+    }
+  }
+
+  merges
 }
 
 pub const bookings_changed =

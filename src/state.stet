@@ -176,6 +176,10 @@ pub State is saved_state.Stored {
     proved require settled
 
     tx.guard_rule(
+      "a student is only moved with their whole group, to their topic on their day",
+      booking_rules.moves_are_merges(before, after, tx),
+    )
+    tx.guard_rule(
       "nobody loses their slot without being told",
       booking_rules.losses_are_told(before, after, tx),
     )

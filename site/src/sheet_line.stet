@@ -2,10 +2,11 @@
 import avatar { Avatar }
 import icons { Icon }
 import ../../src/sheet { Attendee, Line }
+import ./merge_groups { MoveGroup }
 import ./slot_menu { SlotMenu }
 import ./slot_parts { SeatDots, clock, hue }
 
-pub view SheetLine(course_id: Str, line: Line, current_topics: [Text]) {
+pub view SheetLine(course_id: Str, line: Line, targets: [Line], current_topics: [Text]) {
   <li
     class="line topic-{hue(current_topics, line.request?.topic())}"
     class.over={line.phase is :over}
@@ -17,6 +18,7 @@ pub view SheetLine(course_id: Str, line: Line, current_topics: [Text]) {
     </div>
     <div class="slot" class.vacant={line.request is none}>
       <div class="subject"><Subject line={line}/></div>
+      <MoveGroup course_id={course_id} line={line} targets={targets}/>
       if line.phase is :upcoming { <SlotMenu course_id={course_id} line={line}/> }
       <div class="attendees">
         for attendee in line.attendees { <Person attendee={attendee}/> }

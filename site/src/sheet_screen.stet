@@ -91,12 +91,22 @@ view Day(course_id: Str, shown: Sheet, current_topics: [Text]) {
     <div class="day">
       <ol class="lines">
         for line in shown.lines key line.slot.id {
-          <SheetLine course_id={course_id} line={line} current_topics={current_topics}/>
+          <SheetLine
+            course_id={course_id}
+            line={line}
+            targets={merge_targets(shown, line)}
+            current_topics={current_topics}
+          />
         }
       </ol>
       <Totals lines={shown.lines}/>
     </div>
   }
+}
+
+fn merge_targets(shown: Sheet, from: Line) -> List<Line> {
+  ids = shown.merges.filter(merge => merge.from_id == from.slot.id).map(merge => merge.into_id)
+  shown.lines.filter(line => ids.has(line.slot.id))
 }
 
 view Totals(lines: [Line]) {

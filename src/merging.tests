@@ -1,0 +1,135 @@
+import calls { ExportCall }
+import tasks
+import test_tabs { css }
+import server/scenarios { wait }
+import ../share/timetable { Hours }
+import ./classroom { Classroom, afternoon, at, march, open_for_booking, updates }
+import ./main { play }
+
+with scenarios
+
+pub fn moving(course: Classroom, from: Str, into: Str) -> ExportCall<()> {
+  Server.merging.merge(course.id, Seen.of(Pair {
+    from: course.line(from),
+    into: course.line(into),
+  }))
+}
+
+test "a professor moves a group, which keeps its notes, is told, and frees its slot"
+    with test_tabs {
+  play(() => {
+    algebra = open_for_booking()
+    (ann, bo, cy) = (algebra.student("Ann"), algebra.student("Bo"), algebra.student("Cy"))
+    ann.send(algebra.booking("14:00", :shared("Rings")))
+    ann.send(algebra.booking("14:15", :shared("Fields")))
+    bo.send(algebra.booking("14:30", :shared("Rings"), note: "Part b"))
+    cy.send(algebra.booking("14:30", :shared("Rings")))
+    algebra.student("Di").send(algebra.booking("14:45", :alone("Rings")))
+
+    office = algebra.open_sheet()
+    expect office.count(css(".move")) == 2 and office.is_visible("Move the 2:00 PM group")
+    office.click("Move the 2:30 PM group")
+    expect office.is_visible("Bo and Cy will be told, and 2:30 PM will be free to book.")
+    expect office.texts(css(".target div > *")) == ["With Ann", "That fills 3 of 3 seats."]
+    office.click("Move to 2:00 PM")
+    expect office.is_visible("Moved Bo and Cy to 2:00 PM.") and not office.is_visible("Back")
+    expect office.count(css(".move")) == 0 and office.is_visible("Part b")
+    expect algebra.summary() == ["14:00 Rings: Ann, Bo, Cy", "14:15 Fields: Ann", "14:45 Rings: Di"]
+
+    told = "Your visit on Monday, March 1 at 2:30 PM has moved to 2:00 PM (Room 4), to join classmates with the same question."
+    expect updates(ann).is_empty() and updates(bo) == [told] and updates(cy) == [told]
+    cy.send(algebra.booking("14:30", :shared("Ideals")))
+  })
+}
+
+test "a merge that the sheet doesn't offer is refused with its reason, and moves nobody" {
+  play(() => {
+    algebra = open_for_booking()
+    _ = algebra.post(Hours { ..afternoon(), from: at("15:00"), until: at("15:30") })
+    (ann, bo, cy) = (algebra.student("Ann"), algebra.student("Bo"), algebra.student("Cy"))
+    for student in [copy ann, bo] { student.send(algebra.booking("14:00", :shared("Rings"))) }
+    for student in [copy cy, algebra.student("Di")] {
+      student.send(algebra.booking("14:15", :shared("Rings")))
+    }
+
+    ann.send(algebra.booking("14:30", :shared("Fields")))
+    cy.send(algebra.booking("14:45", :alone("Fields")))
+    cy.send(algebra.booking("15:00", :private))
+
+    before = algebra.summary()
+    expect algebra.professor.send(Server.sheet.for_day(algebra.id, none)).merges.is_empty()
+    for (first, second, reason) in [
+      ("14:00", "14:15", "enough seats"),
+      ("14:15", "14:30", "different topics"),
+      ("14:30", "14:45", "welcome company"),
+      ("14:30", "15:00", "welcome company"),
+      ("14:30", "15:15", "is empty"),
+      ("14:30", "14:30", "already in that slot"),
+    ] {
+      for call in [moving(algebra, first, second), moving(algebra, second, first)] {
+        expect algebra.professor.send(call) fails e and e.message.contains(reason)
+      }
+    }
+
+    expect algebra.summary() == before and updates(ann).is_empty()
+  })
+}
+
+test "only the professor moves a group, within its day, and before either slot starts" {
+  play(() => {
+    algebra = open_for_booking()
+    _ = algebra.post(Hours { ..afternoon(), day: march(2) })
+    ann = algebra.student("Ann")
+    ann.send(algebra.booking("14:00", :shared("Rings")))
+    algebra.student("Bo").send(algebra.booking("14:45", :shared("Rings")))
+    algebra.student("Cy").send(algebra.booking("14:00", :shared("Rings"), day: march(2)))
+
+    (earlier, later) = (moving(algebra, "14:45", "14:00"), moving(algebra, "14:00", "14:45"))
+    expect ann.send(later) fails e and e.kind is :forbidden
+    expect Classroom("Hilbert").professor.send(later) fails e and e.kind is :not_found
+
+    overnight = Seen.of(Pair { from: algebra.line("14:00"), into: algebra.line("14:00", march(2)) })
+    expect algebra.professor.send(Server.merging.merge(algebra.id, overnight)) fails e
+      and e.message == "A group can only move within its day."
+
+    wait(5h + 5m)
+    expect algebra.professor.send(Server.sheet.for_day(algebra.id, none)).merges.is_empty()
+    for call in [earlier, later] {
+      expect algebra.professor.send(call) fails e and e.message == "That slot has already started."
+    }
+  })
+}
+
+test "a student who joined after the professor looked isn't moved unseen" {
+  play(() => {
+    algebra = open_for_booking()
+    algebra.student("Ann").send(algebra.booking("14:00", :shared("Rings")))
+    algebra.student("Bo").send(algebra.booking("14:15", :shared("Rings")))
+    stale = moving(algebra, "14:15", "14:00")
+    algebra.student("Cy").send(algebra.booking("14:15", :shared("Rings")))
+    expect algebra.professor.send(stale) fails e and e.message.contains("has booked or left since")
+  })
+}
+
+test "when a merge and a student race for the last seat, one gets it and nobody is dropped" {
+  play(() => {
+    algebra = open_for_booking()
+    joining = algebra.booking("14:00", :shared("Rings"))
+    for name in ["Ann", "Bo"] { algebra.student(name).send(joining) }
+    algebra.student("Cy").send(algebra.booking("14:15", :shared("Rings")))
+
+    racers = [
+      (copy algebra.professor, moving(algebra, "14:15", "14:00")),
+      (algebra.student("Di"), joining),
+    ]
+    won = simulate(
+      only: [],
+      () => tasks.map_index(2, i => racers[i].0.post_call(racers[i].1).status() == 200),
+    )
+    if won[0] {
+      expect not won[1] and algebra.summary() == ["14:00 Rings: Ann, Bo, Cy"]
+    } else {
+      expect won[1] and algebra.summary() == ["14:00 Rings: Ann, Bo, Di", "14:15 Rings: Cy"]
+    }
+  })
+}
