@@ -15,7 +15,7 @@ pub type Place = Text
 pub data Span { day: Date, from: TimeOfDay, starts: Moment, ends: Moment }
 
 // What everyone in a course may know about a slot.
-pub data SlotCard { key id: Text, span: Span, place: Text, seats: Int }
+pub data SlotCard { key id: Text, span: Span, place: Place, seats: Seats }
 
 // What a professor posts.
 pub data Hours {

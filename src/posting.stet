@@ -3,7 +3,7 @@ import calls
 import time { Date, TimeOfDay }
 import zone
 import server/backend { Now, Tx, User }
-import ../share/timetable { Hours, Minutes, Place, Seats, SlotCard, Span, slot_count }
+import ../share/timetable { Hours, Minutes, SlotCard, Span, slot_count }
 import ./access
 import ./state { Slot, State }
 import ./wording
@@ -94,8 +94,8 @@ fn repeat_of(slots: [SlotCard], today: Date) -> Hours? {
     from: first.span.from,
     until: last.span.from.plus(last.span.ends - last.span.starts),
     minutes: try Minutes.of(first.span.minutes()),
-    seats: try Seats.of(first.seats),
-    place: try Place.of(first.place),
+    seats: first.seats,
+    place: first.place,
     weeks: 1,
   }
 }

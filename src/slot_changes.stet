@@ -1,10 +1,11 @@
 // What a professor can do to slots that are already posted.
-import calls { Seen }
+import calls { Edit, Seen }
 import server/backend { Tx, User }
-import ./access
+import ../share/timetable { Place, Seats }
+import ./access { Professor }
 import ./inbox
 import ./sheet { Line }
-import ./state { State }
+import ./state { Slot, State }
 import ./wording
 
 // This is refused if anyone has booked or left since the professor looked.
@@ -28,5 +29,46 @@ export mutation cancel(
     text: Text =
       "Your visit on {wording.day_and_time(slot.span)} was canceled. Please book another time."
     for attendee in line.attendees { inbox.tell(edit db, edit tx, professor, attendee.id, text) }
+  }
+}
+
+pub data Setup { place: Place, seats: Seats }
+
+// With `moves_later_slots`, the rest of that day's slots get this place too.
+export mutation rearrange(
+  user: User,
+  edit db: State,
+  edit tx: Tx,
+  course_id: Text,
+  slot_id: Text,
+  change: Edit<Setup>,
+  moves_later_slots: Bool,
+) -> Setup {
+  professor = access.as_professor(db, user, course_id)
+  slot = db.upcoming_slot(course_id, slot_id, tx.now)
+  setup = change.over(Setup { place: slot.place, seats: slot.seats })
+  booked = professor.booking(db, slot_id)?.guests.size else 0
+  if setup.seats < booked {
+    fail calls.invalid("{booked} students have already booked this slot.", field: "seats")
+  }
+
+  db.slots.put(slot_id, Slot { ..slot, seats: setup.seats })
+  for other in db.slots_on(course_id, slot.span.day) {
+    if other.id == slot_id or (moves_later_slots and other.span.starts > slot.span.starts) {
+      relocate(edit db, edit tx, professor, other.id, setup.place)
+    }
+  }
+
+  setup
+}
+
+fn relocate(edit db: State, edit tx: Tx, professor: Professor, slot_id: Str, place: Place) {
+  slot = db.upcoming_slot(professor.course_id, slot_id, tx.now)
+  if slot.place == place { return }
+
+  db.slots.put(slot_id, Slot { ..slot, place })
+  text: Text = "Your visit on {wording.day_and_time(slot.span)} has a new place: {place}"
+  for guest in professor.booking(db, slot_id)?.guests else [] {
+    inbox.tell(edit db, edit tx, professor, guest.student_id, text)
   }
 }

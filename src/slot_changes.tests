@@ -62,3 +62,50 @@ test "slots aren't canceled from a stale sheet, twice over, or by anyone else" {
     expect algebra.lines().size == 4 and updates(ann).is_empty()
   })
 }
+
+test "another seat lets two groups merge, and no seat is taken from a student" with test_tabs {
+  play(() => {
+    algebra = open_for_booking()
+    for (name, time) in [("Ann", "14:00"), ("Bo", "14:00"), ("Cy", "14:15"), ("Di", "14:15")] {
+      algebra.student(name).send(algebra.booking(time, :shared("Rings")))
+    }
+
+    office = algebra.open_sheet()
+    expect office.count(css(".move")) == 0
+    office.click("Options for 2:00 PM")
+    office.click("Change seats or place")
+    office.type("Seats", "1")
+    office.click("Save")
+    expect office.is_visible("2 students have already booked this slot.")
+    office.type("Seats", "4")
+    office.click("Save")
+
+    expect not office.is_visible("Move the 2:00 PM group")
+    office.click("Move the 2:15 PM group")
+    office.click("Move to 2:00 PM")
+    expect office.is_visible("4 of 4 seats")
+  })
+}
+
+test "a new place is told to just the students whose slots it changes" {
+  play(() => {
+    algebra = open_for_booking()
+    students = ["Ann", "Bo", "Cy"].map(name => algebra.student(name))
+    for i, time in ["14:00", "14:15", "14:45"] { students[i].send(algebra.booking(time, :private)) }
+
+    moves_later_slots = each(true, false)
+    change = Edit.of(Setup { place: "Room 4", seats: 3 }, Setup { place: "Library", seats: 1 })
+    call =
+      Server.slot_changes.rearrange(algebra.id, algebra.slot_id("14:15"), change, moves_later_slots)
+    expect students[1].send(call) fails e and e.kind is :forbidden
+    _ = algebra.professor.send(call)
+
+    later = if moves_later_slots { "Library, 3" } else { "Room 4, 3" }
+    expect algebra.lines().map(line => "{line.slot.place}, {line.slot.seats}")
+      == ["Room 4, 3", "Library, 1", later, later]
+    expect updates(students[0]).is_empty()
+    expect updates(students[1])
+      == ["Your visit on Monday, March 1 at 2:15 PM has a new place: Library"]
+    expect updates(students[2]).is_empty() != moves_later_slots
+  })
+}
