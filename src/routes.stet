@@ -6,6 +6,7 @@ import ./account_mail
 import ./board
 import ./courses
 import ./inbox
+import ./inbox_mail
 import ./merging
 import ./people
 import ./posting
@@ -42,6 +43,7 @@ pub fn add(edit router: backend.Router) {
   backend.add_sign_out(edit router, database)
   router.background(() => account_mail.send_codes(database))
   router.background(() => account_mail.send_links(database))
+  router.background(() => inbox_mail.send_letters())
 }
 
 // Says who sent each request.
