@@ -1,4 +1,4 @@
-// Who is in a course, and how they get in.
+// Who is in a course, and how they get in and out.
 import calls
 import fields
 import server/backend { Tx, User }
@@ -7,6 +7,8 @@ import ./account
 import ./courses { CourseCard }
 import ./join_codes
 import ./state { Course, Enrollment, State }
+import ./inbox
+import ./booking
 
 pub data RosterRow { key id: Text, name: Text, email: Text }
 pub RosterRow is fields.Fields
@@ -47,4 +49,41 @@ export mutation replace_code(user: User, edit db: State, edit tx: Tx, course_id:
     ..professor.course,
     code: join_codes.from_secret(tx.new_id()),
   })
+}
+
+// Leaving a course gives up the student's upcoming seats in it.
+export mutation leave(user: User, edit db: State, edit tx: Tx, course_id: Text) {
+  student = access.as_student(db, user, course_id)
+  for slot in db.unfinished_slots(course_id, tx.now) {
+    free_seat(edit db, tx, slot.id, student.booking_to_change(db, tx, slot.id), user.id)
+  }
+
+  db.enrollments.remove((course_id, user.id))
+}
+
+export mutation remove(user: User, edit db: State, edit tx: Tx, course_id: Text, student_id: Text) {
+  professor = access.as_professor(db, user, course_id)
+  if not db.enrollments.has((course_id, student_id)) {
+    fail calls.not_found("That student has already left.")
+  }
+
+  for slot in db.unfinished_slots(course_id, tx.now) {
+    free_seat(edit db, tx, slot.id, professor.booking(db, slot.id), student_id)
+  }
+
+  db.enrollments.remove((course_id, student_id))
+  inbox.tell(
+    edit db,
+    edit tx,
+    professor,
+    student_id,
+    "You were removed from this course, and any upcoming visits were canceled.",
+  )
+}
+
+fn free_seat(edit db: State, tx: Tx, slot_id: Str, booking: booking.Booking?, student_id: Str) {
+  slot = db.slots.get(slot_id) else return
+  if tx.now < slot.span.starts and booking is some(current) and current.has(student_id) {
+    db.set_booking(slot.course_id, slot_id, current.without(student_id))
+  }
 }

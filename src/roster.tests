@@ -1,7 +1,7 @@
 import test_tabs { css, open_tab }
-import server/scenarios
+import server/scenarios { wait }
 import ./account { join_by_form, joined, signed_in }
-import ./classroom { Classroom }
+import ./classroom { Classroom, open_for_booking, updates }
 import ./main { play }
 
 with scenarios
@@ -31,7 +31,8 @@ test "a newcomer follows the professor's link, and the roster lists them" with t
     join_by_form(tab, "Ann")
     tab.click("Join this course")
     office.reload()
-    expect office.texts(css("tbody td")) == ["Ann", "Ann@example.com", "Bo", "Bo@example.com"]
+    expect office.texts(css("tbody td"))
+      == ["Ann", "Ann@example.com", "", "Bo", "Bo@example.com", ""]
   })
 }
 
@@ -57,5 +58,46 @@ test "only its professor sees a roster or replaces a code, and they can't join" 
 
     expect algebra.professor.send(Server.roster.join(algebra.code())) fails e
       and e.message.contains("your own course")
+  })
+}
+
+test "a student who leaves or is removed gives up their upcoming seats, and nobody else's"
+    with test_tabs {
+  play(() => {
+    algebra = open_for_booking()
+    ann = algebra.student("Ann")
+    ann.send(algebra.booking("14:00", :alone("Fields")))
+    ann.send(algebra.booking("14:30", :shared("Rings")))
+    ann.send(algebra.booking("14:45", :private))
+    algebra.student("Bo").send(algebra.booking("14:30", :shared("Rings")))
+    wait(5h + 5m)
+
+    is_removed = each(true, false)
+    if is_removed {
+      office = algebra.professor.open_tab("/teaching/{algebra.id}/students")
+      office.click("Remove Ann@example.com")
+      office.click("Remove from the course")
+    } else {
+      tab = algebra.open_board(ann)
+      tab.click("Leave course")
+      tab.click("Leave")
+      expect tab.address() == "/"
+    }
+
+    expect algebra.summary() == ["14:00 Fields: Ann", "14:30 Rings: Bo"]
+    expect ann.send(algebra.booking("14:45", :private)) fails e and e.kind is :not_found
+    expect updates(ann).size == if is_removed { 1 } else { 0 }
+  })
+}
+
+test "a student can't remove a classmate, and a professor can't remove a stranger" {
+  play(() => {
+    (algebra, logic) = (Classroom(), Classroom("Hilbert"))
+    _ = algebra.student("Ann")
+    ann_id = copy algebra.professor.send(Server.roster.list(algebra.id)).students[0].id
+    expect algebra.student("Bo").send(Server.roster.remove(algebra.id, ann_id)) fails e
+      and e.kind is :forbidden
+    expect logic.professor.send(Server.roster.remove(logic.id, ann_id)) fails e
+      and e.kind is :not_found
   })
 }

@@ -1,13 +1,31 @@
 // Where a student picks a question, and then a time.
 import icons { Icon }
+import router
+import widgets/dialog
 import ../../share/requests { Request, Topic }
 import ../../src/board { Board }
+import ../../src/roster
 import ./layout { Shell }
 import ./offer_list { OfferList }
 import ./slot_parts { hue, zone_label }
 import ./visit_list { VisitList }
 
 type Question = about(Topic) | private
+
+action leave(course_id: Text) {
+  skip if running
+
+  detail = "Your upcoming visits will be canceled, and you'll need the code to come back."
+  if await dialog.confirm(
+    "Leave this course?",
+    detail: detail,
+    accept: "Leave",
+    is_destructive: true,
+  ) {
+    await Server.roster.leave(course_id)
+    router.push("/")
+  }
+}
 
 view CourseScreen(id: Text) at "/courses/{id}" in Shell {
   live shown = await Server.board.for_course(id)
@@ -27,6 +45,7 @@ view CourseScreen(id: Text) at "/courses/{id}" in Shell {
       <h1>{@shown.course.title}</h1>
       <p>"Office hours with {@shown.course.professor} · {zone_label(@shown.course.zone)}"</p>
     </hgroup>
+    <button class="ghost small" on.click={leave(id)}>"Leave course"</button>
   </header>
   <VisitList held={@shown.visits}/>
   <div class="steps">

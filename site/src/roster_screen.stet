@@ -4,16 +4,47 @@ import icons { Icon }
 import extra/data_table { DataTable }
 import widgets/dialog
 import widgets/toasts
-import ../../src/roster
+import ../../src/roster { RosterRow }
 import ./teaching_layout { Teaching }
 
 view RosterScreen(id: Text) at "/teaching/{id}/students" in Teaching {
   live class_list = await Server.roster.list(id)
-  live columns = [data_table.column("name", "Name"), data_table.column("email", "Email")]
+  live columns = [
+    data_table.column("name", "Name"), data_table.column("email", "Email"),
+    data_table.actions_column("Actions"),
+  ]
   live table = data_table.table(@class_list.students, row => row.id, @columns, default_sort: "name")
 
   <CodeCard course_id={id} code={@class_list.code}/>
-  <DataTable table={@table} label="Students" empty="Nobody has joined yet."/>
+  <DataTable table={@table} label="Students" empty="Nobody has joined yet.">
+    view cell(student, field) {
+      if field == "actions" {
+        <RemoveButton course_id={id} student={student}/>
+      } else {
+        {@table.cell_text(student, field)}
+      }
+    }
+  </DataTable>
+}
+
+view RemoveButton(course_id: Str, student: RosterRow) {
+  action remove() {
+    skip if running
+
+    detail = "Their upcoming visits will be canceled. To keep them from joining again, replace the code too."
+    if await dialog.confirm(
+      "Remove {student.name}?",
+      detail: detail,
+      accept: "Remove from the course",
+      is_destructive: true,
+    ) {
+      await Server.roster.remove(course_id, student.id)
+    }
+  }
+
+  <button class="ghost icon small" aria-label="Remove {student.email}" on.click={remove()}>
+    <Icon name={icons.user_minus}/>
+  </button>
 }
 
 view CodeCard(course_id: Str, code: Str) {
