@@ -25,5 +25,5 @@ The brief leaves these open. Each says what the app does today.
 - A student is offered the slots where their topic is already being discussed, and then the empty ones.
 - Nobody loses their slot, or is moved, without being told.
 - A note to the professor is seen only by the professor and whoever wrote it.
-- Once a slot has started, who is in it can't change.
+- Once a slot has started, who is in it can't change, until the whole course is deleted.
 - A professor never has two slots at once, even in different courses.

@@ -4,7 +4,7 @@ import server/private_rows { Private }
 import server/saved_state { Tx }
 import ./booking { Booking, Guest }
 import ./rules { teaches }
-import ./state { State }
+import ./state { Slot, State }
 
 fn opened(row: Private<Booking>?) -> Booking? {
   stored = try row
@@ -53,14 +53,22 @@ pub fn students_act_for_themselves(before: State, after: State, tx: Tx) -> Bool 
   })
 }
 
+// Deleting a course erases the slots that are over, which takes nothing from their students.
+fn is_being_erased(slot: Slot, after: State, tx: Tx) -> Bool {
+  slot.span.ends <= tx.now and not after.courses.has(slot.course_id)
+}
+
 pub fn started_slots_are_settled(before: State, after: State, tx: Tx) -> Bool {
-  after.bookings.all_changes(before.bookings, (id, _, _) => {
-    before.slots.get(id) is some(slot) and tx.now < slot.span.starts
+  after.bookings.all_changes(before.bookings, (id, _, now) => {
+    slot = before.slots.get(id) else return false
+    tx.now < slot.span.starts or (now is none and is_being_erased(slot, after, tx))
   })
 }
 
 pub fn losses_are_told(before: State, after: State, tx: Tx) -> Bool {
-  after.bookings.all_changes(before.bookings, (_, was, now) => {
+  after.bookings.all_changes(before.bookings, (slot_id, was, now) => {
+    if before.slots.get(slot_id) is some(slot) and is_being_erased(slot, after, tx) { return true }
+
     guests_in(was).all(guest => {
       id = guest.student_id
       id == tx.user_id

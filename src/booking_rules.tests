@@ -97,3 +97,13 @@ test "a student is only moved with their whole group, to their topic on their da
   expect verdict_on_move("14:45", "14:00", ["ann", "bo", "cy"]) == rule
   expect verdict_on_move("14:15", "14:45", ["cy"]) == rule
 }
+
+test "deleting a course only erases a booking unannounced once it's over" {
+  time = each("09:00", "14:44", "14:45")
+  outcome = verdict("noether", time: time, db => {
+    db.bookings.remove("14:30")
+    db.courses.remove("algebra")
+  })
+
+  expect (outcome == "allowed") == (time == "14:45")
+}

@@ -1,5 +1,5 @@
-// Creating and listing courses.
-import calls
+// Listing, creating, renaming and deleting courses.
+import calls { Edit }
 import tzdata
 import server/backend { Tx, User }
 import ./access
@@ -7,7 +7,7 @@ import ./account
 import ./join_codes
 import ./state { Course, CourseTitle, State }
 
-pub data CourseCard { key id: Text, title: Text, professor: Text, zone: Text }
+pub data CourseCard { key id: Text, title: CourseTitle, professor: Text, zone: Text }
 
 pub fn card(db: State, id: Str, course: Course) -> CourseCard {
   professor = account.name_of(db, course.professor_id)
@@ -45,4 +45,38 @@ export mutation create(
   code = join_codes.from_secret(tx.new_id())
   db.courses.insert(id, Course { title, professor_id: user.id, zone, code })
   id
+}
+
+export mutation rename(
+  user: User,
+  edit db: State,
+  id: Text,
+  change: Edit<CourseTitle>,
+) -> CourseTitle {
+  course = access.as_professor(db, user, id).course
+  title = change.over(course.title)
+  db.courses.put(id, Course { ..course, title })
+  title
+}
+
+// Erases a course that's over, with its roster and every note in it.
+export mutation delete(user: User, edit db: State, edit tx: Tx, id: Text) {
+  _ = access.as_professor(db, user, id)
+  for slot_id in db.slots.all_by(it => it.start).under(id).keys() {
+    slot = db.slot_in(id, slot_id)
+    if tx.now < slot.span.ends {
+      fail calls.invalid(
+        "This course has slots that aren't over. Cancel them first, so that students are told."
+      )
+    }
+
+    db.bookings.remove(slot_id)
+    db.slots.remove(slot_id)
+  }
+
+  for (_, student_id) in db.enrollments.all().under(id).keys() {
+    db.enrollments.remove((id, student_id))
+  }
+
+  db.courses.remove(id)
 }

@@ -1,6 +1,7 @@
 import test_tabs { css }
-import server/scenarios { anonymous }
+import server/scenarios { anonymous, wait }
 import ./account { joined }
+import ./classroom { open_for_booking }
 import ./main { play }
 import ./people { invited }
 
@@ -28,5 +29,32 @@ test "only a professor can create a course, and only in a real time zone" with t
     expect anonymous().send(creating) fails e and e.kind is :signed_out
     expect noether.send(Server.courses.create("Algebra", "Mars/Olympus")) fails e
       and e.message == "Choose a time zone from the list."
+  })
+}
+
+test "a course can be renamed, and deleted once its last slot is over" with test_tabs {
+  play(() => {
+    (algebra, logic) = (open_for_booking(), open_for_booking("Hilbert"))
+    ann = algebra.student("Ann")
+    ann.send(algebra.booking("14:00", :private))
+    logic.student("Bo").send(logic.booking("14:00", :private))
+
+    office = algebra.professor.open_tab("/teaching/{algebra.id}/settings")
+    office.type("Title", "Modern Algebra")
+    office.click("Rename")
+    expect ann.send(Server.courses.taken())[0].title == "Modern Algebra"
+    office.click("Delete course")
+    office.click("Delete it")
+    expect office.has_text(css("body"), "This course has slots that aren't over.")
+
+    office.hide()
+    wait(6h)
+    office.show()
+    expect ann.send(Server.courses.delete(algebra.id)) fails e and e.kind is :forbidden
+    expect logic.professor.send(Server.courses.delete(algebra.id)) fails e and e.kind is :not_found
+    office.click("Delete course")
+    office.click("Delete it")
+    expect office.address() == "/" and office.count(css(".course")) == 0
+    expect ann.send(Server.courses.taken()).is_empty() and logic.summary() == ["14:00 private: Bo"]
   })
 }

@@ -5,11 +5,14 @@ pub fn Slot.card(self, id: Str) -> SlotCard {
   SlotCard { id, span: @span, place: @place, seats: @seats }
 }
 
-// Fails unless the slot is in this course, and can still be changed.
+pub fn State.slot_in(self, course_id: Str, id: Str) -> Slot {
+  if @slots.get(id) is some(slot) and slot.course_id == course_id { return slot }
+  fail calls.not_found("That slot has been canceled.")
+}
+
+// Fails unless the slot can still be changed.
 pub fn State.upcoming_slot(self, course_id: Str, id: Str, now: Moment) -> Slot {
-  gone = calls.not_found("That slot has been canceled.")
-  slot = @slots.get(id) else fail gone
-  if slot.course_id != course_id { fail gone }
+  slot = @slot_in(course_id, id)
   if slot.span.starts <= now { fail calls.invalid("That slot has already started.") }
   slot
 }

@@ -9,6 +9,7 @@ import ./home_screen
 import ./people_screen
 import ./reset_screens
 import ./roster_screen
+import ./settings_screen
 import ./sheet_screen
 import ./sign_in { SignInForm }
 import ./topics_screen

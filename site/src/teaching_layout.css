@@ -15,4 +15,5 @@
 .sections a:hover { color: var(--foreground) }
 .sections a[aria-current] { border-color: var(--primary-text); color: var(--primary-text) }
 
+@media (width < 30rem) { .sections :global(svg) { display: none } }
 @media print { .sections { display: none } }

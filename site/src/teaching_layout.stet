@@ -25,6 +25,9 @@ pub view Teaching(id: Text, children: view()) at "/teaching/{id}" in Shell {
     <a href="/teaching/{id}/students" aria-current={if @section == "students" { "page" }}>
       <Icon name={icons.users}/>"Students"
     </a>
+    <a href="/teaching/{id}/settings" aria-current={if @section == "settings" { "page" }}>
+      <Icon name={icons.settings}/>"Settings"
+    </a>
   </nav>
   children()
 }
