@@ -51,6 +51,15 @@ pub fn Professor.booking(self, db: State, slot_id: Str) -> Booking? {
   read_booking(db, @reader, slot_id)
 }
 
+// A professor can act for one of their students, so as to remove them.
+pub fn Professor.student(self, db: State, id: Str) -> Student {
+  if not db.enrollments.has((@course_id, id)) {
+    fail calls.not_found("That student has already left.")
+  }
+
+  Student { id, course_id: @course_id, course: @course, reader: @reader }
+}
+
 // ## Students
 
 // A student in one course.

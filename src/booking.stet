@@ -47,6 +47,7 @@ pub fn Booking.without(self, student_id: Str) -> Booking? {
   claim (result is none) == every guest in @guests { guest.student_id == student_id }
   claim if result is some(rest) {
     rest.request == @request
+      and not rest.has(student_id)
       and rest.guests == @guests.filter(guest => guest.student_id != student_id)
   }
 

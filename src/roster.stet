@@ -2,13 +2,13 @@
 import calls
 import fields
 import server/backend { Tx, User }
-import ./access
+import ./access { Student }
 import ./account
 import ./courses { CourseCard }
 import ./join_codes
 import ./state { Course, Enrollment, State }
 import ./inbox
-import ./booking
+import ./booking_rules { opened }
 
 pub data RosterRow { key id: Text, name: Text, email: Text }
 pub RosterRow is fields.Fields
@@ -51,39 +51,48 @@ export mutation replace_code(user: User, edit db: State, edit tx: Tx, course_id:
   })
 }
 
-// Leaving a course gives up the student's upcoming seats in it.
 export mutation leave(user: User, edit db: State, edit tx: Tx, course_id: Text) {
-  student = access.as_student(db, user, course_id)
-  for slot in db.unfinished_slots(course_id, tx.now) {
-    free_seat(edit db, tx, slot.id, student.booking_to_change(db, tx, slot.id), user.id)
-  }
-
-  db.enrollments.remove((course_id, user.id))
+  withdraw(edit db, tx, access.as_student(db, user, course_id))
 }
 
 export mutation remove(user: User, edit db: State, edit tx: Tx, course_id: Text, student_id: Text) {
   professor = access.as_professor(db, user, course_id)
-  if not db.enrollments.has((course_id, student_id)) {
-    fail calls.not_found("That student has already left.")
-  }
-
-  for slot in db.unfinished_slots(course_id, tx.now) {
-    free_seat(edit db, tx, slot.id, professor.booking(db, slot.id), student_id)
-  }
-
-  db.enrollments.remove((course_id, student_id))
-  inbox.tell(
-    edit db,
-    edit tx,
-    professor,
-    student_id,
-    "You were removed from this course, and any upcoming visits were canceled.",
-  )
+  withdraw(edit db, tx, professor.student(db, student_id))
+  text = "You were removed from this course, and any upcoming visits were canceled."
+  inbox.tell(edit db, edit tx, professor, student_id, text)
 }
 
-fn free_seat(edit db: State, tx: Tx, slot_id: Str, booking: booking.Booking?, student_id: Str) {
-  slot = db.slots.get(slot_id) else return
-  if tx.now < slot.span.starts and booking is some(current) and current.has(student_id) {
-    db.set_booking(slot.course_id, slot_id, current.without(student_id))
+// Takes a student out of a course, and out of its upcoming slots.
+fn withdraw(edit db: State, tx: Tx, student: Student) {
+  for card in db.unfinished_slots(student.course_id, tx.now) {
+    invariant every id: Text { is_same_but_for(student, old db, db, id, tx.now) }
+
+    if db.slot_in(student.course_id, card.id).span.starts <= tx.now { continue }
+    if student.booking_to_change(db, tx, card.id) is some(booking) and booking.has(student.id) {
+      prove identical(db.bookings.row(card.id), (old db).bookings.row(card.id))
+      db.set_booking(student.course_id, card.id, booking.without(student.id))
+      prove is_same_but_for(student, old db, db, card.id, tx.now)
+    }
   }
+
+  db.enrollments.remove((student.course_id, student.id))
+}
+
+// A slot's booking is as it was, or else the student has left it in time.
+spec fn is_same_but_for(
+  student: Student,
+  before: State,
+  after: State,
+  slot_id: Text,
+  time: Moment,
+) -> Bool {
+  (was, now) = (before.bookings.row(slot_id), after.bookings.row(slot_id))
+  if identical(was, now) { return true }
+
+  (some(slot), some(booking)) = (before.slots.row(slot_id), opened(was)) else return false
+  slot.course_id == student.course_id
+    and time < slot.span.starts
+    and booking.has(student.id)
+    and identical(opened(now), booking.without(student.id))
+    and (now is none or now?.owner == student.course_id)
 }

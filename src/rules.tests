@@ -3,7 +3,8 @@
 import server/private_rows { Private }
 import ../share/timetable { Span }
 import ./classroom { at, march }
-import ./state { Course, Enrollment, Message, Slot }
+import ./roles { Role }
+import ./state { Enrollment, Message }
 
 fn course_of(professor_id: Str, code: Str = "NEW") -> Course {
   Course { title: "Algebra", professor_id, zone: "UTC", code }

@@ -114,78 +114,107 @@ pub State is saved_state.Stored {
   staff_role = Role.admin.rank()
 
   // This runs after every change, and nothing is saved if a rule is broken. Where there's a
-  // `proved require`, it's also proved that no mutation breaks it. rules.stet spells each one out.
+  // `proved require`, it's also proved that no mutation breaks it. Keep each `all_changes` here,
+  // since the prover doesn't follow one that's in a helper through a mutation's loops.
   fn rules(before: State, after: State, edit tx: saved_state.Tx) {
     // A new table won't compile until it's listed here, as a reminder to give it a rule.
-    State { names: _, courses: _, slots: _, bookings: _, messages: _, enrollments: _ } = after
+    State { names, courses, slots, bookings, messages, enrollments } = after
 
-    names = tx.keeps_rule(
-      "only an admin sets someone else's name",
-      rules.only_own_name(before, after, tx),
-    )
-    proved require names
+    own_name = tx.role >= Role.admin.rank()
+      or names.all_changes(before.names, (id, _, _) => id == tx.user_id)
+    kept_own_name = tx.keeps_rule("only an admin sets someone else's name", own_name)
+    proved require kept_own_name
 
-    courses = tx.keeps_rule(
-      "only a professor has a course, and only they change it",
-      rules.only_own_courses(before, after, tx),
-    )
-    proved require courses
+    own_course =
+      courses.all_changes(before.courses, (_, was, now) => rules.is_own_course(tx, was, now))
+    kept_own_course =
+      tx.keeps_rule("only a professor has a course, and only they change it", own_course)
+    proved require kept_own_course
 
-    enrollments = tx.keeps_rule(
+    own_enrollment = enrollments.all_changes(before.enrollments, (key, _, now) => {
+      (course_id, student_id) = key
+      student_id == tx.user_id or (now is none and rules.teaches(before, tx, course_id))
+    })
+
+    kept_own_enrollment = tx.keeps_rule(
       "a student joins for themselves, and only they or the professor can undo it",
-      rules.only_own_enrollments(before, after, tx),
+      own_enrollment,
     )
-    proved require enrollments
+    proved require kept_own_enrollment
 
-    slots = tx.keeps_rule(
+    own_slot =
+      slots.all_changes(before.slots, (_, was, now) => rules.is_own_slot(before, tx, was, now))
+    kept_own_slot = tx.keeps_rule(
       "only its professor changes a course's slots, and a slot keeps its time",
-      rules.only_own_slots(before, after, tx),
+      own_slot,
     )
-    proved require slots
+    proved require kept_own_slot
 
-    tx.guard_rule("a professor never has two slots at once", rules.slots_are_apart(before, after))
+    apart = slots.all_changes(before.slots, (_, _, now) => rules.overlaps_only_itself(after, now))
+    tx.guard_rule("a professor never has two slots at once", apart)
 
-    closed = tx.keeps_rule(
+    closed = bookings.all_changes(before.bookings, (_, was, now) => {
+      booking_rules.stays_closed(was, now)
+    })
+
+    kept_closed = tx.keeps_rule(
       "nobody is added to a private visit, or to a student who wants no company",
-      booking_rules.closed_slots_stay_closed(before, after),
+      closed,
     )
-    proved require closed
+    proved require kept_closed
 
-    topics = tx.keeps_rule(
-      "a shared slot keeps its topic until its last student leaves",
-      booking_rules.topics_are_kept(before, after),
-    )
-    proved require topics
+    same_topic = bookings.all_changes(before.bookings, (_, was, now) => {
+      booking_rules.keeps_topic(was, now)
+    })
 
-    seats = tx.keeps_rule(
-      "a slot never has more students than seats",
-      booking_rules.everyone_fits(before, after),
-    )
-    proved require seats
+    kept_same_topic =
+      tx.keeps_rule("a shared slot keeps its topic until its last student leaves", same_topic)
+    proved require kept_same_topic
 
-    students = tx.keeps_rule(
+    has_room = bookings.all_changes(before.bookings, (id, was, now) => {
+      booking_rules.has_room_to_grow(after, id, was, now)
+    })
+
+    has_seats = slots.all_changes(before.slots, (id, was, now) => {
+      booking_rules.has_seats_to_spare(after, id, was, now)
+    })
+
+    kept_seats = tx.keeps_rule("a slot never has more students than seats", has_room and has_seats)
+    proved require kept_seats
+
+    own_seat = bookings.all_changes(before.bookings, (id, was, now) => {
+      booking_rules.is_by_student_or_professor(before, tx, id, was, now)
+    })
+
+    kept_own_seat = tx.keeps_rule(
       "a student books and cancels only for themselves, in their own course",
-      booking_rules.students_act_for_themselves(before, after, tx),
+      own_seat,
     )
-    proved require students
+    proved require kept_own_seat
 
-    settled = tx.keeps_rule(
-      "once a slot has started, who is in it can't change",
-      booking_rules.started_slots_are_settled(before, after, tx),
-    )
-    proved require settled
+    in_time = bookings.all_changes(before.bookings, (id, _, now) => {
+      booking_rules.is_in_time(before, after, tx, id, now)
+    })
+
+    kept_in_time = tx.keeps_rule("once a slot has started, who is in it can't change", in_time)
+    proved require kept_in_time
+
+    only_merges = bookings.all_changes(before.bookings, (id, was, now) => {
+      booking_rules.arrivals_are_a_group(before, after, tx, id, was, now)
+    })
 
     tx.guard_rule(
       "a student is only moved with their whole group, to their topic on their day",
-      booking_rules.moves_are_merges(before, after, tx),
+      only_merges,
     )
-    tx.guard_rule(
-      "nobody loses their slot without being told",
-      booking_rules.losses_are_told(before, after, tx),
-    )
-    tx.guard_rule(
-      "only its student dismisses a message",
-      rules.only_own_messages(before, after, tx),
-    )
+
+    are_told = bookings.all_changes(before.bookings, (id, was, now) => {
+      booking_rules.leavers_are_told(before, after, tx, id, was, now)
+    })
+
+    tx.guard_rule("nobody loses their slot without being told", are_told)
+
+    own_message = messages.all_old_rows(before.messages, message => message.owner == tx.user_id)
+    tx.guard_rule("only its student dismisses a message", own_message)
   }
 }

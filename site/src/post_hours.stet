@@ -9,7 +9,7 @@ import ./layout { Field }
 
 // `on.posted` is given the first day of the new slots.
 pub view PostHoursDialog(course_id: Str, suggestion: Hours, on.posted: Date, on.close) {
-  var draft = Draft.of(suggestion)
+  var draft = Draft<Hours>.blank().preset((edit new) => new.set(suggestion))
   live count = @draft.value().map(it => slot_count(it.from, it.until, it.minutes) * it.weeks)
 
   action post(hours: Hours) {
