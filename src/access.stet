@@ -3,10 +3,11 @@
 import calls
 import server/backend { Tx, User }
 import server/private_rows { Reader }
+import ../share/timetable { SlotCard }
 import ./booking { Booking, Glimpse }
 import ./join_codes
 import ./roles
-import ./state { Course, Enrollment, Message, State }
+import ./state { Course, Enrollment, EnrollmentTable, Message, State }
 
 const no_such_course = "That course doesn't exist, or you aren't in it."
 
@@ -82,11 +83,15 @@ pub fn as_student(db: State, user: User, course_id: Str) -> Student {
 }
 
 // The ids of the courses that the user has joined.
-pub fn taken_by(db: State, user: User) -> List<Text> {
-  db.enrollments.all_with_key(it => it.student, user.id).map(row => row.key().0)
+pub fn taken_by(enrollments: EnrollmentTable, user: User) -> List<Text> {
+  enrollments.all_with_key(it => it.student, user.id).map(row => row.key().0)
 }
 
-pub fn Student.glimpse(self, db: State, slot_id: Str) -> Glimpse {
+pub fn Student.glimpses(self, db: State, slots: [SlotCard]) -> List<(SlotCard, Glimpse)> {
+  slots.map(slot => (slot, @glimpse(db, slot.id)))
+}
+
+fn Student.glimpse(self, db: State, slot_id: Str) -> Glimpse {
   booking = read_booking(db, @reader, slot_id) else return :empty
   booking.seen_by(@id)
 }

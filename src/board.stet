@@ -1,12 +1,13 @@
 // What a student sees of office hours: their own visits, and the slots that they could book.
 import server/backend { Now, User }
+import server/store
 import ../share/offers { Opening }
 import ../share/requests { Request, Topic }
 import ../share/timetable { SlotCard }
 import ./access { Student }
-import ./account
+import ./booking { Glimpse }
 import ./courses { CourseCard }
-import ./state { State }
+import ./state { State, UserName }
 
 pub data Visit {
   course: CourseCard,
@@ -27,40 +28,49 @@ pub data Board {
 
 export query for_course(user: User, db: State, now: Now, course_id: Text) -> Board {
   student = access.as_student(db, user, course_id)
+  course = courses.card(db, course_id, student.course)
+  slots = student.glimpses(db, db.unfinished_slots(course_id, now))
   Board {
-    course: courses.card(db, course_id, student.course),
+    course,
     topics: student.course.topics,
-    openings: openings(db, student, now),
-    visits: visits_in_course(db, student, now),
+    openings: openings(slots, now),
+    visits: own_visits(slots, course, db.names, now),
   }
 }
 
 // The user's visits in all of their courses, soonest first.
 export query my_visits(user: User, db: State, now: Now) -> List<Visit> {
-  students = access.taken_by(db, user).map(id => access.as_student(db, user, id))
-  visits = students.flat_map(student => visits_in_course(db, student, now))
-  visits.sorted_by(visit => visit.slot.span.starts)
+  boards = access.taken_by(db.enrollments, user).map(id => for_course(user, db, now, id))
+  boards.flat_map(board => board.visits).sorted_by(visit => visit.slot.span.starts)
 }
 
 // A slot that's closed or full is left out, just as if it had never been posted.
-fn openings(db: State, student: Student, now: Moment) -> List<Opening> {
-  upcoming = db.unfinished_slots(student.course_id, now).filter(slot => now < slot.span.starts)
-  upcoming.filter_map(slot => match student.glimpse(db, slot.id) {
-    :empty => some(Opening { slot, group: none })
-    :group(group) if group.size < slot.seats => some(Opening { slot, group })
-    else => none
+fn openings(slots: [(SlotCard, Glimpse)], now: Moment) -> List<Opening> {
+  slots.filter_map(((slot, glimpse)) => {
+    if slot.span.starts <= now { return none }
+    match glimpse {
+      :empty => some(Opening { slot, group: none })
+      :group(group) if group.size < slot.seats => some(Opening { slot, group })
+      else => none
+    }
   })
 }
 
-fn visits_in_course(db: State, student: Student, now: Moment) -> List<Visit> {
-  db.unfinished_slots(student.course_id, now).filter_map(slot => {
-    :own(seat) = student.glimpse(db, slot.id) else return none
+// This isn't given the State, so that it can't show more of a booking than its glimpse.
+fn own_visits(
+  slots: [(SlotCard, Glimpse)],
+  course: CourseCard,
+  names: store.Table<Text, UserName>,
+  now: Moment,
+) -> List<Visit> {
+  slots.filter_map(((slot, glimpse)) => {
+    :own(seat) = glimpse else return none
     some(Visit {
-      course: courses.card(db, student.course_id, student.course),
+      course,
       slot,
       request: seat.request,
       note: seat.note,
-      companions: seat.companion_ids.map(id => account.name_of(db, id)),
+      companions: seat.companion_ids.map(id => Text(names.get(id) else "")),
       has_started: slot.span.starts <= now,
     })
   })

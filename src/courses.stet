@@ -23,7 +23,8 @@ export query one_taught(user: User, db: State, id: Text) -> CourseCard {
 }
 
 export query taken(user: User, db: State) -> List<CourseCard> {
-  access.taken_by(db, user).map(id => card(db, id, access.as_student(db, user, id).course))
+  access.taken_by(db.enrollments, user)
+    .map(id => card(db, id, access.as_student(db, user, id).course))
 }
 
 export query zones(_user: User) -> List<Text> { tzdata.names() }

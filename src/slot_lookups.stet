@@ -24,7 +24,12 @@ pub fn State.slots_on(self, course_id: Str, day: Date) -> List<SlotCard> {
 }
 
 pub fn State.unfinished_slots(self, course_id: Str, now: Moment) -> List<SlotCard> {
-  recent = @slots.all_by(it => it.start).under(course_id).from((course_id, now - 1m * max_minutes))
+  unfinished_in(@slots, course_id, now)
+}
+
+// This takes just the table, so that secrecy.stet knows that no booking affects it.
+fn unfinished_in(slots: SlotTable, course_id: Str, now: Moment) -> List<SlotCard> {
+  recent = slots.all_by(it => it.start).under(course_id).from((course_id, now - 1m * max_minutes))
   recent.map(row => row.value().card(row.key())).filter(slot => now < slot.span.ends)
 }
 

@@ -70,11 +70,14 @@ pub SlotIndexes is store.Indexes<Text, Slot> {
 
 pub data Message { course: Text, text: Text, sent: Moment }
 
+pub type SlotTable = store.Table<Text, Slot, store.InMemory, SlotIndexes>
+pub type EnrollmentTable = store.Table<(Text, Text), Enrollment, store.InMemory, EnrollmentIndexes>
+
 pub type State {
   // By user id. Show these to others, and not email addresses.
   pub names: store.Table<Text, UserName> = store.Table(),
   pub courses: store.Table<Text, Course, store.InMemory, CourseIndexes> = store.Table(),
-  pub slots: store.Table<Text, Slot, store.InMemory, SlotIndexes> = store.Table(),
+  pub slots: SlotTable = store.Table(),
 
   // By slot id. A row's owner is its course, so nothing on the outside says who booked it.
   pub bookings: store.Table<Text, Private<Booking>> = store.Table(),
@@ -83,8 +86,7 @@ pub type State {
   pub messages: store.Table<(Text, Text), Private<Message>> = store.Table(),
 
   // By course and student.
-  pub enrollments: store.Table<(Text, Text), Enrollment, store.InMemory, EnrollmentIndexes> =
-    store.Table(),
+  pub enrollments: EnrollmentTable = store.Table(),
 }
 
 pub State is store.Tables
