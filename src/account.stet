@@ -1,5 +1,5 @@
 // Joining, signing in, and a user's own account.
-import calls
+import calls { Edit }
 import server/backend { Password, Session, User }
 import ../share/joining { anyone_may_join }
 import ./account_mail
@@ -8,9 +8,9 @@ import ./state { database, State }
 
 pub type UserName = state.UserName
 
-pub fn name_of(db: State, user_id: Str) -> Text { db.names.get(user_id) else "" }
+pub fn name_of(db: State, user_id: Str) -> UserName { db.names.get(user_id) else "Someone" }
 
-pub data Me { name: Text, may_teach: Bool, is_admin: Bool }
+pub data Me { name: UserName, may_teach: Bool, is_admin: Bool }
 
 export query me(user: User, db: State) -> Me {
   Me {
@@ -18,6 +18,12 @@ export query me(user: User, db: State) -> Me {
     may_teach: roles.may_teach(user.role),
     is_admin: user.role >= Role.admin.rank(),
   }
+}
+
+export mutation rename(user: User, edit db: State, change: Edit<UserName>) -> UserName {
+  name = change.over(name_of(db, user.id))
+  db.names.put(user.id, name)
+  name
 }
 
 // The page calls this twice: the first call mails a code, and the second brings it. Without that, a

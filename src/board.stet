@@ -70,7 +70,7 @@ fn own_visits(
       slot,
       request: seat.request,
       note: seat.note,
-      companions: seat.companion_ids.map(id => Text(names.get(id) else "")),
+      companions: seat.companion_ids.map(id => Text(names.get(id) else "Someone")),
       has_started: slot.span.starts <= now,
     })
   })

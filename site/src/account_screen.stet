@@ -1,12 +1,26 @@
 // A user's own account.
+import editing { Draft }
 import ../../src/account
 import ./layout { Field, Shell }
 
 view AccountScreen() at "/account" in Shell {
-  var is_changed = false
+  live me = await Server.account.me()
+  var name = Draft.of(@me.name)
 
   <title>"Your account"</title>
   <h1>"Your account"</h1>
+  <div class="columns">
+    <form class="card" edits={edit @name} key={1} on.submit={await Server.account.rename(form)}>
+      <Field label="Your name" value={edit @name} required autocomplete="name"/>
+      <button class="primary">"Change name"</button>
+    </form>
+    <PasswordForm/>
+  </div>
+}
+
+view PasswordForm() {
+  var is_changed = false
+
   <form
     class="card"
     on.submit={
