@@ -17,6 +17,8 @@
 .topic-5 { --topic-ink: var(--ink-5); --topic-tint: var(--tint-5) }
 .topic-6 { --topic-ink: var(--ink-6); --topic-tint: var(--tint-6) }
 
+.columns { align-items: start }
+
 .sign-in { width: 100%; max-width: 24rem; margin-inline: auto }
 .signed-out { visibility: hidden }
 .sign-in-again { width: 26rem; border: 0; background: none; box-shadow: none }

@@ -1,4 +1,5 @@
 .steps { display: grid; grid-template-columns: minmax(0, 2fr) minmax(0, 3fr); gap: 2rem 3rem; align-items: start }
+#times { outline: none; scroll-margin-top: 5rem }
 .questions { display: grid; gap: 0.5rem }
 
 .question {

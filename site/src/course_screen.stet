@@ -45,7 +45,6 @@ view CourseScreen(id: Text) at "/courses/{id}" in Shell {
       <h1>{@shown.course.title}</h1>
       <p>"Office hours with {@shown.course.professor} · {zone_label(@shown.course.zone)}"</p>
     </hgroup>
-    <button class="ghost small" on.click={leave(id)}>"Leave course"</button>
   </header>
   <VisitList held={@shown.visits}/>
   <div class="steps">
@@ -53,7 +52,7 @@ view CourseScreen(id: Text) at "/courses/{id}" in Shell {
       <h2>"What's your question?"</h2>
       <Questions shown={@shown} question={edit @question}/>
     </div>
-    <div class="stack">
+    <div class="stack" id="times" tabindex="-1">
       <div class="row">
         <h2>"Pick a time"</h2>
         if @question is some(:about(_)) {
@@ -72,16 +71,23 @@ view CourseScreen(id: Text) at "/courses/{id}" in Shell {
       }
     </div>
   </div>
+  <section><p><button class="link" on.click={leave(id)}>"Leave course"</button></p></section>
 }
 
 view Questions(shown: Board, edit question: Question?) {
+  // On a phone, the times are below the questions, and would otherwise be out of sight.
+  fn pick(picked: Question) {
+    @question = picked
+    Window.focus("times")
+  }
+
   <div class="questions">
     for topic in shown.topics {
       groups = shown.openings.count(opening => opening.group?.topic == topic)
       <button
         class="plain question topic-{hue(shown.topics, topic)}"
         aria-pressed={@question == some(:about(topic))}
-        on.click={@question = :about(topic)}
+        on.click={pick(:about(topic))}
       >
         <i></i>
         <span class="title">{topic}</span>
@@ -95,7 +101,7 @@ view Questions(shown: Board, edit question: Question?) {
     <button
       class="plain question topic-0"
       aria-pressed={@question is some(:private)}
-      on.click={@question = :private}
+      on.click={pick(:private)}
     >
       <Icon name={icons.lock}/>
       <span class="title">"Something private"</span>

@@ -1,5 +1,9 @@
-.courses { display: grid; gap: 1rem; grid-template-columns: repeat(auto-fill, minmax(17rem, 1fr)) }
-.courses:empty { display: none }
+.courses {
+  display: grid;
+  grid-template-columns: repeat(auto-fill, minmax(min(20rem, 100%), 1fr));
+  gap: 1rem;
+  padding-bottom: 1rem;
+}
 
 .course {
   display: grid;

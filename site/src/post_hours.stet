@@ -23,13 +23,13 @@ pub view PostHoursDialog(course_id: Str, suggestion: Hours, on.posted: Date, on.
   <Dialog aria-label="Post office hours" on.close={on.close()}>
     <h2>"Post office hours"</h2>
     <form edits={edit @draft} key={course_id} on.submit={post(form)}>
-      <div class="thirds">
+      <div class="pairs">
         <Field label="Day" type="date" value={edit @draft.day} required/>
+        <Field label="Weeks in a row" type="number" value={edit @draft.weeks} required/>
         <Field label="From" type="time" value={edit @draft.from} required/>
         <Field label="Until" type="time" value={edit @draft.until} required/>
         <Field label="Minutes per slot" type="number" value={edit @draft.minutes} required/>
         <Field label="Seats per slot" type="number" value={edit @draft.seats} required/>
-        <Field label="Weeks in a row" type="number" value={edit @draft.weeks} required/>
       </div>
       <Field label="Place" value={edit @draft.place} required/>
       <footer>

@@ -2,13 +2,14 @@
   display: grid;
   grid-template-columns: repeat(auto-fill, minmax(min(20rem, 100%), 1fr));
   gap: 1rem;
-  margin: 0;
+  margin: 0 0 1rem;
   padding: 0;
 }
 
 .visit { display: flex; align-items: start; gap: 0.5rem; margin: 0; padding: 1rem; border-radius: var(--radius); background: var(--selected) }
 .visit > div { display: grid; flex: 1; gap: 0.2rem; overflow-wrap: anywhere }
-.visit h3 { margin-bottom: 0.2rem; font-size: 1.15rem }
-.visit p { display: flex; gap: 0.45rem; color: var(--muted-foreground); font-size: 0.9rem }
+.visit h3 { margin: 0 0 0.3rem; font-size: 1.15rem }
+.visit p { display: flex; gap: 0.45rem; margin: 0; color: var(--muted-foreground); font-size: 0.9rem }
 .visit p :global(svg) { flex: none; margin-top: 0.15rem }
 .visit .when { color: var(--primary-text); font-weight: 600 }
+.visit button { background: var(--card) }

@@ -1,0 +1,1 @@
+form > button { align-self: end }
