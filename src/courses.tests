@@ -58,3 +58,16 @@ test "a course can be renamed, and deleted once its last slot is over" with test
     expect ann.send(Server.courses.taken()).is_empty() and logic.summary() == ["14:00 private: Bo"]
   })
 }
+
+test "a professor searches for their time zone, which decides what day it is" with test_tabs {
+  play(() => {
+    tab = invited("Noether", :professor).0.open_tab("/")
+    tab.click("New course")
+    tab.type("Title", "Algebra")
+    tab.type("Your office's time zone", "honol")
+    expect tab.texts(css("[role=option]")) == ["Pacific/Honolulu"]
+    tab.click("Pacific/Honolulu")
+    tab.click("Create")
+    expect tab.is_visible("Noether · Honolulu time") and tab.is_visible("Sunday, Feb 28")
+  })
+}

@@ -1,6 +1,7 @@
 // The form that creates a course.
 import locale
 import router
+import text_search
 import widgets/combobox { Option, SearchableSelect }
 import widgets/dialog { Dialog }
 import ../../src/courses
@@ -8,9 +9,14 @@ import ./layout { Field }
 
 fn zone_option(zone: Str) -> Option { Option { value: zone, label: zone.replace("_", " ") } }
 
+fn matching_zones(names: [Text], search: Str) -> List<Option> {
+  names.map(name => zone_option(name)).filter(option => text_search.contains(option.label, search))
+}
+
 pub view NewCourseDialog(on.close) {
   live zones = Server.courses.zones()
-  live options = @zones.map(names => names.map(name => zone_option(name)))
+  var search = ""
+  live options = @zones.map(names => matching_zones(names, @search))
   var own_zone = zone_option(locale.zone_name() else "UTC")
 
   <Dialog aria-label="Create a course" on.close={on.close()}>
@@ -26,7 +32,12 @@ pub view NewCourseDialog(on.close) {
       <div>
         <label>
           "Your office's time zone"
-          <SearchableSelect name="zone" options={@options} initial={@own_zone}/>
+          <SearchableSelect
+            name="zone"
+            options={@options}
+            initial={@own_zone}
+            on.search={@search = value}
+          />
         </label>
       </div>
       <footer>
