@@ -67,3 +67,19 @@ test "the sheet marks the slot that's under way" with test_tabs {
       == ["2:00 PM", "2:15 PM", "Now", "2:30 PM", "2:45 PM"]
   })
 }
+
+test "a professor can hide notes and private names from whoever is beside them" with test_tabs {
+  play(() => {
+    algebra = open_for_booking()
+    algebra.student("Ann").send(algebra.booking("14:00", :shared("Rings"), note: "Part b"))
+    algebra.student("Bo").send(algebra.booking("14:15", :private, note: "My grade"))
+    algebra.student("Cy").send(algebra.booking("14:30", :alone("Rings")))
+
+    tab = algebra.open_sheet()
+    tab.click("Hide private details")
+    tab.reload()
+    expect tab.texts(css(".name, .note")) == ["Ann"]
+    tab.click("Cancel the rest of the day")
+    expect tab.is_visible("3 students will be told to book another time.")
+  })
+}

@@ -4,6 +4,7 @@ import locale
 import widgets/dialog { Dialog }
 import ../../src/sheet { Line }
 import ../../src/slot_changes
+import ./discretion
 
 pub view CancelSlotsDialog(course_id: Str, title: Str, lines: List<Line>, on.close) {
   live decision = calls.deciding_on(lines)
@@ -20,6 +21,8 @@ pub view CancelSlotsDialog(course_id: Str, title: Str, lines: List<Line>, on.clo
       <p>
         if @names.is_empty() {
           "Nobody has booked."
+        } else if discretion.is_on {
+          "{@names.size.with_noun("student", "students")} will be told to book another time."
         } else {
           "{locale.list(@names)} will be told to book another time."
         }

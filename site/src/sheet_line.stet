@@ -2,11 +2,14 @@
 import avatar { Avatar }
 import icons { Icon }
 import ../../src/sheet { Attendee, Line }
+import ./discretion
 import ./merge_groups { MoveGroup }
 import ./slot_menu { SlotMenu }
 import ./slot_parts { SeatDots, clock, hue }
 
 pub view SheetLine(course_id: Str, line: Line, targets: [Line], current_topics: [Text]) {
+  live shows_names = not discretion.is_on or line.request is some(:shared(_))
+
   <li
     class="line topic-{hue(current_topics, line.request?.topic())}"
     class.over={line.phase is :over}
@@ -21,7 +24,7 @@ pub view SheetLine(course_id: Str, line: Line, targets: [Line], current_topics: 
       <MoveGroup course_id={course_id} line={line} targets={targets}/>
       if line.phase is :upcoming { <SlotMenu course_id={course_id} line={line}/> }
       <div class="attendees">
-        for attendee in line.attendees { <Person attendee={attendee}/> }
+        for attendee in line.attendees if @shows_names { <Person attendee={attendee}/> }
       </div>
     </div>
   </li>
@@ -32,7 +35,9 @@ view Person(attendee: Attendee) {
     <Avatar class="initials" name={attendee.name}/>
     <span>
       <span class="name">{attendee.name}</span>
-      if not attendee.note.is_blank() { <span class="note">{attendee.note}</span> }
+      if not discretion.is_on and not attendee.note.is_blank() {
+        <span class="note">{attendee.note}</span>
+      }
     </span>
   </div>
 }

@@ -6,6 +6,7 @@ import ../../src/posting
 import ../../src/sheet { Line, Sheet }
 import ../../src/topics
 import ./cancel_slots { CancelSlotsDialog }
+import ./discretion { DiscretionSwitch }
 import ./post_hours { PostHoursDialog }
 import ./sheet_line { SheetLine }
 import ./slot_parts { long_day, short_day }
@@ -69,8 +70,9 @@ view Day(course_id: Str, shown: Sheet, current_topics: [Text]) {
 
   <div class="row">
     <h2>{long_day(shown.day)}</h2>
+    if not shown.lines.is_empty() { <DiscretionSwitch/> }
     if not @upcoming.is_empty() {
-      <button class="ghost small end" on.click={@is_canceling = true}>
+      <button class="ghost small" on.click={@is_canceling = true}>
         <Icon name={icons.calendar_x}/>"Cancel the rest of the day"
       </button>
     }
