@@ -3,6 +3,7 @@ import server/scenarios { becomes_true, wait }
 import ../share/timetable { Hours }
 import ./classroom { afternoon, march, open_for_booking }
 import ./main { play }
+import ./roster
 
 with scenarios, test_tabs
 
@@ -117,5 +118,19 @@ test "later weeks are a click away" {
     expect tab.texts(css("h4")) == ["Monday, Mar 1", "Wednesday, Mar 3", "Wednesday, Mar 10"]
     tab.click("Show later days")
     expect tab.is_visible("Wednesday, Mar 17") and offered(tab).size == 16
+  })
+}
+
+test "the home screen lists a student's visits in all their courses, soonest first" {
+  play(() => {
+    (algebra, logic) = (open_for_booking(), open_for_booking("Hilbert"))
+    ann = algebra.student("Ann")
+    _ = ann.send(Server.roster.join(logic.code()))
+    ann.send(algebra.booking("14:45", :shared("Rings")))
+    ann.send(logic.booking("14:15", :private))
+    ann.send(algebra.booking("14:00", :alone("Fields")))
+    expect ann.open_tab("/").texts(css(".visit h3")) == ["Fields", "Private visit", "Rings"]
+    expect algebra.open_board(ann).texts(css(".question span"))
+      == ["Rings", "Booked", "Fields", "Booked", "Ideals", "Something private"]
   })
 }

@@ -1,6 +1,6 @@
 import test_tabs { css }
 import server/scenarios { anonymous, wait }
-import ./account { joined }
+import ./account { joined, signed_in }
 import ./classroom { open_for_booking }
 import ./main { play }
 import ./people { invited }
@@ -69,5 +69,16 @@ test "a professor searches for their time zone, which decides what day it is" wi
     tab.click("Pacific/Honolulu")
     tab.click("Create")
     expect tab.is_visible("Noether · Honolulu time") and tab.is_visible("Sunday, Feb 28")
+  })
+}
+
+test "a professor who is made a student loses their course" {
+  play(() => {
+    algebra = open_for_booking()
+    signed_in("admin").send(Server.people.set_role(algebra.professor_id, :student))
+    renaming = Server.courses.rename(algebra.id, Edit.of("Algebra", "Mine"))
+    expect algebra.professor.send(Server.courses.taught()).is_empty()
+    expect algebra.professor.send(renaming) fails e and e.kind is :forbidden
+    expect algebra.lines() fails e and e.kind is :forbidden
   })
 }

@@ -133,3 +133,19 @@ test "when a merge and a student race for the last seat, one gets it and nobody 
     }
   })
 }
+
+test "a student who is moved twice reads of it in order" {
+  play(() => {
+    algebra = open_for_booking()
+    students = ["Ann", "Bo", "Cy"].map(name => algebra.student(name))
+    for i, time in ["14:00", "14:15", "14:30"] {
+      students[i].send(algebra.booking(time, :shared("Rings")))
+    }
+
+    algebra.professor.send(moving(algebra, "14:00", "14:15"))
+    algebra.professor.send(moving(algebra, "14:15", "14:30"))
+    expect updates(students[0]) is [first, second]
+      and first.contains("to 2:15")
+      and second.contains("to 2:30")
+  })
+}

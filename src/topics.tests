@@ -1,7 +1,8 @@
 import test_tabs { css }
 import server/scenarios
-import ./classroom { Classroom }
+import ./classroom { Classroom, open_for_booking }
 import ./main { play }
+import ./board
 
 with scenarios
 
@@ -45,5 +46,17 @@ test "the list holds twenty topics, and only its professor changes it" {
       expect ann.send(call) fails e and e.kind is :forbidden
       expect hilbert.send(call) fails e and e.kind is :not_found
     }
+  })
+}
+
+test "students see topics in the order that the professor puts them in" with test_tabs {
+  play(() => {
+    algebra = open_for_booking()
+    office = algebra.professor.open_tab("/teaching/{algebra.id}/topics")
+    office.press_in(css("li:last-child button:not(.ghost)"), "space")
+    office.press("up")
+    office.press("space")
+    expect algebra.student("Ann").send(Server.board.for_course(algebra.id)).topics
+      == ["Rings", "Ideals", "Fields"]
   })
 }
