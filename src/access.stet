@@ -2,7 +2,7 @@
 // test the user themselves.
 import calls
 import server/backend { Tx, User }
-import server/private_rows { Reader }
+import server/private_rows { Private, Reader }
 import ../share/timetable { SlotCard }
 import ./booking { Booking, Glimpse }
 import ./join_codes
@@ -112,11 +112,14 @@ pub fn course_with_code(db: State, typed: Str) -> (Text, Course) {
 
 // Each comes with its id.
 pub fn own_messages(db: State, user: User) -> List<(Text, Message)> {
-  claim before private_rows.read_as(owner) { owner == user.id }
-
-  reader = private_rows.read_as(user.id)
   db.messages.all()
     .under(user.id)
     .to_list()
-    .filter_map(((key, stored)) => { some((key.1, copy (try stored.read(reader)))) })
+    .filter_map(((key, stored)) => { some((key.1, try own_message(user, stored))) })
+}
+
+pub fn own_message(user: User, stored: Private<Message>) -> Message? {
+  claim (result is not none) == (stored.owner == user.id)
+
+  stored.read(private_rows.read_as(user.id))
 }

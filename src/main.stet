@@ -22,7 +22,7 @@ import ./state { database }
 claim never uses private_rows.read_as except [
   access.as_professor,
   access.as_student,
-  access.own_messages,
+  access.own_message,
   state.State.rules,
 ]
 
