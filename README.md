@@ -4,7 +4,7 @@ An office hours sheet where students with the same question share a slot. A prof
 
     ADMIN_EMAIL=you@example.com ADMIN_PASSWORD=a-long-password stet run --watch
 
-Open http://127.0.0.1:8081, sign in as that admin, and create a course, or invite professors under People. Students make their own accounts, and `stet run` prints the mail that it would send. The server also starts with no settings, but nobody can teach until there's an admin. Any admin can demote or disable another. `--watch` and the tests need Node 22.15 or later, and the tests need Chromium.
+Open http://127.0.0.1:8081, sign in as that admin, and create a course, or invite professors under People. Students make their own accounts, and `stet run` prints the mail that it would send. The server also starts with no settings, but nobody can teach until there's an admin, and a built server needs the mail settings below before anyone can join. Any admin can demote or disable another. `--watch` and the tests need Node 22.15 or later, and the tests need Chromium.
 
 ## What's proved and what's tested
 

@@ -71,7 +71,7 @@ view CourseScreen(id: Text) at "/courses/{id}" in Shell {
       }
     </div>
   </div>
-  <section><p><button class="link" on.click={leave(id)}>"Leave course"</button></p></section>
+  <p><button class="link" on.click={leave(id)}>"Leave course"</button></p>
 }
 
 view Questions(shown: Board, edit question: Question?) {
