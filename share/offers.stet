@@ -16,6 +16,19 @@ pub fn offers_for(openings: [Opening], request: Request) -> List<Opening> {
     if result[i].group is not none { result[i - 1].group is not none }
   }
 
+  // Nothing is repeated, and the offers of each kind stay in their order.
+  claim result
+    == openings.filter(opening => opening.group is not none and suits(opening, request))
+      + openings.filter(opening => opening.group is none)
+  claim if is_in_order(openings) {
+    every j in 0..result.size {
+      every i in 0..j {
+        result[i].slot.span.starts <= result[j].slot.span.starts
+          or (result[i].group is not none and result[j].group is none)
+      }
+    }
+  }
+
   // Someone who wants no company is never offered any.
   claim if request is not :shared(_) {
     every offer in result { offer.group is none }
@@ -30,5 +43,11 @@ spec fn suits(opening: Opening, request: Request) -> Bool {
     (none, _) => true
     (some(group), :shared(topic)) => group.topic == topic
     else => false
+  }
+}
+
+pub spec fn is_in_order(openings: [Opening]) -> Bool {
+  every j in 0..openings.size {
+    every i in 0..j { openings[i].slot.span.starts <= openings[j].slot.span.starts }
   }
 }

@@ -84,7 +84,11 @@ pub fn as_student(db: State, user: User, course_id: Str) -> Student {
 
 // The ids of the courses that the user has joined.
 pub fn taken_by(enrollments: EnrollmentTable, user: User) -> List<Text> {
-  enrollments.all_with_key(it => it.student, user.id).map(row => row.key().0)
+  claim every id: Text {
+    result.has(id) == (enrollments.row((id, user.id)) is not none)
+  }
+
+  enrollments.all_with_key(it => it.student, user.id).keys().map(key => key.0)
 }
 
 pub fn Student.glimpses(self, db: State, slots: [SlotCard]) -> List<(SlotCard, Glimpse)> {

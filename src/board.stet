@@ -1,7 +1,7 @@
 // What a student sees of office hours: their own visits, and the slots that they could book.
 import server/backend { Now, User }
 import server/store
-import ../share/offers { Opening }
+import ../share/offers { Group, Opening }
 import ../share/requests { Request, Topic }
 import ../share/timetable { SlotCard }
 import ./access { Student }
@@ -27,6 +27,36 @@ pub data Board {
 }
 
 export query for_course(user: User, db: State, now: Now, course_id: Text) -> Board {
+  claim succeeds == (db.courses.row(course_id) is not none and db.is_enrolled(user.id, course_id))
+
+  // It has every slot that the student could sit in and no other, in order of time.
+  claim if succeeds {
+    every opening in result.openings { is_open_to(user, db, course_id, opening, now) }
+  }
+
+  claim if succeeds {
+    every opening: Opening {
+      if is_open_to(user, db, course_id, opening, now) { result.openings.has(opening) }
+    }
+  }
+
+  claim if succeeds { offers.is_in_order(result.openings) }
+
+  // It has every visit of theirs that hasn't ended, and nobody else's.
+  claim if succeeds {
+    every visit in result.visits {
+      visit.course.id == course_id and is_held_by(user, db, visit, now)
+    }
+  }
+
+  claim if succeeds {
+    every slot: SlotCard {
+      if state.is_unfinished(db.slots, course_id, slot, now) and db.is_seated(user.id, slot.id) {
+        any visit in result.visits { visit.slot == slot }
+      }
+    }
+  }
+
   student = access.as_student(db, user, course_id)
   course = courses.card(db, course_id, student.course)
   slots = student.glimpses(db, db.unfinished_slots(course_id, now))
@@ -38,14 +68,65 @@ export query for_course(user: User, db: State, now: Now, course_id: Text) -> Boa
   }
 }
 
+// The slot hasn't started, and it's empty, or else has this group and room for the user to join.
+spec fn is_open_to(user: User, db: State, course_id: Str, opening: Opening, now: Moment) -> Bool {
+  Opening { slot, group } = opening
+  state.is_unfinished(db.slots, course_id, slot, now)
+    and now < slot.span.starts
+    and match (db.booking_in(slot.id), group) {
+      (none, none) => true
+      (some(booking), some(shown)) => booking.request is :shared(topic)
+        and shown.topic == topic
+        and shown.size == booking.guests.size
+        and shown.size < slot.seats
+        and not booking.has(user.id)
+      else => false
+    }
+}
+
+// The user is in this slot, for this request, and it hasn't ended.
+pub spec fn is_held_by(user: User, db: State, visit: Visit, now: Moment) -> Bool {
+  state.is_unfinished(db.slots, visit.course.id, visit.slot, now)
+    and db.is_seated(user.id, visit.slot.id)
+    and db.booking_in(visit.slot.id)?.request == visit.request
+}
+
 // The user's visits in all of their courses, soonest first.
 export query my_visits(user: User, db: State, now: Now) -> List<Visit> {
+  claim if succeeds {
+    every visit in result {
+      db.is_enrolled(user.id, visit.course.id) and is_held_by(user, db, visit, now)
+    }
+  }
+
+  claim if succeeds {
+    every course_id: Text {
+      every slot: SlotCard {
+        if db.is_enrolled(user.id, course_id)
+            and state.is_unfinished(db.slots, course_id, slot, now)
+            and db.is_seated(user.id, slot.id) {
+          any visit in result { visit.slot == slot }
+        }
+      }
+    }
+  }
+
   boards = access.taken_by(db.enrollments, user).map(id => for_course(user, db, now, id))
   boards.flat_map(board => board.visits).sorted_by(visit => visit.slot.span.starts)
 }
 
 // A slot that's closed or full is left out, just as if it had never been posted.
 fn openings(slots: [(SlotCard, Glimpse)], now: Moment) -> List<Opening> {
+  claim result
+    == slots
+      .filter(((slot, glimpse)) => is_open(slot, glimpse, now))
+      .map(((slot, glimpse)) => Opening { slot, group: group_in(glimpse) })
+
+  // Nobody is offered a slot that has started, or that has no chair left.
+  claim every opening in result {
+    now < opening.slot.span.starts and (opening.group?.size else 0) < opening.slot.seats
+  }
+
   slots.filter_map(((slot, glimpse)) => {
     if slot.span.starts <= now { return none }
     match glimpse {
@@ -54,6 +135,15 @@ fn openings(slots: [(SlotCard, Glimpse)], now: Moment) -> List<Opening> {
       else => none
     }
   })
+}
+
+spec fn is_open(slot: SlotCard, glimpse: Glimpse, now: Moment) -> Bool {
+  now < slot.span.starts
+    and (glimpse is :empty or (glimpse is :group(group) and group.size < slot.seats))
+}
+
+spec fn group_in(glimpse: Glimpse) -> Group? {
+  if glimpse is :group(group) { group } else { none }
 }
 
 // This isn't given the State, so that it can't show more of a booking than its glimpse.

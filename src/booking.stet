@@ -63,6 +63,11 @@ pub data Seat { request: Request, note: Text, companion_ids: List<Text> }
 pub fn Booking.seen_by(self, student_id: Str) -> Glimpse {
   claim (result is :own(_)) == @has(student_id)
   claim if not @has(student_id) and @request is not :shared(_) { result is :taken }
+  claim if not @has(student_id) and @request is :shared(topic) {
+    result is :group(group) and group.topic == topic and group.size == @guests.size
+  }
+
+  claim if result is :own(seat) { seat.request == @request }
 
   if @guests.first_where(guest => guest.student_id == student_id) is some(own) {
     companion_ids = @guests.map(guest => guest.student_id).filter(id => id != student_id)

@@ -29,8 +29,42 @@ pub fn State.unfinished_slots(self, course_id: Str, now: Moment) -> List<SlotCar
 
 // This takes just the table, so that secrecy.stet knows that no booking affects it.
 fn unfinished_in(slots: SlotTable, course_id: Str, now: Moment) -> List<SlotCard> {
-  recent = slots.all_by(it => it.start).under(course_id).from((course_id, now - 1m * max_minutes))
-  recent.map(row => row.value().card(row.key())).filter(slot => now < slot.span.ends)
+  claim every card in result { is_unfinished(slots, course_id, card, now) }
+  claim every card: SlotCard {
+    if is_unfinished(slots, course_id, card, now) { result.has(card) }
+  }
+
+  claim every j in 0..result.size {
+    every i in 0..j { result[i].span.starts <= result[j].span.starts }
+  }
+
+  recent = starting_from(slots, course_id, now - 1m * max_minutes)
+  recent.map(((id, slot)) => slot.card(id)).filter(slot => now < slot.span.ends)
+}
+
+// The card is that of a slot in this course that hasn't ended. None lasts over an hour.
+pub spec fn is_unfinished(slots: SlotTable, course_id: Str, card: SlotCard, now: Moment) -> Bool {
+  slots.row(card.id) is some(slot)
+    and slot.course_id == course_id
+    and card == slot.card(card.id)
+    and now - 1h <= slot.span.starts
+    and now < slot.span.ends
+}
+
+fn starting_from(slots: SlotTable, course_id: Str, time: Moment) -> List<(Text, Slot)> {
+  claim every (id, slot) in result { identical(slots.row(id), some(slot)) }
+  claim every (_, slot) in result { slot.course_id == course_id and time <= slot.span.starts }
+  claim every id: Text {
+    if slots.row(id) is some(slot) and slot.course_id == course_id and time <= slot.span.starts {
+      any row in result { row.0 == id }
+    }
+  }
+
+  claim every j in 0..result.size {
+    every i in 0..j { result[i].1.span.starts <= result[j].1.span.starts }
+  }
+
+  slots.all_by(it => it.start).under(course_id).from((course_id, time)).to_list()
 }
 
 // The slots that overlap `span`, course by course, in all that this professor teaches.

@@ -99,6 +99,19 @@ pub fn State.set_booking(edit self, course_id: Str, slot_id: Str, booking: Booki
   }
 }
 
+// Only a claim can call this, so it needs no Reader.
+pub spec fn State.booking_in(self, slot_id: Str) -> Booking? {
+  booking_rules.opened(@bookings.row(slot_id))
+}
+
+pub spec fn State.is_seated(self, student_id: Str, slot_id: Str) -> Bool {
+  @booking_in(slot_id) is some(booking) and booking.has(student_id)
+}
+
+pub spec fn State.is_enrolled(self, student_id: Str, course_id: Str) -> Bool {
+  @enrollments.row((course_id, student_id)) is not none
+}
+
 pub const database = saved_state.Database<State>.new()
 
 // Users sign in with an email address that they've shown is theirs. Their session is in a cookie.
