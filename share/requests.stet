@@ -23,11 +23,22 @@ const max_visits = 3
 // One student can't use up the professor's afternoon. `held` is what they've booked in this course,
 // and the result says why they can't book this too.
 pub fn Request.limit_reached(self, held: [Request]) -> Text? {
+  claim (result is none) == (held.size < 3 and every other in held { not @is_same_question(other) })
+
   if held.any(other => other.topic() == @topic()) {
     "You already have a visit for this. Cancel it to pick another time."
   } else if held.size >= max_visits {
     "You can hold {max_visits} visits at a time in a course. Cancel one to book another."
   } else {
     none
+  }
+}
+
+// Both are private, or both are on one topic, with or without company.
+pub spec fn Request.is_same_question(self, other: Request) -> Bool {
+  match (self, other) {
+    (:private, :private) => true
+    (:shared(first) | :alone(first), :shared(second) | :alone(second)) => first == second
+    else => false
   }
 }

@@ -12,6 +12,8 @@ import ./state { Course, Enrollment, EnrollmentTable, Message, State }
 const no_such_course = "That course doesn't exist, or you aren't in it."
 
 fn read_booking(db: State, reader: Reader, slot_id: Str) -> Booking? {
+  claim identical(result, db.booking_in(slot_id))
+
   stored = try db.bookings.get(slot_id)
   booking = stored.read(reader) else panic("the slot is in another course")
   booking

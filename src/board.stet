@@ -93,6 +93,10 @@ pub spec fn is_held_by(user: User, db: State, visit: Visit, now: Moment) -> Bool
 
 // The user's visits in all of their courses, soonest first.
 export query my_visits(user: User, db: State, now: Now) -> List<Visit> {
+  claim succeeds == every id: Text {
+    not db.is_enrolled(user.id, id) or db.courses.row(id) is not none
+  }
+
   claim if succeeds {
     every visit in result {
       db.is_enrolled(user.id, visit.course.id) and is_held_by(user, db, visit, now)
@@ -111,8 +115,21 @@ export query my_visits(user: User, db: State, now: Now) -> List<Visit> {
     }
   }
 
-  boards = access.taken_by(db.enrollments, user).map(id => for_course(user, db, now, id))
-  boards.flat_map(board => board.visits).sorted_by(visit => visit.slot.span.starts)
+  course_ids = access.taken_by(db.enrollments, user)
+  boards = course_ids.map(id => for_course(user, db, now, id))
+  visits = boards.flat_map(board => board.visits)
+  prove every i in 0..course_ids.size {
+    every slot: SlotCard {
+      if state.is_unfinished(db.slots, course_ids[i], slot, now)
+          and db.is_seated(user.id, slot.id) {
+        any visit in visits { visit.slot == slot }
+      }
+    }
+  } by {
+    prove every visit in boards[i].visits { visits.has(visit) }
+  }
+
+  visits.sorted_by(visit => visit.slot.span.starts)
 }
 
 // A slot that's closed or full is left out, just as if it had never been posted.

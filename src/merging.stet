@@ -19,6 +19,34 @@ table explain(refusal: Refusal) -> Str {
 
 // Everyone in `from` moves, or nobody does. Their slot is then empty, for any topic.
 export mutation merge(user: User, edit db: State, edit tx: Tx, course_id: Text, seen: Seen<Pair>) {
+  spec source = seen.value.from.slot.id
+  spec target = seen.value.into.slot.id
+  claim succeeds
+    == (is_up_to_date(user, old db, old tx.now, course_id, seen)
+      and may_merge(old db, old tx.now, course_id, source, target))
+
+  // Both groups are then in one slot with their notes, and no third slot changes.
+  claim if succeeds {
+    db.booking_in(source) is none
+      and db.guests_in(target) == (old db).guests_in(target) + (old db).guests_in(source)
+  }
+
+  claim if succeeds {
+    every id: Text {
+      id == source or id == target or identical(db.bookings.row(id), old db.bookings.row(id))
+    }
+  }
+
+  // Nobody who is moved ends up without a chair, or in a talk about something else.
+  claim if succeeds {
+    db.guests_in(target).size <= (db.slots.row(target)?.seats else 0)
+      and every guest in (old db).guests_in(source) { db.is_seated(guest.student_id, target) }
+  }
+
+  claim if succeeds {
+    db.booking_in(target)?.request == (old db).booking_in(source)?.request
+  }
+
   professor = access.as_professor(db, user, course_id)
   (from_id, into_id) = (seen.value.from.slot.id, seen.value.into.slot.id)
   from = sheet.upcoming_line(db, professor, from_id, tx.now)
@@ -36,9 +64,38 @@ export mutation merge(user: User, edit db: State, edit tx: Tx, course_id: Text, 
 
   db.set_booking(course_id, from_id, none)
   db.set_booking(course_id, into_id, together)
+  prove db.booking_in(into_id) is some(saved) and saved.request == movers.request
+  prove db.guests_in(target) == (old db).guests_in(target) + (old db).guests_in(source)
+  prove db.booking_in(target)?.request == (old db).booking_in(source)?.request
   for guest in movers.guests {
     inbox.tell(edit db, edit tx, professor, guest.student_id, news(from, into))
   }
+}
+
+// The user teaches the course, and what they saw of both slots is what the sheet shows now.
+spec fn is_up_to_date(
+  user: User,
+  db: State,
+  now: Moment,
+  course_id: Str,
+  seen: Seen<Pair>,
+) -> Bool {
+  access.as_professor(db, user, course_id) returns professor
+    and sheet.upcoming_line(db, professor, seen.value.from.slot.id, now) returns from
+    and sheet.upcoming_line(db, professor, seen.value.into.slot.id, now) returns into
+    and seen.check_unchanged(Pair { from, into }) succeeds
+}
+
+spec fn may_merge(db: State, now: Moment, course_id: Str, source: Str, target: Str) -> Bool {
+  (some(from), some(into)) = (db.slots.row(source), db.slots.row(target)) else return false
+  (some(movers), some(hosts)) = (db.booking_in(source), db.booking_in(target)) else return false
+  db.is_upcoming(course_id, source, now)
+    and db.is_upcoming(course_id, target, now)
+    and from.span.day == into.span.day
+    and movers.request is :shared(_)
+    and movers.request == hosts.request
+    and movers.guests.size + hosts.guests.size <= into.seats
+    and every guest in movers.guests { not hosts.has(guest.student_id) }
 }
 
 fn news(from: Line, into: Line) -> Text {

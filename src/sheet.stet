@@ -63,6 +63,8 @@ pub const bookings_changed =
 
 // A line as it is now, for a mutation to compare with what the professor saw.
 pub fn upcoming_line(db: State, professor: Professor, slot_id: Str, now: Moment) -> Line {
+  claim succeeds == db.is_upcoming(professor.course_id, slot_id, now)
+
   line(db, professor, db.upcoming_slot(professor.course_id, slot_id, now).card(slot_id), now)
 }
 

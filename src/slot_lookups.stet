@@ -17,6 +17,10 @@ pub fn State.upcoming_slot(self, course_id: Str, id: Str, now: Moment) -> Slot {
   slot
 }
 
+pub spec fn State.is_upcoming(self, course_id: Str, id: Str, now: Moment) -> Bool {
+  @slots.row(id) is some(slot) and slot.course_id == course_id and now < slot.span.starts
+}
+
 pub fn State.slots_on(self, course_id: Str, day: Date) -> List<SlotCard> {
   slots =
     @slots.all_with_key(it => it.day, (course_id, day)).map(row => row.value().card(row.key()))

@@ -12,7 +12,7 @@ import server/saved_state
 import server/store
 import ../share/requests { Topic }
 import ../share/timetable { Place, Seats, SlotCard, Span, max_minutes }
-import ./booking { Booking }
+import ./booking { Booking, Guest }
 import ./booking_rules
 import ./roles { Role }
 import ./rules
@@ -92,6 +92,8 @@ pub type State {
 pub State is store.Tables
 
 pub fn State.set_booking(edit self, course_id: Str, slot_id: Str, booking: Booking?) {
+  claim identical(@booking_in(slot_id), booking)
+
   if booking is some(row) {
     @bookings.put(slot_id, Private(course_id, row))
   } else {
@@ -103,6 +105,8 @@ pub fn State.set_booking(edit self, course_id: Str, slot_id: Str, booking: Booki
 pub spec fn State.booking_in(self, slot_id: Str) -> Booking? {
   booking_rules.opened(@bookings.row(slot_id))
 }
+
+pub spec fn State.guests_in(self, slot_id: Str) -> [Guest] { @booking_in(slot_id)?.guests else [] }
 
 pub spec fn State.is_seated(self, student_id: Str, slot_id: Str) -> Bool {
   @booking_in(slot_id) is some(booking) and booking.has(student_id)

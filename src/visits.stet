@@ -19,6 +19,18 @@ export mutation book(
   request: Request,
   note: Note,
 ) {
+  claim if board.my_visits(user, old db, old tx.now) returns held {
+    succeeds == may_book(user, old db, old tx.now, held, course_id, slot_id, request)
+  }
+
+  // The student is added with their note, nobody who was there is lost, and no other slot changes.
+  claim if succeeds {
+    db.booking_in(slot_id) is some(saved)
+      and saved.request == request
+      and saved.guests == (old db).guests_in(slot_id) + [Guest { student_id: user.id, note }]
+      and db.bookings.differs_only_at(old db.bookings, slot_id)
+  }
+
   student = access.as_student(db, user, course_id)
   slot = db.upcoming_slot(course_id, slot_id, tx.now)
   if request.topic() is some(topic) and not student.course.topics.has(topic) {
@@ -41,6 +53,43 @@ export mutation book(
   db.set_booking(course_id, slot_id, booking)
 }
 
+// `held` is the user's visits in all of their courses.
+spec fn may_book(
+  user: User,
+  db: State,
+  now: Moment,
+  held: [Visit],
+  course_id: Str,
+  slot_id: Str,
+  request: Request,
+) -> Bool {
+  (some(course), some(slot)) = (db.courses.row(course_id), db.slots.row(slot_id)) else return false
+  is_current = if request is :shared(topic) | :alone(topic) {
+    course.topics.has(topic)
+  } else {
+    true
+  }
+
+  is_welcome = match db.booking_in(slot_id) {
+    none => true
+    some(group) => request is :shared(_)
+      and group.request == request
+      and group.guests.size < slot.seats
+      and not group.has(user.id)
+  }
+
+  is_within_limits = held.count(visit => visit.course.id == course_id) < 3 and every visit in held {
+    (visit.slot.span.ends <= slot.span.starts or slot.span.ends <= visit.slot.span.starts)
+      and not (visit.course.id == course_id and request.is_same_question(visit.request))
+  }
+
+  db.is_enrolled(user.id, course_id)
+    and db.is_upcoming(course_id, slot_id, now)
+    and is_current
+    and is_welcome
+    and is_within_limits
+}
+
 fn check_other_visits(held: [Visit], course_id: Str, slot: SlotCard, request: Request) {
   if held.any(visit => visit.slot.span.overlaps(slot.span)) {
     fail calls.invalid("You already have a visit at that time.")
@@ -59,6 +108,19 @@ export mutation cancel(
   slot_id: Text,
   seen: Seen<Request>,
 ) {
+  claim succeeds
+    == (old db.courses.row(course_id) is not none
+      and (old db).is_enrolled(user.id, course_id)
+      and (old db).is_upcoming(course_id, slot_id, old tx.now)
+      and (old db).booking_in(slot_id) is some(held)
+      and held.has(user.id)
+      and seen.check_unchanged(held.request) succeeds)
+  claim if succeeds {
+    db.guests_in(slot_id)
+        == (old db).guests_in(slot_id).filter(guest => guest.student_id != user.id)
+      and db.bookings.differs_only_at(old db.bookings, slot_id)
+  }
+
   student = access.as_student(db, user, course_id)
   _ = db.upcoming_slot(course_id, slot_id, tx.now)
   booking = student.booking_to_change(db, tx, slot_id) else fail not_booked()
