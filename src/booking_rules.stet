@@ -4,8 +4,9 @@
 import server/private_rows { Private }
 import server/saved_state { Tx }
 import ./booking { Booking, Guest }
+import ./notice { Notice }
 import ./rules { teaches }
-import ./state { Slot, State }
+import ./state { Message, Slot, State }
 
 pub type Row = Private<Booking>
 
@@ -15,6 +16,10 @@ pub fn opened(row: Row?) -> Booking? {
 }
 
 fn guests_in(row: Row?) -> List<Guest> { opened(row)?.guests else [] }
+
+fn sits_in(db: State, student_id: Str, slot_id: Str) -> Bool {
+  guests_in(db.bookings.get(slot_id)).any(guest => guest.student_id == student_id)
+}
 
 // A closed booking begins with one guest, by the `where` on its type.
 pub fn stays_closed(was: Row?, now: Row?) -> Bool {
@@ -93,12 +98,57 @@ pub fn leavers_are_told(
   was: Row?,
   now: Row?,
 ) -> Bool {
-  if before.slots.get(slot_id) is some(slot) and is_being_erased(slot, after, tx) { return true }
+  slot = before.slots.get(slot_id) else return false
+  if is_being_erased(slot, after, tx) { return true }
 
   guests_in(was).all(guest => {
     id = guest.student_id
     id == tx.user_id
       or guests_in(now).has(guest)
-      or after.messages.count_under(id) > before.messages.count_under(id)
+      or is_told(before, after, tx, slot.course_id, id, fate_of(before, after, slot, id))
+  })
+}
+
+// What became of a student who lost this slot, going by the rows and not by the mutation.
+fn fate_of(before: State, after: State, lost: Slot, student_id: Str) -> Notice {
+  if not after.enrollments.has((lost.course_id, student_id)) { return :removed }
+
+  for slot in after.slots_on(lost.course_id, lost.span.day) {
+    if sits_in(after, student_id, slot.id) and not sits_in(before, student_id, slot.id) {
+      return :moved(lost.span, slot.span, slot.place)
+    }
+  }
+
+  :canceled(lost.span)
+}
+
+pub fn new_place_is_told(
+  before: State,
+  after: State,
+  tx: Tx,
+  slot_id: Str,
+  was: Slot?,
+  now: Slot?,
+) -> Bool {
+  slot = now else return true
+  was?.place == slot.place or guests_in(after.bookings.get(slot_id)).all(guest => {
+    is_told(before, after, tx, slot.course_id, guest.student_id, :relocated(slot.span, slot.place))
+  })
+}
+
+// This change has saved a message that the student can read, from this course, which says just
+// that.
+fn is_told(
+  before: State,
+  after: State,
+  tx: Tx,
+  course_id: Str,
+  student_id: Str,
+  notice: Notice,
+) -> Bool {
+  course = before.courses.get(course_id) else return false
+  owed = Private(student_id, Message { course: course.title, text: notice.text(), sent: tx.now })
+  after.messages.all().under(student_id).keys().any(key => {
+    not before.messages.has(key) and after.messages.get(key) == owed
   })
 }

@@ -1,9 +1,9 @@
 // These break each rule about bookings on purpose, as rules.tests does the others.
 import ../share/requests { Request }
+import ../share/timetable { Place }
 import ./booking { booking_of }
 import ./classroom { at, march }
 import ./rules { broken_rule, sample_state, slot_at }
-import ./state { Message, Slot }
 
 fn force(edit db: State, slot_id: Str, request: Request, student_ids: [Str]) {
   db.bookings.put(slot_id, Private("algebra", booking_of(request, student_ids)))
@@ -64,20 +64,82 @@ test "once a slot has started, who is in it can't change" {
     == "once a slot has started, who is in it can't change"
 }
 
-fn tell(edit db: State, student_id: Str) {
-  message = Message { course: "Algebra", text: "Sorry.", sent: Moment.epoch() }
-  db.messages.insert((student_id, "1"), Private(student_id, message))
+fn tell(edit db: State, student_id: Str, notice: Notice, course: Str = "Algebra") {
+  message = Message { course, text: notice.text(), sent: march(1).at(at("09:00")) }
+  db.messages.put((student_id, "1"), Private(student_id, message))
 }
+
+fn canceled(time: Str) -> Notice { :canceled(slot_at(time).span) }
+
+fn moved(from: Str, into: Str, place: Place = "Room 4") -> Notice {
+  :moved(slot_at(from).span, slot_at(into).span, place)
+}
+
+const must_be_told = "nobody loses their slot without being told"
 
 test "nobody loses their slot without being told" {
   told = each("di", "ann")
   outcome = verdict("noether", db => {
     db.bookings.remove("14:30")
-    tell(edit db, told)
+    tell(edit db, told, canceled("14:30"))
   })
 
-  expect outcome
-    == if told == "di" { "allowed" } else { "nobody loses their slot without being told" }
+  expect outcome == if told == "di" { "allowed" } else { must_be_told }
+}
+
+test "a message about another visit, fate or course doesn't tell of a cancellation" {
+  (notice, course) = each(
+    (canceled("14:45"), "Algebra"),
+    (moved("14:30", "14:45"), "Algebra"),
+    (Notice.removed, "Algebra"),
+    (canceled("14:30"), "Logic"),
+  )
+
+  outcome = verdict("noether", db => {
+    db.bookings.remove("14:30")
+    tell(edit db, "di", notice, course: course)
+  })
+
+  expect outcome == must_be_told
+}
+
+test "a message that was already there doesn't count" {
+  var before = sample_state()
+  force(edit before, "14:30", :private, ["di"])
+  tell(edit before, "di", canceled("14:30"))
+  expect broken_rule(before, "noether", march(1).at(at("09:00")), db => db.bookings.remove("14:30"))
+    == must_be_told
+}
+
+test "each student who is moved has to be told when and where to come" {
+  right = moved("14:00", "14:15")
+  for_bo = each(
+    moved("14:00", "14:15"),
+    moved("14:00", "14:45"),
+    moved("14:00", "14:15", place: "Library"),
+    canceled("14:00"),
+  )
+
+  outcome = verdict("noether", db => {
+    db.bookings.remove("14:00")
+    force(edit db, "14:15", :shared("Rings"), ["cy", "ann", "bo"])
+    tell(edit db, "ann", right)
+    tell(edit db, "bo", for_bo)
+  })
+
+  expect outcome == if for_bo == right { "allowed" } else { must_be_told }
+}
+
+test "a slot's students are told of its new place" {
+  (slot, told, place) = (slot_at("14:00"), each("bo", "cy"), each("Library", "Room 4"))
+  outcome = verdict("noether", db => {
+    db.slots.put("14:00", Slot { ..slot, place: "Library" })
+    tell(edit db, "ann", :relocated(slot.span, "Library"))
+    tell(edit db, told, :relocated(slot.span, place))
+  })
+
+  is_right = told == "bo" and place == "Library"
+  expect outcome == if is_right { "allowed" } else { "a slot's students are told of its new place" }
 }
 
 // The professor empties one slot, tells everyone, and says who is then in a group on rings.
@@ -85,7 +147,7 @@ fn verdict_on_move(from: Str, into: Str, student_ids: [Str]) -> Text {
   verdict("noether", db => {
     db.bookings.remove(from)
     force(edit db, into, :shared("Rings"), student_ids)
-    for id in ["ann", "bo", "cy", "di"] { tell(edit db, id) }
+    for id in ["ann", "bo", "cy", "di"] { tell(edit db, id, moved(from, into)) }
   })
 }
 

@@ -3,13 +3,13 @@ import server/backend { Tx, User }
 import server/private_rows { Private }
 import ./access { Professor }
 import ./inbox_mail
+import ./notice { Notice }
 import ./state { Message, State }
 
 pub data Update { key id: Text, course: Text, text: Text, sent: Moment }
 
-// `text` should only give times and places, since others may see it over the student's shoulder.
-pub fn tell(edit db: State, edit tx: Tx, professor: Professor, student_id: Str, text: Str) {
-  message = Message { course: professor.course.title, text, sent: tx.now }
+pub fn tell(edit db: State, edit tx: Tx, professor: Professor, student_id: Str, notice: Notice) {
+  message = Message { course: professor.course.title, text: notice.text(), sent: tx.now }
   inbox_mail.queue(edit tx, student_id, message)
   db.messages.insert((student_id, tx.new_id()), Private(student_id, message))
 }

@@ -4,9 +4,9 @@ import server/backend { Tx, User }
 import ./access
 import ./booking { Refusal }
 import ./inbox
+import ./notice { Notice }
 import ./sheet { Line }
 import ./state { State }
-import ./wording
 
 pub data Pair { from: Line, into: Line }
 
@@ -67,8 +67,10 @@ export mutation merge(user: User, edit db: State, edit tx: Tx, course_id: Text, 
   prove db.booking_in(into_id) is some(saved) and saved.request == movers.request
   prove db.guests_in(target) == (old db).guests_in(target) + (old db).guests_in(source)
   prove db.booking_in(target)?.request == (old db).booking_in(source)?.request
+
+  news = Notice.moved(from.slot.span, into.slot.span, into.slot.place)
   for guest in movers.guests {
-    inbox.tell(edit db, edit tx, professor, guest.student_id, news(from, into))
+    inbox.tell(edit db, edit tx, professor, guest.student_id, news)
   }
 }
 
@@ -96,9 +98,4 @@ spec fn may_merge(db: State, now: Moment, course_id: Str, source: Str, target: S
     and movers.request == hosts.request
     and movers.guests.size + hosts.guests.size <= into.seats
     and every guest in movers.guests { not hosts.has(guest.student_id) }
-}
-
-fn news(from: Line, into: Line) -> Text {
-  "Your visit on {wording.day_and_time(from.slot.span)} has moved to {wording.clock(into.slot.span)} "
-    + "({into.slot.place}), to join classmates with the same question."
 }

@@ -58,8 +58,7 @@ export mutation leave(user: User, edit db: State, edit tx: Tx, course_id: Text) 
 export mutation remove(user: User, edit db: State, edit tx: Tx, course_id: Text, student_id: Text) {
   professor = access.as_professor(db, user, course_id)
   withdraw(edit db, tx, professor.student(db, student_id))
-  text = "You were removed from this course, and any upcoming visits were canceled."
-  inbox.tell(edit db, edit tx, professor, student_id, text)
+  inbox.tell(edit db, edit tx, professor, student_id, :removed)
 }
 
 // Takes a student out of a course, and out of its upcoming slots.

@@ -6,7 +6,6 @@ import ./access { Professor }
 import ./inbox
 import ./sheet { Line }
 import ./state { Slot, State }
-import ./wording
 
 // This is refused if anyone has booked or left since the professor looked.
 export mutation cancel(
@@ -25,10 +24,9 @@ export mutation cancel(
     slot = db.upcoming_slot(course_id, line.slot.id, tx.now)
     db.bookings.remove(line.slot.id)
     db.slots.remove(line.slot.id)
-
-    text: Text =
-      "Your visit on {wording.day_and_time(slot.span)} was canceled. Please book another time."
-    for attendee in line.attendees { inbox.tell(edit db, edit tx, professor, attendee.id, text) }
+    for attendee in line.attendees {
+      inbox.tell(edit db, edit tx, professor, attendee.id, :canceled(slot.span))
+    }
   }
 }
 
@@ -67,8 +65,7 @@ fn relocate(edit db: State, edit tx: Tx, professor: Professor, slot_id: Str, pla
   if slot.place == place { return }
 
   db.slots.put(slot_id, Slot { ..slot, place })
-  text: Text = "Your visit on {wording.day_and_time(slot.span)} has a new place: {place}"
   for guest in professor.booking(db, slot_id)?.guests else [] {
-    inbox.tell(edit db, edit tx, professor, guest.student_id, text)
+    inbox.tell(edit db, edit tx, professor, guest.student_id, :relocated(slot.span, place))
   }
 }

@@ -233,6 +233,12 @@ pub State is saved_state.Stored {
 
     tx.guard_rule("nobody loses their slot without being told", are_told)
 
+    place_told = slots.all_changes(before.slots, (id, was, now) => {
+      booking_rules.new_place_is_told(before, after, tx, id, was, now)
+    })
+
+    tx.guard_rule("a slot's students are told of its new place", place_told)
+
     own_message = messages.all_old_rows(before.messages, message => message.owner == tx.user_id)
     tx.guard_rule("only its student dismisses a message", own_message)
   }

@@ -1,0 +1,22 @@
+// All that a student can be told. Others may read it over their shoulder, so there's no room here
+// for a topic or a note.
+import ../share/timetable { Place, Span }
+import ./wording { clock, day_and_time }
+
+// Each `visit` is the time that the student had booked.
+pub type Notice =
+  | canceled(visit: Span)
+  | moved(visit: Span, to: Span, place: Place)
+  | relocated(visit: Span, place: Place)
+  | removed
+
+pub fn Notice.text(self) -> Text {
+  match self {
+    :canceled(visit) =>
+      "Your visit on {day_and_time(visit)} was canceled. Please book another time."
+    :moved(visit, to, place) => "Your visit on {day_and_time(visit)} has moved to {clock(to)} "
+      + "({place}), to join classmates with the same question."
+    :relocated(visit, place) => "Your visit on {day_and_time(visit)} has a new place: {place}"
+    :removed => "You were removed from this course, and any upcoming visits were canceled."
+  }
+}
