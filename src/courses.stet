@@ -75,9 +75,7 @@ export mutation delete(user: User, edit db: State, edit tx: Tx, id: Text) {
     db.slots.remove(slot_id)
   }
 
-  for (_, student_id) in db.enrollments.all().under(id).keys() {
-    db.enrollments.remove((id, student_id))
-  }
+  for (_, student_id) in db.enrollments.all().under(id).keys() { db.unenroll(id, student_id) }
 
   db.courses.remove(id)
 }

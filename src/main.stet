@@ -14,6 +14,7 @@ import server/private_rows
 import server/saved_state
 import ./access
 import ./people
+import ./roster
 import ./routes
 import ./secrecy  // so that its claims are proved
 import ./state { database }
@@ -25,6 +26,9 @@ claim never uses private_rows.read_as except [
   access.own_message,
   state.State.rules,
 ]
+
+// Nobody gets into a course without its code.
+claim never uses state.State.enroll except [roster.join]
 
 fn main() {
   system.private_file_modes()  // so that this machine's other users can't read what it saves

@@ -6,7 +6,7 @@ import ./access { Student }
 import ./account
 import ./courses { CourseCard }
 import ./join_codes
-import ./state { Course, Enrollment, State }
+import ./state { Course, State }
 import ./inbox
 import ./booking_rules { opened }
 
@@ -32,13 +32,21 @@ export query invitation(_user: User, db: State, code: Text) -> CourseCard {
 
 // Returns the course's id. Joining twice does no harm.
 export mutation join(user: User, edit db: State, edit tx: Tx, code: Text) -> Text {
+  claim if succeeds {
+    db.courses.row(result) is some(joined)
+      and joined.code == join_codes.from_typed(code)
+      and joined.professor_id != user.id
+      and db.is_enrolled(user.id, result)
+      and db.enrollments.differs_only_at(old db.enrollments, (result, user.id))
+  }
+
   (id, course) = access.course_with_code(db, code)
   if course.professor_id == user.id {
     fail calls.invalid("This is your own course. The code is for your students.", field: "code")
   }
 
   member = tx.members.get(user.id) else fail calls.refusal(:signed_out)
-  db.enrollments.put((id, user.id), Enrollment { email: member.name })
+  db.enroll(id, user.id, member.name)
   id
 }
 
@@ -74,7 +82,7 @@ fn withdraw(edit db: State, tx: Tx, student: Student) {
     }
   }
 
-  db.enrollments.remove((student.course_id, student.id))
+  db.unenroll(student.course_id, student.id)
 }
 
 // A slot's booking is as it was, or else the student has left it in time.

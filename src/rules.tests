@@ -4,7 +4,7 @@ import server/private_rows { Private }
 import ../share/timetable { Span }
 import ./classroom { at, march }
 import ./roles { Role }
-import ./state { Enrollment, Message }
+import ./state { Message, empty_state }
 
 fn course_of(professor_id: Str, code: Str = "NEW") -> Course {
   Course { title: "Algebra", professor_id, zone: "UTC", code }
@@ -13,7 +13,7 @@ fn course_of(professor_id: Str, code: Str = "NEW") -> Course {
 // Noether teaches algebra to five students, and has four slots of three seats, named for their
 // times.
 pub fn sample_state() -> State {
-  var db = State {}
+  var db = empty_state()
   db.courses.insert("algebra", course_of("noether", code: "OLD"))
   for id in ["ann", "bo", "cy", "di", "ed"] { enroll(edit db, id) }
   for id in ["14:00", "14:15", "14:30", "14:45"] { db.slots.insert(id, slot_at(id)) }
@@ -26,9 +26,7 @@ pub fn slot_at(time: Str) -> Slot {
   Slot { course_id: "algebra", span, place: "Room 4", seats: 3 }
 }
 
-fn enroll(edit db: State, student_id: Str) {
-  db.enrollments.put(("algebra", student_id), Enrollment { email: "" })
-}
+fn enroll(edit db: State, student_id: Str) { db.enroll("algebra", student_id, "") }
 
 table role_of(user_id: Str) -> Role {
   "admin"                => :admin
@@ -64,8 +62,8 @@ test "only a professor has a course, and only they change it" {
 test "a student joins for themselves, and only they or the professor can undo it" {
   expect is_allowed("flo", db => enroll(edit db, "flo"))
   expect not is_allowed(each("ann", "noether"), db => enroll(edit db, "flo"))
-  expect is_allowed(each("ed", "noether"), db => db.enrollments.remove(("algebra", "ed")))
-  expect not is_allowed(each("bo", "hilbert"), db => db.enrollments.remove(("algebra", "ed")))
+  expect is_allowed(each("ed", "noether"), db => db.unenroll("algebra", "ed"))
+  expect not is_allowed(each("bo", "hilbert"), db => db.unenroll("algebra", "ed"))
 }
 
 test "only its professor changes a course's slots, and a slot keeps its time" {

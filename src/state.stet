@@ -85,8 +85,8 @@ pub type State {
   // By student and id.
   pub messages: store.Table<(Text, Text), Private<Message>> = store.Table(),
 
-  // By course and student.
-  pub enrollments: EnrollmentTable = store.Table(),
+  // By course and student. Other modules add a row only by `enroll`.
+  pub readonly enrollments: EnrollmentTable = store.Table(),
 }
 
 pub State is store.Tables
@@ -99,6 +99,16 @@ pub fn State.set_booking(edit self, course_id: Str, slot_id: Str, booking: Booki
   } else {
     @bookings.remove(slot_id)
   }
+}
+
+// A rule can't see what the student typed, so a claim in main.stet lets only `roster.join` use
+// this.
+pub fn State.enroll(edit self, course_id: Str, student_id: Str, email: Str) {
+  @enrollments.put((course_id, student_id), Enrollment { email })
+}
+
+pub fn State.unenroll(edit self, course_id: Str, student_id: Str) {
+  @enrollments.remove((course_id, student_id))
 }
 
 // Only a claim can call this, so it needs no Reader.

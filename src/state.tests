@@ -1,0 +1,2 @@
+// Only this module can build a State.
+pub fn empty_state() -> State { State {} }
