@@ -18,6 +18,8 @@ pub fn opened(row: Row?) -> Booking? {
 fn guests_in(row: Row?) -> List<Guest> { opened(row)?.guests else [] }
 
 fn sits_in(db: State, student_id: Str, slot_id: Str) -> Bool {
+  claim result == db.is_seated(student_id, slot_id)
+
   guests_in(db.bookings.get(slot_id)).any(guest => guest.student_id == student_id)
 }
 
@@ -57,6 +59,13 @@ pub fn is_by_student_or_professor(
   before.enrollments.has((course_id, tx.user_id))
     and guests_in(was).filter(guest => guest.student_id != tx.user_id)
       == guests_in(now).filter(guest => guest.student_id != tx.user_id)
+}
+
+pub fn has_upcoming_seat(db: State, student_id: Str, course_id: Str, time: Moment) -> Bool {
+  claim result == any slot_id: Text { db.is_expected(student_id, course_id, slot_id, time) }
+
+  db.unfinished_slots(course_id, time)
+    .any(slot => { time < slot.span.starts and sits_in(db, student_id, slot.id) })
 }
 
 // Deleting a course erases the slots that are over, which takes nothing from their students.

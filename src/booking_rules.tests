@@ -160,12 +160,41 @@ test "a student is only moved with their whole group, to their topic on their da
   expect verdict_on_move("14:15", "14:45", ["cy"]) == rule
 }
 
+test "a student who leaves a course gives up their upcoming seats" {
+  expect verdict(each("di", "noether"), time: "14:29:59", db => db.unenroll("algebra", "di"))
+    == "a student who leaves a course gives up their upcoming seats"
+  expect verdict("di", time: "14:30", db => db.unenroll("algebra", "di")) == "allowed"
+  outcome = verdict("di", db => {
+    db.bookings.remove("14:30")
+    db.unenroll("algebra", "di")
+  })
+
+  expect outcome == "allowed"
+}
+
+// `spared` is the id of a slot or a student to leave behind.
+fn erase_course(edit db: State, spared: Str = "") {
+  for id in db.slots.all().keys().filter(id => id != spared) {
+    db.bookings.remove(id)
+    db.slots.remove(id)
+  }
+
+  for (_, id) in db.enrollments.all().keys() {
+    if id != spared { db.unenroll("algebra", id) }
+  }
+
+  db.courses.remove("algebra")
+}
+
+test "a deleted course leaves no slots or students behind" {
+  spared = each("14:30", "14:45", "ed")
+  expect verdict("noether", time: "15:00", db => erase_course(edit db, spared: spared))
+    == "a deleted course leaves no slots or students behind"
+}
+
 test "deleting a course only erases a booking unannounced once it's over" {
   time = each("09:00", "14:44", "14:45")
-  outcome = verdict("noether", time: time, db => {
-    db.bookings.remove("14:30")
-    db.courses.remove("algebra")
-  })
+  outcome = verdict("noether", time: time, db => { erase_course(edit db) })
 
   expect (outcome == "allowed") == (time == "14:45")
 }

@@ -71,8 +71,16 @@ export mutation remove(user: User, edit db: State, edit tx: Tx, course_id: Text,
 
 // Takes a student out of a course, and out of its upcoming slots.
 fn withdraw(edit db: State, tx: Tx, student: Student) {
-  for card in db.unfinished_slots(student.course_id, tx.now) {
+  claim every id: Text {
+    not db.is_expected(student.id, student.course_id, id, tx.now)
+  }
+
+  cards = db.unfinished_slots(student.course_id, tx.now)
+  for done, card in cards {
     invariant every id: Text { is_same_but_for(student, old db, db, id, tx.now) }
+    invariant every i in 0..done {
+      cards[i].span.starts <= tx.now or not db.is_seated(student.id, cards[i].id)
+    }
 
     if db.slot_in(student.course_id, card.id).span.starts <= tx.now { continue }
     if student.booking_to_change(db, tx, card.id) is some(booking) and booking.has(student.id) {

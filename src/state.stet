@@ -122,6 +122,20 @@ pub spec fn State.is_seated(self, student_id: Str, slot_id: Str) -> Bool {
   @booking_in(slot_id) is some(booking) and booking.has(student_id)
 }
 
+// The student has a seat in this slot, all of which is still to come.
+pub spec fn State.is_expected(
+  self,
+  student_id: Str,
+  course_id: Str,
+  slot_id: Str,
+  now: Moment,
+) -> Bool {
+  @slots.row(slot_id) is some(slot)
+    and is_unfinished(@slots, course_id, slot.card(slot_id), now)
+    and now < slot.span.starts
+    and @is_seated(student_id, slot_id)
+}
+
 pub spec fn State.is_enrolled(self, student_id: Str, course_id: Str) -> Bool {
   @enrollments.row((course_id, student_id)) is not none
 }
@@ -170,6 +184,21 @@ pub State is saved_state.Stored {
       own_enrollment,
     )
     proved require kept_own_enrollment
+
+    freed = enrollments.all_changes(before.enrollments, (key, _, now) => {
+      now is not none
+        or not courses.has(key.0)
+        or not booking_rules.has_upcoming_seat(after, key.1, key.0, tx.now)
+    })
+
+    kept_freed = tx.keeps_rule("a student who leaves a course gives up their upcoming seats", freed)
+    proved require kept_freed
+
+    erased = courses.all_changes(before.courses, (id, _, now) => {
+      now is not none or rules.has_no_rows_left(after, id)
+    })
+
+    tx.guard_rule("a deleted course leaves no slots or students behind", erased)
 
     own_slot =
       slots.all_changes(before.slots, (_, was, now) => rules.is_own_slot(before, tx, was, now))
