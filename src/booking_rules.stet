@@ -17,7 +17,7 @@ pub fn opened(row: Row?) -> Booking? {
 
 fn guests_in(row: Row?) -> List<Guest> { opened(row)?.guests else [] }
 
-fn sits_in(db: State, student_id: Str, slot_id: Str) -> Bool {
+pub fn sits_in(db: State, student_id: Str, slot_id: Str) -> Bool {
   claim result == db.is_seated(student_id, slot_id)
 
   guests_in(db.bookings.get(slot_id)).any(guest => guest.student_id == student_id)

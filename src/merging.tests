@@ -5,6 +5,7 @@ import server/scenarios { wait }
 import ../share/timetable { Hours }
 import ./classroom { Classroom, afternoon, at, march, open_for_booking, updates }
 import ./main { play }
+import ./roster
 
 with scenarios
 
@@ -97,6 +98,22 @@ test "only the professor moves a group, within its day, and before either slot s
     for call in [earlier, later] {
       expect algebra.professor.send(call) fails e and e.message == "That slot has already started."
     }
+  })
+}
+
+test "a group is moved even onto a visit in another course, since a refusal would reveal it" {
+  play(() => {
+    (algebra, logic) = (open_for_booking(), open_for_booking("Hilbert"))
+    ann = algebra.student("Ann")
+    _ = ann.send(Server.roster.join(logic.code()))
+    ann.send(logic.booking("14:00", :private))
+    ann.send(algebra.booking("14:15", :shared("Rings")))
+    algebra.student("Bo").send(algebra.booking("14:00", :shared("Rings")))
+    algebra.professor.send(moving(algebra, "14:15", "14:00"))
+
+    // Nor does Ann's clash stop anyone else from joining her.
+    algebra.student("Cy").send(algebra.booking("14:00", :shared("Rings")))
+    expect algebra.summary() == ["14:00 Rings: Bo, Ann, Cy"]
   })
 }
 

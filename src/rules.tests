@@ -6,7 +6,7 @@ import ./classroom { at, march }
 import ./roles { Role }
 import ./state { Message, empty_state }
 
-fn course_of(professor_id: Str, code: Str = "NEW") -> Course {
+pub fn course_of(professor_id: Str, code: Str = "NEW") -> Course {
   Course { title: "Algebra", professor_id, zone: "UTC", code }
 }
 

@@ -14,6 +14,7 @@ import ../share/requests { Topic }
 import ../share/timetable { Place, Seats, SlotCard, Span, max_minutes }
 import ./booking { Booking, Guest }
 import ./booking_rules
+import ./limit_rules
 import ./roles { Role }
 import ./rules
 
@@ -265,6 +266,15 @@ pub State is saved_state.Stored {
       "a student is only moved with their whole group, to their topic on their day",
       only_merges,
     )
+
+    within_limits = bookings.all_changes(before.bookings, (id, _, now) => {
+      limit_rules.arrivals_are_within_limits(before, after, tx, id, now)
+    })
+
+    tx.guard_rule("a student stays within their limits, however they get a seat", within_limits)
+    if not tx.skips_proof {
+      proved require every id: Text { limit_rules.books_within_limits(before, after, tx, id) }
+    }
 
     are_told = bookings.all_changes(before.bookings, (id, was, now) => {
       booking_rules.leavers_are_told(before, after, tx, id, was, now)

@@ -6,6 +6,7 @@ import ../share/timetable { SlotCard }
 import ./access
 import ./board { Visit }
 import ./booking { Booking, Guest }
+import ./limit_rules
 import ./state { State }
 
 // The slot may have changed since the student saw it. They get it if it still suits their request,
@@ -29,6 +30,10 @@ export mutation book(
       and saved.request == request
       and saved.guests == (old db).guests_in(slot_id) + [Guest { student_id: user.id, note }]
       and db.bookings.differs_only_at(old db.bookings, slot_id)
+  }
+
+  claim if succeeds {
+    limit_rules.fits_with_other_visits(db, user.id, slot_id, tx.now)
   }
 
   student = access.as_student(db, user, course_id)

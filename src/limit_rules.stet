@@ -1,0 +1,91 @@
+// A student's limits, as a rule for every way into a slot. `visits.book` gives the refusals. Don't
+// call its tests from here, or a slip in one would be in the rule too.
+import server/saved_state { Tx }
+import ../share/requests { Request }
+import ../share/timetable { SlotCard }
+import ./booking_rules { Row, opened, sits_in }
+import ./rules { teaches }
+import ./state { Slot, State }
+
+pub fn arrivals_are_within_limits(
+  before: State,
+  after: State,
+  tx: Tx,
+  slot_id: Str,
+  now: Row?,
+) -> Bool {
+  (some(slot), some(booking)) = (after.slots.get(slot_id), opened(now)) else return true
+  booking.guests.all(guest => {
+    id = guest.student_id
+    if sits_in(before, id, slot_id) { return true }
+
+    held = slots_held(after, id, slot.course_id, tx.now)
+    requests = held.filter_map(other => opened(after.bookings.get(other.id))?.request)
+
+    // A move may clash with a visit in another course, since refusing it would reveal that visit.
+    held.size <= 3
+      and requests.count(request => request.topic() == booking.request.topic()) == 1
+      and (id != tx.user_id or is_only_visit_then(after, id, slot, tx.now))
+  })
+}
+
+fn slots_held(db: State, student_id: Str, course_id: Str, time: Moment) -> List<SlotCard> {
+  db.unfinished_slots(course_id, time).filter(slot => sits_in(db, student_id, slot.id))
+}
+
+fn is_only_visit_then(db: State, student_id: Str, slot: Slot, time: Moment) -> Bool {
+  taken = db.enrollments.all_with_key(it => it.student, student_id).keys()
+  held = taken.flat_map(((course_id, _)) => slots_held(db, student_id, course_id, time))
+  held.count(other => other.span.overlaps(slot.span)) == 1
+}
+
+// ## The part that's proved
+
+// If this change is a student's and gives them a seat in the slot, then they're within each limit.
+pub spec fn books_within_limits(before: State, after: State, tx: Tx, slot_id: Str) -> Bool {
+  slot = after.slots.row(slot_id) else return true
+  teaches(before, tx, slot.course_id)
+    or before.is_seated(tx.user_id, slot_id)
+    or not after.is_seated(tx.user_id, slot_id)
+    or fits_with_other_visits(after, tx.user_id, slot_id, tx.now)
+}
+
+pub spec fn fits_with_other_visits(db: State, student_id: Str, slot_id: Str, time: Moment) -> Bool {
+  (some(slot), some(booking)) = (db.slots.row(slot_id), db.booking_in(slot_id)) else return false
+  has_no_rival = every id: Text {
+    if id != slot_id and holds(db, student_id, id, time) {
+      not is_rival(db, id, slot, booking.request)
+    }
+  }
+
+  has_no_rival and not holds_three_others(db, student_id, slot.course_id, slot_id, time)
+}
+
+// The student has a seat in this slot, which hasn't ended, and is still in its course.
+pub spec fn holds(db: State, student_id: Str, slot_id: Str, time: Moment) -> Bool {
+  db.slots.row(slot_id) is some(slot)
+    and state.is_unfinished(db.slots, slot.course_id, slot.card(slot_id), time)
+    and db.is_enrolled(student_id, slot.course_id)
+    and db.is_seated(student_id, slot_id)
+}
+
+// The other slot is at the same time, or is for the same question in the same course.
+pub spec fn is_rival(db: State, other_id: Str, slot: Slot, request: Request) -> Bool {
+  (some(other), some(booking)) = (db.slots.row(other_id), db.booking_in(other_id)) else return false
+  (other.span.starts < slot.span.ends and slot.span.starts < other.span.ends)
+    or (other.course_id == slot.course_id and request.is_same_question(booking.request))
+}
+
+pub spec fn holds_three_others(
+  db: State,
+  student_id: Str,
+  course_id: Str,
+  slot_id: Str,
+  time: Moment,
+) -> Bool {
+  any ids: (Text, Text, Text) {
+    ids.0 != ids.1 and ids.1 != ids.2 and ids.0 != ids.2 and every id in [ids.0, ids.1, ids.2] {
+      id != slot_id and db.slots.row(id)?.course_id == course_id and holds(db, student_id, id, time)
+    }
+  }
+}
