@@ -1,4 +1,4 @@
-import calls { Seen }
+import calls { Edit, Seen }
 import server/access_test { Customer }
 import server/scenarios { TestClient, anonymous }
 import server/two_worlds
@@ -6,13 +6,14 @@ import ../share/requests { Request }
 import ../share/timetable { Hours }
 import ./account { joined, signed_in }
 import ./main { play }
-import ./merging { moving }
+import ./merging { Pair, moving }
 import ./people { invited }
 import ./classroom { Classroom, afternoon, open_for_booking }
 import ./courses
 import ./topics
 import ./roster
-import ./slot_changes
+import ./sheet { Line }
+import ./slot_changes { Setup }
 
 // This fails if a user can see or change what's another's, or use what's only for admins. It finds
 // each export by itself.
@@ -34,13 +35,16 @@ test "each route keeps users apart" with scenarios {
 test "only an admin can tell what a member's email address is" with scenarios {
   set_time_limit(5m)
   two_worlds.run(play, worlds => {
-    (admin, (bo, _)) = (signed_in("admin"), invited("bo"))
+    algebra = open_for_booking()
+    (admin, bo) = (signed_in("admin"), algebra.student("Bo"))
     _ = worlds.secretly_either(
       owner: admin,
-      outsiders: [bo, anonymous()],
+      outsiders: [copy bo, anonymous()],
       () => admin.post_call(Server.people.invite("Ann", "ann@example.com", :student)),
       () => admin.post_call(Server.people.invite("Ann", "amy@example.com", :student)),
     )
+
+    pry(algebra, [bo, anonymous()])
   })
 }
 
@@ -55,18 +59,15 @@ test "nobody but the professor can tell who booked a private visit, or why" with
 
     for_ann = algebra.booking("14:00", :private, note: "My grade")
     for_bo = algebra.booking("14:00", :alone("Fields"), note: "I've been ill")
+    outsiders = [cy, signed_in("admin"), anonymous()]
     _ = worlds.secretly_either(
       owner: algebra.professor,
-      outsiders: [copy cy, signed_in("admin"), anonymous()],
+      outsiders: outsiders,
       () => ann.post_call(for_ann),
       () => bo.post_call(for_bo),
     )
 
-    _ = cy.post_call(Server.roster.invitation(algebra.code()))
-    for request in [Request.private, :alone("Fields"), :shared("Fields")] {
-      _ = cy.post_call(algebra.booking("14:00", request))
-      _ = cy.post_call(algebra.canceling("14:00", request))
-    }
+    pry(algebra, outsiders)
   })
 }
 
@@ -80,11 +81,57 @@ test "nobody in a group can tell what another's note says" with scenarios {
     bo.send(plain)
     _ = worlds.secretly_either(
       owner: ann,
-      outsiders: [bo],
+      outsiders: [copy bo],
       () => ann.post_call(plain),
       () => ann.post_call(with_note),
     )
+
+    pry(algebra, [bo])
   })
+}
+
+test "nobody outside a group can tell who is in it" with scenarios {
+  set_time_limit(5m)
+  two_worlds.run(play, worlds => {
+    algebra = open_for_booking()
+    (ann, bo, cy) = (algebra.student("Ann"), algebra.student("Bo"), algebra.student("Cy"))
+    cy.send(algebra.booking("14:15", :shared("Ideals")))  // so that Cy has a visit to cancel
+    call = algebra.booking("14:00", :shared("Rings"))
+    _ = worlds.secretly_either(
+      owner: algebra.professor,
+      outsiders: [copy cy],
+      () => ann.post_call(call),
+      () => bo.post_call(call),
+    )
+
+    // Joining is meant to tell. With its topic gone, Cy is still sent the group but can't join it.
+    algebra.professor.send(Server.topics.remove(algebra.id, "Rings"))
+    pry(algebra, [cy])
+  })
+}
+
+// Has each outsider make the calls whose arguments two_worlds can't guess, aimed at the slot at
+// 14:00. None of them joins or leaves a group on rings.
+fn pry(course: Classroom, outsiders: [TestClient]) {
+  // An outsider has to guess who is in a slot, and makes the same guess in both worlds.
+  guesses = course.lines().map(line => Line { ..line, request: none, attendees: [] })
+  pair = Pair { from: guesses[0], into: guesses[1] }
+  shrink = Edit.of(Setup { place: "Room 4", seats: 3 }, Setup { place: "Room 4", seats: 1 })
+  for outsider in outsiders {
+    name = outsider.send(Server.account.me()).name catch _ { "Visitor" }
+    _ = outsider.post_call(Server.account.rename(Edit.of(name, "Ann")))
+    _ = outsider.post_call(Server.courses.rename(course.id, Edit.of("Algebra", "Mine")))
+    _ = outsider.post_call(Server.merging.merge(course.id, Seen.of(pair)))
+    _ = outsider.post_call(Server.roster.invitation(course.code()))
+    _ = outsider.post_call(Server.slot_changes.cancel(course.id, Seen.of(guesses)))
+    _ = outsider.post_call(
+      Server.slot_changes.rearrange(course.id, pair.from.slot.id, shrink, true)
+    )
+    for request in [Request.private, :alone("Fields"), :shared("Fields")] {
+      _ = outsider.post_call(course.booking("14:00", request))
+      _ = outsider.post_call(course.canceling("14:00", request))
+    }
+  }
 }
 
 // This is called twice on one server, to set up two courses that have nobody in common.
@@ -97,11 +144,12 @@ fn set_up_users(name: Str) -> Customer {
   (professor, professor_id) = invited("prof-{name}", :professor)
   id = professor.send(Server.courses.create("Course of {name}", "UTC"))
   course = Classroom { professor: copy professor, professor_id, id }
-  student = course.student(name)
-  hold_office_hours(course, student, name)
+  (student, mate) = (course.student(name), course.student("mate-{name}"))
+  hold_office_hours(course, student, mate, name)
+  tutor = take_a_course(professor, name)
 
   Customer {
-    people: [professor, student],
+    people: [professor, tutor, student, mate],
     staff: [copy admin],
     staff_only: ["/_calls/people/*"],
     refused: [(signed_out, "/_calls/account/me")],
@@ -110,16 +158,32 @@ fn set_up_users(name: Str) -> Customer {
 }
 
 // Shows the test a working call for each export whose arguments it couldn't guess.
-fn hold_office_hours(course: Classroom, student: TestClient, name: Str) {
+fn hold_office_hours(course: Classroom, student: TestClient, mate: TestClient, name: Str) {
   request = Request.shared("Topic of {name}")
   _ = course.post(Hours { ..afternoon(), place: "Office of {name}" })
   course.professor.send(Server.topics.add(course.id, "Topic of {name}"))
   student.send(course.booking("14:00", :private, note: "Reason of {name}"))
-  student.send(course.booking("14:45", request))
-  student.send(course.canceling("14:45", request))
+  for kind in [copy request, :alone("Topic of {name}")] {
+    student.send(course.booking("14:45", kind))
+    student.send(course.canceling("14:45", kind))
+  }
 
   student.send(course.booking("14:15", request))
-  course.student("mate-{name}").send(course.booking("14:30", request))
+  mate.send(course.booking("14:30", request))
   course.professor.send(moving(course, "14:15", "14:30"))
   course.professor.send(Server.slot_changes.cancel(course.id, Seen.of([course.line("14:15")])))
+}
+
+// The test reads as the first of `people`, so they need a course, a visit and a message to show.
+// Returns that course's professor.
+fn take_a_course(student: TestClient, name: Str) -> TestClient {
+  (professor, professor_id) = invited("tutor-{name}", :professor)
+  id = professor.send(Server.courses.create("Seminar of {name}", "UTC"))
+  seminar = Classroom { professor, professor_id, id }
+  _ = seminar.post(Hours { ..afternoon(), place: "Study of {name}" })
+  _ = student.send(Server.roster.join(seminar.code()))
+  student.send(seminar.booking("14:00", :private))
+  seminar.professor.send(Server.slot_changes.cancel(id, Seen.of([seminar.line("14:00")])))
+  student.send(seminar.booking("14:15", :private, note: "Worry of {name}"))
+  seminar.professor
 }
