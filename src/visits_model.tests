@@ -1,107 +1,269 @@
-// Plays random afternoons against the server and against a plain model, and compares them.
-import server/scenarios { TestClient }
+// Plays random afternoons against the server and against plain_model.tests, and compares all that
+// each person is shown.
+import calls { Edit, Seen }
+import random
+import server/scenarios { Reply, TestClient, kill, start, wait }
 import ../share/offers { offers_for }
 import ../share/requests { Request }
+import ../share/timetable { Hours }
 import ./board
-import ./classroom { Classroom, open_for_booking }
+import ./classroom { Classroom, afternoon, at, march, open_for_booking, updates }
 import ./main { play }
-import ./merging { moving }
+import ./merging { Pair }
+import ./plain_model { Model, Room, Seat, SlotNumber, Step, Student, Subject, Theme, Wish }
+import ./roster
+import ./sheet { Line }
+import ./slot_changes { Setup }
+import ./topics
+import ./visits
 
-const names: List<Text> = ["Ann", "Bo", "Cy", "Di"]
-const times: List<Text> = ["14:00", "14:15", "14:30", "14:45"]
+const slot_numbers: List<SlotNumber> = [0, 1, 2, 3, 4, 5, 6, 7]
 
-type Pick = Int where 0 <= it <= 3
-type Wish = Int where 0 <= it <= 7
+// Each list is in the model's order.
+data School {
+  courses: List<Classroom>,
+  students: List<TestClient>,
+  student_ids: List<Text>,
+  first_lines: List<Line>,
+}
 
-type Step =
-  | book(who: Pick, slot: Pick, wish: Wish)
-  | leave(who: Pick, slot: Pick)
-  | merge(from: Pick, into: Pick)
+fn School.new() -> School {
+  (algebra, logic) = (open_for_booking(), Classroom("Hilbert"))
+  _ = algebra.post(Hours { ..afternoon(), day: march(2), until: at("14:30") })
+  _ = logic.post(Hours { ..afternoon(), from: at("14:45") })
+  _ = logic.post(Hours { ..afternoon(), from: at("14:10"), until: at("14:25") })
+  for theme in Theme.all {
+    logic.professor.send(Server.topics.add(logic.id, theme.topic))
+  }
 
-// One topic is popular, so that groups fill up.
+  students = Student.all.map(who => algebra.student(who.first_name))
+  for student in students { _ = student.send(Server.roster.join(logic.code())) }
+  rows = algebra.professor.send(Server.roster.list(algebra.id)).students
+  student_ids = rows.sorted_by(row => row.name[..]).map(row => row.id)
+  first_lines = algebra.lines() + algebra.lines(march(2)) + logic.lines()
+  School { courses: [algebra, logic], students, student_ids, first_lines }
+}
+
 table request_for(wish: Wish) -> Request {
-  5    => :private
-  6    => :alone("Rings")
-  7    => :shared("Fields")
-  else => :shared("Rings")
+  :shared(theme) => :shared(theme.topic)
+  :alone(theme)  => :alone(theme.topic)
+  :private       => :private
 }
 
-// The model is just a list of these, in the order that students sat down.
-data Seat { who: Int, slot: Int, request: Request }
+// ## Taking a step
 
-fn is_legal(seats: [Seat]) -> Bool {
-  seats.all(seat => {
-    room = seats.filter(other => other.slot == seat.slot)
-    own = seats.filter(other => other.who == seat.who)
-    room.size <= (if seat.request is :shared(_) { 3 } else { 1 })
-      and room.all(other => other.request == seat.request)
-      and own.count(other => other.request.topic() == seat.request.topic()) == 1
-  })
+// The slot's course, and its line as it is now, or as it first was if it has been canceled.
+fn School.find(self, model: Model, slot: Int) -> (Classroom, Line) {
+  (course, first) = (@courses[Int(model.slots[slot].subject)], @first_lines[slot])
+  lines = course.lines(first.slot.span.day)
+  (course, copy (lines.first_where(line => line.slot.id == first.slot.id) else first))
 }
 
-// Returns none if the step should be refused.
-fn model(seats: [Seat], step: Step) -> List<Seat>? {
-  next: List<Seat> = match step {
-    :book(who, slot, wish) => seats + [Seat { who, slot, request: request_for(wish) }]
-    :leave(who, slot) => seats.filter(seat => seat.who != who or seat.slot != slot)
-    :merge(from, into) => {
-      if from == into or not seats.any(seat => seat.slot == into) { return none }
-      moved = seats.filter(seat => seat.slot == from).map(seat => Seat { ..seat, slot: into })
-      seats.filter(seat => seat.slot != from) + moved
+// Returns none for a step that isn't a call.
+fn School.call(self, model: Model, step: Step) -> Reply? {
+  match step {
+    :book(who, slot, wish) => {
+      (course, line) = @find(model, slot)
+      @students[Int(who)].post_call(
+        Server.visits.book(course.id, line.slot.id, request_for(wish), "by {who.name}")
+      )
+    }
+    :cancel_visit(who, slot) => {
+      (course, line) = @find(model, slot)
+      seen = Seen.of(line.request else :private)
+      @students[Int(who)].post_call(Server.visits.cancel(course.id, line.slot.id, seen))
+    }
+    :merge(source, target) => {
+      ((course, from), (_, into)) = (@find(model, source), @find(model, target))
+      course.professor.post_call(Server.merging.merge(course.id, Seen.of(Pair { from, into })))
+    }
+    :cancel_slot(slot) => {
+      (course, line) = @find(model, slot)
+      course.professor.post_call(Server.slot_changes.cancel(course.id, Seen.of([line])))
+    }
+    :rearrange(slot, seats, room, moves_later_slots) => {
+      (course, line) = @find(model, slot)
+      was = Setup { place: line.slot.place, seats: line.slot.seats }
+      change = Edit.of(was, Setup { place: room.place, seats })
+      course.professor.post_call(
+        Server.slot_changes.rearrange(course.id, line.slot.id, change, moves_later_slots)
+      )
+    }
+    :add_topic(subject, theme) => {
+      course = @courses[Int(subject)]
+      course.professor.post_call(Server.topics.add(course.id, theme.topic))
+    }
+    :remove_topic(subject, theme) => {
+      course = @courses[Int(subject)]
+      course.professor.post_call(Server.topics.remove(course.id, theme.topic))
+    }
+    :join(who, subject) =>
+      @students[Int(who)].post_call(Server.roster.join(@courses[Int(subject)].code()))
+    :leave(who, subject) =>
+      @students[Int(who)].post_call(Server.roster.leave(@courses[Int(subject)].id))
+    :remove(who, subject) => {
+      course = @courses[Int(subject)]
+      course.professor.post_call(Server.roster.remove(course.id, @student_ids[Int(who)]))
+    }
+    :pass_time | :restart => none
+  }
+}
+
+// Takes the step on the server and in the model, which have to agree on whether it's refused.
+fn School.take_step(self, edit model: Model, step: Step) {
+  expected = model.after(step)
+  if @call(model, step) is some(reply) {
+    expect reply.status() < 500
+    expect (step, reply.status() == 200) == (step, expected is not none)
+  }
+
+  if expected is some(next) { model = next }
+  if step is :pass_time {
+    due = march(model.now.0).at(at("14:00")) + 1m * model.now.1
+    if Clock.now() < due { wait(due - Clock.now()) }
+  }
+
+  if step is :restart {
+    kill()
+    start([])
+  }
+
+  for first_slot in [0, 4, 6] { @check_sheet(model, first_slot) }
+}
+
+// ## Comparing what's shown
+
+fn School.number_of(self, slot_id: Str) -> Int {
+  @first_lines.find_where(line => line.slot.id == slot_id) else panic("no such slot was posted")
+}
+
+fn School.check_sheet(self, model: Model, first_slot: Int) {
+  course = @courses[Int(model.slots[first_slot].subject)]
+  shown =
+    course.professor.send(Server.sheet.for_day(course.id, @first_lines[first_slot].slot.span.day))
+  slots = slot_numbers.filter(
+    slot => model.share_a_sheet(first_slot, slot) and not model.slots[slot].is_canceled
+  )
+  expect shown.lines.map(line => @number_of(line.slot.id)) == slots.map(slot => Int(slot))
+
+  var merges = List<(Int, Int)>()
+  for i, line in shown.lines {
+    (slot, group) = (model.slots[slots[i]], model.sitting_in(slots[i]))
+    expect line.slot.seats == slot.seats and line.slot.place == slot.room.place
+    expect line.request == group.first().map(seat => request_for(seat.wish))
+    expect line.attendees.map(attendee => "{attendee.name}, {attendee.note}")
+      == group.map(seat => "{seat.who.first_name}, by {seat.who.name}")
+    for into in slots {
+      if model.after(:merge(slots[i], into)) is not none { merges.push((slots[i], into)) }
     }
   }
 
-  if next != seats and is_legal(next) { next } else { none }
+  expect shown.merges.map(merge => (@number_of(merge.from_id), @number_of(merge.into_id))) == merges
 }
 
-fn is_accepted(course: Classroom, students: [TestClient], step: Step) -> Bool {
-  reply = match step {
-    :book(who, slot, wish) =>
-      students[who].post_call(course.booking(times[slot], request_for(wish)))
-    :leave(who, slot) => students[who].post_call(
-      course.canceling(times[slot], course.line(times[slot]).request else :private)
-    )
-    :merge(from, into) => course.professor.post_call(moving(course, times[from], times[into]))
+fn School.check_student(self, model: Model, who: Student) {
+  student = @students[Int(who)]
+  expect updates(student) == model.messages.filter(((to, _)) => to == who).map(((_, text)) => text)
+
+  (shown, held) = (student.send(Server.board.my_visits()), model.visits_of(who))
+  expect shown.map(visit => @number_of(visit.slot.id)) == held.map(seat => seat.slot)
+  for i, visit in shown {
+    others = model.sitting_in(held[i].slot).filter(seat => seat.who != who)
+    expect visit.companions == others.map(seat => Text(seat.who.first_name))
+    expect visit.request == request_for(held[i].wish) and visit.note == "by {who.name}"
+    expect visit.has_started != model.is_upcoming(held[i].slot)
   }
 
-  expect reply.status() < 500
-  reply.status() == 200
+  for subject in Subject.all { @check_offers(model, who, subject) }
 }
 
-fn summary(seats: [Seat]) -> List<Text> {
-  [0, 1, 2, 3].filter_map(slot => {
-    room = seats.filter(seat => seat.slot == slot)
-    topic = (try room.first()).request.topic() else "private"
-    some("{times[slot]} {topic}: {room.map(seat => names[seat.who]).join(", ")}")
-  })
+fn School.check_offers(self, model: Model, who: Student, subject: Subject) {
+  (student, call) = (@students[Int(who)], Server.board.for_course(@courses[Int(subject)].id))
+  if model.absent.has((who, subject)) {
+    expect student.send(call) fails e and e.kind is :not_found
+    return
+  }
+
+  openings = copy student.send(call).openings
+  for wish in [Wish.shared(:rings), :shared(:fields), :alone(:rings), :private] {
+    fitting = slot_numbers.filter(slot => {
+      model.slots[slot].subject == subject
+        and model.is_upcoming(slot)
+        and Model { ..model, seats: model.seats + [Seat { who, slot, wish }] }.is_legal_slot(slot)
+    })
+
+    expect offers_for(openings, request_for(wish)).map(offer => @number_of(offer.slot.id))
+      == fitting.sorted_by(slot => model.sitting_in(slot).is_empty()).map(slot => Int(slot))
+  }
 }
 
-// The times that would take a newcomer, with those that have company first.
-fn times_for_newcomer(seats: [Seat], request: Request) -> List<Text> {
-  fitting = [0, 1, 2, 3].filter(slot => is_legal(seats + [Seat { who: names.size, slot, request }]))
-  fitting.sorted_by(slot => not seats.any(seat => seat.slot == slot)).map(slot => times[slot])
-}
-
-test "the sheet and the offers match a plain model" (rush: [(Pick, Wish); 4], steps: List<Step>)
-    with scenarios {
-  set_time_limit(5m)
+// One student's screens are compared after each step, in turn, and everyone's at the end.
+fn compare(steps: [Step]) {
   play(() => {
-    algebra = open_for_booking()
-    students = names.map(name => algebra.student(name))
-    first_steps = [0, 1, 2, 3].map(who => Step.book(who, rush[who].0, rush[who].1))
-    var seats = List<Seat>()
-    for step in first_steps + steps {
-      expected = model(seats, step)
-      expect is_accepted(algebra, students, step) == (expected is not none)
-      if expected is some(next) { seats = next }
-      expect algebra.summary() == summary(seats)
+    school = School()
+    var model = Model {}
+    for i, step in steps {
+      school.take_step(edit model, step)
+      school.check_student(model, Student.all[i % Student.all.size])
     }
 
-    openings = copy algebra.student("Ed").send(Server.board.for_course(algebra.id)).openings
-    for wish in 4..=7 {
-      offered = offers_for(openings, request_for(wish)).map(offer => offer.slot.id)
-      expect offered
-        == times_for_newcomer(seats, request_for(wish)).map(time => algebra.slot_id(time))
-    }
+    for who in Student.all { school.check_student(model, who) }
   })
+}
+
+// ## Choosing the steps
+
+type EarlySlot = Int where 0 <= it <= 3
+
+// This one shrinks a failure to a few steps.
+test "the sheet and the offers match a plain model" (
+  rush: [(EarlySlot, Wish); 4],
+  steps: List<Step>,
+) with scenarios {
+  set_time_limit(5m)
+  compare(Student.all.map(who => Step.book(who, rush[Int(who)].0, rush[Int(who)].1)) + steps)
+}
+
+test "two busy days match a plain model" (seed: u32) with scenarios {
+  set_time_limit(5m)
+  compare(busy_days(seed))
+}
+
+// Most steps that are drawn blindly are refused, so three in four get more tries at being allowed.
+fn busy_days(seed: u32) -> List<Step> {
+  var rng = random.new(seed), model = Model {}, steps = List<Step>()
+  for _ in 0..60 {
+    (kind, tries) = (rng.below(40), if rng.below(4) == 0 { 0 } else { 30 })
+    var step = draw(edit rng, kind)
+    for _ in 0..tries {
+      if model.after(step) is not none { break }
+      step = draw(edit rng, kind)
+    }
+
+    if model.after(step) is some(next) { model = next }
+    steps.push(step)
+  }
+
+  steps
+}
+
+fn draw(edit rng: random.Rng, kind: Int) -> Step {
+  (who, subject) = (Student.all[rng.below(4)], Subject.all[rng.below(2)])
+  (slot, theme) = (slot_numbers[rng.below(8)], Theme.all[rng.below(3)])
+  match kind {
+    // One topic is popular, so that groups fill up.
+    0..=7 => :book(who, slot, :shared(:rings))
+    8..=17 => :book(who, slot, [Wish.shared(theme), :alone(theme), :private][rng.below(3)])
+    18..=20 => :cancel_visit(who, slot)
+    21..=25 => :merge(slot, slot_numbers[rng.below(8)])
+    26..=28 => :rearrange(slot, 1 + rng.below(4), Room.all[rng.below(2)], rng.below(2) == 0)
+    29 => :cancel_slot(slot)
+    30 => :add_topic(subject, theme)
+    31 => :remove_topic(subject, theme)
+    32 | 33 => :join(who, subject)
+    34 => :leave(who, subject)
+    35 => :remove(who, subject)
+    36 => :restart
+    else => :pass_time
+  }
 }

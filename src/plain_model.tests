@@ -1,0 +1,226 @@
+// A slow, plain model of two courses over two days, written from NOTES.md. It mustn't call the
+// server's code. visits_model.tests compares the server with it.
+
+pub table Student | first_name: Str {
+  ann             | "Ann"
+  bo              | "Bo"
+  cy              | "Cy"
+  di              | "Di"
+}
+
+pub type Subject = algebra | logic
+pub type SlotNumber = Int where 0 <= it <= 7
+pub type Capacity = Int where 1 <= it <= 4
+
+pub table Theme | topic: Str {
+  rings         | "Rings"
+  fields        | "Fields"
+  ideals        | "Ideals"
+}
+
+pub table Room | place: Str {
+  office       | "Room 4"
+  library      | "Library"
+}
+
+pub type Wish = shared(Theme) | alone(Theme) | private
+
+fn Wish.theme(self) -> Theme? {
+  if self is :shared(theme) | :alone(theme) { theme } else { none }
+}
+
+pub type Step =
+  | book(who: Student, slot: SlotNumber, wish: Wish)
+  | cancel_visit(who: Student, slot: SlotNumber)
+  | merge(from: SlotNumber, into: SlotNumber)
+  | cancel_slot(SlotNumber)
+  | rearrange(slot: SlotNumber, seats: Capacity, room: Room, moves_later_slots: Bool)
+  | add_topic(Subject, Theme)
+  | remove_topic(Subject, Theme)
+  | join(Student, Subject)
+  | leave(Student, Subject)
+  | remove(Student, Subject)
+  | pass_time
+  | restart
+
+// A day in March, and the minutes after 2:00 PM.
+pub type Time = (Int, Int)
+
+pub data Slot {
+  subject: Subject,
+  starts: Time,
+  seats: Int = 3,
+  room: Room = :office,
+  is_canceled: Bool = false,
+}
+
+fn Slot.ends(self) -> Time { (@starts.0, @starts.1 + 15) }
+
+// Logic's first slot straddles two of algebra's, and its second is at the same time as one.
+const timetable: List<Slot> = [
+  Slot { subject: :algebra, starts: (1, 0) },
+  Slot { subject: :algebra, starts: (1, 15) },
+  Slot { subject: :algebra, starts: (1, 30) },
+  Slot { subject: :algebra, starts: (1, 45) },
+  Slot { subject: :algebra, starts: (2, 0) },
+  Slot { subject: :algebra, starts: (2, 15) },
+  Slot { subject: :logic, starts: (1, 10) },
+  Slot { subject: :logic, starts: (1, 45) },
+]
+
+// Each time that time passes, the clock goes on to the next of these.
+const stops: List<Time> = [(1, 0), (1, 15), (1, 30), (1, 50), (2, -300), (2, 5), (2, 30)]
+
+pub data Seat { who: Student, slot: Int, wish: Wish }
+
+pub data Model {
+  now: Time = (1, -300),
+  slots: List<Slot> = timetable,
+  seats: List<Seat> = [],  // in the order that students sat down
+  absent: List<(Student, Subject)> = [],
+  removed_topics: List<(Subject, Theme)> = [],
+  messages: List<(Student, Text)> = [],
+}
+
+pub fn Model.sitting_in(self, slot: Int) -> List<Seat> { @seats.filter(seat => seat.slot == slot) }
+
+pub fn Model.is_upcoming(self, slot: Int) -> Bool {
+  not @slots[slot].is_canceled and @now < @slots[slot].starts
+}
+
+pub fn Model.visits_of(self, who: Student) -> List<Seat> {
+  held = @seats.filter(seat => {
+    slot = @slots[seat.slot]
+    seat.who == who and @now < slot.ends() and not @absent.has((who, slot.subject))
+  })
+
+  held.sorted_by(seat => (@slots[seat.slot].starts, seat.slot))
+}
+
+pub fn Model.is_legal_slot(self, slot: Int) -> Bool {
+  group = @sitting_in(slot)
+  group.all(seat => {
+    group.size <= (if seat.wish is :shared(_) { @slots[slot].seats } else { 1 })
+      and group.all(other => other.wish == seat.wish)
+      and group.count(other => other.who == seat.who) == 1
+  })
+}
+
+fn Model.is_within_limits(self, who: Student) -> Bool {
+  Subject.all.all(subject => {
+    held = @visits_of(who).filter(seat => @slots[seat.slot].subject == subject)
+    held.size <= 3
+      and held.all(seat => held.count(other => other.wish.theme() == seat.wish.theme()) == 1)
+  })
+}
+
+// Returns none if the step should be refused.
+pub fn Model.after(self, step: Step) -> Model? {
+  var next = copy self
+  is_legal = next.apply(step)
+    and next.seats.all(seat => next.is_legal_slot(seat.slot) and next.is_within_limits(seat.who))
+  if is_legal { next } else { none }
+}
+
+fn Model.apply(edit self, step: Step) -> Bool {
+  match step {
+    :book(who, slot, wish) => return @book(Seat { who, slot, wish })
+    :cancel_visit(who, slot) => {
+      if not @is_upcoming(slot) { return false }
+      @seats.remove(
+        @seats.find_where(seat => seat.who == who and seat.slot == slot) else return false
+      )
+    }
+    :merge(from, into) => return @merge(from, into)
+    :cancel_slot(slot) => {
+      if not @is_upcoming(slot) { return false }
+      @tell(slot, "was canceled. Please book another time.")
+      @seats.retain(seat => seat.slot != slot)
+      @slots[slot].is_canceled = true
+    }
+    :rearrange(slot, seats, room, moves_later_slots) => {
+      if not @is_upcoming(slot) { return false }
+      @slots[slot].seats = seats
+      for other in slot..@slots.size {
+        if other == slot or (moves_later_slots and @share_a_sheet(slot, other)) {
+          @relocate(other, room)
+        }
+      }
+    }
+    :add_topic(subject, theme) => {
+      if not @removed_topics.has((subject, theme)) { return false }
+      @removed_topics.retain(removed => removed != (subject, theme))
+    }
+    :remove_topic(subject, theme) => @removed_topics.push((subject, theme))
+    :join(who, subject) => @absent.retain(absence => absence != (who, subject))
+    :leave(who, subject) => return @withdraw(who, subject)
+    :remove(who, subject) => {
+      @messages.push(
+        (who, "You were removed from this course, and any upcoming visits were canceled.")
+      )
+      return @withdraw(who, subject)
+    }
+    :pass_time => @now = stops.first_where(stop => stop > @now) else @now
+    :restart => {}
+  }
+
+  true
+}
+
+fn Model.book(edit self, seat: Seat) -> Bool {
+  slot = copy @slots[seat.slot]
+  if not @is_upcoming(seat.slot) or @absent.has((seat.who, slot.subject)) { return false }
+  if seat.wish.theme() is some(theme) and @removed_topics.has((slot.subject, theme)) {
+    return false
+  }
+
+  for visit in @visits_of(seat.who) {
+    other = @slots[visit.slot]
+    if other.starts < slot.ends() and slot.starts < other.ends() { return false }
+  }
+
+  @seats.push(seat)
+  true
+}
+
+fn Model.merge(edit self, from: Int, into: Int) -> Bool {
+  if from == into or not @share_a_sheet(from, into) { return false }
+  if [from, into].any(slot => not @is_upcoming(slot) or @sitting_in(slot).is_empty()) {
+    return false
+  }
+
+  (time, place) = (clock(@slots[into].starts), @slots[into].room.place)
+  @tell(from, "has moved to {time} ({place}), to join classmates with the same question.")
+  moved = @sitting_in(from).map(seat => Seat { ..seat, slot: into })
+  @seats = @seats.filter(seat => seat.slot != from) + moved
+  true
+}
+
+fn Model.relocate(edit self, slot: Int, room: Room) {
+  if @slots[slot].room != room { @tell(slot, "has a new place: {room.place}") }
+  @slots[slot].room = room
+}
+
+fn Model.withdraw(edit self, who: Student, subject: Subject) -> Bool {
+  if @absent.has((who, subject)) { return false }
+  @absent.push((who, subject))
+  @seats = @seats.filter(seat => {
+    seat.who != who or @slots[seat.slot].subject != subject or not @is_upcoming(seat.slot)
+  })
+
+  true
+}
+
+pub fn Model.share_a_sheet(self, one: Int, other: Int) -> Bool {
+  @slots[one].subject == @slots[other].subject and @slots[one].starts.0 == @slots[other].starts.0
+}
+
+fn Model.tell(edit self, slot: Int, news: Str) {
+  starts = @slots[slot].starts
+  day = if starts.0 == 1 { "Monday, March 1" } else { "Tuesday, March 2" }
+  for seat in @sitting_in(slot) {
+    @messages.push((seat.who, "Your visit on {day} at {clock(starts)} {news}"))
+  }
+}
+
+fn clock(time: Time) -> Text { "2:{time.1.zero_pad(2)} PM" }
