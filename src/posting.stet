@@ -56,6 +56,10 @@ fn too_far_ahead() -> calls.CallError {
 
 // Each week's slots are at the same time on the office's clock, even across daylight saving.
 fn spans_of(hours: Hours, clocks: zone.Zone) -> List<Span> {
+  claim if succeeds {
+    every span in result { 5m <= span.ends - span.starts <= 1h }
+  }
+
   length = 1m * hours.minutes
   var spans = List<Span>()
   for week in 0..hours.weeks {

@@ -16,6 +16,8 @@ pub RosterRow is fields.Fields
 pub data Roster { code: Text, students: List<RosterRow> }
 
 export query list(user: User, db: State, course_id: Text) -> Roster {
+  claim if succeeds { db.is_taught_by(user.id, course_id) }
+
   professor = access.as_professor(db, user, course_id)
   students = professor.enrollments(db).map(((id, enrollment)) => {
     RosterRow { id, name: account.name_of(db, id), email: enrollment.email }

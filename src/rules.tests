@@ -75,6 +75,13 @@ test "only its professor changes a course's slots, and a slot keeps its time" {
   expect not is_allowed(user_id, db => db.slots.put("14:00", slot_at("15:00")))
 }
 
+test "a slot lasts from 5 to 60 minutes" {
+  minutes = each(0, 4, 5, 60, 61)
+  var slot = slot_at("16:00")
+  slot.span.ends = slot.span.starts + 1m * minutes
+  expect is_allowed("noether", db => db.slots.put("new", slot)) == (minutes is 5 | 60)
+}
+
 test "a professor never has two slots at once" {
   expect not is_allowed(
     "noether",

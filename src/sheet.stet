@@ -26,6 +26,8 @@ pub data Sheet {
 
 // With no `day`, this gives today, or else the next day that has slots.
 export query for_day(user: User, db: State, now: Now, course_id: Text, day: Date?) -> Sheet {
+  claim if succeeds { db.is_taught_by(user.id, course_id) }
+
   professor = access.as_professor(db, user, course_id)
   today = professor.course.clocks().to_local(now).date
   var days = db.days_from(course_id, today)

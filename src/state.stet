@@ -141,6 +141,10 @@ pub spec fn State.is_enrolled(self, student_id: Str, course_id: Str) -> Bool {
   @enrollments.row((course_id, student_id)) is not none
 }
 
+pub spec fn State.is_taught_by(self, user_id: Str, course_id: Str) -> Bool {
+  @courses.row(course_id)?.professor_id == user_id
+}
+
 pub const database = saved_state.Database<State>.new()
 
 // Users sign in with an email address that they've shown is theirs. Their session is in a cookie.
@@ -208,6 +212,15 @@ pub State is saved_state.Stored {
       own_slot,
     )
     proved require kept_own_slot
+
+    // The lookups by time would miss a longer slot, and so would the rules that use them.
+    is_short = slots.all_new_values(
+      before.slots,
+      slot => slot.span,
+      span => 5m <= span.ends - span.starts <= 1h,
+    )
+    kept_short = tx.keeps_rule("a slot lasts from 5 to 60 minutes", is_short)
+    proved require kept_short
 
     apart = slots.all_changes(before.slots, (_, _, now) => rules.overlaps_only_itself(after, now))
     tx.guard_rule("a professor never has two slots at once", apart)
