@@ -59,6 +59,38 @@ test "five students race for three seats, and the other two are told that it's f
   })
 }
 
+test "a student who books four slots at the same moment gets three" {
+  play(() => {
+    algebra = open_for_booking()
+    ann = algebra.student("Ann")
+    wanted = [
+      algebra.booking("14:00", :private),
+      algebra.booking("14:15", :shared("Rings")),
+      algebra.booking("14:30", :shared("Fields")),
+      algebra.booking("14:45", :alone("Ideals")),
+    ]
+    replies = simulate(only: [], () => tasks.map_index(4, i => ann.post_call(wanted[i])))
+    expect replies.count(reply => reply.status() == 200) == 3
+    expect replies.count(reply => reply.contains("hold 3 visits")) == 1
+    expect algebra.summary().size == 3
+  })
+}
+
+test "a student who books just as they're removed is left with no seat" {
+  play(() => {
+    algebra = open_for_booking()
+    ann = algebra.student("Ann")
+    ann_id = copy algebra.professor.send(Server.roster.list(algebra.id)).students[0].id
+    racers = [
+      (ann, algebra.booking("14:00", :private)),
+      (copy algebra.professor, Server.roster.remove(algebra.id, ann_id)),
+    ]
+    replies = simulate(only: [], () => tasks.map_index(2, i => racers[i].0.post_call(racers[i].1)))
+    expect replies[0].status() == 200 or replies[0].contains("you aren't in it")
+    expect replies[1].status() == 200 and algebra.summary().is_empty()
+  })
+}
+
 test "a booking is saved once, even if the server crashes or its disk fails" {
   play(() => {
     algebra = open_for_booking()
