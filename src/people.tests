@@ -61,3 +61,21 @@ test "an admin can disable another, even the first, but not themselves" with sce
     expect ann.send(Server.people.set_disabled(ann_id, true)) fails e and e.kind is :forbidden
   })
 }
+
+test "only an admin withdraws an invitation, and its link then stops working" with scenarios {
+  play(() => {
+    ((ann, ann_id), admin) = (invited("ann", :professor), signed_in("admin"))
+    since = checkpoint()
+    admin.send(Server.people.invite("bo", "bo@example.com", :professor))
+    (link, call) = (mailed_code("bo", since), Server.people.withdraw(id_of(admin, "bo")))
+    expect ann.send(call) fails e and e.kind is :forbidden
+
+    admin.send(call)
+    expect anonymous().send(Server.reset.set_password(link, "a-password")) fails e
+      and e.kind is :invalid
+
+    // Ann has accepted hers.
+    expect admin.send(Server.people.withdraw(ann_id)) fails _
+    expect ann.send(Server.account.me()).name == "ann"
+  })
+}
