@@ -42,7 +42,24 @@ export mutation book(
     fail calls.invalid("That topic is no longer on the list. Please pick another.")
   }
 
-  check_other_visits(board.my_visits(user, db, tx.now), course_id, slot.card(slot_id), request)
+  visits = board.my_visits(user, db, tx.now)
+  check_other_visits(visits, course_id, slot.card(slot_id), request)
+
+  // The list has each slot that the student holds, so the limits are true of the rows too.
+  prove every id: Text {
+    if limit_rules.holds(db, user.id, id, tx.now) {
+      any visit in visits {
+        visit.slot.id == id and db.slots.row(id)?.course_id == visit.course.id
+      }
+    }
+  }
+
+  prove not limit_rules.holds_three_others(db, user.id, course_id, slot_id, tx.now)
+  prove every id: Text {
+    if limit_rules.holds(db, user.id, id, tx.now) {
+      not limit_rules.is_rival(db, id, slot, request)
+    }
+  }
 
   var booking = Booking { request, guests: [Guest { student_id: user.id, note }] }
   if student.booking_to_change(db, tx, slot_id) is some(current) {
