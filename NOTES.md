@@ -4,7 +4,7 @@
 The brief leaves these open. Each says what the app does today.
 
 - **Is a topic without company the same as a private visit?** No. It has a topic, which the professor sees. But it's just as closed, and other students can't tell the two apart.
-- **May students see who is in a shared slot?** Only once they're in it. Until then they see its topic and how many are coming.
+- **May students see who is in a shared slot?** Only once they're in it. Until then they see its topic and how many are coming. So a classmate can join, read the names and cancel, and nobody is told.
 - **Does a group have to agree to be moved?** No. So a group only moves within its day, and everyone in it is told. A move can clash with a student's visit in another course, since refusing it would reveal that visit.
 - **Who takes over a course whose professor is disabled or made a student?** Nobody, since that would hand over its private visits. Its slots stay, so the professor should cancel them first.
 
@@ -23,13 +23,14 @@ The brief leaves these open. Each says what the app does today.
 - A slot never has more students than seats, and nobody has two seats in one.
 - Two groups merge only if they're on the same topic and everyone fits. Nobody is left behind.
 - A student is offered the slots where their topic is already being discussed, and then the empty ones.
-- Nobody loses their slot, or is moved, without being told.
+- Nobody loses their slot, is moved or is given a new place without being told what happened.
+- In each course, a student holds at most three visits that haven't ended, with one for each topic and one private. They can't book two at the same time, even in different courses.
+- A student who leaves a course, or is removed, gives up the slots that haven't started.
 - A note to the professor is seen only by the professor and whoever wrote it.
 - Once a slot has started, who is in it can't change, until the whole course is deleted.
 - A professor never has two slots at once, even in different courses.
 
 ## Other rules that a user would notice
-- In each course, a student holds at most three visits that haven't ended, with one for each topic and one private. They can't book two at the same time, even in different courses.
 - Students aren't shown slots that are private, closed to company or full.
 - If two students who welcome company pick the same empty slot for the same topic, they share it.
 - A student's choice of company and their note are set when they book. To change either, they cancel and book again.
@@ -37,9 +38,9 @@ The brief leaves these open. Each says what the app does today.
 - A slot lasts 5 to 60 minutes and has 1 to 12 seats. Minutes left over after the last whole slot aren't posted.
 - Hours begin within the next year and repeat for up to 16 weeks, and a course has at most 600 upcoming slots. If one slot can't be posted, none is.
 - Times are shown in the course's time zone, which is fixed when it's created. Weekly hours keep their time across daylight saving, and no slot starts at a time that the clocks skip or repeat.
-- A professor can change a slot's seats or place, or cancel it, until it starts. Its students are told of a new place.
+- A professor can change a slot's seats or place, or cancel it, until it starts.
 - A merge or a cancellation is refused if someone has booked or left since the professor looked.
 - Messages and emails give times and places, and never a topic or a note. A message stays until its student dismisses it.
 - A professor sees their students' email addresses. Classmates never do.
-- A student who leaves a course, or is removed, gives up the slots that haven't started. They can join again until the professor replaces the code. Disabling an account doesn't free its seats.
+- A student who leaves a course, or is removed, can join again until the professor replaces the code. Disabling an account doesn't free its seats.
 - A course can be deleted once all of its slots are over or canceled. That erases its sheets, its roster and its notes.

@@ -10,21 +10,35 @@ Open http://127.0.0.1:8081, sign in as that admin, and create a course, or invit
 
     stet prove --thorough && stet test --thorough --scripts
 
-**Proved for every mutation,** and checked again before each change is saved:
+**Proved for every mutation,** including any that's added later, and checked again before each change is saved (`State.rules`):
 - Nobody is added to a private visit, or to a student who asked for no company.
 - A slot's topic never changes while anyone is in it.
-- A slot never gets more students than seats.
+- A slot never gets more students than seats, and lasts from 5 to 60 minutes.
 - A student changes only their own seat, in a course that they've joined. Only a course's professor changes its topics and slots.
 - Who is in a slot can't change once it has started, unless it's over and its course is being deleted.
+- A student can't take a fourth seat in a course, a second for one topic, a second private one, or one at the same time as a visit in any of their courses. Visits that have ended don't count.
+- A student who leaves a course, or is removed, keeps no seat in a slot that hasn't started.
 
-**Proved of one function:**
-- A student or a group can join a slot exactly when both welcome company on the same topic, nobody is in both, and everyone fits. Nobody is then left out (`Booking.joined_by`). That booking and merging save its answer is tested.
-- What a student is sent for a course's screen is the same whoever booked a classmate's private visit, and whatever the reason (src/secrecy.stet). The other replies are only tested, by playing a scene with two different secrets and comparing them.
-- Of the openings that it's given, `offers_for` picks just those that suit the student, with groups before empty slots. Finding the openings and drawing them is only tested.
+These are about changes, and say nothing of rows that another build saved.
 
-**Checked before each change is saved, but not proved:** a student is only moved with their whole group, within its topic and day; a message is saved for anyone who loses a slot; nobody has two seats in one slot; and a professor's slots never overlap.
+**Proved of the exports that exist today:**
+- Booking succeeds exactly when the student is in the course and within their limits, the topic is current, and the slot hasn't started and is empty or has a group that they can join. It adds them with their note, and changes nobody else's seat. Canceling an upcoming visit from an up-to-date screen succeeds, and frees just that seat.
+- A merge succeeds exactly when the professor's sheet is up to date, both groups welcome company on one topic and day, neither slot has started, nobody is in both, and everyone fits. Both groups are then saved in one slot with their notes, the other slot is empty, and no third slot's students change.
+- Joining puts its caller only in the course whose code they gave, and no other way of enrolling someone compiles. That the right code works, however it's typed, is only tested.
+- A student is sent every slot that's open to them and every visit of theirs that hasn't ended, and no others. The offers for a question are just the openings that suit it, with groups before empty slots, and each kind in order of time.
+- Only a course's professor is sent its sheet or its roster.
 
-**Only tested:** the screens, times and time zones, limits, course codes and email. The tests include races, stale screens, lost replies and crashes, and compare random afternoons with a plain model.
+Three things around those proofs are only tested: that the store's index lists no slot twice, which would repeat an offer or count a visit double; that the checks below don't then refuse a valid change; and that the page draws what it's given.
+
+**Proved to be secret** from a student (src/secrecy.stet): who booked a classmate's private or no-company visit, and why; who is in a group that the student hasn't joined; and anyone else's note, even in their own group. None of those makes a difference to the student's course screen, visits, courses, messages, account or invitations, or to the answer or refusal when they book, cancel or leave. Each proof covers one reply. The other exports, and what a student is sent after someone's write, are only tested, by playing a scene with two different secrets and comparing them. Nothing covers how long a reply takes. That a slot is taken isn't a secret, and nor are a group's topic and size.
+
+**Checked before each change is saved, but not proved:**
+- A student is only moved with their whole group, within its topic and day, and stays within their limits in that course.
+- Anyone who is moved, or whose slot is canceled or gets a new place, is saved a message that names that visit and what became of it. A student who loses a slot by being removed is told of the removal.
+- Nobody has two seats in one slot, and a professor's slots never overlap.
+- A deleted course leaves no slots, bookings or students behind.
+
+**Only tested:** the screens, what the sheet lists and the merges that it suggests, a visit's note and companions, the wording of messages, email, times and time zones, accounts, and the limits on topics and posted hours. The tests include races, stale screens, lost replies and crashes. They also compare the server with a plain model (src/plain_model.tests) over two random days in two courses, in which time passes, slots and topics change, and students come and go.
 
 Whoever runs the server can read its data files, including private visits.
 
