@@ -19,12 +19,12 @@ Open http://127.0.0.1:8081, sign in as that admin, and create a course, or invit
 - A student can't take a fourth seat in a course, a second for one topic, a second private one, or one at the same time as a visit in any of their courses. Visits that have ended don't count.
 - A student who leaves a course, or is removed, keeps no seat in a slot that hasn't started.
 
-These are about changes, and say nothing of rows that another build saved.
+These are about changes, and say nothing of rows that another build saved. Every proof here assumes that Stet's store works as documented.
 
 **Proved of the exports that exist today:**
 - Booking succeeds exactly when the student is in the course and within their limits, the topic is current, and the slot hasn't started and is empty or has a group that they can join. It adds them with their note, and changes nobody else's seat. Canceling an upcoming visit from an up-to-date screen succeeds, and frees just that seat.
 - A merge succeeds exactly when the professor's sheet is up to date, both groups welcome company on one topic and day, neither slot has started, nobody is in both, and everyone fits. Both groups are then saved in one slot with their notes, the other slot is empty, and no third slot's students change.
-- Joining puts its caller only in the course whose code they gave, and no other way of enrolling someone compiles. That the right code works, however it's typed, is only tested.
+- Joining puts its caller only in the course whose code they gave, and outside the module src/state.stet, no other way of enrolling someone compiles. That the right code works, however it's typed, is only tested.
 - A student is sent every slot that's open to them and every visit of theirs that hasn't ended, and no others. The offers for a question are just the openings that suit it, with groups before empty slots, and each kind in order of time.
 - Only a course's professor is sent its sheet or its roster.
 
