@@ -1,8 +1,9 @@
-import calls { Seen }
+import calls { Edit, Seen }
 import server/scenarios { becomes_true, checkpoint, kill, last_as_reply, set_peer, start, wait }
-import ./classroom { open_for_booking }
+import ../share/timetable { Place }
+import ./classroom { Classroom, open_for_booking }
 import ./main { play }
-import ./slot_changes
+import ./slot_changes { Setup }
 
 test "a cancellation is mailed after an outage and a restart, without the visit's reason"
     with scenarios {
@@ -21,5 +22,29 @@ test "a cancellation is mailed after an outage and a restart, without the visit'
     body = last_as_reply(since.outgoing_calls("MAIL ann@example.com")).body
     expect body.contains("Algebra") and body.contains("Monday, March 1 at 2:00 PM was canceled.")
     expect not body.contains("My grade") and not body.lower_ascii().contains("private")
+  })
+}
+
+fn relocate(course: Classroom, place: Place) {
+  slot = course.line("14:00").slot
+  was = Setup { place: slot.place, seats: slot.seats }
+  change = Edit.of(was, Setup { ..was, place })
+  _ = course.professor.send(Server.slot_changes.rearrange(course.id, slot.id, change, false))
+}
+
+test "after an outage, a student's newest email names the place where their visit is"
+    with scenarios {
+  play(() => {
+    algebra = open_for_booking()
+    algebra.student("ann").send(algebra.booking("14:00", :private))
+    set_peer("smtp", :down)
+    relocate(algebra, "Library")
+    wait(20m)
+
+    since = checkpoint()
+    set_peer("smtp", :ok)
+    relocate(algebra, "Room 9")
+    wait(30m)
+    expect last_as_reply(since.outgoing_calls("MAIL ann@example.com")).body.contains("Room 9")
   })
 }
