@@ -1,7 +1,7 @@
 import calls { Edit, Seen }
 import server/scenarios { becomes_true, checkpoint, kill, last_as_reply, set_peer, start, wait }
 import ../share/timetable { Place }
-import ./classroom { Classroom, open_for_booking }
+import ./classroom { Classroom, open_for_booking, updates }
 import ./main { play }
 import ./slot_changes { Setup }
 
@@ -46,5 +46,39 @@ test "after an outage, a student's newest email names the place where their visi
     relocate(algebra, "Room 9")
     wait(30m)
     expect last_as_reply(since.outgoing_calls("MAIL ann@example.com")).body.contains("Room 9")
+  })
+}
+
+type Event = change | outage | recovery | minutes_pass | restart
+
+test "every message is emailed, and the emails end as the messages do, whatever the relay does" (
+  events: [Event; 12],
+) with scenarios {
+  play(() => {
+    algebra = open_for_booking()
+    ann = algebra.student("ann")
+    ann.send(algebra.booking("14:00", :private))
+    since = checkpoint()
+    for i, event in events {
+      match event {
+        :change => relocate(algebra, "Hall {i}")
+        :outage => set_peer("smtp", :down, optional: true)
+        :recovery => set_peer("smtp", :ok, optional: true)
+        :minutes_pass => wait(3m)
+        :restart => {
+          kill()
+          start([])
+        }
+      }
+    }
+
+    set_peer("smtp", :ok, optional: true)
+    wait(15m)
+    emails = since.outgoing_calls("MAIL ann@example.com")
+    lines = emails.flat_map(email => email.body.lines().map(line => Text(line)))
+    news = lines.filter(line => line.starts_with("Your visit"))
+
+    // News may come twice, and the student goes by the later telling.
+    expect Set.of(news.reversed()).into_list().reversed() == updates(ann)
   })
 }
