@@ -19,18 +19,35 @@ Letters is jobs.Queue {
   Value = Letter
 }
 
-// The letter is saved with the change that causes it, and is tried until the relay takes it.
+// Each change saves the whole of a waiting letter again, so it stops growing at about 100 messages.
+const max_letter_bytes = 16_000
+
+// The letter is saved with the change that causes it, and is tried for three days.
 pub fn queue(edit tx: Tx, student_id: Str, message: Message) {
   member = tx.members.get(student_id) else return
   if member.disabled { return }
-  Letters {}.add(edit tx, student_id, Letter {
-    address: member.name,
-    text: "{message.course}\n\n{message.text}",
-  })
+  text: Text = "{take_unsent(edit tx, student_id)}{message.course}\n\n{message.text}"
+  Letters {}.add(edit tx, student_id, Letter { address: member.name, text })
+}
+
+// Letters are retried in any order, so old news could arrive last. A new letter therefore replaces
+// one that's still waiting, and begins with its text.
+fn take_unsent(edit tx: Tx, student_id: Str) -> Text {
+  // After a rollback, a letter that this build can't read waits for the build that can.
+  waiting = Letters {}.first_for(tx, student_id) catch _ { none }
+  job = waiting else return ""
+  if job.value.text.size > max_letter_bytes { return "" }
+
+  Letters {}.cancel(edit tx, job)
+  "{job.value.text}\n\n"
 }
 
 // Runs until the server stops.
-pub fn send_letters() { Letters {}.run_calls(database, :one_peer, send) }
+pub fn send_letters() {
+  Letters {}.run_calls(database, :one_peer, send, options: jobs.Options {
+    max_concurrent_per_owner: 1,
+  })
+}
 
 fn send(job: jobs.Job<Letter>) {
   mailer = mail_settings.mailer()

@@ -49,11 +49,12 @@ test "after an outage, a student's newest email names the place where their visi
   })
 }
 
-type Event = change | outage | recovery | minutes_pass | restart
+type Event = change | outage | slowdown | recovery | minutes_pass | restart
 
 test "every message is emailed, and the emails end as the messages do, whatever the relay does" (
   events: [Event; 12],
 ) with scenarios {
+  set_time_limit(5m)
   play(() => {
     algebra = open_for_booking()
     ann = algebra.student("ann")
@@ -63,6 +64,7 @@ test "every message is emailed, and the emails end as the messages do, whatever 
       match event {
         :change => relocate(algebra, "Hall {i}")
         :outage => set_peer("smtp", :down, optional: true)
+        :slowdown => set_peer("smtp", :slow(20s), optional: true)
         :recovery => set_peer("smtp", :ok, optional: true)
         :minutes_pass => wait(3m)
         :restart => {
