@@ -83,3 +83,31 @@ test "a professor can hide notes and private names from whoever is beside them" 
     expect tab.is_visible("3 students will be told to book another time.")
   })
 }
+
+test "with private details hidden, the totals don't give away who has the private visit"
+    with test_tabs {
+  play(() => {
+    algebra = open_for_booking()
+    ann = algebra.student("Ann")
+    ann.send(algebra.booking("14:00", :shared("Rings")))
+    ann.send(algebra.booking("14:15", :private))
+
+    // Two booked slots and one student would mean that both are Ann's.
+    tab = algebra.open_sheet()
+    tab.click("Hide private details")
+    expect tab.texts(css(".name")) == ["Ann"]
+    expect tab.texts(css(".stats dd")) == ["2", "2 of 4", "0 slots"]
+  })
+}
+
+test "with private details hidden, the topic of a visit without company is hidden too"
+    with test_tabs {
+  play(() => {
+    algebra = open_for_booking()
+    algebra.student("Ann").send(algebra.booking("14:00", :alone("Fields")))
+    tab = algebra.open_sheet()
+    expect tab.is_visible("Fields")
+    tab.click("Hide private details")
+    expect not tab.is_visible("Fields")
+  })
+}
