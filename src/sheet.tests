@@ -1,4 +1,4 @@
-import test_tabs { css }
+import test_tabs { BrowserTab, css }
 import server/scenarios { becomes_true, wait }
 import ./classroom { Classroom, open_for_booking }
 import ./main { play }
@@ -109,5 +109,59 @@ test "with private details hidden, the topic of a visit without company is hidde
     expect tab.is_visible("Fields")
     tab.click("Hide private details")
     expect not tab.is_visible("Fields")
+  })
+}
+
+type Classmate = Int where 0 <= it <= 2
+type Reason = rings | fields | private
+data ClosedVisit { who: Classmate, reason: Reason, note: requests.Note }
+
+table request_for(reason: Reason) -> Request {
+  :rings   => :alone("Rings")
+  :fields  => :alone("Fields")
+  :private => :private
+}
+
+// The sheet, by itself and with each dialog that speaks of students.
+fn overlooked(tab: BrowserTab) -> List<Text> {
+  tab.reload()
+  var screens: List<Text> = [tab.screen()]
+  screens.push(tab.attribute(css(".line", showing: "2:30 PM"), "class") else "")  // its color
+
+  ways_in: List<List<Text>> = [
+    ["Cancel the rest of the day"],
+    ["Options for 2:30 PM", "Cancel this slot"],
+    ["Move the 2:00 PM group"],
+  ]
+  for buttons in ways_in {
+    for button in buttons { tab.click(button) }
+    screens.push(tab.screen())
+    tab.click("Back")
+  }
+
+  screens
+}
+
+test "with private details hidden, the screen is the same whoever has a closed visit, and why" (
+  secrets: [ClosedVisit; 2],
+) with test_tabs {
+  set_time_limit(5m)
+  play(() => {
+    algebra = open_for_booking()
+    students = ["Ann", "Bo", "Cy"].map(name => algebra.student(name))
+    students[0].send(algebra.booking("14:00", :shared("Ideals")))
+    students[1].send(algebra.booking("14:15", :shared("Ideals")))
+    tab = algebra.open_sheet()
+    tab.click("Hide private details")
+
+    seen = secrets.map(secret => {
+      (student, request) = (students[secret.who], request_for(secret.reason))
+      student.send(algebra.booking("14:30", request, note: secret.note))
+      screens = overlooked(tab)
+      student.send(algebra.canceling("14:30", request))
+      screens
+    })
+
+    expect seen[0] == seen[1]
   })
 }
