@@ -42,6 +42,7 @@ The brief leaves these open. Each says what the app does today.
 - A merge or a cancellation is refused if someone has booked or left since the professor looked.
 - Messages and emails give times and places, and never a topic or a note. A message stays until its student dismisses it.
 - An email is tried for three days. One that's still waiting is sent at the top of the student's next, so their newest email ends with the latest news, and may repeat some.
+- With "Hide private details" on, the sheet shows no notes, and says only "Booked" for a private or no-company visit. It then counts visits and not students. A group's names still show.
 - A professor sees their students' email addresses. Classmates never do.
 - A student who leaves a course, or is removed, can join again until the professor replaces the code. Disabling an account doesn't free its seats.
 - A course can be deleted once all of its slots are over or canceled. That erases its sheets, its roster and its notes.

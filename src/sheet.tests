@@ -80,7 +80,7 @@ test "a professor can hide notes and private names from whoever is beside them" 
     tab.reload()
     expect tab.texts(css(".name, .note")) == ["Ann"]
     tab.click("Cancel the rest of the day")
-    expect tab.is_visible("3 students will be told to book another time.")
+    expect tab.is_visible("Whoever has booked will be told to book another time.")
   })
 }
 
@@ -112,16 +112,6 @@ test "with private details hidden, the topic of a visit without company is hidde
   })
 }
 
-type Classmate = Int where 0 <= it <= 2
-type Reason = rings | fields | private
-data ClosedVisit { who: Classmate, reason: Reason, note: requests.Note }
-
-table request_for(reason: Reason) -> Request {
-  :rings   => :alone("Rings")
-  :fields  => :alone("Fields")
-  :private => :private
-}
-
 // The sheet, by itself and with each dialog that speaks of students.
 fn overlooked(tab: BrowserTab) -> List<Text> {
   tab.reload()
@@ -142,10 +132,9 @@ fn overlooked(tab: BrowserTab) -> List<Text> {
   screens
 }
 
-test "with private details hidden, the screen is the same whoever has a closed visit, and why" (
-  secrets: [ClosedVisit; 2],
-) with test_tabs {
-  set_time_limit(5m)
+test "with private details hidden, the screen is the same whoever has a closed visit, and why"
+    with test_tabs {
+  set_time_limit(2m)
   play(() => {
     algebra = open_for_booking()
     students = ["Ann", "Bo", "Cy"].map(name => algebra.student(name))
@@ -154,14 +143,15 @@ test "with private details hidden, the screen is the same whoever has a closed v
     tab = algebra.open_sheet()
     tab.click("Hide private details")
 
-    seen = secrets.map(secret => {
-      (student, request) = (students[secret.who], request_for(secret.reason))
-      student.send(algebra.booking("14:30", request, note: secret.note))
-      screens = overlooked(tab)
-      student.send(algebra.canceling("14:30", request))
-      screens
-    })
+    var seen = List<List<Text>>()
+    for student in students {
+      for request in [Request.private, :alone("Rings"), :alone("Fields")] {
+        student.send(algebra.booking("14:30", request, note: "Help! ".repeat(seen.size)))
+        seen.push(overlooked(tab))
+        student.send(algebra.canceling("14:30", request))
+      }
+    }
 
-    expect seen[0] == seen[1]
+    for screens in seen { expect screens == seen[0] }
   })
 }

@@ -22,7 +22,7 @@ pub view CancelSlotsDialog(course_id: Str, title: Str, lines: List<Line>, on.clo
         if @names.is_empty() {
           "Nobody has booked."
         } else if discretion.is_on {
-          "{@names.size.with_noun("student", "students")} will be told to book another time."
+          "Whoever has booked will be told to book another time."
         } else {
           "{locale.list(@names)} will be told to book another time."
         }

@@ -8,10 +8,11 @@ import ./slot_menu { SlotMenu }
 import ./slot_parts { SeatDots, clock, hue }
 
 pub view SheetLine(course_id: Str, line: Line, targets: [Line], current_topics: [Text]) {
-  live shows_names = not discretion.is_on or line.request is some(:shared(_))
+  live is_hidden = discretion.is_on and line.request is some(:private | :alone(_))
+  live color = if @is_hidden { 0 } else { hue(current_topics, line.request?.topic()) }
 
   <li
-    class="line topic-{hue(current_topics, line.request?.topic())}"
+    class="line topic-{@color}"
     class.over={line.phase is :over}
   >
     <div class="when">
@@ -20,11 +21,13 @@ pub view SheetLine(course_id: Str, line: Line, targets: [Line], current_topics: 
       if line.phase is :under_way { <span class="badge success">"Now"</span> }
     </div>
     <div class="slot" class.vacant={line.request is none}>
-      <div class="subject"><Subject line={line}/></div>
+      <div class="subject">
+        if @is_hidden { <h3>"Booked"</h3> } else { <Subject line={line}/> }
+      </div>
       <MoveGroup course_id={course_id} line={line} targets={targets}/>
       if line.phase is :upcoming { <SlotMenu course_id={course_id} line={line}/> }
       <div class="attendees">
-        for attendee in line.attendees if @shows_names { <Person attendee={attendee}/> }
+        for attendee in line.attendees if not @is_hidden { <Person attendee={attendee}/> }
       </div>
     </div>
   </li>

@@ -117,7 +117,12 @@ view Totals(lines: [Line]) {
   live booked = lines.count(line => line.request is not none)
 
   <dl class="stats">
-    <div><dt>"Students"</dt><dd>"{@students}"</dd></div>
+    // The number of students would tell whether a hidden name is one of those that show.
+    if discretion.is_on {
+      <div><dt>"Visits"</dt><dd>"{@seats_taken}"</dd></div>
+    } else {
+      <div><dt>"Students"</dt><dd>"{@students}"</dd></div>
+    }
     <div><dt>"Slots booked"</dt><dd>"{@booked} of {lines.size}"</dd></div>
     <div>
       <dt>"Saved by sharing"</dt><dd>{(@seats_taken - @booked).with_noun("slot", "slots")}</dd>
