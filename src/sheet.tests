@@ -1,5 +1,6 @@
 import test_tabs { BrowserTab, css }
 import server/scenarios { becomes_true, wait }
+import ./account { sign_in_by_form }
 import ./classroom { Classroom, open_for_booking }
 import ./main { play }
 
@@ -153,5 +154,24 @@ test "with private details hidden, the screen is the same whoever has a closed v
     }
 
     for screens in seen { expect screens == seen[0] }
+  })
+}
+
+test "private details are still hidden after the professor signs out and in" with test_tabs {
+  play(() => {
+    algebra = open_for_booking()
+    algebra.student("Bo").send(algebra.booking("14:15", :private, note: "My grade"))
+    tab = algebra.open_sheet()
+    tab.click("Hide private details")
+
+    // Someone else uses the computer in between.
+    for name in ["admin", "Noether"] {
+      tab.click("Sign out")
+      sign_in_by_form(tab, name, "a-password")
+    }
+
+    tab.visit("/teaching/{algebra.id}")
+    expect tab.texts(css(".name, .note")).is_empty() and tab.is_visible("Booked")
+    expect tab.browser_messages().is_empty()
   })
 }
