@@ -175,3 +175,18 @@ test "private details are still hidden after the professor signs out and in" wit
     expect tab.browser_messages().is_empty()
   })
 }
+
+test "details that an earlier release hid stay hidden, until the professor shows them"
+    with test_tabs {
+  play(() => {
+    algebra = open_for_booking()
+    algebra.student("Bo").send(algebra.booking("14:15", :private))
+    tab = algebra.open_sheet()
+    tab.store(:local, "hides-private-details", "true")
+    tab.reload()
+    expect tab.texts(css(".name")).is_empty()
+    tab.click("Hide private details")
+    tab.reload()
+    expect tab.texts(css(".name")) == ["Bo"]
+  })
+}
