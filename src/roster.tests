@@ -101,3 +101,7 @@ test "a student can't remove a classmate, and a professor can't remove a strange
       and e.kind is :not_found
   })
 }
+
+test "a course's code is too long to guess" {
+  play(() => { expect Classroom().code().size >= 12 })
+}
