@@ -105,3 +105,31 @@ test "a student can't remove a classmate, and a professor can't remove a strange
 test "a course's code is too long to guess" {
   play(() => { expect Classroom().code().size >= 12 })
 }
+
+test "however a course gets its code, a year of guessing is unlikely to find any" {
+  set_time_limit(2m)
+  play(() => {
+    (algebra, is_replaced) = (Classroom(), each(false, true))
+    var codes = List<Text>()
+    for _ in 0..150 {
+      var course = copy algebra
+      if is_replaced {
+        course.professor.send(Server.roster.replace_code(course.id))
+      } else {
+        course.id = course.professor.send(Server.courses.create("Logic", "UTC"))
+      }
+
+      codes.push(course.code())
+    }
+
+    var possible = 1.0
+    for position in 0..codes[0].size {
+      possible *= F64(Set.of(codes.map(code => code[position])).size)
+    }
+
+    // That's 50,000 guesses a second, at a site with 1,000 courses.
+    guesses = 50_000.0 * 86_400.0 * 365.0
+    expect guesses * 1000.0 / possible < 0.01
+    expect Set.of(codes).size == codes.size
+  })
+}
