@@ -3,7 +3,9 @@ import sha256
 
 // These can't be mistaken for each other on a blackboard.
 const letters: Str = "ABCDEFGHJKMNPQRSTUVWXYZ23456789"
-const length = 8
+
+// Anyone can make accounts and guess without limit, so a code needs about 60 bits.
+const length = 12
 
 // `secret` is a new id, which nobody can guess.
 pub fn from_secret(secret: Str) -> Text {
@@ -23,5 +25,5 @@ expect from_typed(" abcd-23 45\n") == "ABCD2345"
 
 test "a code can be typed just as it's shown" (secret: Text) {
   code = from_secret(secret)
-  expect code.size == 8 and from_typed(code) == code
+  expect code.size == 12 and from_typed(code) == code
 }

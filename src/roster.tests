@@ -102,8 +102,15 @@ test "a student can't remove a classmate, and a professor can't remove a strange
   })
 }
 
-test "a course's code is too long to guess" {
-  play(() => { expect Classroom().code().size >= 12 })
+test "a course's code has twelve letters, and can be typed as the professor sees it"
+    with test_tabs {
+  play(() => {
+    algebra = Classroom()
+    office = algebra.professor.open_tab("/teaching/{algebra.id}/students")
+    shown = copy office.texts(css(".join-code"))[0]
+    expect shown.split(' ').list().map(part => part.size) == [4, 4, 4]
+    expect joined("Ann").send(Server.roster.join(shown)) == algebra.id
+  })
 }
 
 test "however a course gets its code, a year of guessing is unlikely to find any" {

@@ -47,6 +47,8 @@ view RemoveButton(course_id: Str, student: RosterRow) {
   </button>
 }
 
+fn in_fours(code: Str) -> Text { code.bytes.chunks(4).map(part => part.utf8_lossy()).join(" ") }
+
 view CodeCard(course_id: Str, code: Str) {
   action copy_link() {
     skip if running
@@ -71,7 +73,7 @@ view CodeCard(course_id: Str, code: Str) {
   <div class="card row">
     <div>
       <p class="muted">"Students join with this code, or with its link."</p>
-      <p class="join-code">{code}</p>
+      <p class="join-code">{in_fours(code)}</p>
     </div>
     <button class="primary end" on.click={copy_link()}><Icon name={icons.link}/>"Copy link"</button>
     <button on.click={replace_code()}>"Replace code"</button>
