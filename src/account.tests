@@ -3,6 +3,7 @@ import test_tabs { BrowserTab, open_tab }
 import server/scenarios {
   Checkpoint, Reply, TestClient, anonymous, as_user, becomes_true, checkpoint, last_as_reply,
 }
+import ./inbox
 import ./main { play }
 import ./people { invited }
 
@@ -88,5 +89,20 @@ test "someone changes the name that others see" with scenarios, test_tabs {
     tab.type("Your name", "Emmy Noether")
     tab.click("Change name")
     expect admin.send(Server.account.me()).name == "Emmy Noether"
+  })
+}
+
+// The busiest real user is a professor who empties a roster of 1,000, or an admin who invites them.
+test "an account can save 2,000 changes in a day and no more, which holds up nobody else"
+    with scenarios {
+  set_time_limit(2m)
+  play(() => {
+    (mal, call) = (joined("mal"), Server.inbox.dismiss("no such message"))
+    for _ in 0..2000 { mal.send(call) }
+    expect mal.post_call(call).status() == 429
+    joined("ann").send(call)
+
+    scenarios.wait(25h)
+    mal.send(call)
   })
 }
