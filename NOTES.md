@@ -47,3 +47,4 @@ The brief leaves these open. Each says what the app does today.
 - A professor sees their students' email addresses. Classmates never do.
 - A student who leaves a course, or is removed, can join again until the professor replaces the code. Disabling an account doesn't free its seats.
 - A course can be deleted once all of its slots are over or canceled. That erases its sheets, its roster and its notes.
+- An account can save 2,000 changes in a day.

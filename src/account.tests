@@ -106,3 +106,15 @@ test "an account can save 2,000 changes in a day and no more, which holds up nob
     mal.send(call)
   })
 }
+
+test "a campus that has one address can sign in more than 2,000 times in a day" with scenarios {
+  set_time_limit(2m)
+  play(() => {
+    _ = joined("ann")
+    for i in 0..2001 {
+      visitor = anonymous().with_header("idempotency-key", "a-visitor-signs-in-{i}")
+      visitor.send(Server.account.sign_in("ann@example.com", "a-password"))
+      scenarios.wait(5s)
+    }
+  })
+}

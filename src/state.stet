@@ -154,6 +154,9 @@ pub const store_options: saved_state.Options = saved_state.Options {
     names: :confirmed_emails,
     top_role: Role.admin.rank(),  // This lets one admin remove another who has left.
   },
+
+  // Each mutation's reply stays in memory for a day, and anyone can make an account.
+  max_idempotency_keys_per_caller: 2000,
 }
 
 pub State is saved_state.Stored {
