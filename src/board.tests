@@ -134,3 +134,22 @@ test "the home screen lists a student's visits in all their courses, soonest fir
       == ["Rings", "Booked", "Fields", "Booked", "Ideals", "Something private"]
   })
 }
+
+test "a student whose slot was taken as they wrote keeps their note for the next" {
+  play(() => {
+    algebra = open_for_booking()
+    tab = algebra.open_board(algebra.student("Ann"))
+    pick(tab, "Rings")
+    tab.click("Book Mon, Mar 1 at 2:00 PM")
+    tab.type("Where are you stuck? (optional)", "Part b")
+    algebra.student("Bo").send(algebra.booking("14:00", :private))
+    wait(3s)
+    tab.click("Book it")
+    expect tab.is_visible("That slot has just been taken. Please pick another time.")
+
+    tab.click("Back")
+    tab.click("Book Mon, Mar 1 at 2:15 PM")
+    tab.click("Book it")
+    expect algebra.line("14:15").attendees.map(attendee => attendee.note) == ["Part b"]
+  })
+}
