@@ -1,9 +1,12 @@
-import test_tabs { BrowserTab, css }
+import calls { Seen }
+import test_tabs { BrowserTab, TabStorageArea, css }
 import server/scenarios { becomes_true, wait }
 import ../share/timetable { Hours }
 import ./classroom { afternoon, march, open_for_booking }
 import ./main { play }
 import ./roster
+import ./slot_changes
+import ./topics
 
 with scenarios, test_tabs
 
@@ -151,5 +154,65 @@ test "a student whose slot was taken as they wrote keeps their note for the next
     tab.click("Book Mon, Mar 1 at 2:15 PM")
     tab.click("Book it")
     expect algebra.line("14:15").attendees.map(attendee => attendee.note) == ["Part b"]
+  })
+}
+
+type Interruption = back | escape | slot_taken | slot_canceled | slot_started | topic_removed
+
+test "whatever interrupts a booking, its note is kept or quoted, and is never stored on the device" {
+  play(() => {
+    algebra = open_for_booking()
+    wait(4h + 59m)
+    tab = algebra.open_board(algebra.student("Ann"))
+    pick(tab, "Rings")
+    tab.click("Book Mon, Mar 1 at 2:00 PM")
+    tab.type(css("textarea"), "Part b")
+
+    interruption = Interruption.all[each(0..6)]
+    match interruption {
+      :back | :escape => {}
+      :slot_taken => algebra.student("Bo").send(algebra.booking("14:00", :private))
+      :slot_canceled => algebra.professor.send(Server.slot_changes.cancel(algebra.id, Seen.of([
+        algebra.line("14:00"),
+      ])))
+      :slot_started => wait(1m)
+      :topic_removed => algebra.professor.send(Server.topics.remove(algebra.id, "Rings"))
+    }
+
+    wait(3s)
+    for area in TabStorageArea.all {
+      for key in tab.stored_keys(area) {
+        expect not (tab.stored(area, key) else "").contains("Part b")
+      }
+    }
+
+    if interruption is :topic_removed {
+      expect tab.screen().contains("You had typed: “Part b”")
+      return
+    }
+
+    if interruption is not :back | :escape { tab.click("Book it") }
+    if interruption is :escape { tab.press("escape") } else { tab.click("Back") }
+    tab.click("Book Mon, Mar 1 at 2:15 PM")
+    tab.click("Book it")
+    expect algebra.line("14:15").attendees.map(attendee => attendee.note) == ["Part b"]
+
+    // Once it's saved, it isn't quoted, or left for the next visit.
+    pick(tab, "Fields")
+    tab.click("Book Mon, Mar 1 at 2:30 PM")
+    expect tab.value(css("textarea")) == "" and not tab.screen().contains("You had typed")
+  })
+}
+
+test "a note that's too long is refused, and stays in its field" {
+  play(() => {
+    algebra = open_for_booking()
+    tab = algebra.open_board(algebra.student("Ann"))
+    pick(tab, "Rings")
+    tab.click("Book Mon, Mar 1 at 2:00 PM")
+    tab.type(css("textarea"), "?".repeat(501))
+    tab.click("Book it")
+    expect tab.is_visible("Keep the note to 500 characters.")
+    expect tab.value(css("textarea")).size == 501 and algebra.summary().is_empty()
   })
 }
