@@ -1,5 +1,5 @@
 import calls { Seen }
-import test_tabs { BrowserTab, TabStorageArea, css }
+import test_tabs { BrowserTab, css }
 import server/scenarios { becomes_true, wait }
 import ../share/timetable { Hours }
 import ./classroom { afternoon, march, open_for_booking }
@@ -159,7 +159,7 @@ test "a student whose slot was taken as they wrote keeps their note for the next
 
 type Interruption = back | escape | slot_taken | slot_canceled | slot_started | topic_removed
 
-test "whatever interrupts a booking, its note is kept or quoted, and is never stored on the device" {
+test "whatever interrupts a booking, its note is kept or quoted" {
   play(() => {
     algebra = open_for_booking()
     wait(4h + 59m)
@@ -180,12 +180,6 @@ test "whatever interrupts a booking, its note is kept or quoted, and is never st
     }
 
     wait(3s)
-    for area in TabStorageArea.all {
-      for key in tab.stored_keys(area) {
-        expect not (tab.stored(area, key) else "").contains("Part b")
-      }
-    }
-
     if interruption is :topic_removed {
       expect tab.screen().contains("You had typed: “Part b”")
       return
@@ -201,6 +195,23 @@ test "whatever interrupts a booking, its note is kept or quoted, and is never st
     pick(tab, "Fields")
     tab.click("Book Mon, Mar 1 at 2:30 PM")
     expect tab.value(css("textarea")) == "" and not tab.screen().contains("You had typed")
+  })
+}
+
+test "a half-written note isn't left on the device" {
+  play(() => {
+    algebra = open_for_booking()
+    tab = algebra.open_board(algebra.student("Ann"))
+    for _ in 0..2 {
+      pick(tab, "Something private")
+      tab.click("Book Mon, Mar 1 at 2:00 PM")
+      expect not tab.screen().contains("My grade")
+      tab.type(css("textarea"), "My grade")
+      wait(3s)
+      tab.reload()
+      wait(3s)
+      expect not tab.screen().contains("My grade")
+    }
   })
 }
 

@@ -7,7 +7,14 @@ import ../../src/courses { CourseCard }
 import ../../src/visits
 import ./slot_parts { clock, long_day }
 
-pub view BookDialog(course: CourseCard, offer: Opening, request: Request, on.booked, on.close) {
+pub view BookDialog(
+  course: CourseCard,
+  offer: Opening,
+  request: Request,
+  edit note: Text,
+  on.booked,
+  on.close,
+) {
   live when: Text = "{long_day(offer.slot.span.day)} at {clock(offer.slot.span)}"
 
   <Dialog aria-label="Book a visit" on.close={on.close()}>
@@ -32,7 +39,7 @@ pub view BookDialog(course: CourseCard, offer: Opening, request: Request, on.boo
           } else {
             "Where are you stuck? (optional)"
           }
-          <textarea name="note" rows="3" autofocus></textarea>
+          <textarea name="note" value={edit @note} rows="3" autofocus></textarea>
         </label>
       </div>
       <p class="muted">

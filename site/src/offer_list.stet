@@ -13,6 +13,7 @@ pub view OfferList(shown: Board, request: Request, on.booked) {
   live offered = offers_for(shown.openings, request)
   live refusal = request.limit_reached(shown.visits.map(visit => visit.request))
   var chosen: Opening? = none
+  var note = ""  // This outlasts the dialog, in case the student has to pick another time.
 
   if @refusal is some(reason) {
     <p class="empty">{reason}</p>
@@ -36,6 +37,7 @@ pub view OfferList(shown: Board, request: Request, on.booked) {
       course={shown.course}
       offer={offer}
       request={request}
+      note={edit @note}
       on.booked={on.booked()}
       on.close={@chosen = none}
     />

@@ -47,7 +47,9 @@ view RemoveButton(course_id: Str, student: RosterRow) {
   </button>
 }
 
-fn in_fours(code: Str) -> Text { code.bytes.chunks(4).map(part => part.utf8_lossy()).join(" ") }
+fn in_fours(code: Str) -> Text {
+  code.bytes.chunks(4).map(part => part.utf8_lossy()).join(" ")
+}
 
 view CodeCard(course_id: Str, code: Str) {
   action copy_link() {

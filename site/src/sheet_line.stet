@@ -11,10 +11,7 @@ pub view SheetLine(course_id: Str, line: Line, targets: [Line], current_topics: 
   live is_hidden = discretion.is_on and line.request is some(:private | :alone(_))
   live color = if @is_hidden { 0 } else { hue(current_topics, line.request?.topic()) }
 
-  <li
-    class="line topic-{@color}"
-    class.over={line.phase is :over}
-  >
+  <li class="line topic-{@color}" class.over={line.phase is :over}>
     <div class="when">
       <strong>{clock(line.slot.span)}</strong>
       <small class="muted">"{line.slot.span.minutes()} min · {line.slot.place}"</small>
