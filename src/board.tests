@@ -227,3 +227,15 @@ test "a note that's too long is refused, and stays in its field" {
     expect tab.value(css("textarea")).size == 501 and algebra.summary().is_empty()
   })
 }
+
+test "a student who is writing their note is shown the slot's new place" {
+  play(() => {
+    algebra = open_for_booking()
+    tab = algebra.open_board(algebra.student("Ann"))
+    pick(tab, "Rings")
+    tab.click("Book Mon, Mar 1 at 2:00 PM")
+    algebra.relocate("14:00", "Library")
+    wait(3s)
+    expect tab.texts(css("dialog hgroup p")) == ["Monday, Mar 1 at 2:00 PM · 15 min · Library"]
+  })
+}

@@ -1,10 +1,10 @@
 // The course that most scenes begin with.
-import calls { ExportCall, Seen }
+import calls { Edit, ExportCall, Seen }
 import test_tabs { BrowserTab }
 import time { Date, TimeOfDay }
 import server/scenarios { TestClient }
 import ../share/requests { Note, Request }
-import ../share/timetable { Hours }
+import ../share/timetable { Hours, Place }
 import ./account { joined }
 import ./courses
 import ./inbox
@@ -12,6 +12,7 @@ import ./people { invited }
 import ./posting
 import ./roster
 import ./sheet { Line }
+import ./slot_changes { Setup }
 import ./topics
 import ./visits
 
@@ -106,4 +107,11 @@ pub fn Classroom.open_board(self, student: TestClient) -> BrowserTab {
 
 pub fn updates(student: TestClient) -> List<Text> {
   student.send(Server.inbox.list()).map(update => update.text)
+}
+
+pub fn Classroom.relocate(self, time: Str, place: Place) {
+  slot = @line(time).slot
+  was = Setup { place: slot.place, seats: slot.seats }
+  change = Edit.of(was, Setup { ..was, place })
+  _ = @professor.send(Server.slot_changes.rearrange(@id, slot.id, change, false))
 }

@@ -1,9 +1,8 @@
-import calls { Edit, Seen }
+import calls { Seen }
 import server/scenarios { becomes_true, checkpoint, kill, last_as_reply, set_peer, start, wait }
-import ../share/timetable { Place }
-import ./classroom { Classroom, open_for_booking, updates }
+import ./classroom { open_for_booking, updates }
 import ./main { play }
-import ./slot_changes { Setup }
+import ./slot_changes
 
 test "a cancellation is mailed after an outage and a restart, without the visit's reason"
     with scenarios {
@@ -25,25 +24,18 @@ test "a cancellation is mailed after an outage and a restart, without the visit'
   })
 }
 
-fn relocate(course: Classroom, place: Place) {
-  slot = course.line("14:00").slot
-  was = Setup { place: slot.place, seats: slot.seats }
-  change = Edit.of(was, Setup { ..was, place })
-  _ = course.professor.send(Server.slot_changes.rearrange(course.id, slot.id, change, false))
-}
-
 test "after an outage, a student's newest email names the place where their visit is"
     with scenarios {
   play(() => {
     algebra = open_for_booking()
     algebra.student("ann").send(algebra.booking("14:00", :private))
     set_peer("smtp", :down)
-    relocate(algebra, "Library")
+    algebra.relocate("14:00", "Library")
     wait(20m)
 
     since = checkpoint()
     set_peer("smtp", :ok)
-    relocate(algebra, "Room 9")
+    algebra.relocate("14:00", "Room 9")
     wait(30m)
     expect last_as_reply(since.outgoing_calls("MAIL ann@example.com")).body.contains("Room 9")
   })
@@ -62,7 +54,7 @@ test "every message is emailed, and the emails end as the messages do, whatever 
     since = checkpoint()
     for i, event in events {
       match event {
-        :change => relocate(algebra, "Hall {i}")
+        :change => algebra.relocate("14:00", "Hall {i}")
         :outage => set_peer("smtp", :down, optional: true)
         :slowdown => set_peer("smtp", :slow(20s), optional: true)
         :recovery => set_peer("smtp", :ok, optional: true)
