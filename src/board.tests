@@ -1,7 +1,8 @@
-import calls { Seen }
+import calls { Edit, Seen }
 import test_tabs { BrowserTab, css }
 import server/scenarios { becomes_true, wait }
 import ../share/timetable { Hours }
+import ./account
 import ./classroom { afternoon, march, open_for_booking }
 import ./main { play }
 import ./roster
@@ -237,5 +238,34 @@ test "a student who is writing their note is shown the slot's new place" {
     algebra.relocate("14:00", "Library")
     wait(3s)
     expect tab.texts(css("dialog hgroup p")) == ["Monday, Mar 1 at 2:00 PM · 15 min · Library"]
+  })
+}
+
+type News = new_place | group_formed | group_left | professor_renamed
+
+test "after any change, an open booking dialog says what a fresh one would" {
+  play(() => {
+    algebra = open_for_booking()
+    (bo, news) = (algebra.student("Bo"), News.all[each(0..4)])
+    if news is :group_left { bo.send(algebra.booking("14:00", :shared("Rings"))) }
+
+    tab = algebra.open_board(algebra.student("Ann"))
+    pick(tab, "Rings")
+    first_slot = css("button[aria-label$='at 2:00 PM']")
+    tab.click(first_slot)
+    match news {
+      :new_place => algebra.relocate("14:00", "Library")
+      :group_formed => bo.send(algebra.booking("14:00", :shared("Rings")))
+      :group_left => bo.send(algebra.canceling("14:00", :shared("Rings")))
+      :professor_renamed => {
+        _ = algebra.professor.send(Server.account.rename(Edit.of("Noether", "Emmy")))
+      }
+    }
+
+    wait(3s)
+    left_open = tab.screen()
+    tab.click("Back")
+    tab.click(first_slot)
+    expect left_open == tab.screen()
   })
 }
