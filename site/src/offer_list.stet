@@ -32,7 +32,9 @@ pub view OfferList(shown: Board, request: Request, on.booked) {
       />
     </div>
   }
-  if @chosen is some(offer) {
+  if @chosen is some(chosen) {
+    // If the offer has gone, the dialog stays, so that the server can say why.
+    offer = @offered.first_where(current => current.slot.id == chosen.slot.id) else chosen
     <BookDialog
       course={shown.course}
       offer={offer}
