@@ -1,5 +1,6 @@
 import test_tabs { css }
 import server/scenarios
+import ../share/offers { offers_for }
 import ./classroom { Classroom, open_for_booking }
 import ./main { play }
 import ./board
@@ -58,5 +59,18 @@ test "students see topics in the order that the professor puts them in" with tes
     office.press("space")
     expect algebra.student("Ann").send(Server.board.for_course(algebra.id)).topics
       == ["Rings", "Ideals", "Fields"]
+  })
+}
+
+test "a topic that's removed and typed again in another case still leads to its group" {
+  play(() => {
+    algebra = open_for_booking()
+    algebra.student("Ann").send(algebra.booking("14:30", :shared("Rings")))
+    algebra.professor.send(Server.topics.remove(algebra.id, "Rings"))
+    algebra.professor.send(Server.topics.add(algebra.id, "rings"))
+
+    shown = algebra.student("Bo").send(Server.board.for_course(algebra.id))
+    first_offer = copy offers_for(shown.openings, :shared(shown.topics[2]))[0]
+    expect first_offer.slot.id == algebra.slot_id("14:30")
   })
 }
