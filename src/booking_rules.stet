@@ -1,12 +1,13 @@
 // The tests behind the rules about bookings, each for one slot's row as it `was` and as it is
 // `now`. They look inside any course's rows, so a claim in main.stet lets only `State.rules` use
 // them.
+import unicode
 import server/private_rows { Private }
 import server/saved_state { Tx }
 import ./booking { Booking, Guest }
 import ./notice { Notice }
 import ./rules { teaches }
-import ./state { Message, Slot, State }
+import ./state { Course, Message, Slot, State }
 
 pub type Row = Private<Booking>
 
@@ -32,6 +33,26 @@ pub fn stays_closed(was: Row?, now: Row?) -> Bool {
 pub fn keeps_topic(was: Row?, now: Row?) -> Bool {
   (some(first), some(second)) = (opened(was), opened(now)) else return true
   second.request == first.request
+}
+
+// Groups that an earlier release saved may have several spellings, and any of those will do.
+pub fn new_topics_lead_to_groups(
+  after: State,
+  tx: Tx,
+  course_id: Str,
+  was: Course?,
+  now: Course?,
+) -> Bool {
+  added = (now?.topics else []).filter(topic => not (was?.topics else []).has(topic))
+  added.all(topic => {
+    spellings = after.unfinished_slots(course_id, tx.now).filter_map(slot => {
+      some(:shared(words)) = opened(after.bookings.get(slot.id))?.request else return none
+      is_alike = unicode.name_key(words) == unicode.name_key(topic)
+      if is_alike and tx.now < slot.span.starts { some(copy words) } else { none }
+    })
+
+    spellings.is_empty() or spellings.has(topic)
+  })
 }
 
 pub fn has_room_to_grow(after: State, slot_id: Str, was: Row?, now: Row?) -> Bool {

@@ -3,7 +3,7 @@ import ../share/requests { Request }
 import ../share/timetable { Place }
 import ./booking { booking_of }
 import ./classroom { at, march }
-import ./rules { broken_rule, sample_state, slot_at }
+import ./rules { broken_rule, course_of, sample_state, slot_at }
 
 fn force(edit db: State, slot_id: Str, request: Request, student_ids: [Str]) {
   db.bookings.put(slot_id, Private("algebra", booking_of(request, student_ids)))
@@ -31,6 +31,16 @@ test "a shared slot keeps its topic until its last student leaves" {
   expect verdict("ann", db => force(edit db, "14:00", :shared("Fields"), ["bo"])) == rule
   expect verdict(each("cy", "noether"), db => force(edit db, "14:15", :private, ["cy"])) == rule
   expect verdict("cy", db => db.bookings.remove("14:15")) == "allowed"
+}
+
+test "a topic that's added leads to the groups that are on it" {
+  (topic, time) = (each("Rings", "rings", "Fields"), each("14:14", "14:15"))
+  outcome = verdict("noether", time: time, db => {
+    db.courses.put("algebra", Course { ..course_of("noether"), topics: [topic] })
+  })
+
+  rule = "a topic that's added leads to the groups that are on it"
+  expect outcome == if topic == "rings" and time == "14:14" { rule } else { "allowed" }
 }
 
 test "a slot never has more students than seats" {

@@ -208,6 +208,12 @@ pub State is saved_state.Stored {
 
     tx.guard_rule("a deleted course leaves no slots or students behind", erased)
 
+    one_spelling = courses.all_changes(before.courses, (id, was, now) => {
+      booking_rules.new_topics_lead_to_groups(after, tx, id, was, now)
+    })
+
+    tx.guard_rule("a topic that's added leads to the groups that are on it", one_spelling)
+
     own_slot =
       slots.all_changes(before.slots, (_, was, now) => rules.is_own_slot(before, tx, was, now))
     kept_own_slot = tx.keeps_rule(
