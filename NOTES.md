@@ -35,7 +35,7 @@ The brief leaves these open. Each says what the app does today.
 - If two students who welcome company pick the same empty slot for the same topic, they share it.
 - A student's choice of company and their note are set when they book. To change either, they cancel and book again.
 - A course's code has 12 letters and digits, and its case, spaces and hyphens don't matter. An older course's code of 8 works until its professor replaces it, which they should, since a stranger could guess it.
-- A course has up to 20 topics, no two alike. A topic can't be reworded, since its groups chose it by its words. Removing one stops new bookings, and its groups stay and can still merge.
+- A course has up to 20 topics, no two alike. A topic can't be reworded, since its groups chose it by its words. Removing one stops new bookings, and its groups stay and can still merge. If it's added again before they meet, in any capitals, it gets their spelling.
 - A slot lasts 5 to 60 minutes and has 1 to 12 seats. Minutes left over after the last whole slot aren't posted.
 - Hours begin within the next year and repeat for up to 16 weeks, and a course has at most 600 upcoming slots. If one slot can't be posted, none is.
 - Times are shown in the course's time zone, which is fixed when it's created. Weekly hours keep their time across daylight saving, and no slot starts at a time that the clocks skip or repeat.

@@ -1,9 +1,9 @@
 // A professor's list of current topics. Changing it never changes a slot that's booked.
 import calls
 import unicode
-import server/backend { User }
+import server/backend { Now, User }
 import ../share/requests { Topic }
-import ./access
+import ./access { Professor }
 import ./state { State }
 
 const max_topics = 20
@@ -12,8 +12,9 @@ export query list(user: User, db: State, course_id: Text) -> List<Topic> {
   access.as_professor(db, user, course_id).course.topics
 }
 
-export mutation add(user: User, edit db: State, course_id: Text, topic: Topic) {
-  var course = access.as_professor(db, user, course_id).course
+export mutation add(user: User, edit db: State, now: Now, course_id: Text, topic: Topic) {
+  professor = access.as_professor(db, user, course_id)
+  var course = professor.course
   trimmed = Topic.of(unicode.trim(topic)) else fail calls.invalid("Enter a topic.", field: "topic")
 
   // Two spellings of one topic would split its students between slots.
@@ -28,8 +29,22 @@ export mutation add(user: User, edit db: State, course_id: Text, topic: Topic) {
     )
   }
 
-  course.topics.push(trimmed)
+  course.topics.push(as_groups_spell_it(db, professor, trimmed, now))
   db.courses.put(course_id, course)
+}
+
+// A topic that was removed may still have groups, which are found by its exact words. Students see
+// the result, so a closed visit mustn't affect it.
+fn as_groups_spell_it(db: State, professor: Professor, topic: Topic, now: Moment) -> Topic {
+  for slot in db.unfinished_slots(professor.course_id, now) {
+    if now < slot.span.starts
+        and professor.booking(db, slot.id)?.request is some(:shared(words))
+        and unicode.name_key(words) == unicode.name_key(topic) {
+      return words
+    }
+  }
+
+  topic
 }
 
 export mutation remove(user: User, edit db: State, course_id: Text, topic: Topic) {

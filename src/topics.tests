@@ -74,3 +74,13 @@ test "a topic that's removed and typed again in another case still leads to its 
     expect first_offer.slot.id == algebra.slot_id("14:30")
   })
 }
+
+test "how a topic is spelled says nothing of a visit without company" {
+  play(() => {
+    algebra = open_for_booking()
+    algebra.student("Ann").send(algebra.booking("14:30", :alone("Rings")))
+    algebra.professor.send(Server.topics.remove(algebra.id, "Rings"))
+    algebra.professor.send(Server.topics.add(algebra.id, "rings"))
+    expect algebra.professor.send(Server.topics.list(algebra.id)) == ["Fields", "Ideals", "rings"]
+  })
+}
