@@ -11,7 +11,7 @@ Open http://127.0.0.1:8081, sign in as that admin, and create a course, or invit
     stet prove --thorough && stet test --thorough --scripts
 
 **Proved for every mutation,** including any that's added later, and checked again before each change is saved (`State.rules`):
-- Nobody is added to a private visit, or to a student who asked for no company.
+- Nobody is added to a private visit, or to a student who asked for no company. That such a visit begins with just one student is checked whenever one is made, and isn't proved.
 - A slot's topic never changes while anyone is in it.
 - A slot never gets more students than seats, and lasts from 5 to 60 minutes.
 - A student changes only their own seat, in a course that they've joined. Only a course's professor changes its topics and slots.
@@ -23,22 +23,23 @@ These are about changes, and say nothing of rows that another build saved. Every
 
 **Proved of the exports that exist today:**
 - Booking succeeds exactly when the student is in the course and within their limits, the topic is current, and the slot hasn't started and is empty or has a group that they can join. It adds them with their note, and changes nobody else's seat. Canceling an upcoming visit from an up-to-date screen succeeds, and frees just that seat.
-- A merge succeeds exactly when the professor's sheet is up to date, both groups welcome company on one topic and day, neither slot has started, nobody is in both, and everyone fits. Both groups are then saved in one slot with their notes, the other slot is empty, and no third slot's students change.
-- Joining puts its caller only in the course whose code they gave, and outside the module src/state.stet, no other way of enrolling someone compiles. That the right code works, however it's typed, is only tested.
-- A student is sent every slot that's open to them and every visit of theirs that hasn't ended, and no others. The offers for a question are just the openings that suit it, with groups before empty slots, and each kind in order of time.
+- A merge succeeds exactly when the professor's sheet is up to date, both groups welcome company on one topic and day, neither slot has started, nobody is in both, and everyone fits. Both groups are then saved in one slot with their notes, the other slot is empty, and no third slot's students change. "Up to date" means that the sheet would draw both slots the same, and that a new booking changes the sheet is only tested.
+- Joining puts its caller only in the course whose code they gave, and outside the module src/state.stet, no other way of enrolling someone compiles. That the right code works, however it's typed, and that a code is hard to guess, are only tested.
+- A student is sent every upcoming slot that's empty or has someone else's group with room, whether or not their limits let them book it, and every visit of theirs that hasn't ended, and no others. The offers for a question are just the openings that suit it, with groups before empty slots, and each kind in order of time.
 - Only a course's professor is sent its sheet or its roster.
 
 Three things around those proofs are only tested: that the store's index lists no slot twice, which would repeat an offer or count a visit double; that the checks below don't then refuse a valid change; and that the page draws what it's given.
 
-**Proved to be secret** from a student (src/secrecy.stet): who booked a classmate's private or no-company visit, and why; who is in a group that the student hasn't joined; and anyone else's note, even in their own group. None of those makes a difference to the student's course screen, visits, courses, messages, account or invitations, or to the answer or refusal when they book, cancel or leave. Each proof covers one reply. The other exports, and what a student is sent after someone's write, are only tested, by playing a scene with two different secrets and comparing them. Nothing covers how long a reply takes. That a slot is taken isn't a secret, and nor are a group's topic and size.
+**Proved to be secret** from a student (src/secrecy.stet): who booked a classmate's private or no-company visit, and why; who is in a group that the student hasn't joined; and anyone else's note, even in their own group. None of those makes a difference to the student's course screen, visits, courses, messages, account or invitations, or to the answer or refusal when they book, cancel or leave. Each proof covers one reply. The other exports, and what a student is sent after someone's write, are only tested, by playing a scene with two different secrets and comparing them. So is what someone beside the professor can read with "Hide private details" on. Nothing covers how long a reply takes. That a slot is taken isn't a secret, and nor are a group's topic and size.
 
 **Checked before each change is saved, but not proved:**
 - A student is only moved with their whole group, within its topic and day, and stays within their limits in that course.
 - Anyone who is moved, or whose slot is canceled or gets a new place, is saved a message that names that visit and what became of it. A student who loses a slot by being removed is told of the removal.
 - Nobody has two seats in one slot, and a professor's slots never overlap.
+- A topic that's added is spelled as an upcoming group on it has it, so that the group is offered.
 - A deleted course leaves no slots, bookings or students behind.
 
-**Only tested:** the screens, what the sheet lists and the merges that it suggests, a visit's note and companions, the wording of messages, email, times and time zones, accounts, and the limits on topics and posted hours. The tests include races, stale screens, lost replies and crashes. They also compare the server with a plain model (src/plain_model.tests) over two random days in two courses, in which time passes, slots and topics change, and students come and go.
+**Only tested:** the screens, what the sheet lists and the merges that it suggests, a visit's note and companions, the wording of messages, email and its order, times and time zones, accounts, and the limits on topics, posted hours and an account's changes in a day. The tests include races, stale screens, lost replies and crashes. They also compare the server with a plain model (src/plain_model.tests) over two random days in two courses, in which time passes, slots and topics change, and students come and go.
 
 Whoever runs the server can read its data files, including private visits.
 
