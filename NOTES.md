@@ -3,16 +3,13 @@
 ## Open questions
 The brief leaves these open. Each says what the app does today.
 
-- **Is a topic without company the same as a private visit?** No. It has a topic, which the professor sees. But it's just as closed, and other students can't tell the two apart.
-- **May students see who is in a shared slot?** Only once they're in it. Until then they see its topic and how many are coming. So a classmate can join, read the names and cancel, and nobody is told. The alternative is to show names only once the slot starts.
 - **Does a group have to agree to be moved?** No. So a group only moves within its day, and everyone in it is told. A move can clash with a student's visit in another course, since refusing it would reveal that visit, and their message doesn't mention the clash. A 7:00 PM group can also be moved to 2:00 PM with seconds to spare, and so miss it. The alternative is to require some notice for an earlier time, or the group's consent.
 - **Who takes over a course whose professor is disabled or made a student?** Nobody, since that would hand over its private visits. Its slots stay, so the professor should cancel them first. Otherwise students can still join and book, aren't warned, and come to an empty office. The alternative is to close the course and cancel its visits, which couldn't be undone if the professor came back.
-- **Should anyone be able to make an account?** Yes, with any address, including ann+1@ and ann+2@. The limits are for each account, so one student with several can take every slot, and a stranger with hundreds can fill a small server's memory. The alternatives are the school's addresses only, or invitations only (share/joining.stet).
 
 ## Rules that must always hold
 
 ### Who may see and do what
-- A **visitor** can only sign in, join or reset a password. Everyone who joins is a student.
+- A **visitor** can only sign in, join or reset a password. Everyone who joins is a student. If SCHOOL_DOMAINS names any domains, they can only join with an address that's at exactly one of those and has no "+", and anyone else is mailed nothing.
 - A **student** sees a course only after entering its code. They book and cancel only for themselves.
 - A **professor** creates courses. Only a course's professor changes its topics and slots, sees its sheet and its roster, and moves its groups.
 - An **admin** invites people, gives out roles and disables accounts, and may teach too. Being an admin shows them nothing of anyone else's course.
@@ -33,6 +30,8 @@ The brief leaves these open. Each says what the app does today.
 
 ## Other rules that a user would notice
 - Students aren't shown slots that are private, closed to company or full.
+- A topic without company is as closed as a private visit, and other students can't tell the two apart. But the professor sees its topic.
+- Students see a group's topic and size, and its names once they're in it. A classmate may join, read the names and cancel, and nobody is told.
 - A slot that clashes with a student's visit in another course is still offered, and booking it is refused. A visit that's under way in a course that they've left doesn't count as a clash, even if they then rejoin.
 - If two students who welcome company pick the same empty slot for the same topic, they share it.
 - A student's choice of company and their note are set when they book. To change either, they cancel and book again.
