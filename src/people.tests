@@ -1,6 +1,7 @@
 import test_tabs { open_tab }
 import server/scenarios { TestClient, anonymous, checkpoint }
 import ./account { mailed_code, signed_in }
+import ./classroom { open_for_booking, updates }
 import ./main { play }
 import ./people
 import ./reset
@@ -77,5 +78,27 @@ test "only an admin withdraws an invitation, and its link then stops working" wi
     // Ann has accepted hers.
     expect admin.send(Server.people.withdraw(ann_id)) fails _
     expect ann.send(Server.account.me()).name == "ann"
+  })
+}
+
+test "when a professor is disabled or demoted, visitors are told and nobody can book"
+    with scenarios {
+  play(() => {
+    algebra = open_for_booking()
+    (ann, bo) = (algebra.student("Ann"), algebra.student("Bo"))
+    ann.send(algebra.booking("14:00", :shared("Rings")))
+    ann.send(algebra.booking("14:30", :private))
+    booking = algebra.booking("14:15", :private)
+
+    signed_in("admin").send(
+      each(
+        Server.people.set_disabled(algebra.professor_id, true),
+        Server.people.set_role(algebra.professor_id, :student),
+      )
+    )
+    expect bo.send(booking) fails e and e.message == "This course's office hours are paused."
+    expect updates(ann) == [
+      "Office hours are paused. Your visits are on hold, so please don't come until you hear more.",
+    ]
   })
 }
