@@ -23,6 +23,9 @@ pub table Room | place: Str {
   library      | "Library"
 }
 
+pub type Rank = student | professor | admin
+pub data Account { rank: Rank = :professor, is_disabled: Bool = false }
+
 pub type Wish = shared(Theme) | alone(Theme) | private
 
 fn Wish.theme(self) -> Theme? {
@@ -40,6 +43,8 @@ pub type Step =
   | join(Student, Subject)
   | leave(Student, Subject)
   | remove(Student, Subject)
+  | set_rank(professor_of: Subject, rank: Rank)
+  | set_disabled(professor_of: Subject, is_disabled: Bool)
   | pass_time
   | restart
 
@@ -80,6 +85,12 @@ pub data Model {
   absent: List<(Student, Subject)> = [],
   removed_topics: List<(Subject, Theme)> = [],
   messages: List<(Student, Text)> = [],
+  professors: List<Account> = [Account {}, Account {}],  // by subject
+}
+
+pub fn Model.is_paused(self, subject: Subject) -> Bool {
+  professor = @professors[Int(subject)]
+  professor.is_disabled or professor.rank is :student
 }
 
 pub fn Model.sitting_in(self, slot: Int) -> List<Seat> { @seats.filter(seat => seat.slot == slot) }
@@ -122,7 +133,18 @@ pub fn Model.after(self, step: Step) -> Model? {
   if is_legal { next } else { none }
 }
 
+// The course whose professor takes this step, if a professor does.
+fn Model.taught_in(self, step: Step) -> Subject? {
+  match step {
+    :merge(slot, _) | :cancel_slot(slot) | :rearrange(slot, _, _, _) => @slots[slot].subject
+    :add_topic(subject, _) | :remove_topic(subject, _) | :remove(_, subject) => subject
+    else => none
+  }
+}
+
 fn Model.apply(edit self, step: Step) -> Bool {
+  if @taught_in(step) is some(subject) and @is_paused(subject) { return false }
+
   match step {
     :book(who, slot, wish) => return @book(Seat { who, slot, wish })
     :cancel_visit(who, slot) => {
@@ -152,7 +174,10 @@ fn Model.apply(edit self, step: Step) -> Bool {
       @removed_topics.retain(removed => removed != (subject, theme))
     }
     :remove_topic(subject, theme) => @removed_topics.push((subject, theme))
-    :join(who, subject) => @absent.retain(absence => absence != (who, subject))
+    :join(who, subject) => {
+      if @is_paused(subject) { return false }
+      @absent.retain(absence => absence != (who, subject))
+    }
     :leave(who, subject) => return @withdraw(who, subject)
     :remove(who, subject) => {
       @messages.push(
@@ -160,6 +185,9 @@ fn Model.apply(edit self, step: Step) -> Bool {
       )
       return @withdraw(who, subject)
     }
+    :set_rank(subject, rank) => @set_account(subject, Account { ..@professors[Int(subject)], rank })
+    :set_disabled(subject, is_disabled) =>
+      @set_account(subject, Account { ..@professors[Int(subject)], is_disabled })
     :pass_time => @now = stops.first_where(stop => stop > @now) else @now
     :restart => {}
   }
@@ -170,6 +198,7 @@ fn Model.apply(edit self, step: Step) -> Bool {
 fn Model.book(edit self, seat: Seat) -> Bool {
   slot = copy @slots[seat.slot]
   if not @is_upcoming(seat.slot) or @absent.has((seat.who, slot.subject)) { return false }
+  if @is_paused(slot.subject) { return false }
   if seat.wish.theme() is some(theme) and @removed_topics.has((slot.subject, theme)) {
     return false
   }
@@ -209,6 +238,23 @@ fn Model.withdraw(edit self, who: Student, subject: Subject) -> Bool {
   })
 
   true
+}
+
+fn Model.set_account(edit self, subject: Subject, account: Account) {
+  was_paused = @is_paused(subject)
+  @professors[Int(subject)] = account
+  if @is_paused(subject) == was_paused { return }
+
+  news = if was_paused {
+    "Office hours have resumed. Your upcoming visits go ahead as booked."
+  } else {
+    "Office hours are paused. Your visits are on hold, so please don't come until you hear more."
+  }
+
+  for who in Student.all {
+    held = @visits_of(who).filter(seat => @slots[seat.slot].subject == subject)
+    if held.any(seat => @is_upcoming(seat.slot)) { @messages.push((who, news)) }
+  }
 }
 
 pub fn Model.share_a_sheet(self, one: Int, other: Int) -> Bool {

@@ -6,11 +6,14 @@ import server/scenarios { Reply, TestClient, kill, start, wait }
 import ../share/offers { offers_for }
 import ../share/requests { Request }
 import ../share/timetable { Hours }
+import ./account { signed_in }
 import ./board
 import ./classroom { Classroom, afternoon, at, march, open_for_booking, updates }
 import ./main { play }
 import ./merging { Pair }
-import ./plain_model { Model, Room, Seat, SlotNumber, Step, Student, Subject, Theme, Wish }
+import ./people
+import ./plain_model { Model, Rank, Room, Seat, SlotNumber, Step, Student, Subject, Theme, Wish }
+import ./roles { Role }
 import ./roster
 import ./sheet { Line }
 import ./slot_changes { Setup }
@@ -21,7 +24,9 @@ const slot_numbers: List<SlotNumber> = [0, 1, 2, 3, 4, 5, 6, 7]
 
 // Each list is in the model's order.
 data School {
+  admin: TestClient,
   courses: List<Classroom>,
+  codes: List<Text>,
   students: List<TestClient>,
   student_ids: List<Text>,
   first_lines: List<Line>,
@@ -41,7 +46,15 @@ fn School.new() -> School {
   rows = algebra.professor.send(Server.roster.list(algebra.id)).students
   student_ids = rows.sorted_by(row => row.name[..]).map(row => row.id)
   first_lines = algebra.lines() + algebra.lines(march(2)) + logic.lines()
-  School { courses: [algebra, logic], students, student_ids, first_lines }
+  codes = [algebra.code(), logic.code()]
+  School {
+    admin: signed_in("admin"),
+    courses: [algebra, logic],
+    codes,
+    students,
+    student_ids,
+    first_lines,
+  }
 }
 
 table request_for(wish: Wish) -> Request {
@@ -50,11 +63,18 @@ table request_for(wish: Wish) -> Request {
   :private       => :private
 }
 
+table role_for(rank: Rank) -> Role {
+  :student   => :student
+  :professor => :professor
+  :admin     => :admin
+}
+
 // ## Taking a step
 
-// The slot's course, and its line as it is now, or as it first was if it has been canceled.
+// The slot's course, and its line as it is now, or as it first was if it isn't on any sheet.
 fn School.find(self, model: Model, slot: Int) -> (Classroom, Line) {
   (course, first) = (@courses[Int(model.slots[slot].subject)], @first_lines[slot])
+  if model.is_paused(model.slots[slot].subject) { return (course, first) }
   lines = course.lines(first.slot.span.day)
   (course, copy (lines.first_where(line => line.slot.id == first.slot.id) else first))
 }
@@ -70,7 +90,7 @@ fn School.call(self, model: Model, step: Step) -> Reply? {
     }
     :cancel_visit(who, slot) => {
       (course, line) = @find(model, slot)
-      seen = Seen.of(line.request else :private)
+      seen = Seen.of(request_for(model.sitting_in(slot).first()?.wish else :private))
       @students[Int(who)].post_call(Server.visits.cancel(course.id, line.slot.id, seen))
     }
     :merge(source, target) => {
@@ -97,20 +117,23 @@ fn School.call(self, model: Model, step: Step) -> Reply? {
       course = @courses[Int(subject)]
       course.professor.post_call(Server.topics.remove(course.id, theme.topic))
     }
-    :join(who, subject) =>
-      @students[Int(who)].post_call(Server.roster.join(@courses[Int(subject)].code()))
+    :join(who, subject) => @students[Int(who)].post_call(Server.roster.join(@codes[Int(subject)]))
     :leave(who, subject) =>
       @students[Int(who)].post_call(Server.roster.leave(@courses[Int(subject)].id))
     :remove(who, subject) => {
       course = @courses[Int(subject)]
       course.professor.post_call(Server.roster.remove(course.id, @student_ids[Int(who)]))
     }
+    :set_rank(subject, rank) =>
+      @admin.post_call(Server.people.set_role(@courses[Int(subject)].professor_id, role_for(rank)))
+    :set_disabled(subject, is_disabled) =>
+      @admin.post_call(Server.people.set_disabled(@courses[Int(subject)].professor_id, is_disabled))
     :pass_time | :restart => none
   }
 }
 
 // Takes the step on the server and in the model, which have to agree on whether it's refused.
-fn School.take_step(self, edit model: Model, step: Step) {
+fn School.take_step(edit self, edit model: Model, step: Step) {
   expected = model.after(step)
   if @call(model, step) is some(reply) {
     expect reply.status() < 500
@@ -121,6 +144,10 @@ fn School.take_step(self, edit model: Model, step: Step) {
   if step is :pass_time {
     due = march(model.now.0).at(at("14:00")) + 1m * model.now.1
     if Clock.now() < due { wait(due - Clock.now()) }
+  }
+
+  if step is :set_disabled(subject, false) {
+    @courses[Int(subject)].professor = signed_in(["Noether", "Hilbert"][Int(subject)])
   }
 
   if step is :restart {
@@ -138,9 +165,16 @@ fn School.number_of(self, slot_id: Str) -> Int {
 }
 
 fn School.check_sheet(self, model: Model, first_slot: Int) {
-  course = @courses[Int(model.slots[first_slot].subject)]
-  shown =
-    course.professor.send(Server.sheet.for_day(course.id, @first_lines[first_slot].slot.span.day))
+  subject = model.slots[first_slot].subject
+  course = @courses[Int(subject)]
+  call = Server.sheet.for_day(course.id, @first_lines[first_slot].slot.span.day)
+  if model.is_paused(subject) {
+    expect course.professor.send(call) fails e and e.kind is :signed_out | :forbidden
+    expect @admin.send(call) fails e and e.kind is :not_found
+    return
+  }
+
+  shown = course.professor.send(call)
   slots = slot_numbers.filter(
     slot => model.share_a_sheet(first_slot, slot) and not model.slots[slot].is_canceled
   )
@@ -188,6 +222,7 @@ fn School.check_offers(self, model: Model, who: Student, subject: Subject) {
   for wish in [Wish.shared(:rings), :shared(:fields), :alone(:rings), :private] {
     fitting = slot_numbers.filter(slot => {
       model.slots[slot].subject == subject
+        and not model.is_paused(subject)
         and model.is_upcoming(slot)
         and Model { ..model, seats: model.seats + [Seat { who, slot, wish }] }.is_legal_slot(slot)
     })
@@ -200,8 +235,7 @@ fn School.check_offers(self, model: Model, who: Student, subject: Subject) {
 // One student's screens are compared after each step, in turn, and everyone's at the end.
 fn compare(steps: [Step]) {
   play(() => {
-    school = School()
-    var model = Model {}
+    var school = School(), model = Model {}
     for i, step in steps {
       school.take_step(edit model, step)
       school.check_student(model, Student.all[i % Student.all.size])
@@ -232,8 +266,8 @@ test "two busy days match a plain model" (seed: u32) with scenarios {
 // Most steps that are drawn blindly are refused, so three in four get more tries at being allowed.
 fn busy_days(seed: u32) -> List<Step> {
   var rng = random.new(seed), model = Model {}, steps = List<Step>()
-  for _ in 0..60 {
-    (kind, tries) = (rng.below(40), if rng.below(4) == 0 { 0 } else { 30 })
+  for _ in 0..80 {
+    (kind, tries) = (rng.below(46), if rng.below(4) == 0 { 0 } else { 30 })
     var step = draw(edit rng, kind)
     for _ in 0..tries {
       if model.after(step) is not none { break }
@@ -264,6 +298,12 @@ fn draw(edit rng: random.Rng, kind: Int) -> Step {
     34 => :leave(who, subject)
     35 => :remove(who, subject)
     36 => :restart
+
+    // Most of these end a pause, so that a course is seldom idle for long.
+    37 => :set_rank(subject, Rank.all[rng.below(3)])
+    38 => :set_disabled(subject, rng.below(3) > 0)
+    39 | 40 => :set_rank(subject, :professor)
+    41 | 42 => :set_disabled(subject, false)
     else => :pass_time
   }
 }
