@@ -4,7 +4,6 @@
 The brief leaves these open. Each says what the app does today.
 
 - **Does a group have to agree to be moved?** No. So a group only moves within its day, and everyone in it is told. A move can clash with a student's visit in another course, since refusing it would reveal that visit, and their message doesn't mention the clash. A 7:00 PM group can also be moved to 2:00 PM with seconds to spare, and so miss it. The alternative is to require some notice for an earlier time, or the group's consent.
-- **Who takes over a course whose professor is disabled or made a student?** Nobody, since that would hand over its private visits. Its slots stay, so the professor should cancel them first. Otherwise students can still join and book, aren't warned, and come to an empty office. The alternative is to close the course and cancel its visits, which couldn't be undone if the professor came back.
 
 ## Rules that must always hold
 
@@ -27,6 +26,12 @@ The brief leaves these open. Each says what the app does today.
 - A note to the professor is seen only by the professor and whoever wrote it.
 - Once a slot has started, who is in it can't change, until the whole course is deleted.
 - A professor never has two slots at once, even in different courses.
+
+### Paused courses
+- A course is paused exactly while its professor is disabled or may not teach. Nobody takes it over.
+- Nobody is offered a slot in a paused course, books in it or joins it.
+- Neither pausing nor resuming changes who is in any slot. Visits on hold still count for limits and clashes, and students can still cancel or leave.
+- When a course pauses or resumes, each student with a visit there that hasn't started gets one message and email. Nobody else does.
 
 ## Other rules that a user would notice
 - Students aren't shown slots that are private, closed to company or full.

@@ -2,6 +2,8 @@
 import ./requests { Request }
 import ./timetable { SlotCard }
 
+pub const paused_reason = "This course's office hours are paused."
+
 pub data Group { topic: Text, size: Int }
 
 // A slot with a free seat. It has no `group` if it's empty.

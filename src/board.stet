@@ -63,15 +63,17 @@ export query for_course(user: User, db: State, now: Now, course_id: Text) -> Boa
   Board {
     course,
     topics: student.course.topics,
-    openings: openings(slots, now),
+    openings: if course.is_paused { [] } else { openings(slots, now) },
     visits: own_visits(slots, course, db.names, now),
   }
 }
 
-// The slot hasn't started, and it's empty, or else has this group and room for the user to join.
+// The course isn't paused and the slot hasn't started. It's empty, or else has this group and room
+// for the user to join.
 spec fn is_open_to(user: User, db: State, course_id: Str, opening: Opening, now: Moment) -> Bool {
   Opening { slot, group } = opening
   state.is_unfinished(db.slots, course_id, slot, now)
+    and not db.is_paused(course_id)
     and now < slot.span.starts
     and match (db.booking_in(slot.id), group) {
       (none, none) => true

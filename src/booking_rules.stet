@@ -1,6 +1,5 @@
 // The tests behind the rules about bookings, each for one slot's row as it `was` and as it is
-// `now`. They look inside any course's rows, so a claim in main.stet lets only `State.rules` use
-// them.
+// `now`. They look inside any course's rows, so a claim in main.stet lists who may use them.
 import unicode
 import server/private_rows { Private }
 import server/saved_state { Tx }
@@ -163,6 +162,24 @@ pub fn new_place_is_told(
   slot = now else return true
   was?.place == slot.place or guests_in(after.bookings.get(slot_id)).all(guest => {
     is_told(before, after, tx, slot.course_id, guest.student_id, :relocated(slot.span, slot.place))
+  })
+}
+
+// In a paused course, a student can only leave a slot. Nobody `teaches` one, but a proof can't know
+// that.
+pub fn respects_pause(before: State, tx: Tx, was: Row?, now: Row?) -> Bool {
+  course_id = now?.owner else return true
+  not before.is_paused(course_id)
+    or teaches(before, tx, course_id)
+    or guests_in(now).all(guest => guests_in(was).has(guest))
+}
+
+pub fn pause_is_told(before: State, after: State, tx: Tx, course_id: Str) -> Bool {
+  notice: Notice = if after.is_paused(course_id) { :paused } else { :resumed }
+  after.unfinished_slots(course_id, tx.now).all(slot => {
+    slot.span.starts <= tx.now or guests_in(after.bookings.get(slot.id)).all(guest => {
+      is_told(before, after, tx, course_id, guest.student_id, notice)
+    })
   })
 }
 

@@ -7,11 +7,17 @@ import ./account
 import ./join_codes
 import ./state { Course, CourseTitle, State }
 
-pub data CourseCard { key id: Text, title: CourseTitle, professor: Text, zone: Text }
+pub data CourseCard {
+  key id: Text,
+  title: CourseTitle,
+  professor: Text,
+  zone: Text,
+  is_paused: Bool,
+}
 
 pub fn card(db: State, id: Str, course: Course) -> CourseCard {
   professor = account.name_of(db, course.professor_id)
-  CourseCard { id, title: course.title, professor, zone: course.zone }
+  CourseCard { id, title: course.title, professor, zone: course.zone, is_paused: db.is_paused(id) }
 }
 
 export query taught(user: User, db: State) -> List<CourseCard> {

@@ -1,15 +1,15 @@
-// Tells students when the professor has changed one of their visits.
+// Tells students what has happened to their visits.
 import server/backend { Tx, User }
 import server/private_rows { Private }
-import ./access { Professor }
+import ./access
 import ./inbox_mail
 import ./notice { Notice }
-import ./state { Message, State }
+import ./state { Course, Message, State }
 
 pub data Update { key id: Text, course: Text, text: Text, sent: Moment }
 
-pub fn tell(edit db: State, edit tx: Tx, professor: Professor, student_id: Str, notice: Notice) {
-  message = Message { course: professor.course.title, text: notice.text(), sent: tx.now }
+pub fn tell(edit db: State, edit tx: Tx, course: Course, student_id: Str, notice: Notice) {
+  message = Message { course: course.title, text: notice.text(), sent: tx.now }
   inbox_mail.queue(edit tx, student_id, message)
   db.messages.insert((student_id, tx.new_id()), Private(student_id, message))
 }

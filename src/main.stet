@@ -13,6 +13,7 @@ import server/http
 import server/private_rows
 import server/saved_state
 import ./access
+import ./pausing
 import ./people
 import ./roster
 import ./routes
@@ -24,6 +25,7 @@ claim never uses private_rows.read_as except [
   access.as_professor,
   access.as_student,
   access.own_message,
+  pausing.announce,
   state.State.rules,
 ]
 

@@ -70,7 +70,7 @@ export mutation merge(user: User, edit db: State, edit tx: Tx, course_id: Text, 
 
   news = Notice.moved(from.slot.span, into.slot.span, into.slot.place)
   for guest in movers.guests {
-    inbox.tell(edit db, edit tx, professor, guest.student_id, news)
+    inbox.tell(edit db, edit tx, professor.course, guest.student_id, news)
   }
 }
 

@@ -9,6 +9,8 @@ pub type Notice =
   | moved(visit: Span, to: Span, place: Place)
   | relocated(visit: Span, place: Place)
   | removed
+  | paused
+  | resumed
 
 pub fn Notice.text(self) -> Text {
   match self {
@@ -18,5 +20,8 @@ pub fn Notice.text(self) -> Text {
       + "({place}), to join classmates with the same question."
     :relocated(visit, place) => "Your visit on {day_and_time(visit)} has a new place: {place}"
     :removed => "You were removed from this course, and any upcoming visits were canceled."
+    :paused =>
+      "Office hours are paused. Your visits are on hold, so please don't come until you hear more."
+    :resumed => "Office hours have resumed. Your upcoming visits go ahead as booked."
   }
 }

@@ -2,6 +2,7 @@
 import calls
 import fields
 import server/backend { Tx, User }
+import ../share/offers { paused_reason }
 import ./access { Student }
 import ./account
 import ./courses { CourseCard }
@@ -43,6 +44,7 @@ export mutation join(user: User, edit db: State, edit tx: Tx, code: Text) -> Tex
   }
 
   (id, course) = access.course_with_code(db, code)
+  if db.is_paused(id) { fail calls.invalid(paused_reason, field: "code") }
   if course.professor_id == user.id {
     fail calls.invalid("This is your own course. The code is for your students.", field: "code")
   }
@@ -68,7 +70,7 @@ export mutation leave(user: User, edit db: State, edit tx: Tx, course_id: Text) 
 export mutation remove(user: User, edit db: State, edit tx: Tx, course_id: Text, student_id: Text) {
   professor = access.as_professor(db, user, course_id)
   withdraw(edit db, tx, professor.student(db, student_id))
-  inbox.tell(edit db, edit tx, professor, student_id, :removed)
+  inbox.tell(edit db, edit tx, professor.course, student_id, :removed)
 }
 
 // Takes a student out of a course, and out of its upcoming slots.

@@ -35,3 +35,10 @@ pub fn has_no_rows_left(after: State, course_id: Str) -> Bool {
   after.enrollments.count_under(course_id) == 0
     and after.slots.all_by(it => it.start).under(course_id).count() == 0
 }
+
+// An account that has been used is never removed, so only a test's course lacks its professor's.
+pub fn pause_matches_account(after: State, tx: Tx, course_id: Str) -> Bool {
+  course = after.courses.get(course_id) else return not after.is_paused(course_id)
+  professor = tx.members.get(course.professor_id) else return true
+  after.is_paused(course_id) == (professor.disabled or not roles.may_teach(professor.role))
+}

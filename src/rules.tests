@@ -1,10 +1,11 @@
 // These tests break each rule on purpose. The mutations never do, so nothing else would notice if
 // one were weakened or removed.
+import server/members
 import server/private_rows { Private }
 import ../share/timetable { Span }
 import ./classroom { at, march }
 import ./roles { Role }
-import ./state { Message, empty_state }
+import ./state { Message, database, empty_state }
 
 pub fn course_of(professor_id: Str, code: Str = "NEW") -> Course {
   Course { title: "Algebra", professor_id, zone: "UTC", code }
@@ -96,4 +97,21 @@ test "only its student dismisses a message" {
   user_id = each("ann", "bo", "noether")
   broken = broken_rule(before, user_id, Moment.epoch(), db => db.messages.remove(("ann", "1")))
   expect (broken is none) == (user_id == "ann")
+}
+
+test "a course is paused exactly while its professor can't teach" {
+  (role, is_disabled, is_paused) = (Role.all[each(0..3)], each(false, true), each(false, true))
+  var before = empty_state(), tx = saved_state.fake_tx("admin", Moment.epoch(), Role.admin.rank())
+  id = copy members.add_account(edit tx, "noether", members.no_password(), database).id
+  members.set_role(edit tx, id, role.rank(), members.allowed_by_app(), database)
+  if is_disabled {
+    members.disable(edit tx, id, members.allowed_by_app(), database)
+  }
+
+  before.courses.insert("algebra", course_of(id))
+
+  var after = copy before
+  if is_paused { after.paused.put("algebra", ()) }
+  saved_state.run_rules(before, after, edit tx)
+  expect (tx.broken_rule is none) == (is_paused == (is_disabled or role is :student))
 }

@@ -25,7 +25,7 @@ export mutation cancel(
     db.bookings.remove(line.slot.id)
     db.slots.remove(line.slot.id)
     for attendee in line.attendees {
-      inbox.tell(edit db, edit tx, professor, attendee.id, :canceled(slot.span))
+      inbox.tell(edit db, edit tx, professor.course, attendee.id, :canceled(slot.span))
     }
   }
 }
@@ -66,6 +66,6 @@ fn relocate(edit db: State, edit tx: Tx, professor: Professor, slot_id: Str, pla
 
   db.slots.put(slot_id, Slot { ..slot, place })
   for guest in professor.booking(db, slot_id)?.guests else [] {
-    inbox.tell(edit db, edit tx, professor, guest.student_id, :relocated(slot.span, place))
+    inbox.tell(edit db, edit tx, professor.course, guest.student_id, :relocated(slot.span, place))
   }
 }

@@ -88,6 +88,9 @@ pub type State {
 
   // By course and student. Other modules add a row only by `enroll`.
   pub readonly enrollments: EnrollmentTable = store.Table(),
+
+  // The ids of the courses that are paused. See pausing.stet.
+  pub paused: store.Table<Text, ()> = store.Table(),
 }
 
 pub State is store.Tables
@@ -111,6 +114,8 @@ pub fn State.enroll(edit self, course_id: Str, student_id: Str, email: Str) {
 pub fn State.unenroll(edit self, course_id: Str, student_id: Str) {
   @enrollments.remove((course_id, student_id))
 }
+
+pub fn State.is_paused(self, course_id: Str) -> Bool { @paused.has(course_id) }
 
 // Only a claim can call this, so it needs no Reader.
 pub spec fn State.booking_in(self, slot_id: Str) -> Booking? {
@@ -169,7 +174,7 @@ pub State is saved_state.Stored {
   // since the prover doesn't follow one that's in a helper through a mutation's loops.
   fn rules(before: State, after: State, edit tx: saved_state.Tx) {
     // A new table won't compile until it's listed here, as a reminder to give it a rule.
-    State { names, courses, slots, bookings, messages, enrollments } = after
+    State { names, courses, slots, bookings, messages, enrollments, paused } = after
 
     own_name = tx.role >= Role.admin.rank()
       or names.all_changes(before.names, (id, _, _) => id == tx.user_id)
@@ -309,6 +314,39 @@ pub State is saved_state.Stored {
     })
 
     tx.guard_rule("a slot's students are told of its new place", place_told)
+
+    // A rule can't see which accounts changed, so it looks at every course after an admin's change.
+    match_accounts = if tx.role >= Role.admin.rank() {
+      courses.all().keys().all(id => rules.pause_matches_account(after, tx, id))
+    } else {
+      paused.all_changes(before.paused, (id, _, _) => rules.pause_matches_account(after, tx, id))
+    }
+
+    tx.guard_rule("a course is paused exactly while its professor can't teach", match_accounts)
+
+    no_joins = enrollments.all_changes(before.enrollments, (key, _, now) => {
+      now is none or not after.is_paused(key.0)
+    })
+
+    no_bookings = bookings.all_changes(before.bookings, (_, was, now) => {
+      booking_rules.respects_pause(before, tx, was, now)
+    })
+
+    kept_pause =
+      tx.keeps_rule("nobody joins a paused course, or books in one", no_joins and no_bookings)
+    proved require kept_pause
+
+    same_seats = paused.all_changes(before.paused, (_, _, _) => false)
+      or bookings.all_changes(before.bookings, (_, _, _) => false)
+    kept_same_seats =
+      tx.keeps_rule("neither pausing nor resuming changes who is in a slot", same_seats)
+    proved require kept_same_seats
+
+    pause_told = paused.all_changes(before.paused, (id, _, _) => {
+      booking_rules.pause_is_told(before, after, tx, id)
+    })
+
+    tx.guard_rule("a student with a visit to come is told of a pause, and of its end", pause_told)
 
     own_message = messages.all_old_rows(before.messages, message => message.owner == tx.user_id)
     tx.guard_rule("only its student dismisses a message", own_message)

@@ -1,6 +1,7 @@
 // A student books a visit, or cancels one.
 import calls { Seen }
 import server/backend { Tx, User }
+import ../share/offers { paused_reason }
 import ../share/requests { Note, Request }
 import ../share/timetable { SlotCard }
 import ./access
@@ -37,6 +38,7 @@ export mutation book(
   }
 
   student = access.as_student(db, user, course_id)
+  if db.is_paused(course_id) { fail calls.invalid(paused_reason) }
   slot = db.upcoming_slot(course_id, slot_id, tx.now)
   if request.topic() is some(topic) and not student.course.topics.has(topic) {
     fail calls.invalid("That topic is no longer on the list. Please pick another.")
@@ -106,6 +108,7 @@ spec fn may_book(
   }
 
   db.is_enrolled(user.id, course_id)
+    and not db.is_paused(course_id)
     and db.is_upcoming(course_id, slot_id, now)
     and is_current
     and is_welcome
