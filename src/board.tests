@@ -11,9 +11,9 @@ import ./topics
 
 with scenarios, test_tabs
 
-fn pick(tab: BrowserTab, question: Str) { tab.click(css(".question", showing: question)) }
+pub fn pick(tab: BrowserTab, question: Str) { tab.click(css(".question", showing: question)) }
 
-fn offered(tab: BrowserTab) -> List<Text> {
+pub fn offered(tab: BrowserTab) -> List<Text> {
   tab.texts(css(".group strong, .group .seats, .day button"))
 }
 

@@ -1,8 +1,8 @@
 // The course that most scenes begin with.
 import calls { Edit, ExportCall, Seen }
-import test_tabs { BrowserTab }
+import test_tabs { BrowserTab, css }
 import time { Date, TimeOfDay }
-import server/scenarios { TestClient }
+import server/scenarios { Checkpoint, TestClient }
 import ../share/requests { Note, Request }
 import ../share/timetable { Hours, Place }
 import ./account { joined }
@@ -108,6 +108,18 @@ pub fn Classroom.open_board(self, student: TestClient) -> BrowserTab {
 pub fn updates(student: TestClient) -> List<Text> {
   student.send(Server.inbox.list()).map(update => update.text)
 }
+
+// What each email to them has said, above its closing link. Spell `name` as it was when they joined.
+pub fn emails(name: Str, since: Checkpoint) -> List<Text> {
+  scenarios.wait(20s)
+  since.outgoing_calls("MAIL {name}@example.com").map(email => {
+    lines = email.body.lines().filter(line => not line.is_blank())
+    lines[..lines.size - 1].join(" | ")
+  })
+}
+
+// Each visit's topic, followed by its marks.
+pub fn marked_visits(tab: BrowserTab) -> List<Text> { tab.texts(css(".visit h3, .visit .badge")) }
 
 pub fn Classroom.relocate(self, time: Str, place: Place) {
   slot = @line(time).slot

@@ -2,6 +2,7 @@
 import icons { Icon }
 import router
 import widgets/dialog
+import ../../share/offers { paused_reason }
 import ../../share/requests { Request, Topic }
 import ../../src/board { Board }
 import ../../src/roster
@@ -46,6 +47,7 @@ view CourseScreen(id: Text) at "/courses/{id}" in Shell {
       <p>"Office hours with {@shown.course.professor} · {zone_label(@shown.course.zone)}"</p>
     </hgroup>
   </header>
+  if @shown.course.is_paused { <p class="alert warning" role="status">{paused_reason}</p> }
   <VisitList held={@shown.visits}/>
   <div class="steps">
     <div class="stack">

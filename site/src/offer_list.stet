@@ -15,7 +15,9 @@ pub view OfferList(shown: Board, request: Request, on.booked) {
   var chosen: Opening? = none
   var note = ""  // This outlasts the dialog, in case the student has to pick another time.
 
-  if @refusal is some(reason) {
+  if shown.course.is_paused {
+    <p class="empty">"You can pick a time once office hours resume."</p>
+  } else if @refusal is some(reason) {
     <p class="empty">{reason}</p>
   } else if @offered.is_empty() {
     <p class="empty">"There's no free time for this right now. New slots will show up here."</p>

@@ -12,4 +12,5 @@
 .visit p { display: flex; gap: 0.45rem; margin: 0; color: var(--muted-foreground); font-size: 0.9rem }
 .visit p :global(svg) { flex: none; margin-top: 0.15rem }
 .visit .when { color: var(--primary-text); font-weight: 600 }
+.visit .badge { justify-self: start; margin-bottom: 0.3rem }
 .visit button { background: var(--card) }

@@ -34,6 +34,9 @@ view VisitCard(visit: Visit, names_course: Bool) {
     <div>
       <p class="when">{@when}</p>
       <h3>{visit.request.topic() else "Private visit"}</h3>
+      if visit.course.is_paused and not visit.has_started {
+        <span class="badge warning">"On hold"</span>
+      }
       if names_course {
         <p><Icon name={icons.book_open}/>{visit.course.title}</p>
       }

@@ -1,0 +1,172 @@
+import tasks
+import test_tabs { css }
+import server/scenarios { checkpoint, kill, start, wait }
+import ../share/timetable { Hours }
+import ./account { joined, signed_in }
+import ./board { offered, pick }
+import ./classroom { Classroom, afternoon, emails, march, marked_visits, open_for_booking, updates }
+import ./courses
+import ./main { play }
+import ./people
+import ./roles { Role }
+import ./roster
+
+with scenarios
+
+const refusal = "This course's office hours are paused."
+
+const paused =
+  "Office hours are paused. Your visits are on hold, so please don't come until you hear more."
+
+const resumed = "Office hours have resumed. Your upcoming visits go ahead as booked."
+
+fn set_disabled(course: Classroom, is_disabled: Bool) {
+  signed_in("admin").send(Server.people.set_disabled(course.professor_id, is_disabled))
+}
+
+fn set_role(course: Classroom, role: Role) {
+  signed_in("admin").send(Server.people.set_role(course.professor_id, role))
+}
+
+test "a paused course holds its visits and takes nobody new, even after a restart" with test_tabs {
+  play(() => {
+    algebra = open_for_booking()
+    (ann, bo, dee) = (algebra.student("Ann"), algebra.student("Bo"), joined("Dee"))
+    ann.send(algebra.booking("14:00", :shared("Rings")))
+    ann.send(algebra.booking("14:30", :private))
+    (code, booking) = (algebra.code(), algebra.booking("14:15", :shared("Rings")))
+    tab = algebra.open_board(bo)
+    pick(tab, "Rings")
+    tab.click("Book Mon, Mar 1 at 2:15 PM")
+
+    since = checkpoint()
+    set_disabled(algebra, true)
+    wait(20s)
+    if each(false, true) {
+      kill()
+      start([])
+    }
+
+    expect updates(ann) == [paused] and emails("Ann", since) == ["Algebra | {paused}"]
+    expect updates(bo).is_empty() and emails("Bo", since).is_empty()
+    for screen in [ann.open_tab("/"), algebra.open_board(ann)] {
+      expect marked_visits(screen) == ["Rings", "On hold", "Private visit", "On hold"]
+    }
+
+    expect bo.send(booking) fails e and e.message == refusal
+    tab.click("Book it")
+    expect tab.has_text(css("dialog form"), refusal)
+    tab.click("Back")
+    expect tab.is_visible(refusal) and offered(tab).is_empty()
+    expect tab.texts(css(".empty")) == ["You can pick a time once office hours resume."]
+
+    outside = dee.open_tab("/")
+    outside.type("Course code", code)
+    outside.click("Join a course")
+    expect outside.is_visible(refusal)
+    outside.visit("/join/{code}")
+    outside.click("Join this course")
+    expect outside.screen().contains(refusal) and dee.send(Server.courses.taken()).is_empty()
+  })
+}
+
+test "a course resumes only once its professor is enabled and may teach" with test_tabs {
+  play(() => {
+    algebra = open_for_booking()
+    (ann, bo) = (algebra.student("Ann"), algebra.student("Bo"))
+    ann.send(algebra.booking("14:00", :shared("Rings")))
+    ann.send(algebra.booking("14:30", :private))
+    (canceling, since) = (algebra.canceling("14:30", :private), checkpoint())
+    (home, tab) = (ann.open_tab("/"), algebra.open_board(bo))
+    pick(tab, "Rings")
+
+    set_disabled(algebra, true)
+    ann.send(canceling)
+    set_role(algebra, :student)
+    set_disabled(algebra, false)
+    wait(20s)
+    expect updates(ann) == [paused] and marked_visits(home) == ["Rings", "On hold"]
+    expect tab.is_visible(refusal) and offered(tab).is_empty()
+
+    set_role(algebra, :professor)
+    expect emails("Ann", since) == ["Algebra | {paused}", "Algebra | {resumed}"]
+    expect updates(ann) == [paused, resumed] and marked_visits(home) == ["Rings"]
+    expect not tab.is_visible(refusal)
+    expect offered(tab)
+      == ["Mon, Mar 1 at 2:00 PM", "1 of 3 seats", "2:15 PM", "2:30 PM", "2:45 PM"]
+  })
+}
+
+test "only a visit that hasn't started is on hold, or gets its student told" with test_tabs {
+  play(() => {
+    algebra = open_for_booking()
+    (ann, bo) = (algebra.student("Ann"), algebra.student("Bo"))
+    ann.send(algebra.booking("14:00", :shared("Rings")))
+    bo.send(algebra.booking("14:45", :shared("Rings")))
+    set_role(algebra, :admin)
+    expect updates(ann).is_empty() and updates(bo).is_empty()
+
+    wait(3h)
+    set_disabled(algebra, true)
+    expect updates(ann) == [paused] and updates(bo) == [paused]
+
+    wait(2h + 5m)
+    home = ann.open_tab("/")
+    expect marked_visits(home) == ["Rings", "Now"]
+    home.close()
+
+    wait(each(0m, 15m))
+    set_disabled(algebra, false)
+    expect updates(ann) == [paused] and updates(bo) == [paused, resumed]
+  })
+}
+
+test "a visit on hold still clashes with another, until its student leaves the course" {
+  play(() => {
+    (algebra, logic) = (open_for_booking(), open_for_booking("Hilbert"))
+    ann = algebra.student("Ann")
+    _ = ann.send(Server.roster.join(logic.code()))
+    ann.send(algebra.booking("14:00", :private))
+    set_disabled(algebra, true)
+    expect ann.send(logic.booking("14:00", :private)) fails e
+      and e.message == "You already have a visit at that time."
+
+    ann.send(Server.roster.leave(algebra.id))
+    ann.send(logic.booking("14:00", :private))
+    set_disabled(algebra, false)
+    expect updates(ann) == [paused]
+  })
+}
+
+test "all of a professor's courses pause, and each tells its own students" {
+  play(() => {
+    algebra = open_for_booking()
+    id = algebra.professor.send(Server.courses.create("Topology", "UTC"))
+    (topology, ann) = (Classroom { ..algebra, id }, algebra.student("Ann"))
+    _ = topology.post(Hours { ..afternoon(), day: march(2) })
+    _ = ann.send(Server.roster.join(topology.code()))
+    ann.send(algebra.booking("14:00", :private))
+    ann.send(topology.booking("14:00", :private))
+
+    set_role(algebra, :student)
+    expect ann.send(Server.inbox.list()).map(message => "{message.course}: {message.text}")
+      == ["Algebra: {paused}", "Topology: {paused}"]
+  })
+}
+
+test "a student who books just as the course pauses is either refused or told" {
+  play(() => {
+    algebra = open_for_booking()
+    ann = algebra.student("Ann")
+    racers = [
+      (copy ann, algebra.booking("14:00", :private)),
+      (signed_in("admin"), Server.people.set_disabled(algebra.professor_id, true)),
+    ]
+    replies = simulate(only: [], () => tasks.map_index(2, i => racers[i].0.post_call(racers[i].1)))
+    if replies[0].status() == 200 {
+      expect updates(ann) == [paused]
+    } else {
+      expect replies[0].contains(refusal) and updates(ann).is_empty()
+    }
+  })
+}
