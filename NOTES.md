@@ -45,6 +45,7 @@ The brief leaves these open. Each says what the app does today.
 - A slot lasts 5 to 60 minutes and has 1 to 12 seats. Minutes left over after the last whole slot aren't posted.
 - Hours begin within the next year and repeat for up to 16 weeks, and a course has at most 600 upcoming slots. If one slot can't be posted, none is.
 - Times are shown in the course's time zone, which is fixed when it's created. Weekly hours keep their time across daylight saving, and no slot starts at a time that the clocks skip or repeat.
+- If a professor was disabled or demoted under an earlier release, their courses pause when this one first starts, and their students are told then.
 - In a paused course, each visit that hasn't started says "On hold". One whose time comes during the pause says "Now", like any other, and then ends.
 - A professor can change a slot's seats or place, or cancel it, until it starts.
 - A merge or a cancellation is refused if someone has booked or left since the professor looked.

@@ -1,12 +1,14 @@
 import tasks
 import test_tabs { css }
+import server/members
+import server/saved_state
 import server/scenarios { checkpoint, kill, start, wait }
 import ../share/timetable { Hours }
 import ./account { joined, signed_in }
 import ./board { offered, pick }
 import ./classroom { Classroom, afternoon, emails, march, marked_visits, open_for_booking, updates }
 import ./courses
-import ./main { play }
+import ./main { play, scene_settings }
 import ./people
 import ./roles { Role }
 import ./roster
@@ -168,5 +170,50 @@ test "a student who books just as the course pauses is either refused or told" {
     } else {
       expect replies[0].contains(refusal) and updates(ann).is_empty()
     }
+  })
+}
+
+// Changes an account as the last release did, which knew nothing of pauses.
+fn earlier_release() {
+  with saved_state.Store = database.open(state.store_options) {
+    (disabled, demoted) = (Env.get("DISABLED"), Env.get("DEMOTED"))
+    database.change(rules.no_caller(), (_, tx) => {
+      if disabled is some(id) {
+        members.disable(edit tx, id, members.allowed_by_app(), database)
+      }
+
+      if demoted is some(id) {
+        members.set_role(edit tx, id, 0, members.allowed_by_app(), database)
+      }
+    })
+
+    database.close()
+  }
+}
+
+fn main_after_earlier_release() -> u8 {
+  earlier_release() catch _ { return 1 }
+  main.main()
+}
+
+test "a course whose professor left before this release is paused, and its students told once" {
+  (setting, admin) = (each("DISABLED", "DEMOTED"), each("admin", "new-admin"))
+  scenarios.run(main_after_earlier_release, settings: scene_settings(), () => {
+    algebra = open_for_booking()
+    ann = algebra.student("Ann")
+    ann.send(algebra.booking("14:00", :private))
+    (booking, since) = (algebra.booking("14:15", :shared("Rings")), checkpoint())
+    for _ in 0..2 {
+      kill()
+      start(["{setting}={algebra.professor_id}", "ADMIN_EMAIL={admin}@example.com"])
+      expect ann.send(booking) fails e and e.message == refusal
+      expect updates(ann) == [paused] and emails("Ann", since) == ["Algebra | {paused}"]
+    }
+
+    expect signed_in(admin).send(Server.account.me()).is_admin
+    set_role(algebra, :professor)
+    set_disabled(algebra, false)
+    expect updates(ann) == [paused, resumed]
+    ann.send(booking)
   })
 }
