@@ -1,9 +1,9 @@
 import calls { ExportCall }
 import tasks
 import test_tabs { css }
-import server/scenarios { wait }
+import server/scenarios { checkpoint, wait }
 import ../share/timetable { Hours }
-import ./classroom { Classroom, afternoon, at, march, open_for_booking, updates }
+import ./classroom { Classroom, afternoon, at, emails, march, open_for_booking, updates }
 import ./main { play }
 import ./roster
 
@@ -164,5 +164,29 @@ test "a student who is moved twice reads of it in order" {
     expect updates(students[0]) is [first, second]
       and first.contains("to 2:15")
       and second.contains("to 2:30")
+  })
+}
+
+const needs_notice = "A move to an earlier time needs an hour's notice."
+
+test "with under an hour to go, a group can be moved later but not earlier" {
+  play(() => {
+    algebra = open_for_booking()
+    (ann, bo) = (algebra.student("Ann"), algebra.student("Bo"))
+    ann.send(algebra.booking("14:00", :shared("Rings")))
+    bo.send(algebra.booking("14:45", :shared("Rings")))
+    wait(3h)
+    (from_noon, since) = (moving(algebra, "14:45", "14:00"), checkpoint())
+
+    wait(1h + 1m)
+    expect algebra.professor.send(from_noon) fails e and e.message == needs_notice
+    expect algebra.summary() == ["14:00 Rings: Ann", "14:45 Rings: Bo"]
+    expect updates(ann).is_empty() and updates(bo).is_empty() and emails("Bo", since).is_empty()
+    expect algebra.professor.send(Server.sheet.for_day(algebra.id, none)).merges
+      == [sheet.Merge { from_id: algebra.slot_id("14:00"), into_id: algebra.slot_id("14:45") }]
+
+    wait(58m)
+    algebra.professor.send(moving(algebra, "14:00", "14:45"))
+    expect algebra.summary() == ["14:45 Rings: Bo, Ann"]
   })
 }
