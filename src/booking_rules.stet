@@ -138,6 +138,16 @@ pub fn leavers_are_told(
   })
 }
 
+pub fn moves_give_notice(before: State, after: State, tx: Tx, slot_id: Str, was: Row?) -> Bool {
+  slot = before.slots.get(slot_id) else return false
+  guests_in(was).all(guest => {
+    id = guest.student_id
+    if id == tx.user_id or sits_in(after, id, slot_id) { return true }
+    :moved(visit, to, _) = fate_of(before, after, slot, id) else return true
+    to.starts >= visit.starts or to.starts - tx.now >= 60m
+  })
+}
+
 // What became of a student who lost this slot, going by the rows and not by the mutation.
 fn fate_of(before: State, after: State, lost: Slot, student_id: Str) -> Notice {
   if not after.enrollments.has((lost.course_id, student_id)) { return :removed }

@@ -74,8 +74,14 @@ test "once a slot has started, who is in it can't change" {
     == "once a slot has started, who is in it can't change"
 }
 
-fn tell(edit db: State, student_id: Str, notice: Notice, course: Str = "Algebra") {
-  message = Message { course, text: notice.text(), sent: march(1).at(at("09:00")) }
+fn tell(
+  edit db: State,
+  student_id: Str,
+  notice: Notice,
+  course: Str = "Algebra",
+  time: Str = "09:00",
+) {
+  message = Message { course, text: notice.text(), sent: march(1).at(at(time)) }
   db.messages.put((student_id, "1"), Private(student_id, message))
 }
 
@@ -153,11 +159,11 @@ test "a slot's students are told of its new place" {
 }
 
 // The professor empties one slot, tells everyone, and says who is then in a group on rings.
-fn verdict_on_move(from: Str, into: Str, student_ids: [Str]) -> Text {
-  verdict("noether", db => {
+fn verdict_on_move(from: Str, into: Str, student_ids: [Str], time: Str = "09:00") -> Text {
+  verdict("noether", time: time, db => {
     db.bookings.remove(from)
     force(edit db, into, :shared("Rings"), student_ids)
-    for id in ["ann", "bo", "cy", "di"] { tell(edit db, id, moved(from, into)) }
+    for id in ["ann", "bo", "cy", "di"] { tell(edit db, id, moved(from, into), time: time) }
   })
 }
 
@@ -168,6 +174,13 @@ test "a student is only moved with their whole group, to their topic on their da
   expect verdict_on_move("14:30", "14:15", ["cy", "di"]) == rule
   expect verdict_on_move("14:45", "14:00", ["ann", "bo", "cy"]) == rule
   expect verdict_on_move("14:15", "14:45", ["cy"]) == rule
+}
+
+test "nobody is moved to an earlier time with less than an hour's notice" {
+  expect verdict_on_move("14:15", "14:00", ["ann", "bo", "cy"], time: "13:00") == "allowed"
+  expect verdict_on_move("14:15", "14:00", ["ann", "bo", "cy"], time: "13:00:01")
+    == "nobody is moved to an earlier time with less than an hour's notice"
+  expect verdict_on_move("14:00", "14:15", ["cy", "ann", "bo"], time: "13:59") == "allowed"
 }
 
 test "a student who leaves a course gives up their upcoming seats" {

@@ -47,6 +47,11 @@ export mutation merge(user: User, edit db: State, edit tx: Tx, course_id: Text, 
     db.booking_in(target)?.request == (old db).booking_in(source)?.request
   }
 
+  // Nobody finds that they're due sooner than they thought, with less than an hour to get there.
+  claim if succeeds and db.slots.row(source) is some(was) and db.slots.row(target) is some(due) {
+    due.span.starts >= was.span.starts or due.span.starts >= (old tx.now) + 60m
+  }
+
   professor = access.as_professor(db, user, course_id)
   (from_id, into_id) = (seen.value.from.slot.id, seen.value.into.slot.id)
   from = sheet.upcoming_line(db, professor, from_id, tx.now)

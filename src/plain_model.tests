@@ -74,7 +74,7 @@ const timetable: List<Slot> = [
 ]
 
 // Each time that time passes, the clock goes on to the next of these.
-const stops: List<Time> = [(1, 0), (1, 15), (1, 30), (1, 50), (2, -300), (2, 5), (2, 30)]
+const stops: List<Time> = [(1, -55), (1, 0), (1, 15), (1, 30), (1, 50), (2, -300), (2, 5), (2, 30)]
 
 pub data Seat { who: Student, slot: Int, wish: Wish }
 
@@ -217,6 +217,9 @@ fn Model.merge(edit self, from: Int, into: Int) -> Bool {
   if [from, into].any(slot => not @is_upcoming(slot) or @sitting_in(slot).is_empty()) {
     return false
   }
+
+  in_an_hour = (@now.0, @now.1 + 60)
+  if @slots[into].starts < @slots[from].starts and @slots[into].starts < in_an_hour { return false }
 
   (time, place) = (clock(@slots[into].starts), @slots[into].room.place)
   @tell(from, "has moved to {time} ({place}), to join classmates with the same question.")

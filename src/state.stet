@@ -294,6 +294,12 @@ pub State is saved_state.Stored {
       only_merges,
     )
 
+    in_reach = bookings.all_changes(before.bookings, (id, was, _) => {
+      booking_rules.moves_give_notice(before, after, tx, id, was)
+    })
+
+    tx.guard_rule("nobody is moved to an earlier time with less than an hour's notice", in_reach)
+
     within_limits = bookings.all_changes(before.bookings, (id, _, now) => {
       limit_rules.arrivals_are_within_limits(before, after, tx, id, now)
     })

@@ -267,7 +267,7 @@ test "two busy days match a plain model" (seed: u32) with scenarios {
 fn busy_days(seed: u32) -> List<Step> {
   var rng = random.new(seed), model = Model {}, steps = List<Step>()
   for _ in 0..80 {
-    (kind, tries) = (rng.below(46), if rng.below(4) == 0 { 0 } else { 30 })
+    (kind, tries) = (rng.below(47), if rng.below(4) == 0 { 0 } else { 30 })
     var step = draw(edit rng, kind)
     for _ in 0..tries {
       if model.after(step) is not none { break }
