@@ -3,7 +3,7 @@
 ## Open questions
 The brief leaves these open. Each says what the app does today.
 
-- **Does a group have to agree to be moved?** No. So a group only moves within its day, and everyone in it is told. A move can clash with a student's visit in another course, since refusing it would reveal that visit, and their message doesn't mention the clash. A 7:00 PM group can also be moved to 2:00 PM with seconds to spare, and so miss it. The alternative is to require some notice for an earlier time, or the group's consent.
+- **Does a group have to agree to be moved?** No. So a group only moves within its day, and everyone in it is told. A move can clash with a student's visit in another course, since refusing it would reveal that visit, and their message doesn't mention the clash.
 
 ## Rules that must always hold
 
@@ -19,6 +19,7 @@ The brief leaves these open. Each says what the app does today.
 - A shared slot keeps its topic until its last student leaves. Then it's empty again.
 - A slot never has more students than seats, and nobody has two seats in one.
 - Two groups merge only if they're on the same topic and everyone fits. Nobody is left behind.
+- A group only moves within its day, and needn't agree. Nobody is moved to an earlier slot that starts in less than 60 minutes, and the sheet suggests no such move.
 - A student is offered the slots where their topic is already being discussed, and then the empty ones.
 - Nobody loses their slot, is moved or is given a new place without being told what happened.
 - In each course, a student holds at most three visits that haven't ended, with one for each topic and one private. They can't book two at the same time, even in different courses.

@@ -67,6 +67,10 @@ export mutation merge(user: User, edit db: State, edit tx: Tx, course_id: Text, 
     fail calls.invalid(explain(refusal))
   }
 
+  if sheet.is_short_notice(from.slot.span, into.slot.span, tx.now) {
+    fail calls.invalid("A move to an earlier time needs an hour's notice.")
+  }
+
   db.set_booking(course_id, from_id, none)
   db.set_booking(course_id, into_id, together)
   prove db.booking_in(into_id) is some(saved) and saved.request == movers.request
@@ -99,6 +103,7 @@ spec fn may_merge(db: State, now: Moment, course_id: Str, source: Str, target: S
   db.is_upcoming(course_id, source, now)
     and db.is_upcoming(course_id, target, now)
     and from.span.day == into.span.day
+    and (into.span.starts >= from.span.starts or into.span.starts >= now + 60m)
     and movers.request is :shared(_)
     and movers.request == hosts.request
     and movers.guests.size + hosts.guests.size <= into.seats

@@ -190,3 +190,34 @@ test "with under an hour to go, a group can be moved later but not earlier" {
     expect algebra.summary() == ["14:45 Rings: Bo, Ann"]
   })
 }
+
+test "exactly an hour's notice is enough" {
+  play(() => {
+    algebra = open_for_booking()
+    algebra.student("Ann").send(algebra.booking("14:00", :shared("Rings")))
+    bo = algebra.student("Bo")
+    bo.send(algebra.booking("14:45", :shared("Rings")))
+    (call, one_o_clock) = (moving(algebra, "14:45", "14:00"), march(1).at(at("13:00")))
+    wait(one_o_clock - Clock.now() - 1ms)  // The call takes that long to arrive.
+    algebra.professor.send(call)
+    expect bo.send(Server.inbox.list()).map(message => message.sent) == [one_o_clock]
+    expect algebra.summary() == ["14:00 Rings: Ann, Bo"]
+  })
+}
+
+test "an open sheet stops offering an earlier time an hour before it, and says why" with test_tabs {
+  play(() => {
+    algebra = open_for_booking()
+    algebra.student("Ann").send(algebra.booking("14:00", :shared("Rings")))
+    algebra.student("Bo").send(algebra.booking("14:45", :shared("Rings")))
+    wait(3h + 59m + 50s)
+    office = algebra.open_sheet()
+    office.click("Move the 2:45 PM group")
+    expect office.is_visible("Move to 2:00 PM")
+
+    wait(15s)
+    expect not office.is_visible("Move to 2:00 PM") and office.screen().contains(needs_notice)
+    office.click("Back")
+    expect office.count(css(".move")) == 1 and office.is_visible("Move the 2:00 PM group")
+  })
+}

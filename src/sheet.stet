@@ -2,7 +2,7 @@
 import time { Date }
 import server/backend { Now, User }
 import ../share/requests { Request }
-import ../share/timetable { SlotCard }
+import ../share/timetable { SlotCard, Span }
 import ./access { Professor }
 import ./account
 import ./state { State }
@@ -35,7 +35,7 @@ export query for_day(user: User, db: State, now: Now, course_id: Text, day: Date
   if not days.has(shown) { days.push(shown) }
 
   lines = db.slots_on(course_id, shown).map(slot => line(db, professor, slot, now))
-  merges = possible_merges(db, professor, lines)
+  merges = possible_merges(db, professor, lines, now)
   Sheet {
     day: shown,
     today,
@@ -46,18 +46,24 @@ export query for_day(user: User, db: State, now: Now, course_id: Text, day: Date
   }
 }
 
-fn possible_merges(db: State, professor: Professor, lines: [Line]) -> List<Merge> {
+fn possible_merges(db: State, professor: Professor, lines: [Line], now: Moment) -> List<Merge> {
   movable = lines.filter(line => line.phase is :upcoming and line.request is some(:shared(_)))
   groups = movable.filter_map(line => some((line.slot, try professor.booking(db, line.slot.id))))
   var merges = List<Merge>()
   for (from, movers) in groups {
     for (into, hosts) in groups {
+      if is_short_notice(from.span, into.span, now) { continue }
       _ = hosts.joined_by(movers, into.seats) catch _ { continue }
       merges.push(Merge { from_id: from.id, into_id: into.id })
     }
   }
 
   merges
+}
+
+// A group that's moved to an earlier slot needs an hour to hear of it and get there.
+pub fn is_short_notice(from: Span, into: Span, now: Moment) -> Bool {
+  into.starts < from.starts and into.starts < now + 1h
 }
 
 pub const bookings_changed =

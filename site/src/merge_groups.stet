@@ -25,7 +25,10 @@ pub view MoveGroup(course_id: Str, line: Line, targets: [Line]) {
       <h2>{@title}</h2>
       <div class="stack">
         if targets.is_empty() {
-          <p>"The bookings have changed, and there's no longer a group that this one fits into."</p>
+          <p>
+            "There's no longer a group that this one can move into. The bookings may have changed. "
+            "A move to an earlier time needs an hour's notice."
+          </p>
         } else {
           <p>"{names(line)} will be told, and {clock(line.slot.span)} will be free to book."</p>
         }
