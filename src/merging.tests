@@ -1,9 +1,12 @@
-import calls { ExportCall }
+import calls { Edit, ExportCall }
 import tasks
 import test_tabs { css }
-import server/scenarios { checkpoint, wait }
+import server/scenarios { TestClient, checkpoint, wait }
 import ../share/timetable { Hours }
-import ./classroom { Classroom, afternoon, at, emails, march, open_for_booking, updates }
+import ./classroom {
+  Classroom, afternoon, at, emails, march, marked_visits, open_for_booking, updates,
+}
+import ./courses
 import ./main { play }
 import ./roster
 
@@ -219,5 +222,58 @@ test "an open sheet stops offering an earlier time an hour before it, and says w
     expect not office.is_visible("Move to 2:00 PM") and office.screen().contains(needs_notice)
     office.click("Back")
     expect office.count(css(".move")) == 1 and office.is_visible("Move the 2:00 PM group")
+  })
+}
+
+const moved_later = "Your visit on Monday, March 1 at 2:00 PM has moved to 2:15 PM (Room 4), to join classmates with the same question."
+
+// Ann and Cy have rings at 2:00, and Bo at 2:15. Ann and Cy also take physics, whose slots last 15
+// minutes.
+pub data TwoCourses { algebra: Classroom, physics: Classroom, ann: TestClient, cy: TestClient }
+
+pub fn TwoCourses.new(physics_from: Str) -> TwoCourses {
+  (algebra, physics) = (open_for_booking(), Classroom("Meitner"))
+  _ = physics.professor.send(Server.courses.rename(physics.id, Edit.of("Algebra", "Physics")))
+  _ = physics.post(Hours { ..afternoon(), from: at(physics_from) })
+  algebra.student("Bo").send(algebra.booking("14:15", :shared("Rings")))
+  (ann, cy) = (algebra.student("Ann"), algebra.student("Cy"))
+  for student in [copy ann, copy cy] {
+    student.send(algebra.booking("14:00", :shared("Rings")))
+    _ = student.send(Server.roster.join(physics.code()))
+  }
+
+  TwoCourses { algebra, physics, ann, cy }
+}
+
+test "a student who is moved onto another visit is told, and both are marked" with test_tabs {
+  play(() => {
+    TwoCourses { algebra, physics, ann, cy } = TwoCourses("14:20")
+    ann.send(physics.booking("14:20", :private))
+    cy.send(physics.booking("14:35", :private))
+    since = checkpoint()
+    algebra.professor.send(moving(algebra, "14:00", "14:15"))
+
+    warning: Text =
+      "{moved_later} It now overlaps another of your visits, so please cancel one of them."
+    expect updates(ann) == [warning] and emails("Ann", since) == ["Algebra | {warning}"]
+    expect updates(cy) == [moved_later] and emails("Cy", since) == ["Algebra | {moved_later}"]
+    expect marked_visits(cy.open_tab("/")) == ["Rings", "Private visit"]
+
+    home = ann.open_tab("/")
+    expect marked_visits(home)
+      == ["Rings", "Overlaps another visit", "Private visit", "Overlaps another visit"]
+    home.click("Cancel Mon, Mar 1 at 2:20 PM")
+    home.click("Cancel my visit")
+    expect marked_visits(home) == ["Rings"]
+  })
+}
+
+test "visits that only touch don't overlap" with test_tabs {
+  play(() => {
+    TwoCourses { algebra, physics, ann, .. } = TwoCourses("14:30")
+    ann.send(physics.booking("14:30", :private))
+    algebra.professor.send(moving(algebra, "14:00", "14:15"))
+    expect updates(ann) == [moved_later]
+    expect marked_visits(ann.open_tab("/")) == ["Rings", "Private visit"]
   })
 }
