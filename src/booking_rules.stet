@@ -4,6 +4,7 @@ import unicode
 import server/private_rows { Private }
 import server/saved_state { Tx }
 import ./booking { Booking, Guest }
+import ./limit_rules
 import ./notice { Notice }
 import ./rules { teaches }
 import ./state { Course, Message, Slot, State }
@@ -134,7 +135,7 @@ pub fn leavers_are_told(
     id = guest.student_id
     id == tx.user_id
       or guests_in(now).has(guest)
-      or is_told(before, after, tx, slot.course_id, id, fate_of(before, after, slot, id))
+      or is_told(before, after, tx, slot.course_id, id, fate_of(before, after, tx, slot, id))
   })
 }
 
@@ -143,18 +144,19 @@ pub fn moves_give_notice(before: State, after: State, tx: Tx, slot_id: Str, was:
   guests_in(was).all(guest => {
     id = guest.student_id
     if id == tx.user_id or sits_in(after, id, slot_id) { return true }
-    :moved(visit, to, _) = fate_of(before, after, slot, id) else return true
+    :moved(visit, to, _, _) = fate_of(before, after, tx, slot, id) else return true
     to.starts >= visit.starts or to.starts - tx.now >= 60m
   })
 }
 
 // What became of a student who lost this slot, going by the rows and not by the mutation.
-fn fate_of(before: State, after: State, lost: Slot, student_id: Str) -> Notice {
+fn fate_of(before: State, after: State, tx: Tx, lost: Slot, student_id: Str) -> Notice {
   if not after.enrollments.has((lost.course_id, student_id)) { return :removed }
 
   for slot in after.slots_on(lost.course_id, lost.span.day) {
     if sits_in(after, student_id, slot.id) and not sits_in(before, student_id, slot.id) {
-      return :moved(lost.span, slot.span, slot.place)
+      overlaps_another = not limit_rules.is_only_visit_then(after, student_id, slot.span, tx.now)
+      return :moved(lost.span, slot.span, slot.place, overlaps_another)
     }
   }
 

@@ -87,8 +87,8 @@ fn tell(
 
 fn canceled(time: Str) -> Notice { :canceled(slot_at(time).span) }
 
-fn moved(from: Str, into: Str, place: Place = "Room 4") -> Notice {
-  :moved(slot_at(from).span, slot_at(into).span, place)
+fn moved(from: Str, into: Str, place: Place = "Room 4", overlaps: Bool = false) -> Notice {
+  :moved(slot_at(from).span, slot_at(into).span, place, overlaps)
 }
 
 const must_be_told = "nobody loses their slot without being told"
@@ -144,6 +144,26 @@ test "each student who is moved has to be told when and where to come" {
   })
 
   expect outcome == if for_bo == right { "allowed" } else { must_be_told }
+}
+
+test "a student who is moved is warned exactly when that overlaps another of their visits" {
+  (logic_at, is_warned) = (each("14:00", "14:01", "14:15", "14:29", "14:30"), each(false, true))
+  var before = sample_state()
+  force(edit before, "14:15", :shared("Rings"), ["bo"])
+  force(edit before, "14:45", :shared("Rings"), ["ann"])
+  before.courses.insert("logic", course_of("hilbert"))
+  before.enroll("logic", "ann", "")
+  before.slots.insert("logic", Slot { ..slot_at(logic_at), course_id: "logic" })
+  before.set_booking("logic", "logic", booking_of(:private, ["ann"]))
+
+  broken = broken_rule(before, "noether", march(1).at(at("09:00")), db => {
+    db.bookings.remove("14:45")
+    force(edit db, "14:15", :shared("Rings"), ["bo", "ann"])
+    tell(edit db, "ann", moved("14:45", "14:15", overlaps: is_warned))
+  })
+
+  overlaps = logic_at is not "14:00" | "14:30"
+  expect (broken else "allowed") == if is_warned == overlaps { "allowed" } else { must_be_told }
 }
 
 test "a slot's students are told of its new place" {

@@ -2,7 +2,7 @@
 // call its tests from here, or a slip in one would be in the rule too.
 import server/saved_state { Tx }
 import ../share/requests { Request }
-import ../share/timetable { SlotCard }
+import ../share/timetable { SlotCard, Span }
 import ./booking_rules { Row, opened, sits_in }
 import ./rules { teaches }
 import ./state { Slot, State }
@@ -25,7 +25,7 @@ pub fn arrivals_are_within_limits(
     // A move may clash with a visit in another course, since refusing it would reveal that visit.
     held.size <= 3
       and requests.count(request => request.topic() == booking.request.topic()) == 1
-      and (id != tx.user_id or is_only_visit_then(after, id, slot, tx.now))
+      and (id != tx.user_id or is_only_visit_then(after, id, slot.span, tx.now))
   })
 }
 
@@ -33,10 +33,10 @@ fn slots_held(db: State, student_id: Str, course_id: Str, time: Moment) -> List<
   db.unfinished_slots(course_id, time).filter(slot => sits_in(db, student_id, slot.id))
 }
 
-fn is_only_visit_then(db: State, student_id: Str, slot: Slot, time: Moment) -> Bool {
+pub fn is_only_visit_then(db: State, student_id: Str, span: Span, time: Moment) -> Bool {
   taken = db.enrollments.all_with_key(it => it.student, student_id).keys()
   held = taken.flat_map(((course_id, _)) => slots_held(db, student_id, course_id, time))
-  held.count(other => other.span.overlaps(slot.span)) == 1
+  held.count(other => other.span.overlaps(span)) == 1
 }
 
 // ## The part that's proved

@@ -77,7 +77,7 @@ export mutation merge(user: User, edit db: State, edit tx: Tx, course_id: Text, 
   prove db.guests_in(target) == (old db).guests_in(target) + (old db).guests_in(source)
   prove db.booking_in(target)?.request == (old db).booking_in(source)?.request
 
-  news = Notice.moved(from.slot.span, into.slot.span, into.slot.place)
+  news = Notice.moved(from.slot.span, into.slot.span, into.slot.place, false)
   for guest in movers.guests {
     inbox.tell(edit db, edit tx, professor.course, guest.student_id, news)
   }

@@ -6,7 +6,7 @@ import ./wording { clock, day_and_time }
 // Each `visit` is the time that the student had booked.
 pub type Notice =
   | canceled(visit: Span)
-  | moved(visit: Span, to: Span, place: Place)
+  | moved(visit: Span, to: Span, place: Place, overlaps_another: Bool)
   | relocated(visit: Span, place: Place)
   | removed
   | paused
@@ -16,8 +16,12 @@ pub fn Notice.text(self) -> Text {
   match self {
     :canceled(visit) =>
       "Your visit on {day_and_time(visit)} was canceled. Please book another time."
-    :moved(visit, to, place) => "Your visit on {day_and_time(visit)} has moved to {clock(to)} "
-      + "({place}), to join classmates with the same question."
+    :moved(visit, to, place, overlaps_another) => {
+      news = "Your visit on {day_and_time(visit)} has moved to {clock(to)} "
+        + "({place}), to join classmates with the same question."
+      if not overlaps_another { return news }
+      "{news} It now overlaps another of your visits, so please cancel one of them."
+    }
     :relocated(visit, place) => "Your visit on {day_and_time(visit)} has a new place: {place}"
     :removed => "You were removed from this course, and any upcoming visits were canceled."
     :paused =>

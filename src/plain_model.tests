@@ -203,13 +203,17 @@ fn Model.book(edit self, seat: Seat) -> Bool {
     return false
   }
 
-  for visit in @visits_of(seat.who) {
-    other = @slots[visit.slot]
-    if other.starts < slot.ends() and slot.starts < other.ends() { return false }
-  }
+  if @is_busy(seat.who, slot) { return false }
 
   @seats.push(seat)
   true
+}
+
+fn Model.is_busy(self, who: Student, slot: Slot) -> Bool {
+  @visits_of(who).any(visit => {
+    other = @slots[visit.slot]
+    other.starts < slot.ends() and slot.starts < other.ends()
+  })
 }
 
 fn Model.merge(edit self, from: Int, into: Int) -> Bool {
@@ -222,7 +226,15 @@ fn Model.merge(edit self, from: Int, into: Int) -> Bool {
   if @slots[into].starts < @slots[from].starts and @slots[into].starts < in_an_hour { return false }
 
   (time, place) = (clock(@slots[into].starts), @slots[into].room.place)
-  @tell(from, "has moved to {time} ({place}), to join classmates with the same question.")
+  for seat in @sitting_in(from) {
+    var news = "has moved to {time} ({place}), to join classmates with the same question."
+    if @is_busy(seat.who, @slots[into]) {
+      news += " It now overlaps another of your visits, so please cancel one of them."
+    }
+
+    @tell_one(seat, news)
+  }
+
   moved = @sitting_in(from).map(seat => Seat { ..seat, slot: into })
   @seats = @seats.filter(seat => seat.slot != from) + moved
   true
@@ -265,11 +277,13 @@ pub fn Model.share_a_sheet(self, one: Int, other: Int) -> Bool {
 }
 
 fn Model.tell(edit self, slot: Int, news: Str) {
-  starts = @slots[slot].starts
+  for seat in @sitting_in(slot) { @tell_one(seat, news) }
+}
+
+fn Model.tell_one(edit self, seat: Seat, news: Str) {
+  starts = @slots[seat.slot].starts
   day = if starts.0 == 1 { "Monday, March 1" } else { "Tuesday, March 2" }
-  for seat in @sitting_in(slot) {
-    @messages.push((seat.who, "Your visit on {day} at {clock(starts)} {news}"))
-  }
+  @messages.push((seat.who, "Your visit on {day} at {clock(starts)} {news}"))
 }
 
 fn clock(time: Time) -> Text { "2:{time.1.zero_pad(2)} PM" }

@@ -263,6 +263,26 @@ test "two busy days match a plain model" (seed: u32) with scenarios {
   compare(busy_days(seed))
 }
 
+test "a move onto another visit matches a plain model, whatever became of that visit"
+    with scenarios {
+  meanwhile = each(
+    Step.restart,
+    Step.cancel_visit(:ann, 6),
+    Step.cancel_slot(6),
+    Step.leave(:ann, :logic),
+    Step.set_disabled(:logic, true),
+    Step.book(:cy, 3, :shared(:rings)),
+  )
+
+  compare([
+    :book(:ann, 6, :private),
+    :book(:ann, 3, :shared(:rings)),
+    :book(:bo, 1, :shared(:rings)),
+    meanwhile,
+    :merge(3, 1),
+  ])
+}
+
 // Most steps that are drawn blindly are refused, so three in four get more tries at being allowed.
 fn busy_days(seed: u32) -> List<Step> {
   var rng = random.new(seed), model = Model {}, steps = List<Step>()
