@@ -1,9 +1,7 @@
 # Notes
 
 ## Open questions
-The brief leaves these open. Each says what the app does today.
-
-- **Does a group have to agree to be moved?** No. So a group only moves within its day, and everyone in it is told. A move can clash with a student's visit in another course, since refusing it would reveal that visit, and their message doesn't mention the clash.
+None.
 
 ## Rules that must always hold
 
@@ -20,6 +18,7 @@ The brief leaves these open. Each says what the app does today.
 - A slot never has more students than seats, and nobody has two seats in one.
 - Two groups merge only if they're on the same topic and everyone fits. Nobody is left behind.
 - A group only moves within its day, and needn't agree. Nobody is moved to an earlier slot that starts in less than 60 minutes, and the sheet suggests no such move.
+- A student may be moved onto their visit in another course. Their message and email then say so, and their list of visits in all courses marks both, until one is canceled, moves or ends. Visits that only touch don't overlap.
 - A student is offered the slots where their topic is already being discussed, and then the empty ones.
 - Nobody loses their slot, is moved or is given a new place without being told what happened.
 - In each course, a student holds at most three visits that haven't ended, with one for each topic and one private. They can't book two at the same time, even in different courses.

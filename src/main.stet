@@ -13,6 +13,7 @@ import server/http
 import server/private_rows
 import server/saved_state
 import ./access
+import ./merging
 import ./pausing
 import ./people
 import ./roster
@@ -25,6 +26,7 @@ claim never uses private_rows.read_as except [
   access.as_professor,
   access.as_student,
   access.own_message,
+  merging.tell_of_move,
   pausing.announce,
   state.State.rules,
 ]

@@ -1,12 +1,15 @@
 // A professor moves one group into another.
 import calls { Seen }
 import server/backend { Tx, User }
+import ../share/timetable { SlotCard }
 import ./access
 import ./booking { Refusal }
+import ./booking_rules { sits_in }
 import ./inbox
+import ./limit_rules
 import ./notice { Notice }
 import ./sheet { Line }
-import ./state { State }
+import ./state { Course, State }
 
 pub data Pair { from: Line, into: Line }
 
@@ -77,10 +80,40 @@ export mutation merge(user: User, edit db: State, edit tx: Tx, course_id: Text, 
   prove db.guests_in(target) == (old db).guests_in(target) + (old db).guests_in(source)
   prove db.booking_in(target)?.request == (old db).booking_in(source)?.request
 
-  news = Notice.moved(from.slot.span, into.slot.span, into.slot.place, false)
   for guest in movers.guests {
-    inbox.tell(edit db, edit tx, professor.course, guest.student_id, news)
+    tell_of_move(edit db, edit tx, professor.course, guest.student_id, from.slot, into.slot)
   }
+}
+
+// This looks at the student's other courses. The professor mustn't learn of those, so it returns
+// nothing and can't fail.
+fn tell_of_move(
+  edit db: State,
+  edit tx: Tx,
+  course: Course,
+  student_id: Str,
+  from: SlotCard,
+  into: SlotCard,
+) fails nothing {
+  overlaps_another = has_another_visit_during(db, student_id, into, tx.now)
+  news = Notice.moved(from.span, into.span, into.place, overlaps_another)
+  inbox.tell(edit db, edit tx, course, student_id, news)
+}
+
+fn has_another_visit_during(db: State, student_id: Str, slot: SlotCard, now: Moment) -> Bool {
+  claim result == any id: Text {
+    id != slot.id
+      and limit_rules.holds(db, student_id, id, now)
+      and db.slots.row(id) is some(other)
+      and other.span.starts < slot.span.ends
+      and slot.span.starts < other.span.ends
+  }
+
+  db.enrollments.all_with_key(it => it.student, student_id).keys().any(((course_id, _)) => {
+    db.unfinished_slots(course_id, now).any(other => {
+      other.id != slot.id and other.span.overlaps(slot.span) and sits_in(db, student_id, other.id)
+    })
+  })
 }
 
 // The user teaches the course, and what they saw of both slots is what the sheet shows now.

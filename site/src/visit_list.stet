@@ -12,7 +12,10 @@ pub view VisitList(held: [Visit], names_course: Bool = false) {
   <div class="stack">
     <h2>"Your visits"</h2>
     <ul class="visits">
-      for visit in held key visit.slot.id { <VisitCard visit={visit} names_course={names_course}/> }
+      for visit in held key visit.slot.id {
+        overlaps_another = held.any(other => other.slot.id != visit.slot.id and other.slot.span.overlaps(visit.slot.span))
+        <VisitCard visit={visit} names_course={names_course} overlaps_another={overlaps_another}/>
+      }
     </ul>
   </div>
 }
@@ -26,7 +29,7 @@ fn company(visit: Visit) -> Text {
   }
 }
 
-view VisitCard(visit: Visit, names_course: Bool) {
+view VisitCard(visit: Visit, names_course: Bool, overlaps_another: Bool) {
   live decision = calls.deciding_on(visit.request)
   live when: Text = "{short_day(visit.slot.span.day)} at {clock(visit.slot.span)}"
 
@@ -37,6 +40,7 @@ view VisitCard(visit: Visit, names_course: Bool) {
       if visit.course.is_paused and not visit.has_started {
         <span class="badge warning">"On hold"</span>
       }
+      if overlaps_another { <span class="badge danger">"Overlaps another visit"</span> }
       if names_course {
         <p><Icon name={icons.book_open}/>{visit.course.title}</p>
       }
