@@ -10,6 +10,7 @@ None.
 - A **student** sees a course only after entering its code. They book and cancel only for themselves.
 - A **professor** creates courses. Only a course's professor changes its topics and slots, sees its sheet and its roster, and moves its groups.
 - An **admin** invites people, gives out roles and disables accounts, and may teach too. Being an admin shows them nothing of anyone else's course.
+- No professor or admin learns anything of a student's visits in a course that they don't teach, from a move, a pause or a resumption.
 
 ### Bookings
 - Students never see who booked a private visit, or why.

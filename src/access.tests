@@ -6,7 +6,7 @@ import ../share/requests { Request }
 import ../share/timetable { Hours }
 import ./account { joined, signed_in }
 import ./main { play }
-import ./merging { Pair, moving }
+import ./merging { Pair, TwoCourses, moving }
 import ./people { invited }
 import ./classroom { Classroom, afternoon, open_for_booking }
 import ./courses
@@ -107,6 +107,23 @@ test "nobody outside a group can tell who is in it" with scenarios {
     // Joining is meant to tell. With its topic gone, Cy is still sent the group but can't join it.
     algebra.professor.send(Server.topics.remove(algebra.id, "Rings"))
     pry(algebra, [cy])
+  })
+}
+
+test "a move, a pause and a resumption tell staff nothing of a visit in someone else's course"
+    with scenarios {
+  set_time_limit(5m)
+  two_worlds.run(play, worlds => {
+    TwoCourses { algebra, physics, ann, .. } = TwoCourses("14:20")
+    (admin, booking) = (signed_in("admin"), physics.booking("14:20", :private))
+    outsiders = [copy algebra.professor, copy admin]
+    _ = worlds.secretly(owner: ann, outsiders: outsiders, () => ann.post_call(booking))
+
+    algebra.professor.send(moving(algebra, "14:00", "14:15"))
+    admin.send(Server.people.set_role(physics.professor_id, :student))
+    admin.send(Server.people.set_role(physics.professor_id, :professor))
+    admin.send(Server.people.set_disabled(physics.professor_id, true))
+    pry(algebra, outsiders)
   })
 }
 
