@@ -34,7 +34,8 @@ pub fn update(edit db: State, edit tx: Tx, professor_id: Str) {
 
 // Tells each student who has a visit that hasn't started. An admin mustn't learn who they are, so
 // this returns nothing and can't fail.
-fn announce(edit db: State, edit tx: Tx, course_id: Str, course: Course, notice: Notice) fails nothing {
+fn announce(edit db: State, edit tx: Tx, course_id: Str, course: Course, notice: Notice)
+    fails nothing {
   upcoming = db.unfinished_slots(course_id, tx.now).filter(slot => tx.now < slot.span.starts)
   guests = upcoming.flat_map(slot => opened(db.bookings.get(slot.id))?.guests else [])
   for student_id in Set.of(guests.map(guest => guest.student_id)) {

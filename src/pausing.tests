@@ -217,3 +217,25 @@ test "a course whose professor left before this release is paused, and its stude
     ann.send(booking)
   })
 }
+
+// Ids that are made within one millisecond count up. Setting the clock back keeps the store in one.
+test "an admin can't count a paused course's visitors by the gap between two ids" {
+  play(() => {
+    (algebra, admin) = (open_for_booking(), signed_in("admin"))
+    var gaps = Set<Int>()
+    for name in ["Ann", "Bo", "Cy"] {
+      wait(1m)
+      first = admin.send(Server.courses.create("Before", "UTC"))
+      scenarios.move_clock(-10s)
+      admin.send(Server.people.set_role(algebra.professor_id, :student))
+      second = admin.send(Server.courses.create("After", "UTC"))
+      counters = [first, second].map(id => id[..14].parse_digits(16) else panic("ids are in hex"))
+      gaps.add(counters[1] - counters[0])
+
+      set_role(algebra, :professor)
+      algebra.student(name).send(algebra.booking("14:00", :shared("Rings")))
+    }
+
+    expect gaps.size == 1
+  })
+}
