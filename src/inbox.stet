@@ -9,9 +9,17 @@ import ./state { Course, Message, State }
 pub data Update { key id: Text, course: Text, text: Text, sent: Moment }
 
 pub fn tell(edit db: State, edit tx: Tx, course: Course, student_id: Str, notice: Notice) {
+  tell_each(edit db, edit tx, course, Set.of([Text(student_id)]), notice)
+}
+
+// These messages share one id, or a gap in the caller's ids would show how many there are.
+pub fn tell_each(edit db: State, edit tx: Tx, course: Course, student_ids: Set<Text>, notice: Notice) {
+  id = tx.new_id()
   message = Message { course: course.title, text: notice.text(), sent: tx.now }
-  inbox_mail.queue(edit tx, student_id, message)
-  db.messages.insert((student_id, tx.new_id()), Private(student_id, message))
+  for student_id in student_ids {
+    inbox_mail.queue(edit tx, student_id, message)
+    db.messages.insert((student_id, id), Private(student_id, message))
+  }
 }
 
 // Gives the oldest first, so that a visit that was moved twice reads in order.
