@@ -4,6 +4,7 @@ import server/backend { Password, Session, User }
 import ../share/joining { anyone_may_join }
 import ./account_mail
 import ./roles { Role }
+import ./school
 import ./state { database, State }
 
 pub type UserName = state.UserName
@@ -38,8 +39,10 @@ export mutation join(
   code: Text?,
 ) by anyone {
   safe to repeat
+  claim before backend.sign_up_with_code(email: address) { school.check_address(address) returned _ }
 
   if not anyone_may_join { fail calls.forbidden("You need an invitation to join.") }
+  school.check_address(email)
   account_mail.check_can_send()
   backend.sign_up_with_code(edit session, email, password, code, database, (draft, user) => {
     draft.state.names.insert(user.id, name)
