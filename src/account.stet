@@ -39,7 +39,6 @@ export mutation join(
   code: Text?,
 ) by anyone {
   safe to repeat
-  claim before backend.sign_up_with_code(email: address) { school.check_address(address) returned _ }
 
   if not anyone_may_join { fail calls.forbidden("You need an invitation to join.") }
   school.check_address(email)
