@@ -1,7 +1,7 @@
 # Notes
 
 ## Open questions
-None.
+- **Should a visit still say "On hold" once its time comes during a pause?** Today it doesn't, since only visits that haven't started are on hold. It says "Now", like any other, and its student hears nothing more of it.
 
 ## Rules that must always hold
 
@@ -47,9 +47,11 @@ None.
 - Hours begin within the next year and repeat for up to 16 weeks, and a course has at most 600 upcoming slots. If one slot can't be posted, none is.
 - Times are shown in the course's time zone, which is fixed when it's created. Weekly hours keep their time across daylight saving, and no slot starts at a time that the clocks skip or repeat.
 - If a professor was disabled or demoted under an earlier release, their courses pause when this one first starts, and their students are told then.
-- In a paused course, each visit that hasn't started says "On hold". One whose time comes during the pause says "Now", like any other, and then ends.
+- A paused course's screen says so, and each of its visits that hasn't started says "On hold" wherever its student sees it.
+- "Overlaps another visit" shows on the home screen, and not on a course's own screen, which lists only one of the two.
 - A professor can change a slot's seats or place, or cancel it, until it starts.
 - A merge or a cancellation is refused if someone has booked or left since the professor looked.
+- An email has the course's title, the message, and then a link to the app.
 - Messages and emails give times and places, and never a topic or a note. A message stays until its student dismisses it.
 - An email is tried for three days. One that's still waiting is sent at the top of the student's next, so their newest email ends with the latest news, and may repeat some.
 - With "Hide private details" on, the sheet shows no notes, and says only "Booked" for a private or no-company visit. It then counts visits and not students. A group's names still show.

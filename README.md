@@ -1,6 +1,6 @@
 # Office Hours by Question
 
-An office hours sheet where students with the same question share a slot. A professor posts slots and topics, and gives the class a code. A student picks a topic, and is offered the groups that are already on it before the empty slots, or books a private visit. The professor sees each day as topics and names, and can move one group into another. Students whose visit is moved or canceled are told in the app and by email.
+An office hours sheet where students with the same question share a slot. A professor posts slots and topics, and gives the class a code. A student picks a topic, and is offered the groups that are already on it before the empty slots, or books a private visit. The professor sees each day as topics and names, and can move one group into another. A course is paused while its professor is disabled or may not teach. Students whose visit is moved, canceled or put on hold are told in the app and by email.
 
     ADMIN_EMAIL=you@example.com ADMIN_PASSWORD=a-long-password stet run --watch
 
@@ -18,28 +18,30 @@ Open http://127.0.0.1:8081, sign in as that admin, and create a course, or invit
 - Who is in a slot can't change once it has started, unless it's over and its course is being deleted.
 - A student can't take a fourth seat in a course, a second for one topic, a second private one, or one at the same time as a visit in any of their courses. Visits that have ended don't count.
 - A student who leaves a course, or is removed, keeps no seat in a slot that hasn't started.
+- No student joins or books in a course that's saved as paused, and a change that pauses or resumes one leaves everyone in their slots. Which courses are saved as paused is checked (see below), and isn't proved.
 
 These are about changes, and say nothing of rows that another build saved. Every proof here assumes that Stet's store works as documented.
 
 **Proved of the exports that exist today:**
-- Booking succeeds exactly when the student is in the course and within their limits, the topic is current, and the slot hasn't started and is empty or has a group that they can join. It adds them with their note, and changes nobody else's seat. Canceling an upcoming visit from an up-to-date screen succeeds, and frees just that seat.
-- A merge succeeds exactly when the professor's sheet is up to date, both groups welcome company on one topic and day, neither slot has started, nobody is in both, and everyone fits. Both groups are then saved in one slot with their notes, the other slot is empty, and no third slot's students change. "Up to date" means that the sheet would draw both slots the same, and that a new booking changes the sheet is only tested.
+- Booking succeeds exactly when the student is in the course and within their limits, the course isn't paused, the topic is current, and the slot hasn't started and is empty or has a group that they can join. It adds them with their note, and changes nobody else's seat. Canceling an upcoming visit from an up-to-date screen succeeds, and frees just that seat.
+- A merge succeeds exactly when the professor's sheet is up to date, both groups welcome company on one topic and day, neither slot has started, an earlier slot that they'd move to is at least an hour away, nobody is in both, and everyone fits. Both groups are then saved in one slot with their notes, the other slot is empty, and no third slot's students change. "Up to date" means that the sheet would draw both slots the same, and that a new booking changes the sheet is only tested.
 - Joining puts its caller only in the course whose code they gave, and outside the module src/state.stet, no other way of enrolling someone compiles. That the right code works, however it's typed, and that a code is hard to guess, are only tested.
-- A student is sent every upcoming slot that's empty or has someone else's group with room, whether or not their limits let them book it, and every visit of theirs that hasn't ended, and no others. The offers for a question are just the openings that suit it, with groups before empty slots, and each kind in order of time.
+- In a course that isn't paused, a student is sent just the upcoming slots that are empty or have someone else's group with room, whether or not their limits let them book those. In a paused one they're sent none. Either way, they're sent every visit of theirs that hasn't ended, and no others. The offers for a question are just the openings that suit it, with groups before empty slots, and each kind in order of time.
 - Only a course's professor is sent its sheet or its roster.
 
 Three things around those proofs are only tested: that the store's index lists no slot twice, which would repeat an offer or count a visit double; that the checks below don't then refuse a valid change; and that the page draws what it's given.
 
-**Proved to be secret** from a student (src/secrecy.stet): who booked a classmate's private or no-company visit, and why; who is in a group that the student hasn't joined; and anyone else's note, even in their own group. None of those makes a difference to the student's course screen, visits, courses, messages, account or invitations, or to the answer or refusal when they book, cancel or leave. Each proof covers one reply. The other exports, and what a student is sent after someone's write, are only tested, by playing a scene with two different secrets and comparing them. So is what someone beside the professor can read with "Hide private details" on. Nothing covers how long a reply takes. That a slot is taken isn't a secret, and nor are a group's topic and size.
+**Proved to be secret** from a student (src/secrecy.stet): who booked a classmate's private or no-company visit, and why; who is in a group that the student hasn't joined; and anyone else's note, even in their own group. None of those makes a difference to the student's course screen, visits, courses, messages, account or invitations, or to the answer or refusal when they book, cancel or leave. Each proof covers one reply. The other exports, and what a student is sent after someone's write, are only tested, by playing a scene with two different secrets and comparing them. So is what someone beside the professor can read with "Hide private details" on, and that a move, a pause or a resumption tells a professor or an admin nothing of a visit in someone else's course. Nothing covers how long a reply takes, and a pause takes longer when more students are told. That a slot is taken isn't a secret, and nor are a group's topic and size.
 
 **Checked before each change is saved, but not proved:**
-- A student is only moved with their whole group, within its topic and day, and stays within their limits in that course.
-- Anyone who is moved, or whose slot is canceled or gets a new place, is saved a message that names that visit and what became of it. A student who loses a slot by being removed is told of the removal.
+- A student is only moved with their whole group, within its topic and day, and stays within their limits in that course. No way of moving them, even a new one, puts them in an earlier slot with less than an hour's notice.
+- Anyone who is moved, or whose slot is canceled or gets a new place, is saved a message that names that visit and what became of it, and says so if a move makes it overlap another of theirs. A student who loses a slot by being removed is told of the removal.
+- After an admin's change, a course is paused exactly if its professor is disabled or may not teach. Each student with a visit to come is saved a message when it pauses or resumes. That a start pauses the courses that an earlier release left open is only tested.
 - Nobody has two seats in one slot, and a professor's slots never overlap.
 - A topic that's added is spelled as an upcoming group on it has it, so that the group is offered.
 - A deleted course leaves no slots, bookings or students behind.
 
-**Only tested:** the screens, what the sheet lists and the merges that it suggests, a visit's note and companions, the wording of messages, email and its order, times and time zones, accounts, and the limits on topics, posted hours and an account's changes in a day. The tests include races, stale screens, lost replies and crashes. They also compare the server with a plain model (src/plain_model.tests) over two random days in two courses, in which time passes, slots and topics change, and students come and go.
+**Only tested:** the screens and the marks on visits, what the sheet lists and the merges that it suggests, a visit's note and companions, the wording of messages, email and its order, times and time zones, accounts, SCHOOL_DOMAINS, and the limits on topics, posted hours and an account's changes in a day. The tests include races, stale screens, lost replies and crashes. They also compare the server with a plain model (src/plain_model.tests) over two random days in two courses, in which time passes, slots and topics change, students come and go, and professors are disabled or given other roles.
 
 Whoever runs the server can read its data files, including private visits.
 
