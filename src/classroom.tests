@@ -109,7 +109,8 @@ pub fn updates(student: TestClient) -> List<Text> {
   student.send(Server.inbox.list()).map(update => update.text)
 }
 
-// What each email to them has said, above its closing link. Spell `name` as it was when they joined.
+// What each email to them has said, above its closing link. Spell `name` as it was when they
+// joined.
 pub fn emails(name: Str, since: Checkpoint) -> List<Text> {
   scenarios.wait(20s)
   since.outgoing_calls("MAIL {name}@example.com").map(email => {

@@ -13,7 +13,13 @@ pub fn tell(edit db: State, edit tx: Tx, course: Course, student_id: Str, notice
 }
 
 // These messages share one id, or a gap in the caller's ids would show how many there are.
-pub fn tell_each(edit db: State, edit tx: Tx, course: Course, student_ids: Set<Text>, notice: Notice) {
+pub fn tell_each(
+  edit db: State,
+  edit tx: Tx,
+  course: Course,
+  student_ids: Set<Text>,
+  notice: Notice,
+) {
   id = tx.new_id()
   message = Message { course: course.title, text: notice.text(), sent: tx.now }
   for student_id in student_ids {

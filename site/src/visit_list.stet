@@ -13,7 +13,9 @@ pub view VisitList(held: [Visit], names_course: Bool = false) {
     <h2>"Your visits"</h2>
     <ul class="visits">
       for visit in held key visit.slot.id {
-        overlaps_another = held.any(other => other.slot.id != visit.slot.id and other.slot.span.overlaps(visit.slot.span))
+        overlaps_another = held.any(
+          other => other.slot.id != visit.slot.id and other.slot.span.overlaps(visit.slot.span)
+        )
         <VisitCard visit={visit} names_course={names_course} overlaps_another={overlaps_another}/>
       }
     </ul>
