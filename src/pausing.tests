@@ -156,6 +156,15 @@ test "all of a professor's courses pause, and each tells its own students" {
   })
 }
 
+test "an invitation can't change the role of a professor who has a course" {
+  play(() => {
+    algebra = open_for_booking()
+    set_disabled(algebra, each(false, true))
+    inviting = Server.people.invite("Noether", "noether@example.com", :student)
+    expect signed_in("admin").post_call(inviting).status() == 409
+  })
+}
+
 test "a student who books just as the course pauses is either refused or told" {
   play(() => {
     algebra = open_for_booking()
