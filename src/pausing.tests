@@ -99,7 +99,8 @@ test "a course resumes only once its professor is enabled and may teach" with te
   })
 }
 
-test "only a visit that hasn't started is on hold, or gets its student told" with test_tabs {
+test "a visit stays on hold when its time comes, but only one to come gets its student told"
+    with test_tabs {
   play(() => {
     algebra = open_for_booking()
     (ann, bo) = (algebra.student("Ann"), algebra.student("Bo"))
@@ -114,7 +115,8 @@ test "only a visit that hasn't started is on hold, or gets its student told" wit
 
     wait(2h + 5m)
     home = ann.open_tab("/")
-    expect marked_visits(home) == ["Rings", "Now"]
+    expect marked_visits(home) == ["Rings", "On hold"]
+    expect not home.is_visible("Cancel Mon, Mar 1 at 2:00 PM")
     home.close()
 
     wait(each(0m, 15m))

@@ -39,9 +39,7 @@ view VisitCard(visit: Visit, names_course: Bool, overlaps_another: Bool) {
     <div>
       <p class="when">{@when}</p>
       <h3>{visit.request.topic() else "Private visit"}</h3>
-      if visit.course.is_paused and not visit.has_started {
-        <span class="badge warning">"On hold"</span>
-      }
+      if visit.course.is_paused { <span class="badge warning">"On hold"</span> }
       if overlaps_another { <span class="badge danger">"Overlaps another visit"</span> }
       if names_course {
         <p><Icon name={icons.book_open}/>{visit.course.title}</p>
@@ -54,7 +52,7 @@ view VisitCard(visit: Visit, names_course: Bool, overlaps_another: Bool) {
       if not visit.note.is_blank() { <p><Icon name={icons.message_square}/>{visit.note}</p> }
     </div>
     if visit.has_started {
-      <span class="badge success">"Now"</span>
+      if not visit.course.is_paused { <span class="badge success">"Now"</span> }
     } else {
       <button
         class="small"
