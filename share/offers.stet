@@ -1,13 +1,15 @@
 // Which slots a student is offered, and in what order.
+import time { Date }
 import ./requests { Request }
 import ./timetable { SlotCard }
 
 pub const paused_reason = "This course's office hours are paused."
+pub const removed_topic_reason = "That topic is no longer on the list. Please pick another."
 
 pub data Group { topic: Text, size: Int }
 
 // A slot with a free seat. It has no `group` if it's empty.
-pub data Opening { slot: SlotCard, group: Group? }
+pub data Opening { slot: SlotCard, group: Group?, is_in_reach: Bool }
 
 // The groups that this request could join come first, and then the empty slots. Each kind keeps the
 // order that it has in `openings`.
@@ -38,6 +40,16 @@ pub fn offers_for(openings: [Opening], request: Request) -> List<Opening> {
 
   groups = openings.filter(opening => request is :shared(topic) and opening.group?.topic == topic)
   groups + openings.filter(opening => opening.group is none)
+}
+
+// The offer that a wait for this day would be given. A student can only wait while there's none.
+pub fn first_in_reach(openings: [Opening], request: Request, day: Date) -> Opening? {
+  claim (result is none) == every opening in openings {
+    not (opening.is_in_reach and opening.slot.span.day == day and suits(opening, request))
+  }
+
+  that_day = openings.filter(opening => opening.is_in_reach and opening.slot.span.day == day)
+  offers_for(that_day, request).first()
 }
 
 spec fn suits(opening: Opening, request: Request) -> Bool {

@@ -21,16 +21,34 @@ pub fn Request.topic(self) -> Topic? {
 const max_visits = 3
 
 // One student can't use up the professor's afternoon. `held` is what they've booked in this course,
-// and the result says why they can't book this too.
-pub fn Request.limit_reached(self, held: [Request]) -> Text? {
-  claim (result is none) == (held.size < 3 and every other in held { not @is_same_question(other) })
+// and `awaited` is what they're waiting for there. The result says why they can't book this too.
+// Booking ends a wait for the same question, so that one doesn't count.
+pub fn Request.limit_reached(self, held: [Request], awaited: [Request]) -> Text? {
+  claim (result is none)
+    == (held.size + awaited.count(other => not @is_same_question(other)) < 3
+      and every other in held { not @is_same_question(other) })
 
   if held.any(other => other.topic() == @topic()) {
     "You already have a visit for this. Cancel it to pick another time."
   } else if held.size >= max_visits {
     "You can hold {max_visits} visits at a time in a course. Cancel one to book another."
+  } else if held.size + awaited.count(other => other.topic() != @topic()) >= max_visits {
+    "You can hold {max_visits} visits and waits at a time in a course. Give one up to add another."
   } else {
     none
+  }
+}
+
+// Says why they can't wait for this too.
+pub fn Request.wait_limit_reached(self, held: [Request], awaited: [Request]) -> Text? {
+  claim (result is none)
+    == (held.size + awaited.size < 3
+      and every other in held + awaited { not @is_same_question(other) })
+
+  if awaited.any(other => other.topic() == @topic()) {
+    "You're already waiting for this. Stop waiting to pick another day."
+  } else {
+    @limit_reached(held, awaited)
   }
 }
 

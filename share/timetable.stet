@@ -38,4 +38,7 @@ pub fn slot_count(from: TimeOfDay, until: TimeOfDay, minutes: Minutes) -> Int {
 
 pub fn Span.overlaps(self, other: Span) -> Bool { @starts < other.ends and other.starts < @ends }
 
+// The waiting list only gives out a seat that its student has an hour to hear of and get to.
+pub fn Span.is_in_reach(self, now: Moment) -> Bool { @starts >= now + 1h }
+
 pub fn Span.minutes(self) -> Int { (@ends - @starts).ms() / 60_000 }

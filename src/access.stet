@@ -7,7 +7,7 @@ import ../share/timetable { SlotCard }
 import ./booking { Booking, Glimpse }
 import ./join_codes
 import ./roles
-import ./state { Course, Enrollment, EnrollmentTable, Message, State }
+import ./state { Course, Enrollment, EnrollmentTable, Message, State, Wait }
 
 const no_such_course = "That course doesn't exist, or you aren't in it."
 
@@ -101,6 +101,8 @@ fn Student.glimpse(self, db: State, slot_id: Str) -> Glimpse {
   booking = read_booking(db, @reader, slot_id) else return :empty
   booking.seen_by(@id)
 }
+
+pub fn Student.waits(self, db: State, now: Moment) -> List<Wait> { db.waits_of(@reader, @id, now) }
 
 // Joining or leaving a slot takes its whole booking. Only a mutation has a Tx, so no query can get
 // one this way.

@@ -8,12 +8,13 @@ import ./account { joined, signed_in }
 import ./main { play }
 import ./merging { Pair, TwoCourses, moving }
 import ./people { invited }
-import ./classroom { Classroom, afternoon, open_for_booking }
+import ./classroom { Classroom, afternoon, at, march, open_for_booking }
 import ./courses
 import ./topics
 import ./roster
 import ./sheet { Line }
 import ./slot_changes { Setup }
+import ./waiting
 
 // This fails if a user can see or change what's another's, or use what's only for admins. It finds
 // each export by itself.
@@ -147,6 +148,8 @@ fn pry(course: Classroom, outsiders: [TestClient]) {
     for request in [Request.private, :alone("Fields"), :shared("Fields")] {
       _ = outsider.post_call(course.booking("14:00", request))
       _ = outsider.post_call(course.canceling("14:00", request))
+      _ = outsider.post_call(course.waiting(request))
+      _ = outsider.post_call(Server.waiting.stop(course.id, march(1), request))
     }
   }
 }
@@ -189,10 +192,18 @@ fn hold_office_hours(course: Classroom, student: TestClient, mate: TestClient, n
   mate.send(course.booking("14:30", request))
   course.professor.send(moving(course, "14:15", "14:30"))
   course.professor.send(Server.slot_changes.cancel(course.id, Seen.of([course.line("14:15")])))
+
+  // Tomorrow's only slot is taken, so it can be waited for.
+  _ = course.post(Hours { ..afternoon(), day: march(2), until: at("14:15") })
+  course.professor.send(Server.topics.add(course.id, "Puzzle of {name}"))
+  mate.send(course.booking("14:00", :private, day: march(2)))
+  student.send(course.waiting(:shared("Puzzle of {name}"), day: 2))
+  student.send(Server.waiting.stop(course.id, march(2), :shared("Puzzle of {name}")))
+  student.send(course.waiting(:shared("Puzzle of {name}"), note: "Hope of {name}", day: 2))
 }
 
-// The test reads as the first of `people`, so they need a course, a visit and a message to show.
-// Returns that course's professor.
+// The test reads as the first of `people`, so they need a course, a visit, a wait and a message
+// to show. Returns that course's professor.
 fn take_a_course(student: TestClient, name: Str) -> TestClient {
   (professor, professor_id) = invited("tutor-{name}", :professor)
   id = professor.send(Server.courses.create("Seminar of {name}", "UTC"))
@@ -202,5 +213,12 @@ fn take_a_course(student: TestClient, name: Str) -> TestClient {
   student.send(seminar.booking("14:00", :private))
   seminar.professor.send(Server.slot_changes.cancel(id, Seen.of([seminar.line("14:00")])))
   student.send(seminar.booking("14:15", :private, note: "Worry of {name}"))
+  _ = seminar.post(Hours { ..afternoon(), day: march(2), until: at("14:15") })
+  for topic in ["Essay of {name}", "Thesis of {name}"] {
+    seminar.professor.send(Server.topics.add(id, topic))
+  }
+
+  student.send(seminar.booking("14:00", :alone("Essay of {name}"), day: march(2)))
+  student.send(seminar.waiting(:alone("Thesis of {name}"), note: "Doubt of {name}", day: 2))
   seminar.professor
 }

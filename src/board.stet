@@ -1,4 +1,6 @@
-// What a student sees of office hours: their own visits, and the slots that they could book.
+// What a student sees of office hours: their own visits and waits, and the slots that they could
+// book.
+import time { Date }
 import server/backend { Now, User }
 import server/store
 import ../share/offers { Group, Opening }
@@ -18,12 +20,16 @@ pub data Visit {
   has_started: Bool,
 }
 
-// Both lists are in order of time.
+pub data Waiting { course: CourseCard, day: Date, request: Request, note: Text }
+
+// All but the topics are in order of time.
 pub data Board {
   course: CourseCard,
   topics: List<Topic>,
   openings: List<Opening>,
   visits: List<Visit>,
+  waits: List<Waiting>,
+  days_in_reach: List<Date>,  // those with a slot in reach, whether or not it has room
 }
 
 export query for_course(user: User, db: State, now: Now, course_id: Text) -> Board {
@@ -59,22 +65,26 @@ export query for_course(user: User, db: State, now: Now, course_id: Text) -> Boa
 
   student = access.as_student(db, user, course_id)
   course = courses.card(db, course_id, student.course)
-  slots = student.glimpses(db, db.unfinished_slots(course_id, now))
+  cards = db.unfinished_slots(course_id, now)
+  slots = student.glimpses(db, cards)
   Board {
     course,
     topics: student.course.topics,
     openings: if course.is_paused { [] } else { openings(slots, now) },
     visits: own_visits(slots, course, db.names, now),
+    waits: own_waits(db, student, now),
+    days_in_reach: if course.is_paused { [] } else { days_in_reach(cards, now) },
   }
 }
 
 // The course isn't paused and the slot hasn't started. It's empty, or else has this group and room
 // for the user to join.
 spec fn is_open_to(user: User, db: State, course_id: Str, opening: Opening, now: Moment) -> Bool {
-  Opening { slot, group } = opening
+  Opening { slot, group, is_in_reach } = opening
   state.is_unfinished(db.slots, course_id, slot, now)
     and not db.is_paused(course_id)
     and now < slot.span.starts
+    and is_in_reach == (slot.span.starts >= now + 60m)
     and match (db.booking_in(slot.id), group) {
       (none, none) => true
       (some(booking), some(shown)) => booking.request is :shared(topic)
@@ -134,12 +144,42 @@ export query my_visits(user: User, db: State, now: Now) -> List<Visit> {
   visits.sorted_by(visit => visit.slot.span.starts)
 }
 
+// The user's waits in all of their courses, soonest first.
+export query my_waits(user: User, db: State, now: Now) -> List<Waiting> {
+  course_ids = access.taken_by(db.enrollments, user)
+  waits = course_ids.flat_map(id => own_waits(db, access.as_student(db, user, id), now))
+  waits.sorted_by(wait => wait.day)
+}
+
+fn own_waits(db: State, student: Student, now: Moment) -> List<Waiting> {
+  course = courses.card(db, student.course_id, student.course)
+  waits = student.waits(db, now).sorted_by(wait => wait.day)
+  waits.map(wait => Waiting { course, day: wait.day, request: wait.request, note: wait.note })
+}
+
+fn days_in_reach(slots: [SlotCard], now: Moment) -> List<Date> {
+  claim every day: Date {
+    result.has(day) == any slot in slots { slot.span.day == day and slot.span.is_in_reach(now) }
+  }
+
+  var days = List<Date>()
+  for slot in slots {
+    if slot.span.is_in_reach(now) and days.last() != slot.span.day { days.push(slot.span.day) }
+  }
+
+  days
+}
+
 // A slot that's closed or full is left out, just as if it had never been posted.
 fn openings(slots: [(SlotCard, Glimpse)], now: Moment) -> List<Opening> {
   claim result
     == slots
       .filter(((slot, glimpse)) => is_open(slot, glimpse, now))
-      .map(((slot, glimpse)) => Opening { slot, group: group_in(glimpse) })
+      .map(((slot, glimpse)) => Opening {
+        slot,
+        group: group_in(glimpse),
+        is_in_reach: slot.span.is_in_reach(now),
+      })
 
   // Nobody is offered a slot that has started, or that has no chair left.
   claim every opening in result {
@@ -148,9 +188,10 @@ fn openings(slots: [(SlotCard, Glimpse)], now: Moment) -> List<Opening> {
 
   slots.filter_map(((slot, glimpse)) => {
     if slot.span.starts <= now { return none }
+    is_in_reach = slot.span.is_in_reach(now)
     match glimpse {
-      :empty => some(Opening { slot, group: none })
-      :group(group) if group.size < slot.seats => some(Opening { slot, group })
+      :empty => some(Opening { slot, group: none, is_in_reach })
+      :group(group) if group.size < slot.seats => some(Opening { slot, group, is_in_reach })
       else => none
     }
   })

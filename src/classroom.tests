@@ -15,6 +15,7 @@ import ./sheet { Line }
 import ./slot_changes { Setup }
 import ./topics
 import ./visits
+import ./waiting
 
 pub data Classroom { professor: TestClient, professor_id: Text, id: Text }
 
@@ -88,6 +89,10 @@ pub fn Classroom.booking(
 
 pub fn Classroom.canceling(self, time: Str, request: Request) -> ExportCall<()> {
   Server.visits.cancel(@id, @slot_id(time), Seen.of(request))
+}
+
+pub fn Classroom.waiting(self, request: Request, note: Note = "", day: Int = 1) -> ExportCall<()> {
+  Server.waiting.start(@id, march(day), request, note)
 }
 
 // The booked slots on the professor's sheet, as in "14:00 Rings: Ann, Bo".

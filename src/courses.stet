@@ -66,7 +66,7 @@ export mutation rename(
   title
 }
 
-// Erases a course that's over, with its roster and every note in it.
+// Erases a course that's over, with its roster, its waits and every note in it.
 export mutation delete(user: User, edit db: State, edit tx: Tx, id: Text) {
   _ = access.as_professor(db, user, id)
   for slot_id in db.slots.all_by(it => it.start).under(id).keys() {
@@ -82,6 +82,8 @@ export mutation delete(user: User, edit db: State, edit tx: Tx, id: Text) {
   }
 
   for (_, student_id) in db.enrollments.all().under(id).keys() { db.unenroll(id, student_id) }
+
+  for key in db.waits.all().under(id).keys() { db.waits.remove(key) }
 
   db.courses.remove(id)
 }

@@ -21,7 +21,7 @@ import ./routes
 import ./secrecy  // so that its claims are proved
 import ./state { database }
 
-// Nothing else can look inside a booking or a message.
+// Nothing else can look inside a booking, a wait or a message.
 claim never uses private_rows.read_as except [
   access.as_professor,
   access.as_student,

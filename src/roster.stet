@@ -73,7 +73,7 @@ export mutation remove(user: User, edit db: State, edit tx: Tx, course_id: Text,
   inbox.tell(edit db, edit tx, professor.course, student_id, :removed)
 }
 
-// Takes a student out of a course, and out of its upcoming slots.
+// Takes a student out of a course, and out of its upcoming slots and its waiting list.
 fn withdraw(edit db: State, tx: Tx, student: Student) {
   claim every id: Text {
     not db.is_expected(student.id, student.course_id, id, tx.now)
@@ -94,6 +94,7 @@ fn withdraw(edit db: State, tx: Tx, student: Student) {
     }
   }
 
+  db.set_waits(student.course_id, student.id, [])
   db.unenroll(student.course_id, student.id)
 }
 

@@ -17,6 +17,7 @@ import ./slot_changes
 import ./state { database }
 import ./topics
 import ./visits
+import ./waiting
 
 // To keep one user from filling the server, add `calls_per_tenant` (`stet doc OVERLOAD`).
 pub fn config() -> http.Config {
@@ -40,6 +41,7 @@ pub fn add(edit router: backend.Router) {
   slot_changes.add_routes(edit router)
   topics.add_routes(edit router)
   visits.add_routes(edit router)
+  waiting.add_routes(edit router)
   backend.add_sign_out(edit router, database)
   router.background(() => account_mail.send_codes(database))
   router.background(() => account_mail.send_links(database))

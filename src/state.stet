@@ -1,22 +1,24 @@
 // What the server saves, and the rules that every change has to follow. Rows are held in memory,
 // and each change is synced to a log on disk before the reply is sent.
 part slot_lookups
+part wait_lookups
 
 import calls
 import time { Date }
 import tzdata
 import zone { Zone }
 import server/members
-import server/private_rows { Private }
+import server/private_rows { Private, Reader }
 import server/saved_state
 import server/store
-import ../share/requests { Topic }
+import ../share/requests { Note, Request, Topic }
 import ../share/timetable { Place, Seats, SlotCard, Span, max_minutes }
 import ./booking { Booking, Guest }
 import ./booking_rules
 import ./limit_rules
 import ./roles { Role }
 import ./rules
+import ./wait_rules
 
 // A form shows the message that follows each `where`.
 pub type UserName = Text
@@ -69,6 +71,10 @@ pub SlotIndexes is store.Indexes<Text, Slot> {
   }
 }
 
+// `ends` is when `day` does, in the course's time zone. An older wait's `turn` sorts first. It's
+// never sent to a student, who could count the waits between two of their own.
+pub data Wait { day: Date, ends: Moment, request: Request, note: Note, turn: Text }
+
 pub data Message { course: Text, text: Text, sent: Moment }
 
 pub type SlotTable = store.Table<Text, Slot, store.InMemory, SlotIndexes>
@@ -91,6 +97,9 @@ pub type State {
 
   // The ids of the courses that are paused. See pausing.stet.
   pub paused: store.Table<Text, ()> = store.Table(),
+
+  // By course and student. A row's owner is its course, and nothing on the outside says what for.
+  pub waits: store.Table<(Text, Text), Private<List<Wait>>> = store.Table(),
 }
 
 pub State is store.Tables
@@ -174,7 +183,7 @@ pub State is saved_state.Stored {
   // since the prover doesn't follow one that's in a helper through a mutation's loops.
   fn rules(before: State, after: State, edit tx: saved_state.Tx) {
     // A new table won't compile until it's listed here, as a reminder to give it a rule.
-    State { names, courses, slots, bookings, messages, enrollments, paused } = after
+    State { names, courses, slots, bookings, messages, enrollments, paused, waits } = after
 
     own_name = tx.role >= Role.admin.rank()
       or names.all_changes(before.names, (id, _, _) => id == tx.user_id)
@@ -353,6 +362,16 @@ pub State is saved_state.Stored {
     })
 
     tx.guard_rule("a student with a visit to come is told of a pause, and of its end", pause_told)
+
+    own_wait = waits.all_changes(before.waits, (key, was, now) => {
+      wait_rules.gains_only_own_waits(after, tx, key.0, key.1, was, now)
+    })
+
+    kept_own_wait = tx.keeps_rule(
+      "a student waits only for themselves, in their own course, unless it's paused",
+      own_wait,
+    )
+    proved require kept_own_wait
 
     own_message = messages.all_old_rows(before.messages, message => message.owner == tx.user_id)
     tx.guard_rule("only its student dismisses a message", own_message)

@@ -1,14 +1,14 @@
 // A student books a visit, or cancels one.
 import calls { Seen }
 import server/backend { Tx, User }
-import ../share/offers { paused_reason }
+import ../share/offers { paused_reason, removed_topic_reason }
 import ../share/requests { Note, Request }
 import ../share/timetable { SlotCard }
 import ./access
 import ./board { Visit }
 import ./booking { Booking, Guest }
 import ./limit_rules
-import ./state { State }
+import ./state { State, Wait }
 
 // The slot may have changed since the student saw it. They get it if it still suits their request,
 // so two who pick the same empty slot for the same topic end up sharing it.
@@ -33,6 +33,12 @@ export mutation book(
       and db.bookings.differs_only_at(old db.bookings, slot_id)
   }
 
+  // That ends their wait for this question, and nobody's for any other.
+  claim if succeeds {
+    db.waits_in(course_id, user.id) == other_waits(user, old db, old tx.now, course_id, request)
+      and db.waits.differs_only_at(old db.waits, (course_id, user.id))
+  }
+
   claim if succeeds {
     limit_rules.fits_with_other_visits(db, user.id, slot_id, tx.now)
   }
@@ -41,11 +47,12 @@ export mutation book(
   if db.is_paused(course_id) { fail calls.invalid(paused_reason) }
   slot = db.upcoming_slot(course_id, slot_id, tx.now)
   if request.topic() is some(topic) and not student.course.topics.has(topic) {
-    fail calls.invalid("That topic is no longer on the list. Please pick another.")
+    fail calls.invalid(removed_topic_reason)
   }
 
   visits = board.my_visits(user, db, tx.now)
-  check_other_visits(visits, course_id, slot.card(slot_id), request)
+  waits = student.waits(db, tx.now)
+  check_other_visits(visits, waits, course_id, slot.card(slot_id), request)
 
   // The list has each slot that the student holds, so the limits are true of the rows too.
   prove every id: Text {
@@ -75,6 +82,7 @@ export mutation book(
   }
 
   db.set_booking(course_id, slot_id, booking)
+  db.set_waits(course_id, user.id, waits.filter(wait => wait.request.topic() != request.topic()))
 }
 
 // `held` is the user's visits in all of their courses.
@@ -102,10 +110,12 @@ spec fn may_book(
       and not group.has(user.id)
   }
 
-  is_within_limits = held.count(visit => visit.course.id == course_id) < 3 and every visit in held {
-    (visit.slot.span.ends <= slot.span.starts or slot.span.ends <= visit.slot.span.starts)
-      and not (visit.course.id == course_id and request.is_same_question(visit.request))
-  }
+  awaited = other_waits(user, db, now, course_id, request).size
+  is_within_limits = held.count(visit => visit.course.id == course_id) + awaited < 3
+    and every visit in held {
+      (visit.slot.span.ends <= slot.span.starts or slot.span.ends <= visit.slot.span.starts)
+        and not (visit.course.id == course_id and request.is_same_question(visit.request))
+    }
 
   db.is_enrolled(user.id, course_id)
     and not db.is_paused(course_id)
@@ -115,13 +125,33 @@ spec fn may_book(
     and is_within_limits
 }
 
-fn check_other_visits(held: [Visit], course_id: Str, slot: SlotCard, request: Request) {
+// The user's waits in this course, apart from one for this question.
+spec fn other_waits(
+  user: User,
+  db: State,
+  now: Moment,
+  course_id: Str,
+  request: Request,
+) -> [Wait] {
+  db.waits_in(course_id, user.id)
+    .filter(wait => now < wait.ends)
+    .filter(wait => not request.is_same_question(wait.request))
+}
+
+fn check_other_visits(
+  held: [Visit],
+  waits: [Wait],
+  course_id: Str,
+  slot: SlotCard,
+  request: Request,
+) {
   if held.any(visit => visit.slot.span.overlaps(slot.span)) {
     fail calls.invalid("You already have a visit at that time.")
   }
 
   in_course = held.filter(visit => visit.course.id == course_id).map(visit => visit.request)
-  if request.limit_reached(in_course) is some(reason) { fail calls.invalid(reason) }
+  awaited = waits.map(wait => wait.request)
+  if request.limit_reached(in_course, awaited) is some(reason) { fail calls.invalid(reason) }
 }
 
 // `seen` is what the visit was for, so an old screen can't cancel a later visit in the same slot.

@@ -11,7 +11,9 @@ const days_at_first = 3
 
 pub view OfferList(shown: Board, request: Request, on.booked) {
   live offered = offers_for(shown.openings, request)
-  live refusal = request.limit_reached(shown.visits.map(visit => visit.request))
+  live held = shown.visits.map(visit => visit.request)
+  live awaited = shown.waits.map(wait => wait.request)
+  live refusal = request.limit_reached(@held, @awaited)
   var chosen: Opening? = none
   var note = ""  // This outlasts the dialog, in case the student has to pick another time.
 

@@ -1,0 +1,27 @@
+// Ways to find and save waits. Each Reader is for one course. A wait whose day has ended is never
+// found, and is erased with the next change to its student's row.
+part of state
+
+// Gives the oldest first.
+pub fn State.waits_of(self, reader: Reader, student_id: Str, now: Moment) -> List<Wait> {
+  claim result == @waits_in(reader.owner, student_id).filter(wait => now < wait.ends)
+
+  stored = @waits.get((reader.owner, student_id)) else return []
+  waits = stored.read(reader) else panic("a wait's owner is its course")
+  waits.filter(wait => now < wait.ends)
+}
+
+pub fn State.set_waits(edit self, course_id: Str, student_id: Str, waits: List<Wait>) {
+  claim @waits_in(course_id, student_id) == waits
+
+  if waits.is_empty() {
+    @waits.remove((course_id, student_id))
+  } else {
+    @waits.put((course_id, student_id), Private(course_id, waits))
+  }
+}
+
+// Only a claim can call this, so it needs no Reader. It includes those whose day has ended.
+pub spec fn State.waits_in(self, course_id: Str, student_id: Str) -> [Wait] {
+  wait_rules.saved_waits(@waits.row((course_id, student_id)))
+}

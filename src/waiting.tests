@@ -1,0 +1,129 @@
+import server/scenarios { kill }
+import ../share/timetable { Hours }
+import ./account { joined }
+import ./classroom { Classroom, afternoon, at, march, updates }
+import ./courses
+import ./full_day { FullDay, awaited, wait_until }
+import ./main { play }
+import ./roster
+import ./topics
+
+with scenarios
+
+const too_late = "It's too late to wait for that day."
+const free_time = "There's a free time that day. Please book it."
+
+const at_limit =
+  "You can hold 3 visits and waits at a time in a course. Give one up to add another."
+
+test "a student can wait only for a day that has slots in reach, and none that suits them" {
+  play(() => {
+    FullDay { algebra, bo, ivy, .. } = FullDay.with_no_waits()
+    _ = algebra.post(Hours { ..afternoon(), day: march(2) })
+    bo.send(algebra.canceling("14:00", :shared("Rings")))
+
+    expect ivy.send(algebra.waiting(:private, day: 2)) fails e and e.message == free_time
+    expect ivy.send(algebra.waiting(:shared("Rings"))) fails e and e.message == free_time
+    expect ivy.send(algebra.waiting(:private, day: 3)) fails e and e.message == too_late
+    expect ivy.send(algebra.waiting(:shared("Units"))) fails e and e.message == removed_topic_reason
+    expect joined("Jo").send(algebra.waiting(:private)) fails e and e.kind is :not_found
+
+    ivy.send(algebra.waiting(:alone("Rings"), note: "Part c"))
+    kill()
+    scenarios.start([])
+    shown = ivy.send(Server.board.for_course(algebra.id)).waits
+    expect shown.map(it => (it.day, it.request, it.note)) == [(march(1), :alone("Rings"), "Part c")]
+    expect ivy.send(Server.board.my_waits()) == shown
+  })
+}
+
+test "room that isn't in reach doesn't stop a wait, which can begin an hour before the last slot" {
+  play(() => {
+    FullDay { algebra, bo, hal, ivy, .. } = FullDay.with_no_waits()
+    bo.send(algebra.canceling("14:00", :shared("Rings")))
+    wait_until("13:30")
+    hal.send(algebra.waiting(:shared("Rings")))
+    expect ivy.send(algebra.waiting(:shared("Rings"))) fails e and e.message == too_late
+  })
+}
+
+test "a wait counts as a visit, but its own question can still be booked, which ends it" {
+  play(() => {
+    FullDay { algebra, ann, gus, .. } = FullDay()
+    for topic in ["Ideals", "Units"] {
+      algebra.professor.send(Server.topics.add(algebra.id, topic))
+    }
+
+    _ = algebra.post(Hours { ..afternoon(), day: march(2) })
+
+    expect ann.send(algebra.waiting(:shared("Rings"))) fails e
+      and e.message == "You already have a visit for this. Cancel it to pick another time."
+    for request in [Request.shared("Fields"), :alone("Fields")] {
+      expect gus.send(algebra.waiting(request)) fails e
+        and e.message == "You're already waiting for this. Stop waiting to pick another day."
+    }
+
+    gus.send(algebra.waiting(:shared("Ideals")))
+    gus.send(algebra.waiting(:private))
+    for call in [
+      algebra.waiting(:shared("Units")),
+      algebra.booking("14:00", :shared("Units"), day: march(2)),
+    ] {
+      expect gus.send(call) fails e and e.message == at_limit
+    }
+
+    fields = each(Request.shared("Fields"), Request.alone("Fields"))
+    gus.send(algebra.booking("14:00", fields, day: march(2)))
+    expect awaited(gus) == [:shared("Ideals"), :private] and updates(gus).is_empty()
+    expect gus.send(algebra.waiting(:shared("Units"))) fails e and e.message == at_limit
+  })
+}
+
+test "stopping ends just the wait that the student saw" {
+  play(() => {
+    FullDay { algebra, eve, hal, .. } = FullDay()
+    eve.send(algebra.waiting(:private))
+    expect eve.send(Server.waiting.stop(algebra.id, march(2), :private)) fails e
+      and e.message == "You're no longer waiting for that. Check whether you were given a seat."
+
+    eve.send(Server.waiting.stop(algebra.id, march(1), :shared("Rings")))
+    expect awaited(eve) == [:private] and awaited(hal) == [:shared("Rings")]
+  })
+}
+
+test "a wait lasts until its day ends in the course's time zone, and then doesn't count" {
+  play(() => {
+    algebra = Classroom(zone: "America/Chicago")
+    for topic in ["Rings", "Fields", "Ideals"] {
+      algebra.professor.send(Server.topics.add(algebra.id, topic))
+    }
+
+    _ = algebra.post(Hours { ..afternoon(), until: at("14:15") })
+    _ = algebra.post(Hours { ..afternoon(), day: march(2) })
+    algebra.student("Ann").send(algebra.booking("14:00", :private))
+    bo = algebra.student("Bo")
+    for topic in ["Rings", "Fields", "Ideals"] { bo.send(algebra.waiting(:shared(topic))) }
+    booking = algebra.booking("14:00", :private, day: march(2))
+
+    wait_until("05:59:59", day: 2)
+    expect awaited(bo).size == 3
+    expect bo.send(booking) fails e and e.message == at_limit
+    wait_until("06:00", day: 2)
+    expect awaited(bo).is_empty() and updates(bo).is_empty()
+    bo.send(booking)
+  })
+}
+
+test "leaving a course ends a student's waits for good, and so does deleting it" {
+  play(() => {
+    FullDay { algebra, eve, fay, .. } = FullDay()
+    eve.send(Server.roster.leave(algebra.id))
+    _ = eve.send(Server.roster.join(algebra.code()))
+    expect awaited(eve).is_empty() and updates(eve).is_empty()
+
+    wait_until("15:00")
+    expect awaited(fay) == [:private]
+    algebra.professor.send(Server.courses.delete(algebra.id))
+    expect awaited(fay).is_empty() and updates(fay).is_empty()
+  })
+}
