@@ -8,6 +8,7 @@ import ./limit_rules
 import ./notice { Notice }
 import ./rules { teaches }
 import ./state { Course, Message, Slot, State }
+import ./wait_rules { is_from_list, is_refilled }
 
 pub type Row = Private<Booking>
 
@@ -22,6 +23,13 @@ pub fn sits_in(db: State, student_id: Str, slot_id: Str) -> Bool {
   claim result == db.is_seated(student_id, slot_id)
 
   guests_in(db.bookings.get(slot_id)).any(guest => guest.student_id == student_id)
+}
+
+// A student who leaves a slot may get it back from the waiting list, but that's a new visit.
+pub fn keeps_visit(before: State, after: State, student_id: Str, slot_id: Str) -> Bool {
+  sits_in(before, student_id, slot_id)
+    and sits_in(after, student_id, slot_id)
+    and keeps_topic(before.bookings.get(slot_id), after.bookings.get(slot_id))
 }
 
 // A closed booking begins with one guest, by the `where` on its type.
@@ -66,20 +74,31 @@ pub fn has_seats_to_spare(after: State, slot_id: Str, was: Slot?, now: Slot?) ->
   seats >= (was?.seats else 0) or guests_in(after.bookings.get(slot_id)).size <= seats
 }
 
+// A slot may be filled from the waiting list by the change that posts it.
+fn slot_of(before: State, after: State, slot_id: Str) -> Slot? {
+  if before.slots.get(slot_id) is some(slot) { slot } else { after.slots.get(slot_id) }
+}
+
 pub fn is_by_student_or_professor(
   before: State,
+  after: State,
   tx: Tx,
   slot_id: Str,
   was: Row?,
   now: Row?,
 ) -> Bool {
-  course_id = before.slots.get(slot_id)?.course_id else return false
+  course_id = slot_of(before, after, slot_id)?.course_id else return false
   if now is some(row) and row.owner != course_id { return false }
   if teaches(before, tx, course_id) { return true }
 
+  // The others stay as they were, and anyone after them is from the waiting list.
+  stayers = guests_in(was).filter(guest => guest.student_id != tx.user_id)
+  others = guests_in(now).filter(guest => guest.student_id != tx.user_id)
   before.enrollments.has((course_id, tx.user_id))
-    and guests_in(was).filter(guest => guest.student_id != tx.user_id)
-      == guests_in(now).filter(guest => guest.student_id != tx.user_id)
+    and (stayers.is_empty() or keeps_topic(was, now))
+    and stayers.size <= others.size
+    and others[..stayers.size] == stayers
+    and others[stayers.size..].all(guest => is_from_list(before, after, tx.now, slot_id, guest))
 }
 
 pub fn has_upcoming_seat(db: State, student_id: Str, course_id: Str, time: Moment) -> Bool {
@@ -95,7 +114,7 @@ fn is_being_erased(slot: Slot, after: State, tx: Tx) -> Bool {
 }
 
 pub fn is_in_time(before: State, after: State, tx: Tx, slot_id: Str, now: Row?) -> Bool {
-  slot = before.slots.get(slot_id) else return false
+  slot = slot_of(before, after, slot_id) else return false
   tx.now < slot.span.starts or (now is none and is_being_erased(slot, after, tx))
 }
 
@@ -107,8 +126,12 @@ pub fn arrivals_are_a_group(
   was: Row?,
   now: Row?,
 ) -> Bool {
-  moved =
-    guests_in(now).filter(guest => guest.student_id != tx.user_id and not guests_in(was).has(guest))
+  moved = guests_in(now).filter(guest => {
+    guest.student_id != tx.user_id
+      and not guests_in(was).has(guest)
+      and not is_from_list(before, after, tx.now, slot_id, guest)
+  })
+
   if moved.is_empty() { return true }
 
   (some(slot), some(hosts)) = (before.slots.get(slot_id), opened(was)) else return false
@@ -116,7 +139,7 @@ pub fn arrivals_are_a_group(
     opened(before.bookings.get(source.id)) is some(group)
       and group.request == hosts.request
       and group.guests == moved
-      and not after.bookings.has(source.id)
+      and (not after.bookings.has(source.id) or is_refilled(before, after, tx.now, source.id))
   })
 }
 
@@ -128,22 +151,22 @@ pub fn leavers_are_told(
   was: Row?,
   now: Row?,
 ) -> Bool {
-  slot = before.slots.get(slot_id) else return false
+  slot = slot_of(before, after, slot_id) else return false
   if is_being_erased(slot, after, tx) { return true }
 
   guests_in(was).all(guest => {
     id = guest.student_id
     id == tx.user_id
-      or guests_in(now).has(guest)
+      or (guests_in(now).has(guest) and keeps_topic(was, now))
       or is_told(before, after, tx, slot.course_id, id, fate_of(before, after, tx, slot, id))
   })
 }
 
 pub fn moves_give_notice(before: State, after: State, tx: Tx, slot_id: Str, was: Row?) -> Bool {
-  slot = before.slots.get(slot_id) else return false
+  slot = slot_of(before, after, slot_id) else return false
   guests_in(was).all(guest => {
     id = guest.student_id
-    if id == tx.user_id or sits_in(after, id, slot_id) { return true }
+    if id == tx.user_id or keeps_visit(before, after, id, slot_id) { return true }
     :moved(visit, to, _, _) = fate_of(before, after, tx, slot, id) else return true
     to.starts >= visit.starts or to.starts - tx.now >= 60m
   })
@@ -154,7 +177,10 @@ fn fate_of(before: State, after: State, tx: Tx, lost: Slot, student_id: Str) -> 
   if not after.enrollments.has((lost.course_id, student_id)) { return :removed }
 
   for slot in after.slots_on(lost.course_id, lost.span.day) {
-    if sits_in(after, student_id, slot.id) and not sits_in(before, student_id, slot.id) {
+    guests = guests_in(after.bookings.get(slot.id))
+    guest = guests.first_where(other => other.student_id == student_id) else continue
+    if not sits_in(before, student_id, slot.id)
+        and not is_from_list(before, after, tx.now, slot.id, guest) {
       overlaps_another = not limit_rules.is_only_visit_then(after, student_id, slot.span, tx.now)
       return :moved(lost.span, slot.span, slot.place, overlaps_another)
     }
@@ -173,7 +199,15 @@ pub fn new_place_is_told(
 ) -> Bool {
   slot = now else return true
   was?.place == slot.place or guests_in(after.bookings.get(slot_id)).all(guest => {
-    is_told(before, after, tx, slot.course_id, guest.student_id, :relocated(slot.span, slot.place))
+    is_from_list(before, after, tx.now, slot_id, guest)
+      or is_told(
+        before,
+        after,
+        tx,
+        slot.course_id,
+        guest.student_id,
+        :relocated(slot.span, slot.place),
+      )
   })
 }
 

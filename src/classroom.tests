@@ -4,7 +4,7 @@ import test_tabs { BrowserTab, css }
 import time { Date, TimeOfDay }
 import server/scenarios { Checkpoint, TestClient }
 import ../share/requests { Note, Request }
-import ../share/timetable { Hours, Place }
+import ../share/timetable { Hours, Place, Seats }
 import ./account { joined }
 import ./courses
 import ./inbox
@@ -126,6 +126,12 @@ pub fn emails(name: Str, since: Checkpoint) -> List<Text> {
 
 // Each visit's topic, followed by its marks.
 pub fn marked_visits(tab: BrowserTab) -> List<Text> { tab.texts(css(".visit h3, .visit .badge")) }
+
+pub fn Classroom.set_seats(self, time: Str, seats: Seats) {
+  slot = @line(time).slot
+  was = Setup { place: slot.place, seats: slot.seats }
+  _ = @professor.send(Server.slot_changes.rearrange(@id, slot.id, Edit.of(was, Setup { ..was, seats }), false))
+}
 
 pub fn Classroom.relocate(self, time: Str, place: Place) {
   slot = @line(time).slot

@@ -1,4 +1,5 @@
 // The day that scenes about the waiting list begin with.
+import sim
 import server/scenarios { TestClient, wait }
 import ../share/requests { Request }
 import ../share/timetable { Hours }
@@ -50,5 +51,14 @@ pub fn awaited(student: TestClient) -> List<Request> {
   student.send(Server.board.my_waits()).map(waiting => waiting.request)
 }
 
-// A call takes a millisecond to arrive, so the next one is made at just this time.
-pub fn wait_until(time: Str, day: Int = 1) { wait(march(day).at(at(time)) - Clock.now() - 1ms) }
+// The names of those who are waiting, out of the four who began to.
+pub fn FullDay.still_waiting(self) -> List<Text> {
+  four = [("Eve", @eve), ("Fay", @fay), ("Gus", @gus), ("Hal", @hal)]
+  four.filter(((_, student)) => not awaited(student).is_empty()).map(((name, _)) => Text(name))
+}
+
+// The time is in UTC. Calls then take no time, so they're made at just that moment.
+pub fn wait_until(time: Str, day: Int = 1) {
+  sim.set_max_delay(0ms)
+  wait(march(day).at(at(time)) - Clock.now())
+}

@@ -9,22 +9,20 @@ import ./state { Course, Message, State }
 pub data Update { key id: Text, course: Text, text: Text, sent: Moment }
 
 pub fn tell(edit db: State, edit tx: Tx, course: Course, student_id: Str, notice: Notice) {
-  tell_each(edit db, edit tx, course, Set.of([Text(student_id)]), notice)
+  tell_each(edit db, edit tx, course, [(Text(student_id), notice)])
 }
 
-// These messages share one id, or a gap in the caller's ids would show how many there are.
-pub fn tell_each(
-  edit db: State,
-  edit tx: Tx,
-  course: Course,
-  student_ids: Set<Text>,
-  notice: Notice,
-) {
+// Each notice comes with its student's id. These messages draw just one new id, or a gap in anyone's
+// ids would show how many there are. A student's own are numbered, to keep them apart and in order.
+pub fn tell_each(edit db: State, edit tx: Tx, course: Course, news: [(Text, Notice)]) {
   id = tx.new_id()
-  message = Message { course: course.title, text: notice.text(), sent: tx.now }
-  for student_id in student_ids {
+  var counts = Map<Text, Int>()
+  for (student_id, notice) in news {
+    edit count = counts.get_or_insert(student_id, 0)
+    count += 1
+    message = Message { course: course.title, text: notice.text(), sent: tx.now }
     inbox_mail.queue(edit tx, student_id, message)
-    db.messages.insert((student_id, id), Private(student_id, message))
+    db.messages.insert((student_id, "{id}-{count}"), Private(student_id, message))
   }
 }
 

@@ -3,9 +3,10 @@
 import server/saved_state { Tx }
 import ../share/requests { Request }
 import ../share/timetable { SlotCard, Span }
-import ./booking_rules { Row, opened, sits_in }
+import ./booking_rules { Row, keeps_visit, opened, sits_in }
 import ./rules { teaches }
 import ./state { Slot, State }
+import ./wait_rules { is_from_list }
 
 pub fn arrivals_are_within_limits(
   before: State,
@@ -17,15 +18,17 @@ pub fn arrivals_are_within_limits(
   (some(slot), some(booking)) = (after.slots.get(slot_id), opened(now)) else return true
   booking.guests.all(guest => {
     id = guest.student_id
-    if sits_in(before, id, slot_id) { return true }
+    if keeps_visit(before, after, id, slot_id) { return true }
 
     held = slots_held(after, id, slot.course_id, tx.now)
     requests = held.filter_map(other => opened(after.bookings.get(other.id))?.request)
 
-    // A move may clash with a visit in another course, since refusing it would reveal that visit.
+    // A move or a seat from the list may clash with a visit in another course, since refusing it
+    // would reveal that visit.
+    is_own_choice = id == tx.user_id and not is_from_list(before, after, tx.now, slot_id, guest)
     held.size <= 3
       and requests.count(request => request.topic() == booking.request.topic()) == 1
-      and (id != tx.user_id or is_only_visit_then(after, id, slot.span, tx.now))
+      and (not is_own_choice or is_only_visit_then(after, id, slot.span, tx.now))
   })
 }
 
@@ -41,12 +44,14 @@ pub fn is_only_visit_then(db: State, student_id: Str, span: Span, time: Moment) 
 
 // ## The part that's proved
 
-// If this change is a student's and gives them a seat in the slot, then they're within each limit.
+// If a student books the slot in this change, then they're within each limit.
 pub spec fn books_within_limits(before: State, after: State, tx: Tx, slot_id: Str) -> Bool {
   slot = after.slots.row(slot_id) else return true
   teaches(before, tx, slot.course_id)
     or before.is_seated(tx.user_id, slot_id)
-    or not after.is_seated(tx.user_id, slot_id)
+    or (every guest in after.guests_in(slot_id) {
+      guest.student_id != tx.user_id or is_from_list(before, after, tx.now, slot_id, guest)
+    })
     or fits_with_other_visits(after, tx.user_id, slot_id, tx.now)
 }
 

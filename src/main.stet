@@ -19,6 +19,7 @@ import ./people
 import ./roster
 import ./routes
 import ./secrecy  // so that its claims are proved
+import ./serving
 import ./state { database }
 
 // Nothing else can look inside a booking, a wait or a message.
@@ -28,6 +29,7 @@ claim never uses private_rows.read_as except [
   access.own_message,
   merging.tell_of_move,
   pausing.announce,
+  serving.serve,
   state.State.rules,
 ]
 

@@ -8,6 +8,7 @@ import ./booking_rules { sits_in }
 import ./inbox
 import ./limit_rules
 import ./notice { Notice }
+import ./serving
 import ./sheet { Line }
 import ./state { Course, State }
 
@@ -20,7 +21,8 @@ table explain(refusal: Refusal) -> Str {
   :already_there => "Those students are already in that slot."
 }
 
-// Everyone in `from` moves, or nobody does. Their slot is then empty, for any topic.
+// Everyone in `from` moves, or nobody does. Their slot is then free for any question, and the
+// waiting list has it first.
 export mutation merge(user: User, edit db: State, edit tx: Tx, course_id: Text, seen: Seen<Pair>) {
   spec source = seen.value.from.slot.id
   spec target = seen.value.into.slot.id
@@ -83,6 +85,8 @@ export mutation merge(user: User, edit db: State, edit tx: Tx, course_id: Text, 
   for guest in movers.guests {
     tell_of_move(edit db, edit tx, professor.course, guest.student_id, from.slot, into.slot)
   }
+
+  serving.serve(edit db, edit tx, course_id, professor.course)
 }
 
 // This looks at the student's other courses. The professor mustn't learn of those, so it returns
@@ -100,7 +104,7 @@ fn tell_of_move(
   inbox.tell(edit db, edit tx, course, student_id, news)
 }
 
-fn has_another_visit_during(db: State, student_id: Str, slot: SlotCard, now: Moment) -> Bool {
+pub fn has_another_visit_during(db: State, student_id: Str, slot: SlotCard, now: Moment) -> Bool {
   claim result == any id: Text {
     id != slot.id
       and limit_rules.holds(db, student_id, id, now)

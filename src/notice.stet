@@ -3,11 +3,12 @@
 import ../share/timetable { Place, Span }
 import ./wording { clock, day_and_time }
 
-// Each `visit` is the time that the student had booked.
+// Each `visit` is the time that the student had booked, or has been given from the waiting list.
 pub type Notice =
   | canceled(visit: Span)
   | moved(visit: Span, to: Span, place: Place, overlaps_another: Bool)
   | relocated(visit: Span, place: Place)
+  | seated(visit: Span, place: Place, overlaps_another: Bool)
   | removed
   | paused
   | resumed
@@ -19,8 +20,12 @@ pub fn Notice.text(self) -> Text {
     :moved(visit, to, place, overlaps_another) => {
       news = "Your visit on {day_and_time(visit)} has moved to {clock(to)} "
         + "({place}), to join classmates with the same question."
-      if not overlaps_another { return news }
-      "{news} It now overlaps another of your visits, so please cancel one of them."
+      with_warning(news, overlaps_another)
+    }
+    :seated(visit, place, overlaps_another) => {
+      news = "A seat came free, and you're booked for {day_and_time(visit)} ({place}). "
+        + "Please cancel if you can't come."
+      with_warning(news, overlaps_another)
     }
     :relocated(visit, place) => "Your visit on {day_and_time(visit)} has a new place: {place}"
     :removed => "You were removed from this course, and any upcoming visits were canceled."
@@ -28,4 +33,9 @@ pub fn Notice.text(self) -> Text {
       "Office hours are paused. Your visits are on hold, so please don't come until you hear more."
     :resumed => "Office hours have resumed. Your upcoming visits go ahead as booked."
   }
+}
+
+fn with_warning(news: Str, overlaps_another: Bool) -> Text {
+  if not overlaps_another { return news }
+  "{news} It now overlaps another of your visits, so please cancel one of them."
 }

@@ -38,5 +38,6 @@ fn announce(edit db: State, edit tx: Tx, course_id: Str, course: Course, notice:
     fails nothing {
   upcoming = db.unfinished_slots(course_id, tx.now).filter(slot => tx.now < slot.span.starts)
   guests = upcoming.flat_map(slot => opened(db.bookings.get(slot.id))?.guests else [])
-  inbox.tell_each(edit db, edit tx, course, Set.of(guests.map(guest => guest.student_id)), notice)
+  news = Map.of(guests, guest => (guest.student_id, notice)).map((id, told) => (id, told))
+  inbox.tell_each(edit db, edit tx, course, news)
 }

@@ -5,6 +5,7 @@ import zone
 import server/backend { Now, Tx, User }
 import ../share/timetable { Hours, Minutes, SlotCard, Span, slot_count }
 import ./access
+import ./serving
 import ./state { Slot, State }
 import ./wording
 
@@ -37,6 +38,7 @@ export mutation post(
     db.slots.insert(tx.new_id(), Slot { course_id, span, place: hours.place, seats: hours.seats })
   }
 
+  serving.serve(edit db, edit tx, course_id, professor.course)
   spans.size
 }
 

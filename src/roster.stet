@@ -7,6 +7,7 @@ import ./access { Student }
 import ./account
 import ./courses { CourseCard }
 import ./join_codes
+import ./serving
 import ./state { Course, State }
 import ./inbox
 import ./booking_rules { opened }
@@ -64,13 +65,16 @@ export mutation replace_code(user: User, edit db: State, edit tx: Tx, course_id:
 }
 
 export mutation leave(user: User, edit db: State, edit tx: Tx, course_id: Text) {
-  withdraw(edit db, tx, access.as_student(db, user, course_id))
+  student = access.as_student(db, user, course_id)
+  withdraw(edit db, tx, student)
+  serving.serve(edit db, edit tx, course_id, student.course)
 }
 
 export mutation remove(user: User, edit db: State, edit tx: Tx, course_id: Text, student_id: Text) {
   professor = access.as_professor(db, user, course_id)
   withdraw(edit db, tx, professor.student(db, student_id))
   inbox.tell(edit db, edit tx, professor.course, student_id, :removed)
+  serving.serve(edit db, edit tx, course_id, professor.course)
 }
 
 // Takes a student out of a course, and out of its upcoming slots and its waiting list.

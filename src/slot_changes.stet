@@ -4,6 +4,7 @@ import server/backend { Tx, User }
 import ../share/timetable { Place, Seats }
 import ./access { Professor }
 import ./inbox
+import ./serving
 import ./sheet { Line }
 import ./state { Slot, State }
 
@@ -57,6 +58,7 @@ export mutation rearrange(
     }
   }
 
+  serving.serve(edit db, edit tx, course_id, professor.course)
   setup
 }
 

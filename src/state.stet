@@ -248,8 +248,8 @@ pub State is saved_state.Stored {
     apart = slots.all_changes(before.slots, (_, _, now) => rules.overlaps_only_itself(after, now))
     tx.guard_rule("a professor never has two slots at once", apart)
 
-    closed = bookings.all_changes(before.bookings, (_, was, now) => {
-      booking_rules.stays_closed(was, now)
+    closed = bookings.all_changes(before.bookings, (id, was, now) => {
+      booking_rules.stays_closed(was, now) or wait_rules.is_refilled(before, after, tx.now, id)
     })
 
     kept_closed = tx.keeps_rule(
@@ -258,8 +258,8 @@ pub State is saved_state.Stored {
     )
     proved require kept_closed
 
-    same_topic = bookings.all_changes(before.bookings, (_, was, now) => {
-      booking_rules.keeps_topic(was, now)
+    same_topic = bookings.all_changes(before.bookings, (id, was, now) => {
+      booking_rules.keeps_topic(was, now) or wait_rules.is_refilled(before, after, tx.now, id)
     })
 
     kept_same_topic =
@@ -278,7 +278,7 @@ pub State is saved_state.Stored {
     proved require kept_seats
 
     own_seat = bookings.all_changes(before.bookings, (id, was, now) => {
-      booking_rules.is_by_student_or_professor(before, tx, id, was, now)
+      booking_rules.is_by_student_or_professor(before, after, tx, id, was, now)
     })
 
     kept_own_seat = tx.keeps_rule(

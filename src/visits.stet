@@ -8,6 +8,7 @@ import ./access
 import ./board { Visit }
 import ./booking { Booking, Guest }
 import ./limit_rules
+import ./serving
 import ./state { State, Wait }
 
 // The slot may have changed since the student saw it. They get it if it still suits their request,
@@ -183,6 +184,7 @@ export mutation cancel(
 
   seen.check_unchanged(booking.request)
   db.set_booking(course_id, slot_id, booking.without(user.id))
+  serving.serve(edit db, edit tx, course_id, student.course)
 }
 
 fn not_booked() -> calls.CallError {

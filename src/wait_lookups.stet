@@ -11,6 +11,15 @@ pub fn State.waits_of(self, reader: Reader, student_id: Str, now: Moment) -> Lis
   waits.filter(wait => now < wait.ends)
 }
 
+// All of a course's waits, oldest first. Each comes with its student's id.
+pub fn State.queue(self, reader: Reader, now: Moment) -> List<(Text, Wait)> {
+  waits = @waits.all().under(reader.owner).keys().flat_map(((_, student_id)) => {
+    @waits_of(reader, student_id, now).map(wait => (student_id, wait))
+  })
+
+  waits.sorted_by(row => row.1.turn[..])
+}
+
 pub fn State.set_waits(edit self, course_id: Str, student_id: Str, waits: List<Wait>) {
   claim @waits_in(course_id, student_id) == waits
 
