@@ -21,6 +21,7 @@ import ./routes
 import ./secrecy  // so that its claims are proved
 import ./serving
 import ./state { database }
+import ./wait_endings
 
 // Nothing else can look inside a booking, a wait or a message.
 claim never uses private_rows.read_as except [
@@ -31,6 +32,7 @@ claim never uses private_rows.read_as except [
   pausing.announce,
   serving.serve,
   state.State.rules,
+  wait_endings.end_waits,
 ]
 
 // Nobody gets into a course without its code.

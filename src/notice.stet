@@ -1,7 +1,8 @@
 // All that a student can be told. Others may read it over their shoulder, so there's no room here
 // for a topic or a note.
+import time { Date }
 import ../share/timetable { Place, Span }
-import ./wording { clock, day_and_time }
+import ./wording { clock, day_and_time, long_day }
 
 // Each `visit` is the time that the student had booked, or has been given from the waiting list.
 pub type Notice =
@@ -9,6 +10,7 @@ pub type Notice =
   | moved(visit: Span, to: Span, place: Place, overlaps_another: Bool)
   | relocated(visit: Span, place: Place)
   | seated(visit: Span, place: Place, overlaps_another: Bool)
+  | wait_ended(Date)
   | removed
   | paused
   | resumed
@@ -28,6 +30,7 @@ pub fn Notice.text(self) -> Text {
       with_warning(news, overlaps_another)
     }
     :relocated(visit, place) => "Your visit on {day_and_time(visit)} has a new place: {place}"
+    :wait_ended(day) => "You're no longer on the waiting list for {long_day(day)}."
     :removed => "You were removed from this course, and any upcoming visits were canceled."
     :paused =>
       "Office hours are paused. Your visits are on hold, so please don't come until you hear more."

@@ -7,6 +7,7 @@ import ./inbox
 import ./notice { Notice }
 import ./roles
 import ./state { Course, State, database }
+import ./wait_endings { end_waits }
 
 // An earlier release may have changed accounts without pausing their courses.
 pub fn update_all() {
@@ -28,6 +29,7 @@ pub fn update(edit db: State, edit tx: Tx, professor_id: Str) {
     } else if not is_teaching and not db.is_paused(id) {
       db.paused.put(id, ())
       announce(edit db, edit tx, id, course, :paused)
+      end_waits(edit db, edit tx, id, course, :paused)
     }
   }
 }

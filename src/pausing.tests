@@ -2,11 +2,14 @@ import tasks
 import test_tabs { css }
 import server/members
 import server/saved_state
-import server/scenarios { checkpoint, kill, start, wait }
+import server/scenarios { TestClient, checkpoint, kill, start, wait }
+import ../share/requests { Request }
 import ../share/timetable { Hours }
 import ./account { joined, signed_in }
 import ./board { offered, pick }
-import ./classroom { Classroom, afternoon, emails, march, marked_visits, open_for_booking, updates }
+import ./classroom {
+  Classroom, afternoon, at, emails, march, marked_visits, open_for_booking, updates,
+}
 import ./courses
 import ./main { play, scene_settings }
 import ./people
@@ -230,10 +233,12 @@ test "a course whose professor left before this release is paused, and its stude
 }
 
 // Ids that are made within one millisecond count up. Setting the clock back keeps the store in one.
-test "an admin can't count a paused course's visitors by the gap between two ids" {
+test "an admin can't count a paused course's visitors or waits by the gap between two ids" {
   play(() => {
     (algebra, admin) = (open_for_booking(), signed_in("admin"))
-    var gaps = Set<Int>()
+    _ = algebra.post(Hours { ..afternoon(), day: march(2), until: at("14:15") })
+    algebra.student("Di").send(algebra.booking("14:00", :private, day: march(2)))
+    var gaps = Set<Int>(), students = List<TestClient>()
     for name in ["Ann", "Bo", "Cy"] {
       wait(1m)
       first = admin.send(Server.courses.create("Before", "UTC"))
@@ -244,7 +249,14 @@ test "an admin can't count a paused course's visitors by the gap between two ids
       gaps.add(counters[1] - counters[0])
 
       set_role(algebra, :professor)
-      algebra.student(name).send(algebra.booking("14:00", :shared("Rings")))
+      newcomer = algebra.student(name)
+      newcomer.send(algebra.booking("14:00", :shared("Rings")))
+      students.push(newcomer)
+      for student in students {
+        for request in [Request.private, :alone("Fields")] {
+          student.send(algebra.waiting(request, day: 2))
+        }
+      }
     }
 
     expect gaps.size == 1

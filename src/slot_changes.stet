@@ -7,6 +7,7 @@ import ./inbox
 import ./serving
 import ./sheet { Line }
 import ./state { Slot, State }
+import ./wait_endings { end_waits }
 
 // This is refused if anyone has booked or left since the professor looked.
 export mutation cancel(
@@ -29,6 +30,11 @@ export mutation cancel(
       inbox.tell(edit db, edit tx, professor.course, attendee.id, :canceled(slot.span))
     }
   }
+
+  to_come = db.unfinished_slots(course_id, tx.now).filter(slot => tx.now < slot.span.starts)
+  days = lines.map(line => line.slot.span.day)
+  emptied = days.filter(day => to_come.all(slot => slot.span.day != day))
+  end_waits(edit db, edit tx, course_id, professor.course, :days_canceled(emptied))
 }
 
 pub data Setup { place: Place, seats: Seats }

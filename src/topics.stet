@@ -1,10 +1,11 @@
 // A professor's list of current topics. Changing it never changes a slot that's booked.
 import calls
 import unicode
-import server/backend { Now, User }
+import server/backend { Now, Tx, User }
 import ../share/requests { Topic }
 import ./access { Professor }
 import ./state { State }
+import ./wait_endings { end_waits }
 
 const max_topics = 20
 
@@ -47,10 +48,11 @@ fn as_groups_spell_it(db: State, professor: Professor, topic: Topic, now: Moment
   topic
 }
 
-export mutation remove(user: User, edit db: State, course_id: Text, topic: Topic) {
+export mutation remove(user: User, edit db: State, edit tx: Tx, course_id: Text, topic: Topic) {
   var course = access.as_professor(db, user, course_id).course
   course.topics.retain(other => other != topic)
   db.courses.put(course_id, course)
+  end_waits(edit db, edit tx, course_id, course, :topic_removed(topic))
 }
 
 // Puts `topic` just ahead of `before`, or else last.

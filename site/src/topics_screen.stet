@@ -9,7 +9,7 @@ view TopicsScreen(id: Text) at "/teaching/{id}/topics" in Teaching {
 
   <div class="stack topics">
     <p class="muted">
-      "Students pick from this list, in this order. The narrower a topic is, the more its group has in common. Removing one stops new bookings, and keeps those already made."
+      "Students pick from this list, in this order. The narrower a topic is, the more its group has in common. Removing one stops new bookings and ends its waits, but keeps the visits that are booked."
     </p>
     <form
       class="row"
