@@ -1,6 +1,8 @@
-import server/scenarios { kill }
+import test_tabs { BrowserTab, css }
+import server/scenarios { kill, wait }
 import ../share/timetable { Hours }
 import ./account { joined }
+import ./board { offered, pick }
 import ./classroom { Classroom, afternoon, at, march, updates }
 import ./courses
 import ./full_day { FullDay, awaited, wait_until }
@@ -8,7 +10,7 @@ import ./main { play }
 import ./roster
 import ./topics
 
-with scenarios
+with scenarios, test_tabs
 
 const too_late = "It's too late to wait for that day."
 const free_time = "There's a free time that day. Please book it."
@@ -125,5 +127,110 @@ test "leaving a course ends a student's waits for good, and so does deleting it"
     expect awaited(fay) == [:private]
     algebra.professor.send(Server.courses.delete(algebra.id))
     expect awaited(fay).is_empty() and updates(fay).is_empty()
+  })
+}
+
+fn full_days(tab: BrowserTab) -> List<Text> { tab.texts(css(".full-days button")) }
+
+fn shown_waits(tab: BrowserTab) -> List<Text> { tab.texts(css(".wait p, .wait h3")) }
+
+test "a student is shown the full days with the offers, waits for one, and stops" {
+  play(() => {
+    FullDay { algebra, ivy, .. } = FullDay()
+    _ = algebra.post(Hours { ..afternoon(), day: march(2), until: at("14:15") })
+    tab = algebra.open_board(ivy)
+    pick(tab, "Rings")
+    expect offered(tab) == ["2:00 PM"] and full_days(tab) == ["Wait for Mon, Mar 1"]
+
+    tab.click("Wait for Mon, Mar 1")
+    tab.type("Where are you stuck? (optional)", "Part c")
+    tab.set_network(each(:ok, :lost_reply(1)))
+    tab.click("Join the waiting list")
+    wait(45s)
+    expect shown_waits(tab) == ["Mon, Mar 1", "Rings", "Company is welcome", "Part c"]
+    expect tab.texts(css(".question span")) == ["Rings", "Waiting", "Fields", "Something private"]
+    pick(tab, "Rings")
+    expect offered(tab) == ["2:00 PM"] and full_days(tab).is_empty()
+    expect tab.screen().contains("Booking a time for this ends that wait.")
+
+    tab.visit("/")
+    expect shown_waits(tab) == ["Mon, Mar 1", "Rings", "Algebra", "Company is welcome", "Part c"]
+    tab.click("Stop waiting for Rings")
+    tab.click("Give up my place")
+    expect not tab.is_visible("You're waiting for") and awaited(ivy).is_empty()
+  })
+}
+
+test "the days to wait for follow the question, the clock and the student's limits" {
+  play(() => {
+    FullDay { algebra, ann, bo, ivy, .. } = FullDay.with_no_waits()
+    bo.send(algebra.canceling("14:00", :shared("Rings")))
+    (tab, booked) = (algebra.open_board(ivy), algebra.open_board(ann))
+    pick(booked, "Rings")
+    pick(tab, "Rings")
+    expect full_days(tab).is_empty() and full_days(booked).is_empty()
+    tab.click("Company is welcome")
+    expect offered(tab).is_empty() and full_days(tab) == ["Wait for Mon, Mar 1"]
+    tab.close()
+    booked.close()
+
+    wait_until("13:29:50")
+    later = algebra.open_board(ivy)
+    pick(later, "Rings")
+    expect offered(later) == ["Mon, Mar 1 at 2:00 PM", "1 of 2 seats"]
+    later.click("Wait for Mon, Mar 1")
+    wait(1m)
+    later.click("Join the waiting list")
+    expect later.is_visible(too_late) and full_days(later).is_empty()
+  })
+}
+
+test "a student who is told of a free time as they write keeps their note for booking it" {
+  play(() => {
+    FullDay { algebra, cy, ivy, .. } = FullDay.with_no_waits()
+    tab = algebra.open_board(ivy)
+    pick(tab, "Something private")
+    tab.click("Wait for Mon, Mar 1")
+    tab.type(css("textarea"), "My grade")
+    cy.send(algebra.canceling("14:15", :private))
+    wait(3s)
+    tab.click("Join the waiting list")
+    expect tab.is_visible(free_time)
+
+    tab.click("Back")
+    tab.click("Book Mon, Mar 1 at 2:15 PM")
+    tab.click("Book it")
+    expect algebra.line("14:15").attendees.map(attendee => attendee.note) == ["My grade"]
+  })
+}
+
+test "a student sees only their own wait, and then sees it become a visit" {
+  play(() => {
+    FullDay { algebra, bo, eve, .. } = FullDay()
+    tab = algebra.open_board(eve)
+    expect shown_waits(tab) == ["Mon, Mar 1", "Rings", "Company is welcome", "Part b"]
+    expect ["Fay", "Gus", "Hal", "My grade"].all(secret => not tab.received_text().contains(secret))
+
+    bo.send(algebra.canceling("14:00", :shared("Rings")))
+    wait(3s)
+    expect shown_waits(tab).is_empty()
+    expect tab.texts(css(".visit p, .visit h3"))
+      == ["Mon, Mar 1 at 2:00 PM", "Rings", "Room 4", "With Ann", "Part b"]
+  })
+}
+
+test "a half-written note for a wait isn't left on the device" {
+  play(() => {
+    FullDay { algebra, ivy, .. } = FullDay.with_no_waits()
+    tab = algebra.open_board(ivy)
+    for _ in 0..2 {
+      pick(tab, "Something private")
+      tab.click("Wait for Mon, Mar 1")
+      expect tab.value(css("textarea")) == "" and not tab.screen().contains("My grade")
+      tab.type(css("textarea"), "My grade")
+      wait(3s)
+      tab.reload()
+      wait(3s)
+    }
   })
 }

@@ -32,16 +32,7 @@ pub view BookDialog(
         await on.booked()
       }
     >
-      <div>
-        <label>
-          if request is :private {
-            "What's it about? (optional)"
-          } else {
-            "Where are you stuck? (optional)"
-          }
-          <textarea name="note" value={edit @note} rows="3" autofocus></textarea>
-        </label>
-      </div>
+      <NoteField request={request} note={edit @note}/>
       <p class="muted">
         "Only {course.professor} sees your note."
         if request is :shared(_) { " Classmates in this slot will see your name." }
@@ -54,4 +45,17 @@ pub view BookDialog(
       </footer>
     </form>
   </Dialog>
+}
+
+pub view NoteField(request: Request, edit note: Text) {
+  <div>
+    <label>
+      if request is :private {
+        "What's it about? (optional)"
+      } else {
+        "Where are you stuck? (optional)"
+      }
+      <textarea name="note" value={edit @note} rows="3" autofocus></textarea>
+    </label>
+  </div>
 }

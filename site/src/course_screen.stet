@@ -9,14 +9,14 @@ import ../../src/roster
 import ./layout { Shell }
 import ./offer_list { OfferList }
 import ./slot_parts { hue, zone_label }
-import ./visit_list { VisitList }
+import ./visit_list { VisitList, WaitList }
 
 type Question = about(Topic) | private
 
 action leave(course_id: Text) {
   skip if running
 
-  detail = "Your upcoming visits will be canceled, and you'll need the code to come back."
+  detail = "Your upcoming visits and waits will be canceled, and you'll need the code to come back."
   if await dialog.confirm(
     "Leave this course?",
     detail: detail,
@@ -49,6 +49,7 @@ view CourseScreen(id: Text) at "/courses/{id}" in Shell {
   </header>
   if @shown.course.is_paused { <p class="alert warning" role="status">{paused_reason}</p> }
   <VisitList held={@shown.visits}/>
+  <WaitList waits={@shown.waits}/>
   <div class="steps">
     <div class="stack">
       <h2>"What's your question?"</h2>
@@ -65,7 +66,7 @@ view CourseScreen(id: Text) at "/courses/{id}" in Shell {
         }
       </div>
       if @request is some(request) {
-        <OfferList shown={@shown} request={request} on.booked={@question = none}/>
+        <OfferList shown={@shown} request={request} on.done={@question = none}/>
       } else {
         <p class="empty">
           "Pick a question first. If classmates have the same one, you can share their slot."
@@ -95,6 +96,8 @@ view Questions(shown: Board, edit question: Question?) {
         <span class="title">{topic}</span>
         if shown.visits.any(visit => visit.request.topic() == topic) {
           <span class="badge success">"Booked"</span>
+        } else if shown.waits.any(wait => wait.request.topic() == topic) {
+          <span class="badge warning">"Waiting"</span>
         } else if groups > 0 {
           <span class="badge">{groups.with_noun("group", "groups")}</span>
         }

@@ -1,4 +1,4 @@
-// The first screen lists a person's courses, and the visits that they've booked.
+// The first screen lists a person's courses, and their visits and waits.
 import icons { Icon }
 import ../../src/account
 import ../../src/board
@@ -6,13 +6,14 @@ import ../../src/courses { CourseCard }
 import ./join_course { JoinCourseForm }
 import ./layout { Shell }
 import ./new_course { NewCourseDialog }
-import ./visit_list { VisitList }
+import ./visit_list { VisitList, WaitList }
 
 view Home() at "/" in Shell {
   live me = await Server.account.me()
   live taught = await Server.courses.taught()
   live taken = await Server.courses.taken()
   live held = await Server.board.my_visits()
+  live waits = await Server.board.my_waits()
   var is_creating = false
 
   <title>"Your courses"</title>
@@ -39,6 +40,7 @@ view Home() at "/" in Shell {
     <JoinCourseForm/>
   </div>
   <VisitList held={@held} names_course={true}/>
+  <WaitList waits={@waits} names_course={true}/>
   if @is_creating { <NewCourseDialog on.close={@is_creating = false}/> }
 }
 

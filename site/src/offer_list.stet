@@ -1,29 +1,32 @@
-// The times that a student is offered for their question.
+// The times that a student is offered for their question, and the days that they can wait for.
 import icons { Icon }
 import time { Date }
-import ../../share/offers { Opening, offers_for }
+import ../../share/offers { Opening, first_in_reach, offers_for }
 import ../../share/requests { Request }
 import ../../src/board { Board }
 import ./book_dialog { BookDialog }
 import ./slot_parts { SeatDots, clock, hue, long_day, short_day }
+import ./wait_dialog { WaitDialog }
 
 const days_at_first = 3
 
-pub view OfferList(shown: Board, request: Request, on.booked) {
+pub view OfferList(shown: Board, request: Request, on.done) {
   live offered = offers_for(shown.openings, request)
   live held = shown.visits.map(visit => visit.request)
   live awaited = shown.waits.map(wait => wait.request)
   live refusal = request.limit_reached(@held, @awaited)
   var chosen: Opening? = none
+  var chosen_day: Date? = none
   var note = ""  // This outlasts the dialog, in case the student has to pick another time.
 
   if shown.course.is_paused {
     <p class="empty">"You can pick a time once office hours resume."</p>
   } else if @refusal is some(reason) {
     <p class="empty">{reason}</p>
-  } else if @offered.is_empty() {
-    <p class="empty">"There's no free time for this right now. New slots will show up here."</p>
   } else {
+    if @offered.is_empty() {
+      <p class="empty">"There's no free time for this right now. New slots will show up here."</p>
+    }
     <div class="stack topic-{hue(shown.topics, request.topic())}">
       <Groups
         offered={@offered.filter(offer => offer.group is not none)}
@@ -34,6 +37,7 @@ pub view OfferList(shown: Board, request: Request, on.booked) {
         request={request}
         on.choose={@chosen = value}
       />
+      <FullDays shown={shown} request={request} on.choose={@chosen_day = value}/>
     </div>
   }
   if @chosen is some(chosen) {
@@ -44,8 +48,18 @@ pub view OfferList(shown: Board, request: Request, on.booked) {
       offer={offer}
       request={request}
       note={edit @note}
-      on.booked={on.booked()}
+      on.booked={on.done()}
       on.close={@chosen = none}
+    />
+  }
+  if @chosen_day is some(day) {
+    <WaitDialog
+      course={shown.course}
+      day={day}
+      request={request}
+      note={edit @note}
+      on.joined={on.done()}
+      on.close={@chosen_day = none}
     />
   }
 }
@@ -94,6 +108,28 @@ view EmptySlots(offered: [Opening], request: Request, on.choose: Opening) {
     <button class="ghost" on.click={@shows_all = true}>
       <Icon name={icons.chevron_down}/>"Show later days"
     </button>
+  }
+}
+
+view FullDays(shown: Board, request: Request, on.choose: Date) {
+  live days = shown.days_in_reach.filter(day => first_in_reach(shown.openings, request, day) is none)
+
+  if shown.waits.first_where(wait => wait.request.topic() == request.topic()) is some(wait) {
+    <p class="muted">
+      "You're on the waiting list for {long_day(wait.day)}. Booking a time for this ends that wait."
+    </p>
+  } else if not @days.is_empty() {
+    <hgroup>
+      <h3>"Wait for a seat"</h3>
+      <p>"If one comes free at least an hour ahead, the first in line is booked and emailed."</p>
+    </hgroup>
+    <div class="row full-days">
+      for day in @days key day {
+        <button on.click={on.choose(day)}>
+          <Icon name={icons.hourglass}/>"Wait for {short_day(day)}"
+        </button>
+      }
+    </div>
   }
 }
 

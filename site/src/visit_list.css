@@ -6,11 +6,13 @@
   padding: 0;
 }
 
-.visit { display: flex; align-items: start; gap: 0.5rem; margin: 0; padding: 1rem; border-radius: var(--radius); background: var(--selected) }
-.visit > div { display: grid; flex: 1; gap: 0.2rem; overflow-wrap: anywhere }
-.visit h3 { margin: 0 0 0.3rem; font-size: 1.15rem }
-.visit p { display: flex; gap: 0.45rem; margin: 0; color: var(--muted-foreground); font-size: 0.9rem }
-.visit p :global(svg) { flex: none; margin-top: 0.15rem }
-.visit .when { color: var(--primary-text); font-weight: 600 }
+:is(.visit, .wait) { display: flex; align-items: start; gap: 0.5rem; margin: 0; padding: 1rem; border-radius: var(--radius); background: var(--selected) }
+:is(.visit, .wait) > div { display: grid; flex: 1; gap: 0.2rem; overflow-wrap: anywhere }
+:is(.visit, .wait) h3 { margin: 0 0 0.3rem; font-size: 1.15rem }
+:is(.visit, .wait) p { display: flex; gap: 0.45rem; margin: 0; color: var(--muted-foreground); font-size: 0.9rem }
+:is(.visit, .wait) p :global(svg) { flex: none; margin-top: 0.15rem }
+:is(.visit, .wait) .when { color: var(--primary-text); font-weight: 600 }
 .visit .badge { justify-self: start; margin-bottom: 0.3rem }
-.visit button { background: var(--card) }
+:is(.visit, .wait) button { background: var(--card) }
+.wait { border: 1px dashed var(--input); background: none }
+.wait button { flex: none }

@@ -1,10 +1,11 @@
-// The visits that a student has booked.
+// The visits that a student has booked, and the ones that they're waiting for.
 import calls
 import icons { Icon }
 import locale
 import widgets/dialog
-import ../../src/board { Visit }
+import ../../src/board { Visit, Waiting }
 import ../../src/visits
+import ../../src/waiting
 import ./slot_parts { clock, short_day }
 
 pub view VisitList(held: [Visit], names_course: Bool = false) {
@@ -71,5 +72,54 @@ view VisitCard(visit: Visit, names_course: Bool, overlaps_another: Bool) {
         "Cancel"
       </button>
     }
+  </li>
+}
+
+pub view WaitList(waits: [Waiting], names_course: Bool = false) {
+  if waits.is_empty() { return }
+  <div class="stack">
+    <h2>"You're waiting for"</h2>
+    <ul class="visits">
+      for wait in waits key "{wait.course.id} {wait.request.topic() else ""}" {
+        <WaitCard wait={wait} names_course={names_course}/>
+      }
+    </ul>
+  </div>
+}
+
+view WaitCard(wait: Waiting, names_course: Bool) {
+  live subject = Text(wait.request.topic() else "Private visit")
+
+  <li class="wait">
+    <div>
+      <p class="when">{short_day(wait.day)}</p>
+      <h3>{@subject}</h3>
+      if names_course {
+        <p><Icon name={icons.book_open}/>{wait.course.title}</p>
+      }
+      if wait.request is :shared(_) {
+        <p><Icon name={icons.users}/>"Company is welcome"</p>
+      } else {
+        <p><Icon name={icons.lock}/>"Just you and {wait.course.professor}"</p>
+      }
+      if not wait.note.is_blank() { <p><Icon name={icons.message_square}/>{wait.note}</p> }
+    </div>
+    <button
+      class="small"
+      aria-label="Stop waiting for {@subject}"
+      on.click={
+        if await dialog.confirm(
+          "Stop waiting for {short_day(wait.day)}?",
+          detail: "If you wait again, you'll be last in line.",
+          accept: "Give up my place",
+          decline: "Keep waiting",
+          is_destructive: true,
+        ) {
+          await Server.waiting.stop(wait.course.id, wait.day, wait.request)
+        }
+      }
+    >
+      "Stop waiting"
+    </button>
   </li>
 }
