@@ -54,6 +54,9 @@ pub fn Professor.booking(self, db: State, slot_id: Str) -> Booking? {
   read_booking(db, @reader, slot_id)
 }
 
+// Gives the oldest first, and each with its student's id.
+pub fn Professor.waits(self, db: State, now: Moment) -> List<(Text, Wait)> { db.queue(@reader, now) }
+
 // A professor can act for one of their students, so as to remove them.
 pub fn Professor.student(self, db: State, id: Str) -> Student {
   if not db.enrollments.has((@course_id, id)) {

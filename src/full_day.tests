@@ -5,6 +5,7 @@ import ../share/requests { Request }
 import ../share/timetable { Hours }
 import ./board
 import ./classroom { Classroom, afternoon, at, march }
+import ./sheet
 import ./topics
 
 pub data FullDay {
@@ -51,10 +52,10 @@ pub fn awaited(student: TestClient) -> List<Request> {
   student.send(Server.board.my_waits()).map(waiting => waiting.request)
 }
 
-// The names of those who are waiting, out of the four who began to.
+// The names on today's waiting list, in order.
 pub fn FullDay.still_waiting(self) -> List<Text> {
-  four = [("Eve", @eve), ("Fay", @fay), ("Gus", @gus), ("Hal", @hal)]
-  four.filter(((_, student)) => not awaited(student).is_empty()).map(((name, _)) => Text(name))
+  shown = @algebra.professor.send(Server.sheet.for_day(@algebra.id, march(1)))
+  shown.waits.map(wait => wait.student.name)
 }
 
 // The time is in UTC. Calls then take no time, so they're made at just that moment.

@@ -152,7 +152,7 @@ test "a student who waits again goes last" {
     day.eve.send(Server.waiting.stop(day.algebra.id, march(1), :shared("Rings")))
     day.eve.send(day.algebra.waiting(:shared("Rings")))
     day.bo_cancels()
-    expect day.still_waiting() == ["Eve", "Fay", "Gus"]
+    expect day.still_waiting() == ["Fay", "Gus", "Eve"]
   })
 }
 

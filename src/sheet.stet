@@ -13,12 +13,15 @@ pub type Phase = upcoming | under_way | over
 // An empty slot has no `request`.
 pub data Line { slot: SlotCard, phase: Phase, request: Request?, attendees: List<Attendee> }
 
+pub data Waiter { student: Attendee, request: Request }
+
 pub data Merge { from_id: Text, into_id: Text }
 
 pub data Sheet {
   day: Date,
   today: Date,
   lines: List<Line>,
+  waits: List<Waiter>,  // oldest first
   merges: List<Merge>,  // each way that one of these groups could move into another
   earlier: Date?,       // the last day before this one that has slots
   days: List<Date>,     // this day, and each from today on that has slots
@@ -40,10 +43,18 @@ export query for_day(user: User, db: State, now: Now, course_id: Text, day: Date
     day: shown,
     today,
     lines,
+    waits: waiters(db, professor, shown, now),
     merges,
     earlier: db.day_before(course_id, shown),
     days: days.sorted(),
   }
+}
+
+fn waiters(db: State, professor: Professor, day: Date, now: Moment) -> List<Waiter> {
+  professor.waits(db, now).filter(((_, wait)) => wait.day == day).map(((id, wait)) => {
+    student = Attendee { id, name: account.name_of(db, id), note: wait.note }
+    Waiter { student, request: wait.request }
+  })
 }
 
 fn possible_merges(db: State, professor: Professor, lines: [Line], now: Moment) -> List<Merge> {

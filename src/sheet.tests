@@ -1,8 +1,11 @@
 import test_tabs { BrowserTab, css }
 import server/scenarios { becomes_true, wait }
+import ../share/timetable { Hours }
 import ./account { sign_in_by_form }
-import ./classroom { Classroom, open_for_booking }
+import ./classroom { Classroom, afternoon, at, march, open_for_booking }
+import ./full_day { FullDay }
 import ./main { play }
+import ./waiting
 
 with scenarios
 
@@ -188,5 +191,57 @@ test "details that an earlier release hid stay hidden, until the professor shows
     tab.click("Hide private details")
     tab.reload()
     expect tab.texts(css(".name")) == ["Bo"]
+  })
+}
+
+fn waiting_list(tab: BrowserTab) -> Text {
+  parts = ["h3", ".badge", ".name", ".note"].map(part => ".waiter {part}").join(", ")
+  tab.texts(css(parts)).join(" | ")
+}
+
+test "the sheet lists the day's waits in order and counts them, and can hide the private ones"
+    with test_tabs {
+  play(() => {
+    FullDay { algebra, ann, ivy, .. } = FullDay()
+    _ = algebra.post(Hours { ..afternoon(), day: march(2), until: at("14:15") })
+    ann.send(algebra.booking("14:00", :private, day: march(2)))
+    ivy.send(algebra.waiting(:alone("Rings"), day: 2))
+
+    tab = algebra.open_sheet()
+    expect waiting_list(tab)
+      == "Rings | Eve | Part b | Private visit | Only you see this | Fay | My grade | "
+        + "Fields | Gus | Rings | Hal"
+    expect tab.texts(css(".tally")) == ["2 for Rings", "1 for Fields", "1 other"]
+    tab.click("Tue, Mar 2")
+    expect waiting_list(tab) == "Rings | No company | Ivy"
+    expect tab.texts(css(".tally")) == ["1 other"]
+
+    tab.click("Today")
+    tab.click("Hide private details")
+    expect waiting_list(tab) == "Rings | Eve | Waiting | Fields | Gus | Rings | Hal"
+    expect tab.texts(css(".tally")) == ["2 for Rings", "1 for Fields", "1 other"]
+    expect ["Fay", "Private", "Part b", "My grade"].all(secret => not tab.screen().contains(secret))
+  })
+}
+
+test "with private details hidden, the screen is the same whoever has a closed wait, and why"
+    with test_tabs {
+  play(() => {
+    FullDay { algebra, gus, ivy, .. } = FullDay.with_no_waits()
+    tab = algebra.open_sheet()
+    expect not tab.is_visible("Waiting list")
+    tab.click("Hide private details")
+
+    var seen = List<(Text, Text?)>()
+    for student in [gus, ivy] {
+      for request in [Request.private, :alone("Rings"), :alone("Fields")] {
+        student.send(algebra.waiting(request, note: "Help! ".repeat(seen.size)))
+        tab.reload()
+        seen.push((tab.screen(), tab.attribute(css(".waiting-list li"), "class")))
+        student.send(Server.waiting.stop(algebra.id, march(1), request))
+      }
+    }
+
+    for shown in seen { expect shown == seen[0] }
   })
 }

@@ -42,7 +42,8 @@ test "removing a topic or pausing ends waits with a message, and removing a stud
 
     admin.send(Server.people.set_disabled(algebra.professor_id, false))
     expect marked_visits(day.ann.open_tab("/")) == ["Rings", "Now"]
-    expect day.still_waiting().is_empty() and updates(day.gus) == [ended]
+    expect [day.eve, day.fay, day.gus, day.hal].all(student => awaited(student).is_empty())
+    expect updates(day.gus) == [ended]
     expect updates(day.eve) == [ended] and emails("Eve", since) == ["Algebra | {ended}"]
     expect updates(day.fay) == [ended] and emails("Fay", since) == ["Algebra | {ended}"]
     expect updates(day.hal)

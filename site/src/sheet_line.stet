@@ -30,7 +30,7 @@ pub view SheetLine(course_id: Str, line: Line, targets: [Line], current_topics: 
   </li>
 }
 
-view Person(attendee: Attendee) {
+pub view Person(attendee: Attendee) {
   <div class="attendee">
     <Avatar class="initials" name={attendee.name}/>
     <span>

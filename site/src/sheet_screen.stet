@@ -9,6 +9,7 @@ import ./cancel_slots { CancelSlotsDialog }
 import ./discretion { DiscretionSwitch }
 import ./post_hours { PostHoursDialog }
 import ./sheet_line { SheetLine }
+import ./sheet_waits { SheetWaits }
 import ./slot_parts { long_day, short_day }
 import ./teaching_layout { Teaching }
 
@@ -103,6 +104,7 @@ view Day(course_id: Str, shown: Sheet, current_topics: [Text]) {
       </ol>
       <Totals lines={shown.lines}/>
     </div>
+    <SheetWaits waits={shown.waits} current_topics={current_topics}/>
   }
 }
 
