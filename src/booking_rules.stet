@@ -17,7 +17,7 @@ pub fn opened(row: Row?) -> Booking? {
   stored.read(private_rows.read_as(stored.owner))
 }
 
-fn guests_in(row: Row?) -> List<Guest> { opened(row)?.guests else [] }
+pub fn guests_in(row: Row?) -> List<Guest> { opened(row)?.guests else [] }
 
 pub fn sits_in(db: State, student_id: Str, slot_id: Str) -> Bool {
   claim result == db.is_seated(student_id, slot_id)
@@ -231,7 +231,7 @@ pub fn pause_is_told(before: State, after: State, tx: Tx, course_id: Str) -> Boo
 
 // This change has saved a message that the student can read, from this course, which says just
 // that.
-fn is_told(
+pub fn is_told(
   before: State,
   after: State,
   tx: Tx,

@@ -5,7 +5,7 @@ import ./booking { booking_of }
 import ./classroom { at, march }
 import ./rules { broken_rule, course_of, sample_state, slot_at }
 
-fn force(edit db: State, slot_id: Str, request: Request, student_ids: [Str]) {
+pub fn force(edit db: State, slot_id: Str, request: Request, student_ids: [Str]) {
   db.bookings.put(slot_id, Private("algebra", booking_of(request, student_ids)))
 }
 
@@ -74,7 +74,7 @@ test "once a slot has started, who is in it can't change" {
     == "once a slot has started, who is in it can't change"
 }
 
-fn tell(
+pub fn tell(
   edit db: State,
   student_id: Str,
   notice: Notice,

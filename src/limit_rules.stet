@@ -6,7 +6,7 @@ import ../share/timetable { SlotCard, Span }
 import ./booking_rules { Row, keeps_visit, opened, sits_in }
 import ./rules { teaches }
 import ./state { Slot, State }
-import ./wait_rules { is_from_list }
+import ./wait_rules { current_waits, is_from_list, new_waits }
 
 pub fn arrivals_are_within_limits(
   before: State,
@@ -20,16 +20,26 @@ pub fn arrivals_are_within_limits(
     id = guest.student_id
     if keeps_visit(before, after, id, slot_id) { return true }
 
-    held = slots_held(after, id, slot.course_id, tx.now)
-    requests = held.filter_map(other => opened(after.bookings.get(other.id))?.request)
-
     // A move or a seat from the list may clash with a visit in another course, since refusing it
     // would reveal that visit.
     is_own_choice = id == tx.user_id and not is_from_list(before, after, tx.now, slot_id, guest)
-    held.size <= 3
-      and requests.count(request => request.topic() == booking.request.topic()) == 1
+    fits_in_course(after, id, slot.course_id, booking.request, tx.now)
       and (not is_own_choice or is_only_visit_then(after, id, slot.span, tx.now))
   })
+}
+
+pub fn new_waits_are_within_limits(before: State, after: State, tx: Tx, course_id: Str, student_id: Str) -> Bool {
+  new_waits(before, after, course_id, student_id).all(wait => {
+    fits_in_course(after, student_id, course_id, wait.request, tx.now)
+  })
+}
+
+// The student has at most three visits and waits there, and just one for this question.
+fn fits_in_course(db: State, student_id: Str, course_id: Str, request: Request, time: Moment) -> Bool {
+  held = slots_held(db, student_id, course_id, time)
+  requests = held.filter_map(slot => opened(db.bookings.get(slot.id))?.request)
+    + current_waits(db, course_id, student_id, time).map(wait => wait.request)
+  requests.size <= 3 and requests.count(other => other.topic() == request.topic()) == 1
 }
 
 fn slots_held(db: State, student_id: Str, course_id: Str, time: Moment) -> List<SlotCard> {

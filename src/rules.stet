@@ -33,6 +33,7 @@ pub fn overlaps_only_itself(after: State, now: Slot?) -> Bool {
 // That covers its bookings too, since a slot can't be removed while it has one.
 pub fn has_no_rows_left(after: State, course_id: Str) -> Bool {
   after.enrollments.count_under(course_id) == 0
+    and after.waits.count_under(course_id) == 0
     and after.slots.all_by(it => it.start).under(course_id).count() == 0
 }
 

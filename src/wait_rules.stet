@@ -2,8 +2,11 @@
 // in main.stet lists who may use them.
 import server/private_rows { Private }
 import server/saved_state { Tx }
-import ./booking { Guest }
-import ./booking_rules { opened }
+import ../share/timetable { SlotCard }
+import ./booking { Booking, Guest }
+import ./booking_rules { guests_in, is_told, keeps_visit, opened }
+import ./limit_rules
+import ./notice { Notice }
 import ./state { State, Wait }
 
 // One student's waits in one course.
@@ -13,6 +16,15 @@ pub fn saved_waits(row: Row?) -> List<Wait> {
   stored = row else return []
   waits = stored.read(private_rows.read_as(stored.owner)) else return []
   waits
+}
+
+pub fn current_waits(db: State, course_id: Str, student_id: Str, time: Moment) -> List<Wait> {
+  saved_waits(db.waits.get((course_id, student_id))).filter(wait => time < wait.ends)
+}
+
+pub fn new_waits(before: State, after: State, course_id: Str, student_id: Str) -> List<Wait> {
+  earlier = saved_waits(before.waits.get((course_id, student_id)))
+  saved_waits(after.waits.get((course_id, student_id))).filter(wait => not earlier.has(wait))
 }
 
 // The guest was waiting for this slot's day and question, with this note, and has an hour's notice.
@@ -47,4 +59,128 @@ pub fn gains_only_own_waits(
     or (student_id == tx.user_id
       and after.enrollments.has((course_id, student_id))
       and not after.is_paused(course_id))
+}
+
+// The student is in the course, it isn't paused, and each topic that they wait for is current.
+pub fn may_go_on_waiting(after: State, tx: Tx, course_id: Str, student_id: Str) -> Bool {
+  current_waits(after, course_id, student_id, tx.now).all(wait => {
+    topics = after.courses.get(course_id)?.topics else return false
+    after.enrollments.has((course_id, student_id))
+      and not after.is_paused(course_id)
+      and (wait.request.topic() is none or topics.any(topic => topic == wait.request.topic()))
+  })
+}
+
+pub fn all_may_go_on_waiting(after: State, tx: Tx, course_id: Str) -> Bool {
+  after.waits.all().under(course_id).keys().all(key => may_go_on_waiting(after, tx, key.0, key.1))
+}
+
+// ## Who gets a seat
+
+fn has_room_for(wait: Wait, slot: SlotCard, booking: Booking?) -> Bool {
+  group = booking else return true
+  wait.request is :shared(_) and group.request == wait.request and group.guests.size < slot.seats
+}
+
+fn slots_in_reach(db: State, course_id: Str, time: Moment) -> List<SlotCard> {
+  db.unfinished_slots(course_id, time).filter(slot => slot.span.starts - time >= 60m)
+}
+
+pub fn new_waits_are_for_full_days(
+  before: State,
+  after: State,
+  tx: Tx,
+  course_id: Str,
+  student_id: Str,
+) -> Bool {
+  new_waits(before, after, course_id, student_id).all(wait => {
+    slots = slots_in_reach(after, course_id, tx.now).filter(slot => slot.span.day == wait.day)
+    not slots.is_empty()
+      and slots.all(slot => not has_room_for(wait, slot, opened(after.bookings.get(slot.id))))
+  })
+}
+
+// The slot is new, has more seats, or has lost a student.
+fn has_new_room(before: State, after: State, slot_id: Str) -> Bool {
+  slot = after.slots.get(slot_id) else return false
+  slot.seats > (before.slots.get(slot_id)?.seats else 0)
+    or guests_in(before.bookings.get(slot_id))
+      .any(guest => not keeps_visit(before, after, guest.student_id, slot_id))
+}
+
+// One change may make room in hundreds of slots, and their course's list is only read once.
+pub fn courses_with_new_room(before: State, after: State) -> List<Text> {
+  var slot_ids = List<Text>()
+  _ = after.slots.all_changes(before.slots, (id, _, _) => {
+    slot_ids.push(id)
+    true
+  })
+
+  _ = after.bookings.all_changes(before.bookings, (id, _, _) => {
+    slot_ids.push(id)
+    true
+  })
+
+  roomier = slot_ids.filter(id => has_new_room(before, after, id))
+  Set.of(roomier.filter_map(id => after.slots.get(id)?.course_id)).into_list()
+}
+
+// No slot in reach has room for a wait that's left, or gave a later wait a seat that would suit it.
+pub fn list_is_served(before: State, after: State, tx: Tx, course_id: Str) -> Bool {
+  keys = after.waits.all().under(course_id).keys()
+  left = keys.flat_map(key => current_waits(after, key.0, key.1, tx.now))
+  left.is_empty() or slots_in_reach(after, course_id, tx.now).all(slot => {
+    booking = opened(after.bookings.get(slot.id))
+    turns = (booking?.guests else []).map(guest => {
+      waits = current_waits(before, course_id, guest.student_id, tx.now)
+      waits.first_where(wait => wait.request == booking?.request)?.turn else ""
+    })
+
+    // The first in a slot found it empty, which suits any wait. Those after them joined its topic.
+    (first_turn, last_turn) = (turns.first() else "", turns.max() else "")
+    left.all(wait => {
+      wait.day != slot.span.day
+        or not (has_room_for(wait, slot, booking)
+          or wait.turn < first_turn
+          or (wait.turn < last_turn and wait.request == booking?.request))
+    })
+  })
+}
+
+// ## Who is told
+
+pub fn newcomers_are_told(before: State, after: State, tx: Tx, slot_id: Str) -> Bool {
+  slot = after.slots.get(slot_id) else return true
+  guests_in(after.bookings.get(slot_id)).all(guest => {
+    id = guest.student_id
+    has_booked = id == tx.user_id and not has_new_room(before, after, slot_id)
+    if has_booked or not is_from_list(before, after, tx.now, slot_id, guest) { return true }
+
+    overlaps_another = not limit_rules.is_only_visit_then(after, id, slot.span, tx.now)
+    news = Notice.seated(slot.span, slot.place, overlaps_another)
+    is_told(before, after, tx, slot.course_id, id, news)
+  })
+}
+
+// A student needn't be told of a wait that they end, or that ends as they're taken off the roster.
+pub fn ended_waits_are_told(
+  before: State,
+  after: State,
+  tx: Tx,
+  course_id: Str,
+  student_id: Str,
+) -> Bool {
+  if student_id == tx.user_id or not after.enrollments.has((course_id, student_id)) { return true }
+
+  left = current_waits(after, course_id, student_id, tx.now)
+  current_waits(before, course_id, student_id, tx.now).all(wait => {
+    guest = Guest { student_id, note: wait.note }
+    left.has(wait)
+      or is_told(before, after, tx, course_id, student_id, :wait_ended(wait.day))
+      or after.slots_on(course_id, wait.day).any(slot => {
+        opened(after.bookings.get(slot.id)) is some(booking)
+          and booking.request == wait.request
+          and booking.guests.has(guest)
+      })
+  })
 }

@@ -1,9 +1,10 @@
 // These break each rule about the waiting list on purpose, as rules.tests does the others.
 import ../share/requests { Request }
 import ./booking { booking_of }
+import ./booking_rules { force, tell }
 import ./classroom { at, march }
-import ./rules { broken_rule, course_of, sample_state }
-import ./state { Course }
+import ./rules { broken_rule, course_of, sample_state, slot_at }
+import ./state { Course, Slot }
 
 fn wait_for(request: Request, turn: Str) -> Wait {
   Wait { day: march(1), ends: march(2).start_of_day(), request, note: "", turn }
@@ -43,4 +44,134 @@ test "a student waits only for themselves, in their own course, unless it's paus
   paused.paused.put("algebra", ())
   expect broken_rule(paused, "ed", Moment.epoch(), db => db.set_waits("algebra", "ed", waits))
     == rule
+}
+
+// Seats these students from the list, and tells them.
+fn seat(edit db: State, slot_id: Str, request: Request, student_ids: [Str], time: Str = "09:00") {
+  force(edit db, slot_id, request, student_ids)
+  for id in student_ids {
+    db.set_waits("algebra", id, [])
+    tell(edit db, id, :seated(slot_at(slot_id).span, "Room 4", false), time: time)
+  }
+}
+
+const in_order = "room in reach goes to the oldest waits that it suits"
+
+test "nobody is left waiting while a slot in reach suits them, however the room appeared" {
+  time = each("13:00", "13:15:01")
+  expected = if time == "13:00" { in_order } else { "allowed" }
+  expect verdict("ann", time: time, db => db.bookings.remove("14:00")) == expected
+  expect verdict("noether", time: time, db => db.slots.put("14:00", slot_at("14:00"))) == expected
+  expect verdict("noether", db => db.slots.put("15:00", slot_at("15:00"))) == in_order
+  expect verdict("bo", db => seat(edit db, "14:15", :shared("Rings"), ["cy"])) == in_order
+  expect verdict("bo", db => seat(edit db, "14:15", :shared("Rings"), ["cy", "di"])) == "allowed"
+}
+
+test "nobody loses a seat to someone who asked later" {
+  winner = each("cy", "di")
+  on_joining = verdict("noether", db => {
+    db.slots.put("14:00", Slot { ..slot_at("14:00"), seats: 2 })
+    seat(edit db, "14:00", :shared("Rings"), [winner])
+    force(edit db, "14:00", :shared("Rings"), ["ann", winner])
+  })
+
+  expect on_joining == if winner == "cy" { "allowed" } else { in_order }
+
+  var before = full_state()
+  before.set_waits("algebra", "ed", [wait_for(:private, if winner == "cy" { "3" } else { "0" })])
+  on_emptying = broken_rule(before, "bo", march(1).at(at("09:00")), db => {
+    seat(edit db, "14:15", :private, ["ed"])
+  })
+
+  expect (on_emptying is none) == (winner == "di")
+}
+
+test "nobody is seated from the list without having asked for just that, an hour ahead" {
+  user_id = each("ann", "noether")
+  rule = "a shared slot keeps its topic until its last student leaves"
+  expect verdict(user_id, db => seat(edit db, "14:00", :alone("Rings"), ["cy"])) == rule
+  expect verdict(user_id, db => seat(edit db, "14:00", :shared("Fields"), ["cy"])) == rule
+
+  for (id, time) in [("cy", "13:00"), ("cy", "13:00:01"), ("ed", "13:00")] {
+    outcome = verdict(user_id, time: time, db => {
+      seat(edit db, "14:00", :shared("Rings"), [id], time: time)
+      tell(edit db, "ann", :canceled(slot_at("14:00").span), time: time)
+    })
+
+    expect (outcome == "allowed") == (id == "cy" and time == "13:00")
+  }
+}
+
+test "a wait doesn't let anyone into a private visit, or let a student take another's seat" {
+  expect verdict(each("cy", "noether"), db => seat(edit db, "14:15", :shared("Rings"), [
+    "bo", "cy",
+  ])) == "nobody is added to a private visit, or to a student who wants no company"
+  expect verdict(each("cy", "ed"), db => seat(edit db, "14:15", :shared("Rings"), ["cy", "di"]))
+    == "a student books and cancels only for themselves, in their own course"
+}
+
+test "nobody is seated from the list without being told when and where to come" {
+  span = slot_at("14:00").span
+  right = Notice.seated(span, "Room 4", false)
+  news = each(
+    Notice.seated(span, "Room 4", false),
+    Notice.seated(span, "Library", false),
+    Notice.seated(span, "Room 4", true),
+    Notice.wait_ended(march(1)),
+  )
+
+  outcome = verdict("ann", db => {
+    seat(edit db, "14:00", :shared("Rings"), ["cy"])
+    tell(edit db, "cy", news)
+  })
+
+  rule = "nobody is seated from the list without being told"
+  expect outcome == if news == right { "allowed" } else { rule }
+}
+
+test "nobody loses their place on the list without being told" {
+  rule = "nobody loses their place on the list without being told"
+  expect verdict("cy", db => db.set_waits("algebra", "cy", [])) == "allowed"
+  expect verdict(each("di", "noether"), db => db.set_waits("algebra", "cy", [])) == rule
+
+  day = each(1, 2)
+  outcome = verdict("noether", db => {
+    db.set_waits("algebra", "cy", [])
+    tell(edit db, "cy", :wait_ended(march(day)))
+  })
+
+  expect outcome == if day == 1 { "allowed" } else { rule }
+}
+
+test "a wait ends with its topic, its student's place in the course, or a pause" {
+  rule = "a wait ends with its topic, its student's place in the course, or a pause"
+  expect verdict("noether", db => db.courses.put("algebra", course_of("noether"))) == rule
+  expect verdict("cy", db => db.unenroll("algebra", "cy")) == rule
+  expect verdict("admin", time: "15:00", db => db.paused.put("algebra", ())) == rule
+  expect verdict("ed", db => db.set_waits("algebra", "ed", [wait_for(:alone("Units"), "3")]))
+    == rule
+}
+
+test "a wait counts toward its student's limits" {
+  rule = "a wait counts toward its student's limits"
+  three = [Request.private, :alone("Fields"), :shared("Ideals")].map(it => wait_for(it, "3"))
+  expect verdict("ed", db => db.set_waits("algebra", "ed", three)) == "allowed"
+  expect verdict("ann", db => db.set_waits("algebra", "ann", three)) == rule
+  expect verdict("bo", db => db.set_waits("algebra", "bo", [wait_for(:private, "3")])) == rule
+
+  // A wait that's served has to end.
+  expect verdict("ann", db => force(edit db, "14:00", :shared("Rings"), ["cy"]))
+    == "a student stays within their limits, however they get a seat"
+}
+
+test "a student only waits for a day whose slots in reach don't suit them" {
+  rule = "a student only waits for a day whose slots in reach don't suit them"
+  waits = [wait_for(:private, "3")]
+  expect verdict("ed", time: "13:15:01", db => db.set_waits("algebra", "ed", waits)) == rule
+  expect broken_rule(
+    sample_state(),
+    "ed",
+    Moment.epoch(),
+    db => db.set_waits("algebra", "ed", waits),
+  ) == rule
 }
