@@ -55,7 +55,9 @@ pub fn Professor.booking(self, db: State, slot_id: Str) -> Booking? {
 }
 
 // Gives the oldest first, and each with its student's id.
-pub fn Professor.waits(self, db: State, now: Moment) -> List<(Text, Wait)> { db.queue(@reader, now) }
+pub fn Professor.waits(self, db: State, now: Moment) -> List<(Text, Wait)> {
+  db.queue(@reader, now)
+}
 
 // A professor can act for one of their students, so as to remove them.
 pub fn Professor.student(self, db: State, id: Str) -> Student {

@@ -130,7 +130,9 @@ pub fn marked_visits(tab: BrowserTab) -> List<Text> { tab.texts(css(".visit h3, 
 pub fn Classroom.set_seats(self, time: Str, seats: Seats) {
   slot = @line(time).slot
   was = Setup { place: slot.place, seats: slot.seats }
-  _ = @professor.send(Server.slot_changes.rearrange(@id, slot.id, Edit.of(was, Setup { ..was, seats }), false))
+  _ = @professor.send(
+    Server.slot_changes.rearrange(@id, slot.id, Edit.of(was, Setup { ..was, seats }), false)
+  )
 }
 
 pub fn Classroom.relocate(self, time: Str, place: Place) {

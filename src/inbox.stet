@@ -12,8 +12,9 @@ pub fn tell(edit db: State, edit tx: Tx, course: Course, student_id: Str, notice
   tell_each(edit db, edit tx, course, [(Text(student_id), notice)])
 }
 
-// Each notice comes with its student's id. These messages draw just one new id, or a gap in anyone's
-// ids would show how many there are. A student's own are numbered, to keep them apart and in order.
+// Each notice comes with its student's id. These messages draw just one new id, or a gap in
+// anyone's ids would show how many there are. A student's own are numbered, to keep them apart and
+// in order.
 pub fn tell_each(edit db: State, edit tx: Tx, course: Course, news: [(Text, Notice)]) {
   id = tx.new_id()
   var counts = Map<Text, Int>()

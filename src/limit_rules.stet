@@ -28,14 +28,26 @@ pub fn arrivals_are_within_limits(
   })
 }
 
-pub fn new_waits_are_within_limits(before: State, after: State, tx: Tx, course_id: Str, student_id: Str) -> Bool {
+pub fn new_waits_are_within_limits(
+  before: State,
+  after: State,
+  tx: Tx,
+  course_id: Str,
+  student_id: Str,
+) -> Bool {
   new_waits(before, after, course_id, student_id).all(wait => {
     fits_in_course(after, student_id, course_id, wait.request, tx.now)
   })
 }
 
 // The student has at most three visits and waits there, and just one for this question.
-fn fits_in_course(db: State, student_id: Str, course_id: Str, request: Request, time: Moment) -> Bool {
+fn fits_in_course(
+  db: State,
+  student_id: Str,
+  course_id: Str,
+  request: Request,
+  time: Moment,
+) -> Bool {
   held = slots_held(db, student_id, course_id, time)
   requests = held.filter_map(slot => opened(db.bookings.get(slot.id))?.request)
     + current_waits(db, course_id, student_id, time).map(wait => wait.request)

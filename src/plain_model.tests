@@ -35,6 +35,9 @@ fn Wish.theme(self) -> Theme? {
 pub type Step =
   | book(who: Student, slot: SlotNumber, wish: Wish)
   | cancel_visit(who: Student, slot: SlotNumber)
+  | wait(who: Student, day_of: SlotNumber, wish: Wish)
+  | stop_waiting(who: Student, day_of: SlotNumber, wish: Wish)
+  | post_again(SlotNumber)
   | merge(from: SlotNumber, into: SlotNumber)
   | cancel_slot(SlotNumber)
   | rearrange(slot: SlotNumber, seats: Capacity, room: Room, moves_later_slots: Bool)
@@ -78,10 +81,13 @@ const stops: List<Time> = [(1, -55), (1, 0), (1, 15), (1, 30), (1, 50), (2, -300
 
 pub data Seat { who: Student, slot: Int, wish: Wish }
 
+pub data Wait { who: Student, subject: Subject, day: Int, wish: Wish }
+
 pub data Model {
   now: Time = (1, -300),
   slots: List<Slot> = timetable,
   seats: List<Seat> = [],  // in the order that students sat down
+  waits: List<Wait> = [],  // oldest first
   absent: List<(Student, Subject)> = [],
   removed_topics: List<(Subject, Theme)> = [],
   messages: List<(Student, Text)> = [],
@@ -117,11 +123,35 @@ pub fn Model.is_legal_slot(self, slot: Int) -> Bool {
   })
 }
 
+pub fn Model.is_in_reach(self, slot: Int) -> Bool {
+  @is_upcoming(slot) and @slots[slot].starts >= (@now.0, @now.1 + 60)
+}
+
+// That day's slots in reach, groups first.
+fn Model.reachable(self, wait: Wait) -> List<Int> {
+  that_day = List.filled_by(@slots.size, slot => slot).filter(slot => {
+    @slots[slot].subject == wait.subject and @slots[slot].starts.0 == wait.day
+  })
+
+  that_day.filter(slot => @is_in_reach(slot)).sorted_by(slot => @sitting_in(slot).is_empty())
+}
+
+fn Model.seat_for(self, wait: Wait) -> Seat? {
+  choices = @reachable(wait).map(slot => Seat { who: wait.who, slot, wish: wait.wish })
+  choices.first_where(seat => Model { ..self, seats: @seats + [seat] }.is_legal_slot(seat.slot))
+}
+
+// The student's limits aside.
+pub fn Model.is_full_for(self, wait: Wait) -> Bool {
+  not @is_paused(wait.subject) and not @reachable(wait).is_empty() and @seat_for(wait) is none
+}
+
 fn Model.is_within_limits(self, who: Student) -> Bool {
   Subject.all.all(subject => {
     held = @visits_of(who).filter(seat => @slots[seat.slot].subject == subject)
-    held.size <= 3
-      and held.all(seat => held.count(other => other.wish.theme() == seat.wish.theme()) == 1)
+    awaited = @waits.filter(wait => wait.who == who and wait.subject == subject)
+    themes = held.map(seat => seat.wish.theme()) + awaited.map(wait => wait.wish.theme())
+    themes.size <= 3 and themes.all(theme => themes.count(other => other == theme) == 1)
   })
 }
 
@@ -129,14 +159,47 @@ fn Model.is_within_limits(self, who: Student) -> Bool {
 pub fn Model.after(self, step: Step) -> Model? {
   var next = copy self
   is_legal = next.apply(step)
-    and next.seats.all(seat => next.is_legal_slot(seat.slot) and next.is_within_limits(seat.who))
-  if is_legal { next } else { none }
+    and next.seats.all(seat => next.is_legal_slot(seat.slot))
+    and Student.all.all(who => next.is_within_limits(who))
+  if not is_legal { return none }
+
+  // This follows every step, and starts again from the oldest wait after each seat.
+  while next.waits.find_where(wait => next.seat_for(wait) is not none) is some(position) {
+    next.give_seat(next.waits.remove(position))
+  }
+
+  next
+}
+
+fn Model.give_seat(edit self, wait: Wait) {
+  seat = @seat_for(wait) else panic("a seat was just found")
+  slot = copy @slots[seat.slot]
+  var news = "A seat came free, and you're booked for {date(wait.day)} at {clock(slot.starts)} "
+    + "({slot.room.place}). Please cancel if you can't come."
+  if @is_busy(wait.who, slot) {
+    news += " It now overlaps another of your visits, so please cancel one of them."
+  }
+
+  @messages.push((wait.who, news))
+  @seats.push(seat)
+}
+
+fn Model.end_waits(edit self, subject: Subject, is_ended: fn(Wait) -> Bool) {
+  for wait in @waits.filter(wait => wait.subject == subject and is_ended(wait)) {
+    @messages.push((wait.who, "You're no longer on the waiting list for {date(wait.day)}."))
+    @waits.retain(other => other != wait)
+  }
+}
+
+pub fn Model.wait_for(self, who: Student, day_of: Int, wish: Wish) -> Wait {
+  Wait { who, subject: @slots[day_of].subject, day: @slots[day_of].starts.0, wish }
 }
 
 // The course whose professor takes this step, if a professor does.
 fn Model.taught_in(self, step: Step) -> Subject? {
   match step {
-    :merge(slot, _) | :cancel_slot(slot) | :rearrange(slot, _, _, _) => @slots[slot].subject
+    :merge(slot, _) | :cancel_slot(slot) | :rearrange(slot, _, _, _) | :post_again(slot) =>
+      @slots[slot].subject
     :add_topic(subject, _) | :remove_topic(subject, _) | :remove(_, subject) => subject
     else => none
   }
@@ -153,12 +216,31 @@ fn Model.apply(edit self, step: Step) -> Bool {
         @seats.find_where(seat => seat.who == who and seat.slot == slot) else return false
       )
     }
+    :wait(who, day_of, wish) => {
+      wait = @wait_for(who, day_of, wish)
+      if @absent.has((who, wait.subject)) or not @is_full_for(wait) { return false }
+      if wish.theme() is some(theme) and @removed_topics.has((wait.subject, theme)) { return false }
+      @waits.push(wait)
+    }
+    :stop_waiting(who, day_of, wish) => {
+      _ = @waits.remove(@waits.find(@wait_for(who, day_of, wish)) else return false)
+    }
+    :post_again(slot) => {
+      if not @slots[slot].is_canceled or @slots[slot].starts <= @now { return false }
+      @slots[slot] = timetable[slot]
+    }
     :merge(from, into) => return @merge(from, into)
     :cancel_slot(slot) => {
       if not @is_upcoming(slot) { return false }
       @tell(slot, "was canceled. Please book another time.")
       @seats.retain(seat => seat.slot != slot)
       @slots[slot].is_canceled = true
+      others =
+        List.filled_by(@slots.size, other => other).filter(other => @share_a_sheet(slot, other))
+      if not others.any(other => @is_upcoming(other)) {
+        Slot { subject, starts, .. } = copy @slots[slot]
+        @end_waits(subject, wait => wait.day == starts.0)
+      }
     }
     :rearrange(slot, seats, room, moves_later_slots) => {
       if not @is_upcoming(slot) { return false }
@@ -173,7 +255,10 @@ fn Model.apply(edit self, step: Step) -> Bool {
       if not @removed_topics.has((subject, theme)) { return false }
       @removed_topics.retain(removed => removed != (subject, theme))
     }
-    :remove_topic(subject, theme) => @removed_topics.push((subject, theme))
+    :remove_topic(subject, theme) => {
+      @removed_topics.push((subject, theme))
+      @end_waits(subject, wait => wait.wish.theme() == theme)
+    }
     :join(who, subject) => {
       if @is_paused(subject) { return false }
       @absent.retain(absence => absence != (who, subject))
@@ -188,7 +273,10 @@ fn Model.apply(edit self, step: Step) -> Bool {
     :set_rank(subject, rank) => @set_account(subject, Account { ..@professors[Int(subject)], rank })
     :set_disabled(subject, is_disabled) =>
       @set_account(subject, Account { ..@professors[Int(subject)], is_disabled })
-    :pass_time => @now = stops.first_where(stop => stop > @now) else @now
+    :pass_time => {
+      @now = stops.first_where(stop => stop > @now) else @now
+      @waits = @waits.filter(wait => wait.day >= @now.0)
+    }
     :restart => {}
   }
 
@@ -204,6 +292,10 @@ fn Model.book(edit self, seat: Seat) -> Bool {
   }
 
   if @is_busy(seat.who, slot) { return false }
+
+  @waits.retain(wait => {
+    wait.who != seat.who or wait.subject != slot.subject or wait.wish.theme() != seat.wish.theme()
+  })
 
   @seats.push(seat)
   true
@@ -248,6 +340,7 @@ fn Model.relocate(edit self, slot: Int, room: Room) {
 fn Model.withdraw(edit self, who: Student, subject: Subject) -> Bool {
   if @absent.has((who, subject)) { return false }
   @absent.push((who, subject))
+  @waits.retain(wait => wait.who != who or wait.subject != subject)
   @seats = @seats.filter(seat => {
     seat.who != who or @slots[seat.slot].subject != subject or not @is_upcoming(seat.slot)
   })
@@ -270,6 +363,8 @@ fn Model.set_account(edit self, subject: Subject, account: Account) {
     held = @visits_of(who).filter(seat => @slots[seat.slot].subject == subject)
     if held.any(seat => @is_upcoming(seat.slot)) { @messages.push((who, news)) }
   }
+
+  if not was_paused { @end_waits(subject, _ => true) }
 }
 
 pub fn Model.share_a_sheet(self, one: Int, other: Int) -> Bool {
@@ -282,8 +377,11 @@ fn Model.tell(edit self, slot: Int, news: Str) {
 
 fn Model.tell_one(edit self, seat: Seat, news: Str) {
   starts = @slots[seat.slot].starts
-  day = if starts.0 == 1 { "Monday, March 1" } else { "Tuesday, March 2" }
-  @messages.push((seat.who, "Your visit on {day} at {clock(starts)} {news}"))
+  @messages.push((seat.who, "Your visit on {date(starts.0)} at {clock(starts)} {news}"))
+}
+
+fn date(day: Int) -> Str {
+  if day == 1 { "Monday, March 1" } else { "Tuesday, March 2" }
 }
 
 fn clock(time: Time) -> Text { "2:{time.1.zero_pad(2)} PM" }

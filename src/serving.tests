@@ -2,7 +2,6 @@ import calls { Edit }
 import tasks
 import test_tabs
 import server/scenarios { TestClient, checkpoint, kill, start }
-import ../share/offers { offers_for }
 import ../share/requests { Request }
 import ../share/timetable { Hours }
 import ./board

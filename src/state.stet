@@ -373,13 +373,27 @@ pub State is saved_state.Stored {
     )
     proved require kept_own_wait
 
-    still_valid =
-      waits.all_changes(before.waits, (key, _, _) => wait_rules.may_go_on_waiting(after, tx, key.0, key.1))
-      and enrollments.all_changes(before.enrollments, (key, _, _) => wait_rules.may_go_on_waiting(after, tx, key.0, key.1))
-      and courses.all_changes(before.courses, (id, _, _) => wait_rules.all_may_go_on_waiting(after, tx, id))
-      and paused.all_changes(before.paused, (id, _, _) => wait_rules.all_may_go_on_waiting(after, tx, id))
+    still_valid = waits.all_changes(
+      before.waits,
+      (key, _, _) => wait_rules.may_go_on_waiting(after, tx, key.0, key.1),
+    )
+      and enrollments.all_changes(
+        before.enrollments,
+        (key, _, _) => wait_rules.may_go_on_waiting(after, tx, key.0, key.1),
+      )
+      and courses.all_changes(
+        before.courses,
+        (id, _, _) => wait_rules.all_may_go_on_waiting(after, tx, id),
+      )
+      and paused.all_changes(
+        before.paused,
+        (id, _, _) => wait_rules.all_may_go_on_waiting(after, tx, id),
+      )
 
-    tx.guard_rule("a wait ends with its topic, its student's place in the course, or a pause", still_valid)
+    tx.guard_rule(
+      "a wait ends with its topic, its student's place in the course, or a pause",
+      still_valid,
+    )
 
     waits_fit = waits.all_changes(before.waits, (key, _, _) => {
       limit_rules.new_waits_are_within_limits(before, after, tx, key.0, key.1)
@@ -393,9 +407,8 @@ pub State is saved_state.Stored {
 
     tx.guard_rule("a student only waits for a day whose slots in reach don't suit them", are_full)
 
-    are_served = wait_rules.courses_with_new_room(before, after).all(id => {
-      wait_rules.list_is_served(before, after, tx, id)
-    })
+    are_served = wait_rules.courses_with_new_room(before, after)
+      .all(id => { wait_rules.list_is_served(before, after, tx, id) })
 
     tx.guard_rule("room in reach goes to the oldest waits that it suits", are_served)
 

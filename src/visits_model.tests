@@ -3,22 +3,26 @@
 import calls { Edit, Seen }
 import random
 import server/scenarios { Reply, TestClient, kill, start, wait }
-import ../share/offers { offers_for }
+import ../share/offers { first_in_reach, offers_for }
 import ../share/requests { Request }
 import ../share/timetable { Hours }
 import ./account { signed_in }
-import ./board
+import ./board { Board }
 import ./classroom { Classroom, afternoon, at, march, open_for_booking, updates }
 import ./main { play }
 import ./merging { Pair }
 import ./people
-import ./plain_model { Model, Rank, Room, Seat, SlotNumber, Step, Student, Subject, Theme, Wish }
+import ./plain_model {
+  Model, Rank, Room, Seat, SlotNumber, Step, Student, Subject, Theme, Wait, Wish,
+}
+import ./posting
 import ./roles { Role }
 import ./roster
 import ./sheet { Line }
 import ./slot_changes { Setup }
 import ./topics
 import ./visits
+import ./waiting
 
 const slot_numbers: List<SlotNumber> = [0, 1, 2, 3, 4, 5, 6, 7]
 
@@ -93,6 +97,23 @@ fn School.call(self, model: Model, step: Step) -> Reply? {
       seen = Seen.of(request_for(model.sitting_in(slot).first()?.wish else :private))
       @students[Int(who)].post_call(Server.visits.cancel(course.id, line.slot.id, seen))
     }
+    :wait(who, day_of, wish) => {
+      asked = model.wait_for(who, day_of, wish)
+      course = @courses[Int(asked.subject)]
+      @students[Int(who)].post_call(course.waiting(request_for(wish), "by {who.name}", asked.day))
+    }
+    :stop_waiting(who, day_of, wish) => {
+      asked = model.wait_for(who, day_of, wish)
+      course = @courses[Int(asked.subject)]
+      @students[Int(who)].post_call(
+        Server.waiting.stop(course.id, march(asked.day), request_for(wish))
+      )
+    }
+    :post_again(slot) => {
+      (course, span) = (@courses[Int(model.slots[slot].subject)], @first_lines[slot].slot.span)
+      hours = Hours { ..afternoon(), day: span.day, from: span.from, until: span.from.plus(15m) }
+      course.professor.post_call(Server.posting.post(course.id, hours))
+    }
     :merge(source, target) => {
       ((course, from), (_, into)) = (@find(model, source), @find(model, target))
       course.professor.post_call(Server.merging.merge(course.id, Seen.of(Pair { from, into })))
@@ -141,6 +162,12 @@ fn School.take_step(edit self, edit model: Model, step: Step) {
   }
 
   if expected is some(next) { model = next }
+  if step is :post_again(slot) and expected is not none {
+    span = copy @first_lines[slot].slot.span
+    lines = @courses[Int(model.slots[slot].subject)].lines(span.day)
+    @first_lines[slot] = lines.first_where(line => line.slot.span == span) else panic("it's posted")
+  }
+
   if step is :pass_time {
     due = march(model.now.0).at(at("14:00")) + 1m * model.now.1
     if Clock.now() < due { wait(due - Clock.now()) }
@@ -180,6 +207,12 @@ fn School.check_sheet(self, model: Model, first_slot: Int) {
   )
   expect shown.lines.map(line => @number_of(line.slot.id)) == slots.map(slot => Int(slot))
 
+  day = model.slots[first_slot].starts.0
+  expect shown.waits.map(it => ("{it.student.name}, {it.student.note}", it.request))
+    == model.waits
+      .filter(it => it.subject == subject and it.day == day)
+      .map(it => ("{it.who.first_name}, by {it.who.name}", request_for(it.wish)))
+
   var merges = List<(Int, Int)>()
   for i, line in shown.lines {
     (slot, group) = (model.slots[slots[i]], model.sitting_in(slots[i]))
@@ -208,6 +241,10 @@ fn School.check_student(self, model: Model, who: Student) {
     expect visit.has_started != model.is_upcoming(held[i].slot)
   }
 
+  waits = model.waits.filter(it => it.who == who).sorted_by(it => (it.day, Int(it.subject)))
+  expect student.send(Server.board.my_waits()).map(it => (it.course.id, it.day, it.request))
+    == waits.map(it => (@courses[Int(it.subject)].id, march(it.day), request_for(it.wish)))
+
   for subject in Subject.all { @check_offers(model, who, subject) }
 }
 
@@ -218,7 +255,7 @@ fn School.check_offers(self, model: Model, who: Student, subject: Subject) {
     return
   }
 
-  openings = copy student.send(call).openings
+  Board { openings, days_in_reach, .. } = student.send(call)
   for wish in [Wish.shared(:rings), :shared(:fields), :alone(:rings), :private] {
     fitting = slot_numbers.filter(slot => {
       model.slots[slot].subject == subject
@@ -229,6 +266,9 @@ fn School.check_offers(self, model: Model, who: Student, subject: Subject) {
 
     expect offers_for(openings, request_for(wish)).map(offer => @number_of(offer.slot.id))
       == fitting.sorted_by(slot => model.sitting_in(slot).is_empty()).map(slot => Int(slot))
+    full = days_in_reach.filter(day => first_in_reach(openings, request_for(wish), day) is none)
+    expect full
+      == [1, 2].filter(day => model.is_full_for(Wait { who, subject, day, wish })).map(march)
   }
 }
 
@@ -260,7 +300,17 @@ test "the sheet and the offers match a plain model" (
 
 test "two busy days match a plain model" (seed: u32) with scenarios {
   set_time_limit(5m)
-  compare(busy_days(seed))
+  compare(random_days(seed, List.filled_by(51, kind => kind)))
+}
+
+test "two days with a long waiting list match a plain model" (seed: u32) with scenarios {
+  set_time_limit(5m)
+
+  // Slots mostly fill, are waited for, and are given up. Any other step is rare.
+  common = [0, 8, 8, 8, 18, 18, 18, 21, 26, 29, 48, 48, 48, 48, 48, 50].flat_map(
+    kind => List.filled(16, kind)
+  )
+  compare(random_days(seed, common + List.filled_by(51, kind => kind)))
 }
 
 test "a move onto another visit matches a plain model, whatever became of that visit"
@@ -284,10 +334,10 @@ test "a move onto another visit matches a plain model, whatever became of that v
 }
 
 // Most steps that are drawn blindly are refused, so three in four get more tries at being allowed.
-fn busy_days(seed: u32) -> List<Step> {
+fn random_days(seed: u32, kinds: [Int]) -> List<Step> {
   var rng = random.new(seed), model = Model {}, steps = List<Step>()
   for _ in 0..80 {
-    (kind, tries) = (rng.below(47), if rng.below(4) == 0 { 0 } else { 30 })
+    (kind, tries) = (kinds[rng.below(kinds.size)], if rng.below(4) == 0 { 0 } else { 30 })
     var step = draw(edit rng, kind)
     for _ in 0..tries {
       if model.after(step) is not none { break }
@@ -304,10 +354,11 @@ fn busy_days(seed: u32) -> List<Step> {
 fn draw(edit rng: random.Rng, kind: Int) -> Step {
   (who, subject) = (Student.all[rng.below(4)], Subject.all[rng.below(2)])
   (slot, theme) = (slot_numbers[rng.below(8)], Theme.all[rng.below(3)])
+  wish = [Wish.shared(theme), :alone(theme), :private][rng.below(3)]
   match kind {
     // One topic is popular, so that groups fill up.
     0..=7 => :book(who, slot, :shared(:rings))
-    8..=17 => :book(who, slot, [Wish.shared(theme), :alone(theme), :private][rng.below(3)])
+    8..=17 => :book(who, slot, wish)
     18..=20 => :cancel_visit(who, slot)
     21..=25 => :merge(slot, slot_numbers[rng.below(8)])
     26..=28 => :rearrange(slot, 1 + rng.below(4), Room.all[rng.below(2)], rng.below(2) == 0)
@@ -324,6 +375,9 @@ fn draw(edit rng: random.Rng, kind: Int) -> Step {
     38 => :set_disabled(subject, rng.below(3) > 0)
     39 | 40 => :set_rank(subject, :professor)
     41 | 42 => :set_disabled(subject, false)
-    else => :pass_time
+    43..=46 => :pass_time
+    47 | 48 => :wait(who, slot, if rng.below(3) == 0 { :shared(:rings) } else { wish })
+    49 => :stop_waiting(who, slot, wish)
+    else => :post_again(slot)
   }
 }

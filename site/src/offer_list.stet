@@ -112,7 +112,8 @@ view EmptySlots(offered: [Opening], request: Request, on.choose: Opening) {
 }
 
 view FullDays(shown: Board, request: Request, on.choose: Date) {
-  live days = shown.days_in_reach.filter(day => first_in_reach(shown.openings, request, day) is none)
+  live days =
+    shown.days_in_reach.filter(day => first_in_reach(shown.openings, request, day) is none)
 
   if shown.waits.first_where(wait => wait.request.topic() == request.topic()) is some(wait) {
     <p class="muted">

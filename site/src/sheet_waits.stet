@@ -19,7 +19,9 @@ pub view SheetWaits(waits: [Waiter], current_topics: [Text]) {
           <span class="tally topic-{hue(current_topics, topic)}">"{count} for {topic}"</span>
         }
       }
-      if @others > 0 { <span class="tally topic-0">{@others.with_noun("other", "others")}</span> }
+      if @others > 0 {
+        <span class="tally topic-0">{@others.with_noun("other", "others")}</span>
+      }
     </div>
     <ol>
       for position, wait in waits key position {

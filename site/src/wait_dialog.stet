@@ -34,7 +34,9 @@ pub view WaitDialog(
       <NoteField request={request} note={edit @note}/>
       <p class="muted">
         "Only {course.professor} sees your note, or that you're waiting."
-        if request is :shared(_) { " If you get a seat, classmates in that slot will see your name." }
+        if request is :shared(_) {
+          " If you get a seat, classmates in that slot will see your name."
+        }
       </p>
       <footer>
         <button type="button" on.click={on.close()}>"Back"</button>
