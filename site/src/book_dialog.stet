@@ -27,6 +27,7 @@ pub view BookDialog(
     <form
       data-never-store=""
       on.submit={
+        // allow(unchecked-edit): the note is new, and replaces nothing
         await Server.visits.book(course.id, offer.slot.id, request, form)
         toasts.show("You're booked for {@when}.", kind: :success)
         await on.booked()

@@ -26,6 +26,7 @@ pub view WaitDialog(
     <form
       data-never-store=""
       on.submit={
+        // allow(unchecked-edit): the note is new, and replaces nothing
         await Server.waiting.start(course.id, day, request, form)
         toasts.show("You're on the waiting list for {long_day(day)}.", kind: :success)
         await on.joined()
