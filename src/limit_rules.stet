@@ -60,8 +60,8 @@ fn slots_held(db: State, student_id: Str, course_id: Str, time: Moment) -> List<
 
 pub fn is_only_visit_then(db: State, student_id: Str, span: Span, time: Moment) -> Bool {
   taken = db.enrollments.all_with_key(it => it.student, student_id).keys()
-  held = taken.flat_map(((course_id, _)) => slots_held(db, student_id, course_id, time))
-  held.count(other => other.span.overlaps(span)) == 1
+  slots = taken.flat_map(((course_id, _)) => db.unfinished_slots(course_id, time))
+  slots.count(other => other.span.overlaps(span) and sits_in(db, student_id, other.id)) == 1
 }
 
 // ## The part that's proved
