@@ -48,6 +48,13 @@ pub fn first_in_reach(openings: [Opening], request: Request, day: Date) -> Openi
     not (opening.is_in_reach and opening.slot.span.day == day and suits(opening, request))
   }
 
+  claim if result is some(offer) {
+    openings.has(offer)
+      and offer.is_in_reach
+      and offer.slot.span.day == day
+      and suits(offer, request)
+  }
+
   that_day = openings.filter(opening => opening.is_in_reach and opening.slot.span.day == day)
   offers_for(that_day, request).first()
 }

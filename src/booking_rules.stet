@@ -8,7 +8,7 @@ import ./limit_rules
 import ./notice { Notice }
 import ./rules { teaches }
 import ./state { Course, Message, Slot, State }
-import ./wait_rules { is_from_list, is_refilled }
+import ./wait_rules { is_filled_behind, is_from_list, is_refilled }
 
 pub type Row = Private<Booking>
 
@@ -87,18 +87,29 @@ pub fn is_by_student_or_professor(
   was: Row?,
   now: Row?,
 ) -> Bool {
-  course_id = slot_of(before, after, slot_id)?.course_id else return false
+  slot = slot_of(before, after, slot_id) else return false
+  course_id = slot.course_id
   if now is some(row) and row.owner != course_id { return false }
   if teaches(before, tx, course_id) { return true }
 
-  // The others stay as they were, and anyone after them is from the waiting list.
-  stayers = guests_in(was).filter(guest => guest.student_id != tx.user_id)
-  others = guests_in(now).filter(guest => guest.student_id != tx.user_id)
   before.enrollments.has((course_id, tx.user_id))
-    and (stayers.is_empty() or keeps_topic(was, now))
-    and stayers.size <= others.size
-    and others[..stayers.size] == stayers
-    and others[stayers.size..].all(guest => is_from_list(before, after, tx.now, slot_id, guest))
+    and keeps_others(before, tx.now, slot, tx.user_id, was, now)
+}
+
+// Only this student's seat differs, or else the list has filled the slot, which they may have left.
+pub fn keeps_others(
+  before: State,
+  time: Moment,
+  slot: Slot,
+  student_id: Str,
+  was: Row?,
+  now: Row?,
+) -> Bool {
+  others = guests_in(was).filter(guest => guest.student_id != student_id)
+  (others.is_empty() or keeps_topic(was, now))
+    and (others == guests_in(now).filter(guest => guest.student_id != student_id)
+      or is_filled_behind(others, before, time, slot, now)
+      or is_filled_behind(guests_in(was), before, time, slot, now))
 }
 
 pub fn has_upcoming_seat(db: State, student_id: Str, course_id: Str, time: Moment) -> Bool {
@@ -139,7 +150,8 @@ pub fn arrivals_are_a_group(
     opened(before.bookings.get(source.id)) is some(group)
       and group.request == hosts.request
       and group.guests == moved
-      and (not after.bookings.has(source.id) or is_refilled(before, after, tx.now, source.id))
+      and (not after.bookings.has(source.id)
+        or is_refilled(before, tx.now, source.id, after.bookings.get(source.id)))
   })
 }
 

@@ -30,15 +30,19 @@ export mutation merge(user: User, edit db: State, edit tx: Tx, course_id: Text, 
     == (is_up_to_date(user, old db, old tx.now, course_id, seen)
       and may_merge(old db, old tx.now, course_id, source, target))
 
-  // Both groups are then in one slot with their notes, and no third slot changes.
+  // Both groups are then in one slot with their notes. Any other newcomer, in any slot, is from the
+  // waiting list, and no third slot loses anyone.
+  spec both_groups = (old db).guests_in(target) + (old db).guests_in(source)
   claim if succeeds {
-    db.booking_in(source) is none
-      and db.guests_in(target) == (old db).guests_in(target) + (old db).guests_in(source)
+    serving.has_then_list(old db, db, source, [], old tx.now)
+      and serving.has_then_list(old db, db, target, both_groups, old tx.now)
   }
 
   claim if succeeds {
     every id: Text {
-      id == source or id == target or identical(db.bookings.row(id), old db.bookings.row(id))
+      id == source
+        or id == target
+        or serving.is_same_or_filled(old db, db, course_id, id, old tx.now)
     }
   }
 

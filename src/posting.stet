@@ -31,6 +31,10 @@ export mutation post(
   }
 
   for span in spans {
+    invariant every id: Text {
+      old db.slots.row(id) is none or identical(db.slots.row(id), old db.slots.row(id))
+    }
+
     if db.slots_during(user.id, span).first() is some(other) {
       fail calls.invalid("That overlaps your slot on {wording.day_and_time(other.span)}.")
     }

@@ -65,9 +65,20 @@ export mutation replace_code(user: User, edit db: State, edit tx: Tx, course_id:
 }
 
 export mutation leave(user: User, edit db: State, edit tx: Tx, course_id: Text) {
+  // Nobody else loses a seat, and any newcomer is from the waiting list.
+  claim if succeeds {
+    every id: Text {
+      serving.has_left_at_most(old db, db, id, user.id, old tx.now)
+    }
+  }
+
   student = access.as_student(db, user, course_id)
   withdraw(edit db, tx, student)
   serving.serve(edit db, edit tx, course_id, student.course)
+  prove every id: Text { serving.has_left_at_most(old db, db, id, user.id, tx.now) }
+  prove every id: Text { serving.keeps_others_in(old db, db, id, user.id, tx.now) } by {
+    serving.leaving_keeps_others(old db, db, id, user.id, tx.now)
+  }
 }
 
 export mutation remove(user: User, edit db: State, edit tx: Tx, course_id: Text, student_id: Text) {

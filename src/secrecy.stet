@@ -208,6 +208,9 @@ spec fn look_alike(db: State, other_db: State, user: User) -> Bool {
     and identical(db.slots, other_db.slots)
     and identical(db.enrollments, other_db.enrollments)
     and identical(db.paused, other_db.paused)
+    and (every id: Text {
+      identical(db.waits.row((id, user.id)), other_db.waits.row((id, user.id)))
+    })
     and every id: Text {
       db.bookings.row(id)?.owner == other_db.bookings.row(id)?.owner
         and match (db.booking_in(id), other_db.booking_in(id)) {

@@ -4,16 +4,20 @@ import server/private_rows { Reader }
 import ../share/offers { Group, Opening, first_in_reach }
 import ../share/timetable { SlotCard }
 import ./booking { Booking, Guest }
-import ./booking_rules { opened }
+import ./booking_rules { keeps_others, keeps_topic, opened }
 import ./inbox
 import ./merging { has_another_visit_during }
 import ./notice { Notice }
 import ./state { Course, State, Wait }
+import ./wait_rules { has_no_new_waits, is_from_list }
 
 // Every change that can make room ends with this, so nobody else is ever offered that room first.
 // Its caller mustn't learn who is waiting, or of their other courses, so it returns nothing and
 // can't fail.
 pub fn serve(edit db: State, edit tx: Tx, course_id: Str, course: Course) fails nothing {
+  claim every id: Text { is_same_or_filled(old db, db, course_id, id, old tx.now) }
+  claim has_no_new_waits(old db, db)
+
   seated = seat_waits(edit db, private_rows.read_as(course_id), tx.now)
   news = seated.map(((student_id, slot)) => {
     overlaps_another = has_another_visit_during(db, student_id, slot, tx.now)
@@ -26,12 +30,19 @@ pub fn serve(edit db: State, edit tx: Tx, course_id: Str, course: Course) fails 
 // Returns who was seated, and where. One pass is enough, since a wait is only passed over on a day
 // with no empty slot, where no later one can start a group.
 fn seat_waits(edit db: State, reader: Reader, now: Moment) -> List<(Text, SlotCard)> {
+  claim every id: Text { is_same_or_filled(old db, db, reader.owner, id, now) }
+  claim has_no_new_waits(old db, db)
+
   queue = db.queue(reader, now)
   if queue.is_empty() or db.is_paused(reader.owner) { return [] }
 
   slots = db.unfinished_slots(reader.owner, now)
   var openings = openings_in(db, slots, now), seated = List<(Text, SlotCard)>()
   for (student_id, wait) in queue {
+    invariant every id: Text { is_same_or_filled(old db, db, reader.owner, id, now) }
+    invariant has_no_new_waits(old db, db)
+    invariant identical(openings, openings_in(db, slots, now))
+
     offer = first_in_reach(openings, wait.request, wait.day) else continue
     seat(edit db, reader, student_id, wait, offer.slot, now)
     seated.push((student_id, offer.slot))
@@ -42,6 +53,10 @@ fn seat_waits(edit db: State, reader: Reader, now: Moment) -> List<(Text, SlotCa
 }
 
 fn openings_in(db: State, slots: [SlotCard], now: Moment) -> List<Opening> {
+  claim every opening in result {
+    slots.has(opening.slot) and opening.is_in_reach == opening.slot.span.is_in_reach(now)
+  }
+
   slots.filter_map(slot => {
     is_in_reach = slot.span.is_in_reach(now)
     booking =
@@ -63,4 +78,89 @@ fn seat(edit db: State, reader: Reader, student_id: Str, wait: Wait, slot: SlotC
   db.set_booking(reader.owner, slot.id, booking)
   others = db.waits_of(reader, student_id, now).filter(other => other != wait)
   db.set_waits(reader.owner, student_id, others)
+}
+
+// ## For claims
+
+// The slot has these guests, in this order, and anyone after them is from the waiting list.
+pub spec fn has_then_list(
+  before: State,
+  after: State,
+  slot_id: Text,
+  stayers: [Guest],
+  time: Moment,
+) -> Bool {
+  guests = after.guests_in(slot_id)
+  stayers.size <= guests.size
+    and guests[..stayers.size] == stayers
+    and every i in stayers.size..guests.size {
+      is_from_list(before, after, time, slot_id, guests[i])
+    }
+}
+
+// The slot is as it was, or else was empty or a group, and has gained students from the list who
+// fit.
+pub spec fn is_same_or_filled(
+  before: State,
+  after: State,
+  course_id: Str,
+  slot_id: Text,
+  time: Moment,
+) -> Bool {
+  (was, now) = (before.bookings.row(slot_id), after.bookings.row(slot_id))
+  if identical(was, now) { return true }
+
+  (some(slot), some(booking)) = (before.slots.row(slot_id), opened(now)) else return false
+  slot.course_id == course_id
+    and now?.owner == course_id
+    and not before.is_paused(course_id)
+    and slot.span.starts >= time + 60m
+    and booking.guests.size <= slot.seats
+    and (was is none or (booking.request is :shared(_) and opened(was)?.request == booking.request))
+    and has_then_list(before, after, slot_id, before.guests_in(slot_id), time)
+}
+
+// This is the form that the rule about a student's own seat needs.
+pub spec fn keeps_others_in(
+  before: State,
+  after: State,
+  slot_id: Text,
+  student_id: Str,
+  time: Moment,
+) -> Bool {
+  slot = before.slots.row(slot_id) else return true
+  keeps_others(
+    before,
+    time,
+    slot,
+    student_id,
+    before.bookings.row(slot_id),
+    after.bookings.row(slot_id),
+  )
+}
+
+pub spec fn has_left_at_most(
+  before: State,
+  after: State,
+  slot_id: Text,
+  student_id: Str,
+  time: Moment,
+) -> Bool {
+  was = before.guests_in(slot_id)
+  others = was.filter(guest => guest.student_id != student_id)
+  (others.is_empty() or keeps_topic(before.bookings.row(slot_id), after.bookings.row(slot_id)))
+    and (has_then_list(before, after, slot_id, was, time)
+      or has_then_list(before, after, slot_id, others, time))
+}
+
+pub proof fn leaving_keeps_others(
+  before: State,
+  after: State,
+  slot_id: Text,
+  student_id: Str,
+  time: Moment,
+) {
+  require identical(before.slots, after.slots)
+  require has_left_at_most(before, after, slot_id, student_id, time)
+  claim keeps_others_in(before, after, slot_id, student_id, time)
 }

@@ -58,7 +58,10 @@ export mutation rearrange(
   }
 
   db.slots.put(slot_id, Slot { ..slot, seats: setup.seats })
+  spec resized = db.slots
   for other in db.slots_on(course_id, slot.span.day) {
+    invariant every id: Text { is_same_but_for_place(resized.row(id), db.slots.row(id)) }
+
     if other.id == slot_id or (moves_later_slots and other.span.starts > slot.span.starts) {
       relocate(edit db, edit tx, professor, other.id, setup.place)
     }
@@ -66,6 +69,10 @@ export mutation rearrange(
 
   serving.serve(edit db, edit tx, course_id, professor.course)
   setup
+}
+
+spec fn is_same_but_for_place(was: Slot?, now: Slot?) -> Bool {
+  was?.course_id == now?.course_id and was?.span == now?.span and was?.seats == now?.seats
 }
 
 fn relocate(edit db: State, edit tx: Tx, professor: Professor, slot_id: Str, place: Place) {

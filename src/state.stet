@@ -249,7 +249,7 @@ pub State is saved_state.Stored {
     tx.guard_rule("a professor never has two slots at once", apart)
 
     closed = bookings.all_changes(before.bookings, (id, was, now) => {
-      booking_rules.stays_closed(was, now) or wait_rules.is_refilled(before, after, tx.now, id)
+      booking_rules.stays_closed(was, now) or wait_rules.is_refilled(before, tx.now, id, now)
     })
 
     kept_closed = tx.keeps_rule(
@@ -259,7 +259,7 @@ pub State is saved_state.Stored {
     proved require kept_closed
 
     same_topic = bookings.all_changes(before.bookings, (id, was, now) => {
-      booking_rules.keeps_topic(was, now) or wait_rules.is_refilled(before, after, tx.now, id)
+      booking_rules.keeps_topic(was, now) or wait_rules.is_refilled(before, tx.now, id, now)
     })
 
     kept_same_topic =
@@ -364,7 +364,7 @@ pub State is saved_state.Stored {
     tx.guard_rule("a student with a visit to come is told of a pause, and of its end", pause_told)
 
     own_wait = waits.all_changes(before.waits, (key, was, now) => {
-      wait_rules.gains_only_own_waits(after, tx, key.0, key.1, was, now)
+      wait_rules.gains_only_own_waits(before, tx, key.0, key.1, was, now)
     })
 
     kept_own_wait = tx.keeps_rule(

@@ -171,10 +171,17 @@ export mutation cancel(
       and (old db).booking_in(slot_id) is some(held)
       and held.has(user.id)
       and seen.check_unchanged(held.request) succeeds)
+
+  // Just that seat is given up, and any newcomer, in any slot, is from the waiting list.
   claim if succeeds {
-    db.guests_in(slot_id)
-        == (old db).guests_in(slot_id).filter(guest => guest.student_id != user.id)
-      and db.bookings.differs_only_at(old db.bookings, slot_id)
+    stayers = (old db).guests_in(slot_id).filter(guest => guest.student_id != user.id)
+    serving.has_then_list(old db, db, slot_id, stayers, old tx.now)
+  }
+
+  claim if succeeds {
+    every id: Text {
+      id == slot_id or serving.is_same_or_filled(old db, db, course_id, id, old tx.now)
+    }
   }
 
   student = access.as_student(db, user, course_id)
@@ -185,6 +192,9 @@ export mutation cancel(
   seen.check_unchanged(booking.request)
   db.set_booking(course_id, slot_id, booking.without(user.id))
   serving.serve(edit db, edit tx, course_id, student.course)
+  prove every id: Text { serving.keeps_others_in(old db, db, id, user.id, tx.now) } by {
+    serving.leaving_keeps_others(old db, db, id, user.id, tx.now)
+  }
 }
 
 fn not_booked() -> calls.CallError {

@@ -13,6 +13,8 @@ pub fn State.waits_of(self, reader: Reader, student_id: Str, now: Moment) -> Lis
 
 // All of a course's waits, oldest first. Each comes with its student's id.
 pub fn State.queue(self, reader: Reader, now: Moment) -> List<(Text, Wait)> {
+  claim every (student_id, wait) in result { @waits_in(reader.owner, student_id).has(wait) }
+
   waits = @waits.all().under(reader.owner).keys().flat_map(((_, student_id)) => {
     @waits_of(reader, student_id, now).map(wait => (student_id, wait))
   })

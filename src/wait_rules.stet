@@ -2,12 +2,13 @@
 // in main.stet lists who may use them.
 import server/private_rows { Private }
 import server/saved_state { Tx }
+import ../share/requests { Request }
 import ../share/timetable { SlotCard }
 import ./booking { Booking, Guest }
 import ./booking_rules { guests_in, is_told, keeps_visit, opened }
 import ./limit_rules
 import ./notice { Notice }
-import ./state { State, Wait }
+import ./state { Slot, State, Wait }
 
 // One student's waits in one course.
 pub type Row = Private<List<Wait>>
@@ -28,25 +29,54 @@ pub fn new_waits(before: State, after: State, course_id: Str, student_id: Str) -
 }
 
 // The guest was waiting for this slot's day and question, with this note, and has an hour's notice.
+pub fn had_asked(before: State, time: Moment, slot: Slot, request: Request, guest: Guest) -> Bool {
+  slot.span.starts >= time + 60m
+    and saved_waits(before.waits.get((slot.course_id, guest.student_id))).any(wait => {
+      wait.day == slot.span.day and wait.request == request and wait.note == guest.note
+    })
+}
+
 pub fn is_from_list(before: State, after: State, time: Moment, slot_id: Str, guest: Guest) -> Bool {
   slot = after.slots.get(slot_id) else return false
   booking = opened(after.bookings.get(slot_id)) else return false
-  slot.span.starts >= time + 60m
-    and saved_waits(before.waits.get((slot.course_id, guest.student_id))).any(wait => {
-      wait.day == slot.span.day and wait.request == booking.request and wait.note == guest.note
-    })
+  had_asked(before, time, slot, booking.request, guest)
+}
+
+// The slot has these guests, in this order, and anyone after them is from the waiting list.
+pub fn is_filled_behind(
+  stayers: [Guest],
+  before: State,
+  time: Moment,
+  slot: Slot,
+  now: booking_rules.Row?,
+) -> Bool {
+  claim result == match opened(now) {
+    none => stayers.is_empty()
+    some(booking) => stayers.size <= booking.guests.size
+      and booking.guests[..stayers.size] == stayers
+      and every i in stayers.size..booking.guests.size {
+        had_asked(before, time, slot, booking.request, booking.guests[i])
+      }
+  }
+
+  booking = opened(now) else return stayers.is_empty()
+  stayers.size <= booking.guests.size
+    and booking.guests[..stayers.size] == stayers
+    and booking.guests[stayers.size..].all(
+      guest => had_asked(before, time, slot, booking.request, guest)
+    )
 }
 
 // Everyone in the slot came from the list, so whatever it held before has ended. They may include a
 // student who has just left it, and was waiting with another question.
-pub fn is_refilled(before: State, after: State, time: Moment, slot_id: Str) -> Bool {
-  booking = opened(after.bookings.get(slot_id)) else return false
-  booking.guests.all(guest => is_from_list(before, after, time, slot_id, guest))
+pub fn is_refilled(before: State, time: Moment, slot_id: Str, now: booking_rules.Row?) -> Bool {
+  (some(slot), some(booking)) = (before.slots.get(slot_id), opened(now)) else return false
+  booking.guests.all(guest => had_asked(before, time, slot, booking.request, guest))
 }
 
 // An edit counts as a new wait, so nobody else can change what a student asked for.
 pub fn gains_only_own_waits(
-  after: State,
+  before: State,
   tx: Tx,
   course_id: Str,
   student_id: Str,
@@ -57,8 +87,17 @@ pub fn gains_only_own_waits(
 
   saved_waits(now).all(wait => saved_waits(was).has(wait))
     or (student_id == tx.user_id
-      and after.enrollments.has((course_id, student_id))
-      and not after.is_paused(course_id))
+      and before.enrollments.has((course_id, student_id))
+      and not before.is_paused(course_id))
+}
+
+pub spec fn has_no_new_waits(before: State, after: State) -> Bool {
+  every key: (Text, Text) {
+    (was, now) = (before.waits.row(key), after.waits.row(key))
+    identical(was, now)
+      or now is none
+      or (now?.owner == key.0 and every wait in saved_waits(now) { saved_waits(was).has(wait) })
+  }
 }
 
 // The student is in the course, it isn't paused, and each topic that they wait for is current.
