@@ -59,7 +59,7 @@ pub fn first_in_reach(openings: [Opening], request: Request, day: Date) -> Openi
   offers_for(that_day, request).first()
 }
 
-spec fn suits(opening: Opening, request: Request) -> Bool {
+pub spec fn suits(opening: Opening, request: Request) -> Bool {
   match (opening.group, request) {
     (none, _) => true
     (some(group), :shared(topic)) => group.topic == topic

@@ -63,6 +63,18 @@ export query for_course(user: User, db: State, now: Now, course_id: Text) -> Boa
     }
   }
 
+  // It has every day with a slot in reach and no other, unless the course is paused.
+  claim if succeeds {
+    every day: Date {
+      result.days_in_reach.has(day)
+        == (not db.is_paused(course_id) and any slot: SlotCard {
+          state.is_unfinished(db.slots, course_id, slot, now)
+            and slot.span.day == day
+            and slot.span.starts >= now + 60m
+        })
+    }
+  }
+
   student = access.as_student(db, user, course_id)
   course = courses.card(db, course_id, student.course)
   cards = db.unfinished_slots(course_id, now)

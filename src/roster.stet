@@ -10,7 +10,8 @@ import ./join_codes
 import ./serving
 import ./state { Course, State }
 import ./inbox
-import ./booking_rules { opened }
+import ./booking_rules { keeps_topic, opened, stays_closed }
+import ./wait_rules { is_refilled }
 
 pub data RosterRow { key id: Text, name: Text, email: Text }
 pub RosterRow is fields.Fields
@@ -75,6 +76,11 @@ export mutation leave(user: User, edit db: State, edit tx: Tx, course_id: Text) 
   student = access.as_student(db, user, course_id)
   withdraw(edit db, tx, student)
   serving.serve(edit db, edit tx, course_id, student.course)
+  prove every id: Text {
+    (was, now) = ((old db).bookings.row(id), db.bookings.row(id))
+    (stays_closed(was, now) and keeps_topic(was, now)) or is_refilled(old db, tx.now, id, now)
+  }
+
   prove every id: Text { serving.has_left_at_most(old db, db, id, user.id, tx.now) }
   prove every id: Text { serving.keeps_others_in(old db, db, id, user.id, tx.now) } by {
     serving.leaving_keeps_others(old db, db, id, user.id, tx.now)

@@ -14,16 +14,31 @@ pub fn State.waits_of(self, reader: Reader, student_id: Str, now: Moment) -> Lis
 // All of a course's waits, oldest first. Each comes with its student's id.
 pub fn State.queue(self, reader: Reader, now: Moment) -> List<(Text, Wait)> {
   claim every (student_id, wait) in result { @waits_in(reader.owner, student_id).has(wait) }
+  claim every student_id: Text {
+    every wait in @waits_in(reader.owner, student_id) {
+      wait.ends <= now or result.has((student_id, wait))
+    }
+  }
 
-  waits = @waits.all().under(reader.owner).keys().flat_map(((_, student_id)) => {
-    @waits_of(reader, student_id, now).map(wait => (student_id, wait))
-  })
+  keys = @waits.all().under(reader.owner).keys()
+  var waits = List<(Text, Wait)>()
+  for done, (_, student_id) in keys {
+    invariant every (id, wait) in waits { @waits_in(reader.owner, id).has(wait) }
+    invariant every i in 0..done {
+      every wait in @waits_in(reader.owner, keys[i].1) {
+        wait.ends <= now or waits.has((keys[i].1, wait))
+      }
+    }
+
+    waits += @waits_of(reader, student_id, now).map(wait => (student_id, wait))
+  }
 
   waits.sorted_by(row => row.1.turn[..])
 }
 
 pub fn State.set_waits(edit self, course_id: Str, student_id: Str, waits: List<Wait>) {
   claim @waits_in(course_id, student_id) == waits
+  claim @waits.differs_only_at(old @waits, (course_id, student_id))
 
   if waits.is_empty() {
     @waits.remove((course_id, student_id))

@@ -5,7 +5,7 @@ import server/backend { Tx, User }
 import ../share/offers { first_in_reach, paused_reason, removed_topic_reason }
 import ../share/requests { Note, Request }
 import ./access
-import ./board
+import ./board { Board }
 import ./state { State, Wait }
 
 export mutation start(
@@ -17,6 +17,21 @@ export mutation start(
   request: Request,
   note: Note,
 ) {
+  claim if board.for_course(user, old db, old tx.now, course_id) returns screen {
+    succeeds == may_wait(user, old db, old tx.now, course_id, screen, day, request)
+  } else {
+    fails
+  }
+
+  // The wait is saved as it was asked for, after the student's others, and nobody else's changes.
+  claim if succeeds {
+    saved = db.waits_in(course_id, user.id)
+    saved.last() is some(newest)
+      and (newest.day, newest.request, newest.note) == (day, request, note)
+      and saved == current(user, old db, old tx.now, course_id) + [newest]
+      and db.waits.differs_only_at(old db.waits, (course_id, user.id))
+  }
+
   student = access.as_student(db, user, course_id)
   shown = board.for_course(user, db, tx.now, course_id)
   if shown.course.is_paused { fail calls.invalid(paused_reason) }
@@ -40,6 +55,41 @@ export mutation start(
   db.set_waits(course_id, user.id, waits + [Wait { day, ends, request, note, turn: tx.new_id() }])
 }
 
+spec fn current(user: User, db: State, now: Moment, course_id: Str) -> [Wait] {
+  db.waits_in(course_id, user.id).filter(wait => now < wait.ends)
+}
+
+// The claims on `board.for_course` say what `screen` holds.
+spec fn may_wait(
+  user: User,
+  db: State,
+  now: Moment,
+  course_id: Str,
+  screen: Board,
+  day: Date,
+  request: Request,
+) -> Bool {
+  waits = current(user, db, now, course_id)
+  is_current = if request is :shared(topic) | :alone(topic) {
+    db.courses.row(course_id) is some(course) and course.topics.has(topic)
+  } else {
+    true
+  }
+
+  is_within_limits = screen.visits.size + waits.size < 3
+    and (every visit in screen.visits { not request.is_same_question(visit.request) })
+    and (every wait in waits { not request.is_same_question(wait.request) })
+  has_free_time = any opening in screen.openings {
+    opening.slot.span.day == day and opening.is_in_reach and offers.suits(opening, request)
+  }
+
+  not db.is_paused(course_id)
+    and is_current
+    and is_within_limits
+    and screen.days_in_reach.has(day)
+    and not has_free_time
+}
+
 // This names the day too, so that an old screen can't stop a later wait for another day.
 export mutation stop(
   user: User,
@@ -49,6 +99,17 @@ export mutation stop(
   day: Date,
   request: Request,
 ) {
+  spec held = current(user, old db, old tx.now, course_id)
+  claim succeeds
+    == (old db.courses.row(course_id) is not none
+      and (old db).is_enrolled(user.id, course_id)
+      and any wait in held { wait.day == day and wait.request == request })
+  claim if succeeds {
+    db.waits_in(course_id, user.id)
+        == held.filter(wait => wait.day != day or wait.request != request)
+      and db.waits.differs_only_at(old db.waits, (course_id, user.id))
+  }
+
   waits = access.as_student(db, user, course_id).waits(db, tx.now)
   others = waits.filter(wait => wait.day != day or wait.request != request)
   if others.size == waits.size {
