@@ -5,6 +5,9 @@ import server/two_worlds
 import ../share/requests { Request }
 import ../share/timetable { Hours }
 import ./account { joined, signed_in }
+import ./board
+import ./inbox
+import ./full_day { FullDay }
 import ./main { play }
 import ./merging { Pair, TwoCourses, moving }
 import ./people { invited }
@@ -12,6 +15,7 @@ import ./classroom { Classroom, afternoon, at, march, open_for_booking }
 import ./courses
 import ./topics
 import ./roster
+import ./serving { join_physics }
 import ./sheet { Line }
 import ./slot_changes { Setup }
 import ./waiting
@@ -128,9 +132,77 @@ test "a move, a pause and a resumption tell staff nothing of a visit in someone 
   })
 }
 
+// The professor can tell the two worlds apart to the end, by the list or by who has 2:15.
+test "no student can tell who else is waiting, or why, before or after seats come free"
+    with scenarios {
+  set_time_limit(5m)
+  two_worlds.run(play, worlds => {
+    FullDay { algebra, bo, cy, eve, fay, gus, hal, ivy, .. } = FullDay.with_no_waits()
+    (jo, outsiders) = (algebra.student("Jo"), [copy eve, copy cy, ivy])
+    eve.send(algebra.waiting(:shared("Rings"), note: "Part b"))
+    _ = worlds.secretly_either(
+      owner: algebra.professor,
+      outsiders: outsiders,
+      () => fay.post_call(algebra.waiting(:private, note: "My grade")),
+      () => jo.post_call(algebra.waiting(:alone("Fields"))),
+    )
+
+    gus.send(algebra.waiting(:shared("Fields")))
+    hal.send(algebra.waiting(:shared("Rings")))
+    look_around(algebra, outsiders)
+    bo.send(algebra.canceling("14:00", :shared("Rings")))
+    look_around(algebra, outsiders)
+    cy.send(algebra.canceling("14:15", :private))
+    pry(algebra, outsiders)
+  })
+}
+
+// two_worlds only reads for them at the end of a scene.
+fn look_around(course: Classroom, students: [TestClient]) {
+  for student in students {
+    _ = student.send(Server.board.for_course(course.id))
+    _ = student.send(Server.board.my_visits())
+    _ = student.send(Server.board.my_waits())
+    _ = student.send(Server.inbox.list())
+  }
+}
+
+test "a seat from the list tells nobody else of its student's visit in another course"
+    with scenarios {
+  set_time_limit(5m)
+  two_worlds.run(play, worlds => {
+    FullDay { algebra, bo, eve, .. } = FullDay()
+    booking = join_physics(eve, "14:05").booking("14:05", :private)
+    outsiders = [copy algebra.professor, copy bo]
+    _ = worlds.secretly(owner: eve, outsiders: outsiders, () => eve.post_call(booking))
+
+    bo.send(algebra.canceling("14:00", :shared("Rings")))
+    pry(algebra, outsiders)
+  })
+}
+
+test "staff can't tell who waits in someone else's course, even by pausing it" with scenarios {
+  set_time_limit(5m)
+  two_worlds.run(play, worlds => {
+    FullDay { algebra, ivy, .. } = FullDay.with_no_waits()
+    (physics, admin) = (join_physics(ivy, "14:05"), signed_in("admin"))
+    outsiders = [copy physics.professor, copy admin]
+    _ = worlds.secretly(
+      owner: ivy,
+      outsiders: outsiders,
+      () => ivy.post_call(algebra.waiting(:private)),
+    )
+
+    pry(algebra, outsiders)
+    admin.send(Server.people.set_disabled(algebra.professor_id, true))
+  })
+}
+
 // Has each outsider make the calls whose arguments two_worlds can't guess, aimed at the slot at
 // 14:00. None of them joins or leaves a group on rings.
 fn pry(course: Classroom, outsiders: [TestClient]) {
+  fill_tomorrow(course, course.student("Zed"))
+
   // An outsider has to guess who is in a slot, and makes the same guess in both worlds.
   guesses = course.lines().map(line => Line { ..line, request: none, attendees: [] })
   pair = Pair { from: guesses[0], into: guesses[1] }
@@ -141,6 +213,7 @@ fn pry(course: Classroom, outsiders: [TestClient]) {
     _ = outsider.post_call(Server.courses.rename(course.id, Edit.of("Algebra", "Mine")))
     _ = outsider.post_call(Server.merging.merge(course.id, Seen.of(pair)))
     _ = outsider.post_call(Server.roster.invitation(course.code()))
+    _ = outsider.post_call(Server.sheet.for_day(course.id, march(1)))
     _ = outsider.post_call(Server.slot_changes.cancel(course.id, Seen.of(guesses)))
     _ = outsider.post_call(
       Server.slot_changes.rearrange(course.id, pair.from.slot.id, shrink, true)
@@ -148,10 +221,18 @@ fn pry(course: Classroom, outsiders: [TestClient]) {
     for request in [Request.private, :alone("Fields"), :shared("Fields")] {
       _ = outsider.post_call(course.booking("14:00", request))
       _ = outsider.post_call(course.canceling("14:00", request))
-      _ = outsider.post_call(course.waiting(request))
-      _ = outsider.post_call(Server.waiting.stop(course.id, march(1), request))
+      for day in [1, 2] {
+        _ = outsider.post_call(course.waiting(request, day: day))
+        _ = outsider.post_call(Server.waiting.stop(course.id, march(day), request))
+      }
     }
   }
+}
+
+// Tomorrow's only slot is then taken, so it can be waited for.
+fn fill_tomorrow(course: Classroom, student: TestClient) {
+  _ = course.post(Hours { ..afternoon(), day: march(2), until: at("14:15") })
+  student.send(course.booking("14:00", :private, day: march(2)))
 }
 
 // This is called twice on one server, to set up two courses that have nobody in common.
@@ -182,6 +263,12 @@ fn hold_office_hours(course: Classroom, student: TestClient, mate: TestClient, n
   request = Request.shared("Topic of {name}")
   _ = course.post(Hours { ..afternoon(), place: "Office of {name}" })
   course.professor.send(Server.topics.add(course.id, "Topic of {name}"))
+  fill_tomorrow(course, mate)
+  for kind in [copy request, :alone("Topic of {name}"), :private] {
+    student.send(course.waiting(kind, day: 2))
+    student.send(Server.waiting.stop(course.id, march(2), kind))
+  }
+
   student.send(course.booking("14:00", :private, note: "Reason of {name}"))
   for kind in [copy request, :alone("Topic of {name}")] {
     student.send(course.booking("14:45", kind))
@@ -192,13 +279,7 @@ fn hold_office_hours(course: Classroom, student: TestClient, mate: TestClient, n
   mate.send(course.booking("14:30", request))
   course.professor.send(moving(course, "14:15", "14:30"))
   course.professor.send(Server.slot_changes.cancel(course.id, Seen.of([course.line("14:15")])))
-
-  // Tomorrow's only slot is taken, so it can be waited for.
-  _ = course.post(Hours { ..afternoon(), day: march(2), until: at("14:15") })
   course.professor.send(Server.topics.add(course.id, "Puzzle of {name}"))
-  mate.send(course.booking("14:00", :private, day: march(2)))
-  student.send(course.waiting(:shared("Puzzle of {name}"), day: 2))
-  student.send(Server.waiting.stop(course.id, march(2), :shared("Puzzle of {name}")))
   student.send(course.waiting(:shared("Puzzle of {name}"), note: "Hope of {name}", day: 2))
 }
 

@@ -159,8 +159,14 @@ export query my_visits(user: User, db: State, now: Now) -> List<Visit> {
 // The user's waits in all of their courses, soonest first.
 export query my_waits(user: User, db: State, now: Now) -> List<Waiting> {
   course_ids = access.taken_by(db.enrollments, user)
-  waits = course_ids.flat_map(id => own_waits(db, access.as_student(db, user, id), now))
-  waits.sorted_by(wait => wait.day)
+  lists = course_ids.map(id => waits_in_course(user, db, now, id))
+  lists.flat_map(waits => waits).sorted_by(wait => wait.day)
+}
+
+pub fn waits_in_course(user: User, db: State, now: Moment, course_id: Str) -> List<Waiting> {
+  claim succeeds == (db.courses.row(course_id) is not none and db.is_enrolled(user.id, course_id))
+
+  own_waits(db, access.as_student(db, user, course_id), now)
 }
 
 fn own_waits(db: State, student: Student, now: Moment) -> List<Waiting> {

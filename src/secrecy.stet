@@ -1,7 +1,8 @@
-// Proofs that what a student is sent doesn't depend on what they may not know of a booking. Nothing
-// calls them. Each runs a real export with one booking in a slot and then with another, and claims
-// that the replies, or the refusals, are the same. Add one for each new export for students.
+// Proofs that what a student is sent doesn't depend on what they may not know of a booking or a
+// wait. Nothing calls them. Each runs a real export with one secret and then with another, and
+// claims that the replies, or the refusals, are the same. Add one for each new export for students.
 import calls { Seen }
+import time { Date }
 import server/backend { Now, Tx, User }
 import ../share/requests { Note, Request }
 import ./access
@@ -12,14 +13,27 @@ import ./booking_rules { opened }
 import ./courses
 import ./inbox
 import ./roster
-import ./state { State }
+import ./state { State, Wait }
 import ./visits
+import ./waiting
 
-// Two bookings that the same slot might have had.
-pub data Secret { course_id: Text, slot_id: Text, first: Booking, second: Booking }
+// Two bookings that the same slot might have had, and two lists of what someone might be waiting
+// for.
+pub data Secret {
+  course_id: Text,
+  slot_id: Text,
+  first: Booking,
+  second: Booking,
+  waiter_id: Text = "",
+  first_waits: List<Wait> = [],
+  second_waits: List<Wait> = [],
+}
 
 // This doesn't use `Booking.seen_by`, or a leak there would change the rule along with the code.
 fn Secret.is_kept_from(self, student_id: Str) -> Bool {
+  // Anything about anyone else's waits, even whether they have any.
+  if @waiter_id == student_id { return false }
+
   is_outside = not @first.has(student_id) and not @second.has(student_id)
   are_closed = @first.request is not :shared(_) and @second.request is not :shared(_)
   are_alike = @first.request == @second.request and @first.guests.size == @second.guests.size
@@ -43,7 +57,7 @@ fn without_notes_of_others(booking: Booking, student_id: Str) -> List<Guest> {
   })
 }
 
-// Puts one booking in `db`, and returns a copy that has the other.
+// Puts one secret in `db`, and returns a copy that has the other.
 fn Secret.plant(self, edit db: State, user: User) -> State {
   proved require @is_kept_from(user.id)
   claim look_alike(db, result, user)
@@ -51,8 +65,10 @@ fn Secret.plant(self, edit db: State, user: User) -> State {
 
   proof glimpses_agree(self, user)
   db.set_booking(@course_id, @slot_id, @first)
+  db.set_waits(@course_id, @waiter_id, @first_waits)
   other_db = copy db
   db.set_booking(@course_id, @slot_id, @second)
+  db.set_waits(@course_id, @waiter_id, @second_waits)
   other_db
 }
 
@@ -96,6 +112,15 @@ pub fn visit_list_keeps(secret: Secret, edit db: State, user: User, now: Now) ->
   if not secret.is_kept_from(user.id) { return proof_only(true) }
   other_db = secret.plant(edit db, user)
   visit_lists_agree(db, other_db, user, now)
+}
+
+pub fn wait_list_keeps(secret: Secret, edit db: State, user: User, now: Now) -> ProofOnly<Bool>
+    fails nothing {
+  claim result
+
+  if not secret.is_kept_from(user.id) { return proof_only(true) }
+  other_db = secret.plant(edit db, user)
+  wait_lists_agree(db, other_db, user, now)
 }
 
 pub fn other_queries_keep(secret: Secret, edit db: State, user: User, code: Text) -> ProofOnly<Bool>
@@ -181,6 +206,49 @@ pub fn canceling_keeps(
   proof_only(identical(reply, other_reply))
 }
 
+pub fn waiting_keeps(
+  secret: Secret,
+  edit db: State,
+  edit tx: Tx,
+  user: User,
+  course_id: Text,
+  day: Date,
+  request: Request,
+  note: Note,
+) -> ProofOnly<Bool> fails nothing {
+  claim result
+
+  if not secret.is_kept_from(user.id) { return proof_only(true) }
+  var other_db = secret.plant(edit db, user)
+  proof boards_agree(db, other_db, user, tx.now, course_id)
+  reply = outcome(() => waiting.start(user, edit db, edit tx, course_id, day, request, note))
+
+  // allow(lost-edit): only the reply is compared
+  other_reply =
+    outcome(() => waiting.start(user, edit other_db, edit tx, course_id, day, request, note))
+  proof_only(identical(reply, other_reply))
+}
+
+pub fn stopping_keeps(
+  secret: Secret,
+  edit db: State,
+  edit tx: Tx,
+  user: User,
+  course_id: Text,
+  day: Date,
+  request: Request,
+) -> ProofOnly<Bool> fails nothing {
+  claim result
+
+  if not secret.is_kept_from(user.id) { return proof_only(true) }
+  var other_db = secret.plant(edit db, user)
+  reply = outcome(() => waiting.stop(user, edit db, edit tx, course_id, day, request))
+
+  // allow(lost-edit): only the reply is compared
+  other_reply = outcome(() => waiting.stop(user, edit other_db, edit tx, course_id, day, request))
+  proof_only(identical(reply, other_reply))
+}
+
 pub fn leaving_keeps(
   secret: Secret,
   edit db: State,
@@ -201,7 +269,7 @@ pub fn leaving_keeps(
 
 // ## Steps that those proofs share
 
-// The student gets the same glimpse of each slot in both.
+// The student gets the same glimpse of each slot in both, and has the same waits.
 spec fn look_alike(db: State, other_db: State, user: User) -> Bool {
   identical(db.names, other_db.names)
     and identical(db.courses, other_db.courses)
@@ -256,5 +324,37 @@ fn visit_lists_agree(db: State, other_db: State, user: User, now: Now) -> ProofO
   reply = outcome(() => board.my_visits(user, db, now))
   other_reply = outcome(() => board.my_visits(user, other_db, now))
   prove if reply is :replied(one) and other_reply is :replied(other) { identical(one, other) }
+  proof_only(identical(reply, other_reply))
+}
+
+proof fn waits_agree(db: State, other_db: State, user: User, now: Now, course_id: Text) {
+  require look_alike(db, other_db, user)
+  claim if board.waits_in_course(user, db, now, course_id) returns one
+      and board.waits_in_course(user, other_db, now, course_id) returns other {
+    identical(one, other)
+  }
+}
+
+fn wait_lists_agree(db: State, other_db: State, user: User, now: Now) -> ProofOnly<Bool> {
+  proved require look_alike(db, other_db, user)
+  claim result
+
+  course_ids = access.taken_by(db.enrollments, user)
+  prove every id: Text {
+    if board.waits_in_course(user, db, now, id) returns one
+        and board.waits_in_course(user, other_db, now, id) returns other {
+      identical(one, other)
+    }
+  } by {
+    waits_agree(db, other_db, user, now, id)
+  }
+
+  lists = outcome(() => course_ids.map(id => board.waits_in_course(user, db, now, id)))
+  other_lists = outcome(() => course_ids.map(id => board.waits_in_course(user, other_db, now, id)))
+  prove (lists is :replied(_)) == (other_lists is :replied(_))
+  prove identical(lists, other_lists)
+
+  reply = outcome(() => board.my_waits(user, db, now))
+  other_reply = outcome(() => board.my_waits(user, other_db, now))
   proof_only(identical(reply, other_reply))
 }

@@ -1,5 +1,6 @@
 // The proofs would pass if nothing counted as a secret, so this says what does.
 import ./booking { booking_of }
+import ./classroom { march }
 
 fn is_secret(first: Booking, second: Booking) -> Bool {
   Secret { course_id: "algebra", slot_id: "14:00", first, second }.is_kept_from("me")
@@ -21,4 +22,26 @@ test "a group's topic and size aren't secrets, and nor is one's own note" {
   expect not is_secret(group, booking_of(:shared("Fields"), ["ann"]))
   expect not is_secret(group, booking_of(:shared("Rings"), ["ann", "bo"]))
   expect not is_secret(with_notes("Part b", ""), with_notes("Part c", ""))
+}
+
+test "a classmate's waits are secret, and one's own aren't" {
+  (group, waiter_id) = (booking_of(:shared("Rings"), ["ann"]), each("bo", "me"))
+  wait = Wait {
+    day: march(1),
+    ends: march(2).start_of_day(),
+    request: :private,
+    note: "",
+    turn: "1",
+  }
+
+  secret = Secret {
+    course_id: "algebra",
+    slot_id: "14:00",
+    first: group,
+    second: group,
+    waiter_id,
+    first_waits: [wait],
+  }
+
+  expect secret.is_kept_from("me") == (waiter_id == "bo")
 }

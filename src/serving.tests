@@ -15,7 +15,7 @@ import ./waiting
 
 with scenarios
 
-pub fn seated_at(time: Str, place: Str = "Room 4") -> Text {
+fn seated_at(time: Str, place: Str = "Room 4") -> Text {
   "A seat came free, and you're booked for Monday, March 1 at {time} PM ({place}). Please cancel if you can't come."
 }
 
@@ -125,12 +125,16 @@ test "with less than an hour to go, a seat is left for anyone to book" {
   })
 }
 
-// The student joins another course, and books a private visit of 15 minutes there.
-pub fn take_physics(student: TestClient, time: Str) {
+// The student joins another course, whose slots of 15 minutes begin at this time.
+pub fn join_physics(student: TestClient, time: Str) -> Classroom {
   physics = Classroom("Meitner")
   _ = physics.post(Hours { ..afternoon(), from: at(time) })
   _ = student.send(Server.roster.join(physics.code()))
-  student.send(physics.booking(time, :private))
+  physics
+}
+
+fn take_physics(student: TestClient, time: Str) {
+  student.send(join_physics(student, time).booking(time, :private))
 }
 
 test "a student who is seated onto a visit in another course is told, and both are marked"
