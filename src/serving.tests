@@ -52,7 +52,7 @@ test "a freed seat goes to the oldest wait that it suits, with its note, a messa
   })
 }
 
-test "an emptied slot is refilled for any question, after a cancellation or a move" {
+test "an emptied slot is refilled for any question, after a cancellation or a move" with test_tabs {
   play(() => {
     day = FullDay()
     algebra = day.algebra
@@ -65,7 +65,10 @@ test "an emptied slot is refilled for any question, after a cancellation or a mo
     day.hal.send(algebra.canceling("14:15", :shared("Rings")))
     expect day.still_waiting() == ["Fay", "Gus"]
 
-    algebra.professor.send(moving(algebra, "14:15", "14:00"))
+    office = algebra.open_sheet()
+    office.click("Move the 2:15 PM group")
+    expect office.is_visible("If it's at least an hour away, the waiting list has it first.")
+    office.click("Move to 2:00 PM")
     expect algebra.summary() == ["14:00 Rings: Bo, Eve", "14:15 private: Fay", "14:30 Fields: Di"]
     expect day.still_waiting() == ["Gus"]
   })

@@ -11,7 +11,7 @@ import ./slot_parts { clock }
 fn names(line: Line) -> Text { locale.list(line.attendees.map(attendee => attendee.name)) }
 
 // `targets` are the groups that this line's could join.
-pub view MoveGroup(course_id: Str, line: Line, targets: [Line]) {
+pub view MoveGroup(course_id: Str, line: Line, targets: [Line], has_waits: Bool) {
   live title: Text = "Move the {clock(line.slot.span)} group"
   var is_open = false
 
@@ -31,6 +31,9 @@ pub view MoveGroup(course_id: Str, line: Line, targets: [Line]) {
           </p>
         } else {
           <p>"{names(line)} will be told, and {clock(line.slot.span)} will be free to book."</p>
+          if has_waits {
+            <p>"If it's at least an hour away, the waiting list has it first."</p>
+          }
         }
         for into in targets key into.slot.id {
           <Target

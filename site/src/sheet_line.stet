@@ -7,7 +7,13 @@ import ./merge_groups { MoveGroup }
 import ./slot_menu { SlotMenu }
 import ./slot_parts { SeatDots, clock, hue }
 
-pub view SheetLine(course_id: Str, line: Line, targets: [Line], current_topics: [Text]) {
+pub view SheetLine(
+  course_id: Str,
+  line: Line,
+  targets: [Line],
+  has_waits: Bool,
+  current_topics: [Text],
+) {
   live is_hidden = discretion.is_on and line.request is some(:private | :alone(_))
   live color = if @is_hidden { 0 } else { hue(current_topics, line.request?.topic()) }
 
@@ -21,7 +27,7 @@ pub view SheetLine(course_id: Str, line: Line, targets: [Line], current_topics: 
       <div class="subject">
         if @is_hidden { <h3>"Booked"</h3> } else { <Subject line={line}/> }
       </div>
-      <MoveGroup course_id={course_id} line={line} targets={targets}/>
+      <MoveGroup course_id={course_id} line={line} targets={targets} has_waits={has_waits}/>
       if line.phase is :upcoming { <SlotMenu course_id={course_id} line={line}/> }
       <div class="attendees">
         for attendee in line.attendees if not @is_hidden { <Person attendee={attendee}/> }

@@ -98,6 +98,7 @@ view Day(course_id: Str, shown: Sheet, current_topics: [Text]) {
             course_id={course_id}
             line={line}
             targets={merge_targets(shown, line)}
+            has_waits={not shown.waits.is_empty()}
             current_topics={current_topics}
           />
         }
