@@ -1,4 +1,6 @@
 // Gives free seats to the students who are waiting for them.
+part serving_claims
+
 import time { Date }
 import server/backend { Tx }
 import server/private_rows { Reader }
@@ -116,111 +118,4 @@ fn seat(edit db: State, reader: Reader, student_id: Str, wait: Wait, slot: SlotC
   db.set_booking(reader.owner, slot.id, booking)
   others = db.waits_of(reader, student_id, now).filter(other => other != wait)
   db.set_waits(reader.owner, student_id, others)
-}
-
-// ## For claims
-
-// The slot is empty, or has a group on this topic with a chair to spare.
-spec fn has_room(db: State, slot: SlotCard, request: Request) -> Bool {
-  group = db.booking_in(slot.id) else return true
-  request is :shared(_) and group.request == request and group.guests.size < slot.seats
-}
-
-spec fn suits(db: State, slot: SlotCard, day: Date, request: Request, now: Moment) -> Bool {
-  slot.span.day == day and slot.span.starts >= now + 60m and has_room(db, slot, request)
-}
-
-spec fn leaves_none_suited(db: State, course_id: Str, now: Moment) -> Bool {
-  every student_id: Text {
-    every wait in db.waits_in(course_id, student_id) {
-      every slot: SlotCard {
-        if now < wait.ends and state.is_unfinished(db.slots, course_id, slot, now) {
-          not suits(db, slot, wait.day, wait.request, now)
-        }
-      }
-    }
-  }
-}
-
-// The slot has these guests, in this order, and anyone after them is from the waiting list.
-pub spec fn has_then_list(
-  before: State,
-  after: State,
-  slot_id: Text,
-  stayers: [Guest],
-  time: Moment,
-) -> Bool {
-  guests = after.guests_in(slot_id)
-  stayers.size <= guests.size
-    and guests[..stayers.size] == stayers
-    and every i in stayers.size..guests.size {
-      is_from_list(before, after, time, slot_id, guests[i])
-    }
-}
-
-// The slot is as it was, or else was empty or a group, and has gained students from the list who
-// fit.
-pub spec fn is_same_or_filled(
-  before: State,
-  after: State,
-  course_id: Str,
-  slot_id: Text,
-  time: Moment,
-) -> Bool {
-  (was, now) = (before.bookings.row(slot_id), after.bookings.row(slot_id))
-  if identical(was, now) { return true }
-
-  (some(slot), some(booking)) = (before.slots.row(slot_id), opened(now)) else return false
-  slot.course_id == course_id
-    and now?.owner == course_id
-    and not before.is_paused(course_id)
-    and slot.span.starts >= time + 60m
-    and booking.guests.size <= slot.seats
-    and (was is none or (booking.request is :shared(_) and opened(was)?.request == booking.request))
-    and has_then_list(before, after, slot_id, before.guests_in(slot_id), time)
-}
-
-// This is the form that the rule about a student's own seat needs.
-pub spec fn keeps_others_in(
-  before: State,
-  after: State,
-  slot_id: Text,
-  student_id: Str,
-  time: Moment,
-) -> Bool {
-  slot = before.slots.row(slot_id) else return true
-  keeps_others(
-    before,
-    time,
-    slot,
-    student_id,
-    before.bookings.row(slot_id),
-    after.bookings.row(slot_id),
-  )
-}
-
-pub spec fn has_left_at_most(
-  before: State,
-  after: State,
-  slot_id: Text,
-  student_id: Str,
-  time: Moment,
-) -> Bool {
-  was = before.guests_in(slot_id)
-  others = was.filter(guest => guest.student_id != student_id)
-  (others.is_empty() or keeps_topic(before.bookings.row(slot_id), after.bookings.row(slot_id)))
-    and (has_then_list(before, after, slot_id, was, time)
-      or has_then_list(before, after, slot_id, others, time))
-}
-
-pub proof fn leaving_keeps_others(
-  before: State,
-  after: State,
-  slot_id: Text,
-  student_id: Str,
-  time: Moment,
-) {
-  require identical(before.slots, after.slots)
-  require has_left_at_most(before, after, slot_id, student_id, time)
-  claim keeps_others_in(before, after, slot_id, student_id, time)
 }
