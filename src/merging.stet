@@ -11,6 +11,7 @@ import ./notice { Notice }
 import ./serving
 import ./sheet { Line }
 import ./state { Course, State }
+import ./wait_rules
 
 pub data Pair { from: Line, into: Line }
 
@@ -45,6 +46,12 @@ export mutation merge(user: User, edit db: State, edit tx: Tx, course_id: Text, 
         or serving.is_same_or_filled(old db, db, course_id, id, old tx.now)
     }
   }
+
+  claim if succeeds {
+    every id: Text { serving.stays_sound(old db, db, course_id, id, old tx.now) }
+  }
+
+  claim if succeeds { wait_rules.has_no_new_waits(old db, db) }
 
   // Nobody who is moved ends up without a chair, or in a talk about something else.
   claim if succeeds {

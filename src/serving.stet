@@ -8,12 +8,12 @@ import ../share/offers { Group, Opening, first_in_reach }
 import ../share/requests { Request }
 import ../share/timetable { SlotCard }
 import ./booking { Booking, Guest }
-import ./booking_rules { keeps_others, keeps_topic, opened }
+import ./booking_rules { has_room_to_grow, keeps_others, keeps_topic, opened, stays_closed }
 import ./inbox
 import ./merging { has_another_visit_during }
 import ./notice { Notice }
 import ./state { Course, State, Wait }
-import ./wait_rules { has_no_new_waits, is_from_list }
+import ./wait_rules { has_no_new_waits, is_from_list, is_refilled }
 
 // Every change that can make room ends with this, so nobody else is ever offered that room first.
 // Its caller mustn't learn who is waiting, or of their other courses, so it returns nothing and

@@ -61,6 +61,25 @@ pub spec fn is_same_or_filled(
     and has_then_list(before, after, slot_id, before.guests_in(slot_id), time)
 }
 
+// A slot that has changed is one of this course's to come, isn't overfull, and kept its question
+// and its privacy unless it was refilled. A long export says this for the proofs of `State.rules`,
+// which may see no more of it than its claims.
+pub spec fn stays_sound(
+  before: State,
+  after: State,
+  course_id: Str,
+  slot_id: Text,
+  time: Moment,
+) -> Bool {
+  (was, now) = (before.bookings.row(slot_id), after.bookings.row(slot_id))
+  identical(was, now)
+    or (before.is_upcoming(course_id, slot_id, time)
+      and (now is none or now?.owner == course_id)
+      and has_room_to_grow(after, slot_id, was, now)
+      and ((stays_closed(was, now) and keeps_topic(was, now))
+        or is_refilled(before, time, slot_id, now)))
+}
+
 // Nobody but this student has left the slot, and any newcomer is from the waiting list.
 pub spec fn has_left_at_most(
   before: State,

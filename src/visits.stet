@@ -10,6 +10,7 @@ import ./booking { Booking, Guest }
 import ./limit_rules
 import ./serving
 import ./state { State, Wait }
+import ./wait_rules
 
 // The slot may have changed since the student saw it. They get it if it still suits their request,
 // so two who pick the same empty slot for the same topic end up sharing it.
@@ -83,6 +84,7 @@ export mutation book(
   }
 
   db.set_booking(course_id, slot_id, booking)
+  prove db.bookings.differs_only_at(old db.bookings, slot_id)
   db.set_waits(course_id, user.id, waits.filter(wait => wait.request.topic() != request.topic()))
 }
 
@@ -181,6 +183,22 @@ export mutation cancel(
   claim if succeeds {
     every id: Text {
       id == slot_id or serving.is_same_or_filled(old db, db, course_id, id, old tx.now)
+    }
+  }
+
+  claim if succeeds {
+    every id: Text { serving.stays_sound(old db, db, course_id, id, old tx.now) }
+  }
+
+  claim if succeeds { wait_rules.has_no_new_waits(old db, db) }
+  claim if succeeds {
+    every id: Text { serving.keeps_others_in(old db, db, id, user.id, old tx.now) }
+  }
+
+  // Nobody is seated in a paused course.
+  claim if succeeds and (old db).is_paused(course_id) {
+    every id: Text {
+      every guest in db.guests_in(id) { (old db).guests_in(id).has(guest) }
     }
   }
 
