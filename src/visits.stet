@@ -3,7 +3,7 @@ import calls { Seen }
 import server/backend { Tx, User }
 import ../share/offers { paused_reason, removed_topic_reason }
 import ../share/requests { Note, Request }
-import ../share/timetable { SlotCard }
+import ../share/timetable { SlotCard, Span }
 import ./access
 import ./board { Visit }
 import ./booking { Booking, Guest }
@@ -54,6 +54,8 @@ export mutation book(
 
   visits = board.my_visits(user, db, tx.now)
   waits = student.waits(db, tx.now)
+  prove waits.filter(wait => not request.is_same_question(wait.request))
+    == other_waits(user, db, tx.now, course_id, request)
   check_other_visits(visits, waits, course_id, slot.card(slot_id), request)
 
   // The list has each slot that the student holds, so the limits are true of the rows too.
@@ -114,18 +116,25 @@ spec fn may_book(
   }
 
   awaited = other_waits(user, db, now, course_id, request).size
-  is_within_limits = held.count(visit => visit.course.id == course_id) + awaited < 3
-    and every visit in held {
-      (visit.slot.span.ends <= slot.span.starts or slot.span.ends <= visit.slot.span.starts)
-        and not (visit.course.id == course_id and request.is_same_question(visit.request))
-    }
-
   db.is_enrolled(user.id, course_id)
     and not db.is_paused(course_id)
     and db.is_upcoming(course_id, slot_id, now)
     and is_current
     and is_welcome
-    and is_within_limits
+    and is_within_limits(held, awaited, course_id, slot.span, request)
+}
+
+spec fn is_within_limits(
+  held: [Visit],
+  awaited: Int,
+  course_id: Str,
+  span: Span,
+  request: Request,
+) -> Bool {
+  held.count(visit => visit.course.id == course_id) + awaited < 3 and every visit in held {
+    (visit.slot.span.ends <= span.starts or span.ends <= visit.slot.span.starts)
+      and not (visit.course.id == course_id and request.is_same_question(visit.request))
+  }
 }
 
 // The user's waits in this course, apart from one for this question.
@@ -148,6 +157,9 @@ fn check_other_visits(
   slot: SlotCard,
   request: Request,
 ) {
+  spec others = waits.filter(wait => not request.is_same_question(wait.request))
+  claim succeeds == is_within_limits(held, others.size, course_id, slot.span, request)
+
   if held.any(visit => visit.slot.span.overlaps(slot.span)) {
     fail calls.invalid("You already have a visit at that time.")
   }
