@@ -1,16 +1,16 @@
 # Notes
 
 ## Open questions
-- **Should disabling a student's account end their waits?** Today it doesn't, since the ticket doesn't list it and disabling frees no seats either. So they can be given a seat, and its message is saved for them, but they get no email and can't sign in to read it. The professor can remove them.
+- **What should happen when a student turns company off after someone has joined them?** The ticket doesn't say. Today the whole edit is refused, since the others would have to lose their seats, or the student their time.
 
 ## Rules that must always hold
 
 ### Who may see and do what
 - A **visitor** can only sign in, join or reset a password. Everyone who joins is a student. If SCHOOL_DOMAINS names any domains, they can only join with an address that's at exactly one of those and has no "+", and anyone else is mailed nothing.
-- A **student** sees a course only after entering its code. They book, cancel and wait only for themselves.
+- A **student** sees a course only after entering its code. They book, edit, cancel and wait only for themselves.
 - A **professor** creates courses. Only a course's professor changes its topics and slots, sees its sheet and its roster, and moves its groups.
 - An **admin** invites people, gives out roles and disables accounts, and may teach too. Being an admin shows them nothing of anyone else's course.
-- No professor or admin learns anything of a student's visits or waits in a course that they don't teach, from a move, a pause, a resumption or the waiting list.
+- No professor or admin learns anything of a student's visits or waits in a course that they don't teach, from a move, a pause, a resumption, the waiting list or disabling their account.
 
 ### Bookings
 - Students never see who booked a private visit, or why.
@@ -28,18 +28,26 @@
 - Once a slot has started, who is in it can't change, until the whole course is deleted.
 - A professor never has two slots at once, even in different courses.
 
+### Editing a visit
+- A student edits only their own visit, before it starts and while its course isn't paused. It keeps its time, its place, its question and its position in its group, and nobody else's seat or note changes.
+- The note and the choice of company are saved together, and a refused edit changes nothing.
+- From then on the visit is treated as if it had been booked that way. So turning company on makes room, which the waiting list has first.
+- Only a student who is alone in their slot can turn company off. A private visit never takes company.
+- A student gets no message or email for their own edit.
+
 ### The waiting list
 - A slot is *in reach* if it starts at least 60 minutes from now. A student can wait for a day that has slots in reach, but none that their question would be offered. The topic must be current, and the course not paused.
 - Nobody is left waiting while a slot in reach that day suits them, or loses such a seat to someone who asked later. Room that isn't in reach is left for anyone to book.
 - Whenever room appears, waits are served in that same change, oldest first. Each gets its question's first offer in reach that day. One that nothing suits keeps its place, and holds up no other. Waiting again puts a student last.
 - Nobody is seated from the list without having asked, having an hour's notice and being told. The visit has the wait's question, choice of company and note, and nobody else's seat changes.
+- Nobody is seated from the list while their account is disabled. Disabling it ends their waits in every course, with a message for each and no email. Enabling it doesn't bring them back.
 - Students never see who else is waiting, or why.
 - A student can book the question that they're waiting for, on any day, which ends that wait.
 - A wait ends with a message and email if its topic is removed, the course pauses, or the professor's canceling leaves its day with no slot still to start. It ends with none when its day ends in the course's time zone, its student stops waiting, leaves or is removed, or the course is deleted.
 
 ### Paused courses
 - A course is paused exactly while its professor is disabled or may not teach. Nobody takes it over.
-- Nobody is offered a slot in a paused course, books in it, waits in it or joins it.
+- Nobody is offered a slot in a paused course, books in it, edits a visit in it, waits in it or joins it.
 - Neither pausing nor resuming changes who is in any slot. Visits on hold still count for limits and clashes, and students can still cancel or leave.
 - When a course pauses or resumes, each student with a visit there that hasn't started gets one message and email about that. Nobody else does, though a pause tells of each wait that it ends.
 
@@ -49,7 +57,9 @@
 - Students see a group's topic and size, and its names once they're in it. A classmate may join, read the names and cancel, and nobody is told.
 - A slot that clashes with a student's visit in another course is still offered, and booking it is refused. A visit that's under way in a course that they've left doesn't count as a clash, even if they then rejoin.
 - If two students who welcome company pick the same empty slot for the same topic, they share it.
-- A student's choice of company and their note are set when they book or wait. To change either, they cancel and ask again.
+- A visit can be edited even if its topic has been removed, or it overlaps another visit. A wait can't be edited.
+- An Edit form stays open if its visit starts, moves or goes, and saving it then says why it can't, in the words that Cancel would use. If the student has the same slot again for the same question, that counts as the same visit.
+- If a no-company visit's topic was removed and added again in other capitals, turning company on gives it the spelling that classmates now see, so that they're offered it. That's refused while its student has another visit or a wait for the topic.
 - A topic is one question with or without company, so booking it either way ends a wait for it.
 - A student who cancels or is moved may get that same slot back, for another question that they were waiting for.
 - A day whose only suitable slot clashes with a student's visit in another course still has "a free time", so they can't wait for it.
@@ -59,11 +69,11 @@
 - A slot lasts 5 to 60 minutes and has 1 to 12 seats. Minutes left over after the last whole slot aren't posted.
 - Hours begin within the next year and repeat for up to 16 weeks, and a course has at most 600 upcoming slots. If one slot can't be posted, none is.
 - Times are shown in the course's time zone, which is fixed when it's created. Weekly hours keep their time across daylight saving, and no slot starts at a time that the clocks skip or repeat.
-- If a professor was disabled or demoted under an earlier release, their courses pause when this one first starts, and their students are told then.
+- If a professor was disabled or demoted under an earlier release, their courses pause when this one first starts, and their students are told then. Likewise, the waits of a student who was disabled earlier end then.
 - A paused course's screen says so, and each of its visits says "On hold" wherever its student sees it, and not "Now", even once its time has come.
 - "Overlaps another visit" shows on the home screen, and not on a course's own screen, which lists only one of the two.
 - A professor can change a slot's seats or place, or cancel it, until it starts.
-- A merge or a cancellation is refused if someone has booked or left since the professor looked.
+- A merge or a cancellation is refused if someone has booked, left or edited their visit since the professor looked.
 - An email has the course's title, the message, and then a link to the app.
 - Messages and emails give times and places, and never a topic or a note. A message stays until its student dismisses it.
 - An email is tried for three days. One that's still waiting is sent at the top of the student's next, so their newest email ends with the latest news, and may repeat some. Messages that one change gives a student share an email.
