@@ -2,7 +2,7 @@ import calls { Edit, Seen }
 import server/access_test { Customer }
 import server/scenarios { TestClient, anonymous }
 import server/two_worlds
-import ../share/requests { Request }
+import ../share/requests { Note, Request }
 import ../share/timetable { Hours }
 import ./account { joined, signed_in }
 import ./board
@@ -18,6 +18,7 @@ import ./roster
 import ./serving { join_physics }
 import ./sheet { Line }
 import ./slot_changes { Setup }
+import ./visit_edits { Details }
 import ./waiting
 
 // This fails if a user can see or change what's another's, or use what's only for admins. It finds
@@ -135,7 +136,7 @@ test "a move, a pause and a resumption tell staff nothing of a visit in someone 
 // The professor can tell the two worlds apart to the end, by the list or by who has 2:15.
 test "no student can tell who else is waiting, or why, before or after seats come free"
     with scenarios {
-  set_time_limit(5m)
+  set_time_limit(20m)
   two_worlds.run(play, worlds => {
     FullDay { algebra, bo, cy, eve, fay, gus, hal, ivy, .. } = FullDay.with_no_waits()
     (jo, outsiders) = (algebra.student("Jo"), [copy eve, copy cy, ivy])
@@ -218,14 +219,28 @@ fn pry(course: Classroom, outsiders: [TestClient]) {
     _ = outsider.post_call(
       Server.slot_changes.rearrange(course.id, pair.from.slot.id, shrink, true)
     )
+    edit_own_visits(outsider)
     for request in [Request.private, :alone("Fields"), :shared("Fields")] {
       _ = outsider.post_call(course.booking("14:00", request))
+      guess = (Note(if request is :private { "My grade" } else { "" }), request is :shared(_))
+      _ = outsider.post_call(course.editing("14:00", request.topic(), guess, ("Mine", guess.1)))
       _ = outsider.post_call(course.canceling("14:00", request))
       for day in [1, 2] {
         _ = outsider.post_call(course.waiting(request, day: day))
         _ = outsider.post_call(Server.waiting.stop(course.id, march(day), request))
       }
     }
+  }
+}
+
+fn edit_own_visits(student: TestClient) {
+  held = student.send(Server.board.my_visits()) catch _ { return }  // A visitor has none.
+  for visit in held {
+    was = Details { note: visit.note, welcomes_company: visit.request is :shared(_) }
+    change = Edit.of(was, Details { ..was, note: "Mine" })
+    _ = student.post_call(
+      Server.visit_edits.save(visit.course.id, visit.slot.id, visit.request.topic(), change)
+    )
   }
 }
 
@@ -272,6 +287,10 @@ fn hold_office_hours(course: Classroom, student: TestClient, mate: TestClient, n
   student.send(course.booking("14:00", :private, note: "Reason of {name}"))
   for kind in [copy request, :alone("Topic of {name}")] {
     student.send(course.booking("14:45", kind))
+    is_shared = kind is :shared(_)
+    _ = student.send(
+      course.editing("14:45", kind.topic(), ("", is_shared), ("Step of {name}", is_shared))
+    )
     student.send(course.canceling("14:45", kind))
   }
 

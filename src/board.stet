@@ -4,7 +4,7 @@ import time { Date }
 import server/backend { Now, User }
 import server/store
 import ../share/offers { Group, Opening }
-import ../share/requests { Request, Topic }
+import ../share/requests { Note, Request, Topic }
 import ../share/timetable { SlotCard }
 import ./access { Student }
 import ./booking { Glimpse }
@@ -15,7 +15,7 @@ pub data Visit {
   course: CourseCard,
   slot: SlotCard,
   request: Request,
-  note: Text,
+  note: Note,
   companions: List<Text>,  // their names
   has_started: Bool,
 }

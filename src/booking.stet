@@ -55,10 +55,22 @@ pub fn Booking.without(self, student_id: Str) -> Booking? {
   if guests.is_empty() { none } else { Booking { request: @request, guests } }
 }
 
+// The slot once a student in it has edited their visit, or none if that would shut anyone out.
+pub fn Booking.edited_by(self, student_id: Str, request: Request, note: Note) -> Booking? {
+  if request is not :shared(_) and @guests.size > 1 { return none }
+  guests = @guests.map(guest => if guest.student_id == student_id {
+    Guest { ..guest, note }
+  } else {
+    guest
+  })
+
+  Booking { request, guests }
+}
+
 // All that one student may know of who is in a slot.
 pub type Glimpse = empty | taken | group(Group) | own(Seat)
 
-pub data Seat { request: Request, note: Text, companion_ids: List<Text> }
+pub data Seat { request: Request, note: Note, companion_ids: List<Text> }
 
 pub fn Booking.seen_by(self, student_id: Str) -> Glimpse {
   claim (result is :own(_)) == @has(student_id)

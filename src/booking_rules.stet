@@ -43,6 +43,16 @@ pub fn keeps_topic(was: Row?, now: Row?) -> Bool {
   second.request == first.request
 }
 
+// The student had the slot to themselves, and is still first in it with the same question. Their
+// note and their choice of company may differ.
+pub fn is_lone_edit(student_id: Str, was: Row?, now: Row?) -> Bool {
+  (some(first), some(second)) = (opened(was), opened(now)) else return false
+  first.guests.size == 1
+    and first.guests[0].student_id == student_id
+    and second.guests[0].student_id == student_id
+    and second.request.topic() == first.request.topic()
+}
+
 // Groups that an earlier release saved may have several spellings, and any of those will do.
 pub fn new_topics_lead_to_groups(
   after: State,
@@ -93,7 +103,9 @@ pub fn is_by_student_or_professor(
   if teaches(before, tx, course_id) { return true }
 
   before.enrollments.has((course_id, tx.user_id))
-    and keeps_others(before, tx.now, slot, tx.user_id, was, now)
+    and (keeps_others(before, tx.now, slot, tx.user_id, was, now)
+      or (is_lone_edit(tx.user_id, was, now)
+        and is_filled_behind(guests_in(now)[..1], before, tx.now, slot, now)))
 }
 
 // Only this student's seat differs, or else the list has filled the slot, which they may have left.
@@ -229,7 +241,7 @@ pub fn respects_pause(before: State, tx: Tx, was: Row?, now: Row?) -> Bool {
   course_id = now?.owner else return true
   not before.is_paused(course_id)
     or teaches(before, tx, course_id)
-    or guests_in(now).all(guest => guests_in(was).has(guest))
+    or (keeps_topic(was, now) and guests_in(now).all(guest => guests_in(was).has(guest)))
 }
 
 pub fn pause_is_told(before: State, after: State, tx: Tx, course_id: Str) -> Bool {

@@ -33,6 +33,44 @@ test "a shared slot keeps its topic until its last student leaves" {
   expect verdict("cy", db => db.bookings.remove("14:15")) == "allowed"
 }
 
+test "only a student who is alone in a slot changes its choice of company, and nobody its question" {
+  var before = sample_state()
+  force(edit before, "14:00", :alone("Rings"), ["ann"])
+  user_id = each("ann", "bo", "noether")
+  morning = march(1).at(at("09:00"))
+  for (request, student_ids) in [
+    (Request.shared("Rings"), "ann"), (:shared("Rings"), "ann bo"), (:shared("Fields"), "ann"),
+    (:private, "ann"),
+  ] {
+    broken = broken_rule(
+      before,
+      user_id,
+      morning,
+      db => force(edit db, "14:00", request, student_ids.words().list()),
+    )
+    expect (broken is none)
+      == (user_id == "ann" and request == :shared("Rings") and student_ids == "ann")
+  }
+
+  rule = "a shared slot keeps its topic until its last student leaves"
+  expect verdict(user_id, db => force(edit db, "14:15", :alone("Rings"), ["cy"])) == rule
+  expect verdict("cy", db => force(edit db, "14:15", :alone("Rings"), ["cy"])) == "allowed"
+  expect verdict("ann", db => force(edit db, "14:00", :alone("Rings"), ["ann"])) == rule
+  expect verdict("di", db => force(edit db, "14:30", :shared("Rings"), ["di"]))
+    == "nobody is added to a private visit, or to a student who wants no company"
+}
+
+test "only its student changes a note" {
+  (user_id, (slot_id, writer)) =
+    (each("ann", "bo", "di", "noether"), each(("14:00", "ann"), ("14:30", "di")))
+  outcome = verdict(user_id, db => {
+    booking = opened(db.bookings.get(slot_id)) else panic("it's booked")
+    db.set_booking("algebra", slot_id, booking.edited_by(writer, booking.request, "Part b"))
+  })
+
+  expect (outcome == "allowed") == (user_id == writer)
+}
+
 test "a topic that's added leads to the groups that are on it" {
   (topic, time) = (each("Rings", "rings", "Fields"), each("14:14", "14:15"))
   outcome = verdict("noether", time: time, db => {
@@ -261,6 +299,18 @@ test "nobody joins a paused course, or books in one" {
 
     expect outcome == expected
   }
+}
+
+test "nobody changes their mind about company in a paused course" {
+  var before = sample_state()
+  force(edit before, "14:00", :alone("Rings"), ["ann"])
+  before.paused.put("algebra", ())
+  expect broken_rule(
+    before,
+    "ann",
+    Moment.epoch(),
+    db => force(edit db, "14:00", :shared("Rings"), ["ann"]),
+  ) == "nobody joins a paused course, or books in one"
 }
 
 test "neither pausing nor resuming changes who is in a slot" {

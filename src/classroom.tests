@@ -3,7 +3,7 @@ import calls { Edit, ExportCall, Seen }
 import test_tabs { BrowserTab, css }
 import time { Date, TimeOfDay }
 import server/scenarios { Checkpoint, TestClient }
-import ../share/requests { Note, Request }
+import ../share/requests { Note, Request, Topic }
 import ../share/timetable { Hours, Place, Seats }
 import ./account { joined }
 import ./courses
@@ -14,6 +14,7 @@ import ./roster
 import ./sheet { Line }
 import ./slot_changes { Setup }
 import ./topics
+import ./visit_edits { Details }
 import ./visits
 import ./waiting
 
@@ -91,6 +92,21 @@ pub fn Classroom.canceling(self, time: Str, request: Request) -> ExportCall<()> 
   Server.visits.cancel(@id, @slot_id(time), Seen.of(request))
 }
 
+// Each pair is a note, and whether company is welcome.
+pub fn Classroom.editing(
+  self,
+  time: Str,
+  topic: Topic?,
+  was: (Note, Bool),
+  now: (Note, Bool),
+) -> ExportCall<Details> {
+  change = Edit.of(
+    Details { note: was.0, welcomes_company: was.1 },
+    Details { note: now.0, welcomes_company: now.1 },
+  )
+  Server.visit_edits.save(@id, @slot_id(time), topic, change)
+}
+
 pub fn Classroom.waiting(self, request: Request, note: Note = "", day: Int = 1) -> ExportCall<()> {
   Server.waiting.start(@id, march(day), request, note)
 }
@@ -102,6 +118,10 @@ pub fn Classroom.summary(self) -> List<Text> {
     names = line.attendees.map(attendee => attendee.name).join(", ")
     some("{from.hour}:{from.minute.zero_pad(2)} {request.topic() else "private"}: {names}")
   })
+}
+
+pub fn Classroom.notes_at(self, time: Str) -> List<Text> {
+  @line(time).attendees.map(attendee => attendee.note)
 }
 
 pub fn Classroom.open_sheet(self) -> BrowserTab { @professor.open_tab("/teaching/{@id}") }

@@ -3,7 +3,7 @@
 import server/saved_state { Tx }
 import ../share/requests { Request }
 import ../share/timetable { SlotCard, Span }
-import ./booking_rules { Row, keeps_visit, opened, sits_in }
+import ./booking_rules { Row, is_lone_edit, keeps_visit, opened, sits_in }
 import ./rules { teaches }
 import ./state { Slot, State }
 import ./wait_rules { current_waits, is_from_list, new_waits }
@@ -21,8 +21,10 @@ pub fn arrivals_are_within_limits(
     if keeps_visit(before, after, id, slot_id) { return true }
 
     // A move or a seat from the list may clash with a visit in another course, since refusing it
-    // would reveal that visit.
-    is_own_choice = id == tx.user_id and not is_from_list(before, after, tx.now, slot_id, guest)
+    // would reveal that visit. Its student can still edit it.
+    is_own_choice = id == tx.user_id
+      and not is_from_list(before, after, tx.now, slot_id, guest)
+      and not is_lone_edit(id, before.bookings.get(slot_id), now)
     fits_in_course(after, id, slot.course_id, booking.request, tx.now)
       and (not is_own_choice or is_only_visit_then(after, id, slot.span, tx.now))
   })

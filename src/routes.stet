@@ -16,6 +16,7 @@ import ./sheet
 import ./slot_changes
 import ./state { database }
 import ./topics
+import ./visit_edits
 import ./visits
 import ./waiting
 
@@ -40,6 +41,7 @@ pub fn add(edit router: backend.Router) {
   sheet.add_routes(edit router)
   slot_changes.add_routes(edit router)
   topics.add_routes(edit router)
+  visit_edits.add_routes(edit router)
   visits.add_routes(edit router)
   waiting.add_routes(edit router)
   backend.add_sign_out(edit router, database)

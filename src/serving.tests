@@ -15,7 +15,7 @@ import ./waiting
 
 with scenarios
 
-fn seated_at(time: Str, place: Str = "Room 4") -> Text {
+pub fn seated_at(time: Str, place: Str = "Room 4") -> Text {
   "A seat came free, and you're booked for Monday, March 1 at {time} PM ({place}). Please cancel if you can't come."
 }
 
@@ -23,10 +23,6 @@ const overlap = " It now overlaps another of your visits, so please cancel one o
 
 fn FullDay.bo_cancels(self) { @bo.send(@algebra.canceling("14:00", :shared("Rings"))) }
 fn FullDay.cy_cancels(self) { @cy.send(@algebra.canceling("14:15", :private)) }
-
-fn notes_at(course: Classroom, time: Str) -> List<Text> {
-  course.line(time).attendees.map(attendee => attendee.note)
-}
 
 test "a freed seat goes to the oldest wait that it suits, with its note, a message and an email" {
   play(() => {
@@ -41,8 +37,8 @@ test "a freed seat goes to the oldest wait that it suits, with its note, a messa
     kill()
     start([])
     expect algebra.summary() == ["14:00 Rings: Ann, Eve", "14:15 private: Fay", "14:30 Fields: Di"]
-    expect notes_at(algebra, "14:00") == ["", "Part b"]
-    expect notes_at(algebra, "14:15") == ["My grade"] and updates(day.fay) == [seated_at("2:15")]
+    expect algebra.notes_at("14:00") == ["", "Part b"]
+    expect algebra.notes_at("14:15") == ["My grade"] and updates(day.fay) == [seated_at("2:15")]
     expect day.still_waiting() == ["Gus", "Hal"]
     expect [day.ann, day.gus, day.hal].all(student => updates(student).is_empty())
 

@@ -249,7 +249,9 @@ pub State is saved_state.Stored {
     tx.guard_rule("a professor never has two slots at once", apart)
 
     closed = bookings.all_changes(before.bookings, (id, was, now) => {
-      booking_rules.stays_closed(was, now) or wait_rules.is_refilled(before, tx.now, id, now)
+      booking_rules.stays_closed(was, now)
+        or booking_rules.is_lone_edit(tx.user_id, was, now)
+        or wait_rules.is_refilled(before, tx.now, id, now)
     })
 
     kept_closed = tx.keeps_rule(
@@ -259,7 +261,9 @@ pub State is saved_state.Stored {
     proved require kept_closed
 
     same_topic = bookings.all_changes(before.bookings, (id, was, now) => {
-      booking_rules.keeps_topic(was, now) or wait_rules.is_refilled(before, tx.now, id, now)
+      booking_rules.keeps_topic(was, now)
+        or booking_rules.is_lone_edit(tx.user_id, was, now)
+        or wait_rules.is_refilled(before, tx.now, id, now)
     })
 
     kept_same_topic =

@@ -227,6 +227,6 @@ export mutation cancel(
   }
 }
 
-fn not_booked() -> calls.CallError {
+pub fn not_booked() -> calls.CallError {
   calls.invalid("You don't have a visit at that time. It may have been moved or canceled.")
 }
