@@ -1,16 +1,21 @@
 import tasks
-import server/scenarios { TestClient, checkpoint, kill, start }
+import test_tabs { BrowserTab, css }
+import server/scenarios { TestClient, checkpoint, kill, start, wait }
+import ./account { signed_in }
+import ./board { Board, Visit, offered, pick }
 import ./classroom { Classroom, afternoon, emails, updates }
 import ./full_day { FullDay, awaited, wait_until }
 import ./main { play }
+import ./merging { moving }
+import ./people
 import ./serving { join_physics, seated_at }
 import ./topics
 
 with scenarios
 
-pub const no_visit = "You don't have a visit at that time. It may have been moved or canceled."
+const no_visit = "You don't have a visit at that time. It may have been moved or canceled."
 
-pub const is_shared =
+const is_shared =
   "You share this slot, so you can't turn company off. To meet alone, cancel and book another time."
 
 pub data BookedDay {
@@ -36,6 +41,211 @@ pub fn BookedDay.new() -> BookedDay {
   cy.send(algebra.booking("14:15", :private, note: "My grade"))
   di.send(algebra.booking("14:30", :alone("Fields")))
   BookedDay { algebra, ann, bo, cy, di, eve }
+}
+
+const stuck = "Where are you stuck? (optional)"
+const company = "Company is welcome"
+
+fn open_edit(tab: BrowserTab, time: Str) { tab.click("Edit Mon, Mar 1 at {time} PM") }
+
+fn switch_company(student: TestClient, time: Str) {
+  tab = student.open_tab("/")
+  open_edit(tab, time)
+  tab.click(company)
+  tab.click("Save")
+  expect tab.count(css("dialog form")) == 0
+}
+
+fn refusal(tab: BrowserTab) -> List<Text> {
+  tab.texts(css("dialog .form-error, dialog .field-error"))
+}
+
+// All that a student's screens are drawn from.
+fn BookedDay.sent_to(self, student: TestClient) -> (Board, List<Visit>) {
+  (student.send(Server.board.for_course(@algebra.id)), student.send(Server.board.my_visits()))
+}
+
+test "a student rewrites their note and keeps their place, and nobody hears of it" with test_tabs {
+  play(() => {
+    day = BookedDay()
+    (algebra, for_bo, since) = (day.algebra, day.sent_to(day.bo), checkpoint())
+    tab = day.ann.open_tab("/")
+    open_edit(tab, "2:00")
+    expect tab.value(stuck) == "Part b" and tab.is_checked(company)
+    tab.type(stuck, "Parts b and c")
+    tab.click("Save")
+    expect tab.texts(css(".visit p, .visit h3"))
+      == ["Mon, Mar 1 at 2:00 PM", "Rings", "Algebra", "Room 4", "With Bo", "Parts b and c"]
+
+    kill()
+    start([])
+    expect algebra.open_sheet().texts(css(".attendee .name, .attendee .note"))
+      == ["Ann", "Parts b and c", "Bo", "Cy", "My grade", "Di"]
+    expect day.sent_to(day.bo) == for_bo
+    expect [day.ann, day.bo, day.cy, day.di, day.eve].all(student => updates(student).is_empty())
+    expect emails("Ann", since).is_empty() and emails("Bo", since).is_empty()
+
+    open_edit(tab, "2:00")
+    tab.type(stuck, "é".repeat(501))
+    tab.click("Save")
+    expect refusal(tab) == ["Keep the note to 500 characters."]
+    expect algebra.notes_at("14:00") == ["Parts b and c", ""]
+
+    note = each("", "é".repeat(500))
+    tab.type(stuck, note)
+    tab.click("Save")
+    expect algebra.notes_at("14:00") == [note, ""]
+  })
+}
+
+test "a private visit's form has only its note" with test_tabs {
+  play(() => {
+    day = BookedDay()
+    (tab, for_eve) = (day.algebra.open_board(day.cy), day.sent_to(day.eve))
+    open_edit(tab, "2:15")
+    expect tab.value("What's it about? (optional)") == "My grade" and not tab.is_visible(company)
+    tab.type("What's it about? (optional)", "My midterm")
+    tab.click("Save")
+    expect day.algebra.open_sheet().texts(css(".line:nth-child(2) :is(h3, .name, .note)"))
+      == ["Private visit", "Cy", "My midterm"]
+    expect day.sent_to(day.eve) == for_eve
+  })
+}
+
+test "one save turns company on and writes a note, and classmates are then offered the group"
+    with test_tabs {
+  play(() => {
+    BookedDay { algebra, di, eve, .. } = BookedDay()
+    tab = di.open_tab("/")
+    open_edit(tab, "2:30")
+    expect not tab.is_checked(company)
+    tab.click(company)
+    tab.type(stuck, "Question 2")
+    tab.click("Save")
+    expect algebra.open_sheet().texts(css(".line:nth-child(3) :is(h3, .seats, .note)"))
+      == ["Fields", "1 of 3 seats", "Question 2"]
+
+    joining = algebra.open_board(eve)
+    pick(joining, "Fields")
+    expect offered(joining) == ["Mon, Mar 1 at 2:30 PM", "1 of 3 seats", "2:45 PM"]
+    joining.click("Join Mon, Mar 1 at 2:30 PM")
+    joining.click("Join the group")
+    wait(20s)
+    expect tab.is_visible("With Eve")
+
+    // Her own edit doesn't make Cancel ask again.
+    tab.click("Cancel Mon, Mar 1 at 2:30 PM")
+    tab.click("Cancel my visit")
+    expect algebra.summary()[2] == "14:30 Fields: Eve"
+  })
+}
+
+test "the sheet's moves and the offers follow the switch" with test_tabs {
+  play(() => {
+    BookedDay { algebra, ann, di, eve, .. } = BookedDay()
+    eve.send(algebra.booking("14:45", :shared("Fields")))
+    expect algebra.open_sheet().count(css(".move")) == 0
+
+    switch_company(di, "2:30")
+    both = algebra.open_sheet()
+    expect both.is_visible("Move the 2:30 PM group") and both.is_visible("Move the 2:45 PM group")
+
+    switch_company(eve, "2:45")
+    sheet = algebra.open_sheet()
+    expect sheet.texts(css(".line:nth-child(4) :is(h3, .badge)")) == ["Fields", "No company"]
+    expect sheet.count(css(".move")) == 0
+    tab = algebra.open_board(ann)
+    pick(tab, "Fields")
+    expect offered(tab) == ["Mon, Mar 1 at 2:30 PM", "1 of 3 seats"]
+  })
+}
+
+test "a visit can be edited without its topic, but not while paused or once it starts"
+    with test_tabs {
+  play(() => {
+    BookedDay { algebra, di, .. } = BookedDay()
+    (tab, admin) = (di.open_tab("/"), signed_in("admin"))
+    algebra.professor.send(Server.topics.remove(algebra.id, "Fields"))
+    open_edit(tab, "2:30")
+    tab.type(stuck, "Question 2")
+    tab.click("Save")
+    expect algebra.notes_at("14:30") == ["Question 2"]
+
+    admin.send(Server.people.set_disabled(algebra.professor_id, true))
+    open_edit(tab, "2:30")
+    tab.type(stuck, "Question 3")
+    tab.click("Save")
+    expect refusal(tab) == ["This course's office hours are paused."]
+
+    admin.send(Server.people.set_disabled(algebra.professor_id, false))
+    wait_until("14:30")
+    tab.click("Save")
+    expect refusal(tab) == ["That slot has already started."]
+    tab.click("Back")
+    expect tab.texts(css(".visit button")).is_empty() and tab.is_visible("Question 2")
+  })
+}
+
+test "a form stays open when its visit is canceled or moved, and its save is refused"
+    with test_tabs {
+  play(() => {
+    BookedDay { algebra, di, eve, .. } = BookedDay()
+    tab = if each(true, false) { di.open_tab("/") } else { algebra.open_board(di) }
+    open_edit(tab, "2:30")
+    tab.click(company)
+    tab.type(stuck, "Question 2")
+    if each(true, false) {
+      other_tab = di.open_tab("/")
+      other_tab.click("Cancel Mon, Mar 1 at 2:30 PM")
+      other_tab.click("Cancel my visit")
+    } else {
+      _ = di.send(algebra.editing("14:30", "Fields", ("", false), ("", true)))
+      algebra.student("Fay").send(algebra.booking("14:45", :shared("Fields")))
+      wait(20s)
+      algebra.professor.send(moving(algebra, "14:30", "14:45"))
+    }
+
+    eve.send(algebra.booking("14:30", :alone("Fields"), note: "Mine"))
+    before = algebra.lines()
+    wait(20s)
+    tab.click("Save")
+    expect refusal(tab) == [no_visit] and tab.value(stuck) == "Question 2"
+    expect algebra.lines() == before
+  })
+}
+
+test "a form doesn't undo an edit that was made in another tab" with test_tabs {
+  play(() => {
+    BookedDay { algebra, di, .. } = BookedDay()
+    tab = di.open_tab("/")
+    open_edit(tab, "2:30")
+    tab.type(stuck, "Question 2")
+    switch_company(di, "2:30")
+    wait(20s)
+    expect tab.is_checked(company)
+    tab.click("Save")  // The first press only points out the other change.
+    tab.click("Save")
+    expect algebra.line("14:30").request == some(:shared("Fields"))
+    expect algebra.notes_at("14:30") == ["Question 2"]
+  })
+}
+
+test "a form keeps what was typed if someone joins before company is turned off" with test_tabs {
+  play(() => {
+    BookedDay { algebra, eve, .. } = BookedDay()
+    eve.send(algebra.booking("14:45", :shared("Fields")))
+    tab = eve.open_tab("/")
+    open_edit(tab, "2:45")
+    tab.click(company)
+    tab.type(stuck, "Question 2")
+    algebra.student("Fay").send(algebra.booking("14:45", :shared("Fields")))
+    tab.click("Save")
+    expect refusal(tab) == [is_shared] and algebra.notes_at("14:45") == ["", ""]
+
+    tab.click(company)
+    tab.click("Save")
+    expect algebra.notes_at("14:45") == ["Question 2", ""]
+  })
 }
 
 test "a refused edit changes nothing, whether it would close a group or open a private visit" {

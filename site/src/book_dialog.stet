@@ -33,7 +33,7 @@ pub view BookDialog(
         await on.booked()
       }
     >
-      <NoteField request={request} note={edit @note}/>
+      <NoteField request={request} name="note" value={edit @note}/>
       <p class="muted">
         "Only {course.professor} sees your note."
         if request is :shared(_) { " Classmates in this slot will see your name." }
@@ -48,7 +48,7 @@ pub view BookDialog(
   </Dialog>
 }
 
-pub view NoteField(request: Request, edit note: Text) {
+pub view NoteField(request: Request, ...textarea) {
   <div>
     <label>
       if request is :private {
@@ -56,7 +56,7 @@ pub view NoteField(request: Request, edit note: Text) {
       } else {
         "Where are you stuck? (optional)"
       }
-      <textarea name="note" value={edit @note} rows="3" autofocus></textarea>
+      <textarea rows="3" autofocus ...></textarea>
     </label>
   </div>
 }

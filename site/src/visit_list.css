@@ -13,6 +13,8 @@
 :is(.visit, .wait) p :global(svg) { flex: none; margin-top: 0.15rem }
 :is(.visit, .wait) .when { color: var(--primary-text); font-weight: 600 }
 .visit .badge { justify-self: start; margin-bottom: 0.3rem }
+.visit { flex-wrap: wrap }
+.visit footer { display: flex; align-self: end; gap: 0.5rem; width: 100%; margin-top: 0.25rem }
 .visit button { background: var(--card) }
 .wait { border: 1px dashed var(--input); background: none }
 .wait button { flex: none }

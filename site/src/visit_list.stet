@@ -6,21 +6,33 @@ import widgets/dialog
 import ../../src/board { Visit, Waiting }
 import ../../src/visits
 import ../../src/waiting
+import ./edit_visit { EditVisitDialog }
 import ./slot_parts { clock, short_day }
 
 pub view VisitList(held: [Visit], names_course: Bool = false) {
-  if held.is_empty() { return }
-  <div class="stack">
-    <h2>"Your visits"</h2>
-    <ul class="visits">
-      for visit in held key visit.slot.id {
-        overlaps_another = held.any(
-          other => other.slot.id != visit.slot.id and other.slot.span.overlaps(visit.slot.span)
-        )
-        <VisitCard visit={visit} names_course={names_course} overlaps_another={overlaps_another}/>
-      }
-    </ul>
-  </div>
+  var chosen: Visit? = none
+
+  if not held.is_empty() {
+    <div class="stack">
+      <h2>"Your visits"</h2>
+      <ul class="visits">
+        for visit in held key visit.slot.id {
+          overlaps_another = held.any(
+            other => other.slot.id != visit.slot.id and other.slot.span.overlaps(visit.slot.span)
+          )
+          <VisitCard visit={visit} names_course={names_course} overlaps_another={overlaps_another} on.choose={@chosen = visit}/>
+        }
+      </ul>
+    </div>
+  }
+  if @chosen is some(chosen) {
+    // If the visit has gone, the dialog stays, so that the server can say why.
+    current = held.first_where(visit => {
+      visit.slot.id == chosen.slot.id and visit.request.topic() == chosen.request.topic()
+    })
+
+    <EditVisitDialog visit={current else chosen} on.close={@chosen = none}/>
+  }
 }
 
 fn company(visit: Visit) -> Text {
@@ -32,7 +44,7 @@ fn company(visit: Visit) -> Text {
   }
 }
 
-view VisitCard(visit: Visit, names_course: Bool, overlaps_another: Bool) {
+view VisitCard(visit: Visit, names_course: Bool, overlaps_another: Bool, on.choose) {
   live decision = calls.deciding_on(visit.request)
   live when: Text = "{short_day(visit.slot.span.day)} at {clock(visit.slot.span)}"
 
@@ -55,22 +67,25 @@ view VisitCard(visit: Visit, names_course: Bool, overlaps_another: Bool) {
     if visit.has_started {
       if not visit.course.is_paused { <span class="badge success">"Now"</span> }
     } else {
-      <button
-        class="small"
-        aria-label="Cancel {@when}"
-        on.click={
-          if await dialog.confirm(
-            "Cancel your visit on {@when}?",
-            accept: "Cancel my visit",
-            decline: "Keep it",
-            is_destructive: true,
-          ) {
-            await Server.visits.cancel(visit.course.id, visit.slot.id, @decision.seen)
+      <footer>
+        <button class="small" aria-label="Edit {@when}" on.click={on.choose()}>"Edit"</button>
+        <button
+          class="small"
+          aria-label="Cancel {@when}"
+          on.click={
+            if await dialog.confirm(
+              "Cancel your visit on {@when}?",
+              accept: "Cancel my visit",
+              decline: "Keep it",
+              is_destructive: true,
+            ) {
+              await Server.visits.cancel(visit.course.id, visit.slot.id, @decision.seen)
+            }
           }
-        }
-      >
-        "Cancel"
-      </button>
+        >
+          "Cancel"
+        </button>
+      </footer>
     }
   </li>
 }

@@ -32,7 +32,7 @@ pub view WaitDialog(
         await on.joined()
       }
     >
-      <NoteField request={request} note={edit @note}/>
+      <NoteField request={request} name="note" value={edit @note}/>
       <p class="muted">
         "Only {course.professor} sees your note, or that you're waiting."
         if request is :shared(_) {
