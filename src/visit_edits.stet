@@ -1,9 +1,11 @@
 // A student changes their visit's note, or their mind about company.
 import calls { Edit }
+import unicode
 import server/backend { Tx, User }
 import ../share/offers { paused_reason }
 import ../share/requests { Note, Request, Topic }
 import ./access
+import ./board { Board }
 import ./serving
 import ./state { State }
 import ./visits { not_booked }
@@ -32,6 +34,8 @@ export mutation save(
   request: Request = match (topic, details.welcomes_company) {
     (none, false) => :private
     (none, true) => fail calls.invalid("A private visit can't have company.")
+    (some(words), true) if seat.request is :alone(_) =>
+      :shared(topic_to_share(board.for_course(user, db, tx.now, course_id), slot_id, words))
     (some(words), true) => :shared(words)
     (some(words), false) => :alone(words)
   }
@@ -44,3 +48,19 @@ export mutation save(
   if request != booking.request { serving.serve(edit db, edit tx, course_id, student.course) }
   details
 }
+
+// A topic that's removed and added again keeps the spelling of its groups, but not that of a closed
+// visit. Groups are found by their exact words, so one that opens has to take the current spelling.
+fn topic_to_share(shown: Board, slot_id: Str, topic: Topic) -> Topic {
+  others = shown.visits.filter(visit => visit.slot.id != slot_id).map(visit => visit.request)
+    + shown.waits.map(wait => wait.request)
+  if others.any(other => other.topic() is some(words) and are_alike(words, topic)) {
+    fail calls.invalid("You have another visit or a wait for this topic. Give that up first.")
+  }
+
+  spellings =
+    shown.topics + shown.openings.filter_map(opening => Topic.of(try opening.group?.topic))
+  spellings.first_where(words => are_alike(words, topic)) else topic
+}
+
+fn are_alike(one: Str, other: Str) -> Bool { unicode.name_key(one) == unicode.name_key(other) }

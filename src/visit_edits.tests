@@ -326,6 +326,48 @@ test "turning company on seats the oldest wait for that topic, if the slot is in
   })
 }
 
+fn respell_fields(course: Classroom) {
+  course.professor.send(Server.topics.remove(course.id, "Fields"))
+  course.professor.send(Server.topics.add(course.id, "FIELDS"))
+}
+
+test "a visit that opens takes its topic's current spelling, and so the waits for it" {
+  play(() => {
+    FullDay { algebra, di, gus, .. } = FullDay.with_no_waits()
+    respell_fields(algebra)
+    gus.send(algebra.waiting(:shared("FIELDS")))
+    _ = di.send(algebra.editing("14:30", "Fields", ("", false), ("Question 2", false)))
+    expect algebra.summary()[2] == "14:30 Fields: Di"
+    _ = di.send(algebra.editing("14:30", "Fields", ("Question 2", false), ("Question 2", true)))
+    expect algebra.summary()[2] == "14:30 FIELDS: Di, Gus"
+  })
+}
+
+test "a visit that opens can be merged with a group on its topic, even once that's removed" {
+  play(() => {
+    BookedDay { algebra, di, eve, .. } = BookedDay()
+    respell_fields(algebra)
+    eve.send(algebra.booking("14:45", :shared("FIELDS")))
+    algebra.professor.send(Server.topics.remove(algebra.id, "FIELDS"))
+    _ = di.send(algebra.editing("14:30", "Fields", ("", false), ("", true)))
+    algebra.professor.send(moving(algebra, "14:30", "14:45"))
+    expect algebra.summary()[2] == "14:45 FIELDS: Eve, Di"
+  })
+}
+
+test "opening a visit doesn't give its student two on one topic" {
+  play(() => {
+    FullDay { algebra, cy, di, .. } = FullDay.with_no_waits()
+    respell_fields(algebra)
+    di.send(algebra.waiting(:shared("FIELDS")))
+    if each(false, true) { cy.send(algebra.canceling("14:15", :private)) }
+    before = (algebra.lines(), awaited(di))
+    expect di.send(algebra.editing("14:30", "Fields", ("", false), ("New", true))) fails e
+      and e.message == "You have another visit or a wait for this topic. Give that up first."
+    expect (algebra.lines(), awaited(di)) == before
+  })
+}
+
 test "a visit that overlaps another can still be edited" {
   play(() => {
     day = FullDay()
