@@ -10,7 +10,7 @@ import ./inbox
 import ./full_day { FullDay }
 import ./main { play }
 import ./merging { Pair, TwoCourses, moving }
-import ./people { invited }
+import ./people { id_of, invited }
 import ./classroom { Classroom, afternoon, at, march, open_for_booking }
 import ./courses
 import ./topics
@@ -196,6 +196,30 @@ test "staff can't tell who waits in someone else's course, even by pausing it" w
 
     pry(algebra, outsiders)
     admin.send(Server.people.set_disabled(algebra.professor_id, true))
+  })
+}
+
+// Eve's wait stays, so that the professor can still tell the two worlds apart at the end.
+test "an admin learns nothing of a student's waits by disabling them" with scenarios {
+  set_time_limit(10m)
+  two_worlds.run(play, worlds => {
+    FullDay { algebra, eve, ivy, .. } = FullDay.with_no_waits()
+    admin = signed_in("admin")
+    _ = worlds.secretly(owner: algebra.professor, outsiders: [copy admin], () => {
+      eve.send(algebra.waiting(:private))
+      ivy.post_call(algebra.waiting(:private))
+    })
+
+    for is_disabled in [true, false] {
+      admin.send(Server.people.set_disabled(id_of(admin, "Ivy"), is_disabled))
+    }
+
+    admin.send(Server.people.invite("Jo", "jo@example.com", :student))
+    for name in ["Ivy", "Jo"] {
+      _ = admin.post_call(Server.people.withdraw(id_of(admin, name)))
+    }
+
+    pry(algebra, [admin])
   })
 }
 

@@ -33,6 +33,7 @@ claim never uses private_rows.read_as except [
   serving.serve,
   state.State.rules,
   wait_endings.end_waits,
+  wait_endings.end_waits_of_disabled,
 ]
 
 // Nobody gets into a course without its code.
@@ -48,6 +49,7 @@ fn main() {
     // After a deploy, a returning visitor then downloads only what has changed in the scripts.
     earlier_pages.remember(edit page, database.upload_folder().path)
     pausing.update_all()  // Until this is done, `State.rules` may refuse to add an admin.
+    wait_endings.end_leftover_waits()
     people.add_first_admin()
 
     // Up to four cores serve requests. They share what's provided above, and each has its own

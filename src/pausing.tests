@@ -205,7 +205,7 @@ fn earlier_release() {
   }
 }
 
-fn main_after_earlier_release() -> u8 {
+pub fn main_after_earlier_release() -> u8 {
   earlier_release() catch _ { return 1 }
   main.main()
 }

@@ -14,6 +14,7 @@ import ./pausing
 import ./roles
 import ./roles { Role }
 import ./state { database, State }
+import ./wait_endings
 
 // If the role went to whoever joined first, a stranger could take over a new server. If no admin
 // can sign in, a new ADMIN_EMAIL adds another, who can then disable the old ones.
@@ -80,7 +81,7 @@ export mutation set_role(staff: Staff, edit db: State, edit tx: Tx, id: Text, ro
   pausing.update(edit db, edit tx, id)
 }
 
-// For someone who has left. They're signed out and can't sign in, and their rows stay.
+// For someone who has left. They're signed out and can't sign in, and all but their waits stay.
 export mutation set_disabled(
   staff: Staff,
   edit db: State,
@@ -90,6 +91,7 @@ export mutation set_disabled(
 ) {
   if is_disabled {
     members.disable(edit tx, id, members.as_staff(staff), database)
+    wait_endings.end_waits_of_disabled(edit db, edit tx)
   } else {
     members.enable(edit tx, id, members.as_staff(staff), database)
   }

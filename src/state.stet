@@ -416,6 +416,12 @@ pub State is saved_state.Stored {
 
     tx.guard_rule("room in reach goes to the oldest waits that it suits", are_served)
 
+    are_enabled = bookings.all_changes(before.bookings, (id, _, _) => {
+      wait_rules.newcomers_are_enabled(before, after, tx, id)
+    })
+
+    tx.guard_rule("nobody is seated from the list while their account is disabled", are_enabled)
+
     seats_told = bookings.all_changes(before.bookings, (id, _, _) => {
       wait_rules.newcomers_are_told(before, after, tx, id)
     })

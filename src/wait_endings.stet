@@ -2,10 +2,11 @@
 import time { Date }
 import server/backend { Tx }
 import server/private_rows
+import server/rules
 import ../share/requests { Topic }
 import ./inbox
 import ./notice { Notice }
-import ./state { Course, State, Wait }
+import ./state { Course, CourseTitle, State, Wait, database }
 import ./wait_rules { has_no_new_waits }
 
 pub type Ending = paused | topic_removed(Topic) | days_canceled(List<Date>)
@@ -37,4 +38,30 @@ pub fn end_waits(edit db: State, edit tx: Tx, course_id: Str, course: Course, en
   }
 
   inbox.tell_each(edit db, edit tx, course, news)
+}
+
+// Ends every wait of each student who is disabled, since they could neither hear of a seat nor give
+// it back. As above, this returns nothing and can't fail.
+pub fn end_waits_of_disabled(edit db: State, edit tx: Tx) fails nothing {
+  claim has_no_new_waits(old db, db)
+
+  var news = List<(Text, CourseTitle, Notice)>()
+  for (course_id, student_id) in db.waits.all().keys() {
+    invariant has_no_new_waits(old db, db)
+
+    if tx.members.get(student_id)?.disabled != true { continue }
+    course = db.courses.get(course_id) else panic("a deleted course leaves no waits")
+    for wait in db.waits_of(private_rows.read_as(course_id), student_id, tx.now) {
+      news.push((student_id, course.title, :wait_ended(wait.day)))
+    }
+
+    db.set_waits(course_id, student_id, [])
+  }
+
+  inbox.tell_across_courses(edit db, edit tx, news)
+}
+
+// An earlier release let a disabled student go on waiting.
+pub fn end_leftover_waits() {
+  database.change(rules.no_caller(), (db, tx) => end_waits_of_disabled(edit db, edit tx))
 }

@@ -1,16 +1,21 @@
-import calls { Seen }
-import test_tabs
-import server/scenarios { checkpoint }
+import calls { Edit, Seen }
+import tasks
+import test_tabs { css }
+import server/scenarios { TestClient, checkpoint, kill, start, wait }
 import ../share/offers { paused_reason }
 import ../share/timetable { Hours }
-import ./account { signed_in }
+import ./account { joined, signed_in }
 import ./classroom { Classroom, afternoon, at, emails, march, marked_visits, updates }
+import ./courses
 import ./full_day { FullDay, awaited, wait_until }
-import ./main { play }
-import ./people
+import ./main { play, scene_settings }
+import ./pausing { main_after_earlier_release }
+import ./people { id_of }
 import ./roster
 import ./slot_changes
 import ./topics
+import ./visit_edits { BookedDay }
+import ./board
 
 with scenarios
 
@@ -96,5 +101,117 @@ test "a student is told of each wait that ends, but not of one whose day is over
     tuesday = "You're no longer on the waiting list for Tuesday, March 2."
     expect updates(day.eve) == [tuesday, tuesday] and updates(day.fay).is_empty()
     expect emails("Eve", since) == ["Algebra | {tuesday} | Algebra | {tuesday}"]
+  })
+}
+
+fn set_disabled(name: Str, is_disabled: Bool) {
+  admin = signed_in("admin")
+  admin.send(Server.people.set_disabled(id_of(admin, name), is_disabled))
+}
+
+test "disabling a student ends their wait and keeps their visits, and enabling doesn't undo it"
+    with test_tabs {
+  play(() => {
+    BookedDay { algebra, ann, bo, cy, eve, .. } = BookedDay()
+    bo.send(algebra.booking("14:45", :private))
+    eve.send(algebra.waiting(:private))
+    ann.send(algebra.waiting(:private))
+    since = checkpoint()
+    for name in ["Eve", "Bo"] { set_disabled(name, true) }
+    expect algebra.open_sheet().texts(css(".waiting-list .name")) == ["Ann"]
+
+    cy.send(algebra.canceling("14:15", :private))
+    expect algebra.summary()
+      == ["14:00 Rings: Ann, Bo", "14:15 private: Ann", "14:30 Fields: Di", "14:45 private: Bo"]
+
+    for name in ["Eve", "Bo"] { set_disabled(name, false) }
+    returned = signed_in("Eve")
+    expect returned.send(Server.board.my_visits()).is_empty() and awaited(returned).is_empty()
+    expect updates(returned) == [ended] and emails("Eve", since).is_empty()
+    expect updates(signed_in("Bo")).is_empty()
+  })
+}
+
+// The student joins a new course, and waits for its only slot, which is tomorrow.
+fn wait_in_new_course(student: TestClient, title: Str) {
+  course = Classroom("Prof-{title}")
+  _ = course.professor.send(
+    Server.courses.rename(course.id, Edit.of("Algebra", CourseTitle(title)))
+  )
+  _ = course.post(Hours { ..afternoon(), day: march(2), until: at("14:15") })
+  course.student("Holder-{title}").send(course.booking("14:00", :private))
+  _ = student.send(Server.roster.join(course.code()))
+  student.send(course.waiting(:private, day: 2))
+}
+
+test "a disabled student is told once of each wait in every course, unless its day is over" {
+  play(() => {
+    day = FullDay()
+    day.eve.send(day.algebra.waiting(:private))
+    wait_in_new_course(day.eve, "Logic")
+    is_today = each(true, false)
+    if not is_today { wait_until("00:00", day: 2) }
+    for is_disabled in [true, true, false] { set_disabled("Eve", is_disabled) }
+
+    eve = signed_in("Eve")
+    in_algebra: List<Text> = if is_today { ["Algebra: {ended}", "Algebra: {ended}"] } else { [] }
+    expect eve.send(Server.inbox.list()).map(message => "{message.course}: {message.text}")
+      == in_algebra + ["Logic: You're no longer on the waiting list for Tuesday, March 2."]
+    expect awaited(eve).is_empty()
+  })
+}
+
+test "a student who starts to wait just as they're disabled is left with no wait" {
+  play(() => {
+    day = FullDay()
+    (admin, waiting) = (signed_in("admin"), day.algebra.waiting(:private))
+    racers = [
+      (copy day.ivy, waiting),
+      (copy admin, Server.people.set_disabled(id_of(admin, "Ivy"), true)),
+    ]
+    replies = simulate(only: [], () => tasks.map_index(2, i => racers[i].0.post_call(racers[i].1)))
+    expect replies[0].status() is 200 | 401 and replies[1].status() == 200
+    expect day.still_waiting() == ["Eve", "Fay", "Gus", "Hal"]
+  })
+}
+
+test "a student who was disabled before this release loses their wait, and is told once" {
+  scenarios.run(main_after_earlier_release, settings: scene_settings(), () => {
+    day = FullDay()
+    eve_id = id_of(signed_in("admin"), "Eve")
+    for _ in 0..2 {
+      kill()
+      start(["DISABLED={eve_id}"])
+      expect day.still_waiting() == ["Fay", "Gus", "Hal"]
+    }
+
+    day.bo.send(day.algebra.canceling("14:00", :shared("Rings")))
+    expect day.algebra.summary()[0] == "14:00 Rings: Ann, Hal"
+    set_disabled("Eve", false)
+    expect updates(signed_in("Eve")) == [ended]
+  })
+}
+
+// Ids that are made within one millisecond count up. Setting the clock back keeps the store in one.
+test "an admin can't count a student's courses or waits by the gap between two ids" {
+  play(() => {
+    (admin, students) = (signed_in("admin"), ["Ann", "Bo", "Cy"].map(name => joined(name)))
+    for (i, title) in [(1, "Logic"), (2, "Physics"), (2, "Topology")] {
+      wait_in_new_course(students[i], title)
+    }
+
+    var gaps = Set<Int>()
+    for id in ["Ann", "Bo", "Cy"].map(name => id_of(admin, name)) {
+      wait(1m)
+      first = admin.send(Server.courses.create("Before", "UTC"))
+      scenarios.move_clock(-10s)
+      admin.send(Server.people.set_disabled(id, true))
+      second = admin.send(Server.courses.create("After", "UTC"))
+      counters =
+        [first, second].map(made => made[..14].parse_digits(16) else panic("ids are in hex"))
+      gaps.add(counters[1] - counters[0])
+    }
+
+    expect gaps.size == 1
   })
 }

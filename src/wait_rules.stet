@@ -186,6 +186,13 @@ pub fn list_is_served(before: State, after: State, tx: Tx, course_id: Str) -> Bo
   })
 }
 
+pub fn newcomers_are_enabled(before: State, after: State, tx: Tx, slot_id: Str) -> Bool {
+  guests_in(after.bookings.get(slot_id)).all(guest => {
+    tx.members.get(guest.student_id)?.disabled != true
+      or not is_from_list(before, after, tx.now, slot_id, guest)
+  })
+}
+
 // ## Who is told
 
 pub fn newcomers_are_told(before: State, after: State, tx: Tx, slot_id: Str) -> Bool {

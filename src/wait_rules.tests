@@ -1,10 +1,12 @@
 // These break each rule about the waiting list on purpose, as rules.tests does the others.
+import server/members
+import server/saved_state
 import ../share/requests { Request }
 import ./booking { booking_of }
 import ./booking_rules { force, tell }
 import ./classroom { at, march }
 import ./rules { broken_rule, course_of, sample_state, slot_at }
-import ./state { Course, Slot }
+import ./state { Course, Slot, database }
 
 fn wait_for(request: Request, turn: Str) -> Wait {
   Wait { day: march(1), ends: march(2).start_of_day(), request, note: "", turn }
@@ -127,6 +129,24 @@ test "nobody is seated from the list without being told when and where to come" 
 
   rule = "nobody is seated from the list without being told"
   expect outcome == if news == right { "allowed" } else { rule }
+}
+
+test "nobody is seated from the list while their account is disabled" {
+  var before = full_state(), tx = saved_state.fake_tx("ann", march(1).at(at("09:00")), 0)
+  id = copy members.add_account(edit tx, "flo", members.no_password(), database).id
+  before.enroll("algebra", id, "")
+  before.set_waits("algebra", id, [wait_for(:shared("Rings"), "0")])
+  is_disabled = each(false, true)
+  if is_disabled {
+    members.disable(edit tx, id, members.allowed_by_app(), database)
+  }
+
+  var after = copy before
+  seat(edit after, "14:00", :shared("Rings"), [id])
+  saved_state.run_rules(before, after, edit tx)
+  rule = "nobody is seated from the list while their account is disabled"
+  expect (tx.broken_rule.map(broken => "{broken.text()}") else "allowed")
+    == if is_disabled { rule } else { "allowed" }
 }
 
 test "nobody loses their place on the list without being told" {
