@@ -35,6 +35,7 @@ fn Wish.theme(self) -> Theme? {
 pub type Step =
   | book(who: Student, slot: SlotNumber, wish: Wish)
   | cancel_visit(who: Student, slot: SlotNumber)
+  | edit_visit(who: Student, slot: SlotNumber, welcomes_company: Bool, has_note: Bool)
   | wait(who: Student, day_of: SlotNumber, wish: Wish)
   | stop_waiting(who: Student, day_of: SlotNumber, wish: Wish)
   | post_again(SlotNumber)
@@ -48,6 +49,7 @@ pub type Step =
   | remove(Student, Subject)
   | set_rank(professor_of: Subject, rank: Rank)
   | set_disabled(professor_of: Subject, is_disabled: Bool)
+  | set_student_disabled(who: Student, is_disabled: Bool)
   | pass_time
   | restart
 
@@ -79,7 +81,7 @@ const timetable: List<Slot> = [
 // Each time that time passes, the clock goes on to the next of these.
 const stops: List<Time> = [(1, -55), (1, 0), (1, 15), (1, 30), (1, 50), (2, -300), (2, 5), (2, 30)]
 
-pub data Seat { who: Student, slot: Int, wish: Wish }
+pub data Seat { who: Student, slot: Int, wish: Wish, has_note: Bool = true }
 
 pub data Wait { who: Student, subject: Subject, day: Int, wish: Wish }
 
@@ -89,6 +91,7 @@ pub data Model {
   seats: List<Seat> = [],  // in the order that students sat down
   waits: List<Wait> = [],  // oldest first
   absent: List<(Student, Subject)> = [],
+  disabled: List<Student> = [],
   removed_topics: List<(Subject, Theme)> = [],
   messages: List<(Student, Text)> = [],
   professors: List<Account> = [Account {}, Account {}],  // by subject
@@ -205,7 +208,17 @@ fn Model.taught_in(self, step: Step) -> Subject? {
   }
 }
 
+// The student who takes this step, if a student does.
+fn taken_by(step: Step) -> Student? {
+  match step {
+    :book(who, _, _) | :cancel_visit(who, _) | :edit_visit(who, _, _, _) => who
+    :wait(who, _, _) | :stop_waiting(who, _, _) | :join(who, _) | :leave(who, _) => who
+    else => none
+  }
+}
+
 fn Model.apply(edit self, step: Step) -> Bool {
+  if taken_by(step) is some(who) and @disabled.has(who) { return false }
   if @taught_in(step) is some(subject) and @is_paused(subject) { return false }
 
   match step {
@@ -215,6 +228,13 @@ fn Model.apply(edit self, step: Step) -> Bool {
       @seats.remove(
         @seats.find_where(seat => seat.who == who and seat.slot == slot) else return false
       )
+    }
+    :edit_visit(who, slot, welcomes_company, has_note) => {
+      if not @is_upcoming(slot) or @is_paused(@slots[slot].subject) { return false }
+      position = @seats.find_where(seat => seat.who == who and seat.slot == slot) else return false
+      @seats[position].has_note = has_note
+      theme = @seats[position].wish.theme() else return not welcomes_company
+      @seats[position].wish = if welcomes_company { :shared(theme) } else { :alone(theme) }
     }
     :wait(who, day_of, wish) => {
       wait = @wait_for(who, day_of, wish)
@@ -273,6 +293,13 @@ fn Model.apply(edit self, step: Step) -> Bool {
     :set_rank(subject, rank) => @set_account(subject, Account { ..@professors[Int(subject)], rank })
     :set_disabled(subject, is_disabled) =>
       @set_account(subject, Account { ..@professors[Int(subject)], is_disabled })
+    :set_student_disabled(who, is_disabled) => {
+      @disabled.retain(other => other != who)
+      if is_disabled {
+        @disabled.push(who)
+        for subject in Subject.all { @end_waits(subject, wait => wait.who == who) }
+      }
+    }
     :pass_time => {
       @now = stops.first_where(stop => stop > @now) else @now
       @waits = @waits.filter(wait => wait.day >= @now.0)

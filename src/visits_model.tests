@@ -4,7 +4,7 @@ import calls { Edit, Seen }
 import random
 import server/scenarios { Reply, TestClient, kill, start, wait }
 import ../share/offers { first_in_reach, offers_for }
-import ../share/requests { Request }
+import ../share/requests { Note, Request }
 import ../share/timetable { Hours }
 import ./account { signed_in }
 import ./board { Board }
@@ -21,6 +21,7 @@ import ./roster
 import ./sheet { Line }
 import ./slot_changes { Setup }
 import ./topics
+import ./visit_edits { Details }
 import ./visits
 import ./waiting
 
@@ -73,6 +74,14 @@ table role_for(rank: Rank) -> Role {
   :admin     => :admin
 }
 
+fn note_of(seat: Seat) -> Note {
+  if seat.has_note { "by {seat.who.name}" } else { "" }
+}
+
+fn details_of(seat: Seat) -> Details {
+  Details { note: note_of(seat), welcomes_company: seat.wish is :shared(_) }
+}
+
 // ## Taking a step
 
 // The slot's course, and its line as it is now, or as it first was if it isn't on any sheet.
@@ -96,6 +105,16 @@ fn School.call(self, model: Model, step: Step) -> Reply? {
       (course, line) = @find(model, slot)
       seen = Seen.of(request_for(model.sitting_in(slot).first()?.wish else :private))
       @students[Int(who)].post_call(Server.visits.cancel(course.id, line.slot.id, seen))
+    }
+    :edit_visit(who, slot, welcomes_company, has_note) => {
+      (course, line) = @find(model, slot)
+
+      // A student who isn't in the slot guesses right at someone who is.
+      group = model.sitting_in(slot).sorted_by(seat => seat.who != who)
+      seat = group.first() else Seat { who, slot, wish: :private }
+      typed = Details { note: note_of(Seat { ..seat, who, has_note }), welcomes_company }
+      (topic, change) = (request_for(seat.wish).topic(), Edit.of(details_of(seat), typed))
+      @students[Int(who)].post_call(Server.visit_edits.save(course.id, line.slot.id, topic, change))
     }
     :wait(who, day_of, wish) => {
       asked = model.wait_for(who, day_of, wish)
@@ -149,6 +168,8 @@ fn School.call(self, model: Model, step: Step) -> Reply? {
       @admin.post_call(Server.people.set_role(@courses[Int(subject)].professor_id, role_for(rank)))
     :set_disabled(subject, is_disabled) =>
       @admin.post_call(Server.people.set_disabled(@courses[Int(subject)].professor_id, is_disabled))
+    :set_student_disabled(who, is_disabled) =>
+      @admin.post_call(Server.people.set_disabled(@student_ids[Int(who)], is_disabled))
     :pass_time | :restart => none
   }
 }
@@ -177,6 +198,7 @@ fn School.take_step(edit self, edit model: Model, step: Step) {
     @courses[Int(subject)].professor = signed_in(["Noether", "Hilbert"][Int(subject)])
   }
 
+  if step is :set_student_disabled(who, false) { @students[Int(who)] = signed_in(who.first_name) }
   if step is :restart {
     kill()
     start([])
@@ -219,7 +241,7 @@ fn School.check_sheet(self, model: Model, first_slot: Int) {
     expect line.slot.seats == slot.seats and line.slot.place == slot.room.place
     expect line.request == group.first().map(seat => request_for(seat.wish))
     expect line.attendees.map(attendee => "{attendee.name}, {attendee.note}")
-      == group.map(seat => "{seat.who.first_name}, by {seat.who.name}")
+      == group.map(seat => "{seat.who.first_name}, {note_of(seat)}")
     for into in slots {
       if model.after(:merge(slots[i], into)) is not none { merges.push((slots[i], into)) }
     }
@@ -230,6 +252,11 @@ fn School.check_sheet(self, model: Model, first_slot: Int) {
 
 fn School.check_student(self, model: Model, who: Student) {
   student = @students[Int(who)]
+  if model.disabled.has(who) {
+    expect student.send(Server.board.my_visits()) fails e and e.kind is :signed_out
+    return
+  }
+
   expect updates(student) == model.messages.filter(((to, _)) => to == who).map(((_, text)) => text)
 
   (shown, held) = (student.send(Server.board.my_visits()), model.visits_of(who))
@@ -237,7 +264,7 @@ fn School.check_student(self, model: Model, who: Student) {
   for i, visit in shown {
     others = model.sitting_in(held[i].slot).filter(seat => seat.who != who)
     expect visit.companions == others.map(seat => Text(seat.who.first_name))
-    expect visit.request == request_for(held[i].wish) and visit.note == "by {who.name}"
+    expect visit.request == request_for(held[i].wish) and visit.note == note_of(held[i])
     expect visit.has_started != model.is_upcoming(held[i].slot)
   }
 
@@ -272,13 +299,18 @@ fn School.check_offers(self, model: Model, who: Student, subject: Subject) {
   }
 }
 
-// One student's screens are compared after each step, in turn, and everyone's at the end.
+// One student's screens are compared after each step, in turn, and everyone's at the end,
+// once they can all sign in.
 fn compare(steps: [Step]) {
   play(() => {
     var school = School(), model = Model {}
     for i, step in steps {
       school.take_step(edit model, step)
       school.check_student(model, Student.all[i % Student.all.size])
+    }
+
+    for who in copy model.disabled {
+      school.take_step(edit model, :set_student_disabled(who, false))
     }
 
     for who in Student.all { school.check_student(model, who) }
@@ -300,17 +332,17 @@ test "the sheet and the offers match a plain model" (
 
 test "two busy days match a plain model" (seed: u32) with scenarios {
   set_time_limit(5m)
-  compare(random_days(seed, List.filled_by(51, kind => kind)))
+  compare(random_days(seed, List.filled_by(58, kind => kind)))
 }
 
 test "two days with a long waiting list match a plain model" (seed: u32) with scenarios {
   set_time_limit(5m)
 
-  // Slots mostly fill, are waited for, and are given up. Any other step is rare.
-  common = [0, 8, 8, 8, 18, 18, 18, 21, 26, 29, 48, 48, 48, 48, 48, 50].flat_map(
+  // Slots mostly fill, are waited for, and are given up or opened. Any other step is rare.
+  common = [0, 8, 8, 8, 18, 18, 18, 21, 26, 29, 48, 48, 48, 48, 48, 50, 51, 51].flat_map(
     kind => List.filled(16, kind)
   )
-  compare(random_days(seed, common + List.filled_by(51, kind => kind)))
+  compare(random_days(seed, common + List.filled_by(58, kind => kind)))
 }
 
 test "a move onto another visit matches a plain model, whatever became of that visit"
@@ -330,6 +362,26 @@ test "a move onto another visit matches a plain model, whatever became of that v
     :book(:bo, 1, :shared(:rings)),
     meanwhile,
     :merge(3, 1),
+  ])
+}
+
+test "an edit or a disabled account before room appears matches a plain model" with scenarios {
+  meanwhile = each(
+    Step.edit_visit(:ann, 4, true, false),
+    Step.edit_visit(:bo, 5, true, true),
+    Step.edit_visit(:cy, 4, true, true),
+    Step.set_student_disabled(:cy, true),
+    Step.set_student_disabled(:ann, true),
+  )
+
+  compare([
+    :book(:ann, 4, :alone(:rings)),
+    :book(:bo, 5, :private),
+    :wait(:cy, 4, :shared(:rings)),
+    :wait(:di, 4, :shared(:rings)),
+    meanwhile,
+    :edit_visit(:ann, 4, false, true),
+    :cancel_visit(:bo, 5),
   ])
 }
 
@@ -378,6 +430,11 @@ fn draw(edit rng: random.Rng, kind: Int) -> Step {
     43..=46 => :pass_time
     47 | 48 => :wait(who, slot, if rng.below(3) == 0 { :shared(:rings) } else { wish })
     49 => :stop_waiting(who, slot, wish)
-    else => :post_again(slot)
+    50 => :post_again(slot)
+    51..=54 => :edit_visit(who, slot, rng.below(2) == 0, rng.below(2) == 0)
+
+    // Likewise, a student is seldom disabled for long.
+    55 => :set_student_disabled(who, true)
+    else => :set_student_disabled(who, false)
   }
 }
