@@ -55,9 +55,17 @@ pub fn Booking.without(self, student_id: Str) -> Booking? {
   if guests.is_empty() { none } else { Booking { request: @request, guests } }
 }
 
-// The slot once a student in it has edited their visit, or none if that would shut anyone out.
-pub fn Booking.edited_by(self, student_id: Str, request: Request, note: Note) -> Booking? {
-  if request is not :shared(_) and @guests.size > 1 { return none }
+// The slot once a student in it has edited their visit.
+pub fn Booking.edited_by(self, student_id: Str, request: Request, note: Note) -> Booking {
+  require request is :shared(_) or @guests.size == 1
+  claim result.request == request and result.guests.size == @guests.size
+  claim every i, guest in @guests {
+    result.guests[i] == if guest.student_id == student_id { Guest { ..guest, note } } else { guest }
+  }
+
+  claim result.guests.filter(guest => guest.student_id != student_id)
+    == @guests.filter(guest => guest.student_id != student_id)
+
   guests = @guests.map(guest => if guest.student_id == student_id {
     Guest { ..guest, note }
   } else {
@@ -80,6 +88,7 @@ pub fn Booking.seen_by(self, student_id: Str) -> Glimpse {
   }
 
   claim if result is :own(seat) { seat.request == @request }
+  claim if result is :own(seat) { seat.companion_ids.is_empty() == (@guests.size == 1) }
 
   if @guests.first_where(guest => guest.student_id == student_id) is some(own) {
     companion_ids = @guests.map(guest => guest.student_id).filter(id => id != student_id)

@@ -48,8 +48,8 @@ pub fn keeps_topic(was: Row?, now: Row?) -> Bool {
 pub fn is_lone_edit(student_id: Str, was: Row?, now: Row?) -> Bool {
   (some(first), some(second)) = (opened(was), opened(now)) else return false
   first.guests.size == 1
-    and first.guests[0].student_id == student_id
-    and second.guests[0].student_id == student_id
+    and first.guests.first()?.student_id == student_id
+    and second.guests.first()?.student_id == student_id
     and match (first.request, second.request) {
       (:alone(words), :shared(spelling)) => unicode.name_key(spelling) == unicode.name_key(words)
       else => second.request.topic() == first.request.topic()

@@ -1,10 +1,10 @@
 // Proofs that what a student is sent doesn't depend on what they may not know of a booking or a
 // wait. Nothing calls them. Each runs a real export with one secret and then with another, and
 // claims that the replies, or the refusals, are the same. Add one for each new export for students.
-import calls { Seen }
+import calls { Edit, Seen }
 import time { Date }
 import server/backend { Now, Tx, User }
-import ../share/requests { Note, Request }
+import ../share/requests { Note, Request, Topic }
 import ./access
 import ./account
 import ./board
@@ -14,6 +14,7 @@ import ./courses
 import ./inbox
 import ./roster
 import ./state { State, Wait }
+import ./visit_edits { Details }
 import ./visits
 import ./waiting
 
@@ -203,6 +204,36 @@ pub fn canceling_keeps(
 
   // allow(lost-edit): only the reply is compared
   other_reply = outcome(() => visits.cancel(user, edit other_db, edit tx, course_id, slot_id, seen))
+  proof_only(identical(reply, other_reply))
+}
+
+pub fn editing_keeps(
+  secret: Secret,
+  edit db: State,
+  edit tx: Tx,
+  user: User,
+  course_id: Text,
+  slot_id: Text,
+  topic: Topic?,
+  change: Edit<Details>,
+) -> ProofOnly<Bool> fails nothing {
+  claim result
+
+  if not secret.is_kept_from(user.id) { return proof_only(true) }
+  var other_db = secret.plant(edit db, user)
+  proof boards_agree(db, other_db, user, tx.now, course_id)
+  prove identical(
+    db.booking_in(slot_id)?.seen_by(user.id),
+    other_db.booking_in(slot_id)?.seen_by(user.id),
+  )
+  screen = outcome(() => board.for_course(user, db, tx.now, course_id))
+  other_screen = outcome(() => board.for_course(user, other_db, tx.now, course_id))
+  prove identical(screen, other_screen)
+  reply = outcome(() => visit_edits.save(user, edit db, edit tx, course_id, slot_id, topic, change))
+
+  // allow(lost-edit): only the reply is compared
+  other_reply =
+    outcome(() => visit_edits.save(user, edit other_db, edit tx, course_id, slot_id, topic, change))
   proof_only(identical(reply, other_reply))
 }
 

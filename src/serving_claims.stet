@@ -11,7 +11,7 @@ spec fn suits(db: State, slot: SlotCard, day: Date, request: Request, now: Momen
   slot.span.day == day and slot.span.starts >= now + 60m and has_room(db, slot, request)
 }
 
-spec fn leaves_none_suited(db: State, course_id: Str, now: Moment) -> Bool {
+pub spec fn leaves_none_suited(db: State, course_id: Str, now: Moment) -> Bool {
   every student_id: Text {
     every wait in db.waits_in(course_id, student_id) {
       every slot: SlotCard {

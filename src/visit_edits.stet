@@ -1,4 +1,6 @@
 // A student changes their visit's note, or their mind about company.
+part visit_edit_claims
+
 import calls { Edit }
 import unicode
 import server/backend { Tx, User }
@@ -6,9 +8,14 @@ import ../share/offers { paused_reason }
 import ../share/requests { Note, Request, Topic }
 import ./access
 import ./board { Board }
+import ./booking { Guest, Seat }
+import ./booking_rules {
+  guests_in, has_room_to_grow, is_lone_edit, keeps_others, keeps_topic, stays_closed,
+}
 import ./serving
 import ./state { State }
 import ./visits { not_booked }
+import ./wait_rules
 
 pub data Details { note: Note, welcomes_company: Bool }
 
@@ -23,6 +30,76 @@ export mutation save(
   topic: Topic?,
   change: Edit<Details>,
 ) -> Details {
+  claim if board.for_course(user, old db, old tx.now, course_id) returns screen {
+    succeeds
+      == (not (old db).is_paused(course_id)
+        and (old db).is_upcoming(course_id, slot_id, old tx.now)
+        and (old db).booking_in(slot_id)?.seen_by(user.id) is some(:own(held))
+        and held.request.topic() == topic
+        and change.over(details_of(held)) returns typed
+        and may_choose(screen, slot_id, held, typed.welcomes_company))
+  } else {
+    fails
+  }
+
+  claim if fails { identical(db, old db) }
+
+  // The note and the choice of company are saved as they were typed, and the question stays.
+  claim if succeeds {
+    (old db).booking_in(slot_id)?.seen_by(user.id) is some(:own(held))
+      and change.over(details_of(held)) returns typed
+      and result == typed
+  }
+
+  claim if succeeds {
+    db.booking_in(slot_id) is some(saved)
+      and (saved.request is :shared(_)) == result.welcomes_company
+      and (saved.request.topic() == topic or is_about(saved.request, topic))
+  }
+
+  // Everyone keeps their position, no other note changes, and any newcomer is from the list.
+  claim if succeeds {
+    stayers = (old db).guests_in(slot_id).map(guest => if guest.student_id == user.id {
+      Guest { ..guest, note: result.note }
+    } else {
+      guest
+    })
+
+    serving.has_then_list(old db, db, slot_id, stayers, old tx.now)
+  }
+
+  claim if succeeds {
+    every id: Text {
+      id == slot_id or serving.is_same_or_filled(old db, db, course_id, id, old tx.now)
+    }
+  }
+
+  claim identical(db.slots, old db.slots)
+
+  // A new note alone seats nobody and tells nobody. Room that's made goes to the list.
+  claim if succeeds {
+    if db.booking_in(slot_id)?.request == (old db).booking_in(slot_id)?.request {
+      db.bookings.differs_only_at(old db.bookings, slot_id)
+        and identical(db.messages, old db.messages)
+    } else {
+      serving.leaves_none_suited(db, course_id, old tx.now)
+    }
+  }
+
+  // The proofs of `State.rules` see only an export's claims, so these say it in the rules' terms.
+  claim wait_rules.has_no_new_waits(old db, db)
+  claim if succeeds {
+    is_sound_edit(old db, db, course_id, slot_id, user.id, old tx.now)
+  }
+
+  claim if succeeds {
+    every id: Text {
+      id == slot_id
+        or (serving.stays_sound(old db, db, course_id, id, old tx.now)
+          and serving.keeps_others_in(old db, db, id, user.id, old tx.now))
+    }
+  }
+
   student = access.as_student(db, user, course_id)
   if db.is_paused(course_id) { fail calls.invalid(paused_reason) }
   _ = db.upcoming_slot(course_id, slot_id, tx.now)
@@ -30,23 +107,50 @@ export mutation save(
   :own(seat) = booking.seen_by(user.id) else fail not_booked()
   if seat.request.topic() != topic { fail not_booked() }
 
-  details = change.over(Details { note: seat.note, welcomes_company: seat.request is :shared(_) })
-  request: Request = match (topic, details.welcomes_company) {
-    (none, false) => :private
-    (none, true) => fail calls.invalid("A private visit can't have company.")
-    (some(words), true) if seat.request is :alone(_) =>
-      :shared(topic_to_share(board.for_course(user, db, tx.now, course_id), slot_id, words))
-    (some(words), true) => :shared(words)
-    (some(words), false) => :alone(words)
+  details = change.over(details_of(seat))
+  shown = board.for_course(user, db, tx.now, course_id)
+  request = choose_company(shown, slot_id, seat, details.welcomes_company)
+  db.set_booking(course_id, slot_id, booking.edited_by(user.id, request, details.note))
+  if request != booking.request { serving.serve(edit db, edit tx, course_id, student.course) }
+  prove every id: Text {
+    id == slot_id or serving.has_left_at_most(old db, db, id, user.id, tx.now)
   }
 
-  edited = booking.edited_by(user.id, request, details.note) else fail calls.invalid(
-    "You share this slot, so you can't turn company off. To meet alone, cancel and book another time."
-  )
+  prove every id: Text {
+    id == slot_id or serving.keeps_others_in(old db, db, id, user.id, tx.now)
+  } by {
+    if id != slot_id {
+      serving.leaving_keeps_others(old db, db, id, user.id, tx.now)
+    }
+  }
 
-  db.set_booking(course_id, slot_id, edited)
-  if request != booking.request { serving.serve(edit db, edit tx, course_id, student.course) }
   details
+}
+
+fn details_of(seat: Seat) -> Details {
+  Details { note: seat.note, welcomes_company: seat.request is :shared(_) }
+}
+
+// This is given only what the student can see, so that a refusal tells them nothing more.
+fn choose_company(shown: Board, slot_id: Str, seat: Seat, is_welcome: Bool) -> Request {
+  claim succeeds == may_choose(shown, slot_id, seat, is_welcome)
+  claim if succeeds {
+    match (seat.request, is_welcome) {
+      (:shared(topic), false) => result == :alone(topic)
+      (:alone(topic), true) => result is :shared(_) and is_about(result, topic)
+      else => result == seat.request
+    }
+  }
+
+  match (seat.request, is_welcome) {
+    (:private, true) => fail calls.invalid("A private visit can't have company.")
+    (:alone(topic), true) => :shared(topic_to_share(shown, slot_id, topic))
+    (:shared(topic), false) if seat.companion_ids.is_empty() => :alone(topic)
+    (:shared(_), false) => fail calls.invalid(
+      "You share this slot, so you can't turn company off. To meet alone, cancel and book another time."
+    )
+    else => seat.request
+  }
 }
 
 // A topic that's removed and added again keeps the spelling of its groups, but not that of a closed

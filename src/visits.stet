@@ -7,6 +7,7 @@ import ../share/timetable { SlotCard, Span }
 import ./access
 import ./board { Visit }
 import ./booking { Booking, Guest }
+import ./booking_rules
 import ./limit_rules
 import ./serving
 import ./state { State, Wait }
@@ -210,7 +211,8 @@ export mutation cancel(
   // Nobody is seated in a paused course.
   claim if succeeds and (old db).is_paused(course_id) {
     every id: Text {
-      every guest in db.guests_in(id) { (old db).guests_in(id).has(guest) }
+      booking_rules.keeps_topic((old db).bookings.row(id), db.bookings.row(id))
+        and every guest in db.guests_in(id) { (old db).guests_in(id).has(guest) }
     }
   }
 

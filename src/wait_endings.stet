@@ -44,10 +44,21 @@ pub fn end_waits(edit db: State, edit tx: Tx, course_id: Str, course: Course, en
 // it back. As above, this returns nothing and can't fail.
 pub fn end_waits_of_disabled(edit db: State, edit tx: Tx) fails nothing {
   claim has_no_new_waits(old db, db)
+  claim every key: (Text, Text) {
+    if (old tx).members.get(key.1)?.disabled == true {
+      db.waits.row(key) is none
+    } else {
+      identical(db.waits.row(key), old db.waits.row(key))
+    }
+  }
 
   var news = List<(Text, CourseTitle, Notice)>()
-  for (course_id, student_id) in db.waits.all().keys() {
+  keys = db.waits.all().keys()
+  for done, (course_id, student_id) in keys {
     invariant has_no_new_waits(old db, db)
+    invariant every i in 0..done {
+      tx.members.get(keys[i].1)?.disabled != true or db.waits.row(keys[i]) is none
+    }
 
     if tx.members.get(student_id)?.disabled != true { continue }
     course = db.courses.get(course_id) else panic("a deleted course leaves no waits")

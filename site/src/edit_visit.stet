@@ -37,7 +37,9 @@ pub view EditVisitDialog(visit: Visit, on.close) {
       }
       <p class="muted">
         "Only {visit.course.professor} sees your note."
-        if @draft.welcomes_company.value() == true { " Classmates in this slot will see your name." }
+        if @draft.welcomes_company.value() == true {
+          " Classmates in this slot will see your name."
+        }
       </p>
       <footer>
         <button type="button" on.click={on.close()}>"Back"</button>

@@ -20,14 +20,19 @@ pub view VisitList(held: [Visit], names_course: Bool = false) {
           overlaps_another = held.any(
             other => other.slot.id != visit.slot.id and other.slot.span.overlaps(visit.slot.span)
           )
-          <VisitCard visit={visit} names_course={names_course} overlaps_another={overlaps_another} on.choose={@chosen = visit}/>
+          <VisitCard
+            visit={visit}
+            names_course={names_course}
+            overlaps_another={overlaps_another}
+            on.choose={@chosen = visit}
+          />
         }
       </ul>
     </div>
   }
   if @chosen is some(chosen) {
     // If the visit has gone, the dialog stays, so that the server can say why.
-    current = held.first_where(visit => {
+    current: read Visit? = held.first_where(visit => {
       visit.slot.id == chosen.slot.id and visit.request.topic() == chosen.request.topic()
     })
 
