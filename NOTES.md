@@ -14,7 +14,7 @@
 
 ### Bookings
 - Students never see who booked a private visit, or why.
-- Nobody can be added to a private visit, or to a slot whose student asked for no company.
+- Nobody can be added to a private visit, or to a slot whose student wants no company.
 - A shared slot keeps its topic until its last student leaves. Then it's empty again, and the waiting list may refill it at once, for any question.
 - A slot never has more students than seats, and nobody has two seats in one.
 - Two groups merge only if they're on the same topic and everyone fits. Nobody is left behind.
