@@ -71,6 +71,8 @@ export mutation rename(
 export mutation delete(user: User, edit db: State, edit tx: Tx, id: Text) {
   _ = access.as_professor(db, user, id)
   for slot_id in db.slots.all_by(it => it.start).under(id).keys() {
+    invariant db.has_only_lost_slots(old db, id)
+
     slot = db.slot_in(id, slot_id)
     if tx.now < slot.span.ends {
       fail calls.invalid(

@@ -222,13 +222,16 @@ pub fn editing_keeps(
   if not secret.is_kept_from(user.id) { return proof_only(true) }
   var other_db = secret.plant(edit db, user)
   proof boards_agree(db, other_db, user, tx.now, course_id)
-  prove identical(
-    db.booking_in(slot_id)?.seen_by(user.id),
-    other_db.booking_in(slot_id)?.seen_by(user.id),
-  )
+
+  // The answer is worked out from the student's screen and their glimpse of the slot.
   screen = outcome(() => board.for_course(user, db, tx.now, course_id))
   other_screen = outcome(() => board.for_course(user, other_db, tx.now, course_id))
   prove identical(screen, other_screen)
+  if opened(db.bookings.get(slot_id)) is some(one)
+      and opened(other_db.bookings.get(slot_id)) is some(other) {
+    prove identical(one.seen_by(user.id), other.seen_by(user.id))
+  }
+
   reply = outcome(() => visit_edits.save(user, edit db, edit tx, course_id, slot_id, topic, change))
 
   // allow(lost-edit): only the reply is compared

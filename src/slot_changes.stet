@@ -22,6 +22,8 @@ export mutation cancel(
   seen.check_unchanged(lines, message: sheet.bookings_changed)
 
   for line in lines {
+    invariant db.has_only_lost_slots(old db, course_id)
+
     // Looking again refuses a slot that's listed twice, whose students would be told twice.
     slot = db.upcoming_slot(course_id, line.slot.id, tx.now)
     db.bookings.remove(line.slot.id)
@@ -61,10 +63,22 @@ export mutation rearrange(
   spec resized = db.slots
   for other in db.slots_on(course_id, slot.span.day) {
     invariant every id: Text { is_same_but_for_place(resized.row(id), db.slots.row(id)) }
+    invariant every id: Text {
+      identical(db.slots.row(id), old db.slots.row(id))
+        or old db.slots.row(id)?.course_id == course_id
+    }
 
     if other.id == slot_id or (moves_later_slots and other.span.starts > slot.span.starts) {
       relocate(edit db, edit tx, professor, other.id, setup.place)
     }
+  }
+
+  prove every id: Text {
+    identical(db.slots.row(id), old db.slots.row(id))
+      or ((old db.slots.row(id), db.slots.row(id)) is (some(was), some(now))
+        and was.course_id == course_id
+        and now.course_id == course_id
+        and now.span == was.span)
   }
 
   serving.serve(edit db, edit tx, course_id, professor.course)

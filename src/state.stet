@@ -159,6 +159,17 @@ pub spec fn State.is_taught_by(self, user_id: Str, course_id: Str) -> Bool {
   @courses.row(course_id)?.professor_id == user_id
 }
 
+// Each slot and its booking are as they were, or else were this course's and are both gone.
+pub spec fn State.has_only_lost_slots(self, before: State, course_id: Str) -> Bool {
+  every id: Text {
+    (identical(@slots.row(id), before.slots.row(id))
+        and identical(@bookings.row(id), before.bookings.row(id)))
+      or (before.slots.row(id)?.course_id == course_id
+        and @slots.row(id) is none
+        and @bookings.row(id) is none)
+  }
+}
+
 pub const database = saved_state.Database<State>.new()
 
 // Users sign in with an email address that they've shown is theirs. Their session is in a cookie.
