@@ -7,6 +7,7 @@ import ./classroom {
   Classroom, afternoon, at, emails, march, marked_visits, open_for_booking, updates,
 }
 import ./courses
+import ./full_day { wait_until }
 import ./main { play }
 import ./roster
 
@@ -201,7 +202,7 @@ test "exactly an hour's notice is enough" {
     bo = algebra.student("Bo")
     bo.send(algebra.booking("14:45", :shared("Rings")))
     (call, one_o_clock) = (moving(algebra, "14:45", "14:00"), march(1).at(at("13:00")))
-    wait(one_o_clock - Clock.now() - 1ms)  // The call takes that long to arrive.
+    wait_until("13:00")
     algebra.professor.send(call)
     expect bo.send(Server.inbox.list()).map(message => message.sent) == [one_o_clock]
     expect algebra.summary() == ["14:00 Rings: Ann, Bo"]
