@@ -10,44 +10,61 @@ Open http://127.0.0.1:8081, sign in as that admin, and create a course, or invit
 
     stet prove --thorough && stet test --thorough --scripts
 
-**Proved for every mutation,** including any that's added later, and checked again before each change is saved (`State.rules`). Here, a student is *from the list* if they had a saved wait for that slot's day, with that question, choice of company and note, and the slot is at least an hour away.
-- Nobody is added to a private visit, or to a student who asked for no company, unless that student turns company on first. That such a visit begins with just one student is checked whenever one is made, and isn't proved.
+Two terms are used below. A slot is *in reach* if it starts at least an hour from now. A student is *from the list* if their slot is in reach, and they were waiting for its day with that question, choice of company and note.
+
+These gaps apply to all of the proofs:
+- **"The same topic" means spelled exactly the same.** If a topic is removed and added again in other capitals, a visit may keep the old spelling. Its student can then get a second visit on that topic, and two groups on it may be unable to merge (see REVIEWS.md).
+- **"Succeeds" means that the request passes its own tests.** That the checks before saving don't then refuse it is only tested.
+- It's only tested that the page draws what it's given, and that the store lists no slot twice, which would repeat an offer or count a visit double.
+- They assume that Stet's store works as documented, and say nothing of data that another build saved.
+
+**Proved for every change,** including any kind that's added later, and checked again before each is saved (`State.rules`):
+- Nobody is added to a private visit, or to a student who asked for no company, unless that student turns company on first. This relies on such a visit holding just one student, which is checked whenever one is made or edited, and isn't proved.
 - A slot's topic never changes while anyone is in it, though turning company on may respell it. Only a student who has a slot to themselves turns company on or off. For this rule and the last, a slot counts as emptied and refilled if everyone who ends up in it is from the list.
 - A slot never gets more students than seats, and lasts from 5 to 60 minutes.
 - A student changes only their own seat, in a course that they've joined, though students from the list may be seated in the same change. Only a course's professor changes its topics and slots.
 - Who is in a slot can't change once it has started, unless it's over and its course is being deleted.
-- A student can't book a fourth seat in a course, a second for one topic, a second private one, or one at the same time as a visit in any of their courses. Visits that have ended don't count. For seats from the list, and for counting waits, see below.
+- A student can't book a fourth seat in a course, a second for one topic, a second private one, or one at the same time as a visit in any of their courses. Visits that have ended don't count. This covers only booking, and not a move or a seat from the list.
 - A student who leaves a course, or is removed, keeps no seat in a slot that hasn't started.
-- Only a student adds or edits their own wait, in a course that they've joined.
-- No student joins, books, edits a visit or starts to wait in a course that's saved as paused, and a change that pauses or resumes one leaves everyone in their slots. Which courses are saved as paused is checked (see below), and isn't proved.
+- Nobody but a student can add a wait of theirs or alter what it asks for, and only in a course that they've joined.
+- No student joins, books, edits a visit or starts to wait in a paused course. Pausing or resuming leaves everyone in their slots. That the right courses are paused is checked (see below), and isn't proved.
 
-These are about changes, and say nothing of rows that another build saved. Every proof here assumes that Stet's store works as documented.
+**Proved of what people can do today:**
+- **Booking** succeeds exactly when the student is in the course and within their limits, the course isn't paused, the topic is current, and the slot hasn't started and is empty or has a group that they can join. Their waits for other questions count toward those limits. It adds them with their note, ends their wait for that question, and changes nobody else's seat or wait.
+- **Canceling** an upcoming visit from an up-to-date screen succeeds, and gives up that seat. Neither canceling nor leaving a course unseats anyone else, and any newcomer is from the list.
+- **Editing** succeeds exactly when the visit is the student's own and hasn't started, the course isn't paused, the form is up to date, and the choice of company is allowed. Company can't be turned on for a private visit, or turned off once someone has joined. Nor can it be turned on while the student has another visit or a wait on that topic, though finding their waits is only tested.
+- **An edit** saves the note and the choice of company as they were typed, and a refused one changes nothing. Everyone keeps their slot and position, no other note changes, and any newcomer is from the list. A new note alone sends no message, and turning company on serves the waiting list. It's only tested that switching company sends its student nothing, and which spelling of the topic the visit then takes.
+- **A merge** succeeds exactly when the professor's sheet is up to date, both groups welcome company on one topic and day, neither slot has started, nobody is in both, and everyone fits. A move to an earlier slot also needs that slot to be in reach. Both groups are then saved in one slot with their notes, no third slot loses anyone, and anyone else who is seated is from the list. That a new booking makes an open sheet out of date is only tested.
+- **Waiting** succeeds exactly when the student is in the course and within their limits, the course isn't paused, the topic is current, and that day has slots in reach but none that suits them. It saves what they asked for. Stopping removes just the wait that they name.
+- **Serving the waiting list** seats only students who are from the list, behind those already there, and within the slot's seats. Afterward, unless the course is paused, no slot in reach suits anyone who is still waiting for its day. The rest is checked (see below), and isn't proved: that it's served whenever room appears, that the oldest wait goes first, that a classmate's wait isn't just dropped, and that students are told.
+- **Ending disabled students' waits** leaves them none in any course, and changes nobody else's. That it's done when an account is disabled, and at each start, is only tested.
+- **Joining** puts a student only in the course whose code they gave, and no code outside src/state.stet can enroll anyone in another way. That the right code works, however it's typed, and that a code is hard to guess, are only tested.
+- **A student is sent** just the upcoming slots that are empty or have someone else's group with room, whether or not their limits let them book those. In a paused course they're sent none. They're also sent every visit of theirs that hasn't ended, and no others.
+- **The offers for a question** are just the openings that suit it, with groups before empty slots, and each kind in order of time.
+- **The sheet and the roster** are sent only to the course's professor.
 
-**Proved of the exports that exist today:**
-- Booking succeeds exactly when the student is in the course and within their limits, counting their waits for other questions, the course isn't paused, the topic is current, and the slot hasn't started and is empty or has a group that they can join. It adds them with their note, ends their wait for that question, and changes nobody else's seat or wait. Canceling an upcoming visit from an up-to-date screen succeeds, and gives up that seat. Neither canceling nor leaving a course unseats anyone else, and any newcomer is from the list.
-- An edit succeeds exactly when the student is in that slot for that question, it hasn't started, the course isn't paused, the form is up to date, and it doesn't open a private visit, close a slot that's shared, or open one while they have another visit or wait on its topic. It saves the note and the choice of company as they were typed. Everyone keeps their slot and position, no other note changes, and any newcomer is from the list. A new note alone sends no message, turning company on serves the list, and a refused edit changes nothing. Which spelling an opened visit takes, and that switching company sends its student nothing, are only tested.
-- A merge succeeds exactly when the professor's sheet is up to date, both groups welcome company on one topic and day, neither slot has started, an earlier slot that they'd move to is at least an hour away, nobody is in both, and everyone fits. Both groups are then saved in one slot with their notes, no third slot loses anyone, and whoever else is seated, even in the slot that was emptied, is from the list. "Up to date" means that the sheet would draw both slots the same, and that a new booking changes the sheet is only tested.
-- Waiting succeeds exactly when the student is in the course and within their limits, the course isn't paused, the topic is current, and that day has slots an hour or more away but none that suits them. It saves what they asked for. Stopping removes just the wait that they name.
-- Serving a course's list seats only students who are from the list, behind those already there, and within the slot's seats. Afterward, unless the course is paused, no slot that's an hour or more away suits anyone who is still waiting for its day. That the list is served whenever room appears, oldest first, and that students are told, is checked (see below), and isn't proved.
-- Ending disabled students' waits leaves them none in any course, and changes nobody else's. That it's done when an account is disabled, and at each start, is only tested.
-- Joining puts its caller only in the course whose code they gave, and outside the module src/state.stet, no other way of enrolling someone compiles. That the right code works, however it's typed, and that a code is hard to guess, are only tested.
-- In a course that isn't paused, a student is sent just the upcoming slots that are empty or have someone else's group with room, whether or not their limits let them book those. In a paused one they're sent none. Either way, they're sent every visit of theirs that hasn't ended, and no others. The offers for a question are just the openings that suit it, with groups before empty slots, and each kind in order of time.
-- Only a course's professor is sent its sheet or its roster.
+**Proved to be secret** from a student (src/secrecy.stet):
+- who booked a classmate's private or no-company visit, and why
+- who is in a group that the student hasn't joined
+- anyone else's note, even in their own group
+- whether a classmate is waiting, and for what
 
-Three things around those proofs are only tested: that the store's index lists no slot twice, which would repeat an offer or count a visit double; that the checks below don't then refuse a valid change; and that the page draws what it's given.
+None of those makes a difference to the student's course screen, visits, waits, courses, messages, account or invitations, or to the answer or refusal when they book, edit, cancel, wait, stop waiting or leave.
 
-**Proved to be secret** from a student (src/secrecy.stet): who booked a classmate's private or no-company visit, and why; who is in a group that the student hasn't joined; anyone else's note, even in their own group; and whether a classmate is waiting, and for what. None of those makes a difference to the student's course screen, visits, waits, courses, messages, account or invitations, or to the answer or refusal when they book, edit, cancel, wait, stop waiting or leave. Each proof covers one reply. The other exports, and what a student is sent after someone's write, are only tested, by playing a scene with two different secrets and comparing them. So is what someone beside the professor can read with "Hide private details" on, and that a move, a seat from the list, a pause, a resumption or disabling a student tells a professor or an admin nothing of a visit or a wait in someone else's course. Nothing covers how long a reply takes, and a pause, a cancellation, turning company on or disabling an account takes longer when more students are waiting or are told. That a slot is taken isn't a secret, and nor are a group's topic and size, so a student can see that a freed seat was refilled.
+Each of those proofs covers one reply, and not what a student can learn over several. A slot's being taken isn't a secret, and nor are a group's topic and size. So a student can see that a freed seat was refilled. They can also join a group, read its names and cancel, and will still know them if its last student then turns company off. Nothing covers how long a reply takes, and a pause, a cancellation, turning company on or disabling an account takes longer when more students are waiting or are told.
+
+The rest of secrecy is only tested, by playing a scene with two different secrets and comparing them. That includes any other request, what a student is sent after someone's change, and what can be read on the sheet with "Hide private details" on. It also includes that a professor or an admin learns nothing of a visit or a wait in someone else's course from a move, a seat from the list, a pause, a resumption or disabling a student.
 
 **Checked before each change is saved, but not proved:**
 - A student is only moved with their whole group, within its topic and day, and stays within their limits in that course. No way of moving them, even a new one, puts them in an earlier slot with less than an hour's notice.
 - Anyone who is moved, or whose slot is canceled or gets a new place, is saved a message that names that visit and what became of it, and says so if a move makes it overlap another of theirs. A student who loses a slot by being removed is told of the removal.
-- After a change that makes room, no slot an hour or more away suits a wait that's left, and nobody who is still waiting was passed over for someone who asked later. This assumes that the server's clock isn't set back, which could bring a free slot back into reach.
+- After a change that makes room, no slot in reach suits a wait that's left, and nobody who is still waiting was passed over for someone who asked later. This assumes that the server's clock isn't set back, which could bring a free slot back into reach.
 - Nobody is seated from the list while their account is disabled.
 - Anyone who is seated from the list is saved a message with the time and place, which says so if it overlaps another of their visits. Nobody else's change ends a wait without a seat or a message, unless it takes its student off the roster.
 - Visits and waits together stay within a student's limits, however they get a seat. A wait only begins on a full day, and doesn't outlast its topic, its student's place in the course, or a pause's start.
 - After an admin's change, a course is paused exactly if its professor is disabled or may not teach. Each student with a visit to come is saved a message when it pauses or resumes. That a start pauses the courses that an earlier release left open is only tested.
 - Nobody has two seats in one slot, and a professor's slots never overlap.
-- A topic that's added is spelled as an upcoming group on it has it, so that the group is offered.
+- A topic that's added is spelled as an upcoming group on it has it, so that the group is offered. If groups have it in two spellings, only one of those is offered.
 - A deleted course leaves no slots, bookings, waits or students behind.
 
 **Only tested:** the screens and the marks on visits, what the sheet lists and counts and the merges that it suggests, which of the slots that suit a wait it gets, that a new wait goes last, that a wait ends at midnight or when its day's slots are canceled, the list of a student's own waits, a visit's note and companions, the wording of messages, email and its order, times and time zones, accounts, SCHOOL_DOMAINS, and the limits on topics, posted hours and an account's changes in a day. The tests include races, stale screens, lost replies and crashes. They also compare the server with a plain model (src/plain_model.tests) over two random days in two courses, in which time passes, slots and topics change, students come, go, edit and wait, accounts are disabled, and professors are given other roles.
