@@ -1,7 +1,7 @@
 import test_tabs { open_tab }
-import server/scenarios { TestClient, anonymous, checkpoint }
+import server/scenarios { TestClient, anonymous, checkpoint, kill, start }
 import ./account { mailed_code, signed_in }
-import ./classroom { open_for_booking, updates }
+import ./classroom { emails, open_for_booking, updates }
 import ./main { play }
 import ./people
 import ./reset
@@ -78,6 +78,51 @@ test "only an admin withdraws an invitation, and its link then stops working" wi
     // Ann has accepted hers.
     expect admin.send(Server.people.withdraw(ann_id)) fails _
     expect ann.send(Server.account.me()).name == "ann"
+  })
+}
+
+// Returns the code in the link that's mailed.
+pub fn send_invitation(sender: TestClient, name: Str, role: Role) -> Text {
+  since = checkpoint()
+  sender.send(Server.people.invite(name, "{name}@example.com", role))
+  mailed_code(name, since)
+}
+
+pub fn accepts(link: Str) -> Bool {
+  anonymous().send(Server.reset.set_password(link, "a-password")) catch e {
+    expect e.kind is :invalid
+    return false
+  }
+
+  true
+}
+
+test "an admin who is disabled or demoted loses the invitations that they sent last, for good"
+    with scenarios {
+  play(() => {
+    ((bea, bea_id), admin) = (invited("bea", :admin), signed_in("admin"))
+    own_link = send_invitation(bea, "bea2", :admin)
+    expect accepts(send_invitation(bea, "max", :professor))
+    _ = send_invitation(bea, "kim", :professor)
+    kims_link = send_invitation(admin, "kim", :professor)
+    kill()
+    start([])
+
+    for change in each(
+      [Server.people.set_disabled(bea_id, true), Server.people.set_disabled(bea_id, false)],
+      [Server.people.set_role(bea_id, :professor), Server.people.set_role(bea_id, :admin)],
+    ) {
+      admin.send(change)
+      expect admin.send(Server.people.list()).map(person => person.name).sorted()
+        == ["Admin", "bea", "kim", "max"]
+      expect not accepts(own_link)
+      since = checkpoint()
+      anonymous().send(Server.reset.send_link("bea2@example.com"))
+      expect emails("bea2", since).is_empty()
+    }
+
+    expect accepts(kims_link)
+    expect ["kim", "max"].all(name => signed_in(name).send(Server.account.me()).may_teach)
   })
 }
 
