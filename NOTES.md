@@ -1,7 +1,7 @@
 # Notes
 
 ## Open questions
-- **What should happen when a student turns company off after someone has joined them?** The ticket doesn't say. Today the whole edit is refused, since the others would have to lose their seats, or the student their time.
+None.
 
 ## Rules that must always hold
 
@@ -10,6 +10,7 @@
 - A **student** sees a course only after entering its code. They book, edit, cancel and wait only for themselves.
 - A **professor** creates courses. Only a course's professor changes its topics and slots, sees its sheet and its roster, and moves its groups.
 - An **admin** invites people, gives out roles and disables accounts, and may teach too. Being an admin shows them nothing of anyone else's course.
+- An invitation works only while whoever sent it last is an admin who can sign in. Disabling or demoting them withdraws, for good, each one that nobody has accepted. README.md says which older ones this leaves out.
 - No professor or admin learns anything of a student's visits or waits in a course that they don't teach, from a move, a pause, a resumption, the waiting list or disabling their account.
 
 ### Bookings
@@ -32,7 +33,7 @@
 - A student edits only their own visit, before it starts and while its course isn't paused. It keeps its time, its place, its question and its position in its group, and nobody else's seat or note changes.
 - The note and the choice of company are saved together, and a refused edit changes nothing.
 - From then on the visit is treated as if it had been booked that way. So turning company on makes room, which the waiting list has first.
-- Only a student who is alone in their slot can turn company off. A private visit never takes company.
+- Only a student who is alone in their slot can turn company off. Once someone has joined, trying to refuses the whole edit. A private visit never takes company.
 - A student gets no message or email for their own edit.
 
 ### The waiting list

@@ -4,7 +4,7 @@ An office hours sheet where students with the same question share a slot. A prof
 
     ADMIN_EMAIL=you@example.com ADMIN_PASSWORD=a-long-password stet run --watch
 
-Open http://127.0.0.1:8081, sign in as that admin, and create a course, or invite professors under People. Students make their own accounts, and `stet run` prints the mail that it would send. The server also starts with no settings, but nobody can teach until there's an admin, and a built server needs the mail settings below before anyone can join. Any admin can demote or disable another. `--watch` and the tests need Node 22.15 or later, and the tests need Chromium.
+Open http://127.0.0.1:8081, sign in as that admin, and create a course, or invite professors under People. Students make their own accounts, and `stet run` prints the mail that it would send. The server also starts with no settings, but nobody can teach until there's an admin, and a built server needs the mail settings below before anyone can join. Any admin can demote or disable another, which withdraws the invitations that they sent last and nobody has accepted. Accepted accounts stay. So do invitations from a release that didn't record who sent them, so after upgrading, withdraw those under People or send them again. `--watch` and the tests need Node 22.15 or later, and the tests need Chromium.
 
 ## What's proved and what's tested
 
@@ -63,6 +63,7 @@ The rest of secrecy is only tested, by playing a scene with two different secret
 - Anyone who is seated from the list is saved a message with the time and place, which says so if it overlaps another of their visits. Nobody else's change ends a wait without a seat or a message, unless it takes its student off the roster.
 - Visits and waits together stay within a student's limits, however they get a seat. A wait only begins on a full day, and doesn't outlast its topic, its student's place in the course, or a pause's start.
 - After an admin's change, a course is paused exactly if its professor is disabled or may not teach. Each student with a visit to come is saved a message when it pauses or resumes. That a start pauses the courses that an earlier release left open is only tested.
+- After an admin's change, each open invitation whose sender was recorded is from an admin who can sign in. That sending one records its sender is only tested.
 - Nobody has two seats in one slot, and a professor's slots never overlap.
 - A topic that's added is spelled as an upcoming group on it has it, so that the group is offered. If groups have it in two spellings, only one of those is offered.
 - A deleted course leaves no slots, bookings, waits or students behind.

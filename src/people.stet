@@ -67,21 +67,38 @@ Invitation is backend.Change {
     member = password_reset.invite(edit tx, @email, members.as_staff(staff), database)
     members.set_role(edit tx, member.id, @role.rank(), members.as_staff(staff), database)
     db.names.put(member.id, @name)
+    db.inviters.put(member.id, staff.id)
   }
 }
 
 // Removes someone who hasn't accepted, which ends their link and frees their address.
 export mutation withdraw(staff: Staff, edit db: State, edit tx: Tx, id: Text) {
+  remove_invitee(staff, edit db, edit tx, id)
+}
+
+fn remove_invitee(staff: Staff, edit db: State, edit tx: Tx, id: Str) {
   members.withdraw_invitation(edit tx, id, members.as_staff(staff), database)
   db.names.remove(id)
+  db.inviters.remove(id)
+}
+
+// Otherwise an admin who is shut out could come back by a link that they had sent themselves.
+fn withdraw_invitations_from(staff: Staff, edit db: State, edit tx: Tx, sender_id: Str) {
+  for (id, inviter_id) in db.inviters.all().to_list() {
+    if inviter_id == sender_id and tx.members.get(id)?.invited == true {
+      remove_invitee(staff, edit db, edit tx, id)
+    }
+  }
 }
 
 export mutation set_role(staff: Staff, edit db: State, edit tx: Tx, id: Text, role: Role) {
   members.set_role(edit tx, id, role.rank(), members.as_staff(staff), database)
+  if role is not :admin { withdraw_invitations_from(staff, edit db, edit tx, id) }
   pausing.update(edit db, edit tx, id)
 }
 
-// For someone who has left. They're signed out and can't sign in, and all but their waits stay.
+// For someone who has left. They're signed out and can't sign in, and all but their waits and their
+// open invitations stay.
 export mutation set_disabled(
   staff: Staff,
   edit db: State,
@@ -91,6 +108,7 @@ export mutation set_disabled(
 ) {
   if is_disabled {
     members.disable(edit tx, id, members.as_staff(staff), database)
+    withdraw_invitations_from(staff, edit db, edit tx, id)
     wait_endings.end_waits_of_disabled(edit db, edit tx)
   } else {
     members.enable(edit tx, id, members.as_staff(staff), database)

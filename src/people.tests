@@ -1,3 +1,4 @@
+import tasks
 import test_tabs { open_tab }
 import server/scenarios { TestClient, anonymous, checkpoint, kill, start }
 import ./account { mailed_code, signed_in }
@@ -123,6 +124,34 @@ test "an admin who is disabled or demoted loses the invitations that they sent l
 
     expect accepts(kims_link)
     expect ["kim", "max"].all(name => signed_in(name).send(Server.account.me()).may_teach)
+  })
+}
+
+test "an invitation that's sent just as its sender is shut out doesn't stay" with scenarios {
+  play(() => {
+    ((bea, bea_id), admin) = (invited("bea", :admin), signed_in("admin"))
+    inviting = Server.people.invite("bea2", "bea2@example.com", :admin)
+    shutting_out =
+      each(Server.people.set_disabled(bea_id, true), Server.people.set_role(bea_id, :professor))
+    replies = simulate(only: [], () => tasks.map_index(2, i => {
+      if i == 0 { bea.post_call(inviting) } else { admin.post_call(shutting_out) }
+    }))
+
+    expect replies[0].status() is 200 | 401 | 403 and replies[1].status() == 200
+    expect admin.send(Server.people.list()).map(person => person.name).sorted() == ["Admin", "bea"]
+  })
+}
+
+test "an invitee who was disabled goes with their sender too, and can be invited afresh"
+    with scenarios {
+  play(() => {
+    ((bea, bea_id), admin) = (invited("bea", :admin), signed_in("admin"))
+    old_link = send_invitation(bea, "kim", :admin)
+    for id in [id_of(admin, "kim"), bea_id] { admin.send(Server.people.set_disabled(id, true)) }
+
+    new_link = send_invitation(admin, "kim", :student)
+    expect not accepts(old_link) and accepts(new_link)
+    expect not signed_in("kim").send(Server.account.me()).is_admin
   })
 }
 

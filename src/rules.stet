@@ -1,11 +1,19 @@
 // The tests behind `State.rules`. Each looks at one row that changed, as it `was` and as it is
 // `now`. A row is none before it's added, and after it's removed.
 import server/saved_state { Tx }
-import ./roles
+import ./roles { Role }
 import ./state { Course, Slot, State }
 
 pub fn teaches(db: State, tx: Tx, course_id: Str) -> Bool {
   roles.may_teach(tx.role) and db.courses.get(course_id)?.professor_id == tx.user_id
+}
+
+pub fn invitation_has_admin(after: State, tx: Tx, invitee_id: Str) -> Bool {
+  sender_id = after.inviters.get(invitee_id) else return true
+  tx.members.get(invitee_id)?.invited != true
+    or (tx.members.get(sender_id) is some(sender)
+      and not sender.disabled
+      and sender.role >= Role.admin.rank())
 }
 
 pub fn is_own_course(tx: Tx, was: Course?, now: Course?) -> Bool {

@@ -1,6 +1,7 @@
 // These tests break each rule on purpose. The mutations never do, so nothing else would notice if
 // one were weakened or removed.
 import server/members
+import server/password_reset
 import server/private_rows { Private }
 import ../share/timetable { Span }
 import ./classroom { at, march }
@@ -114,4 +115,24 @@ test "a course is paused exactly while its professor can't teach" {
   if is_paused { after.paused.put("algebra", ()) }
   saved_state.run_rules(before, after, edit tx)
   expect (tx.broken_rule is none) == (is_paused == (is_disabled or role is :student))
+}
+
+test "an open invitation's sender is an admin who can sign in" {
+  (role, is_disabled) = (Role.all[each(0..3)], each(false, true))
+  var db = empty_state(), tx = saved_state.fake_tx("admin", Moment.epoch(), Role.admin.rank())
+  sender_id = copy members.add_account(edit tx, "bea", members.no_password(), database).id
+  members.set_role(edit tx, sender_id, role.rank(), members.allowed_by_app(), database)
+  if is_disabled {
+    members.disable(edit tx, sender_id, members.allowed_by_app(), database)
+  }
+
+  invitee = password_reset.invite(edit tx, "kim", members.allowed_by_app(), database)
+  db.inviters.put(invitee.id, sender_id)
+  saved_state.run_rules(db, db, edit tx)
+  expect (tx.broken_rule is none) == (role is :admin and not is_disabled)
+}
+
+test "an invitation belongs to whoever sent it last" {
+  expect is_allowed("admin", db => db.inviters.put("kim", "admin"))
+  expect not is_allowed("admin", db => db.inviters.put("kim", "bea"))
 }

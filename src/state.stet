@@ -100,6 +100,9 @@ pub type State {
 
   // By course and student. A row's owner is its course, and nothing on the outside says what for.
   pub waits: store.Table<(Text, Text), Private<List<Wait>>> = store.Table(),
+
+  // The id of the admin who last invited each user. An earlier release didn't record that.
+  pub inviters: store.Table<Text, Text> = store.Table(),
 }
 
 pub State is store.Tables
@@ -194,12 +197,27 @@ pub State is saved_state.Stored {
   // since the prover doesn't follow one that's in a helper through a mutation's loops.
   fn rules(before: State, after: State, edit tx: saved_state.Tx) {
     // A new table won't compile until it's listed here, as a reminder to give it a rule.
-    State { names, courses, slots, bookings, messages, enrollments, paused, waits } = after
+    State { names, courses, slots, bookings, messages, enrollments, paused, waits, inviters } = after
 
     own_name = tx.role >= Role.admin.rank()
       or names.all_changes(before.names, (id, _, _) => id == tx.user_id)
     kept_own_name = tx.keeps_rule("only an admin sets someone else's name", own_name)
     proved require kept_own_name
+
+    own_invitation = inviters.all_changes(before.inviters, (id, _, now) => {
+      if now is some(sender_id) { sender_id == tx.user_id } else { tx.members.get(id) is none }
+    })
+
+    tx.guard_rule("an invitation belongs to whoever sent it last", own_invitation)
+
+    // A rule can't see which accounts changed, so it looks at all of them after an admin's change.
+    have_senders = if tx.role >= Role.admin.rank() {
+      inviters.all().keys().all(id => rules.invitation_has_admin(after, tx, id))
+    } else {
+      inviters.all_changes(before.inviters, (id, _, _) => rules.invitation_has_admin(after, tx, id))
+    }
+
+    tx.guard_rule("an open invitation's sender is an admin who can sign in", have_senders)
 
     own_course =
       courses.all_changes(before.courses, (_, was, now) => rules.is_own_course(tx, was, now))
