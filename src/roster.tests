@@ -113,6 +113,18 @@ test "a course's code has twelve letters, and can be typed as the professor sees
   })
 }
 
+test "a code that's pasted with other kinds of space or hyphen works" {
+  play(() => {
+    algebra = Classroom()
+    code = algebra.code()
+    pasted =
+      ["\u{a0}", "\u{3000}", "\u{2011}"].map(gap => [code[..4], code[4..8], code[8..]].join(gap))
+    for i, typed in pasted + ["{code}\u{a0}"] {
+      expect joined("student{i}").send(Server.roster.join(typed)) == algebra.id
+    }
+  })
+}
+
 test "however a course gets its code, a year of guessing is unlikely to find any" {
   set_time_limit(2m)
   play(() => {
