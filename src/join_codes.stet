@@ -1,5 +1,6 @@
 // The code that a professor gives their class.
 import sha256
+import unicode
 
 // These can't be mistaken for each other on a blackboard.
 const letters: Str = "ABCDEFGHJKMNPQRSTUVWXYZ23456789"
@@ -26,4 +27,16 @@ expect from_typed(" abcd-23 45\n") == "ABCD2345"
 test "a code can be typed just as it's shown" (secret: Text) {
   code = from_secret(secret)
   expect code.size == 12 and from_typed(code) == code
+}
+
+test "no kind of white space or dash matters in a code, and each letter and digit does" {
+  for point in 0..0x11000 {
+    char = Char.of(point) else continue
+    is_ignored = from_typed("{char}ab{char}{char}23{char}") == "AB23"
+    if char.is_space() or unicode.category(char) is :dash_punctuation or char == '−' {
+      expect (char, is_ignored) == (char, true)
+    } else if unicode.is_letter(char) or unicode.is_digit(char) {
+      expect (char, is_ignored) == (char, false)
+    }
+  }
 }
