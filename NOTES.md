@@ -65,7 +65,7 @@ None.
 - A student who cancels or is moved may get that same slot back, for another question that they were waiting for.
 - A day whose only suitable slot clashes with a student's visit in another course still has "a free time", so they can't wait for it.
 - Students aren't shown their place on the list, or how long it is. A wait stays until its day ends, even once no slot is in reach, since the professor may post more.
-- A course's code has 12 letters and digits, and its case, spaces and hyphens don't matter. An older course's code of 8 works until its professor replaces it, which they should, since a stranger could guess it.
+- A course's code has 12 letters and digits, and its case doesn't matter. Nor do white space and dashes of any kind, even those that don't show. An older course's code of 8 works until its professor replaces it, which they should, since a stranger could guess it.
 - A course has up to 20 topics, no two alike. A topic can't be reworded, since its groups chose it by its words. Removing one stops new bookings, and its groups stay and can still merge. If it's added again before they meet, in any capitals, it gets their spelling.
 - A slot lasts 5 to 60 minutes and has 1 to 12 seats. Minutes left over after the last whole slot aren't posted.
 - Hours begin within the next year and repeat for up to 16 weeks, and a course has at most 600 upcoming slots. If one slot can't be posted, none is.

@@ -18,11 +18,22 @@ pub fn from_secret(secret: Str) -> Text {
   code
 }
 
+// The first and last code point of each range. This has the minus signs too.
+const dashes: List<Int> = unicode.property_ranges("Dash") else panic("Unicode has that property")
+
 pub fn from_typed(typed: Str) -> Text {
-  typed.trim().upper_ascii().replace(" ", "").replace("-", "")
+  unicode.split_where(typed, is_separator).join("").upper_ascii()
+}
+
+// Pasted text may also have a space or a hyphen that doesn't show, such as a soft hyphen.
+fn is_separator(char: Char) -> Bool {
+  char.is_space()
+    or unicode.category(char) is :format
+    or dashes.chunks(2).any(range => range[0] <= Int(char) <= range[1])
 }
 
 expect from_typed(" abcd-23 45\n") == "ABCD2345"
+expect from_typed("\u{feff}abcd\u{ad}23\u{200b}45") == "ABCD2345"
 
 test "a code can be typed just as it's shown" (secret: Text) {
   code = from_secret(secret)
