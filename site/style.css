@@ -8,6 +8,10 @@
   --font-heading: Charter, "Bitstream Charter", "Iowan Old Style", Georgia, serif;
 }
 
+/* A place, a name or a topic may be one long word, such as a link. */
+body { overflow-wrap: anywhere }
+time { white-space: nowrap }
+
 /* Each topic has a color. See `hue` in slot_parts.stet. */
 .topic-0 { --topic-ink: var(--foreground); --topic-tint: var(--accent) }
 .topic-1 { --topic-ink: var(--ink-1); --topic-tint: var(--tint-1) }

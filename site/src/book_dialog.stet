@@ -5,7 +5,7 @@ import ../../share/offers { Opening }
 import ../../share/requests { Request }
 import ../../src/courses { CourseCard }
 import ../../src/visits
-import ./slot_parts { clock, long_day }
+import ./slot_parts { Sentence, clock, long_day }
 
 pub view BookDialog(
   course: CourseCard,
@@ -20,7 +20,7 @@ pub view BookDialog(
   <Dialog aria-label="Book a visit" on.close={on.close()}>
     <hgroup>
       <h2>{request.topic() else "Private visit"}</h2>
-      <p>"{@when} · {offer.slot.span.minutes()} min · {offer.slot.place}"</p>
+      <p><Sentence text={@when}/>" · {offer.slot.span.minutes()} min · {offer.slot.place}"</p>
     </hgroup>
 
     // Students share computers, so a half-written note mustn't stay on this one.

@@ -15,6 +15,6 @@
 .question:hover { border-color: var(--topic-ink) }
 .question[aria-pressed=true] { border-color: var(--topic-ink); background: var(--topic-tint) }
 .question i { flex: none; width: 0.75rem; height: 0.75rem; margin: 0.125rem; border-radius: 50%; background: var(--topic-ink) }
-.title { flex: 1; font-weight: 500; overflow-wrap: anywhere }
+.title { flex: 1; font-weight: 500 }
 
 @media (width < 48rem) { .steps { grid-template-columns: minmax(0, 1fr) } }

@@ -5,7 +5,7 @@ import widgets/toasts
 import ../../src/board { Visit }
 import ../../src/visit_edits { Details }
 import ./book_dialog { NoteField }
-import ./slot_parts { clock, long_day }
+import ./slot_parts { Sentence, clock, long_day }
 
 pub view EditVisitDialog(visit: Visit, on.close) {
   live when: Text = "{long_day(visit.slot.span.day)} at {clock(visit.slot.span)}"
@@ -14,7 +14,7 @@ pub view EditVisitDialog(visit: Visit, on.close) {
   <Dialog aria-label="Edit your visit" on.close={on.close()}>
     <hgroup>
       <h2>{visit.request.topic() else "Private visit"}</h2>
-      <p>"{@when} · {visit.slot.span.minutes()} min · {visit.slot.place}"</p>
+      <p><Sentence text={@when}/>" · {visit.slot.span.minutes()} min · {visit.slot.place}"</p>
     </hgroup>
 
     // Students share computers, so a half-written note mustn't stay on this one.

@@ -9,7 +9,7 @@
   background: color-mix(in oklab, var(--topic-tint) 55%, var(--background));
 }
 
-.group > div { display: grid; flex: 1 1 13rem; overflow-wrap: anywhere }
+.group > div { display: grid; flex: 1 1 13rem }
 .group button { margin-inline-start: auto }
 .day { display: grid; grid-template-columns: repeat(auto-fill, minmax(5.75rem, 1fr)); gap: 0.5rem }
 .day h4 { grid-column: 1 / -1; font: 500 0.9rem var(--font-sans) }

@@ -1,6 +1,6 @@
 .line { display: grid; grid-template-columns: 9.5rem minmax(0, 1fr); gap: 0.25rem 1rem; margin: 0; break-inside: avoid }
 .line.over { --topic-ink: var(--muted-foreground); --topic-tint: var(--muted) }
-.when { display: grid; align-content: start; justify-items: start; padding-top: 0.3rem; overflow-wrap: anywhere }
+.when { display: grid; align-content: start; justify-items: start; padding-top: 0.3rem }
 
 .slot {
   display: flex;
@@ -11,7 +11,6 @@
   border-inline-start: 4px solid var(--topic-ink);
   border-radius: var(--radius);
   background: color-mix(in oklab, var(--topic-tint) 55%, var(--background));
-  overflow-wrap: anywhere;
 }
 
 .slot.vacant { padding-block: 0.3rem; border: 1px dashed var(--input); background: none }
@@ -28,4 +27,5 @@
 @media (width < 40rem) {
   .line { grid-template-columns: minmax(0, 1fr) }
   .when { display: flex; align-items: baseline; gap: 0.5rem }
+  .when > :not(small) { flex: none }
 }

@@ -19,7 +19,7 @@ pub view SheetLine(
 
   <li class="line topic-{@color}" class.over={line.phase is :over}>
     <div class="when">
-      <strong>{clock(line.slot.span)}</strong>
+      <strong><time>{clock(line.slot.span)}</time></strong>
       <small class="muted">"{line.slot.span.minutes()} min · {line.slot.place}"</small>
       if line.phase is :under_way { <span class="badge success">"Now"</span> }
     </div>

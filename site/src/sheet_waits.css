@@ -5,7 +5,7 @@ li { margin: 0; border-top: 1px solid var(--border); break-inside: avoid }
 li::marker { color: var(--muted-foreground) }
 
 .demand { --gap: 0.5rem }
-.tally { padding: 0.2rem 0.75rem; border-radius: 1rem; background: var(--topic-tint); color: var(--topic-ink); font-weight: 500; overflow-wrap: anywhere }
+.tally { padding: 0.2rem 0.75rem; border-radius: 1rem; background: var(--topic-tint); color: var(--topic-ink); font-weight: 500 }
 
-.waiter { display: grid; gap: 0.3rem; padding: 0.6rem 0.5rem; overflow-wrap: anywhere }
+.waiter { display: grid; gap: 0.3rem; padding: 0.6rem 0.5rem }
 .subject { display: flex; flex-wrap: wrap; align-items: center; gap: 0.2rem 0.75rem }

@@ -1,2 +1,2 @@
 .topics { max-width: 42rem }
-.title { flex: 1; font-weight: 500; overflow-wrap: anywhere }
+.title { flex: 1; font-weight: 500 }

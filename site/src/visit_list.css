@@ -7,7 +7,7 @@
 }
 
 :is(.visit, .wait) { display: flex; align-items: start; gap: 0.5rem; margin: 0; padding: 1rem; border-radius: var(--radius); background: var(--selected) }
-:is(.visit, .wait) > div { display: grid; flex: 1; gap: 0.2rem; overflow-wrap: anywhere }
+:is(.visit, .wait) > div { display: grid; flex: 1; gap: 0.2rem }
 :is(.visit, .wait) h3 { margin: 0 0 0.3rem; font-size: 1.15rem }
 :is(.visit, .wait) p { display: flex; gap: 0.45rem; margin: 0; color: var(--muted-foreground); font-size: 0.9rem }
 :is(.visit, .wait) p :global(svg) { flex: none; margin-top: 0.15rem }
