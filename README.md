@@ -19,7 +19,7 @@ These gaps apply to all of the proofs:
 - They assume that Stet's store works as documented, and say nothing of data that another build saved.
 
 **Proved for every change,** including any kind that's added later, and checked again before each is saved (`State.rules`):
-- Nobody is added to a private visit, or to a student who asked for no company, unless that student turns company on first. This relies on such a visit holding just one student, which is checked whenever one is made or edited, and isn't proved.
+- Nobody is added to a private visit, or to a student who asked for no company, unless that student turns company on first. A visit that stays private or without company through its student's own edit keeps just that student. That a new one begins with one student is checked as it's made, and isn't proved.
 - A slot's topic never changes while anyone is in it, though turning company on may respell it. Only a student who has a slot to themselves turns company on or off. For this rule and the last, a slot counts as emptied and refilled if everyone who ends up in it is from the list.
 - A slot never gets more students than seats, and lasts from 5 to 60 minutes.
 - A student changes only their own seat, in a course that they've joined, though students from the list may be seated in the same change. Only a course's professor changes its topics and slots.

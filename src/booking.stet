@@ -57,7 +57,7 @@ pub fn Booking.without(self, student_id: Str) -> Booking? {
 
 // The slot once a student in it has edited their visit.
 pub fn Booking.edited_by(self, student_id: Str, request: Request, note: Note) -> Booking {
-  require request is :shared(_) or @guests.size == 1
+  proved require request is :shared(_) or @guests.size == 1
   claim result.request == request and result.guests.size == @guests.size
   claim every i, guest in @guests {
     result.guests[i] == if guest.student_id == student_id { Guest { ..guest, note } } else { guest }

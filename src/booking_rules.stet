@@ -45,11 +45,13 @@ pub fn keeps_topic(was: Row?, now: Row?) -> Bool {
 
 // The student had the slot to themselves, and is still first in it with the same question. Their
 // note and their choice of company may differ, and so may the spelling of a topic that they open.
+// Unless they now welcome company, they still have it to themselves.
 pub fn is_lone_edit(student_id: Str, was: Row?, now: Row?) -> Bool {
   (some(first), some(second)) = (opened(was), opened(now)) else return false
   first.guests.size == 1
     and first.guests.first()?.student_id == student_id
     and second.guests.first()?.student_id == student_id
+    and (second.request is :shared(_) or second.guests.size == 1)
     and match (first.request, second.request) {
       (:alone(words), :shared(spelling)) => unicode.name_key(spelling) == unicode.name_key(words)
       else => second.request.topic() == first.request.topic()
