@@ -51,6 +51,7 @@ pub type Step =
   | set_disabled(professor_of: Subject, is_disabled: Bool)
   | set_student_disabled(who: Student, is_disabled: Bool)
   | pass_time
+  | set_clock_back
   | restart
 
 // A day in March, and the minutes after 2:00 PM.
@@ -78,8 +79,9 @@ const timetable: List<Slot> = [
   Slot { subject: :logic, starts: (1, 45) },
 ]
 
-// Each time that time passes, the clock goes on to the next of these.
-const stops: List<Time> = [(1, -55), (1, 0), (1, 15), (1, 30), (1, 50), (2, -300), (2, 5), (2, 30)]
+// Each time that time passes, the clock goes on to the next of these. It's set back to the one
+// before, within its day.
+const stops: List<Time> = [(1, -300), (1, -55), (1, 0), (1, 15), (1, 30), (1, 50), (2, -300), (2, 5), (2, 30)]
 
 pub data Seat { who: Student, slot: Int, wish: Wish, has_note: Bool = true }
 
@@ -87,6 +89,7 @@ pub data Wait { who: Student, subject: Subject, day: Int, wish: Wish }
 
 pub data Model {
   now: Time = (1, -300),
+  was_set_back: Bool = false,
   slots: List<Slot> = timetable,
   seats: List<Seat> = [],  // in the order that students sat down
   waits: List<Wait> = [],  // oldest first
@@ -149,13 +152,17 @@ pub fn Model.is_full_for(self, wait: Wait) -> Bool {
   not @is_paused(wait.subject) and not @reachable(wait).is_empty() and @seat_for(wait) is none
 }
 
-fn Model.is_within_limits(self, who: Student) -> Bool {
-  Subject.all.all(subject => {
-    held = @visits_of(who).filter(seat => @slots[seat.slot].subject == subject)
-    awaited = @waits.filter(wait => wait.who == who and wait.subject == subject)
-    themes = held.map(seat => seat.wish.theme()) + awaited.map(wait => wait.wish.theme())
-    themes.size <= 3 and themes.all(theme => themes.count(other => other == theme) == 1)
-  })
+fn Model.themes_held(self, who: Student, subject: Subject) -> List<Theme?> {
+  held = @visits_of(who).filter(seat => @slots[seat.slot].subject == subject)
+  held.map(seat => seat.wish.theme())
+}
+
+// The student has at most three visits and waits in the slot's course, and one for this question.
+fn Model.is_within_limits(self, who: Student, slot: Int, wish: Wish) -> Bool {
+  subject = @slots[slot].subject
+  awaited = @waits.filter(wait => wait.who == who and wait.subject == subject)
+  themes = @themes_held(who, subject) + awaited.map(wait => wait.wish.theme())
+  themes.size <= 3 and themes.count(theme => theme == wish.theme()) == 1
 }
 
 // Returns none if the step should be refused.
@@ -163,15 +170,35 @@ pub fn Model.after(self, step: Step) -> Model? {
   var next = copy self
   is_legal = next.apply(step)
     and next.seats.all(seat => next.is_legal_slot(seat.slot))
-    and Student.all.all(who => next.is_within_limits(who))
+    and match step {
+      :book(who, slot, wish) | :wait(who, slot, wish) => next.is_within_limits(who, slot, wish)
+      else => true
+    }
   if not is_legal { return none }
 
   // This follows every step, and starts again from the oldest wait after each seat.
-  while next.waits.find_where(wait => next.seat_for(wait) is not none) is some(position) {
+  // Once the clock has been set back, a wait is only served by a step that can make room.
+  served = Subject.all.filter(subject => not next.was_set_back or @makes_room_in(step) == subject)
+  while next.waits.find_where(wait => served.has(wait.subject) and next.can_seat(wait)) is some(position) {
     next.give_seat(next.waits.remove(position))
   }
 
   next
+}
+
+fn Model.can_seat(self, wait: Wait) -> Bool {
+  @seat_for(wait) is not none and not @themes_held(wait.who, wait.subject).has(wait.wish.theme())
+}
+
+fn Model.makes_room_in(self, step: Step) -> Subject? {
+  match step {
+    :cancel_visit(_, slot) | :post_again(slot) | :merge(slot, _) | :rearrange(slot, _, _, _) =>
+      @slots[slot].subject
+    :edit_visit(_, slot, is_welcome, _) if @sitting_in(slot).any(seat => (seat.wish is :shared(_)) != is_welcome) =>
+      @slots[slot].subject
+    :leave(_, subject) | :remove(_, subject) => subject
+    else => none
+  }
 }
 
 fn Model.give_seat(edit self, wait: Wait) {
@@ -224,16 +251,23 @@ fn Model.apply(edit self, step: Step) -> Bool {
   match step {
     :book(who, slot, wish) => return @book(Seat { who, slot, wish })
     :cancel_visit(who, slot) => {
-      if not @is_upcoming(slot) { return false }
+      if not @is_upcoming(slot) or @absent.has((who, @slots[slot].subject)) { return false }
       @seats.remove(
         @seats.find_where(seat => seat.who == who and seat.slot == slot) else return false
       )
     }
     :edit_visit(who, slot, welcomes_company, has_note) => {
       if not @is_upcoming(slot) or @is_paused(@slots[slot].subject) { return false }
+      if @absent.has((who, @slots[slot].subject)) { return false }
       position = @seats.find_where(seat => seat.who == who and seat.slot == slot) else return false
       @seats[position].has_note = has_note
       theme = @seats[position].wish.theme() else return not welcomes_company
+
+      // A visit isn't opened while its student has another, or a wait, on its topic.
+      subject = @slots[slot].subject
+      has_another = @themes_held(who, subject).count(held => held == theme) > 1
+        or @waits.any(wait => (wait.who, wait.subject, wait.wish.theme()) == (who, subject, some(theme)))
+      if has_another and welcomes_company and @seats[position].wish is :alone(_) { return false }
       @seats[position].wish = if welcomes_company { :shared(theme) } else { :alone(theme) }
     }
     :wait(who, day_of, wish) => {
@@ -303,6 +337,10 @@ fn Model.apply(edit self, step: Step) -> Bool {
     :pass_time => {
       @now = stops.first_where(stop => stop > @now) else @now
       @waits = @waits.filter(wait => wait.day >= @now.0)
+    }
+    :set_clock_back => {
+      @now = stops.last_where(stop => stop < @now and stop.0 == @now.0) else return false
+      @was_set_back = true
     }
     :restart => {}
   }
@@ -387,7 +425,7 @@ fn Model.set_account(edit self, subject: Subject, account: Account) {
   }
 
   for who in Student.all {
-    held = @visits_of(who).filter(seat => @slots[seat.slot].subject == subject)
+    held = @seats.filter(seat => seat.who == who and @slots[seat.slot].subject == subject)
     if held.any(seat => @is_upcoming(seat.slot)) { @messages.push((who, news)) }
   }
 

@@ -2,7 +2,7 @@
 // each person is shown.
 import calls { Edit, Seen }
 import random
-import server/scenarios { Reply, TestClient, kill, start, wait }
+import server/scenarios { Reply, TestClient, kill, move_clock, start, wait }
 import ../share/offers { first_in_reach, offers_for }
 import ../share/requests { Note, Request }
 import ../share/timetable { Hours }
@@ -170,7 +170,7 @@ fn School.call(self, model: Model, step: Step) -> Reply? {
       @admin.post_call(Server.people.set_disabled(@courses[Int(subject)].professor_id, is_disabled))
     :set_student_disabled(who, is_disabled) =>
       @admin.post_call(Server.people.set_disabled(@student_ids[Int(who)], is_disabled))
-    :pass_time | :restart => none
+    :pass_time | :set_clock_back | :restart => none
   }
 }
 
@@ -189,10 +189,9 @@ fn School.take_step(edit self, edit model: Model, step: Step) {
     @first_lines[slot] = lines.first_where(line => line.slot.span == span) else panic("it's posted")
   }
 
-  if step is :pass_time {
-    due = march(model.now.0).at(at("14:00")) + 1m * model.now.1
-    if Clock.now() < due { wait(due - Clock.now()) }
-  }
+  to_go = march(model.now.0).at(at("14:00")) + 1m * model.now.1 - Clock.now()
+  if step is :pass_time and to_go > 0s { wait(to_go) }
+  if step is :set_clock_back and expected is not none { move_clock(to_go) }
 
   if step is :set_disabled(subject, false) {
     @courses[Int(subject)].professor = signed_in(["Noether", "Hilbert"][Int(subject)])
@@ -345,6 +344,19 @@ test "two days with a long waiting list match a plain model" (seed: u32) with sc
   compare(random_days(seed, common + List.filled_by(58, kind => kind)))
 }
 
+test "days on which the clock is set back match a plain model" (seed: u32, wish: Wish)
+    with scenarios {
+  set_time_limit(5m)
+
+  // Tomorrow is full. Once Ann's visit has ended, she waits for the same question.
+  opening = [
+    Step.book(:ann, 0, wish), :book(:bo, 0, wish), :book(:cy, 4, :private), :book(:di, 5, :private),
+    :pass_time, :pass_time, :pass_time, :wait(:ann, 4, wish), :set_clock_back,
+  ]
+  common = [18, 26, 43, 48, 58].flat_map(kind => List.filled(8, kind))
+  compare(random_days(seed, common + List.filled_by(58, kind => kind), opening: opening))
+}
+
 test "a move onto another visit matches a plain model, whatever became of that visit"
     with scenarios {
   meanwhile = each(
@@ -386,8 +398,13 @@ test "an edit or a disabled account before room appears matches a plain model" w
 }
 
 // Most steps that are drawn blindly are refused, so three in four get more tries at being allowed.
-fn random_days(seed: u32, kinds: [Int]) -> List<Step> {
+fn random_days(seed: u32, kinds: [Int], opening: [Step] = []) -> List<Step> {
   var rng = random.new(seed), model = Model {}, steps = List<Step>()
+  for step in opening {
+    if model.after(step) is some(next) { model = next }
+    steps.push(step)
+  }
+
   for _ in 0..80 {
     (kind, tries) = (kinds[rng.below(kinds.size)], if rng.below(4) == 0 { 0 } else { 30 })
     var step = draw(edit rng, kind)
@@ -435,6 +452,7 @@ fn draw(edit rng: random.Rng, kind: Int) -> Step {
 
     // Likewise, a student is seldom disabled for long.
     55 => :set_student_disabled(who, true)
-    else => :set_student_disabled(who, false)
+    56 | 57 => :set_student_disabled(who, false)
+    else => :set_clock_back
   }
 }
