@@ -23,7 +23,7 @@ None.
 - A student may be moved, or seated from the waiting list, onto their visit in another course. Their message and email then say so, and their list of visits in all courses marks both, until one is canceled, moves or ends. Visits that only touch don't overlap.
 - A student is offered the slots where their topic is already being discussed, and then the empty ones.
 - Nobody loses their slot, is moved or is given a new place without being told what happened.
-- In each course, a student holds at most three visits and waits that haven't ended, with one for each topic and one private. They can't book two at the same time, even in different courses.
+- In each course, a student holds at most three visits and waits that haven't ended, with one for each topic and one private. They can't book two at the same time, even in different courses. If a clock that's set back leaves them with more, they keep those, and gain no others.
 - A student who leaves a course, or is removed, gives up the slots that haven't started.
 - A note to the professor is seen only by the professor and whoever wrote it.
 - Once a slot has started, who is in it can't change, until the whole course is deleted.
@@ -38,7 +38,9 @@ None.
 
 ### The waiting list
 - A slot is *in reach* if it starts at least 60 minutes from now. A student can wait for a day that has slots in reach, but none that their question would be offered. The topic must be current, and the course not paused.
-- Nobody is left waiting while a slot in reach that day suits them, or loses such a seat to someone who asked later. Room that isn't in reach is left for anyone to book.
+- One student's wait never makes someone else's change fail.
+- A wait is passed over, and keeps its place, while its student has a visit for that question that hasn't ended. README.md says how that can come about.
+- Otherwise, nobody is left waiting while a slot in reach that day suits them, or loses such a seat to someone who asked later. Room that isn't in reach is left for anyone to book.
 - Whenever room appears, waits are served in that same change, oldest first. Each gets its question's first offer in reach that day. One that nothing suits keeps its place, and holds up no other. Waiting again puts a student last.
 - Nobody is seated from the list without having asked, having an hour's notice and being told. The visit has the wait's question, choice of company and note, and nobody else's seat changes.
 - Nobody is seated from the list while their account is disabled. Disabling it ends their waits in every course, with a message for each and no email. Enabling it doesn't bring them back.

@@ -2,6 +2,8 @@
 
 An office hours sheet where students with the same question share a slot. A professor posts slots and topics, and gives the class a code. A student picks a topic, and is offered the groups that are already on it before the empty slots, or books a private visit. Until a visit starts, they can edit its note, and whether company is welcome. If a day has no room for them, they can wait for it, and a seat that comes free at least an hour ahead goes to the oldest wait that it suits. The professor sees each day as topics and names, with its waiting list, and can move one group into another. A course is paused while its professor is disabled or may not teach. Students who get a seat from the list, or whose visit is moved, canceled or put on hold, are told in the app and by email.
 
+A wait is passed over, and keeps its place, while its student has a visit for the same question that hasn't ended. That can happen if the server's clock is set back. Once that visit is over, the wait is served by the next change that makes room, or its student can book.
+
     ADMIN_EMAIL=you@example.com ADMIN_PASSWORD=a-long-password stet run --watch
 
 Open http://127.0.0.1:8081, sign in as that admin, and create a course, or invite professors under People. Students make their own accounts, and `stet run` prints the mail that it would send. The server also starts with no settings, but nobody can teach until there's an admin, and a built server needs the mail settings below before anyone can join. Any admin can demote or disable another, which withdraws the invitations that they sent last and nobody has accepted. Accepted accounts stay. So do invitations from a release that didn't record who sent them, so after upgrading, withdraw those under People or send them again. `--watch` and the tests need Node 22.15 or later, and the tests need Chromium.
@@ -36,7 +38,7 @@ These gaps apply to all of the proofs:
 - **An edit** saves the note and the choice of company as they were typed, and a refused one changes nothing. Everyone keeps their slot and position, no other note changes, and any newcomer is from the list. A new note alone sends no message, and turning company on serves the waiting list. It's only tested that switching company sends its student nothing, and which spelling of the topic the visit then takes.
 - **A merge** succeeds exactly when the professor's sheet is up to date, both groups welcome company on one topic and day, neither slot has started, nobody is in both, and everyone fits. A move to an earlier slot also needs that slot to be in reach. Both groups are then saved in one slot with their notes, no third slot loses anyone, and anyone else who is seated is from the list. That a new booking makes an open sheet out of date is only tested.
 - **Waiting** succeeds exactly when the student is in the course and within their limits, the course isn't paused, the topic is current, and that day has slots in reach but none that suits them. It saves what they asked for. Stopping removes just the wait that they name.
-- **Serving the waiting list** seats only students who are from the list, behind those already there, and within the slot's seats. Afterward, unless the course is paused, no slot in reach suits anyone who is still waiting for its day. The rest is checked (see below), and isn't proved: that it's served whenever room appears, that the oldest wait goes first, that a classmate's wait isn't just dropped, and that students are told.
+- **Serving the waiting list** seats only students who are from the list, behind those already there, and within the slot's seats. Afterward, unless the course is paused, no slot in reach suits anyone who is still waiting for its day and has no visit for that question. The rest is checked (see below), and isn't proved: that it's served whenever room appears, that the oldest wait goes first, that a classmate's wait isn't just dropped, and that students are told.
 - **Ending disabled students' waits** leaves them none in any course, and changes nobody else's. That it's done when an account is disabled, and at each start, is only tested.
 - **Joining** puts a student only in the course whose code they gave, and no code outside src/state.stet can enroll anyone in another way. That the right code works, however it's typed, and that a code is hard to guess, are only tested.
 - **A student is sent** just the upcoming slots that are empty or have someone else's group with room, whether or not their limits let them book those. In a paused course they're sent none. They're also sent every visit of theirs that hasn't ended, and no others.
@@ -58,17 +60,17 @@ The rest of secrecy is only tested, by playing a scene with two different secret
 **Checked before each change is saved, but not proved:**
 - A student is only moved with their whole group, within its topic and day, and stays within their limits in that course. No way of moving them, even a new one, puts them in an earlier slot with less than an hour's notice.
 - Anyone who is moved, or whose slot is canceled or gets a new place, is saved a message that names that visit and what became of it, and says so if a move makes it overlap another of theirs. A student who loses a slot by being removed is told of the removal.
-- After a change that makes room, no slot in reach suits a wait that's left, and nobody who is still waiting was passed over for someone who asked later. This assumes that the server's clock isn't set back, which could bring a free slot back into reach.
+- After a change that makes room, no slot in reach suits a wait that's left, and nobody who is still waiting was passed over for someone who asked later, unless they have a visit for that question. A clock that's set back can bring a free slot back into reach, and it then stays free until the next such change.
 - Nobody is seated from the list while their account is disabled.
 - Anyone who is seated from the list is saved a message with the time and place, which says so if it overlaps another of their visits. Nobody else's change ends a wait without a seat or a message, unless it takes its student off the roster.
-- Visits and waits together stay within a student's limits, however they get a seat. A wait only begins on a full day, and doesn't outlast its topic, its student's place in the course, or a pause's start.
+- Visits and waits together stay within a student's limits, however they get a seat, or at least go no further over them. A wait only begins on a full day, and doesn't outlast its topic, its student's place in the course, or a pause's start, unless its day had ended by then and the clock is set back.
 - After an admin's change, a course is paused exactly if its professor is disabled or may not teach. Each student with a visit to come is saved a message when it pauses or resumes. That a start pauses the courses that an earlier release left open is only tested.
 - After an admin's change, each open invitation whose sender was recorded is from an admin who can sign in. That sending one records its sender is only tested.
 - Nobody has two seats in one slot, and a professor's slots never overlap.
 - A topic that's added is spelled as an upcoming group on it has it, so that the group is offered. If groups have it in two spellings, only one of those is offered.
 - A deleted course leaves no slots, bookings, waits or students behind.
 
-**Only tested:** the screens and the marks on visits, what the sheet lists and counts and the merges that it suggests, which of the slots that suit a wait it gets, that a new wait goes last, that a wait ends at midnight or when its day's slots are canceled, the list of a student's own waits, a visit's note and companions, the wording of messages, email and its order, times and time zones, accounts, SCHOOL_DOMAINS, and the limits on topics, posted hours and an account's changes in a day. The tests include races, stale screens, lost replies and crashes. They also compare the server with a plain model (src/plain_model.tests) over two random days in two courses, in which time passes, slots and topics change, students come, go, edit and wait, accounts are disabled, and professors are given other roles.
+**Only tested:** the screens and the marks on visits, what the sheet lists and counts and the merges that it suggests, which of the slots that suit a wait it gets, that a new wait goes last, that a wait ends at midnight or when its day's slots are canceled, the list of a student's own waits, a visit's note and companions, the wording of messages, email and its order, times and time zones, accounts, SCHOOL_DOMAINS, and the limits on topics, posted hours and an account's changes in a day. The tests include races, stale screens, lost replies and crashes. They also compare the server with a plain model (src/plain_model.tests) over two random days in two courses, in which time passes, the clock is set back, slots and topics change, students come, go, edit and wait, accounts are disabled, and professors are given other roles.
 
 Whoever runs the server can read its data files, including private visits.
 

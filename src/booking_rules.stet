@@ -8,7 +8,7 @@ import ./limit_rules
 import ./notice { Notice }
 import ./rules { teaches }
 import ./state { Course, Message, Slot, State }
-import ./wait_rules { is_filled_behind, is_from_list, is_refilled }
+import ./wait_rules { is_filled_behind, is_refilled, was_served }
 
 pub type Row = Private<Booking>
 
@@ -157,7 +157,7 @@ pub fn arrivals_are_a_group(
   moved = guests_in(now).filter(guest => {
     guest.student_id != tx.user_id
       and not guests_in(was).has(guest)
-      and not is_from_list(before, after, tx.now, slot_id, guest)
+      and not was_served(before, after, tx.now, slot_id, guest)
   })
 
   if moved.is_empty() { return true }
@@ -203,14 +203,15 @@ pub fn moves_give_notice(before: State, after: State, tx: Tx, slot_id: Str, was:
 
 // What became of a student who lost this slot, going by the rows and not by the mutation.
 fn fate_of(before: State, after: State, tx: Tx, lost: Slot, student_id: Str) -> Notice {
-  if not after.enrollments.has((lost.course_id, student_id)) { return :removed }
+  key = (lost.course_id, student_id)
+  if before.enrollments.has(key) and not after.enrollments.has(key) { return :removed }
 
   for slot in after.slots_on(lost.course_id, lost.span.day) {
     guests = guests_in(after.bookings.get(slot.id))
     guest = guests.first_where(other => other.student_id == student_id) else continue
     if not sits_in(before, student_id, slot.id)
-        and not is_from_list(before, after, tx.now, slot.id, guest) {
-      overlaps_another = not limit_rules.is_only_visit_then(after, student_id, slot.span, tx.now)
+        and not was_served(before, after, tx.now, slot.id, guest) {
+      overlaps_another = not limit_rules.is_only_visit_then(after, student_id, slot, tx.now)
       return :moved(lost.span, slot.span, slot.place, overlaps_another)
     }
   }
@@ -228,7 +229,7 @@ pub fn new_place_is_told(
 ) -> Bool {
   slot = now else return true
   was?.place == slot.place or guests_in(after.bookings.get(slot_id)).all(guest => {
-    is_from_list(before, after, tx.now, slot_id, guest)
+    was_served(before, after, tx.now, slot_id, guest)
       or is_told(
         before,
         after,

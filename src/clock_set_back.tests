@@ -3,6 +3,7 @@ import calls { Edit, Seen }
 import server/scenarios { move_clock }
 import ../share/timetable { Hours }
 import ./account { signed_in }
+import ./board
 import ./classroom { Classroom, afternoon, at, updates }
 import ./courses
 import ./full_day { awaited, wait_until }
@@ -107,7 +108,7 @@ test "whatever a clock that's set back revives, everyone else's change succeeds"
 
     move_clock(if is_next_day { -13h } else { -3h })
     day.make(Change.all[each(0..Change.all.size)])
-    expect algebra.lines().count(line => line.attendees.any(it => it.name == "Cy")) == 1
+    expect cy.send(Server.board.my_visits()).map(visit => visit.slot.span.from) == [at("14:15")]
   })
 }
 

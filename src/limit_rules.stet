@@ -2,11 +2,11 @@
 // call its tests from here, or a slip in one would be in the rule too.
 import server/saved_state { Tx }
 import ../share/requests { Request }
-import ../share/timetable { SlotCard, Span }
+import ../share/timetable { SlotCard }
 import ./booking_rules { Row, is_lone_edit, keeps_visit, opened, sits_in }
 import ./rules { teaches }
 import ./state { Slot, State }
-import ./wait_rules { current_waits, is_from_list, new_waits }
+import ./wait_rules { current_waits, is_from_list, new_waits, was_served }
 
 pub fn arrivals_are_within_limits(
   before: State,
@@ -23,10 +23,10 @@ pub fn arrivals_are_within_limits(
     // A move or a seat from the list may clash with a visit in another course, since refusing it
     // would reveal that visit. Its student can still edit it.
     is_own_choice = id == tx.user_id
-      and not is_from_list(before, after, tx.now, slot_id, guest)
+      and not was_served(before, after, tx.now, slot_id, guest)
       and not is_lone_edit(id, before.bookings.get(slot_id), now)
-    fits_in_course(after, id, slot.course_id, booking.request, tx.now)
-      and (not is_own_choice or is_only_visit_then(after, id, slot.span, tx.now))
+    fits_in_course(before, after, id, slot.course_id, booking.request, tx.now)
+      and (not is_own_choice or is_only_visit_then(after, id, slot.card(slot_id), tx.now))
   })
 }
 
@@ -38,32 +38,53 @@ pub fn new_waits_are_within_limits(
   student_id: Str,
 ) -> Bool {
   new_waits(before, after, course_id, student_id).all(wait => {
-    fits_in_course(after, student_id, course_id, wait.request, tx.now)
+    fits_in_course(before, after, student_id, course_id, wait.request, tx.now)
   })
 }
 
-// The student has at most three visits and waits there, and just one for this question.
+// The student has at most three visits and waits there, and just one for this question. A clock
+// that's set back can leave them with more, and then the change mustn't add to those.
 fn fits_in_course(
-  db: State,
+  before: State,
+  after: State,
   student_id: Str,
   course_id: Str,
   request: Request,
   time: Moment,
 ) -> Bool {
-  held = slots_held(db, student_id, course_id, time)
-  requests = held.filter_map(slot => opened(db.bookings.get(slot.id))?.request)
-    + current_waits(db, course_id, student_id, time).map(wait => wait.request)
-  requests.size <= 3 and requests.count(other => other.topic() == request.topic()) == 1
+  now = load_of(after, student_id, course_id, request, time)
+  if now.total <= 3 and now.for_it == 1 { return true }
+
+  was = load_of(before, student_id, course_id, request, time)
+  now.total <= max(3, was.total)
+    and now.for_it <= max(1, was.for_it)
+    and now.visits_for_it <= max(1, was.visits_for_it)
+}
+
+// A student's visits and waits in a course, those for one question, and the visits among those.
+pub data Load { total: Int, for_it: Int, visits_for_it: Int }
+
+pub fn load_of(db: State, student_id: Str, course_id: Str, request: Request, time: Moment) -> Load {
+  slots = slots_held(db, student_id, course_id, time)
+  held = slots.filter_map(slot => opened(db.bookings.get(slot.id))?.request)
+  all = held + current_waits(db, course_id, student_id, time).map(wait => wait.request)
+  Load {
+    total: all.size,
+    for_it: all.count(other => other.topic() == request.topic()),
+    visits_for_it: held.count(other => other.topic() == request.topic()),
+  }
 }
 
 fn slots_held(db: State, student_id: Str, course_id: Str, time: Moment) -> List<SlotCard> {
   db.unfinished_slots(course_id, time).filter(slot => sits_in(db, student_id, slot.id))
 }
 
-pub fn is_only_visit_then(db: State, student_id: Str, span: Span, time: Moment) -> Bool {
+pub fn is_only_visit_then(db: State, student_id: Str, slot: SlotCard, time: Moment) -> Bool {
   taken = db.enrollments.all_with_key(it => it.student, student_id).keys()
   slots = taken.flat_map(((course_id, _)) => db.unfinished_slots(course_id, time))
-  slots.count(other => other.span.overlaps(span) and sits_in(db, student_id, other.id)) == 1
+  not slots.any(other => {
+    other.id != slot.id and other.span.overlaps(slot.span) and sits_in(db, student_id, other.id)
+  })
 }
 
 // ## The part that's proved

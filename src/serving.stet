@@ -22,7 +22,8 @@ pub fn serve(edit db: State, edit tx: Tx, course_id: Str, course: Course) fails 
   claim every id: Text { is_same_or_filled(old db, db, course_id, id, old tx.now) }
   claim has_no_new_waits(old db, db)
 
-  // Nobody is left waiting while a slot in reach that day suits them.
+  // Nobody is left waiting while a slot in reach that day suits them, unless they already have a
+  // visit for that question.
   claim db.is_paused(course_id) or leaves_none_suited(db, course_id, old tx.now)
 
   seated = seat_waits(edit db, private_rows.read_as(course_id), tx.now)
@@ -34,8 +35,8 @@ pub fn serve(edit db: State, edit tx: Tx, course_id: Str, course: Course) fails 
   inbox.tell_each(edit db, edit tx, course, news)
 }
 
-// Returns who was seated, and where. One pass is enough, since a wait is only passed over on a day
-// with no empty slot, where no later one can start a group.
+// Returns who was seated, and where. One pass is enough. A wait finds no offer only on a day with
+// no empty slot, where no later one can start a group, and nobody loses a visit meanwhile.
 fn seat_waits(edit db: State, reader: Reader, now: Moment) -> List<(Text, SlotCard)> {
   claim every id: Text { is_same_or_filled(old db, db, reader.owner, id, now) }
   claim has_no_new_waits(old db, db)
@@ -52,6 +53,7 @@ fn seat_waits(edit db: State, reader: Reader, now: Moment) -> List<(Text, SlotCa
     invariant identical(openings, openings_in(db, slots, now))
     invariant every i in 0..done {
       not db.waits_in(reader.owner, queue[i].0).has(queue[i].1)
+        or has_visit_for(db, slots, queue[i].0, queue[i].1.request)
         or every slot in slots { not suits(db, slot, queue[i].1.day, queue[i].1.request, now) }
     }
 
@@ -60,12 +62,25 @@ fn seat_waits(edit db: State, reader: Reader, now: Moment) -> List<(Text, SlotCa
       continue
     }
 
+    if has_visit_for(db, slots, student_id, wait.request) { continue }
     seat(edit db, reader, student_id, wait, offer.slot, now)
     seated.push((student_id, offer.slot))
     openings = openings_in(db, slots, now)
   }
 
   seated
+}
+
+// Nobody can start to wait for a question that they have a visit for, but a visit that had ended is
+// back if the clock is set back.
+fn has_visit_for(db: State, slots: [SlotCard], student_id: Str, request: Request) -> Bool {
+  claim result == any slot in slots { is_there_for(db, slot.id, student_id, request) }
+
+  slots.any(slot => {
+    opened(db.bookings.get(slot.id)) is some(booking)
+      and booking.has(student_id)
+      and booking.request.topic() == request.topic()
+  })
 }
 
 fn openings_in(db: State, slots: [SlotCard], now: Moment) -> List<Opening> {
@@ -108,10 +123,19 @@ fn seat(edit db: State, reader: Reader, student_id: Str, wait: Wait, slot: SlotC
     }
   }
 
+  // Nor does it take a visit from anyone.
+  claim every slot_id: Text {
+    every id: Text {
+      every request: Request {
+        is_there_for(db, slot_id, id, request) or not is_there_for(old db, slot_id, id, request)
+      }
+    }
+  }
+
   var booking = Booking { request: wait.request, guests: [Guest { student_id, note: wait.note }] }
   if opened(db.bookings.get(slot.id)) is some(group) {
     booking = group.joined_by(booking, slot.seats) catch _ {
-      panic("nobody waits for a topic that they have a visit on")
+      panic("the offer suits the wait, and its student isn't in that group")
     }
   }
 

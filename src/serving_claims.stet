@@ -11,14 +11,24 @@ spec fn suits(db: State, slot: SlotCard, day: Date, request: Request, now: Momen
   slot.span.day == day and slot.span.starts >= now + 60m and has_room(db, slot, request)
 }
 
+spec fn is_there_for(db: State, slot_id: Str, student_id: Str, request: Request) -> Bool {
+  db.booking_in(slot_id) is some(booking)
+    and booking.has(student_id)
+    and request.is_same_question(booking.request)
+}
+
 pub spec fn leaves_none_suited(db: State, course_id: Str, now: Moment) -> Bool {
   every student_id: Text {
     every wait in db.waits_in(course_id, student_id) {
-      every slot: SlotCard {
-        if now < wait.ends and state.is_unfinished(db.slots, course_id, slot, now) {
-          not suits(db, slot, wait.day, wait.request, now)
+      (any slot: SlotCard {
+        state.is_unfinished(db.slots, course_id, slot, now)
+          and is_there_for(db, slot.id, student_id, wait.request)
+      })
+        or every slot: SlotCard {
+          if now < wait.ends and state.is_unfinished(db.slots, course_id, slot, now) {
+            not suits(db, slot, wait.day, wait.request, now)
+          }
         }
-      }
     }
   }
 }

@@ -408,19 +408,19 @@ pub State is saved_state.Stored {
 
     still_valid = waits.all_changes(
       before.waits,
-      (key, _, _) => wait_rules.may_go_on_waiting(after, tx, key.0, key.1),
+      (key, _, _) => wait_rules.may_go_on_waiting(before, after, tx, key.0, key.1),
     )
       and enrollments.all_changes(
         before.enrollments,
-        (key, _, _) => wait_rules.may_go_on_waiting(after, tx, key.0, key.1),
+        (key, _, _) => wait_rules.may_go_on_waiting(before, after, tx, key.0, key.1),
       )
       and courses.all_changes(
         before.courses,
-        (id, _, _) => wait_rules.all_may_go_on_waiting(after, tx, id),
+        (id, _, _) => wait_rules.all_may_go_on_waiting(before, after, tx, id),
       )
       and paused.all_changes(
         before.paused,
-        (id, _, _) => wait_rules.all_may_go_on_waiting(after, tx, id),
+        (id, _, _) => wait_rules.all_may_go_on_waiting(before, after, tx, id),
       )
 
     tx.guard_rule(

@@ -31,15 +31,33 @@ pub fn new_waits(before: State, after: State, course_id: Str, student_id: Str) -
 // The guest was waiting for this slot's day and question, with this note, and has an hour's notice.
 pub fn had_asked(before: State, time: Moment, slot: Slot, request: Request, guest: Guest) -> Bool {
   slot.span.starts >= time + 60m
-    and saved_waits(before.waits.get((slot.course_id, guest.student_id))).any(wait => {
-      wait.day == slot.span.day and wait.request == request and wait.note == guest.note
-    })
+    and saved_waits(before.waits.get((slot.course_id, guest.student_id)))
+      .any(wait => asks_for(wait, slot, request, guest))
+}
+
+fn asks_for(wait: Wait, slot: Slot, request: Request, guest: Guest) -> Bool {
+  wait.day == slot.span.day and wait.request == request and wait.note == guest.note
 }
 
 pub fn is_from_list(before: State, after: State, time: Moment, slot_id: Str, guest: Guest) -> Bool {
   slot = after.slots.get(slot_id) else return false
   booking = opened(after.bookings.get(slot_id)) else return false
   had_asked(before, time, slot, booking.request, guest)
+}
+
+// The wait that this change has turned into the guest's seat. Having asked isn't enough to tell,
+// since a student whose wait is passed over may be in just such a slot already.
+fn served_wait(before: State, after: State, time: Moment, slot_id: Str, guest: Guest) -> Wait? {
+  if not is_from_list(before, after, time, slot_id, guest) { return none }
+
+  (slot, booking) = (try after.slots.get(slot_id), try opened(after.bookings.get(slot_id)))
+  left = current_waits(after, slot.course_id, guest.student_id, time)
+  current_waits(before, slot.course_id, guest.student_id, time)
+    .first_where(wait => asks_for(wait, slot, booking.request, guest) and not left.has(wait))
+}
+
+pub fn was_served(before: State, after: State, time: Moment, slot_id: Str, guest: Guest) -> Bool {
+  served_wait(before, after, time, slot_id, guest) is not none
 }
 
 // The slot has these guests, in this order, and anyone after them is from the waiting list.
@@ -100,18 +118,33 @@ pub spec fn has_no_new_waits(before: State, after: State) -> Bool {
   }
 }
 
-// The student is in the course, it isn't paused, and each topic that they wait for is current.
-pub fn may_go_on_waiting(after: State, tx: Tx, course_id: Str, student_id: Str) -> Bool {
+// The student is in the course, it isn't paused, and the topic is current.
+fn is_valid(db: State, course_id: Str, student_id: Str, wait: Wait) -> Bool {
+  topics = db.courses.get(course_id)?.topics else return false
+  db.enrollments.has((course_id, student_id))
+    and not db.is_paused(course_id)
+    and (wait.request.topic() is none or topics.any(topic => topic == wait.request.topic()))
+}
+
+// A clock that's set back can revive a wait whose topic has gone, or whose course has paused, since
+// its day ended. The next change isn't to blame for that.
+pub fn may_go_on_waiting(
+  before: State,
+  after: State,
+  tx: Tx,
+  course_id: Str,
+  student_id: Str,
+) -> Bool {
   current_waits(after, course_id, student_id, tx.now).all(wait => {
-    topics = after.courses.get(course_id)?.topics else return false
-    after.enrollments.has((course_id, student_id))
-      and not after.is_paused(course_id)
-      and (wait.request.topic() is none or topics.any(topic => topic == wait.request.topic()))
+    is_valid(after, course_id, student_id, wait)
+      or (current_waits(before, course_id, student_id, tx.now).has(wait)
+        and not is_valid(before, course_id, student_id, wait))
   })
 }
 
-pub fn all_may_go_on_waiting(after: State, tx: Tx, course_id: Str) -> Bool {
-  after.waits.all().under(course_id).keys().all(key => may_go_on_waiting(after, tx, key.0, key.1))
+pub fn all_may_go_on_waiting(before: State, after: State, tx: Tx, course_id: Str) -> Bool {
+  keys = after.waits.all().under(course_id).keys()
+  keys.all(key => may_go_on_waiting(before, after, tx, key.0, key.1))
 }
 
 // ## Who gets a seat
@@ -165,31 +198,39 @@ pub fn courses_with_new_room(before: State, after: State) -> List<Text> {
 }
 
 // No slot in reach has room for a wait that's left, or gave a later wait a seat that would suit it.
+// That leaves out a wait whose student has a visit for its question.
 pub fn list_is_served(before: State, after: State, tx: Tx, course_id: Str) -> Bool {
   keys = after.waits.all().under(course_id).keys()
-  left = keys.flat_map(key => current_waits(after, key.0, key.1, tx.now))
-  left.is_empty() or slots_in_reach(after, course_id, tx.now).all(slot => {
+  left = keys.flat_map(key => current_waits(after, key.0, key.1, tx.now).map(wait => (key.1, wait)))
+  if left.is_empty() { return true }
+
+  slots = slots_in_reach(after, course_id, tx.now).map(slot => {
     booking = opened(after.bookings.get(slot.id))
     turns = (booking?.guests else []).map(guest => {
-      waits = current_waits(before, course_id, guest.student_id, tx.now)
-      waits.first_where(wait => wait.request == booking?.request)?.turn else ""
+      served_wait(before, after, tx.now, slot.id, guest)?.turn else ""
     })
 
+    (slot, booking, turns.first() else "", turns.max() else "")
+  })
+
+  left.all(((student_id, wait)) => {
     // The first in a slot found it empty, which suits any wait. Those after them joined its topic.
-    (first_turn, last_turn) = (turns.first() else "", turns.max() else "")
-    left.all(wait => {
-      wait.day != slot.span.day
-        or not (has_room_for(wait, slot, booking)
+    is_passed_over = slots.any(((slot, booking, first_turn, last_turn)) => {
+      wait.day == slot.span.day
+        and (has_room_for(wait, slot, booking)
           or wait.turn < first_turn
           or (wait.turn < last_turn and wait.request == booking?.request))
     })
+
+    not is_passed_over
+      or limit_rules.load_of(after, student_id, course_id, wait.request, tx.now).visits_for_it > 0
   })
 }
 
 pub fn newcomers_are_enabled(before: State, after: State, tx: Tx, slot_id: Str) -> Bool {
   guests_in(after.bookings.get(slot_id)).all(guest => {
     tx.members.get(guest.student_id)?.disabled != true
-      or not is_from_list(before, after, tx.now, slot_id, guest)
+      or not was_served(before, after, tx.now, slot_id, guest)
   })
 }
 
@@ -200,9 +241,9 @@ pub fn newcomers_are_told(before: State, after: State, tx: Tx, slot_id: Str) -> 
   guests_in(after.bookings.get(slot_id)).all(guest => {
     id = guest.student_id
     has_booked = id == tx.user_id and not has_new_room(before, after, slot_id)
-    if has_booked or not is_from_list(before, after, tx.now, slot_id, guest) { return true }
+    if has_booked or not was_served(before, after, tx.now, slot_id, guest) { return true }
 
-    overlaps_another = not limit_rules.is_only_visit_then(after, id, slot.span, tx.now)
+    overlaps_another = not limit_rules.is_only_visit_then(after, id, slot.card(slot_id), tx.now)
     news = Notice.seated(slot.span, slot.place, overlaps_another)
     is_told(before, after, tx, slot.course_id, id, news)
   })

@@ -179,9 +179,29 @@ test "a wait counts toward its student's limits" {
   expect verdict("ann", db => db.set_waits("algebra", "ann", three)) == rule
   expect verdict("bo", db => db.set_waits("algebra", "bo", [wait_for(:private, "3")])) == rule
 
-  // A wait that's served has to end.
+  // A wait that's served has to end, or else its student has been moved there, or has booked.
   expect verdict("ann", db => force(edit db, "14:00", :shared("Rings"), ["cy"]))
-    == "a student stays within their limits, however they get a seat"
+    == "a student is only moved with their whole group, to their topic on their day"
+  var roomier = full_state()
+  roomier.slots.put("14:30", slot_at("14:30"))
+  expect broken_rule(
+    roomier,
+    "cy",
+    Moment.epoch(),
+    db => force(edit db, "14:30", :shared("Rings"), ["cy"]),
+  ) == "a student stays within their limits, however they get a seat"
+}
+
+test "a wait whose student has a visit for its question is passed over, and can't be served" {
+  var before = full_state()
+  before.set_waits("algebra", "ann", [wait_for(:shared("Rings"), "0")])
+  winners = each("cy di", "ann cy di").words().list()
+  broken = broken_rule(before, "bo", march(1).at(at("09:00")), db => {
+    seat(edit db, "14:15", :shared("Rings"), winners)
+  })
+
+  rule = "a student stays within their limits, however they get a seat"
+  expect (broken else "allowed") == if winners.has("ann") { rule } else { "allowed" }
 }
 
 test "a student only waits for a day whose slots in reach don't suit them" {
