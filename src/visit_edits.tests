@@ -214,9 +214,12 @@ test "a form stays open when its visit is canceled or moved, and its save is ref
   })
 }
 
-test "a form doesn't undo an edit that was made in another tab" with test_tabs {
+test "a form doesn't undo an edit that was made in another tab, even one that respelled its topic"
+    with test_tabs {
   play(() => {
     BookedDay { algebra, di, .. } = BookedDay()
+    topic = Topic(each("Fields", "FIELDS"))
+    if topic == "FIELDS" { respell_fields(algebra) }
     tab = di.open_tab("/")
     open_edit(tab, "2:30")
     tab.type(stuck, "Question 2")
@@ -225,7 +228,7 @@ test "a form doesn't undo an edit that was made in another tab" with test_tabs {
     expect tab.is_checked(company)
     tab.click("Save")  // The first press only points out the other change.
     tab.click("Save")
-    expect algebra.line("14:30").request == some(:shared("Fields"))
+    expect algebra.line("14:30").request == some(:shared(topic))
     expect algebra.notes_at("14:30") == ["Question 2"]
   })
 }
@@ -326,8 +329,8 @@ test "turning company on seats the oldest wait for that topic, if the slot is in
   })
 }
 
-fn respell_fields(course: Classroom) {
-  course.professor.send(Server.topics.remove(course.id, "Fields"))
+pub fn respell_fields(course: Classroom, from: Topic = "Fields") {
+  course.professor.send(Server.topics.remove(course.id, from))
   course.professor.send(Server.topics.add(course.id, "FIELDS"))
 }
 
