@@ -4,10 +4,10 @@ import calls { Edit, Seen }
 import random
 import server/scenarios { Reply, TestClient, kill, move_clock, start, wait }
 import ../share/offers { first_in_reach, offers_for }
-import ../share/requests { Note, Request }
+import ../share/requests { Note, Request, Topic }
 import ../share/timetable { Hours }
 import ./account { signed_in }
-import ./board { Board }
+import ./board { Board, Visit }
 import ./classroom { Classroom, afternoon, at, march, open_for_booking, updates }
 import ./main { play }
 import ./merging { Pair }
@@ -35,6 +35,7 @@ data School {
   students: List<TestClient>,
   student_ids: List<Text>,
   first_lines: List<Line>,
+  steps_taken: Int = 0,
 }
 
 fn School.new() -> School {
@@ -62,10 +63,26 @@ fn School.new() -> School {
   }
 }
 
-table request_for(wish: Wish) -> Request {
-  :shared(theme) => :shared(theme.topic)
-  :alone(theme)  => :alone(theme.topic)
-  :private       => :private
+// The model knows nothing of spelling, so each step types its topic in another way.
+fn School.spell(self, theme: Theme) -> Topic {
+  ways = [Text(theme.topic), theme.topic.upper_ascii(), theme.topic.lower_ascii()]
+  Topic(ways[@steps_taken % ways.size])
+}
+
+fn School.ask(self, wish: Wish) -> Request {
+  match wish {
+    :shared(theme) => :shared(@spell(theme))
+    :alone(theme) => :alone(@spell(theme))
+    :private => :private
+  }
+}
+
+// What the server shows, in the model's terms.
+fn wish_for(request: Request) -> Wish {
+  words = request.topic() else return :private
+  theme =
+    Theme.all.first_where(it => it.topic.equals_no_case_ascii(words)) else panic("no such topic")
+  if request is :shared(_) { :shared(theme) } else { :alone(theme) }
 }
 
 table role_for(rank: Rank) -> Role {
@@ -98,12 +115,16 @@ fn School.call(self, model: Model, step: Step) -> Reply? {
     :book(who, slot, wish) => {
       (course, line) = @find(model, slot)
       @students[Int(who)].post_call(
-        Server.visits.book(course.id, line.slot.id, request_for(wish), "by {who.name}")
+        Server.visits.book(course.id, line.slot.id, @ask(wish), "by {who.name}")
       )
     }
     :cancel_visit(who, slot) => {
       (course, line) = @find(model, slot)
-      seen = Seen.of(request_for(model.sitting_in(slot).first()?.wish else :private))
+
+      // A student sends back the words that they were shown, and anyone else guesses right.
+      held = @students[Int(who)].send(Server.board.my_visits()) catch _ { List<Visit>() }
+      shown = held.first_where(visit => visit.slot.id == line.slot.id)?.request
+      seen = Seen.of(shown else line.request else :private)
       @students[Int(who)].post_call(Server.visits.cancel(course.id, line.slot.id, seen))
     }
     :edit_visit(who, slot, welcomes_company, has_note) => {
@@ -113,20 +134,18 @@ fn School.call(self, model: Model, step: Step) -> Reply? {
       group = model.sitting_in(slot).sorted_by(seat => seat.who != who)
       seat = group.first() else Seat { who, slot, wish: :private }
       typed = Details { note: note_of(Seat { ..seat, who, has_note }), welcomes_company }
-      (topic, change) = (request_for(seat.wish).topic(), Edit.of(details_of(seat), typed))
+      (topic, change) = (@ask(seat.wish).topic(), Edit.of(details_of(seat), typed))
       @students[Int(who)].post_call(Server.visit_edits.save(course.id, line.slot.id, topic, change))
     }
     :wait(who, day_of, wish) => {
       asked = model.wait_for(who, day_of, wish)
       course = @courses[Int(asked.subject)]
-      @students[Int(who)].post_call(course.waiting(request_for(wish), "by {who.name}", asked.day))
+      @students[Int(who)].post_call(course.waiting(@ask(wish), "by {who.name}", asked.day))
     }
     :stop_waiting(who, day_of, wish) => {
       asked = model.wait_for(who, day_of, wish)
       course = @courses[Int(asked.subject)]
-      @students[Int(who)].post_call(
-        Server.waiting.stop(course.id, march(asked.day), request_for(wish))
-      )
+      @students[Int(who)].post_call(Server.waiting.stop(course.id, march(asked.day), @ask(wish)))
     }
     :post_again(slot) => {
       (course, span) = (@courses[Int(model.slots[slot].subject)], @first_lines[slot].slot.span)
@@ -151,11 +170,11 @@ fn School.call(self, model: Model, step: Step) -> Reply? {
     }
     :add_topic(subject, theme) => {
       course = @courses[Int(subject)]
-      course.professor.post_call(Server.topics.add(course.id, theme.topic))
+      course.professor.post_call(Server.topics.add(course.id, @spell(theme)))
     }
     :remove_topic(subject, theme) => {
       course = @courses[Int(subject)]
-      course.professor.post_call(Server.topics.remove(course.id, theme.topic))
+      course.professor.post_call(Server.topics.remove(course.id, @spell(theme)))
     }
     :join(who, subject) => @students[Int(who)].post_call(Server.roster.join(@codes[Int(subject)]))
     :leave(who, subject) =>
@@ -176,6 +195,7 @@ fn School.call(self, model: Model, step: Step) -> Reply? {
 
 // Takes the step on the server and in the model, which have to agree on whether it's refused.
 fn School.take_step(edit self, edit model: Model, step: Step) {
+  @steps_taken += 1
   expected = model.after(step)
   if @call(model, step) is some(reply) {
     expect reply.status() < 500
@@ -229,16 +249,16 @@ fn School.check_sheet(self, model: Model, first_slot: Int) {
   expect shown.lines.map(line => @number_of(line.slot.id)) == slots.map(slot => Int(slot))
 
   day = model.slots[first_slot].starts.0
-  expect shown.waits.map(it => ("{it.student.name}, {it.student.note}", it.request))
+  expect shown.waits.map(it => ("{it.student.name}, {it.student.note}", wish_for(it.request)))
     == model.waits
       .filter(it => it.subject == subject and it.day == day)
-      .map(it => ("{it.who.first_name}, by {it.who.name}", request_for(it.wish)))
+      .map(it => ("{it.who.first_name}, by {it.who.name}", it.wish))
 
   var merges = List<(Int, Int)>()
   for i, line in shown.lines {
     (slot, group) = (model.slots[slots[i]], model.sitting_in(slots[i]))
     expect line.slot.seats == slot.seats and line.slot.place == slot.room.place
-    expect line.request == group.first().map(seat => request_for(seat.wish))
+    expect line.request.map(wish_for) == group.first()?.wish
     expect line.attendees.map(attendee => "{attendee.name}, {attendee.note}")
       == group.map(seat => "{seat.who.first_name}, {note_of(seat)}")
     for into in slots {
@@ -263,13 +283,14 @@ fn School.check_student(self, model: Model, who: Student) {
   for i, visit in shown {
     others = model.sitting_in(held[i].slot).filter(seat => seat.who != who)
     expect visit.companions == others.map(seat => Text(seat.who.first_name))
-    expect visit.request == request_for(held[i].wish) and visit.note == note_of(held[i])
+    expect wish_for(visit.request) == held[i].wish and visit.note == note_of(held[i])
     expect visit.has_started != model.is_upcoming(held[i].slot)
   }
 
   waits = model.waits.filter(it => it.who == who).sorted_by(it => (it.day, Int(it.subject)))
-  expect student.send(Server.board.my_waits()).map(it => (it.course.id, it.day, it.request))
-    == waits.map(it => (@courses[Int(it.subject)].id, march(it.day), request_for(it.wish)))
+  expect student.send(Server.board.my_waits())
+      .map(it => (it.course.id, it.day, wish_for(it.request)))
+    == waits.map(it => (@courses[Int(it.subject)].id, march(it.day), it.wish))
 
   for subject in Subject.all { @check_offers(model, who, subject) }
 }
@@ -290,9 +311,9 @@ fn School.check_offers(self, model: Model, who: Student, subject: Subject) {
         and Model { ..model, seats: model.seats + [Seat { who, slot, wish }] }.is_legal_slot(slot)
     })
 
-    expect offers_for(openings, request_for(wish)).map(offer => @number_of(offer.slot.id))
+    expect offers_for(openings, @ask(wish)).map(offer => @number_of(offer.slot.id))
       == fitting.sorted_by(slot => model.sitting_in(slot).is_empty()).map(slot => Int(slot))
-    full = days_in_reach.filter(day => first_in_reach(openings, request_for(wish), day) is none)
+    full = days_in_reach.filter(day => first_in_reach(openings, @ask(wish), day) is none)
     expect full
       == [1, 2].filter(day => model.is_full_for(Wait { who, subject, day, wish })).map(march)
   }
@@ -341,6 +362,12 @@ test "two days with a long waiting list match a plain model" (seed: u32) with sc
   common = [0, 8, 8, 8, 18, 18, 18, 21, 26, 29, 48, 48, 48, 48, 48, 50, 51, 51].flat_map(
     kind => List.filled(16, kind)
   )
+  compare(random_days(seed, common + List.filled_by(58, kind => kind)))
+}
+
+test "days on which topics are often typed again match a plain model" (seed: u32) with scenarios {
+  set_time_limit(5m)
+  common = [0, 8, 8, 18, 21, 30, 30, 31, 48, 48, 51].flat_map(kind => List.filled(16, kind))
   compare(random_days(seed, common + List.filled_by(58, kind => kind)))
 }
 
