@@ -17,6 +17,7 @@ None.
 - Students never see who booked a private visit, or why.
 - Nobody can be added to a private visit, or to a slot whose student wants no company.
 - A shared slot keeps its topic until its last student leaves. Then it's empty again, and the waiting list may refill it at once, for any question.
+- Topics that differ only in capitals are one topic everywhere: on the list, and for limits, waits, offers, moves and edits.
 - A slot never has more students than seats, and nobody has two seats in one.
 - Two groups merge only if they're on the same topic and everyone fits. Nobody is left behind.
 - A group only moves within its day, and needn't agree. Nobody is moved to an earlier slot that starts in less than 60 minutes, and the sheet suggests no such move.
@@ -62,13 +63,14 @@ None.
 - If two students who welcome company pick the same empty slot for the same topic, they share it.
 - A visit can be edited even if its topic has been removed, or it overlaps another visit. A wait can't be edited.
 - An Edit form stays open if its visit starts, moves or goes, and saving it then says why it can't, in the words that Cancel would use. If the student has the same slot again for the same question, that counts as the same visit.
-- If a no-company visit's topic was removed and added again in other capitals, turning company on gives it the spelling that classmates now see, so that they're offered it. That's refused while its student has another visit or a wait for the topic.
+- If a no-company visit's topic was removed and added again in other capitals, turning company on gives it the spelling that classmates now see. Otherwise a slot keeps the spelling that it began with, whoever joins it.
+- Turning company on is refused while the student has another visit or a wait for that topic.
 - A topic is one question with or without company, so booking it either way ends a wait for it.
 - A student who cancels or is moved may get that same slot back, for another question that they were waiting for.
 - A day whose only suitable slot clashes with a student's visit in another course still has "a free time", so they can't wait for it.
 - Students aren't shown their place on the list, or how long it is. A wait stays until its day ends, even once no slot is in reach, since the professor may post more.
 - A course's code has 12 letters and digits, and its case doesn't matter. Nor do white space and dashes of any kind, even those that don't show. An older course's code of 8 works until its professor replaces it, which they should, since a stranger could guess it.
-- A course has up to 20 topics, no two alike. A topic can't be reworded, since its groups chose it by its words. Removing one stops new bookings, and its groups stay and can still merge. If it's added again before they meet, in any capitals, it gets their spelling.
+- A course has up to 20 topics, no two alike. A topic can't be reworded, since its groups chose it by its words. Removing one stops new bookings, and its groups stay and can still merge. If it's added again before they meet, however it's typed, it's listed as one of them spells it.
 - A slot lasts 5 to 60 minutes and has 1 to 12 seats. Minutes left over after the last whole slot aren't posted.
 - Hours begin within the next year and repeat for up to 16 weeks, and a course has at most 600 upcoming slots. If one slot can't be posted, none is.
 - Times are shown in the course's time zone, which is fixed when it's created. Weekly hours keep their time across daylight saving, and no slot starts at a time that the clocks skip or repeat.

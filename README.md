@@ -15,7 +15,7 @@ Open http://127.0.0.1:8081, sign in as that admin, and create a course, or invit
 Two terms are used below. A slot is *in reach* if it starts at least an hour from now. A student is *from the list* if their slot is in reach, and they were waiting for its day with that question, choice of company and note.
 
 These gaps apply to all of the proofs:
-- **"The same topic" means spelled exactly the same.** If a topic is removed and added again in other capitals, a visit may keep the old spelling. Its student can then get a second visit on that topic, and two groups on it may be unable to merge (see REVIEWS.md).
+- **"The same topic" means that `topic_key` in share/requests.stet gives the same answer.** Which spellings it takes as one is only tested.
 - **"Succeeds" means that the request passes its own tests.** That the checks before saving don't then refuse it is only tested.
 - It's only tested that the page draws what it's given, and that the store lists no slot twice, which would repeat an offer or count a visit double.
 - They assume that Stet's store works as documented, and say nothing of data that another build saved.
@@ -67,7 +67,7 @@ The rest of secrecy is only tested, by playing a scene with two different secret
 - After an admin's change, a course is paused exactly if its professor is disabled or may not teach. Each student with a visit to come is saved a message when it pauses or resumes. That a start pauses the courses that an earlier release left open is only tested.
 - After an admin's change, each open invitation whose sender was recorded is from an admin who can sign in. That sending one records its sender is only tested.
 - Nobody has two seats in one slot, and a professor's slots never overlap.
-- A topic that's added is spelled as an upcoming group on it has it, so that the group is offered. If groups have it in two spellings, only one of those is offered.
+- A topic that's added is spelled as one of its upcoming groups has it.
 - A deleted course leaves no slots, bookings, waits or students behind.
 
 **Only tested:** the screens and the marks on visits, what the sheet lists and counts and the merges that it suggests, which of the slots that suit a wait it gets, that a new wait goes last, that a wait ends at midnight or when its day's slots are canceled, the list of a student's own waits, a visit's note and companions, the wording of messages, email and its order, times and time zones, accounts, SCHOOL_DOMAINS, and the limits on topics, posted hours and an account's changes in a day. The tests include races, stale screens, lost replies and crashes. They also compare the server with a plain model (src/plain_model.tests) over two random days in two courses, in which time passes, the clock is set back, slots and topics change, students come, go, edit and wait, accounts are disabled, and professors are given other roles.

@@ -1,8 +1,14 @@
 // What a student can ask for. A form shows the message that follows each `where`.
+import unicode
 
-// A topic is known by its words, so it means the same thing for as long as a slot has it.
+// A topic is known by its words, so it means the same thing for as long as a slot has it. It may be
+// spelled in several ways, so compare two by `topic_key`, and never by `==`.
 pub type Topic = Text
   where not it.is_blank() and it.char_count() <= 100, "Enter a topic of up to 100 characters."
+
+pub fn topic_key(words: Str) -> Text { unicode.name_key(words) }
+
+pub fn is_same_topic(one: Str, other: Str) -> Bool { topic_key(one) == topic_key(other) }
 
 pub type Note = Text where it.char_count() <= 500, "Keep the note to 500 characters."
 
@@ -18,6 +24,32 @@ pub fn Request.topic(self) -> Topic? {
   }
 }
 
+// Two requests are for the same question if this is the same. It's none for a private one.
+pub fn Request.question(self) -> Text? { topic_key(try @topic()) }
+
+pub fn Request.is_about(self, topic: Str) -> Bool { @question() == topic_key(topic) }
+
+// They have the same question, and the same choice of company.
+pub fn Request.matches(self, other: Request) -> Bool {
+  match (self, other) {
+    (:shared(first), :shared(second)) | (:alone(first), :alone(second)) => is_same_topic(first, second)
+    (:private, :private) => true
+    else => false
+  }
+}
+
+// This request as a course's list spells it, or none if its topic isn't on the list.
+pub fn Request.as_listed(self, topics: [Topic]) -> Request? {
+  claim (result is none) == (self is not :private and every topic in topics { not @is_about(topic) })
+  claim if result is some(listed) { listed.matches(self) }
+
+  match self {
+    :shared(words) => :shared(try topics.first_where(topic => is_same_topic(topic, words)))
+    :alone(words) => :alone(try topics.first_where(topic => is_same_topic(topic, words)))
+    :private => :private
+  }
+}
+
 const max_visits = 3
 
 // One student can't use up the professor's afternoon. `held` is what they've booked in this course,
@@ -28,11 +60,11 @@ pub fn Request.limit_reached(self, held: [Request], awaited: [Request]) -> Text?
     == (held.size + awaited.count(other => not @is_same_question(other)) < 3
       and every other in held { not @is_same_question(other) })
 
-  if held.any(other => other.topic() == @topic()) {
+  if held.any(other => other.question() == @question()) {
     "You already have a visit for this. Cancel it to pick another time."
   } else if held.size >= max_visits {
     "You can hold {max_visits} visits at a time in a course. Cancel one to book another."
-  } else if held.size + awaited.count(other => other.topic() != @topic()) >= max_visits {
+  } else if held.size + awaited.count(other => other.question() != @question()) >= max_visits {
     "You can hold {max_visits} visits and waits at a time in a course. Give one up to add another."
   } else {
     none
@@ -45,7 +77,7 @@ pub fn Request.wait_limit_reached(self, held: [Request], awaited: [Request]) -> 
     == (held.size + awaited.size < 3
       and every other in held + awaited { not @is_same_question(other) })
 
-  if awaited.any(other => other.topic() == @topic()) {
+  if awaited.any(other => other.question() == @question()) {
     "You're already waiting for this. Stop waiting to pick another day."
   } else {
     @limit_reached(held, awaited)
@@ -56,7 +88,7 @@ pub fn Request.wait_limit_reached(self, held: [Request], awaited: [Request]) -> 
 pub spec fn Request.is_same_question(self, other: Request) -> Bool {
   match (self, other) {
     (:private, :private) => true
-    (:shared(first) | :alone(first), :shared(second) | :alone(second)) => first == second
+    (:shared(first) | :alone(first), :shared(second) | :alone(second)) => is_same_topic(first, second)
     else => false
   }
 }

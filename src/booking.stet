@@ -21,10 +21,11 @@ pub fn Booking.has(self, student_id: Str) -> Bool {
 }
 
 // Puts `newcomers` in this slot, whether they're one student who books or a group that's moved.
+// The slot keeps its own spelling of the topic.
 pub fn Booking.joined_by(self, newcomers: Booking, seats: Int) -> Booking fails Refusal {
   claim succeeds
     == (@request is :shared(_)
-      and newcomers.request == @request
+      and newcomers.request.matches(@request)
       and @guests.size + newcomers.guests.size <= seats
       and every guest in newcomers.guests { not @has(guest.student_id) })
   claim if succeeds {
@@ -36,7 +37,7 @@ pub fn Booking.joined_by(self, newcomers: Booking, seats: Int) -> Booking fails 
   claim if succeeds { result.guests.size <= seats }
 
   if @request is not :shared(_) or newcomers.request is not :shared(_) { fail Refusal.closed }
-  if newcomers.request != @request { fail Refusal.other_topic }
+  if not newcomers.request.matches(@request) { fail Refusal.other_topic }
   if newcomers.guests.any(guest => @has(guest.student_id)) { fail Refusal.already_there }
   if @guests.size + newcomers.guests.size > seats { fail Refusal.no_room }
   Booking { request: @request, guests: @guests + copy newcomers.guests }

@@ -1,8 +1,8 @@
 // The tests behind the rules about bookings, each for one slot's row as it `was` and as it is
 // `now`. They look inside any course's rows, so a claim in main.stet lists who may use them.
-import unicode
 import server/private_rows { Private }
 import server/saved_state { Tx }
+import ../share/requests { is_same_topic }
 import ./booking { Booking, Guest }
 import ./limit_rules
 import ./notice { Notice }
@@ -53,12 +53,12 @@ pub fn is_lone_edit(student_id: Str, was: Row?, now: Row?) -> Bool {
     and second.guests.first()?.student_id == student_id
     and (second.request is :shared(_) or second.guests.size == 1)
     and match (first.request, second.request) {
-      (:alone(words), :shared(spelling)) => unicode.name_key(spelling) == unicode.name_key(words)
+      (:alone(words), :shared(spelling)) => is_same_topic(spelling, words)
       else => second.request.topic() == first.request.topic()
     }
 }
 
-// Groups that an earlier release saved may have several spellings, and any of those will do.
+// Groups may have several spellings, and any of those will do.
 pub fn new_topics_lead_to_groups(
   after: State,
   tx: Tx,
@@ -70,8 +70,11 @@ pub fn new_topics_lead_to_groups(
   added.all(topic => {
     spellings = after.unfinished_slots(course_id, tx.now).filter_map(slot => {
       some(:shared(words)) = opened(after.bookings.get(slot.id))?.request else return none
-      is_alike = unicode.name_key(words) == unicode.name_key(topic)
-      if is_alike and tx.now < slot.span.starts { some(copy words) } else { none }
+      if is_same_topic(words, topic) and tx.now < slot.span.starts {
+        some(copy words)
+      } else {
+        none
+      }
     })
 
     spellings.is_empty() or spellings.has(topic)
@@ -165,7 +168,7 @@ pub fn arrivals_are_a_group(
   (some(slot), some(hosts)) = (before.slots.get(slot_id), opened(was)) else return false
   before.slots_on(slot.course_id, slot.span.day).any(source => {
     opened(before.bookings.get(source.id)) is some(group)
-      and group.request == hosts.request
+      and group.request.matches(hosts.request)
       and group.guests == moved
       and (not after.bookings.has(source.id)
         or is_refilled(before, tx.now, source.id, after.bookings.get(source.id)))

@@ -70,8 +70,8 @@ pub fn load_of(db: State, student_id: Str, course_id: Str, request: Request, tim
   all = held + current_waits(db, course_id, student_id, time).map(wait => wait.request)
   Load {
     total: all.size,
-    for_it: all.count(other => other.topic() == request.topic()),
-    visits_for_it: held.count(other => other.topic() == request.topic()),
+    for_it: all.count(other => request.question() == other.question()),
+    visits_for_it: held.count(other => request.question() == other.question()),
   }
 }
 

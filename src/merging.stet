@@ -60,7 +60,8 @@ export mutation merge(user: User, edit db: State, edit tx: Tx, course_id: Text, 
   }
 
   claim if succeeds {
-    db.booking_in(target)?.request == (old db).booking_in(source)?.request
+    (db.booking_in(target), (old db).booking_in(source)) is (some(joined), some(moved))
+      and joined.request.matches(moved.request)
   }
 
   // Nobody finds that they're due sooner than they thought, with less than an hour to get there.
@@ -89,9 +90,8 @@ export mutation merge(user: User, edit db: State, edit tx: Tx, course_id: Text, 
 
   db.set_booking(course_id, from_id, none)
   db.set_booking(course_id, into_id, together)
-  prove db.booking_in(into_id) is some(saved) and saved.request == movers.request
+  prove db.booking_in(into_id) is some(saved) and saved.request.matches(movers.request)
   prove db.guests_in(target) == (old db).guests_in(target) + (old db).guests_in(source)
-  prove db.booking_in(target)?.request == (old db).booking_in(source)?.request
 
   for guest in movers.guests {
     tell_of_move(edit db, edit tx, professor.course, guest.student_id, from.slot, into.slot)
@@ -153,7 +153,7 @@ spec fn may_merge(db: State, now: Moment, course_id: Str, source: Str, target: S
     and from.span.day == into.span.day
     and (into.span.starts >= from.span.starts or into.span.starts >= now + 60m)
     and movers.request is :shared(_)
-    and movers.request == hosts.request
+    and movers.request.matches(hosts.request)
     and movers.guests.size + hosts.guests.size <= into.seats
     and every guest in movers.guests { not hosts.has(guest.student_id) }
 }

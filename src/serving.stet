@@ -79,7 +79,7 @@ fn has_visit_for(db: State, slots: [SlotCard], student_id: Str, request: Request
   slots.any(slot => {
     opened(db.bookings.get(slot.id)) is some(booking)
       and booking.has(student_id)
-      and booking.request.topic() == request.topic()
+      and booking.request.question() == request.question()
   })
 }
 

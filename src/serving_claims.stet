@@ -4,7 +4,7 @@ part of serving
 // The slot is empty, or has a group on this topic with a chair to spare.
 spec fn has_room(db: State, slot: SlotCard, request: Request) -> Bool {
   group = db.booking_in(slot.id) else return true
-  request is :shared(_) and group.request == request and group.guests.size < slot.seats
+  request is :shared(_) and group.request.matches(request) and group.guests.size < slot.seats
 }
 
 spec fn suits(db: State, slot: SlotCard, day: Date, request: Request, now: Moment) -> Bool {

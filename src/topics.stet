@@ -2,7 +2,7 @@
 import calls
 import unicode
 import server/backend { Now, Tx, User }
-import ../share/requests { Topic }
+import ../share/requests { Topic, is_same_topic }
 import ./access { Professor }
 import ./state { State }
 import ./wait_endings { end_waits }
@@ -19,7 +19,7 @@ export mutation add(user: User, edit db: State, now: Now, course_id: Text, topic
   trimmed = Topic.of(unicode.trim(topic)) else fail calls.invalid("Enter a topic.", field: "topic")
 
   // Two spellings of one topic would split its students between slots.
-  if course.topics.any(other => unicode.name_key(other) == unicode.name_key(trimmed)) {
+  if course.topics.any(other => is_same_topic(other, trimmed)) {
     fail calls.invalid("That topic is already on the list.", field: "topic")
   }
 
@@ -34,23 +34,20 @@ export mutation add(user: User, edit db: State, now: Now, course_id: Text, topic
   db.courses.put(course_id, course)
 }
 
-// A topic that was removed may still have groups, which are found by its exact words. Students see
-// the result, so a closed visit mustn't affect it.
+// A topic that was removed may still have groups, and is listed as one of them spells it. Students
+// see the result, so a closed visit mustn't affect it.
 fn as_groups_spell_it(db: State, professor: Professor, topic: Topic, now: Moment) -> Topic {
-  for slot in db.unfinished_slots(professor.course_id, now) {
-    if now < slot.span.starts
-        and professor.booking(db, slot.id)?.request is some(:shared(words))
-        and unicode.name_key(words) == unicode.name_key(topic) {
-      return words
-    }
-  }
+  spellings = db.unfinished_slots(professor.course_id, now).filter_map(slot => {
+    some(:shared(words)) = professor.booking(db, slot.id)?.request else return none
+    if now < slot.span.starts and is_same_topic(words, topic) { some(copy words) } else { none }
+  })
 
-  topic
+  if spellings.has(topic) { topic } else { spellings.first() else topic }
 }
 
 export mutation remove(user: User, edit db: State, edit tx: Tx, course_id: Text, topic: Topic) {
   var course = access.as_professor(db, user, course_id).course
-  course.topics.retain(other => other != topic)
+  course.topics.retain(other => not is_same_topic(other, topic))
   db.courses.put(course_id, course)
   end_waits(edit db, edit tx, course_id, course, :topic_removed(topic))
 }
@@ -58,9 +55,11 @@ export mutation remove(user: User, edit db: State, edit tx: Tx, course_id: Text,
 // Puts `topic` just ahead of `before`, or else last.
 export mutation move(user: User, edit db: State, course_id: Text, topic: Topic, before: Topic?) {
   var course = access.as_professor(db, user, course_id).course
-  if not course.topics.has(topic) { fail calls.invalid("That topic has been removed.") }
-  course.topics.retain(other => other != topic)
-  position = course.topics.find_where(other => other == before) else course.topics.size
-  course.topics.insert(position, topic)
+  listed = copy (course.topics.first_where(other => is_same_topic(other, topic))
+    else fail calls.invalid("That topic has been removed."))
+  course.topics.retain(other => not is_same_topic(other, topic))
+  position = course.topics.find_where(other => before is some(next) and is_same_topic(other, next))
+    else course.topics.size
+  course.topics.insert(position, listed)
   db.courses.put(course_id, course)
 }

@@ -6,17 +6,16 @@ spec fn may_choose(screen: Board, slot_id: Str, seat: Seat, is_welcome: Bool) ->
   match (seat.request, is_welcome) {
     (:private, true) => false
     (:alone(topic), true) => (every visit in screen.visits {
-      visit.slot.id == slot_id or not is_about(visit.request, topic)
-    }) and every wait in screen.waits { not is_about(wait.request, topic) }
+      visit.slot.id == slot_id or not visit.request.is_about(topic)
+    }) and every wait in screen.waits { not wait.request.is_about(topic) }
     (:shared(_), false) => seat.companion_ids.is_empty()
     else => true
   }
 }
 
-// The request is on this topic, however it's spelled.
-spec fn is_about(request: Request, topic: Topic?) -> Bool {
-  (some(words), some(wanted)) = (request.topic(), topic) else return false
-  unicode.name_key(words) == unicode.name_key(wanted)
+// The request is on this topic, however it's spelled, or else it's private and there's no topic.
+spec fn is_for(request: Request, topic: Topic?) -> Bool {
+  if topic is some(words) { request.is_about(words) } else { request is :private }
 }
 
 // The student may edit in this course. Either the slot is a group that keeps its topic and everyone

@@ -2,10 +2,9 @@
 part visit_edit_claims
 
 import calls { Edit }
-import unicode
 import server/backend { Tx, User }
 import ../share/offers { paused_reason }
-import ../share/requests { Note, Request, Topic }
+import ../share/requests { Note, Request, Topic, is_same_topic, topic_key }
 import ./access
 import ./board { Board }
 import ./booking { Guest, Seat }
@@ -35,7 +34,7 @@ export mutation save(
       == (not (old db).is_paused(course_id)
         and (old db).is_upcoming(course_id, slot_id, old tx.now)
         and (old db).booking_in(slot_id)?.seen_by(user.id) is some(:own(held))
-        and held.request.topic() == topic
+        and is_for(held.request, topic)
         and change.over(details_of(held)) returns typed
         and may_choose(screen, slot_id, held, typed.welcomes_company))
   } else {
@@ -54,7 +53,7 @@ export mutation save(
   claim if succeeds {
     db.booking_in(slot_id) is some(saved)
       and (saved.request is :shared(_)) == result.welcomes_company
-      and (saved.request.topic() == topic or is_about(saved.request, topic))
+      and is_for(saved.request, topic)
   }
 
   // Everyone keeps their position, no other note changes, and any newcomer is from the list.
@@ -105,7 +104,7 @@ export mutation save(
   _ = db.upcoming_slot(course_id, slot_id, tx.now)
   booking = student.booking_to_change(db, tx, slot_id) else fail not_booked()
   :own(seat) = booking.seen_by(user.id) else fail not_booked()
-  if seat.request.topic() != topic { fail not_booked() }
+  if seat.request.question() != topic.map(words => topic_key(words)) { fail not_booked() }
 
   details = change.over(details_of(seat))
   shown = board.for_course(user, db, tx.now, course_id)
@@ -137,7 +136,7 @@ fn choose_company(shown: Board, slot_id: Str, seat: Seat, is_welcome: Bool) -> R
   claim if succeeds {
     match (seat.request, is_welcome) {
       (:shared(topic), false) => result == :alone(topic)
-      (:alone(topic), true) => result is :shared(_) and is_about(result, topic)
+      (:alone(topic), true) => result is :shared(_) and is_for(result, topic)
       else => result == seat.request
     }
   }
@@ -154,17 +153,15 @@ fn choose_company(shown: Board, slot_id: Str, seat: Seat, is_welcome: Bool) -> R
 }
 
 // A topic that's removed and added again keeps the spelling of its groups, but not that of a closed
-// visit. Groups are found by their exact words, so one that opens has to take the current spelling.
+// visit. So one that opens takes the spelling that classmates now see.
 fn topic_to_share(shown: Board, slot_id: Str, topic: Topic) -> Topic {
   others = shown.visits.filter(visit => visit.slot.id != slot_id).map(visit => visit.request)
     + shown.waits.map(wait => wait.request)
-  if others.any(other => other.topic() is some(words) and are_alike(words, topic)) {
+  if others.any(other => other.is_about(topic)) {
     fail calls.invalid("You have another visit or a wait for this topic. Give that up first.")
   }
 
   spellings =
     shown.topics + shown.openings.filter_map(opening => Topic.of(try opening.group?.topic))
-  spellings.first_where(words => are_alike(words, topic)) else topic
+  spellings.first_where(words => is_same_topic(words, topic)) else topic
 }
-
-fn are_alike(one: Str, other: Str) -> Bool { unicode.name_key(one) == unicode.name_key(other) }

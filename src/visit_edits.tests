@@ -1,9 +1,10 @@
 import tasks
 import test_tabs { BrowserTab, css }
 import server/scenarios { TestClient, checkpoint, kill, start, wait }
+import ../share/timetable { Hours }
 import ./account { signed_in }
 import ./board { Board, Visit, offered, pick }
-import ./classroom { Classroom, afternoon, emails, updates }
+import ./classroom { Classroom, afternoon, at, emails, updates }
 import ./full_day { FullDay, awaited, wait_until }
 import ./main { play }
 import ./merging { moving }
@@ -358,12 +359,16 @@ test "a visit that opens can be merged with a group on its topic, even once that
   })
 }
 
-test "opening a visit doesn't give its student two on one topic" {
+test "a visit can't be opened while its student has another, or a wait, on its topic" {
   play(() => {
     FullDay { algebra, cy, di, .. } = FullDay.with_no_waits()
     respell_fields(algebra)
+    _ = algebra.post(Hours { ..afternoon(), from: at("18:00"), until: at("18:15") })
+    cy.send(algebra.booking("18:00", :alone("Rings")))
+    wait_until("14:46")
     di.send(algebra.waiting(:shared("FIELDS")))
-    if each(false, true) { cy.send(algebra.canceling("14:15", :private)) }
+    if each(false, true) { cy.send(algebra.canceling("18:00", :alone("Rings"))) }
+    scenarios.move_clock(-1h)
     before = (algebra.lines(), awaited(di))
     expect di.send(algebra.editing("14:30", "Fields", ("", false), ("New", true))) fails e
       and e.message == "You have another visit or a wait for this topic. Give that up first."

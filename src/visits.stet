@@ -2,7 +2,7 @@
 import calls { Seen }
 import server/backend { Tx, User }
 import ../share/offers { paused_reason, removed_topic_reason }
-import ../share/requests { Note, Request }
+import ../share/requests { Note, Request, is_same_topic }
 import ../share/timetable { SlotCard, Span }
 import ./access
 import ./board { Visit }
@@ -31,7 +31,7 @@ export mutation book(
   // The student is added with their note, nobody who was there is lost, and no other slot changes.
   claim if succeeds {
     db.booking_in(slot_id) is some(saved)
-      and saved.request == request
+      and saved.request.matches(request)
       and saved.guests == (old db).guests_in(slot_id) + [Guest { student_id: user.id, note }]
       and db.bookings.differs_only_at(old db.bookings, slot_id)
   }
@@ -49,9 +49,7 @@ export mutation book(
   student = access.as_student(db, user, course_id)
   if db.is_paused(course_id) { fail calls.invalid(paused_reason) }
   slot = db.upcoming_slot(course_id, slot_id, tx.now)
-  if request.topic() is some(topic) and not student.course.topics.has(topic) {
-    fail calls.invalid(removed_topic_reason)
-  }
+  listed = request.as_listed(student.course.topics) else fail calls.invalid(removed_topic_reason)
 
   visits = board.my_visits(user, db, tx.now)
   waits = student.waits(db, tx.now)
@@ -75,7 +73,7 @@ export mutation book(
     }
   }
 
-  var booking = Booking { request, guests: [Guest { student_id: user.id, note }] }
+  var booking = Booking { request: listed, guests: [Guest { student_id: user.id, note }] }
   if student.booking_to_change(db, tx, slot_id) is some(current) {
     booking = current.joined_by(booking, slot.seats) catch refusal {
       if refusal is :no_room {
@@ -88,7 +86,11 @@ export mutation book(
 
   db.set_booking(course_id, slot_id, booking)
   prove db.bookings.differs_only_at(old db.bookings, slot_id)
-  db.set_waits(course_id, user.id, waits.filter(wait => wait.request.topic() != request.topic()))
+  db.set_waits(
+    course_id,
+    user.id,
+    waits.filter(wait => wait.request.question() != request.question()),
+  )
 }
 
 // `held` is the user's visits in all of their courses.
@@ -103,7 +105,7 @@ spec fn may_book(
 ) -> Bool {
   (some(course), some(slot)) = (db.courses.row(course_id), db.slots.row(slot_id)) else return false
   is_current = if request is :shared(topic) | :alone(topic) {
-    course.topics.has(topic)
+    any listed in course.topics { is_same_topic(listed, topic) }
   } else {
     true
   }
@@ -111,7 +113,7 @@ spec fn may_book(
   is_welcome = match db.booking_in(slot_id) {
     none => true
     some(group) => request is :shared(_)
-      and group.request == request
+      and group.request.matches(request)
       and group.guests.size < slot.seats
       and not group.has(user.id)
   }

@@ -14,7 +14,7 @@ pub type Ending = paused | topic_removed(Topic) | days_canceled(List<Date>)
 fn Ending.covers(self, wait: Wait) -> Bool {
   match self {
     :paused => true
-    :topic_removed(topic) => wait.request.topic() == topic
+    :topic_removed(topic) => wait.request.is_about(topic)
     :days_canceled(days) => days.has(wait.day)
   }
 }

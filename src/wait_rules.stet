@@ -36,7 +36,7 @@ pub fn had_asked(before: State, time: Moment, slot: Slot, request: Request, gues
 }
 
 fn asks_for(wait: Wait, slot: Slot, request: Request, guest: Guest) -> Bool {
-  wait.day == slot.span.day and wait.request == request and wait.note == guest.note
+  wait.day == slot.span.day and wait.note == guest.note and wait.request.matches(request)
 }
 
 pub fn is_from_list(before: State, after: State, time: Moment, slot_id: Str, guest: Guest) -> Bool {
@@ -123,7 +123,7 @@ fn is_valid(db: State, course_id: Str, student_id: Str, wait: Wait) -> Bool {
   topics = db.courses.get(course_id)?.topics else return false
   db.enrollments.has((course_id, student_id))
     and not db.is_paused(course_id)
-    and (wait.request.topic() is none or topics.any(topic => topic == wait.request.topic()))
+    and (wait.request is :private or topics.any(topic => wait.request.is_about(topic)))
 }
 
 // A clock that's set back can revive a wait whose topic has gone, or whose course has paused, since
@@ -151,7 +151,9 @@ pub fn all_may_go_on_waiting(before: State, after: State, tx: Tx, course_id: Str
 
 fn has_room_for(wait: Wait, slot: SlotCard, booking: Booking?) -> Bool {
   group = booking else return true
-  wait.request is :shared(_) and group.request == wait.request and group.guests.size < slot.seats
+  wait.request is :shared(_)
+    and group.guests.size < slot.seats
+    and group.request.matches(wait.request)
 }
 
 fn slots_in_reach(db: State, course_id: Str, time: Moment) -> List<SlotCard> {
@@ -219,7 +221,9 @@ pub fn list_is_served(before: State, after: State, tx: Tx, course_id: Str) -> Bo
       wait.day == slot.span.day
         and (has_room_for(wait, slot, booking)
           or wait.turn < first_turn
-          or (wait.turn < last_turn and wait.request == booking?.request))
+          or (wait.turn < last_turn
+            and booking is some(group)
+            and wait.request.matches(group.request)))
     })
 
     not is_passed_over
@@ -266,8 +270,8 @@ pub fn ended_waits_are_told(
       or is_told(before, after, tx, course_id, student_id, :wait_ended(wait.day))
       or after.slots_on(course_id, wait.day).any(slot => {
         opened(after.bookings.get(slot.id)) is some(booking)
-          and booking.request == wait.request
           and booking.guests.has(guest)
+          and booking.request.matches(wait.request)
       })
   })
 }

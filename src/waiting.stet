@@ -3,7 +3,7 @@ import calls
 import time { Date }
 import server/backend { Tx, User }
 import ../share/offers { first_in_reach, paused_reason, removed_topic_reason }
-import ../share/requests { Note, Request }
+import ../share/requests { Note, Request, is_same_topic }
 import ./access
 import ./board { Board }
 import ./state { State, Wait }
@@ -27,7 +27,8 @@ export mutation start(
   claim if succeeds {
     saved = db.waits_in(course_id, user.id)
     saved.last() is some(newest)
-      and (newest.day, newest.request, newest.note) == (day, request, note)
+      and (newest.day, newest.note) == (day, note)
+      and newest.request.matches(request)
       and saved == current(user, old db, old tx.now, course_id) + [newest]
       and db.waits.differs_only_at(old db.waits, (course_id, user.id))
   }
@@ -35,9 +36,7 @@ export mutation start(
   student = access.as_student(db, user, course_id)
   shown = board.for_course(user, db, tx.now, course_id)
   if shown.course.is_paused { fail calls.invalid(paused_reason) }
-  if request.topic() is some(topic) and not shown.topics.has(topic) {
-    fail calls.invalid(removed_topic_reason)
-  }
+  listed = request.as_listed(shown.topics) else fail calls.invalid(removed_topic_reason)
 
   waits = student.waits(db, tx.now)
   held = shown.visits.map(visit => visit.request)
@@ -52,7 +51,8 @@ export mutation start(
 
   next_day = day.plus_days(1) else panic("a slot is never on the calendar's last day")
   ends = student.course.clocks().start_of_day(next_day)
-  db.set_waits(course_id, user.id, waits + [Wait { day, ends, request, note, turn: tx.new_id() }])
+  newest_wait = Wait { day, ends, request: listed, note, turn: tx.new_id() }
+  db.set_waits(course_id, user.id, waits + [newest_wait])
 }
 
 spec fn current(user: User, db: State, now: Moment, course_id: Str) -> [Wait] {
@@ -71,7 +71,8 @@ spec fn may_wait(
 ) -> Bool {
   waits = current(user, db, now, course_id)
   is_current = if request is :shared(topic) | :alone(topic) {
-    db.courses.row(course_id) is some(course) and course.topics.has(topic)
+    db.courses.row(course_id) is some(course)
+      and any listed in course.topics { is_same_topic(listed, topic) }
   } else {
     true
   }
@@ -103,15 +104,15 @@ export mutation stop(
   claim succeeds
     == (old db.courses.row(course_id) is not none
       and (old db).is_enrolled(user.id, course_id)
-      and any wait in held { wait.day == day and wait.request == request })
+      and any wait in held { wait.day == day and wait.request.matches(request) })
   claim if succeeds {
     db.waits_in(course_id, user.id)
-        == held.filter(wait => wait.day != day or wait.request != request)
+        == held.filter(wait => wait.day != day or not wait.request.matches(request))
       and db.waits.differs_only_at(old db.waits, (course_id, user.id))
   }
 
   waits = access.as_student(db, user, course_id).waits(db, tx.now)
-  others = waits.filter(wait => wait.day != day or wait.request != request)
+  others = waits.filter(wait => wait.day != day or not wait.request.matches(request))
   if others.size == waits.size {
     fail calls.invalid("You're no longer waiting for that. Check whether you were given a seat.")
   }

@@ -3,7 +3,7 @@ import icons { Icon }
 import router
 import widgets/dialog
 import ../../share/offers { paused_reason }
-import ../../share/requests { Request, Topic }
+import ../../share/requests { Request, Topic, is_same_topic, topic_key }
 import ../../src/board { Board }
 import ../../src/roster
 import ./layout { Shell }
@@ -35,9 +35,9 @@ view CourseScreen(id: Text) at "/courses/{id}" in Shell {
 
   live request: Request? = match @question {
     some(:private) => some(:private)
-    some(:about(topic)) if @shown.topics.has(topic) =>
-      some(if @welcomes_company { :shared(topic) } else { :alone(topic) })
-    else => none
+    some(:about(topic)) if @welcomes_company => Request.shared(topic).as_listed(@shown.topics)
+    some(:about(topic)) => Request.alone(topic).as_listed(@shown.topics)
+    none => none
   }
 
   <title>{@shown.course.title}</title>
@@ -78,6 +78,8 @@ view CourseScreen(id: Text) at "/courses/{id}" in Shell {
 }
 
 view Questions(shown: Board, edit question: Question?) {
+  live group_keys = shown.openings.filter_map(opening => some(topic_key(try opening.group?.topic)))
+
   // On a phone, the times are below the questions, and would otherwise be out of sight.
   fn pick(picked: Question) {
     @question = picked
@@ -86,17 +88,18 @@ view Questions(shown: Board, edit question: Question?) {
 
   <div class="questions">
     for topic in shown.topics {
-      groups = shown.openings.count(opening => opening.group?.topic == topic)
+      wanted = topic_key(topic)
+      groups = @group_keys.count(key => key == wanted)
       <button
         class="plain question topic-{hue(shown.topics, topic)}"
-        aria-pressed={@question == some(:about(topic))}
+        aria-pressed={@question is some(:about(picked)) and is_same_topic(picked, topic)}
         on.click={pick(:about(topic))}
       >
         <i></i>
         <span class="title">{topic}</span>
-        if shown.visits.any(visit => visit.request.topic() == topic) {
+        if shown.visits.any(visit => visit.request.is_about(topic)) {
           <span class="badge success">"Booked"</span>
-        } else if shown.waits.any(wait => wait.request.topic() == topic) {
+        } else if shown.waits.any(wait => wait.request.is_about(topic)) {
           <span class="badge warning">"Waiting"</span>
         } else if groups > 0 {
           <span class="badge">{groups.with_noun("group", "groups")}</span>

@@ -14,7 +14,7 @@ pub view SheetWaits(waits: [Waiter], current_topics: [Text]) {
     <h2>"Waiting list"</h2>
     <div class="row demand">
       for topic in current_topics {
-        count = waits.count(wait => wait.request is :shared(words) and words == topic)
+        count = waits.count(wait => wait.request is :shared(_) and wait.request.is_about(topic))
         if count > 0 {
           <span class="tally topic-{hue(current_topics, topic)}">"{count} for {topic}"</span>
         }

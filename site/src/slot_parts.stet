@@ -1,6 +1,7 @@
 // The pieces that both professors and students see of a slot.
 import locale
 import time { Date }
+import ../../share/requests { topic_key }
 import ../../share/timetable { Span }
 
 pub fn clock(span: Span) -> Text { locale.time(span.from) }
@@ -18,7 +19,8 @@ pub fn zone_label(zone: Str) -> Text { "{(zone.cut_last('/').1 else zone).replac
 
 // A topic has the same color on every screen, from its place in the list. 0 is gray.
 pub fn hue(topics: [Text], topic: Text?) -> Int {
-  topics.find_where(other => other == topic).map(position => position % 6 + 1) else 0
+  key = topic_key(topic else return 0)
+  topics.find_where(other => topic_key(other) == key).map(position => position % 6 + 1) else 0
 }
 
 // Shows a sentence so that no line of it ends between "2:00" and "PM".
