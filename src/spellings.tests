@@ -1,6 +1,7 @@
 // Topics that differ only in how they're typed are one topic.
 import test_tabs { css }
 import server/scenarios { wait }
+import ../share/requests { Topic }
 import ./board { offered, pick }
 import ./main { play }
 import ./topics
@@ -66,5 +67,28 @@ test "groups on one topic in two spellings are both offered, and can merge" {
     office.click("Move the 2:30 PM group")
     office.click("Move to 2:45 PM")
     expect algebra.summary()[2..] == ["14:45 FIELDS: Eve, Bo, Di"]
+  })
+}
+
+test "any run of white space in a topic counts as one space" {
+  play(() => {
+    BookedDay { algebra, ann, bo, .. } = BookedDay()
+    (professor, pasted) = (algebra.professor, Topic("Problem\u{a0}2"))
+    professor.send(Server.topics.add(algebra.id, pasted))
+    for topic in [Topic("Problem 2"), "Problem  2", "Problem\u{3000}2"] {
+      expect professor.send(Server.topics.add(algebra.id, topic)) fails e
+        and e.message == "That topic is already on the list."
+    }
+
+    professor.send(Server.topics.add(algebra.id, "Problem 22"))
+    ann.send(algebra.booking("14:45", :shared(pasted)))
+    professor.send(Server.topics.remove(algebra.id, pasted))
+    professor.send(Server.topics.add(algebra.id, "Problem 2"))
+    expect professor.send(Server.topics.list(algebra.id))
+      == ["Rings", "Fields", "Problem 22", "Problem 2"]
+
+    tab = algebra.open_board(bo)
+    tab.click(css(".question:nth-of-type(4)"))
+    expect offered(tab) == ["Mon, Mar 1 at 2:45 PM", "1 of 3 seats"]
   })
 }
