@@ -32,7 +32,8 @@ pub fn Request.is_about(self, topic: Str) -> Bool { @question() == topic_key(top
 // They have the same question, and the same choice of company.
 pub fn Request.matches(self, other: Request) -> Bool {
   match (self, other) {
-    (:shared(first), :shared(second)) | (:alone(first), :alone(second)) => is_same_topic(first, second)
+    (:shared(first), :shared(second)) | (:alone(first), :alone(second)) =>
+      is_same_topic(first, second)
     (:private, :private) => true
     else => false
   }
@@ -40,7 +41,8 @@ pub fn Request.matches(self, other: Request) -> Bool {
 
 // This request as a course's list spells it, or none if its topic isn't on the list.
 pub fn Request.as_listed(self, topics: [Topic]) -> Request? {
-  claim (result is none) == (self is not :private and every topic in topics { not @is_about(topic) })
+  claim (result is none)
+    == (self is not :private and every topic in topics { not @is_about(topic) })
   claim if result is some(listed) { listed.matches(self) }
 
   match self {
@@ -88,7 +90,8 @@ pub fn Request.wait_limit_reached(self, held: [Request], awaited: [Request]) -> 
 pub spec fn Request.is_same_question(self, other: Request) -> Bool {
   match (self, other) {
     (:private, :private) => true
-    (:shared(first) | :alone(first), :shared(second) | :alone(second)) => is_same_topic(first, second)
+    (:shared(first) | :alone(first), :shared(second) | :alone(second)) =>
+      is_same_topic(first, second)
     else => false
   }
 }

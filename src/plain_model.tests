@@ -15,7 +15,7 @@ pub type Capacity = Int where 1 <= it <= 4
 pub table Theme | topic: Str {
   rings         | "Rings"
   fields        | "Fields"
-  ideals        | "Ideals"
+  ideals        | "Prime ideals"
 }
 
 pub table Room | place: Str {

@@ -43,6 +43,7 @@ fn School.new() -> School {
   _ = algebra.post(Hours { ..afternoon(), day: march(2), until: at("14:30") })
   _ = logic.post(Hours { ..afternoon(), from: at("14:45") })
   _ = logic.post(Hours { ..afternoon(), from: at("14:10"), until: at("14:25") })
+  algebra.professor.send(Server.topics.add(algebra.id, Theme.ideals.topic))
   for theme in Theme.all {
     logic.professor.send(Server.topics.add(logic.id, theme.topic))
   }
@@ -66,7 +67,8 @@ fn School.new() -> School {
 // The model knows nothing of spelling, so each step types its topic in another way.
 fn School.spell(self, theme: Theme) -> Topic {
   ways = [Text(theme.topic), theme.topic.upper_ascii(), theme.topic.lower_ascii()]
-  Topic(ways[@steps_taken % ways.size])
+  gap = [" ", "  ", "\u{a0}", "\u{3000}"][@steps_taken % 4]
+  Topic(ways[@steps_taken % 3].replace(" ", gap))
 }
 
 fn School.ask(self, wish: Wish) -> Request {
@@ -303,7 +305,7 @@ fn School.check_offers(self, model: Model, who: Student, subject: Subject) {
   }
 
   Board { openings, days_in_reach, .. } = student.send(call)
-  for wish in [Wish.shared(:rings), :shared(:fields), :alone(:rings), :private] {
+  for wish in [Wish.shared(:rings), :shared(:fields), :shared(:ideals), :alone(:rings), :private] {
     fitting = slot_numbers.filter(slot => {
       model.slots[slot].subject == subject
         and not model.is_paused(subject)
