@@ -17,7 +17,7 @@ None.
 - Students never see who booked a private visit, or why.
 - Nobody can be added to a private visit, or to a slot whose student wants no company.
 - A shared slot keeps its topic until its last student leaves. Then it's empty again, and the waiting list may refill it at once, for any question.
-- Topics that differ only in capitals are one topic everywhere: on the list, and for limits, waits, offers, moves and edits.
+- Topics that differ only in capitals or spacing are one topic everywhere: on the list, and for limits, waits, offers, moves and edits.
 - A slot never has more students than seats, and nobody has two seats in one.
 - Two groups merge only if they're on the same topic and everyone fits. Nobody is left behind.
 - A group only moves within its day, and needn't agree. Nobody is moved to an earlier slot that starts in less than 60 minutes, and the sheet suggests no such move.

@@ -2,6 +2,8 @@
 
 An office hours sheet where students with the same question share a slot. A professor posts slots and topics, and gives the class a code. A student picks a topic, and is offered the groups that are already on it before the empty slots, or books a private visit. Until a visit starts, they can edit its note, and whether company is welcome. If a day has no room for them, they can wait for it, and a seat that comes free at least an hour ahead goes to the oldest wait that it suits. The professor sees each day as topics and names, with its waiting list, and can move one group into another. A course is paused while its professor is disabled or may not teach. Students who get a seat from the list, or whose visit is moved, canceled or put on hold, are told in the app and by email.
 
+Topics that differ only in capitals or in white space are one topic, and a new one is listed with single spaces. Other look-alikes stay distinct, such as a hyphen and a dash, a Latin and a Cyrillic "a", or a topic with a zero-width character in it.
+
 A wait is passed over, and keeps its place, while its student has a visit for the same question that hasn't ended. That can happen if the server's clock is set back. Once that visit is over, the wait is served by the next change that makes room, or its student can book.
 
     ADMIN_EMAIL=you@example.com ADMIN_PASSWORD=a-long-password stet run --watch

@@ -6,7 +6,10 @@ import unicode
 pub type Topic = Text
   where not it.is_blank() and it.char_count() <= 100, "Enter a topic of up to 100 characters."
 
-pub fn topic_key(words: Str) -> Text { unicode.name_key(words) }
+// Capitals don't count, and any run of white space is one space.
+pub fn topic_key(words: Str) -> Text { unicode.name_key(with_single_spaces(words)) }
+
+pub fn with_single_spaces(words: Str) -> Text { unicode.words(words).join(" ") }
 
 pub fn is_same_topic(one: Str, other: Str) -> Bool { topic_key(one) == topic_key(other) }
 

@@ -1,8 +1,7 @@
 // A professor's list of current topics. Changing it never changes a slot that's booked.
 import calls
-import unicode
 import server/backend { Now, Tx, User }
-import ../share/requests { Topic, is_same_topic }
+import ../share/requests { Topic, is_same_topic, with_single_spaces }
 import ./access { Professor }
 import ./state { State }
 import ./wait_endings { end_waits }
@@ -16,10 +15,11 @@ export query list(user: User, db: State, course_id: Text) -> List<Topic> {
 export mutation add(user: User, edit db: State, now: Now, course_id: Text, topic: Topic) {
   professor = access.as_professor(db, user, course_id)
   var course = professor.course
-  trimmed = Topic.of(unicode.trim(topic)) else fail calls.invalid("Enter a topic.", field: "topic")
+  tidied =
+    Topic.of(with_single_spaces(topic)) else fail calls.invalid("Enter a topic.", field: "topic")
 
   // Two spellings of one topic would split its students between slots.
-  if course.topics.any(other => is_same_topic(other, trimmed)) {
+  if course.topics.any(other => is_same_topic(other, tidied)) {
     fail calls.invalid("That topic is already on the list.", field: "topic")
   }
 
@@ -30,7 +30,7 @@ export mutation add(user: User, edit db: State, now: Now, course_id: Text, topic
     )
   }
 
-  course.topics.push(as_groups_spell_it(db, professor, trimmed, now))
+  course.topics.push(as_groups_spell_it(db, professor, tidied, now))
   db.courses.put(course_id, course)
 }
 
