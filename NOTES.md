@@ -24,7 +24,7 @@ None.
 - A student may be moved, or seated from the waiting list, onto their visit in another course. Their message and email then say so, and their list of visits in all courses marks both, until one is canceled, moves or ends. Visits that only touch don't overlap.
 - A student is offered the slots where their topic is already being discussed, and then the empty ones.
 - Nobody loses their slot, is moved or is given a new place without being told what happened.
-- In each course, a student holds at most three visits and waits that haven't ended, with one for each topic and one private. They can't book two at the same time, even in different courses. If a clock that's set back leaves them with more, they keep those, and gain no others.
+- In each course, a student holds at most three visits and waits that haven't ended, with one for each topic and one private. They can't book two at the same time, even in different courses. If an earlier release, or a clock that's set back, leaves them with more, they keep those, and gain no others.
 - A student who leaves a course, or is removed, gives up the slots that haven't started.
 - A note to the professor is seen only by the professor and whoever wrote it.
 - Once a slot has started, who is in it can't change, until the whole course is deleted.
@@ -75,6 +75,7 @@ None.
 - Hours begin within the next year and repeat for up to 16 weeks, and a course has at most 600 upcoming slots. If one slot can't be posted, none is.
 - Times are shown in the course's time zone, which is fixed when it's created. Weekly hours keep their time across daylight saving, and no slot starts at a time that the clocks skip or repeat.
 - If a professor was disabled or demoted under an earlier release, their courses pause when this one first starts, and their students are told then. Likewise, the waits of a student who was disabled earlier end then.
+- If an earlier release listed one topic in two spellings, only the first shows, and moving or removing it covers both. A wait that a spelling kept from its group is served when this release starts.
 - A paused course's screen says so, and each of its visits says "On hold" wherever its student sees it, and not "Now", even once its time has come.
 - "Overlaps another visit" shows on the home screen, and not on a course's own screen, which lists only one of the two.
 - A professor can change a slot's seats or place, or cancel it, until it starts.

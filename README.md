@@ -4,7 +4,7 @@ An office hours sheet where students with the same question share a slot. A prof
 
 Topics that differ only in capitals or in white space are one topic, and a new one is listed with single spaces. Other look-alikes stay distinct, such as a hyphen and a dash, a Latin and a Cyrillic "a", or a topic with a zero-width character in it.
 
-A wait is passed over, and keeps its place, while its student has a visit for the same question that hasn't ended. That can happen if the server's clock is set back. Once that visit is over, the wait is served by the next change that makes room, or its student can book.
+A wait is passed over, and keeps its place, while its student has a visit for the same question that hasn't ended. That can happen if the server's clock is set back, or if an earlier release took two spellings for two topics. Once that visit is over, the wait is served by the next change that makes room in its course, or by a restart. Until then anyone can book a free seat, including its student.
 
     ADMIN_EMAIL=you@example.com ADMIN_PASSWORD=a-long-password stet run --watch
 
@@ -26,7 +26,7 @@ These gaps apply to all of the proofs:
 - Nobody is added to a private visit, or to a student who asked for no company, unless that student turns company on first. A visit that stays private or without company through its student's own edit keeps just that student. That a new one begins with one student is checked as it's made, and isn't proved.
 - A slot's topic never changes while anyone is in it, though turning company on may respell it. Only a student who has a slot to themselves turns company on or off. For this rule and the last, a slot counts as emptied and refilled if everyone who ends up in it is from the list.
 - A slot never gets more students than seats, and lasts from 5 to 60 minutes.
-- A student changes only their own seat, in a course that they've joined, though students from the list may be seated in the same change. Only a course's professor changes its topics and slots.
+- A student changes only their own seat, in a course that they've joined, though students from the list may be seated in the same change. A start only seats students from the list. Only a course's professor changes its topics and slots.
 - Who is in a slot can't change once it has started, unless it's over and its course is being deleted.
 - A student can't book a fourth seat in a course, a second for one topic, a second private one, or one at the same time as a visit in any of their courses. Visits that have ended don't count. This covers only booking, and not a move or a seat from the list.
 - A student who leaves a course, or is removed, keeps no seat in a slot that hasn't started.
@@ -62,7 +62,7 @@ The rest of secrecy is only tested, by playing a scene with two different secret
 **Checked before each change is saved, but not proved:**
 - A student is only moved with their whole group, within its topic and day, and stays within their limits in that course. No way of moving them, even a new one, puts them in an earlier slot with less than an hour's notice.
 - Anyone who is moved, or whose slot is canceled or gets a new place, is saved a message that names that visit and what became of it, and says so if a move makes it overlap another of theirs. A student who loses a slot by being removed is told of the removal.
-- After a change that makes room, no slot in reach suits a wait that's left, and nobody who is still waiting was passed over for someone who asked later, unless they have a visit for that question. A clock that's set back can bring a free slot back into reach, and it then stays free until the next such change.
+- After a change that makes room, no slot in reach suits a wait that's left, and nobody who is still waiting was passed over for someone who asked later, unless they have a visit for that question. A clock that's set back can bring a free slot back into reach, and it then stays free until the next such change, or a restart.
 - Nobody is seated from the list while their account is disabled.
 - Anyone who is seated from the list is saved a message with the time and place, which says so if it overlaps another of their visits. Nobody else's change ends a wait without a seat or a message, unless it takes its student off the roster.
 - Visits and waits together stay within a student's limits, however they get a seat, or at least go no further over them. A wait only begins on a full day, and doesn't outlast its topic, its student's place in the course, or a pause's start, unless its day had ended by then and the clock is set back.

@@ -81,7 +81,7 @@ export query for_course(user: User, db: State, now: Now, course_id: Text) -> Boa
   slots = student.glimpses(db, cards)
   Board {
     course,
-    topics: student.course.topics,
+    topics: student.course.listed_topics(),
     openings: if course.is_paused { [] } else { openings(slots, now) },
     visits: own_visits(slots, course, db.names, now),
     waits: own_waits(db, student, now),

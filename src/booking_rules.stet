@@ -110,6 +110,11 @@ pub fn is_by_student_or_professor(
   if now is some(row) and row.owner != course_id { return false }
   if teaches(before, tx, course_id) { return true }
 
+  // The server, as it starts, may only seat students from the list.
+  if tx.user_id == "" and keeps_topic(was, now) and is_filled_behind(guests_in(was), before, tx.now, slot, now) {
+    return true
+  }
+
   before.enrollments.has((course_id, tx.user_id))
     and (keeps_others(before, tx.now, slot, tx.user_id, was, now)
       or (is_lone_edit(tx.user_id, was, now)

@@ -42,8 +42,8 @@ pub fn new_waits_are_within_limits(
   })
 }
 
-// The student has at most three visits and waits there, and just one for this question. A clock
-// that's set back can leave them with more, and then the change mustn't add to those.
+// The student has at most three visits and waits there, and just one for this question. An
+// earlier release, or a clock that's set back, can leave them with more. Then a change adds none.
 fn fits_in_course(
   before: State,
   after: State,

@@ -50,6 +50,7 @@ fn main() {
     earlier_pages.remember(edit page, database.upload_folder().path)
     pausing.update_all()  // Until this is done, `State.rules` may refuse to add an admin.
     wait_endings.end_leftover_waits()
+    serving.serve_leftover_waits()
     people.add_first_admin()
 
     // Up to four cores serve requests. They share what's provided above, and each has its own

@@ -177,8 +177,8 @@ pub fn Model.after(self, step: Step) -> Model? {
   if not is_legal { return none }
 
   // This follows every step, and starts again from the oldest wait after each seat.
-  // Once the clock has been set back, a wait is only served by a step that can make room.
-  served = Subject.all.filter(subject => not next.was_set_back or @makes_room_in(step) == subject)
+  // Once the clock has been set back, a wait is only served by a restart or a step that can make room.
+  served = Subject.all.filter(subject => not next.was_set_back or step is :restart or @makes_room_in(step) == subject)
   while next.waits.find_where(wait => served.has(wait.subject) and next.can_seat(wait)) is some(position) {
     next.give_seat(next.waits.remove(position))
   }

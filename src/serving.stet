@@ -4,6 +4,7 @@ part serving_claims
 import time { Date }
 import server/backend { Tx }
 import server/private_rows { Reader }
+import server/rules
 import ../share/offers { Group, Opening, first_in_reach }
 import ../share/requests { Request }
 import ../share/timetable { SlotCard }
@@ -12,7 +13,7 @@ import ./booking_rules { has_room_to_grow, keeps_others, keeps_topic, opened, st
 import ./inbox
 import ./merging { has_another_visit_during }
 import ./notice { Notice }
-import ./state { Course, State, Wait }
+import ./state { Course, State, Wait, database }
 import ./wait_rules { has_no_new_waits, is_from_list, is_refilled }
 
 // Every change that can make room ends with this, so nobody else is ever offered that room first.
@@ -33,6 +34,16 @@ pub fn serve(edit db: State, edit tx: Tx, course_id: Str, course: Course) fails 
   })
 
   inbox.tell_each(edit db, edit tx, course, news)
+}
+
+// An earlier release may have kept a wait from a group that spelled its topic differently.
+pub fn serve_leftover_waits() {
+  for course_id in Set.of(database.state().waits.all().keys().map(key => key.0)) {
+    database.change(rules.no_caller(), (db, tx) => {
+      course = db.courses.get(course_id) else panic("a deleted course leaves no waits")
+      serve(edit db, edit tx, course_id, course)
+    })
+  }
 }
 
 // Returns who was seated, and where. One pass is enough. A wait finds no offer only on a day with
@@ -72,7 +83,7 @@ fn seat_waits(edit db: State, reader: Reader, now: Moment) -> List<(Text, SlotCa
 }
 
 // Nobody can start to wait for a question that they have a visit for, but a visit that had ended is
-// back if the clock is set back.
+// back if the clock is set back. An earlier release also let in a second spelling.
 fn has_visit_for(db: State, slots: [SlotCard], student_id: Str, request: Request) -> Bool {
   claim result == any slot in slots { is_there_for(db, slot.id, student_id, request) }
 

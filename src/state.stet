@@ -11,7 +11,7 @@ import server/members
 import server/private_rows { Private, Reader }
 import server/saved_state
 import server/store
-import ../share/requests { Note, Request, Topic }
+import ../share/requests { Note, Request, Topic, topic_key }
 import ../share/timetable { Place, Seats, SlotCard, Span, max_minutes }
 import ./booking { Booking, Guest }
 import ./booking_rules
@@ -39,6 +39,16 @@ pub data Course {
 
 pub fn Course.clocks(self) -> Zone {
   tzdata.load(@zone) else panic("a course's zone is checked when it's created")
+}
+
+// An earlier release could list one topic in two spellings, and the first stands for both.
+pub fn Course.listed_topics(self) -> List<Topic> {
+  var keys = Set<Text>(), listed = List<Topic>()
+  for topic in @topics {
+    if keys.add(topic_key(topic)) { listed.push(topic) }
+  }
+
+  listed
 }
 
 pub data CourseIndexes { professor: store.Index<Text>, code: store.Index<Text> }

@@ -9,7 +9,7 @@ import ./wait_endings { end_waits }
 const max_topics = 20
 
 export query list(user: User, db: State, course_id: Text) -> List<Topic> {
-  access.as_professor(db, user, course_id).course.topics
+  access.as_professor(db, user, course_id).course.listed_topics()
 }
 
 export mutation add(user: User, edit db: State, now: Now, course_id: Text, topic: Topic) {
@@ -23,7 +23,7 @@ export mutation add(user: User, edit db: State, now: Now, course_id: Text, topic
     fail calls.invalid("That topic is already on the list.", field: "topic")
   }
 
-  if course.topics.size >= max_topics {
+  if course.listed_topics().size >= max_topics {
     fail calls.invalid(
       "The list holds {max_topics} topics. Remove an old one first.",
       field: "topic",

@@ -112,6 +112,19 @@ test "a wait doesn't let anyone into a private visit, or let a student take anot
     == "a student books and cancels only for themselves, in their own course"
 }
 
+test "a change that nobody made only seats students from the list" {
+  var before = full_state()
+  before.slots.put("14:00", slot_at("14:00"))
+  group = each("ann cy", "ann ed", "cy")
+  broken = broken_rule(before, "", march(1).at(at("09:00")), db => {
+    seat(edit db, "14:00", :shared("Rings"), ["cy"])
+    force(edit db, "14:00", :shared("Rings"), group.words().list())
+  })
+
+  rule = "a student books and cancels only for themselves, in their own course"
+  expect (broken else "allowed") == if group == "ann cy" { "allowed" } else { rule }
+}
+
 test "nobody is seated from the list without being told when and where to come" {
   span = slot_at("14:00").span
   right = Notice.seated(span, "Room 4", false)

@@ -36,7 +36,7 @@ export mutation start(
   student = access.as_student(db, user, course_id)
   shown = board.for_course(user, db, tx.now, course_id)
   if shown.course.is_paused { fail calls.invalid(paused_reason) }
-  listed = request.as_listed(shown.topics) else fail calls.invalid(removed_topic_reason)
+  listed = request.as_listed(student.course.topics) else fail calls.invalid(removed_topic_reason)
 
   waits = student.waits(db, tx.now)
   held = shown.visits.map(visit => visit.request)
