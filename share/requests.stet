@@ -7,11 +7,19 @@ pub type Topic = Text
   where not it.is_blank() and it.char_count() <= 100, "Enter a topic of up to 100 characters."
 
 // Capitals don't count, and any run of white space is one space.
-pub fn topic_key(words: Str) -> Text { unicode.name_key(with_single_spaces(words)) }
+pub fn topic_key(words: Str) -> Text {
+  // Proofs that compare topics need to know that this returns.
+  claim never panics
+  claim terminates
+
+  unicode.name_key(with_single_spaces(words))
+}
 
 pub fn with_single_spaces(words: Str) -> Text { unicode.words(words).join(" ") }
 
-pub fn is_same_topic(one: Str, other: Str) -> Bool { topic_key(one) == topic_key(other) }
+pub fn is_same_topic(one: Str, other: Str) -> Bool {
+  one == other or topic_key(one) == topic_key(other)
+}
 
 pub type Note = Text where it.char_count() <= 500, "Keep the note to 500 characters."
 

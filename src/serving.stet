@@ -58,18 +58,27 @@ fn seat_waits(edit db: State, reader: Reader, now: Moment) -> List<(Text, SlotCa
 
   slots = db.unfinished_slots(reader.owner, now)
   var openings = openings_in(db, slots, now), seated = List<(Text, SlotCard)>()
+
+  // Comparing topics is slow, and a long list asks for the same few things again and again.
+  var unsuited = List<(Date, Request)>()
   for done, (student_id, wait) in queue {
     invariant every id: Text { is_same_or_filled(old db, db, reader.owner, id, now) }
     invariant has_no_new_waits(old db, db)
     invariant identical(openings, openings_in(db, slots, now))
+    invariant every (day, request) in unsuited {
+      every slot in slots { not suits(db, slot, day, request, now) }
+    }
+
     invariant every i in 0..done {
       not db.waits_in(reader.owner, queue[i].0).has(queue[i].1)
         or has_visit_for(db, slots, queue[i].0, queue[i].1.request)
         or every slot in slots { not suits(db, slot, queue[i].1.day, queue[i].1.request, now) }
     }
 
+    if unsuited.has((wait.day, wait.request)) { continue }
     offer = first_in_reach(openings, wait.request, wait.day) else {
       prove every slot in slots { not suits(db, slot, wait.day, wait.request, now) }
+      unsuited.push((wait.day, wait.request))
       continue
     }
 

@@ -1,5 +1,6 @@
 // The tests behind the rules about the waiting list. They look inside any course's rows, so a claim
 // in main.stet lists who may use them.
+import time { Date }
 import server/private_rows { Private }
 import server/saved_state { Tx }
 import ../share/requests { Request }
@@ -121,9 +122,10 @@ pub spec fn has_no_new_waits(before: State, after: State) -> Bool {
 // The student is in the course, it isn't paused, and the topic is current.
 fn is_valid(db: State, course_id: Str, student_id: Str, wait: Wait) -> Bool {
   topics = db.courses.get(course_id)?.topics else return false
-  db.enrollments.has((course_id, student_id))
-    and not db.is_paused(course_id)
-    and (wait.request is :private or topics.any(topic => wait.request.is_about(topic)))
+  if not db.enrollments.has((course_id, student_id)) or db.is_paused(course_id) { return false }
+
+  words = wait.request.topic() else return true
+  topics.has(words) or topics.any(topic => wait.request.is_about(topic))
 }
 
 // A clock that's set back can revive a wait whose topic has gone, or whose course has paused, since
@@ -199,6 +201,36 @@ pub fn courses_with_new_room(before: State, after: State) -> List<Text> {
   Set.of(roomier.filter_map(id => after.slots.get(id)?.course_id)).into_list()
 }
 
+// A slot once the list has been served. A turn is "" unless its guest came from the list just now.
+data Outcome {
+  day: Date,
+  is_empty: Bool,
+  has_chair: Bool,
+  shared_question: Text?,
+  first_turn: Text,
+  last_turn: Text,
+}
+
+fn outcome_in(before: State, after: State, tx: Tx, slot: SlotCard) -> Outcome {
+  booking = opened(after.bookings.get(slot.id))
+  turns = (booking?.guests else []).map(guest => {
+    served_wait(before, after, tx.now, slot.id, guest)?.turn else ""
+  })
+
+  Outcome {
+    day: slot.span.day,
+    is_empty: booking is none,
+    has_chair: turns.size < slot.seats,
+    shared_question: shared_question(booking?.request else :private),
+    first_turn: turns.first() else "",
+    last_turn: turns.max() else "",
+  }
+}
+
+fn shared_question(request: Request) -> Text? {
+  if request is :shared(_) { request.question() } else { none }
+}
+
 // No slot in reach has room for a wait that's left, or gave a later wait a seat that would suit it.
 // That leaves out a wait whose student has a visit for its question.
 pub fn list_is_served(before: State, after: State, tx: Tx, course_id: Str) -> Bool {
@@ -206,24 +238,17 @@ pub fn list_is_served(before: State, after: State, tx: Tx, course_id: Str) -> Bo
   left = keys.flat_map(key => current_waits(after, key.0, key.1, tx.now).map(wait => (key.1, wait)))
   if left.is_empty() { return true }
 
-  slots = slots_in_reach(after, course_id, tx.now).map(slot => {
-    booking = opened(after.bookings.get(slot.id))
-    turns = (booking?.guests else []).map(guest => {
-      served_wait(before, after, tx.now, slot.id, guest)?.turn else ""
-    })
-
-    (slot, booking, turns.first() else "", turns.max() else "")
-  })
-
+  slots = slots_in_reach(after, course_id, tx.now).map(slot => outcome_in(before, after, tx, slot))
   left.all(((student_id, wait)) => {
     // The first in a slot found it empty, which suits any wait. Those after them joined its topic.
-    is_passed_over = slots.any(((slot, booking, first_turn, last_turn)) => {
-      wait.day == slot.span.day
-        and (has_room_for(wait, slot, booking)
-          or wait.turn < first_turn
-          or (wait.turn < last_turn
-            and booking is some(group)
-            and wait.request.matches(group.request)))
+    wanted = shared_question(wait.request)
+    is_passed_over = slots.any(slot => {
+      wait.day == slot.day
+        and (slot.is_empty
+          or wait.turn < slot.first_turn
+          or ((slot.has_chair or wait.turn < slot.last_turn)
+            and wanted is not none
+            and wanted == slot.shared_question))
     })
 
     not is_passed_over
