@@ -1,6 +1,6 @@
 // Which slots a student is offered, and in what order.
 import time { Date }
-import ./requests { Request, is_same_topic, topic_key }
+import ./requests { Request, have_one_key, topic_key }
 import ./timetable { SlotCard }
 
 pub const paused_reason = "This course's office hours are paused."
@@ -38,9 +38,9 @@ pub fn offers_for(openings: [Opening], request: Request) -> List<Opening> {
     every offer in result { offer.group is none }
   }
 
-  wanted: Text? = if request is :shared(topic) { topic_key(topic) } else { none }
+  wanted = request.question()
   groups = openings.filter(opening => {
-    wanted is some(key) and opening.group is some(group) and topic_key(group.topic) == key
+    request is :shared(_) and opening.group is some(group) and topic_key(group.topic) == wanted
   })
 
   groups + openings.filter(opening => opening.group is none)
@@ -66,7 +66,7 @@ pub fn first_in_reach(openings: [Opening], request: Request, day: Date) -> Openi
 pub spec fn suits(opening: Opening, request: Request) -> Bool {
   match (opening.group, request) {
     (none, _) => true
-    (some(group), :shared(topic)) => is_same_topic(group.topic, topic)
+    (some(group), :shared(topic)) => have_one_key(group.topic, topic)
     else => false
   }
 }

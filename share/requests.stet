@@ -7,17 +7,13 @@ pub type Topic = Text
   where not it.is_blank() and it.char_count() <= 100, "Enter a topic of up to 100 characters."
 
 // Capitals don't count, and any run of white space is one space.
-pub fn topic_key(words: Str) -> Text {
-  // Proofs that compare topics need to know that this returns.
-  claim never panics
-  claim terminates
-
-  unicode.name_key(with_single_spaces(words))
-}
+pub fn topic_key(words: Str) -> Text { unicode.name_key(with_single_spaces(words)) }
 
 pub fn with_single_spaces(words: Str) -> Text { unicode.words(words).join(" ") }
 
 pub fn is_same_topic(one: Str, other: Str) -> Bool {
+  claim result == have_one_key(one, other)
+
   one == other or topic_key(one) == topic_key(other)
 }
 
@@ -42,6 +38,8 @@ pub fn Request.is_about(self, topic: Str) -> Bool { @question() == topic_key(top
 
 // They have the same question, and the same choice of company.
 pub fn Request.matches(self, other: Request) -> Bool {
+  claim result == @asks_the_same(other)
+
   match (self, other) {
     (:shared(first), :shared(second)) | (:alone(first), :alone(second)) =>
       is_same_topic(first, second)
@@ -52,9 +50,8 @@ pub fn Request.matches(self, other: Request) -> Bool {
 
 // This request as a course's list spells it, or none if its topic isn't on the list.
 pub fn Request.as_listed(self, topics: [Topic]) -> Request? {
-  claim (result is none)
-    == (self is not :private and every topic in topics { not @is_about(topic) })
-  claim if result is some(listed) { listed.matches(self) }
+  claim (result is not none) == @is_current(topics)
+  claim if result is some(listed) { listed.asks_the_same(self) }
 
   match self {
     :shared(words) => :shared(try topics.first_where(topic => is_same_topic(topic, words)))
@@ -102,7 +99,27 @@ pub spec fn Request.is_same_question(self, other: Request) -> Bool {
   match (self, other) {
     (:private, :private) => true
     (:shared(first) | :alone(first), :shared(second) | :alone(second)) =>
-      is_same_topic(first, second)
+      have_one_key(first, second)
     else => false
   }
+}
+
+pub spec fn Request.asks_the_same(self, other: Request) -> Bool {
+  @is_same_question(other) and (self is :shared(_)) == (other is :shared(_))
+}
+
+// It's on this topic, however that's spelled, or else it's private and there's no topic.
+pub spec fn Request.is_for(self, topic: Topic?) -> Bool {
+  @is_same_question(if topic is some(words) { :alone(words) } else { :private })
+}
+
+pub spec fn Request.is_current(self, topics: [Topic]) -> Bool {
+  self is :private or any topic in topics { @is_for(topic) }
+}
+
+// Claims compare topics by this. It asks whether `topic_key` returns, since a proof can't know that
+// it does (`stet doc PROVE-MORE.grows`).
+pub spec fn have_one_key(one: Str, other: Str) -> Bool {
+  one == other
+    or not (if topic_key(one) returns first and topic_key(other) returns second { first != second })
 }

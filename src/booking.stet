@@ -25,7 +25,7 @@ pub fn Booking.has(self, student_id: Str) -> Bool {
 pub fn Booking.joined_by(self, newcomers: Booking, seats: Int) -> Booking fails Refusal {
   claim succeeds
     == (@request is :shared(_)
-      and newcomers.request.matches(@request)
+      and newcomers.request.asks_the_same(@request)
       and @guests.size + newcomers.guests.size <= seats
       and every guest in newcomers.guests { not @has(guest.student_id) })
   claim if succeeds {

@@ -111,7 +111,9 @@ pub fn is_by_student_or_professor(
   if teaches(before, tx, course_id) { return true }
 
   // The server, as it starts, may only seat students from the list.
-  if tx.user_id == "" and keeps_topic(was, now) and is_filled_behind(guests_in(was), before, tx.now, slot, now) {
+  if tx.user_id == ""
+      and keeps_topic(was, now)
+      and is_filled_behind(guests_in(was), before, tx.now, slot, now) {
     return true
   }
 

@@ -15,6 +15,7 @@ import ./roles
 import ./roles { Role }
 import ./state { database, State }
 import ./wait_endings
+import ./wait_rules
 
 // If the role went to whoever joined first, a stranger could take over a new server. If no admin
 // can sign in, a new ADMIN_EMAIL adds another, who can then disable the old ones.
@@ -84,6 +85,8 @@ fn remove_invitee(staff: Staff, edit db: State, edit tx: Tx, id: Str) {
 
 // Otherwise an admin who is shut out could come back by a link that they had sent themselves.
 fn withdraw_invitations_from(staff: Staff, edit db: State, edit tx: Tx, sender_id: Str) {
+  claim identical(db.waits, old db.waits)
+
   for (id, inviter_id) in db.inviters.all().to_list() {
     if inviter_id == sender_id and tx.members.get(id)?.invited == true {
       remove_invitee(staff, edit db, edit tx, id)
@@ -106,6 +109,8 @@ export mutation set_disabled(
   id: Text,
   is_disabled: Bool,
 ) {
+  claim if succeeds { wait_rules.has_no_new_waits(old db, db) }
+
   if is_disabled {
     members.disable(edit tx, id, members.as_staff(staff), database)
     withdraw_invitations_from(staff, edit db, edit tx, id)

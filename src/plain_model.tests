@@ -81,7 +81,9 @@ const timetable: List<Slot> = [
 
 // Each time that time passes, the clock goes on to the next of these. It's set back to the one
 // before, within its day.
-const stops: List<Time> = [(1, -300), (1, -55), (1, 0), (1, 15), (1, 30), (1, 50), (2, -300), (2, 5), (2, 30)]
+const stops: List<Time> = [
+  (1, -300), (1, -55), (1, 0), (1, 15), (1, 30), (1, 50), (2, -300), (2, 5), (2, 30),
+]
 
 pub data Seat { who: Student, slot: Int, wish: Wish, has_note: Bool = true }
 
@@ -174,12 +176,17 @@ pub fn Model.after(self, step: Step) -> Model? {
       :book(who, slot, wish) | :wait(who, slot, wish) => next.is_within_limits(who, slot, wish)
       else => true
     }
+
   if not is_legal { return none }
 
   // This follows every step, and starts again from the oldest wait after each seat.
-  // Once the clock has been set back, a wait is only served by a restart or a step that can make room.
-  served = Subject.all.filter(subject => not next.was_set_back or step is :restart or @makes_room_in(step) == subject)
-  while next.waits.find_where(wait => served.has(wait.subject) and next.can_seat(wait)) is some(position) {
+  // Once the clock has been set back, a wait is only served by a restart or a step that can make
+  // room.
+  served = Subject.all.filter(
+    subject => not next.was_set_back or step is :restart or @makes_room_in(step) == subject
+  )
+  while next.waits.find_where(wait => served.has(wait.subject) and next.can_seat(wait))
+      is some(position) {
     next.give_seat(next.waits.remove(position))
   }
 
@@ -194,8 +201,9 @@ fn Model.makes_room_in(self, step: Step) -> Subject? {
   match step {
     :cancel_visit(_, slot) | :post_again(slot) | :merge(slot, _) | :rearrange(slot, _, _, _) =>
       @slots[slot].subject
-    :edit_visit(_, slot, is_welcome, _) if @sitting_in(slot).any(seat => (seat.wish is :shared(_)) != is_welcome) =>
-      @slots[slot].subject
+    :edit_visit(_, slot, is_welcome, _)
+      if @sitting_in(slot).any(seat => (seat.wish is :shared(_)) != is_welcome) =>
+        @slots[slot].subject
     :leave(_, subject) | :remove(_, subject) => subject
     else => none
   }
@@ -266,7 +274,9 @@ fn Model.apply(edit self, step: Step) -> Bool {
       // A visit isn't opened while its student has another, or a wait, on its topic.
       subject = @slots[slot].subject
       has_another = @themes_held(who, subject).count(held => held == theme) > 1
-        or @waits.any(wait => (wait.who, wait.subject, wait.wish.theme()) == (who, subject, some(theme)))
+        or @waits.any(
+          wait => (wait.who, wait.subject, wait.wish.theme()) == (who, subject, some(theme))
+        )
       if has_another and welcomes_company and @seats[position].wish is :alone(_) { return false }
       @seats[position].wish = if welcomes_company { :shared(theme) } else { :alone(theme) }
     }

@@ -10,8 +10,8 @@ import ./join_codes
 import ./serving
 import ./state { Course, State }
 import ./inbox
-import ./booking_rules { keeps_topic, opened, stays_closed }
-import ./wait_rules { is_refilled }
+import ./booking_rules { opened }
+import ./wait_rules
 
 pub data RosterRow { key id: Text, name: Text, email: Text }
 pub RosterRow is fields.Fields
@@ -73,15 +73,28 @@ export mutation leave(user: User, edit db: State, edit tx: Tx, course_id: Text) 
     }
   }
 
-  student = access.as_student(db, user, course_id)
-  withdraw(edit db, tx, student)
-  serving.serve(edit db, edit tx, course_id, student.course)
-  prove every id: Text {
-    (was, now) = ((old db).bookings.row(id), db.bookings.row(id))
-    (stays_closed(was, now) and keeps_topic(was, now)) or is_refilled(old db, tx.now, id, now)
+  // The proofs of `State.rules` see only an export's claims, so these say it in the rules' terms.
+  claim if succeeds { wait_rules.has_no_new_waits(old db, db) }
+  claim if succeeds {
+    every id: Text {
+      serving.stays_sound(old db, db, course_id, id, old tx.now)
+        and serving.keeps_others_in(old db, db, id, user.id, old tx.now)
+        and not db.is_expected(user.id, course_id, id, old tx.now)
+    }
   }
 
-  prove every id: Text { serving.has_left_at_most(old db, db, id, user.id, tx.now) }
+  student = access.as_student(db, user, course_id)
+  withdraw(edit db, tx, student)
+  spec vacated = db
+  serving.serve(edit db, edit tx, course_id, student.course)
+  prove every id: Text {
+    serving.stays_sound(old db, db, course_id, id, tx.now)
+      and serving.has_left_at_most(old db, db, id, user.id, tx.now)
+      and not db.is_expected(user.id, course_id, id, tx.now)
+  } by {
+    refilling_is_sound(student, old db, vacated, db, id, tx.now)
+  }
+
   prove every id: Text { serving.keeps_others_in(old db, db, id, user.id, tx.now) } by {
     serving.leaving_keeps_others(old db, db, id, user.id, tx.now)
   }
@@ -89,9 +102,14 @@ export mutation leave(user: User, edit db: State, edit tx: Tx, course_id: Text) 
 
 export mutation remove(user: User, edit db: State, edit tx: Tx, course_id: Text, student_id: Text) {
   professor = access.as_professor(db, user, course_id)
-  withdraw(edit db, tx, professor.student(db, student_id))
+  student = professor.student(db, student_id)
+  withdraw(edit db, tx, student)
   inbox.tell(edit db, edit tx, professor.course, student_id, :removed)
+  spec vacated = db
   serving.serve(edit db, edit tx, course_id, professor.course)
+  prove every id: Text { serving.stays_sound(old db, db, course_id, id, tx.now) } by {
+    refilling_is_sound(student, old db, vacated, db, id, tx.now)
+  }
 }
 
 // Takes a student out of a course, and out of its upcoming slots and its waiting list.
@@ -99,6 +117,10 @@ fn withdraw(edit db: State, tx: Tx, student: Student) {
   claim every id: Text {
     not db.is_expected(student.id, student.course_id, id, tx.now)
   }
+
+  claim every id: Text { is_same_but_for(student, old db, db, id, tx.now) }
+  claim wait_rules.has_no_new_waits(old db, db)
+  claim db.waits.row((student.course_id, student.id)) is none
 
   cards = db.unfinished_slots(student.course_id, tx.now)
   for done, card in cards {
@@ -136,4 +158,30 @@ spec fn is_same_but_for(
     and booking.has(student.id)
     and identical(opened(now), booking.without(student.id))
     and (now is none or now?.owner == student.course_id)
+}
+
+// The student leaves a slot, or doesn't, and the waiting list is then served.
+proof fn refilling_is_sound(
+  student: Student,
+  before: State,
+  vacated: State,
+  after: State,
+  slot_id: Text,
+  time: Moment,
+) {
+  require time < time + 60m
+  require identical(before.slots, vacated.slots) and identical(before.slots, after.slots)
+  require is_same_but_for(student, before, vacated, slot_id, time)
+  require wait_rules.has_no_new_waits(before, vacated)
+  require serving.is_same_or_filled(vacated, after, student.course_id, slot_id, time)
+  require vacated.waits.row((student.course_id, student.id)) is none
+  require not vacated.is_expected(student.id, student.course_id, slot_id, time)
+  claim not after.is_expected(student.id, student.course_id, slot_id, time)
+  claim serving.stays_sound(before, after, student.course_id, slot_id, time)
+  claim serving.has_left_at_most(before, after, slot_id, student.id, time)
+
+  prove every guest in after.guests_in(slot_id) {
+    wait_rules.is_from_list(before, after, time, slot_id, guest)
+      or not wait_rules.is_from_list(vacated, after, time, slot_id, guest)
+  }
 }

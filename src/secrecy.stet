@@ -169,7 +169,8 @@ pub fn booking_keeps(
   prove identical(held, other_held)
 
   // It may also depend on whether the slot would take them.
-  newcomer = Booking { request, guests: [Guest { student_id: user.id, note }] }
+  listed = request.as_listed(db.courses.get(course_id)?.topics else []) else request
+  newcomer = Booking { request: listed, guests: [Guest { student_id: user.id, note }] }
   seats = db.slots.get(slot_id)?.seats else 1
   if opened(db.bookings.get(slot_id)) is some(one)
       and opened(other_db.bookings.get(slot_id)) is some(other) {

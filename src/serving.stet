@@ -14,7 +14,7 @@ import ./inbox
 import ./merging { has_another_visit_during }
 import ./notice { Notice }
 import ./state { Course, State, Wait, database }
-import ./wait_rules { has_no_new_waits, is_from_list, is_refilled }
+import ./wait_rules { has_no_new_waits, is_from_list, is_all_from_list }
 
 // Every change that can make room ends with this, so nobody else is ever offered that room first.
 // Its caller mustn't learn who is waiting, or of their other courses, so it returns nothing and
@@ -71,7 +71,7 @@ fn seat_waits(edit db: State, reader: Reader, now: Moment) -> List<(Text, SlotCa
 
     invariant every i in 0..done {
       not db.waits_in(reader.owner, queue[i].0).has(queue[i].1)
-        or has_visit_for(db, slots, queue[i].0, queue[i].1.request)
+        or is_passed_over(db, reader.owner, queue[i].0, queue[i].1.request, now)
         or every slot in slots { not suits(db, slot, queue[i].1.day, queue[i].1.request, now) }
     }
 
@@ -82,10 +82,21 @@ fn seat_waits(edit db: State, reader: Reader, now: Moment) -> List<(Text, SlotCa
       continue
     }
 
-    if has_visit_for(db, slots, student_id, wait.request) { continue }
+    if has_visit_for(db, slots, student_id, wait.request) {
+      prove is_passed_over(db, reader.owner, student_id, wait.request, now)
+      continue
+    }
+
     seat(edit db, reader, student_id, wait, offer.slot, now)
+    prove db.booking_in(offer.slot.id) is some(saved) and wait.request.asks_the_same(saved.request)
+    prove is_from_list(old db, db, now, offer.slot.id, Guest { student_id, note: wait.note })
+    prove is_same_or_filled(old db, db, reader.owner, offer.slot.id, now)
     seated.push((student_id, offer.slot))
     openings = openings_in(db, slots, now)
+  }
+
+  prove every id: Text {
+    every wait in db.waits_in(reader.owner, id) { wait.ends <= now or queue.has((id, wait)) }
   }
 
   seated
@@ -131,6 +142,15 @@ fn openings_in(db: State, slots: [SlotCard], now: Moment) -> List<Opening> {
 }
 
 fn seat(edit db: State, reader: Reader, student_id: Str, wait: Wait, slot: SlotCard, now: Moment) {
+  claim db.booking_in(slot.id) is some(saved)
+    and saved.guests == (old db).guests_in(slot.id) + [Guest { student_id, note: wait.note }]
+    and wait.request.asks_the_same(saved.request)
+    and saved.guests.size <= slot.seats
+    and ((old db).booking_in(slot.id) is none
+      or (saved.request is :shared(_) and (old db).booking_in(slot.id)?.request == saved.request))
+  claim db.bookings.row(slot.id)?.owner == reader.owner
+  claim db.bookings.differs_only_at(old db.bookings, slot.id)
+  claim has_no_new_waits(old db, db)
   claim not db.waits_in(reader.owner, student_id).has(wait)
   claim every id: Text {
     every other in db.waits_in(reader.owner, id) { (old db).waits_in(reader.owner, id).has(other) }

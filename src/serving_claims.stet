@@ -4,7 +4,7 @@ part of serving
 // The slot is empty, or has a group on this topic with a chair to spare.
 spec fn has_room(db: State, slot: SlotCard, request: Request) -> Bool {
   group = db.booking_in(slot.id) else return true
-  request is :shared(_) and group.request.matches(request) and group.guests.size < slot.seats
+  request is :shared(_) and group.request.asks_the_same(request) and group.guests.size < slot.seats
 }
 
 spec fn suits(db: State, slot: SlotCard, day: Date, request: Request, now: Moment) -> Bool {
@@ -17,18 +17,28 @@ spec fn is_there_for(db: State, slot_id: Str, student_id: Str, request: Request)
     and request.is_same_question(booking.request)
 }
 
+// The student has a visit for this question that hasn't ended.
+spec fn is_passed_over(
+  db: State,
+  course_id: Str,
+  student_id: Str,
+  request: Request,
+  now: Moment,
+) -> Bool {
+  any slot: SlotCard {
+    state.is_unfinished(db.slots, course_id, slot, now)
+      and is_there_for(db, slot.id, student_id, request)
+  }
+}
+
 pub spec fn leaves_none_suited(db: State, course_id: Str, now: Moment) -> Bool {
   every student_id: Text {
     every wait in db.waits_in(course_id, student_id) {
-      (any slot: SlotCard {
-        state.is_unfinished(db.slots, course_id, slot, now)
-          and is_there_for(db, slot.id, student_id, wait.request)
-      })
-        or every slot: SlotCard {
-          if now < wait.ends and state.is_unfinished(db.slots, course_id, slot, now) {
-            not suits(db, slot, wait.day, wait.request, now)
-          }
+      is_passed_over(db, course_id, student_id, wait.request, now) or every slot: SlotCard {
+        if now < wait.ends and state.is_unfinished(db.slots, course_id, slot, now) {
+          not suits(db, slot, wait.day, wait.request, now)
         }
+      }
     }
   }
 }
@@ -87,7 +97,7 @@ pub spec fn stays_sound(
       and (now is none or now?.owner == course_id)
       and has_room_to_grow(after, slot_id, was, now)
       and ((stays_closed(was, now) and keeps_topic(was, now))
-        or is_refilled(before, time, slot_id, now)))
+        or is_all_from_list(before, time, slot_id, now)))
 }
 
 // Nobody but this student has left the slot, and any newcomer is from the waiting list.
@@ -114,14 +124,8 @@ pub spec fn keeps_others_in(
   time: Moment,
 ) -> Bool {
   slot = before.slots.row(slot_id) else return true
-  keeps_others(
-    before,
-    time,
-    slot,
-    student_id,
-    before.bookings.row(slot_id),
-    after.bookings.row(slot_id),
-  )
+  (was, now) = (before.bookings.row(slot_id), after.bookings.row(slot_id))
+  if keeps_others(before, time, slot, student_id, was, now) returns are_kept { are_kept }
 }
 
 pub proof fn leaving_keeps_others(

@@ -207,7 +207,8 @@ pub State is saved_state.Stored {
   // since the prover doesn't follow one that's in a helper through a mutation's loops.
   fn rules(before: State, after: State, edit tx: saved_state.Tx) {
     // A new table won't compile until it's listed here, as a reminder to give it a rule.
-    State { names, courses, slots, bookings, messages, enrollments, paused, waits, inviters } = after
+    State { names, courses, slots, bookings, messages, enrollments, paused, waits, inviters } =
+      after
 
     own_name = tx.role >= Role.admin.rank()
       or names.all_changes(before.names, (id, _, _) => id == tx.user_id)

@@ -6,16 +6,11 @@ spec fn may_choose(screen: Board, slot_id: Str, seat: Seat, is_welcome: Bool) ->
   match (seat.request, is_welcome) {
     (:private, true) => false
     (:alone(topic), true) => (every visit in screen.visits {
-      visit.slot.id == slot_id or not visit.request.is_about(topic)
-    }) and every wait in screen.waits { not wait.request.is_about(topic) }
+      visit.slot.id == slot_id or not visit.request.is_for(topic)
+    }) and every wait in screen.waits { not wait.request.is_for(topic) }
     (:shared(_), false) => seat.companion_ids.is_empty()
     else => true
   }
-}
-
-// The request is on this topic, however it's spelled, or else it's private and there's no topic.
-spec fn is_for(request: Request, topic: Topic?) -> Bool {
-  if topic is some(words) { request.is_about(words) } else { request is :private }
 }
 
 // The student may edit in this course. Either the slot is a group that keeps its topic and everyone
@@ -36,11 +31,19 @@ spec fn is_sound_edit(
     and now?.owner == course_id
     and has_room_to_grow(after, slot_id, was, now)
     and if before.guests_in(slot_id).size == 1 {
-      is_lone_edit(student_id, was, now)
-        and wait_rules.is_filled_behind(guests_in(now)[..1], before, time, slot, now)
+      (if is_lone_edit(student_id, was, now) returns is_lone { is_lone })
+        and (if wait_rules.is_filled_behind(
+          guests_in(now)[..1],
+          before,
+          time,
+          slot,
+          now,
+        ) returns is_filled {
+          is_filled
+        })
     } else {
       stays_closed(was, now)
         and keeps_topic(was, now)
-        and keeps_others(before, time, slot, student_id, was, now)
+        and serving.keeps_others_in(before, after, slot_id, student_id, time)
     }
 }

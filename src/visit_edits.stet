@@ -8,9 +8,7 @@ import ../share/requests { Note, Request, Topic, is_same_topic, topic_key }
 import ./access
 import ./board { Board }
 import ./booking { Guest, Seat }
-import ./booking_rules {
-  guests_in, has_room_to_grow, is_lone_edit, keeps_others, keeps_topic, stays_closed,
-}
+import ./booking_rules { guests_in, has_room_to_grow, is_lone_edit, keeps_topic, stays_closed }
 import ./serving
 import ./state { State }
 import ./visits { not_booked }
@@ -34,7 +32,7 @@ export mutation save(
       == (not (old db).is_paused(course_id)
         and (old db).is_upcoming(course_id, slot_id, old tx.now)
         and (old db).booking_in(slot_id)?.seen_by(user.id) is some(:own(held))
-        and is_for(held.request, topic)
+        and held.request.is_for(topic)
         and change.over(details_of(held)) returns typed
         and may_choose(screen, slot_id, held, typed.welcomes_company))
   } else {
@@ -53,7 +51,7 @@ export mutation save(
   claim if succeeds {
     db.booking_in(slot_id) is some(saved)
       and (saved.request is :shared(_)) == result.welcomes_company
-      and is_for(saved.request, topic)
+      and saved.request.is_for(topic)
   }
 
   // Everyone keeps their position, no other note changes, and any newcomer is from the list.
@@ -112,6 +110,10 @@ export mutation save(
   db.set_booking(course_id, slot_id, booking.edited_by(user.id, request, details.note))
   if request != booking.request { serving.serve(edit db, edit tx, course_id, student.course) }
   prove every id: Text {
+    id == slot_id or serving.is_same_or_filled(old db, db, course_id, id, tx.now)
+  }
+
+  prove every id: Text {
     id == slot_id or serving.has_left_at_most(old db, db, id, user.id, tx.now)
   }
 
@@ -136,7 +138,7 @@ fn choose_company(shown: Board, slot_id: Str, seat: Seat, is_welcome: Bool) -> R
   claim if succeeds {
     match (seat.request, is_welcome) {
       (:shared(topic), false) => result == :alone(topic)
-      (:alone(topic), true) => result is :shared(_) and is_for(result, topic)
+      (:alone(topic), true) => result is :shared(_) and result.is_for(topic)
       else => result == seat.request
     }
   }

@@ -2,7 +2,7 @@
 import calls { Seen }
 import server/backend { Tx, User }
 import ../share/offers { paused_reason, removed_topic_reason }
-import ../share/requests { Note, Request, is_same_topic }
+import ../share/requests { Note, Request }
 import ../share/timetable { SlotCard, Span }
 import ./access
 import ./board { Visit }
@@ -31,7 +31,7 @@ export mutation book(
   // The student is added with their note, nobody who was there is lost, and no other slot changes.
   claim if succeeds {
     db.booking_in(slot_id) is some(saved)
-      and saved.request.matches(request)
+      and saved.request.asks_the_same(request)
       and saved.guests == (old db).guests_in(slot_id) + [Guest { student_id: user.id, note }]
       and db.bookings.differs_only_at(old db.bookings, slot_id)
   }
@@ -104,16 +104,10 @@ spec fn may_book(
   request: Request,
 ) -> Bool {
   (some(course), some(slot)) = (db.courses.row(course_id), db.slots.row(slot_id)) else return false
-  is_current = if request is :shared(topic) | :alone(topic) {
-    any listed in course.topics { is_same_topic(listed, topic) }
-  } else {
-    true
-  }
-
   is_welcome = match db.booking_in(slot_id) {
     none => true
     some(group) => request is :shared(_)
-      and group.request.matches(request)
+      and group.request.asks_the_same(request)
       and group.guests.size < slot.seats
       and not group.has(user.id)
   }
@@ -122,7 +116,7 @@ spec fn may_book(
   db.is_enrolled(user.id, course_id)
     and not db.is_paused(course_id)
     and db.is_upcoming(course_id, slot_id, now)
-    and is_current
+    and request.is_current(course.topics)
     and is_welcome
     and is_within_limits(held, awaited, course_id, slot.span, request)
 }

@@ -3,7 +3,7 @@
 import time { Date }
 import server/private_rows { Private }
 import server/saved_state { Tx }
-import ../share/requests { Request }
+import ../share/requests { Note, Request }
 import ../share/timetable { SlotCard }
 import ./booking { Booking, Guest }
 import ./booking_rules { guests_in, is_told, keeps_visit, opened }
@@ -31,27 +31,54 @@ pub fn new_waits(before: State, after: State, course_id: Str, student_id: Str) -
 
 // The guest was waiting for this slot's day and question, with this note, and has an hour's notice.
 pub fn had_asked(before: State, time: Moment, slot: Slot, request: Request, guest: Guest) -> Bool {
+  claim result == was_waiting(before, time, slot, request, guest)
+
   slot.span.starts >= time + 60m
     and saved_waits(before.waits.get((slot.course_id, guest.student_id)))
       .any(wait => asks_for(wait, slot, request, guest))
+}
+
+spec fn was_waiting(
+  before: State,
+  time: Moment,
+  slot: Slot,
+  request: Request,
+  guest: Guest,
+) -> Bool {
+  waits = before.waits.row((slot.course_id, guest.student_id))
+  slot.span.starts >= time + 60m and has_wait_for(waits, slot.span.day, request, guest.note)
+}
+
+spec fn has_wait_for(waits: Row?, day: Date, request: Request, note: Note) -> Bool {
+  opaque
+
+  any wait in saved_waits(waits) {
+    wait.day == day and wait.note == note and wait.request.asks_the_same(request)
+  }
 }
 
 fn asks_for(wait: Wait, slot: Slot, request: Request, guest: Guest) -> Bool {
   wait.day == slot.span.day and wait.note == guest.note and wait.request.matches(request)
 }
 
-pub fn is_from_list(before: State, after: State, time: Moment, slot_id: Str, guest: Guest) -> Bool {
-  slot = after.slots.get(slot_id) else return false
-  booking = opened(after.bookings.get(slot_id)) else return false
-  had_asked(before, time, slot, booking.request, guest)
+pub spec fn is_from_list(
+  before: State,
+  after: State,
+  time: Moment,
+  slot_id: Str,
+  guest: Guest,
+) -> Bool {
+  (some(slot), some(booking)) =
+    (after.slots.row(slot_id), after.booking_in(slot_id)) else return false
+  was_waiting(before, time, slot, booking.request, guest)
 }
 
 // The wait that this change has turned into the guest's seat. Having asked isn't enough to tell,
 // since a student whose wait is passed over may be in just such a slot already.
 fn served_wait(before: State, after: State, time: Moment, slot_id: Str, guest: Guest) -> Wait? {
-  if not is_from_list(before, after, time, slot_id, guest) { return none }
-
   (slot, booking) = (try after.slots.get(slot_id), try opened(after.bookings.get(slot_id)))
+  if not had_asked(before, time, slot, booking.request, guest) { return none }
+
   left = current_waits(after, slot.course_id, guest.student_id, time)
   current_waits(before, slot.course_id, guest.student_id, time)
     .first_where(wait => asks_for(wait, slot, booking.request, guest) and not left.has(wait))
@@ -74,7 +101,7 @@ pub fn is_filled_behind(
     some(booking) => stayers.size <= booking.guests.size
       and booking.guests[..stayers.size] == stayers
       and every i in stayers.size..booking.guests.size {
-        had_asked(before, time, slot, booking.request, booking.guests[i])
+        was_waiting(before, time, slot, booking.request, booking.guests[i])
       }
   }
 
@@ -89,8 +116,20 @@ pub fn is_filled_behind(
 // Everyone in the slot came from the list, so whatever it held before has ended. They may include a
 // student who has just left it, and was waiting with another question.
 pub fn is_refilled(before: State, time: Moment, slot_id: Str, now: booking_rules.Row?) -> Bool {
+  claim result == is_all_from_list(before, time, slot_id, now)
+
   (some(slot), some(booking)) = (before.slots.get(slot_id), opened(now)) else return false
   booking.guests.all(guest => had_asked(before, time, slot, booking.request, guest))
+}
+
+pub spec fn is_all_from_list(
+  before: State,
+  time: Moment,
+  slot_id: Str,
+  now: booking_rules.Row?,
+) -> Bool {
+  (some(slot), some(booking)) = (before.slots.row(slot_id), opened(now)) else return false
+  every guest in booking.guests { was_waiting(before, time, slot, booking.request, guest) }
 }
 
 // An edit counts as a new wait, so nobody else can change what a student asked for.

@@ -3,7 +3,7 @@ import calls
 import time { Date }
 import server/backend { Tx, User }
 import ../share/offers { first_in_reach, paused_reason, removed_topic_reason }
-import ../share/requests { Note, Request, is_same_topic }
+import ../share/requests { Note, Request }
 import ./access
 import ./board { Board }
 import ./state { State, Wait }
@@ -28,7 +28,7 @@ export mutation start(
     saved = db.waits_in(course_id, user.id)
     saved.last() is some(newest)
       and (newest.day, newest.note) == (day, note)
-      and newest.request.matches(request)
+      and newest.request.asks_the_same(request)
       and saved == current(user, old db, old tx.now, course_id) + [newest]
       and db.waits.differs_only_at(old db.waits, (course_id, user.id))
   }
@@ -70,13 +70,7 @@ spec fn may_wait(
   request: Request,
 ) -> Bool {
   waits = current(user, db, now, course_id)
-  is_current = if request is :shared(topic) | :alone(topic) {
-    db.courses.row(course_id) is some(course)
-      and any listed in course.topics { is_same_topic(listed, topic) }
-  } else {
-    true
-  }
-
+  course = db.courses.row(course_id) else return false
   is_within_limits = screen.visits.size + waits.size < 3
     and (every visit in screen.visits { not request.is_same_question(visit.request) })
     and (every wait in waits { not request.is_same_question(wait.request) })
@@ -85,7 +79,7 @@ spec fn may_wait(
   }
 
   not db.is_paused(course_id)
-    and is_current
+    and request.is_current(course.topics)
     and is_within_limits
     and screen.days_in_reach.has(day)
     and not has_free_time
@@ -104,10 +98,10 @@ export mutation stop(
   claim succeeds
     == (old db.courses.row(course_id) is not none
       and (old db).is_enrolled(user.id, course_id)
-      and any wait in held { wait.day == day and wait.request.matches(request) })
+      and any wait in held { wait.day == day and wait.request.asks_the_same(request) })
   claim if succeeds {
     db.waits_in(course_id, user.id)
-        == held.filter(wait => wait.day != day or not wait.request.matches(request))
+        == held.filter(wait => wait.day != day or not wait.request.asks_the_same(request))
       and db.waits.differs_only_at(old db.waits, (course_id, user.id))
   }
 

@@ -30,7 +30,11 @@ pub view MoveGroup(course_id: Str, line: Line, targets: [Line], has_waits: Bool)
             "A move to an earlier time needs an hour's notice."
           </p>
         } else {
-          <p>"{names(line)} will be told, and " <time>{clock(line.slot.span)}</time> " will be free to book."</p>
+          <p>
+            "{names(line)} will be told, and "
+            <time>{clock(line.slot.span)}</time>
+            " will be free to book."
+          </p>
           if has_waits {
             <p>"If it's at least an hour away, the waiting list has it first."</p>
           }
