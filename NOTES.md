@@ -34,7 +34,7 @@ None.
 - A student edits only their own visit, before it starts and while its course isn't paused. It keeps its time, its place, its question and its position in its group, and nobody else's seat or note changes.
 - The note and the choice of company are saved together, and a refused edit changes nothing.
 - From then on the visit is treated as if it had been booked that way. So turning company on makes room, which the waiting list has first.
-- Only a student who is alone in their slot can turn company off. Once someone has joined, trying to refuses the whole edit. A private visit never takes company.
+- Only a student who is alone in their slot can turn company off. Once someone has joined, turning it off refuses the whole edit. A private visit never takes company.
 - A student gets no message or email for their own edit.
 
 ### The waiting list

@@ -1,5 +1,7 @@
 # Reviews
 
+The seven bugs below have since been fixed, and so has the admin who came back by an earlier invitation.
+
 ## 2027-01-08, after "Let a student edit their visit"
 
 There are three bugs, none of which loses or leaks data. Each needs a topic that's removed and added again in other capitals, which is how a professor would correct one, since a topic can't be reworded.

@@ -281,7 +281,7 @@ pub fn list_is_served(before: State, after: State, tx: Tx, course_id: Str) -> Bo
   left.all(((student_id, wait)) => {
     // The first in a slot found it empty, which suits any wait. Those after them joined its topic.
     wanted = shared_question(wait.request)
-    is_passed_over = slots.any(slot => {
+    has_lost_out = slots.any(slot => {
       wait.day == slot.day
         and (slot.is_empty
           or wait.turn < slot.first_turn
@@ -290,7 +290,7 @@ pub fn list_is_served(before: State, after: State, tx: Tx, course_id: Str) -> Bo
             and wanted == slot.shared_question))
     })
 
-    not is_passed_over
+    not has_lost_out
       or limit_rules.load_of(after, student_id, course_id, wait.request, tx.now).visits_for_it > 0
   })
 }
