@@ -107,7 +107,10 @@ export mutation remove(user: User, edit db: State, edit tx: Tx, course_id: Text,
   inbox.tell(edit db, edit tx, professor.course, student_id, :removed)
   spec vacated = db
   serving.serve(edit db, edit tx, course_id, professor.course)
-  prove every id: Text { serving.stays_sound(old db, db, course_id, id, tx.now) } by {
+  prove every id: Text {
+    serving.stays_sound(old db, db, course_id, id, tx.now)
+      and not db.is_expected(student_id, course_id, id, tx.now)
+  } by {
     refilling_is_sound(student, old db, vacated, db, id, tx.now)
   }
 }

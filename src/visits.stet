@@ -163,6 +163,8 @@ fn check_other_visits(
 
   in_course = held.filter(visit => visit.course.id == course_id).map(visit => visit.request)
   awaited = waits.map(wait => wait.request)
+  prove in_course.size == held.count(visit => visit.course.id == course_id)
+  prove awaited.count(other => not request.is_same_question(other)) == others.size
   if request.limit_reached(in_course, awaited) is some(reason) { fail calls.invalid(reason) }
 }
 
