@@ -2,13 +2,9 @@
 
 An office hours sheet where students with the same question share a slot. A professor posts slots and topics, and gives the class a code. A student picks a topic, and is offered the groups that are already on it before the empty slots, or books a private visit. Until a visit starts, they can edit its note, and whether company is welcome. If a day has no room for them, they can wait for it, and a seat that comes free at least an hour ahead goes to the oldest wait that it suits. The professor sees each day as topics and names, with its waiting list, and can move one group into another. A course is paused while its professor is disabled or may not teach. Students who get a seat from the list, or whose visit is moved, canceled or put on hold, are told in the app and by email.
 
-Topics that differ only in capitals or in white space are one topic, and a new one is listed with single spaces. Other look-alikes stay distinct, such as a hyphen and a dash, a Latin and a Cyrillic "a", or a topic with a zero-width character in it.
-
-A wait is passed over, and keeps its place, while its student has a visit for the same question that hasn't ended. That can happen if the server's clock is set back, or if an earlier release took two spellings for two topics. Once that visit is over, the wait is served by the next change that makes room in its course, or by a restart. Until then anyone can book a free seat, including its student.
-
     ADMIN_EMAIL=you@example.com ADMIN_PASSWORD=a-long-password stet run --watch
 
-Open http://127.0.0.1:8081, sign in as that admin, and create a course, or invite professors under People. Students make their own accounts, and `stet run` prints the mail that it would send. The server also starts with no settings, but nobody can teach until there's an admin, and a built server needs the mail settings below before anyone can join. Any admin can demote or disable another, which withdraws the invitations that they sent last and nobody has accepted. Accepted accounts stay. So do invitations from a release that didn't record who sent them, so after upgrading, withdraw those under People or send them again. `--watch` and the tests need Node 22.15 or later, and the tests need Chromium.
+Open http://127.0.0.1:8081, sign in as that admin, and create a course, or invite professors under People. Students make their own accounts, and `stet run` prints the mail that it would send. The server also starts with no settings, but nobody can teach until there's an admin, and a built server needs the mail settings below before anyone can join. `--watch` and the tests need Node 22.15 or later, and the tests need Chromium.
 
 ## What's proved and what's tested
 
@@ -74,7 +70,14 @@ The rest of secrecy is only tested, by playing a scene with two different secret
 
 **Only tested:** the screens, their fit on a phone and the marks on visits, what the sheet lists and counts and the merges that it suggests, which of the slots that suit a wait it gets, that a new wait goes last, that no wait makes someone else's change fail, that a start opens an earlier release's data and serves the waits that are left, that a wait ends at midnight or when its day's slots are canceled, the list of a student's own waits, a visit's note and companions, the wording of messages, email and its order, times and time zones, accounts, SCHOOL_DOMAINS, and the limits on topics, posted hours and an account's changes in a day. The tests include races, stale screens, lost replies and crashes. They also compare the server with a plain model (src/plain_model.tests) over two random days in two courses, in which time passes, the clock is set back, slots and topics change, students come, go, edit and wait, accounts are disabled, and professors are given other roles.
 
-Whoever runs the server can read its data files, including private visits.
+## Limits
+- Topics that differ only in capitals or in white space are one topic. Other look-alikes stay distinct, such as a hyphen and a dash, a Latin and a Cyrillic "a", or a topic with a zero-width character in it.
+- Hours can't end at midnight. The latest that they can end is 11:59 PM.
+- After a student's edit, a move or a cancellation from an older sheet is refused with "Someone has booked or left since you looked.", though nobody did. It succeeds from a fresh sheet.
+- A time in a toast or a confirmation may wrap between "2:00" and "PM".
+- A domain in SCHOOL_DOMAINS that's written with "@" admits nobody.
+- Setting the server's clock back can revive a visit that had ended. If its student has since begun to wait for the same question, that wait is passed over, and keeps its place. Once the visit is over, the wait is served by the next change that makes room in its course, or by a restart. Until then anyone can book a free seat, including its student.
+- Whoever runs the server can read its data files, including private visits.
 
 ## Reading the code
 
@@ -95,3 +98,18 @@ For a hosting service, run `stet release --verify --target x86_64-linux-gnu` and
 - ADMIN_EMAIL and ADMIN_PASSWORD add an admin. Use an address that's yours, since its mail can reset the password. If no admin can sign in, a new address adds another.
 - SCHOOL_DOMAINS is optional, and we recommend it, since otherwise a stranger can make any number of accounts, and each has its own limits. List the school's domains with commas, as in `school.example, grad.school.example`. People can then make their own account only with an address that's at exactly one of those, in any capitals, and has no "+". Invitations and existing accounts aren't affected. It can't tell when one person has two school addresses.
 - SMTP is the mail relay's HOST:PORT, and SMTP_LOGIN is user:password@HOST if it needs a login. MAIL_FROM is the sender's address, and SITE_URL is where a mail's links lead.
+
+### Shutting out an admin
+Any admin can demote or disable another under People. That withdraws the invitations that they sent last and nobody has accepted. It doesn't undo the roles that they gave, so look through People for those. An account that has accepted stays, and so does someone else's invitation whose role they changed.
+
+### Upgrading
+A new release opens the data that an earlier one saved. When it first starts, it does these things by itself:
+- It pauses the courses of any professor who was disabled or demoted earlier, and tells their students.
+- It ends the waits of any student who was disabled earlier.
+- It serves any wait that was kept from its group because their topic was spelled in two ways. If a student was left with a visit and a wait for one topic, that wait is passed over, as it is when the clock is set back.
+
+If a course listed one topic in two spellings, only the first shows, and moving or removing it covers both.
+
+Two jobs are left to people:
+- An invitation from a release that didn't record its sender stays when that sender is shut out. Withdraw those under People, or send them again.
+- An older course's code of 8 characters still works, but a stranger could guess it. Its professor should replace it under Students.
