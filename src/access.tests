@@ -4,20 +4,20 @@ import server/scenarios { TestClient, anonymous }
 import server/two_worlds
 import ../share/requests { Note, Request }
 import ../share/timetable { Hours }
-import ./account { joined, signed_in }
+import ./account
 import ./board
-import ./inbox
-import ./full_day { FullDay }
-import ./main { play }
-import ./merging { Pair, TwoCourses, moving }
-import ./people { id_of, invited }
-import ./classroom { Classroom, afternoon, at, march, open_for_booking }
 import ./courses
-import ./topics
+import ./helpers/classroom { Classroom, afternoon, at, march, moving, open_for_booking }
+import ./helpers/days { FullDay, TwoCourses, join_physics }
+import ./helpers/users { id_of, invited, joined, signed_in }
+import ./inbox
+import ./main { play }
+import ./merging { Pair }
+import ./people
 import ./roster
-import ./serving { join_physics }
 import ./sheet { Line }
 import ./slot_changes { Setup }
+import ./topics
 import ./visit_edits { Details }
 import ./waiting
 

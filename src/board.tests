@@ -3,19 +3,14 @@ import test_tabs { BrowserTab, css }
 import server/scenarios { becomes_true, wait }
 import ../share/timetable { Hours }
 import ./account
-import ./classroom { afternoon, march, open_for_booking }
+import ./helpers/classroom { afternoon, march, open_for_booking }
+import ./helpers/screens { offered, pick }
 import ./main { play }
 import ./roster
 import ./slot_changes
 import ./topics
 
 with scenarios, test_tabs
-
-pub fn pick(tab: BrowserTab, question: Str) { tab.click(css(".question", showing: question)) }
-
-pub fn offered(tab: BrowserTab) -> List<Text> {
-  tab.texts(css(".group strong, .group .seats, .day button"))
-}
 
 test "groups on the topic are offered before earlier empty slots, unless company isn't welcome" {
   play(() => {

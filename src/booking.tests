@@ -1,6 +1,4 @@
-pub fn booking_of(request: Request, student_ids: [Str]) -> Booking {
-  Booking { request, guests: student_ids.map(id => Guest { student_id: id, note: "" }) }
-}
+import ./helpers/states { booking_of }
 
 test "two groups merge if they just fit, and not with one seat fewer" {
   first = booking_of(:shared("Rings"), ["ann", "bo"])

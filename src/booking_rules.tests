@@ -1,13 +1,8 @@
 // These break each rule about bookings on purpose, as rules.tests does the others.
 import ../share/requests { Request }
 import ../share/timetable { Place }
-import ./booking { booking_of }
-import ./classroom { at, march }
-import ./rules { broken_rule, course_of, sample_state, slot_at }
-
-pub fn force(edit db: State, slot_id: Str, request: Request, student_ids: [Str]) {
-  db.bookings.put(slot_id, Private("algebra", booking_of(request, student_ids)))
-}
+import ./helpers/classroom { at, march }
+import ./helpers/states { booking_of, broken_rule, course_of, force, sample_state, slot_at, tell }
 
 // Ann and Bo share 14:00, Cy has the same topic at 14:15, and Di has a private visit at 14:30.
 fn verdict(user_id: Str, time: Str = "09:00", make_edit: fn(edit State)) -> Text {
@@ -110,17 +105,6 @@ test "once a slot has started, who is in it can't change" {
   expect verdict("di", time: "14:29:59", db => db.bookings.remove("14:30")) == "allowed"
   expect verdict(each("di", "noether"), time: "14:30", db => db.bookings.remove("14:30"))
     == "once a slot has started, who is in it can't change"
-}
-
-pub fn tell(
-  edit db: State,
-  student_id: Str,
-  notice: Notice,
-  course: Str = "Algebra",
-  time: Str = "09:00",
-) {
-  message = Message { course, text: notice.text(), sent: march(1).at(at(time)) }
-  db.messages.put((student_id, "1"), Private(student_id, message))
 }
 
 fn canceled(time: Str) -> Notice { :canceled(slot_at(time).span) }

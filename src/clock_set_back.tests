@@ -2,19 +2,18 @@
 import calls { Edit, Seen }
 import server/scenarios { move_clock }
 import ../share/timetable { Hours }
-import ./account { signed_in }
 import ./board
-import ./classroom { Classroom, afternoon, at, updates }
 import ./courses
-import ./full_day { awaited, wait_until }
+import ./helpers/classroom {
+  Classroom, afternoon, at, awaited, moving, seated_at, updates, wait_until,
+}
+import ./helpers/days { BookedDay }
+import ./helpers/users { id_of, signed_in }
 import ./main { play }
-import ./merging { moving }
-import ./people { id_of }
+import ./people
 import ./roster
-import ./serving { seated_at }
 import ./slot_changes
 import ./topics
-import ./visit_edits { BookedDay }
 
 with scenarios
 

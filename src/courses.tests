@@ -1,9 +1,9 @@
 import test_tabs { css }
 import server/scenarios { anonymous, wait }
-import ./account { joined, signed_in }
-import ./classroom { open_for_booking }
+import ./helpers/classroom { open_for_booking }
+import ./helpers/users { invited, joined, signed_in }
 import ./main { play }
-import ./people { invited }
+import ./people
 
 with scenarios
 

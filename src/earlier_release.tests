@@ -9,16 +9,13 @@
 import test_tabs { css }
 import server/scenarios { kill, start }
 import ../share/timetable { Hours }
-import ./account { signed_in }
-import ./classroom { Classroom, afternoon, at, updates }
 import ./courses
-import ./full_day { awaited }
+import ./helpers/classroom { Classroom, afternoon, at, awaited, moving, seated_at, updates }
+import ./helpers/days { BookedDay }
+import ./helpers/users { id_of, signed_in }
 import ./main { scene_settings }
-import ./merging { moving }
-import ./people { id_of }
-import ./serving { seated_at }
+import ./people
 import ./topics
-import ./visit_edits { BookedDay }
 
 with scenarios
 

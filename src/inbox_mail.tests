@@ -1,6 +1,6 @@
 import calls { Seen }
 import server/scenarios { becomes_true, checkpoint, kill, last_as_reply, set_peer, start, wait }
-import ./classroom { open_for_booking, updates }
+import ./helpers/classroom { open_for_booking, updates }
 import ./main { play }
 import ./slot_changes
 

@@ -1,9 +1,9 @@
 // Admins invite people and change each other's accounts at random, and a plain model says whose
 // links should still work.
 import server/scenarios
-import ./account { signed_in }
+import ./helpers/users { accepts, id_of, invited, send_invitation, signed_in }
 import ./main { play }
-import ./people { accepts, id_of, invited, send_invitation }
+import ./people
 import ./roles { Role }
 
 type Sender = bea | cal

@@ -1,7 +1,6 @@
 // These seat Ann without going through `visits.book`, as a later mutation might.
-import ./booking { booking_of }
-import ./classroom { at, march }
-import ./rules { broken_rule, course_of, sample_state, slot_at }
+import ./helpers/classroom { at, march }
+import ./helpers/states { booking_of, broken_rule, course_of, sample_state, slot_at }
 
 const rule = "a student stays within their limits, however they get a seat"
 

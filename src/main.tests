@@ -1,6 +1,8 @@
 // Scenes run the real main on a simulated network, disk and clock.
+import server/members
+import server/rules
 import server/scenarios
-import ./account { joined }  // so that stet eval has it
+import ./helpers/users { joined }  // so that stet eval has it
 
 // Starts the server and runs a scene.
 pub fn play(scene: fn()) { scenarios.run(main, settings: scene_settings(), scene) }
@@ -13,4 +15,27 @@ pub fn scene_settings() -> List<Text> {
     "MAIL_FROM=app@example.com",
     "SITE_URL=https://app.example",
   ]
+}
+
+// Changes an account as the last release did, which knew nothing of pauses.
+fn earlier_release() {
+  with saved_state.Store = database.open(state.store_options) {
+    (disabled, demoted) = (Env.get("DISABLED"), Env.get("DEMOTED"))
+    database.change(rules.no_caller(), (_, tx) => {
+      if disabled is some(id) {
+        members.disable(edit tx, id, members.allowed_by_app(), database)
+      }
+
+      if demoted is some(id) {
+        members.set_role(edit tx, id, 0, members.allowed_by_app(), database)
+      }
+    })
+
+    database.close()
+  }
+}
+
+pub fn main_after_earlier_release() -> u8 {
+  earlier_release() catch _ { return 1 }
+  main()
 }

@@ -3,22 +3,15 @@ import tasks
 import test_tabs { css }
 import server/scenarios { TestClient, checkpoint, wait }
 import ../share/timetable { Hours }
-import ./classroom {
-  Classroom, afternoon, at, emails, march, marked_visits, open_for_booking, updates,
+import ./helpers/classroom {
+  Classroom, afternoon, at, emails, march, moving, open_for_booking, updates, wait_until,
 }
-import ./courses
-import ./full_day { wait_until }
+import ./helpers/days { TwoCourses }
+import ./helpers/screens { marked_visits }
 import ./main { play }
 import ./roster
 
 with scenarios
-
-pub fn moving(course: Classroom, from: Str, into: Str) -> ExportCall<()> {
-  Server.merging.merge(course.id, Seen.of(Pair {
-    from: course.line(from),
-    into: course.line(into),
-  }))
-}
 
 test "a professor moves a group, which keeps its notes, is told, and frees its slot"
     with test_tabs {
@@ -227,24 +220,6 @@ test "an open sheet stops offering an earlier time an hour before it, and says w
 }
 
 const moved_later = "Your visit on Monday, March 1 at 2:00 PM has moved to 2:15 PM (Room 4), to join classmates with the same question."
-
-// Ann and Cy have rings at 2:00, and Bo at 2:15. Ann and Cy also take physics, whose slots last 15
-// minutes.
-pub data TwoCourses { algebra: Classroom, physics: Classroom, ann: TestClient, cy: TestClient }
-
-pub fn TwoCourses.new(physics_from: Str) -> TwoCourses {
-  (algebra, physics) = (open_for_booking(), Classroom("Meitner"))
-  _ = physics.professor.send(Server.courses.rename(physics.id, Edit.of("Algebra", "Physics")))
-  _ = physics.post(Hours { ..afternoon(), from: at(physics_from) })
-  algebra.student("Bo").send(algebra.booking("14:15", :shared("Rings")))
-  (ann, cy) = (algebra.student("Ann"), algebra.student("Cy"))
-  for student in [copy ann, copy cy] {
-    student.send(algebra.booking("14:00", :shared("Rings")))
-    _ = student.send(Server.roster.join(physics.code()))
-  }
-
-  TwoCourses { algebra, physics, ann, cy }
-}
 
 test "a student who is moved onto another visit is told, and both are marked" with test_tabs {
   play(() => {

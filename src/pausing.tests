@@ -1,17 +1,14 @@
 import tasks
 import test_tabs { css }
-import server/members
-import server/saved_state
 import server/scenarios { TestClient, checkpoint, kill, start, wait }
 import ../share/requests { Request }
 import ../share/timetable { Hours }
-import ./account { joined, signed_in }
-import ./board { offered, pick }
-import ./classroom {
-  Classroom, afternoon, at, emails, march, marked_visits, open_for_booking, updates,
-}
+import ./account
 import ./courses
-import ./main { play, scene_settings }
+import ./helpers/classroom { Classroom, afternoon, at, emails, march, open_for_booking, updates }
+import ./helpers/screens { marked_visits, offered, pick }
+import ./helpers/users { joined, signed_in }
+import ./main { main_after_earlier_release, play, scene_settings }
 import ./people
 import ./roles { Role }
 import ./roster
@@ -185,29 +182,6 @@ test "a student who books just as the course pauses is either refused or told" {
       expect replies[0].contains(refusal) and updates(ann).is_empty()
     }
   })
-}
-
-// Changes an account as the last release did, which knew nothing of pauses.
-fn earlier_release() {
-  with saved_state.Store = database.open(state.store_options) {
-    (disabled, demoted) = (Env.get("DISABLED"), Env.get("DEMOTED"))
-    database.change(rules.no_caller(), (_, tx) => {
-      if disabled is some(id) {
-        members.disable(edit tx, id, members.allowed_by_app(), database)
-      }
-
-      if demoted is some(id) {
-        members.set_role(edit tx, id, 0, members.allowed_by_app(), database)
-      }
-    })
-
-    database.close()
-  }
-}
-
-pub fn main_after_earlier_release() -> u8 {
-  earlier_release() catch _ { return 1 }
-  main.main()
 }
 
 test "a course whose professor left before this release is paused, and its students told once" {

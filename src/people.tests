@@ -1,26 +1,12 @@
 import tasks
 import test_tabs { open_tab }
 import server/scenarios { TestClient, anonymous, checkpoint, kill, start }
-import ./account { mailed_code, signed_in }
-import ./classroom { emails, open_for_booking, updates }
+import ./account
+import ./helpers/classroom { emails, open_for_booking, updates }
+import ./helpers/users { accepts, id_of, invited, mailed_code, send_invitation, signed_in }
 import ./main { play }
 import ./people
 import ./reset
-import ./roles { Role }
-
-// Returns someone whom the admin has invited, and their account's id.
-pub fn invited(name: Str, role: Role = :student) -> (TestClient, Text) {
-  (admin, since) = (signed_in("admin"), checkpoint())
-  admin.send(Server.people.invite(name, "{name.lower_ascii()}@example.com", role))
-  anonymous().send(Server.reset.set_password(mailed_code(name, since), "a-password"))
-  (signed_in(name), id_of(admin, name))
-}
-
-pub fn id_of(admin: TestClient, name: Str) -> Text {
-  everyone = admin.send(Server.people.list())
-  copy (everyone.first_where(it => it.email.equals_no_case_ascii("{name}@example.com"))
-    else panic("not listed")).id
-}
 
 test "an admin invites someone as another, demotes them, and disables them"
     with scenarios, test_tabs {
@@ -80,22 +66,6 @@ test "only an admin withdraws an invitation, and its link then stops working" wi
     expect admin.send(Server.people.withdraw(ann_id)) fails _
     expect ann.send(Server.account.me()).name == "ann"
   })
-}
-
-// Returns the code in the link that's mailed.
-pub fn send_invitation(sender: TestClient, name: Str, role: Role) -> Text {
-  since = checkpoint()
-  sender.send(Server.people.invite(name, "{name}@example.com", role))
-  mailed_code(name, since)
-}
-
-pub fn accepts(link: Str) -> Bool {
-  anonymous().send(Server.reset.set_password(link, "a-password")) catch e {
-    expect e.kind is :invalid
-    return false
-  }
-
-  true
 }
 
 test "an admin who is disabled or demoted loses the invitations that they sent last, for good"

@@ -4,14 +4,15 @@ import test_tabs { BrowserTab, css }
 import server/scenarios
 import ../share/requests { Note, Topic }
 import ../share/timetable { Place }
-import ./account { UserName, signed_in }
-import ./board { pick }
+import ./account { UserName }
 import ./courses
+import ./helpers/days { BookedDay }
+import ./helpers/screens { pick }
+import ./helpers/users { signed_in }
 import ./main { play }
 import ./people
 import ./state { CourseTitle }
 import ./topics
-import ./visit_edits { BookedDay }
 
 with scenarios, test_tabs
 

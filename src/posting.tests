@@ -1,10 +1,10 @@
 import time { Date }
 import server/scenarios
-import ./account { signed_in }
-import ./classroom { Classroom, afternoon, at, march }
+import ./courses
+import ./helpers/classroom { Classroom, afternoon, at, march }
+import ./helpers/users { signed_in }
 import ./main { play }
 import ./sheet
-import ./courses
 
 with scenarios
 

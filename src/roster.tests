@@ -1,7 +1,7 @@
 import test_tabs { css, open_tab }
 import server/scenarios { wait }
-import ./account { join_by_form, joined, signed_in }
-import ./classroom { Classroom, open_for_booking, updates }
+import ./helpers/classroom { Classroom, open_for_booking, updates }
+import ./helpers/users { join_by_form, joined, signed_in }
 import ./main { play }
 
 with scenarios

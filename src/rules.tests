@@ -3,46 +3,11 @@
 import server/members
 import server/password_reset
 import server/private_rows { Private }
-import ../share/timetable { Span }
-import ./classroom { at, march }
+import ./helpers/states { broken_rule, course_of, sample_state, slot_at }
 import ./roles { Role }
 import ./state { Message, database, empty_state }
 
-pub fn course_of(professor_id: Str, code: Str = "NEW") -> Course {
-  Course { title: "Algebra", professor_id, zone: "UTC", code }
-}
-
-// Noether teaches algebra to five students, and has four slots of three seats, named for their
-// times.
-pub fn sample_state() -> State {
-  var db = empty_state()
-  db.courses.insert("algebra", course_of("noether", code: "OLD"))
-  for id in ["ann", "bo", "cy", "di", "ed"] { enroll(edit db, id) }
-  for id in ["14:00", "14:15", "14:30", "14:45"] { db.slots.insert(id, slot_at(id)) }
-  db
-}
-
-pub fn slot_at(time: Str) -> Slot {
-  starts = march(1).at(at(time))
-  span = Span { day: march(1), from: at(time), starts, ends: starts + 15m }
-  Slot { course_id: "algebra", span, place: "Room 4", seats: 3 }
-}
-
 fn enroll(edit db: State, student_id: Str) { db.enroll("algebra", student_id, "") }
-
-table role_of(user_id: Str) -> Role {
-  "admin"                => :admin
-  "noether" or "hilbert" => :professor
-  else                   => :student
-}
-
-// Returns the name of the first rule that the edit breaks.
-pub fn broken_rule(before: State, user_id: Str, now: Moment, make_edit: fn(edit State)) -> Text? {
-  var after = copy before, tx = saved_state.fake_tx(user_id, now, role_of(user_id).rank())
-  make_edit(edit after)
-  saved_state.run_rules(before, after, edit tx)
-  tx.broken_rule.map(rule => "{rule.text()}")
-}
 
 fn is_allowed(user_id: Str, make_edit: fn(edit State)) -> Bool {
   broken_rule(sample_state(), user_id, Moment.epoch(), make_edit) is none

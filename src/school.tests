@@ -1,7 +1,8 @@
 import calls { ExportCall }
 import test_tabs { open_tab }
 import server/scenarios { anonymous, checkpoint, kill, last_as_reply, start, wait }
-import ./account { joined, signed_in }
+import ./account
+import ./helpers/users { joined, signed_in }
 import ./main { play }
 import ./people
 import ./reset

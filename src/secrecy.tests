@@ -1,6 +1,6 @@
 // The proofs would pass if nothing counted as a secret, so this says what does.
-import ./booking { booking_of }
-import ./classroom { march }
+import ./helpers/classroom { march }
+import ./helpers/states { booking_of }
 
 fn is_secret(first: Booking, second: Booking) -> Bool {
   Secret { course_id: "algebra", slot_id: "14:00", first, second }.is_kept_from("me")

@@ -5,19 +5,17 @@ import server/scenarios { TestClient, checkpoint, kill, start }
 import ../share/requests { Request }
 import ../share/timetable { Hours }
 import ./board
-import ./classroom { Classroom, afternoon, at, emails, march, marked_visits, updates }
-import ./full_day { FullDay, awaited, wait_until }
+import ./helpers/classroom {
+  afternoon, at, awaited, emails, march, moving, seated_at, updates, wait_until,
+}
+import ./helpers/days { FullDay, join_physics }
+import ./helpers/screens { marked_visits }
 import ./main { play }
-import ./merging { moving }
 import ./roster
 import ./slot_changes { Setup }
 import ./waiting
 
 with scenarios
-
-pub fn seated_at(time: Str, place: Str = "Room 4") -> Text {
-  "A seat came free, and you're booked for Monday, March 1 at {time} PM ({place}). Please cancel if you can't come."
-}
 
 const overlap = " It now overlaps another of your visits, so please cancel one of them."
 
@@ -122,14 +120,6 @@ test "with less than an hour to go, a seat is left for anyone to book" {
     expect day.still_waiting().is_empty()
     expect [day.eve, day.fay, day.gus, day.hal].all(student => updates(student).is_empty())
   })
-}
-
-// The student joins another course, whose slots of 15 minutes begin at this time.
-pub fn join_physics(student: TestClient, time: Str) -> Classroom {
-  physics = Classroom("Meitner")
-  _ = physics.post(Hours { ..afternoon(), from: at(time) })
-  _ = student.send(Server.roster.join(physics.code()))
-  physics
 }
 
 fn take_physics(student: TestClient, time: Str) {

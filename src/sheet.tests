@@ -1,9 +1,9 @@
 import test_tabs { BrowserTab, css }
 import server/scenarios { becomes_true, wait }
 import ../share/timetable { Hours }
-import ./account { sign_in_by_form }
-import ./classroom { Classroom, afternoon, at, march, open_for_booking }
-import ./full_day { FullDay }
+import ./helpers/classroom { Classroom, afternoon, at, march, open_for_booking }
+import ./helpers/days { FullDay }
+import ./helpers/users { sign_in_by_form }
 import ./main { play }
 import ./waiting
 

@@ -1,6 +1,6 @@
 import test_tabs { css }
 import server/scenarios { becomes_true, wait }
-import ./classroom { Classroom, open_for_booking, updates }
+import ./helpers/classroom { Classroom, open_for_booking, updates }
 import ./main { play }
 
 with scenarios

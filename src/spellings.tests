@@ -2,10 +2,12 @@
 import test_tabs { css }
 import server/scenarios { wait }
 import ../share/requests { Topic }
-import ./board { offered, pick }
+import ./board
+import ./helpers/classroom { respell_fields }
+import ./helpers/days { BookedDay }
+import ./helpers/screens { offered, pick }
 import ./main { play }
 import ./topics
-import ./visit_edits { BookedDay, respell_fields }
 
 with scenarios, test_tabs
 

@@ -1,9 +1,9 @@
 import test_tabs { css }
 import server/scenarios
 import ../share/offers { offers_for }
-import ./classroom { Classroom, open_for_booking }
-import ./main { play }
 import ./board
+import ./helpers/classroom { Classroom, open_for_booking }
+import ./main { play }
 
 with scenarios
 

@@ -2,14 +2,15 @@ import tasks
 import test_tabs { BrowserTab, css }
 import server/scenarios { TestClient, checkpoint, kill, start, wait }
 import ../share/timetable { Hours }
-import ./account { signed_in }
-import ./board { Board, Visit, offered, pick }
-import ./classroom { Classroom, afternoon, at, emails, updates }
-import ./full_day { FullDay, awaited, wait_until }
+import ./board { Board, Visit }
+import ./helpers/classroom {
+  afternoon, at, awaited, emails, moving, respell_fields, seated_at, updates, wait_until,
+}
+import ./helpers/days { BookedDay, FullDay, join_physics }
+import ./helpers/screens { offered, pick }
+import ./helpers/users { signed_in }
 import ./main { play }
-import ./merging { moving }
 import ./people
-import ./serving { join_physics, seated_at }
 import ./topics
 
 with scenarios
@@ -18,31 +19,6 @@ const no_visit = "You don't have a visit at that time. It may have been moved or
 
 const is_shared =
   "You share this slot, so you can't turn company off. To meet alone, cancel and book another time."
-
-pub data BookedDay {
-  algebra: Classroom,
-  ann: TestClient,
-  bo: TestClient,
-  cy: TestClient,
-  di: TestClient,
-  eve: TestClient,
-}
-
-// Today has four slots of three seats. Ann and Bo have rings at 2:00, Cy has a private visit at
-// 2:15, and Di has fields without company at 2:30. Eve has nothing.
-pub fn BookedDay.new() -> BookedDay {
-  algebra = Classroom()
-  for topic in ["Rings", "Fields"] { algebra.professor.send(Server.topics.add(algebra.id, topic)) }
-  _ = algebra.post(afternoon())
-
-  [ann, bo, cy, di, eve] = ["Ann", "Bo", "Cy", "Di", "Eve"].map(name => algebra.student(name))
-    else panic("there are five names")
-  ann.send(algebra.booking("14:00", :shared("Rings"), note: "Part b"))
-  bo.send(algebra.booking("14:00", :shared("Rings")))
-  cy.send(algebra.booking("14:15", :private, note: "My grade"))
-  di.send(algebra.booking("14:30", :alone("Fields")))
-  BookedDay { algebra, ann, bo, cy, di, eve }
-}
 
 const stuck = "Where are you stuck? (optional)"
 const company = "Company is welcome"
@@ -328,11 +304,6 @@ test "turning company on seats the oldest wait for that topic, if the slot is in
       expect day.still_waiting() == ["Eve", "Fay", "Gus", "Hal", "Ivy"]
     }
   })
-}
-
-pub fn respell_fields(course: Classroom, from: Topic = "Fields") {
-  course.professor.send(Server.topics.remove(course.id, from))
-  course.professor.send(Server.topics.add(course.id, "FIELDS"))
 }
 
 test "a visit that opens takes its topic's current spelling, and so the waits for it" {

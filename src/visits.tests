@@ -1,10 +1,10 @@
 import tasks
 import server/scenarios { anonymous, kill, start, wait }
-import ./account { joined }
-import ./classroom { Classroom, open_for_booking }
+import ./helpers/classroom { Classroom, open_for_booking }
+import ./helpers/users { joined }
 import ./main { play }
-import ./topics
 import ./roster
+import ./topics
 
 with scenarios
 

@@ -6,9 +6,9 @@ import server/scenarios { Reply, TestClient, kill, move_clock, start, wait }
 import ../share/offers { first_in_reach, offers_for }
 import ../share/requests { Note, Request, Topic }
 import ../share/timetable { Hours }
-import ./account { signed_in }
 import ./board { Board, Visit }
-import ./classroom { Classroom, afternoon, at, march, open_for_booking, updates }
+import ./helpers/classroom { Classroom, afternoon, at, march, open_for_booking, updates }
+import ./helpers/users { signed_in }
 import ./main { play }
 import ./merging { Pair }
 import ./people

@@ -4,18 +4,17 @@ import test_tabs { css }
 import server/scenarios { TestClient, checkpoint, kill, start, wait }
 import ../share/offers { paused_reason }
 import ../share/timetable { Hours }
-import ./account { joined, signed_in }
-import ./classroom { Classroom, afternoon, at, emails, march, marked_visits, updates }
+import ./board
 import ./courses
-import ./full_day { FullDay, awaited, wait_until }
-import ./main { play, scene_settings }
-import ./pausing { main_after_earlier_release }
-import ./people { id_of }
+import ./helpers/classroom { Classroom, afternoon, at, awaited, emails, march, updates, wait_until }
+import ./helpers/days { BookedDay, FullDay }
+import ./helpers/screens { marked_visits }
+import ./helpers/users { id_of, joined, signed_in }
+import ./main { main_after_earlier_release, play, scene_settings }
+import ./people
 import ./roster
 import ./slot_changes
 import ./topics
-import ./visit_edits { BookedDay }
-import ./board
 
 with scenarios
 

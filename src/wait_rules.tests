@@ -2,10 +2,8 @@
 import server/members
 import server/saved_state
 import ../share/requests { Request }
-import ./booking { booking_of }
-import ./booking_rules { force, tell }
-import ./classroom { at, march }
-import ./rules { broken_rule, course_of, sample_state, slot_at }
+import ./helpers/classroom { at, march }
+import ./helpers/states { booking_of, broken_rule, course_of, force, sample_state, slot_at, tell }
 import ./state { Course, Slot, database }
 
 fn wait_for(request: Request, turn: Str) -> Wait {

@@ -1,11 +1,12 @@
 import test_tabs { BrowserTab, css }
 import server/scenarios { kill, wait }
 import ../share/timetable { Hours }
-import ./account { joined }
-import ./board { offered, pick }
-import ./classroom { Classroom, afternoon, at, march, updates }
+import ./board
 import ./courses
-import ./full_day { FullDay, awaited, wait_until }
+import ./helpers/classroom { Classroom, afternoon, at, awaited, march, updates, wait_until }
+import ./helpers/days { FullDay }
+import ./helpers/screens { offered, pick }
+import ./helpers/users { joined }
 import ./main { play }
 import ./roster
 import ./topics

@@ -1,22 +1,24 @@
 // The course that most scenes begin with.
 import calls { Edit, ExportCall, Seen }
-import test_tabs { BrowserTab, css }
+import sim
+import test_tabs { BrowserTab }
 import time { Date, TimeOfDay }
-import server/scenarios { Checkpoint, TestClient }
-import ../share/requests { Note, Request, Topic }
-import ../share/timetable { Hours, Place, Seats }
-import ./account { joined }
-import ./courses
-import ./inbox
-import ./people { invited }
-import ./posting
-import ./roster
-import ./sheet { Line }
-import ./slot_changes { Setup }
-import ./topics
-import ./visit_edits { Details }
-import ./visits
-import ./waiting
+import server/scenarios { Checkpoint, TestClient, wait }
+import ../../share/requests { Note, Request, Topic }
+import ../../share/timetable { Hours, Place, Seats }
+import ../board
+import ../courses
+import ../inbox
+import ../merging { Pair }
+import ../posting
+import ../roster
+import ../sheet { Line }
+import ../slot_changes { Setup }
+import ../topics
+import ../visit_edits { Details }
+import ../visits
+import ../waiting
+import ./users { invited, joined }
 
 pub data Classroom { professor: TestClient, professor_id: Text, id: Text }
 
@@ -137,15 +139,12 @@ pub fn updates(student: TestClient) -> List<Text> {
 // What each email to them has said, above its closing link. Spell `name` as it was when they
 // joined.
 pub fn emails(name: Str, since: Checkpoint) -> List<Text> {
-  scenarios.wait(20s)
+  wait(20s)
   since.outgoing_calls("MAIL {name}@example.com").map(email => {
     lines = email.body.lines().filter(line => not line.is_blank())
     lines[..lines.size - 1].join(" | ")
   })
 }
-
-// Each visit's topic, followed by its marks.
-pub fn marked_visits(tab: BrowserTab) -> List<Text> { tab.texts(css(".visit h3, .visit .badge")) }
 
 pub fn Classroom.set_seats(self, time: Str, seats: Seats) {
   slot = @line(time).slot
@@ -160,4 +159,30 @@ pub fn Classroom.relocate(self, time: Str, place: Place) {
   was = Setup { place: slot.place, seats: slot.seats }
   change = Edit.of(was, Setup { ..was, place })
   _ = @professor.send(Server.slot_changes.rearrange(@id, slot.id, change, false))
+}
+
+pub fn moving(course: Classroom, from: Str, into: Str) -> ExportCall<()> {
+  Server.merging.merge(course.id, Seen.of(Pair {
+    from: course.line(from),
+    into: course.line(into),
+  }))
+}
+
+pub fn respell_fields(course: Classroom, from: Topic = "Fields") {
+  course.professor.send(Server.topics.remove(course.id, from))
+  course.professor.send(Server.topics.add(course.id, "FIELDS"))
+}
+
+pub fn awaited(student: TestClient) -> List<Request> {
+  student.send(Server.board.my_waits()).map(waiting => waiting.request)
+}
+
+// The time is in UTC. Calls then take no time, so they're made at just that moment.
+pub fn wait_until(time: Str, day: Int = 1) {
+  sim.set_max_delay(0ms)
+  wait(march(day).at(at(time)) - Clock.now())
+}
+
+pub fn seated_at(time: Str, place: Str = "Room 4") -> Text {
+  "A seat came free, and you're booked for Monday, March 1 at {time} PM ({place}). Please cancel if you can't come."
 }
