@@ -7,7 +7,7 @@ import ../share/timetable { Hours }
 import ./account
 import ./board
 import ./courses
-import ./helpers/classroom { Classroom, afternoon, at, march, moving, open_for_booking }
+import ./helpers/classroom { Classroom, afternoon, march, open_for_booking }
 import ./helpers/days { FullDay, TwoCourses, join_physics }
 import ./helpers/users { id_of, invited, joined, signed_in }
 import ./inbox
@@ -125,7 +125,7 @@ test "a move, a pause and a resumption tell staff nothing of a visit in someone 
     outsiders = [copy algebra.professor, copy admin]
     _ = worlds.secretly(owner: ann, outsiders: outsiders, () => ann.post_call(booking))
 
-    algebra.professor.send(moving(algebra, "14:00", "14:15"))
+    algebra.professor.send(algebra.moving("14:00", "14:15"))
     admin.send(Server.people.set_role(physics.professor_id, :student))
     admin.send(Server.people.set_role(physics.professor_id, :professor))
     admin.send(Server.people.set_disabled(physics.professor_id, true))
@@ -270,7 +270,7 @@ fn edit_own_visits(student: TestClient) {
 
 // Tomorrow's only slot is then taken, so it can be waited for.
 fn fill_tomorrow(course: Classroom, student: TestClient) {
-  _ = course.post(Hours { ..afternoon(), day: march(2), until: at("14:15") })
+  course.post_one("14:00", day: 2)
   student.send(course.booking("14:00", :private, day: march(2)))
 }
 
@@ -320,8 +320,8 @@ fn hold_office_hours(course: Classroom, student: TestClient, mate: TestClient, n
 
   student.send(course.booking("14:15", request))
   mate.send(course.booking("14:30", request))
-  course.professor.send(moving(course, "14:15", "14:30"))
-  course.professor.send(Server.slot_changes.cancel(course.id, Seen.of([course.line("14:15")])))
+  course.professor.send(course.moving("14:15", "14:30"))
+  course.professor.send(course.canceling_slots(["14:15"]))
   course.professor.send(Server.topics.add(course.id, "Puzzle of {name}"))
   student.send(course.waiting(:shared("Puzzle of {name}"), note: "Hope of {name}", day: 2))
 }
@@ -333,11 +333,11 @@ fn take_a_course(student: TestClient, name: Str) -> TestClient {
   id = professor.send(Server.courses.create("Seminar of {name}", "UTC"))
   seminar = Classroom { professor, professor_id, id }
   _ = seminar.post(Hours { ..afternoon(), place: "Study of {name}" })
-  _ = student.send(Server.roster.join(seminar.code()))
+  seminar.admit(student)
   student.send(seminar.booking("14:00", :private))
-  seminar.professor.send(Server.slot_changes.cancel(id, Seen.of([seminar.line("14:00")])))
+  seminar.professor.send(seminar.canceling_slots(["14:00"]))
   student.send(seminar.booking("14:15", :private, note: "Worry of {name}"))
-  _ = seminar.post(Hours { ..afternoon(), day: march(2), until: at("14:15") })
+  seminar.post_one("14:00", day: 2)
   for topic in ["Essay of {name}", "Thesis of {name}"] {
     seminar.professor.send(Server.topics.add(id, topic))
   }

@@ -6,8 +6,6 @@ import ./account
 import ./helpers/classroom { afternoon, march, open_for_booking }
 import ./helpers/screens { offered, pick }
 import ./main { play }
-import ./roster
-import ./slot_changes
 import ./topics
 
 with scenarios, test_tabs
@@ -124,7 +122,7 @@ test "the home screen lists a student's visits in all their courses, soonest fir
   play(() => {
     (algebra, logic) = (open_for_booking(), open_for_booking("Hilbert"))
     ann = algebra.student("Ann")
-    _ = ann.send(Server.roster.join(logic.code()))
+    logic.admit(ann)
     ann.send(algebra.booking("14:45", :shared("Rings")))
     ann.send(logic.booking("14:15", :private))
     ann.send(algebra.booking("14:00", :alone("Fields")))
@@ -168,9 +166,7 @@ test "whatever interrupts a booking, its note is kept or quoted" {
     match interruption {
       :back | :escape => {}
       :slot_taken => algebra.student("Bo").send(algebra.booking("14:00", :private))
-      :slot_canceled => algebra.professor.send(Server.slot_changes.cancel(algebra.id, Seen.of([
-        algebra.line("14:00"),
-      ])))
+      :slot_canceled => algebra.professor.send(algebra.canceling_slots(["14:00"]))
       :slot_started => wait(1m)
       :topic_removed => algebra.professor.send(Server.topics.remove(algebra.id, "Rings"))
     }

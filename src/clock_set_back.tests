@@ -1,42 +1,33 @@
 // Setting the server's clock back revives visits and waits that had ended.
 import calls { Edit, Seen }
 import server/scenarios { move_clock }
-import ../share/timetable { Hours }
 import ./board
 import ./courses
-import ./helpers/classroom {
-  Classroom, afternoon, at, awaited, moving, seated_at, updates, wait_until,
-}
+import ./helpers/classroom { at, awaited, seated_at, updates, wait_until }
 import ./helpers/days { BookedDay }
-import ./helpers/users { id_of, signed_in }
+import ./helpers/users { id_of, set_disabled, signed_in }
 import ./main { play }
-import ./people
 import ./roster
-import ./slot_changes
 import ./topics
 
 with scenarios
 
-fn post_one(course: Classroom, time: Str) {
-  _ = course.post(Hours { ..afternoon(), from: at(time), until: at(time).plus(15m) })
-}
-
 test "a wait is passed over while its student's visit for that question is under way again" {
   play(() => {
     BookedDay { algebra, cy, eve, .. } = BookedDay()
-    post_one(algebra, "18:00")
+    algebra.post_one("18:00")
     eve.send(algebra.booking("18:00", :private))
     wait_until("14:31")
     cy.send(algebra.waiting(:private))
 
     move_clock(-2m)
     eve.send(algebra.canceling("18:00", :private))
-    post_one(algebra, "19:00")
+    algebra.post_one("19:00")
     expect algebra.line("18:00").request is none and algebra.line("19:00").request is none
     expect awaited(cy) == [:private] and updates(cy).is_empty()
 
     move_clock(2m)
-    post_one(algebra, "20:00")
+    algebra.post_one("20:00")
     expect awaited(cy).is_empty() and updates(cy) == [seated_at("6:00")]
   })
 }
@@ -66,18 +57,16 @@ fn BookedDay.make(self, change: Change) {
     :edit_note => _ = @bo.send(algebra.editing("14:00", "Rings", ("", true), ("Part c", true)))
     :leave => @eve.send(Server.roster.leave(algebra.id))
     :remove => algebra.professor.send(Server.roster.remove(algebra.id, id_of(admin, "Bo")))
-    :merge => algebra.professor.send(moving(algebra, "14:00", "14:45"))
+    :merge => algebra.professor.send(algebra.moving("14:00", "14:45"))
     :relocate => algebra.relocate("14:00", "Library")
     :add_seats => algebra.set_seats("14:00", 4)
-    :cancel_slot => algebra.professor.send(Server.slot_changes.cancel(algebra.id, Seen.of([
-      algebra.line("14:00"),
-    ])))
-    :post => post_one(algebra, "19:00")
+    :cancel_slot => algebra.professor.send(algebra.canceling_slots(["14:00"]))
+    :post => algebra.post_one("19:00")
     :add_topic => algebra.professor.send(Server.topics.add(algebra.id, "Units"))
     :rename =>
       _ = algebra.professor.send(Server.courses.rename(algebra.id, Edit.of("Algebra", "Rings")))
-    :pause => admin.send(Server.people.set_disabled(algebra.professor_id, true))
-    :disable => admin.send(Server.people.set_disabled(id_of(admin, "Ann"), true))
+    :pause => set_disabled("Noether", true)
+    :disable => set_disabled("Ann", true)
   }
 }
 
@@ -86,7 +75,7 @@ test "whatever a clock that's set back revives, everyone else's change succeeds"
   play(() => {
     day = BookedDay()
     BookedDay { algebra, ann, cy, di, eve, .. } = day
-    post_one(algebra, "18:00")
+    algebra.post_one("18:00")
     eve.send(algebra.booking("14:45", :shared("Rings")))
     eve.send(algebra.booking("18:00", :private))
 

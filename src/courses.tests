@@ -1,9 +1,8 @@
 import test_tabs { css }
 import server/scenarios { anonymous, wait }
 import ./helpers/classroom { open_for_booking }
-import ./helpers/users { invited, joined, signed_in }
+import ./helpers/users { invited, joined, set_role }
 import ./main { play }
-import ./people
 
 with scenarios
 
@@ -75,7 +74,7 @@ test "a professor searches for their time zone, which decides what day it is" wi
 test "a professor who is made a student loses their course" {
   play(() => {
     algebra = open_for_booking()
-    signed_in("admin").send(Server.people.set_role(algebra.professor_id, :student))
+    set_role("Noether", :student)
     renaming = Server.courses.rename(algebra.id, Edit.of("Algebra", "Mine"))
     expect algebra.professor.send(Server.courses.taught()).is_empty()
     expect algebra.professor.send(renaming) fails e and e.kind is :forbidden

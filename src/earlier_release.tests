@@ -10,9 +10,9 @@ import test_tabs { css }
 import server/scenarios { kill, start }
 import ../share/timetable { Hours }
 import ./courses
-import ./helpers/classroom { Classroom, afternoon, at, awaited, moving, seated_at, updates }
+import ./helpers/classroom { Classroom, afternoon, at, awaited, seated_at, updates }
 import ./helpers/days { BookedDay }
-import ./helpers/users { id_of, signed_in }
+import ./helpers/users { id_of, set_disabled, signed_in }
 import ./main { scene_settings }
 import ./people
 import ./topics
@@ -56,7 +56,7 @@ test "a student who had two visits on one topic can close one, or be moved" {
     } else {
       _ = algebra.post(Hours { ..afternoon(), from: at("16:00"), until: at("16:30") })
       eve.send(algebra.booking("16:15", :shared("FIELDS")))
-      algebra.professor.send(moving(algebra, "14:45", "16:15"))
+      algebra.professor.send(algebra.moving("14:45", "16:15"))
       expect algebra.summary().last() == "16:15 FIELDS: Eve, Di"
     }
   })
@@ -78,7 +78,7 @@ test "a second wait for one topic gets no second seat, and fails nobody's change
     eve.send(algebra.booking("15:00", :shared("Problem 2")))
     eve.send(algebra.canceling("15:00", :shared("Problem 2")))
     eve.send(algebra.booking("16:30", :shared("Problem 2")))
-    algebra.professor.send(moving(algebra, "15:00", "16:30"))
+    algebra.professor.send(algebra.moving("15:00", "16:30"))
     expect algebra.summary()[4..] == ["16:00 Problem 2: Ann", "16:30 Problem 2: Eve, Bo, Cy"]
     expect updates(ann) == [seated_at("4:00")]
     expect awaited(ann) == [:alone("Problem  2")] and awaited(bo) == [:shared("Problem  2")]
@@ -115,9 +115,9 @@ test "a topic that was listed twice counts once toward the twenty" {
 
 test "an invitation whose sender wasn't recorded outlasts them" {
   play_upgraded(_ => {
-    admin = signed_in("admin")
-    admin.send(Server.people.set_disabled(id_of(admin, "Bea"), true))
-    expect admin.send(Server.people.list())
+    set_disabled("Bea", true)
+    expect signed_in("admin")
+      .send(Server.people.list())
       .any(person => person.name == "Kim" and person.is_invited)
   })
 }

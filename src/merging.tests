@@ -4,12 +4,11 @@ import test_tabs { css }
 import server/scenarios { TestClient, checkpoint, wait }
 import ../share/timetable { Hours }
 import ./helpers/classroom {
-  Classroom, afternoon, at, emails, march, moving, open_for_booking, updates, wait_until,
+  Classroom, afternoon, at, emails, march, open_for_booking, updates, wait_until,
 }
 import ./helpers/days { TwoCourses }
 import ./helpers/screens { marked_visits }
 import ./main { play }
-import ./roster
 
 with scenarios
 
@@ -64,7 +63,7 @@ test "a merge that the sheet doesn't offer is refused with its reason, and moves
       ("14:30", "15:15", "is empty"),
       ("14:30", "14:30", "already in that slot"),
     ] {
-      for call in [moving(algebra, first, second), moving(algebra, second, first)] {
+      for call in [algebra.moving(first, second), algebra.moving(second, first)] {
         expect algebra.professor.send(call) fails e and e.message.contains(reason)
       }
     }
@@ -82,7 +81,7 @@ test "only the professor moves a group, within its day, and before either slot s
     algebra.student("Bo").send(algebra.booking("14:45", :shared("Rings")))
     algebra.student("Cy").send(algebra.booking("14:00", :shared("Rings"), day: march(2)))
 
-    (earlier, later) = (moving(algebra, "14:45", "14:00"), moving(algebra, "14:00", "14:45"))
+    (earlier, later) = (algebra.moving("14:45", "14:00"), algebra.moving("14:00", "14:45"))
     expect ann.send(later) fails e and e.kind is :forbidden
     expect Classroom("Hilbert").professor.send(later) fails e and e.kind is :not_found
 
@@ -102,11 +101,11 @@ test "a group is moved even onto a visit in another course, since a refusal woul
   play(() => {
     (algebra, logic) = (open_for_booking(), open_for_booking("Hilbert"))
     ann = algebra.student("Ann")
-    _ = ann.send(Server.roster.join(logic.code()))
+    logic.admit(ann)
     ann.send(logic.booking("14:00", :private))
     ann.send(algebra.booking("14:15", :shared("Rings")))
     algebra.student("Bo").send(algebra.booking("14:00", :shared("Rings")))
-    algebra.professor.send(moving(algebra, "14:15", "14:00"))
+    algebra.professor.send(algebra.moving("14:15", "14:00"))
 
     // Nor does Ann's clash stop anyone else from joining her.
     algebra.student("Cy").send(algebra.booking("14:00", :shared("Rings")))
@@ -119,7 +118,7 @@ test "a student who joined after the professor looked isn't moved unseen" {
     algebra = open_for_booking()
     algebra.student("Ann").send(algebra.booking("14:00", :shared("Rings")))
     algebra.student("Bo").send(algebra.booking("14:15", :shared("Rings")))
-    stale = moving(algebra, "14:15", "14:00")
+    stale = algebra.moving("14:15", "14:00")
     algebra.student("Cy").send(algebra.booking("14:15", :shared("Rings")))
     expect algebra.professor.send(stale) fails e and e.message.contains("has booked or left since")
   })
@@ -133,7 +132,7 @@ test "when a merge and a student race for the last seat, one gets it and nobody 
     algebra.student("Cy").send(algebra.booking("14:15", :shared("Rings")))
 
     racers = [
-      (copy algebra.professor, moving(algebra, "14:15", "14:00")),
+      (copy algebra.professor, algebra.moving("14:15", "14:00")),
       (algebra.student("Di"), joining),
     ]
     won = simulate(
@@ -156,8 +155,8 @@ test "a student who is moved twice reads of it in order" {
       students[i].send(algebra.booking(time, :shared("Rings")))
     }
 
-    algebra.professor.send(moving(algebra, "14:00", "14:15"))
-    algebra.professor.send(moving(algebra, "14:15", "14:30"))
+    algebra.professor.send(algebra.moving("14:00", "14:15"))
+    algebra.professor.send(algebra.moving("14:15", "14:30"))
     expect updates(students[0]) is [first, second]
       and first.contains("to 2:15")
       and second.contains("to 2:30")
@@ -173,7 +172,7 @@ test "with under an hour to go, a group can be moved later but not earlier" {
     ann.send(algebra.booking("14:00", :shared("Rings")))
     bo.send(algebra.booking("14:45", :shared("Rings")))
     wait(3h)
-    (from_noon, since) = (moving(algebra, "14:45", "14:00"), checkpoint())
+    (from_noon, since) = (algebra.moving("14:45", "14:00"), checkpoint())
 
     wait(1h + 1m)
     expect algebra.professor.send(from_noon) fails e and e.message == needs_notice
@@ -183,7 +182,7 @@ test "with under an hour to go, a group can be moved later but not earlier" {
       == [sheet.Merge { from_id: algebra.slot_id("14:00"), into_id: algebra.slot_id("14:45") }]
 
     wait(58m)
-    algebra.professor.send(moving(algebra, "14:00", "14:45"))
+    algebra.professor.send(algebra.moving("14:00", "14:45"))
     expect algebra.summary() == ["14:45 Rings: Bo, Ann"]
   })
 }
@@ -194,7 +193,7 @@ test "exactly an hour's notice is enough" {
     algebra.student("Ann").send(algebra.booking("14:00", :shared("Rings")))
     bo = algebra.student("Bo")
     bo.send(algebra.booking("14:45", :shared("Rings")))
-    (call, one_o_clock) = (moving(algebra, "14:45", "14:00"), march(1).at(at("13:00")))
+    (call, one_o_clock) = (algebra.moving("14:45", "14:00"), march(1).at(at("13:00")))
     wait_until("13:00")
     algebra.professor.send(call)
     expect bo.send(Server.inbox.list()).map(message => message.sent) == [one_o_clock]
@@ -227,7 +226,7 @@ test "a student who is moved onto another visit is told, and both are marked" wi
     ann.send(physics.booking("14:20", :private))
     cy.send(physics.booking("14:35", :private))
     since = checkpoint()
-    algebra.professor.send(moving(algebra, "14:00", "14:15"))
+    algebra.professor.send(algebra.moving("14:00", "14:15"))
 
     warning: Text =
       "{moved_later} It now overlaps another of your visits, so please cancel one of them."
@@ -248,7 +247,7 @@ test "visits that only touch don't overlap" with test_tabs {
   play(() => {
     TwoCourses { algebra, physics, ann, .. } = TwoCourses("14:30")
     ann.send(physics.booking("14:30", :private))
-    algebra.professor.send(moving(algebra, "14:00", "14:15"))
+    algebra.professor.send(algebra.moving("14:00", "14:15"))
     expect updates(ann) == [moved_later]
     expect marked_visits(ann.open_tab("/")) == ["Rings", "Private visit"]
   })

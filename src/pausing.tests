@@ -5,12 +5,11 @@ import ../share/requests { Request }
 import ../share/timetable { Hours }
 import ./account
 import ./courses
-import ./helpers/classroom { Classroom, afternoon, at, emails, march, open_for_booking, updates }
+import ./helpers/classroom { Classroom, afternoon, emails, march, open_for_booking, updates }
 import ./helpers/screens { marked_visits, offered, pick }
-import ./helpers/users { joined, signed_in }
+import ./helpers/users { joined, set_disabled, set_role, signed_in }
 import ./main { main_after_earlier_release, play, scene_settings }
 import ./people
-import ./roles { Role }
 import ./roster
 
 with scenarios
@@ -21,14 +20,6 @@ const paused =
   "Office hours are paused. Your visits are on hold, so please don't come until you hear more."
 
 const resumed = "Office hours have resumed. Your upcoming visits go ahead as booked."
-
-fn set_disabled(course: Classroom, is_disabled: Bool) {
-  signed_in("admin").send(Server.people.set_disabled(course.professor_id, is_disabled))
-}
-
-fn set_role(course: Classroom, role: Role) {
-  signed_in("admin").send(Server.people.set_role(course.professor_id, role))
-}
 
 test "a paused course holds its visits and takes nobody new, even after a restart" with test_tabs {
   play(() => {
@@ -42,7 +33,7 @@ test "a paused course holds its visits and takes nobody new, even after a restar
     tab.click("Book Mon, Mar 1 at 2:15 PM")
 
     since = checkpoint()
-    set_disabled(algebra, true)
+    set_disabled("Noether", true)
     wait(20s)
     if each(false, true) {
       kill()
@@ -82,15 +73,15 @@ test "a course resumes only once its professor is enabled and may teach" with te
     (home, tab) = (ann.open_tab("/"), algebra.open_board(bo))
     pick(tab, "Rings")
 
-    set_disabled(algebra, true)
+    set_disabled("Noether", true)
     ann.send(canceling)
-    set_role(algebra, :student)
-    set_disabled(algebra, false)
+    set_role("Noether", :student)
+    set_disabled("Noether", false)
     wait(20s)
     expect updates(ann) == [paused] and marked_visits(home) == ["Rings", "On hold"]
     expect tab.is_visible(refusal) and offered(tab).is_empty()
 
-    set_role(algebra, :professor)
+    set_role("Noether", :professor)
     expect emails("Ann", since) == ["Algebra | {paused}", "Algebra | {resumed}"]
     expect updates(ann) == [paused, resumed] and marked_visits(home) == ["Rings"]
     expect not tab.is_visible(refusal)
@@ -106,11 +97,11 @@ test "a visit stays on hold when its time comes, but only one to come gets its s
     (ann, bo) = (algebra.student("Ann"), algebra.student("Bo"))
     ann.send(algebra.booking("14:00", :shared("Rings")))
     bo.send(algebra.booking("14:45", :shared("Rings")))
-    set_role(algebra, :admin)
+    set_role("Noether", :admin)
     expect updates(ann).is_empty() and updates(bo).is_empty()
 
     wait(3h)
-    set_disabled(algebra, true)
+    set_disabled("Noether", true)
     expect updates(ann) == [paused] and updates(bo) == [paused]
 
     wait(2h + 5m)
@@ -120,7 +111,7 @@ test "a visit stays on hold when its time comes, but only one to come gets its s
     home.close()
 
     wait(each(0m, 15m))
-    set_disabled(algebra, false)
+    set_disabled("Noether", false)
     expect updates(ann) == [paused] and updates(bo) == [paused, resumed]
   })
 }
@@ -129,15 +120,15 @@ test "a visit on hold still clashes with another, until its student leaves the c
   play(() => {
     (algebra, logic) = (open_for_booking(), open_for_booking("Hilbert"))
     ann = algebra.student("Ann")
-    _ = ann.send(Server.roster.join(logic.code()))
+    logic.admit(ann)
     ann.send(algebra.booking("14:00", :private))
-    set_disabled(algebra, true)
+    set_disabled("Noether", true)
     expect ann.send(logic.booking("14:00", :private)) fails e
       and e.message == "You already have a visit at that time."
 
     ann.send(Server.roster.leave(algebra.id))
     ann.send(logic.booking("14:00", :private))
-    set_disabled(algebra, false)
+    set_disabled("Noether", false)
     expect updates(ann) == [paused]
   })
 }
@@ -148,11 +139,11 @@ test "all of a professor's courses pause, and each tells its own students" {
     id = algebra.professor.send(Server.courses.create("Topology", "UTC"))
     (topology, ann) = (Classroom { ..algebra, id }, algebra.student("Ann"))
     _ = topology.post(Hours { ..afternoon(), day: march(2) })
-    _ = ann.send(Server.roster.join(topology.code()))
+    topology.admit(ann)
     ann.send(algebra.booking("14:00", :private))
     ann.send(topology.booking("14:00", :private))
 
-    set_role(algebra, :student)
+    set_role("Noether", :student)
     expect ann.send(Server.inbox.list()).map(message => "{message.course}: {message.text}")
       == ["Algebra: {paused}", "Topology: {paused}"]
   })
@@ -161,7 +152,7 @@ test "all of a professor's courses pause, and each tells its own students" {
 test "an invitation can't change the role of a professor who has a course" {
   play(() => {
     algebra = open_for_booking()
-    set_disabled(algebra, each(false, true))
+    set_disabled("Noether", each(false, true))
     inviting = Server.people.invite("Noether", "noether@example.com", :student)
     expect signed_in("admin").post_call(inviting).status() == 409
   })
@@ -199,8 +190,8 @@ test "a course whose professor left before this release is paused, and its stude
     }
 
     expect signed_in(admin).send(Server.account.me()).is_admin
-    set_role(algebra, :professor)
-    set_disabled(algebra, false)
+    set_role("Noether", :professor)
+    set_disabled("Noether", false)
     expect updates(ann) == [paused, resumed]
     ann.send(booking)
   })
@@ -210,7 +201,7 @@ test "a course whose professor left before this release is paused, and its stude
 test "an admin can't count a paused course's visitors or waits by the gap between two ids" {
   play(() => {
     (algebra, admin) = (open_for_booking(), signed_in("admin"))
-    _ = algebra.post(Hours { ..afternoon(), day: march(2), until: at("14:15") })
+    algebra.post_one("14:00", day: 2)
     algebra.student("Di").send(algebra.booking("14:00", :private, day: march(2)))
     var gaps = Set<Int>(), students = List<TestClient>()
     for name in ["Ann", "Bo", "Cy"] {
@@ -222,7 +213,7 @@ test "an admin can't count a paused course's visitors or waits by the gap betwee
       counters = [first, second].map(id => id[..14].parse_digits(16) else panic("ids are in hex"))
       gaps.add(counters[1] - counters[0])
 
-      set_role(algebra, :professor)
+      set_role("Noether", :professor)
       newcomer = algebra.student(name)
       newcomer.send(algebra.booking("14:00", :shared("Rings")))
       students.push(newcomer)

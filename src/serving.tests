@@ -5,9 +5,7 @@ import server/scenarios { TestClient, checkpoint, kill, start }
 import ../share/requests { Request }
 import ../share/timetable { Hours }
 import ./board
-import ./helpers/classroom {
-  afternoon, at, awaited, emails, march, moving, seated_at, updates, wait_until,
-}
+import ./helpers/classroom { afternoon, at, awaited, emails, march, seated_at, updates, wait_until }
 import ./helpers/days { FullDay, join_physics }
 import ./helpers/screens { marked_visits }
 import ./main { play }
@@ -198,7 +196,7 @@ test "a student who is moved can get their old slot back for another question, a
     day.bo_cancels()
     day.eve.send(algebra.booking("14:15", :shared("Rings")))
     day.eve.send(algebra.waiting(:private))
-    algebra.professor.send(moving(algebra, "14:15", "14:00"))
+    algebra.professor.send(algebra.moving("14:15", "14:00"))
     expect algebra.summary()[..2] == ["14:00 Rings: Ann, Eve", "14:15 private: Eve"]
     expect updates(day.eve) == [
       "Your visit on Monday, March 1 at 2:15 PM has moved to 2:00 PM (Room 4), to join classmates with the same question.",

@@ -1,7 +1,6 @@
 import test_tabs { BrowserTab, css }
 import server/scenarios { becomes_true, wait }
-import ../share/timetable { Hours }
-import ./helpers/classroom { Classroom, afternoon, at, march, open_for_booking }
+import ./helpers/classroom { Classroom, march, open_for_booking }
 import ./helpers/days { FullDay }
 import ./helpers/users { sign_in_by_form }
 import ./main { play }
@@ -203,7 +202,7 @@ test "the sheet lists the day's waits in order and counts them, and can hide the
     with test_tabs {
   play(() => {
     FullDay { algebra, ann, ivy, .. } = FullDay()
-    _ = algebra.post(Hours { ..afternoon(), day: march(2), until: at("14:15") })
+    algebra.post_one("14:00", day: 2)
     ann.send(algebra.booking("14:00", :private, day: march(2)))
     ivy.send(algebra.waiting(:alone("Rings"), day: 2))
 

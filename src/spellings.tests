@@ -3,7 +3,6 @@ import test_tabs { css }
 import server/scenarios { wait }
 import ../share/requests { Topic }
 import ./board
-import ./helpers/classroom { respell_fields }
 import ./helpers/days { BookedDay }
 import ./helpers/screens { offered, pick }
 import ./main { play }
@@ -16,7 +15,7 @@ const has_one = "You already have a visit for this. Cancel it to pick another ti
 test "a student can't book or wait for a topic that they have in other capitals" {
   play(() => {
     BookedDay { algebra, di, eve, .. } = BookedDay()
-    respell_fields(algebra)
+    algebra.respell_fields()
     expect algebra.open_board(eve).texts(css(".question :is(.title, .badge)"))
       == ["Rings", "1 group", "FIELDS", "Something private"]
 
@@ -35,12 +34,12 @@ test "a student can't book or wait for a topic that they have in other capitals"
 test "a visit without company on a retyped topic looks just like a private one to classmates" {
   play(() => {
     BookedDay { algebra, di, eve, .. } = BookedDay()
-    respell_fields(algebra)
+    algebra.respell_fields()
     without_company = eve.send(Server.board.for_course(algebra.id))
 
     di.send(algebra.canceling("14:30", :alone("Fields")))
     di.send(algebra.booking("14:30", :private))
-    respell_fields(algebra, from: "FIELDS")
+    algebra.respell_fields(from: "FIELDS")
     expect eve.send(Server.board.for_course(algebra.id)) == without_company
   })
 }
@@ -48,7 +47,7 @@ test "a visit without company on a retyped topic looks just like a private one t
 test "groups on one topic in two spellings are both offered, and can merge" {
   play(() => {
     BookedDay { algebra, ann, bo, cy, di, eve } = BookedDay()
-    respell_fields(algebra)
+    algebra.respell_fields()
     for student in [eve, copy ann, bo] { student.send(algebra.booking("14:45", :shared("FIELDS"))) }
     algebra.professor.send(Server.topics.remove(algebra.id, "FIELDS"))
     _ = di.send(algebra.editing("14:30", "Fields", ("", false), ("", true)))

@@ -1,16 +1,12 @@
 import tasks
 import test_tabs { BrowserTab, css }
 import server/scenarios { TestClient, checkpoint, kill, start, wait }
-import ../share/timetable { Hours }
 import ./board { Board, Visit }
-import ./helpers/classroom {
-  afternoon, at, awaited, emails, moving, respell_fields, seated_at, updates, wait_until,
-}
+import ./helpers/classroom { awaited, emails, seated_at, updates, wait_until }
 import ./helpers/days { BookedDay, FullDay, join_physics }
 import ./helpers/screens { offered, pick }
-import ./helpers/users { signed_in }
+import ./helpers/users { set_disabled }
 import ./main { play }
-import ./people
 import ./topics
 
 with scenarios
@@ -141,20 +137,20 @@ test "a visit can be edited without its topic, but not while paused or once it s
     with test_tabs {
   play(() => {
     BookedDay { algebra, di, .. } = BookedDay()
-    (tab, admin) = (di.open_tab("/"), signed_in("admin"))
+    tab = di.open_tab("/")
     algebra.professor.send(Server.topics.remove(algebra.id, "Fields"))
     open_edit(tab, "2:30")
     tab.type(stuck, "Question 2")
     tab.click("Save")
     expect algebra.notes_at("14:30") == ["Question 2"]
 
-    admin.send(Server.people.set_disabled(algebra.professor_id, true))
+    set_disabled("Noether", true)
     open_edit(tab, "2:30")
     tab.type(stuck, "Question 3")
     tab.click("Save")
     expect refusal(tab) == ["This course's office hours are paused."]
 
-    admin.send(Server.people.set_disabled(algebra.professor_id, false))
+    set_disabled("Noether", false)
     wait_until("14:30")
     tab.click("Save")
     expect refusal(tab) == ["That slot has already started."]
@@ -179,7 +175,7 @@ test "a form stays open when its visit is canceled or moved, and its save is ref
       _ = di.send(algebra.editing("14:30", "Fields", ("", false), ("", true)))
       algebra.student("Fay").send(algebra.booking("14:45", :shared("Fields")))
       wait(20s)
-      algebra.professor.send(moving(algebra, "14:30", "14:45"))
+      algebra.professor.send(algebra.moving("14:30", "14:45"))
     }
 
     eve.send(algebra.booking("14:30", :alone("Fields"), note: "Mine"))
@@ -196,7 +192,7 @@ test "a form doesn't undo an edit that was made in another tab, even one that re
   play(() => {
     BookedDay { algebra, di, .. } = BookedDay()
     topic = Topic(each("Fields", "FIELDS"))
-    if topic == "FIELDS" { respell_fields(algebra) }
+    if topic == "FIELDS" { algebra.respell_fields() }
     tab = di.open_tab("/")
     open_edit(tab, "2:30")
     tab.type(stuck, "Question 2")
@@ -309,7 +305,7 @@ test "turning company on seats the oldest wait for that topic, if the slot is in
 test "a visit that opens takes its topic's current spelling, and so the waits for it" {
   play(() => {
     FullDay { algebra, di, gus, .. } = FullDay.with_no_waits()
-    respell_fields(algebra)
+    algebra.respell_fields()
     gus.send(algebra.waiting(:shared("FIELDS")))
     _ = di.send(algebra.editing("14:30", "Fields", ("", false), ("Question 2", false)))
     expect algebra.summary()[2] == "14:30 Fields: Di"
@@ -321,11 +317,11 @@ test "a visit that opens takes its topic's current spelling, and so the waits fo
 test "a visit that opens can be merged with a group on its topic, even once that's removed" {
   play(() => {
     BookedDay { algebra, di, eve, .. } = BookedDay()
-    respell_fields(algebra)
+    algebra.respell_fields()
     eve.send(algebra.booking("14:45", :shared("FIELDS")))
     algebra.professor.send(Server.topics.remove(algebra.id, "FIELDS"))
     _ = di.send(algebra.editing("14:30", "Fields", ("", false), ("", true)))
-    algebra.professor.send(moving(algebra, "14:30", "14:45"))
+    algebra.professor.send(algebra.moving("14:30", "14:45"))
     expect algebra.summary()[2] == "14:45 FIELDS: Eve, Di"
   })
 }
@@ -333,8 +329,8 @@ test "a visit that opens can be merged with a group on its topic, even once that
 test "a visit can't be opened while its student has another, or a wait, on its topic" {
   play(() => {
     FullDay { algebra, cy, di, .. } = FullDay.with_no_waits()
-    respell_fields(algebra)
-    _ = algebra.post(Hours { ..afternoon(), from: at("18:00"), until: at("18:15") })
+    algebra.respell_fields()
+    algebra.post_one("18:00")
     cy.send(algebra.booking("18:00", :alone("Rings")))
     wait_until("14:46")
     di.send(algebra.waiting(:shared("FIELDS")))

@@ -108,7 +108,7 @@ test "a student holds one visit for each question, three in a course, and one at
   play(() => {
     (algebra, logic) = (open_for_booking(), open_for_booking("Hilbert"))
     ann = algebra.student("Ann")
-    _ = ann.send(Server.roster.join(logic.code()))
+    logic.admit(ann)
     ann.send(algebra.booking("14:00", :shared("Rings")))
     ann.send(algebra.booking("14:15", :private))
     for again in [Request.private, :alone("Rings"), :shared("Rings")] {

@@ -42,14 +42,14 @@ fn School.new() -> School {
   (algebra, logic) = (open_for_booking(), Classroom("Hilbert"))
   _ = algebra.post(Hours { ..afternoon(), day: march(2), until: at("14:30") })
   _ = logic.post(Hours { ..afternoon(), from: at("14:45") })
-  _ = logic.post(Hours { ..afternoon(), from: at("14:10"), until: at("14:25") })
+  logic.post_one("14:10")
   algebra.professor.send(Server.topics.add(algebra.id, Theme.ideals.topic))
   for theme in Theme.all {
     logic.professor.send(Server.topics.add(logic.id, theme.topic))
   }
 
   students = Student.all.map(who => algebra.student(who.first_name))
-  for student in students { _ = student.send(Server.roster.join(logic.code())) }
+  for student in students { logic.admit(student) }
   rows = algebra.professor.send(Server.roster.list(algebra.id)).students
   student_ids = rows.sorted_by(row => row.name[..]).map(row => row.id)
   first_lines = algebra.lines() + algebra.lines(march(2)) + logic.lines()

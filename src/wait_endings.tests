@@ -3,33 +3,26 @@ import tasks
 import test_tabs { css }
 import server/scenarios { TestClient, checkpoint, kill, start, wait }
 import ../share/offers { paused_reason }
-import ../share/timetable { Hours }
 import ./board
 import ./courses
-import ./helpers/classroom { Classroom, afternoon, at, awaited, emails, march, updates, wait_until }
+import ./helpers/classroom { Classroom, awaited, emails, march, updates, wait_until }
 import ./helpers/days { BookedDay, FullDay }
 import ./helpers/screens { marked_visits }
-import ./helpers/users { id_of, joined, signed_in }
+import ./helpers/users { id_of, joined, set_disabled, set_role, signed_in }
 import ./main { main_after_earlier_release, play, scene_settings }
 import ./people
 import ./roster
-import ./slot_changes
 import ./topics
 
 with scenarios
 
 const ended = "You're no longer on the waiting list for Monday, March 1."
 
-fn cancel_slots(course: Classroom, times: [Str], day: Int = 1) {
-  lines = times.map(time => course.line(time, march(day)))
-  course.professor.send(Server.slot_changes.cancel(course.id, Seen.of(lines)))
-}
-
 test "removing a topic or pausing ends waits with a message, and removing a student has its own"
     with test_tabs {
   play(() => {
     day = FullDay()
-    (algebra, admin, since) = (day.algebra, signed_in("admin"), checkpoint())
+    (algebra, since) = (day.algebra, checkpoint())
     algebra.professor.send(Server.topics.remove(algebra.id, "Fields"))
     expect updates(day.gus) == [ended] and emails("Gus", since) == ["Algebra | {ended}"]
     expect algebra.summary()[2] == "14:30 Fields: Di" and updates(day.di).is_empty()
@@ -39,12 +32,12 @@ test "removing a topic or pausing ends waits with a message, and removing a stud
     algebra.professor.send(Server.roster.remove(algebra.id, hal.id))
     expect day.still_waiting() == ["Eve", "Fay"]
 
-    admin.send(Server.people.set_disabled(algebra.professor_id, true))
+    set_disabled("Noether", true)
     expect day.ivy.send(algebra.waiting(:private)) fails e and e.message == paused_reason
     wait_until("14:05")
     expect marked_visits(day.ann.open_tab("/")) == ["Rings", "On hold"]
 
-    admin.send(Server.people.set_disabled(algebra.professor_id, false))
+    set_disabled("Noether", false)
     expect marked_visits(day.ann.open_tab("/")) == ["Rings", "Now"]
     expect [day.eve, day.fay, day.gus, day.hal].all(student => awaited(student).is_empty())
     expect updates(day.gus) == [ended]
@@ -59,10 +52,10 @@ test "canceling ends a day's waits only once it leaves no slot still to start" {
   play(() => {
     day = FullDay()
     wait_until(each("10:00", "13:59"))
-    cancel_slots(day.algebra, ["14:00"])
+    day.algebra.professor.send(day.algebra.canceling_slots(["14:00"]))
     expect day.still_waiting() == ["Eve", "Fay", "Gus", "Hal"]
 
-    cancel_slots(day.algebra, ["14:15", "14:30"])
+    day.algebra.professor.send(day.algebra.canceling_slots(["14:15", "14:30"]))
     expect day.still_waiting().is_empty()
     expect [day.eve, day.fay, day.gus, day.hal].all(student => updates(student) == [ended])
   })
@@ -71,13 +64,13 @@ test "canceling ends a day's waits only once it leaves no slot still to start" {
 test "a slot that has started doesn't keep a wait, and canceling another day's slots ends none" {
   play(() => {
     day = FullDay()
-    _ = day.algebra.post(Hours { ..afternoon(), day: march(2), until: at("14:15") })
+    day.algebra.post_one("14:00", day: 2)
     is_today = each(true, false)
     wait_until(if is_today { "14:15" } else { "15:00" })
     if is_today {
-      cancel_slots(day.algebra, ["14:30"])
+      day.algebra.professor.send(day.algebra.canceling_slots(["14:30"]))
     } else {
-      cancel_slots(day.algebra, ["14:00"], day: 2)
+      day.algebra.professor.send(day.algebra.canceling_slots(["14:00"], day: 2))
     }
 
     expect awaited(day.eve).is_empty() == is_today
@@ -89,23 +82,18 @@ test "a student is told of each wait that ends, but not of one whose day is over
   play(() => {
     day = FullDay()
     algebra = day.algebra
-    _ = algebra.post(Hours { ..afternoon(), day: march(2), until: at("14:15") })
+    algebra.post_one("14:00", day: 2)
     day.ivy.send(algebra.booking("14:00", :private, day: march(2)))
     day.eve.send(algebra.waiting(:private, day: 2))
     day.eve.send(algebra.waiting(:alone("Fields"), day: 2))
 
     wait_until("00:00", day: 2)
     since = checkpoint()
-    signed_in("admin").send(Server.people.set_role(algebra.professor_id, :student))
+    set_role("Noether", :student)
     tuesday = "You're no longer on the waiting list for Tuesday, March 2."
     expect updates(day.eve) == [tuesday, tuesday] and updates(day.fay).is_empty()
     expect emails("Eve", since) == ["Algebra | {tuesday} | Algebra | {tuesday}"]
   })
-}
-
-fn set_disabled(name: Str, is_disabled: Bool) {
-  admin = signed_in("admin")
-  admin.send(Server.people.set_disabled(id_of(admin, name), is_disabled))
 }
 
 test "disabling a student ends their wait and keeps their visits, and enabling doesn't undo it"
@@ -133,13 +121,10 @@ test "disabling a student ends their wait and keeps their visits, and enabling d
 
 // The student joins a new course, and waits for its only slot, which is tomorrow.
 fn wait_in_new_course(student: TestClient, title: Str) {
-  course = Classroom("Prof-{title}")
-  _ = course.professor.send(
-    Server.courses.rename(course.id, Edit.of("Algebra", CourseTitle(title)))
-  )
-  _ = course.post(Hours { ..afternoon(), day: march(2), until: at("14:15") })
+  course = Classroom("Prof-{title}", title: CourseTitle(title))
+  course.post_one("14:00", day: 2)
   course.student("Holder-{title}").send(course.booking("14:00", :private))
-  _ = student.send(Server.roster.join(course.code()))
+  course.admit(student)
   student.send(course.waiting(:private, day: 2))
 }
 

@@ -3,7 +3,7 @@ import server/scenarios { kill, wait }
 import ../share/timetable { Hours }
 import ./board
 import ./courses
-import ./helpers/classroom { Classroom, afternoon, at, awaited, march, updates, wait_until }
+import ./helpers/classroom { Classroom, afternoon, awaited, march, updates, wait_until }
 import ./helpers/days { FullDay }
 import ./helpers/screens { offered, pick }
 import ./helpers/users { joined }
@@ -101,7 +101,7 @@ test "a wait lasts until its day ends in the course's time zone, and then doesn'
       algebra.professor.send(Server.topics.add(algebra.id, topic))
     }
 
-    _ = algebra.post(Hours { ..afternoon(), until: at("14:15") })
+    algebra.post_one("14:00")
     _ = algebra.post(Hours { ..afternoon(), day: march(2) })
     algebra.student("Ann").send(algebra.booking("14:00", :private))
     bo = algebra.student("Bo")
@@ -121,7 +121,7 @@ test "leaving a course ends a student's waits for good, and so does deleting it"
   play(() => {
     FullDay { algebra, eve, fay, .. } = FullDay()
     eve.send(Server.roster.leave(algebra.id))
-    _ = eve.send(Server.roster.join(algebra.code()))
+    algebra.admit(eve)
     expect awaited(eve).is_empty() and updates(eve).is_empty()
 
     wait_until("15:00")
@@ -138,7 +138,7 @@ fn shown_waits(tab: BrowserTab) -> List<Text> { tab.texts(css(".wait p, .wait h3
 test "a student is shown the full days with the offers, waits for one, and stops" {
   play(() => {
     FullDay { algebra, ivy, .. } = FullDay()
-    _ = algebra.post(Hours { ..afternoon(), day: march(2), until: at("14:15") })
+    algebra.post_one("14:00", day: 2)
     tab = algebra.open_board(ivy)
     pick(tab, "Rings")
     expect offered(tab) == ["2:00 PM"] and full_days(tab) == ["Wait for Mon, Mar 1"]

@@ -1,4 +1,5 @@
-// The course that most scenes begin with.
+// The course that most scenes begin with. A method that ends in "ing" only builds a call, for
+// whoever the scene has send it.
 import calls { Edit, ExportCall, Seen }
 import sim
 import test_tabs { BrowserTab }
@@ -14,33 +15,25 @@ import ../posting
 import ../roster
 import ../sheet { Line }
 import ../slot_changes { Setup }
+import ../state { CourseTitle }
 import ../topics
 import ../visit_edits { Details }
 import ../visits
 import ../waiting
 import ./users { invited, joined }
 
-pub data Classroom { professor: TestClient, professor_id: Text, id: Text }
-
-pub fn Classroom.new(professor_name: Str = "Noether", zone: Str = "UTC") -> Classroom {
-  (professor, professor_id) = invited(professor_name, :professor)
-  id = professor.send(Server.courses.create("Algebra", zone))
-  Classroom { professor, professor_id, id }
-}
-
-pub fn Classroom.code(self) -> Text { copy @professor.send(Server.roster.list(@id)).code }
-
-// Has someone make an account and join the course.
-pub fn Classroom.student(self, name: Str) -> TestClient {
-  student = joined(name)
-  _ = student.send(Server.roster.join(@code()))
-  student
-}
+// ## Times
 
 // A scene starts on Monday, March 1, 2027, just after 09:00 UTC.
 pub fn march(day: Int) -> Date { Date.of(2027, 3, day) else panic("March has no such day") }
 
 pub fn at(time: Str) -> TimeOfDay { TimeOfDay.parse(time) else panic("that isn't a time") }
+
+// The time is in UTC. Calls then take no time, so they're made at just that moment.
+pub fn wait_until(time: Str, day: Int = 1) {
+  sim.set_max_delay(0ms)
+  wait(march(day).at(at(time)) - Clock.now())
+}
 
 // Four slots of three seats, from 2:00 today.
 pub fn afternoon() -> Hours {
@@ -55,12 +48,18 @@ pub fn afternoon() -> Hours {
   }
 }
 
-pub fn Classroom.post(self, hours: Hours) -> Int {
-  @professor.send(Server.posting.post(@id, hours))
-}
+// ## The course
 
-pub fn Classroom.lines(self, day: Date? = none) -> List<Line> {
-  copy @professor.send(Server.sheet.for_day(@id, day)).lines
+pub data Classroom { professor: TestClient, professor_id: Text, id: Text }
+
+pub fn Classroom.new(
+  professor_name: Str = "Noether",
+  zone: Str = "UTC",
+  title: CourseTitle = "Algebra",
+) -> Classroom {
+  (professor, professor_id) = invited(professor_name, :professor)
+  id = professor.send(Server.courses.create(title, zone))
+  Classroom { professor, professor_id, id }
 }
 
 // A course with three topics and this afternoon's slots.
@@ -72,6 +71,30 @@ pub fn open_for_booking(professor_name: Str = "Noether") -> Classroom {
 
   _ = course.post(afternoon())
   course
+}
+
+pub fn Classroom.code(self) -> Text { copy @professor.send(Server.roster.list(@id)).code }
+
+pub fn Classroom.admit(self, student: TestClient) { _ = student.send(Server.roster.join(@code())) }
+
+// Has someone make an account and join the course.
+pub fn Classroom.student(self, name: Str) -> TestClient {
+  student = joined(name)
+  @admit(student)
+  student
+}
+
+pub fn Classroom.post(self, hours: Hours) -> Int {
+  @professor.send(Server.posting.post(@id, hours))
+}
+
+// Posts one slot of 15 minutes.
+pub fn Classroom.post_one(self, time: Str, day: Int = 1) {
+  _ = @post(Hours { ..afternoon(), day: march(day), from: at(time), until: at(time).plus(15m) })
+}
+
+pub fn Classroom.lines(self, day: Date? = none) -> List<Line> {
+  copy @professor.send(Server.sheet.for_day(@id, day)).lines
 }
 
 pub fn Classroom.line(self, time: Str, day: Date? = none) -> Line {
@@ -113,6 +136,14 @@ pub fn Classroom.waiting(self, request: Request, note: Note = "", day: Int = 1) 
   Server.waiting.start(@id, march(day), request, note)
 }
 
+pub fn Classroom.moving(self, from: Str, into: Str) -> ExportCall<()> {
+  Server.merging.merge(@id, Seen.of(Pair { from: @line(from), into: @line(into) }))
+}
+
+pub fn Classroom.canceling_slots(self, times: [Str], day: Int = 1) -> ExportCall<()> {
+  Server.slot_changes.cancel(@id, Seen.of(times.map(time => @line(time, march(day)))))
+}
+
 // The booked slots on the professor's sheet, as in "14:00 Rings: Ann, Bo".
 pub fn Classroom.summary(self) -> List<Text> {
   @lines().filter_map(line => {
@@ -132,20 +163,6 @@ pub fn Classroom.open_board(self, student: TestClient) -> BrowserTab {
   student.open_tab("/courses/{@id}")
 }
 
-pub fn updates(student: TestClient) -> List<Text> {
-  student.send(Server.inbox.list()).map(update => update.text)
-}
-
-// What each email to them has said, above its closing link. Spell `name` as it was when they
-// joined.
-pub fn emails(name: Str, since: Checkpoint) -> List<Text> {
-  wait(20s)
-  since.outgoing_calls("MAIL {name}@example.com").map(email => {
-    lines = email.body.lines().filter(line => not line.is_blank())
-    lines[..lines.size - 1].join(" | ")
-  })
-}
-
 pub fn Classroom.set_seats(self, time: Str, seats: Seats) {
   slot = @line(time).slot
   was = Setup { place: slot.place, seats: slot.seats }
@@ -161,26 +178,30 @@ pub fn Classroom.relocate(self, time: Str, place: Place) {
   _ = @professor.send(Server.slot_changes.rearrange(@id, slot.id, change, false))
 }
 
-pub fn moving(course: Classroom, from: Str, into: Str) -> ExportCall<()> {
-  Server.merging.merge(course.id, Seen.of(Pair {
-    from: course.line(from),
-    into: course.line(into),
-  }))
+// The professor removes a topic, and adds it again in capitals.
+pub fn Classroom.respell_fields(self, from: Topic = "Fields") {
+  @professor.send(Server.topics.remove(@id, from))
+  @professor.send(Server.topics.add(@id, "FIELDS"))
 }
 
-pub fn respell_fields(course: Classroom, from: Topic = "Fields") {
-  course.professor.send(Server.topics.remove(course.id, from))
-  course.professor.send(Server.topics.add(course.id, "FIELDS"))
-}
+// ## What a student has, and is told
 
 pub fn awaited(student: TestClient) -> List<Request> {
   student.send(Server.board.my_waits()).map(waiting => waiting.request)
 }
 
-// The time is in UTC. Calls then take no time, so they're made at just that moment.
-pub fn wait_until(time: Str, day: Int = 1) {
-  sim.set_max_delay(0ms)
-  wait(march(day).at(at(time)) - Clock.now())
+pub fn updates(student: TestClient) -> List<Text> {
+  student.send(Server.inbox.list()).map(update => update.text)
+}
+
+// What each email to them has said, above its closing link. Spell `name` as it was when they
+// joined.
+pub fn emails(name: Str, since: Checkpoint) -> List<Text> {
+  wait(20s)
+  since.outgoing_calls("MAIL {name}@example.com").map(email => {
+    lines = email.body.lines().filter(line => not line.is_blank())
+    lines[..lines.size - 1].join(" | ")
+  })
 }
 
 pub fn seated_at(time: Str, place: Str = "Room 4") -> Text {
