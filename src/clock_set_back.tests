@@ -1,6 +1,6 @@
 // Setting the server's clock back revives visits and waits that had ended.
 import calls { Edit, Seen }
-import server/scenarios { move_clock }
+import server/scenarios { kill, move_clock, start }
 import ./board
 import ./courses
 import ./helpers/classroom { at, awaited, seated_at, updates, wait_until }
@@ -29,6 +29,31 @@ test "a wait is passed over while its student's visit for that question is under
     move_clock(2m)
     algebra.post_one("20:00")
     expect awaited(cy).is_empty() and updates(cy) == [seated_at("6:00")]
+  })
+}
+
+test "a wait that was passed over is served by a restart once that visit is over, and just once" {
+  play(() => {
+    BookedDay { algebra, cy, eve, .. } = BookedDay()
+    algebra.post_one("18:00")
+    eve.send(algebra.booking("18:00", :private))
+    wait_until("14:31")
+    cy.send(algebra.waiting(:private))
+
+    move_clock(-5m)
+    eve.send(algebra.canceling("18:00", :private))
+    kill()
+    start([])
+    expect awaited(cy) == [:private] and updates(cy).is_empty()
+    wait_until("14:35")
+    expect awaited(cy) == [:private] and updates(cy).is_empty()
+
+    for _ in 0..2 {
+      kill()
+      start([])
+      expect algebra.summary().last() == "18:00 private: Cy"
+      expect awaited(cy).is_empty() and updates(cy) == [seated_at("6:00")]
+    }
   })
 }
 

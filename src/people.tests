@@ -3,7 +3,9 @@ import test_tabs { open_tab }
 import server/scenarios { TestClient, anonymous, checkpoint, kill, start }
 import ./account
 import ./helpers/classroom { emails, open_for_booking, updates }
-import ./helpers/users { accepts, id_of, invited, mailed_code, send_invitation, signed_in }
+import ./helpers/users {
+  accepts, id_of, invited, mailed_code, send_invitation, set_disabled, signed_in,
+}
 import ./main { play }
 import ./people
 import ./reset
@@ -94,6 +96,22 @@ test "an admin who is disabled or demoted loses the invitations that they sent l
 
     expect accepts(kims_link)
     expect ["kim", "max"].all(name => signed_in(name).send(Server.account.me()).may_teach)
+  })
+}
+
+test "an invitation stays its last sender's, even if another admin changes its role"
+    with scenarios {
+  play(() => {
+    ((bea, _), (cal, _)) = (invited("bea", :admin), invited("cal", :admin))
+    admin = signed_in("admin")
+    _ = send_invitation(cal, "kim", :professor)
+    bea.send(Server.people.set_role(id_of(bea, "kim"), :admin))
+
+    set_disabled("bea", true)
+    expect admin.send(Server.people.list())
+      .any(person => person.name == "kim" and person.is_invited and person.role is :admin)
+    set_disabled("cal", true)
+    expect admin.send(Server.people.list()).all(person => person.name != "kim")
   })
 }
 

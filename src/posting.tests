@@ -57,6 +57,15 @@ test "hours that are past, backward, far off or too many are refused" {
   })
 }
 
+test "hours can't end at midnight, but can a minute before" {
+  play(() => {
+    (algebra, late) = (Classroom(), Hours { ..afternoon(), from: at("23:00") })
+    expect algebra.post(Hours { ..late, until: at("00:00") }) fails e
+      and e.message == "That doesn't leave time for a slot."
+    expect algebra.post(Hours { ..late, until: at("23:59") }) == 3
+  })
+}
+
 test "a professor's slots can touch but not overlap, even in different courses" {
   play(() => {
     algebra = Classroom()

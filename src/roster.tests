@@ -1,7 +1,8 @@
 import test_tabs { css, open_tab }
 import server/scenarios { wait }
-import ./helpers/classroom { Classroom, open_for_booking, updates }
-import ./helpers/users { join_by_form, joined, signed_in }
+import ./helpers/classroom { Classroom, open_for_booking, updates, wait_until }
+import ./helpers/days { BookedDay, join_physics }
+import ./helpers/users { id_of, join_by_form, joined, signed_in }
 import ./main { play }
 
 with scenarios
@@ -87,6 +88,33 @@ test "a student who leaves or is removed gives up their upcoming seats, and nobo
     expect algebra.summary() == ["14:00 Fields: Ann", "14:30 Rings: Bo"]
     expect ann.send(algebra.booking("14:45", :private)) fails e and e.kind is :not_found
     expect updates(ann).size == if is_removed { 1 } else { 0 }
+  })
+}
+
+test "a visit under way in a course that its student has left only clashes if they rejoin" {
+  play(() => {
+    BookedDay { algebra, ann, .. } = BookedDay()
+    booking = join_physics(ann, "14:05").booking("14:05", :private)
+    wait_until("14:01")
+    ann.send(Server.roster.leave(algebra.id))
+    if each(false, true) {
+      algebra.admit(ann)
+      expect ann.send(booking) fails e and e.message == "You already have a visit at that time."
+    } else {
+      ann.send(booking)
+    }
+
+    expect algebra.summary()[0] == "14:00 Rings: Ann, Bo"
+  })
+}
+
+test "removing a student who has just left is refused, and tells them nothing" {
+  play(() => {
+    BookedDay { algebra, bo, .. } = BookedDay()
+    stale = Server.roster.remove(algebra.id, id_of(signed_in("admin"), "Bo"))
+    bo.send(Server.roster.leave(algebra.id))
+    expect algebra.professor.send(stale) fails e and e.message == "That student has already left."
+    expect updates(bo).is_empty() and algebra.summary()[0] == "14:00 Rings: Ann"
   })
 }
 

@@ -52,6 +52,10 @@ test "only the whole domain counts, in any capitals" {
   )
 }
 
+test "a domain that's written with an @ admits nobody" {
+  expect not admits(["@school.example"], "dee@school.example")
+}
+
 test "someone with a school address makes an account" with scenarios {
   play(() => {
     set_domains(two_domains)

@@ -244,3 +244,15 @@ test "with private details hidden, the screen is the same whoever has a closed w
     for shown in seen { expect shown == seen[0] }
   })
 }
+
+test "a new course's form suggests tomorrow afternoon" with test_tabs {
+  play(() => {
+    tab = Classroom("Meitner").open_sheet()
+    tab.click("Post hours")
+    fields = [
+      "Day", "From", "Until", "Minutes per slot", "Seats per slot", "Place", "Weeks in a row",
+    ]
+    expect fields.map(field => tab.value(field))
+      == ["2027-03-02", "14:00", "16:00", "15", "4", "Office", "1"]
+  })
+}

@@ -1,6 +1,7 @@
 import test_tabs { css }
 import server/scenarios { becomes_true, wait }
 import ./helpers/classroom { Classroom, open_for_booking, updates }
+import ./helpers/days { BookedDay }
 import ./main { play }
 
 with scenarios
@@ -107,5 +108,21 @@ test "a new place is told to just the students whose slots it changes" {
     expect updates(students[1])
       == ["Your visit on Monday, March 1 at 2:15 PM has a new place: Library"]
     expect updates(students[2]).is_empty() != moves_later_slots
+  })
+}
+
+test "a student's edit makes a sheet stale too" {
+  play(() => {
+    BookedDay { algebra, ann, bo, .. } = BookedDay()
+    stale = algebra.canceling_slots(["14:00"])
+    _ = ann.send(algebra.editing("14:00", "Rings", ("Part b", true), ("Part c", true)))
+    expect algebra.professor.send(stale) fails e
+      and e.message
+        == "Someone has booked or left since you looked. Check the sheet, and try again."
+    expect algebra.summary()[0] == "14:00 Rings: Ann, Bo" and updates(bo).is_empty()
+
+    algebra.professor.send(algebra.canceling_slots(["14:00"]))
+    news = "Your visit on Monday, March 1 at 2:00 PM was canceled. Please book another time."
+    expect updates(ann) == [news] and updates(bo) == [news]
   })
 }

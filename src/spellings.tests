@@ -93,3 +93,17 @@ test "any run of white space in a topic counts as one space" {
     expect offered(tab) == ["Mon, Mar 1 at 2:45 PM", "1 of 3 seats"]
   })
 }
+
+test "topics that differ by a hyphen and a dash are two topics" {
+  play(() => {
+    BookedDay { algebra, bo, eve, .. } = BookedDay()
+    (hyphened, dashed) = (Topic("Problems 2-3"), Topic("Problems 2\u{2013}3"))
+    for topic in [hyphened, dashed] { algebra.professor.send(Server.topics.add(algebra.id, topic)) }
+    expect algebra.professor.send(Server.topics.list(algebra.id))
+      == ["Rings", "Fields", hyphened, dashed]
+
+    eve.send(algebra.booking("14:45", :shared(hyphened)))
+    expect bo.send(algebra.booking("14:45", :shared(dashed))) fails e
+      and e.message == "That slot has just been taken. Please pick another time."
+  })
+}
