@@ -4,9 +4,9 @@ import server/private_rows { Private }
 import server/saved_state { Tx }
 import ../share/requests { is_same_topic }
 import ./booking { Booking, Guest }
+import ./course_rules { teaches }
 import ./limit_rules
 import ./notice { Notice }
-import ./rules { teaches }
 import ./state { Course, Message, Slot, State }
 import ./wait_rules { is_filled_behind, is_refilled, was_served }
 
@@ -56,29 +56,6 @@ pub fn is_lone_edit(student_id: Str, was: Row?, now: Row?) -> Bool {
       (:alone(words), :shared(spelling)) => is_same_topic(spelling, words)
       else => second.request.topic() == first.request.topic()
     }
-}
-
-// Groups may have several spellings, and any of those will do.
-pub fn new_topics_lead_to_groups(
-  after: State,
-  tx: Tx,
-  course_id: Str,
-  was: Course?,
-  now: Course?,
-) -> Bool {
-  added = (now?.topics else []).filter(topic => not (was?.topics else []).has(topic))
-  added.all(topic => {
-    spellings = after.unfinished_slots(course_id, tx.now).filter_map(slot => {
-      some(:shared(words)) = opened(after.bookings.get(slot.id))?.request else return none
-      if is_same_topic(words, topic) and tx.now < slot.span.starts {
-        some(copy words)
-      } else {
-        none
-      }
-    })
-
-    spellings.is_empty() or spellings.has(topic)
-  })
 }
 
 pub fn has_room_to_grow(after: State, slot_id: Str, was: Row?, now: Row?) -> Bool {
@@ -137,13 +114,6 @@ pub fn keeps_others(
     and (others == guests_in(now).filter(guest => guest.student_id != student_id)
       or is_filled_behind(others, before, time, slot, now)
       or is_filled_behind(guests_in(was), before, time, slot, now))
-}
-
-pub fn has_upcoming_seat(db: State, student_id: Str, course_id: Str, time: Moment) -> Bool {
-  claim result == any slot_id: Text { db.is_expected(student_id, course_id, slot_id, time) }
-
-  db.unfinished_slots(course_id, time)
-    .any(slot => { time < slot.span.starts and sits_in(db, student_id, slot.id) })
 }
 
 // Deleting a course erases the slots that are over, which takes nothing from their students.
@@ -227,46 +197,6 @@ fn fate_of(before: State, after: State, tx: Tx, lost: Slot, student_id: Str) -> 
   }
 
   :canceled(lost.span)
-}
-
-pub fn new_place_is_told(
-  before: State,
-  after: State,
-  tx: Tx,
-  slot_id: Str,
-  was: Slot?,
-  now: Slot?,
-) -> Bool {
-  slot = now else return true
-  was?.place == slot.place or guests_in(after.bookings.get(slot_id)).all(guest => {
-    was_served(before, after, tx.now, slot_id, guest)
-      or is_told(
-        before,
-        after,
-        tx,
-        slot.course_id,
-        guest.student_id,
-        :relocated(slot.span, slot.place),
-      )
-  })
-}
-
-// In a paused course, a student can only leave a slot. Nobody `teaches` one, but a proof can't know
-// that.
-pub fn respects_pause(before: State, tx: Tx, was: Row?, now: Row?) -> Bool {
-  course_id = now?.owner else return true
-  not before.is_paused(course_id)
-    or teaches(before, tx, course_id)
-    or (keeps_topic(was, now) and guests_in(now).all(guest => guests_in(was).has(guest)))
-}
-
-pub fn pause_is_told(before: State, after: State, tx: Tx, course_id: Str) -> Bool {
-  notice: Notice = if after.is_paused(course_id) { :paused } else { :resumed }
-  after.unfinished_slots(course_id, tx.now).all(slot => {
-    slot.span.starts <= tx.now or guests_in(after.bookings.get(slot.id)).all(guest => {
-      is_told(before, after, tx, course_id, guest.student_id, notice)
-    })
-  })
 }
 
 // This change has saved a message that the student can read, from this course, which says just

@@ -1,16 +1,8 @@
-// These break each rule about bookings on purpose, as rules.tests does the others.
 import ../share/requests { Request }
 import ../share/timetable { Place }
 import ./helpers/classroom { at, march }
-import ./helpers/states { booking_of, broken_rule, course_of, force, sample_state, slot_at, tell }
-
-// Ann and Bo share 14:00, Cy has the same topic at 14:15, and Di has a private visit at 14:30.
-fn verdict(user_id: Str, time: Str = "09:00", make_edit: fn(edit State)) -> Text {
-  var db = sample_state()
-  force(edit db, "14:00", :shared("Rings"), ["ann", "bo"])
-  force(edit db, "14:15", :shared("Rings"), ["cy"])
-  force(edit db, "14:30", :private, ["di"])
-  broken_rule(db, user_id, march(1).at(at(time)), make_edit) else "allowed"
+import ./helpers/states {
+  booking_of, broken_rule, course_of, force, sample_state, slot_at, tell, verdict,
 }
 
 test "nobody is added to a private visit" {
@@ -64,16 +56,6 @@ test "only its student changes a note" {
   })
 
   expect (outcome == "allowed") == (user_id == writer)
-}
-
-test "a topic that's added leads to the groups that are on it" {
-  (topic, time) = (each("Rings", "rings", "Fields"), each("14:14", "14:15"))
-  outcome = verdict("noether", time: time, db => {
-    db.courses.put("algebra", Course { ..course_of("noether"), topics: [topic] })
-  })
-
-  rule = "a topic that's added leads to the groups that are on it"
-  expect outcome == if topic == "rings" and time == "14:14" { rule } else { "allowed" }
 }
 
 test "a slot never has more students than seats" {
@@ -188,18 +170,6 @@ test "a student who is moved is warned exactly when that overlaps another of the
   expect (broken else "allowed") == if is_warned == overlaps { "allowed" } else { must_be_told }
 }
 
-test "a slot's students are told of its new place" {
-  (slot, told, place) = (slot_at("14:00"), each("bo", "cy"), each("Library", "Room 4"))
-  outcome = verdict("noether", db => {
-    db.slots.put("14:00", Slot { ..slot, place: "Library" })
-    tell(edit db, "ann", :relocated(slot.span, "Library"))
-    tell(edit db, told, :relocated(slot.span, place))
-  })
-
-  is_right = told == "bo" and place == "Library"
-  expect outcome == if is_right { "allowed" } else { "a slot's students are told of its new place" }
-}
-
 // The professor empties one slot, tells everyone, and says who is then in a group on rings.
 fn verdict_on_move(from: Str, into: Str, student_ids: [Str], time: Str = "09:00") -> Text {
   verdict("noether", time: time, db => {
@@ -223,106 +193,4 @@ test "nobody is moved to an earlier time with less than an hour's notice" {
   expect verdict_on_move("14:15", "14:00", ["ann", "bo", "cy"], time: "13:00:01")
     == "nobody is moved to an earlier time with less than an hour's notice"
   expect verdict_on_move("14:00", "14:15", ["cy", "ann", "bo"], time: "13:59") == "allowed"
-}
-
-test "a student who leaves a course gives up their upcoming seats" {
-  expect verdict(each("di", "noether"), time: "14:29:59", db => db.unenroll("algebra", "di"))
-    == "a student who leaves a course gives up their upcoming seats"
-  expect verdict("di", time: "14:30", db => db.unenroll("algebra", "di")) == "allowed"
-  outcome = verdict("di", db => {
-    db.bookings.remove("14:30")
-    db.unenroll("algebra", "di")
-  })
-
-  expect outcome == "allowed"
-}
-
-// `spared` is the id of a slot or a student to leave behind.
-fn erase_course(edit db: State, spared: Str = "") {
-  for id in db.slots.all().keys().filter(id => id != spared) {
-    db.bookings.remove(id)
-    db.slots.remove(id)
-  }
-
-  for (_, id) in db.enrollments.all().keys() {
-    if id != spared { db.unenroll("algebra", id) }
-  }
-
-  db.courses.remove("algebra")
-}
-
-test "a deleted course leaves no slots or students behind" {
-  spared = each("14:30", "14:45", "ed")
-  expect verdict("noether", time: "15:00", db => erase_course(edit db, spared: spared))
-    == "a deleted course leaves no slots or students behind"
-}
-
-test "deleting a course only erases a booking unannounced once it's over" {
-  time = each("09:00", "14:44", "14:45")
-  outcome = verdict("noether", time: time, db => { erase_course(edit db) })
-
-  expect (outcome == "allowed") == (time == "14:45")
-}
-
-// Algebra is paused, and Ann and Bo share 14:00.
-fn verdict_while_paused(user_id: Str, make_edit: fn(edit State)) -> Text {
-  var db = sample_state()
-  force(edit db, "14:00", :shared("Rings"), ["ann", "bo"])
-  db.paused.put("algebra", ())
-  broken_rule(db, user_id, march(1).at(at("09:00")), make_edit) else "allowed"
-}
-
-test "nobody joins a paused course, or books in one" {
-  rule = "nobody joins a paused course, or books in one"
-  expect verdict_while_paused("flo", db => db.enroll("algebra", "flo", "")) == rule
-  expect verdict_while_paused("cy", db => force(edit db, "14:15", :private, ["cy"])) == rule
-  for (user_id, group, expected) in [("cy", "ann bo cy", rule), ("bo", "ann", "allowed")] {
-    outcome = verdict_while_paused(user_id, db => {
-      force(edit db, "14:00", :shared("Rings"), group.words().list())
-    })
-
-    expect outcome == expected
-  }
-}
-
-test "nobody changes their mind about company in a paused course" {
-  var before = sample_state()
-  force(edit before, "14:00", :alone("Rings"), ["ann"])
-  before.paused.put("algebra", ())
-  expect broken_rule(
-    before,
-    "ann",
-    Moment.epoch(),
-    db => force(edit db, "14:00", :shared("Rings"), ["ann"]),
-  ) == "nobody joins a paused course, or books in one"
-}
-
-test "neither pausing nor resuming changes who is in a slot" {
-  rule = "neither pausing nor resuming changes who is in a slot"
-  on_pausing = verdict("di", db => {
-    db.paused.put("algebra", ())
-    db.bookings.remove("14:30")
-  })
-
-  on_resuming = verdict_while_paused("bo", db => {
-    db.paused.remove("algebra")
-    force(edit db, "14:00", :shared("Rings"), ["ann"])
-  })
-
-  expect on_pausing == rule and on_resuming == rule
-}
-
-test "a student with a visit to come is told of a pause, and of its end" {
-  rule = "a student with a visit to come is told of a pause, and of its end"
-  expect verdict("admin", time: "14:29:59", db => db.paused.put("algebra", ())) == rule
-  expect verdict("admin", time: "14:30", db => db.paused.put("algebra", ())) == "allowed"
-
-  for_bo = each(Notice.resumed, Notice.paused)
-  outcome = verdict_while_paused("admin", db => {
-    db.paused.remove("algebra")
-    tell(edit db, "ann", :resumed)
-    tell(edit db, "bo", for_bo)
-  })
-
-  expect outcome == if for_bo is :resumed { "allowed" } else { rule }
 }

@@ -4,7 +4,7 @@ import server/saved_state { Tx }
 import ../share/requests { Request }
 import ../share/timetable { SlotCard }
 import ./booking_rules { Row, is_lone_edit, keeps_visit, opened, sits_in }
-import ./rules { teaches }
+import ./course_rules { teaches }
 import ./state { Slot, State }
 import ./wait_rules { current_waits, is_from_list, new_waits, was_served }
 

@@ -3,7 +3,9 @@ import tasks
 import test_tabs { css }
 import server/scenarios { TestClient, checkpoint, wait }
 import ../share/timetable { Hours }
-import ./helpers/classroom { Classroom, afternoon, at, emails, march, open_for_booking, updates, wait_until }
+import ./helpers/classroom {
+  Classroom, afternoon, at, emails, march, open_for_booking, updates, wait_until,
+}
 import ./helpers/days { TwoCourses }
 import ./helpers/screens { marked_visits }
 import ./main { play }

@@ -13,11 +13,14 @@ import server/saved_state
 import server/store
 import ../share/requests { Note, Request, Topic, topic_key }
 import ../share/timetable { Place, Seats, SlotCard, Span, max_minutes }
+import ./account_rules
 import ./booking { Booking, Guest }
 import ./booking_rules
+import ./course_rules
 import ./limit_rules
+import ./pause_rules
 import ./roles { Role }
-import ./rules
+import ./slot_rules
 import ./wait_rules
 
 // A form shows the message that follows each `where`.
@@ -207,38 +210,28 @@ pub State is saved_state.Stored {
   // since the prover doesn't follow one that's in a helper through a mutation's loops.
   fn rules(before: State, after: State, edit tx: saved_state.Tx) {
     // A new table won't compile until it's listed here, as a reminder to give it a rule.
-    State { names, courses, slots, bookings, messages, enrollments, paused, waits, inviters } =
-      after
+    State { names, courses, slots, bookings, enrollments, paused, waits, messages: _, inviters: _ } = after
+
+    // ## Names, invitations and messages
 
     own_name = tx.role >= Role.admin.rank()
       or names.all_changes(before.names, (id, _, _) => id == tx.user_id)
     kept_own_name = tx.keeps_rule("only an admin sets someone else's name", own_name)
     proved require kept_own_name
 
-    own_invitation = inviters.all_changes(before.inviters, (id, _, now) => {
-      if now is some(sender_id) { sender_id == tx.user_id } else { tx.members.get(id) is none }
-    })
+    account_rules.guard(before, after, edit tx)
 
-    tx.guard_rule("an invitation belongs to whoever sent it last", own_invitation)
-
-    // A rule can't see which accounts changed, so it looks at all of them after an admin's change.
-    have_senders = if tx.role >= Role.admin.rank() {
-      inviters.all().keys().all(id => rules.invitation_has_admin(after, tx, id))
-    } else {
-      inviters.all_changes(before.inviters, (id, _, _) => rules.invitation_has_admin(after, tx, id))
-    }
-
-    tx.guard_rule("an open invitation's sender is an admin who can sign in", have_senders)
+    // ## Courses, their topics and their students
 
     own_course =
-      courses.all_changes(before.courses, (_, was, now) => rules.is_own_course(tx, was, now))
+      courses.all_changes(before.courses, (_, was, now) => course_rules.is_own_course(tx, was, now))
     kept_own_course =
       tx.keeps_rule("only a professor has a course, and only they change it", own_course)
     proved require kept_own_course
 
     own_enrollment = enrollments.all_changes(before.enrollments, (key, _, now) => {
       (course_id, student_id) = key
-      student_id == tx.user_id or (now is none and rules.teaches(before, tx, course_id))
+      student_id == tx.user_id or (now is none and course_rules.teaches(before, tx, course_id))
     })
 
     kept_own_enrollment = tx.keeps_rule(
@@ -250,26 +243,18 @@ pub State is saved_state.Stored {
     freed = enrollments.all_changes(before.enrollments, (key, _, now) => {
       now is not none
         or not courses.has(key.0)
-        or not booking_rules.has_upcoming_seat(after, key.1, key.0, tx.now)
+        or not course_rules.has_upcoming_seat(after, key.1, key.0, tx.now)
     })
 
     kept_freed = tx.keeps_rule("a student who leaves a course gives up their upcoming seats", freed)
     proved require kept_freed
 
-    erased = courses.all_changes(before.courses, (id, _, now) => {
-      now is not none or rules.has_no_rows_left(after, id)
-    })
+    course_rules.guard(before, after, edit tx)
 
-    tx.guard_rule("a deleted course leaves no slots or students behind", erased)
-
-    one_spelling = courses.all_changes(before.courses, (id, was, now) => {
-      booking_rules.new_topics_lead_to_groups(after, tx, id, was, now)
-    })
-
-    tx.guard_rule("a topic that's added leads to the groups that are on it", one_spelling)
+    // ## Slots
 
     own_slot =
-      slots.all_changes(before.slots, (_, was, now) => rules.is_own_slot(before, tx, was, now))
+      slots.all_changes(before.slots, (_, was, now) => slot_rules.is_own_slot(before, tx, was, now))
     kept_own_slot = tx.keeps_rule(
       "only its professor changes a course's slots, and a slot keeps its time",
       own_slot,
@@ -285,8 +270,7 @@ pub State is saved_state.Stored {
     kept_short = tx.keeps_rule("a slot lasts from 5 to 60 minutes", is_short)
     proved require kept_short
 
-    apart = slots.all_changes(before.slots, (_, _, now) => rules.overlaps_only_itself(after, now))
-    tx.guard_rule("a professor never has two slots at once", apart)
+    slot_rules.guard(before, after, edit tx)
 
     closed = bookings.all_changes(before.bookings, (id, was, now) => {
       booking_rules.stays_closed(was, now)
@@ -368,27 +352,14 @@ pub State is saved_state.Stored {
 
     tx.guard_rule("nobody loses their slot without being told", are_told)
 
-    place_told = slots.all_changes(before.slots, (id, was, now) => {
-      booking_rules.new_place_is_told(before, after, tx, id, was, now)
-    })
-
-    tx.guard_rule("a slot's students are told of its new place", place_told)
-
-    // A rule can't see which accounts changed, so it looks at every course after an admin's change.
-    match_accounts = if tx.role >= Role.admin.rank() {
-      courses.all().keys().all(id => rules.pause_matches_account(after, tx, id))
-    } else {
-      paused.all_changes(before.paused, (id, _, _) => rules.pause_matches_account(after, tx, id))
-    }
-
-    tx.guard_rule("a course is paused exactly while its professor can't teach", match_accounts)
+    // ## Paused courses
 
     no_joins = enrollments.all_changes(before.enrollments, (key, _, now) => {
       now is none or not after.is_paused(key.0)
     })
 
     no_bookings = bookings.all_changes(before.bookings, (_, was, now) => {
-      booking_rules.respects_pause(before, tx, was, now)
+      pause_rules.respects_pause(before, tx, was, now)
     })
 
     kept_pause =
@@ -401,11 +372,7 @@ pub State is saved_state.Stored {
       tx.keeps_rule("neither pausing nor resuming changes who is in a slot", same_seats)
     proved require kept_same_seats
 
-    pause_told = paused.all_changes(before.paused, (id, _, _) => {
-      booking_rules.pause_is_told(before, after, tx, id)
-    })
-
-    tx.guard_rule("a student with a visit to come is told of a pause, and of its end", pause_told)
+    pause_rules.guard(before, after, edit tx)
 
     own_wait = waits.all_changes(before.waits, (key, was, now) => {
       wait_rules.gains_only_own_waits(before, tx, key.0, key.1, was, now)
@@ -473,8 +440,5 @@ pub State is saved_state.Stored {
     })
 
     tx.guard_rule("nobody loses their place on the list without being told", endings_told)
-
-    own_message = messages.all_old_rows(before.messages, message => message.owner == tx.user_id)
-    tx.guard_rule("only its student dismisses a message", own_message)
   }
 }

@@ -12,7 +12,9 @@ import ./helpers/users { signed_in }
 import ./main { play }
 import ./merging { Pair }
 import ./people
-import ./plain_model { Model, Rank, Room, Seat, SlotNumber, Step, Student, Subject, Theme, Wait, Wish }
+import ./plain_model {
+  Model, Rank, Room, Seat, SlotNumber, Step, Student, Subject, Theme, Wait, Wish,
+}
 import ./posting
 import ./roles { Role }
 import ./roster

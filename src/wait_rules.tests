@@ -1,4 +1,3 @@
-// These break each rule about the waiting list on purpose, as rules.tests does the others.
 import server/members
 import server/saved_state
 import ../share/requests { Request }

@@ -1,4 +1,5 @@
-// Saved data that's made by hand, for the tests that break `State.rules` on purpose.
+// Saved data that's made by hand, for the tests that break each of `State.rules` on purpose. The
+// mutations never do, so nothing else would notice if a rule were weakened or removed.
 import server/private_rows { Private }
 import server/saved_state
 import ../../share/requests { Request }
@@ -60,4 +61,17 @@ pub fn broken_rule(before: State, user_id: Str, now: Moment, make_edit: fn(edit 
   make_edit(edit after)
   saved_state.run_rules(before, after, edit tx)
   tx.broken_rule.map(rule => "{rule.text()}")
+}
+
+pub fn is_allowed(user_id: Str, make_edit: fn(edit State)) -> Bool {
+  broken_rule(sample_state(), user_id, Moment.epoch(), make_edit) is none
+}
+
+// Ann and Bo share 14:00, Cy has the same topic at 14:15, and Di has a private visit at 14:30.
+pub fn verdict(user_id: Str, time: Str = "09:00", make_edit: fn(edit State)) -> Text {
+  var db = sample_state()
+  force(edit db, "14:00", :shared("Rings"), ["ann", "bo"])
+  force(edit db, "14:15", :shared("Rings"), ["cy"])
+  force(edit db, "14:30", :private, ["di"])
+  broken_rule(db, user_id, march(1).at(at(time)), make_edit) else "allowed"
 }
