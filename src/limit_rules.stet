@@ -1,5 +1,6 @@
-// A student's limits, as a rule for every way into a slot. `visits.book` gives the refusals. Don't
-// call its tests from here, or a slip in one would be in the rule too.
+// The rules about a student's limits, which are checked for every way into a slot or onto the list,
+// and proved only for booking. `visits.book` gives the refusals. Don't call its tests from here, or
+// a slip in one would be in the rule too.
 import server/saved_state { Tx }
 import ../share/requests { Request }
 import ../share/timetable { SlotCard }
@@ -8,7 +9,21 @@ import ./course_rules { teaches }
 import ./state { Slot, State }
 import ./wait_rules { current_waits, is_from_list, new_waits, was_served }
 
-pub fn arrivals_are_within_limits(
+pub fn guard(before: State, after: State, edit tx: Tx) {
+  within_limits = after.bookings.all_changes(before.bookings, (id, _, now) => {
+    arrivals_are_within_limits(before, after, tx, id, now)
+  })
+
+  tx.guard_rule("a student stays within their limits, however they get a seat", within_limits)
+
+  waits_fit = after.waits.all_changes(before.waits, (key, _, _) => {
+    new_waits_are_within_limits(before, after, tx, key.0, key.1)
+  })
+
+  tx.guard_rule("a wait counts toward its student's limits", waits_fit)
+}
+
+fn arrivals_are_within_limits(
   before: State,
   after: State,
   tx: Tx,
@@ -30,7 +45,7 @@ pub fn arrivals_are_within_limits(
   })
 }
 
-pub fn new_waits_are_within_limits(
+fn new_waits_are_within_limits(
   before: State,
   after: State,
   tx: Tx,

@@ -205,12 +205,27 @@ pub State is saved_state.Stored {
   keeps_jobs = true
   staff_role = Role.admin.rank()
 
-  // This runs after every change, and nothing is saved if a rule is broken. Where there's a
-  // `proved require`, it's also proved that no mutation breaks it. Keep each `all_changes` here,
-  // since the prover doesn't follow one that's in a helper through a mutation's loops.
+  // This runs after every change, and nothing is saved if a rule is broken. Under each heading are
+  // the rules that are also proved, and then a call to the `guard` that has the rest. Keep a proved
+  // rule's `all_changes` here, since the prover doesn't follow one that's in a helper through a
+  // mutation's loops.
+  //
+  // Most tests look at one row that changed, as it `was` and as it is `now`. A row is none before
+  // it's added, and after it's removed. They can look inside any course's rows, so a claim in
+  // main.stet lists who may use them.
   fn rules(before: State, after: State, edit tx: saved_state.Tx) {
     // A new table won't compile until it's listed here, as a reminder to give it a rule.
-    State { names, courses, slots, bookings, enrollments, paused, waits, messages: _, inviters: _ } = after
+    State {
+      names,
+      courses,
+      slots,
+      bookings,
+      enrollments,
+      paused,
+      waits,
+      messages: _,
+      inviters: _,
+    } = after
 
     // ## Names, invitations and messages
 
@@ -272,6 +287,8 @@ pub State is saved_state.Stored {
 
     slot_rules.guard(before, after, edit tx)
 
+    // ## Who is in a slot
+
     closed = bookings.all_changes(before.bookings, (id, was, now) => {
       booking_rules.stays_closed(was, now)
         or booking_rules.is_lone_edit(tx.user_id, was, now)
@@ -322,35 +339,15 @@ pub State is saved_state.Stored {
     kept_in_time = tx.keeps_rule("once a slot has started, who is in it can't change", in_time)
     proved require kept_in_time
 
-    only_merges = bookings.all_changes(before.bookings, (id, was, now) => {
-      booking_rules.arrivals_are_a_group(before, after, tx, id, was, now)
-    })
+    booking_rules.guard(before, after, edit tx)
 
-    tx.guard_rule(
-      "a student is only moved with their whole group, to their topic on their day",
-      only_merges,
-    )
+    // ## A student's limits
 
-    in_reach = bookings.all_changes(before.bookings, (id, was, _) => {
-      booking_rules.moves_give_notice(before, after, tx, id, was)
-    })
-
-    tx.guard_rule("nobody is moved to an earlier time with less than an hour's notice", in_reach)
-
-    within_limits = bookings.all_changes(before.bookings, (id, _, now) => {
-      limit_rules.arrivals_are_within_limits(before, after, tx, id, now)
-    })
-
-    tx.guard_rule("a student stays within their limits, however they get a seat", within_limits)
     if not tx.skips_proof {
       proved require every id: Text { limit_rules.books_within_limits(before, after, tx, id) }
     }
 
-    are_told = bookings.all_changes(before.bookings, (id, was, now) => {
-      booking_rules.leavers_are_told(before, after, tx, id, was, now)
-    })
-
-    tx.guard_rule("nobody loses their slot without being told", are_told)
+    limit_rules.guard(before, after, edit tx)
 
     // ## Paused courses
 
@@ -374,6 +371,8 @@ pub State is saved_state.Stored {
 
     pause_rules.guard(before, after, edit tx)
 
+    // ## The waiting list
+
     own_wait = waits.all_changes(before.waits, (key, was, now) => {
       wait_rules.gains_only_own_waits(before, tx, key.0, key.1, was, now)
     })
@@ -384,61 +383,6 @@ pub State is saved_state.Stored {
     )
     proved require kept_own_wait
 
-    still_valid = waits.all_changes(
-      before.waits,
-      (key, _, _) => wait_rules.may_go_on_waiting(before, after, tx, key.0, key.1),
-    )
-      and enrollments.all_changes(
-        before.enrollments,
-        (key, _, _) => wait_rules.may_go_on_waiting(before, after, tx, key.0, key.1),
-      )
-      and courses.all_changes(
-        before.courses,
-        (id, _, _) => wait_rules.all_may_go_on_waiting(before, after, tx, id),
-      )
-      and paused.all_changes(
-        before.paused,
-        (id, _, _) => wait_rules.all_may_go_on_waiting(before, after, tx, id),
-      )
-
-    tx.guard_rule(
-      "a wait ends with its topic, its student's place in the course, or a pause",
-      still_valid,
-    )
-
-    waits_fit = waits.all_changes(before.waits, (key, _, _) => {
-      limit_rules.new_waits_are_within_limits(before, after, tx, key.0, key.1)
-    })
-
-    tx.guard_rule("a wait counts toward its student's limits", waits_fit)
-
-    are_full = waits.all_changes(before.waits, (key, _, _) => {
-      wait_rules.new_waits_are_for_full_days(before, after, tx, key.0, key.1)
-    })
-
-    tx.guard_rule("a student only waits for a day whose slots in reach don't suit them", are_full)
-
-    are_served = wait_rules.courses_with_new_room(before, after)
-      .all(id => { wait_rules.list_is_served(before, after, tx, id) })
-
-    tx.guard_rule("room in reach goes to the oldest waits that it suits", are_served)
-
-    are_enabled = bookings.all_changes(before.bookings, (id, _, _) => {
-      wait_rules.newcomers_are_enabled(before, after, tx, id)
-    })
-
-    tx.guard_rule("nobody is seated from the list while their account is disabled", are_enabled)
-
-    seats_told = bookings.all_changes(before.bookings, (id, _, _) => {
-      wait_rules.newcomers_are_told(before, after, tx, id)
-    })
-
-    tx.guard_rule("nobody is seated from the list without being told", seats_told)
-
-    endings_told = waits.all_changes(before.waits, (key, _, _) => {
-      wait_rules.ended_waits_are_told(before, after, tx, key.0, key.1)
-    })
-
-    tx.guard_rule("nobody loses their place on the list without being told", endings_told)
+    wait_rules.guard(before, after, edit tx)
   }
 }
