@@ -1,6 +1,6 @@
 // Which slots a student is offered, and in what order.
 import time { Date }
-import ./requests { Request, have_one_key, topic_key }
+import ./requests { Request, is_same_topic_spec, topic_key }
 import ./timetable { SlotCard }
 
 pub const paused_reason = "This course's office hours are paused."
@@ -38,7 +38,8 @@ pub fn offers_for(openings: [Opening], request: Request) -> List<Opening> {
     every offer in result { offer.group is none }
   }
 
-  wanted = request.question()
+  // For speed, the request's key is only worked out once.
+  wanted = request.question_key()
   groups = openings.filter(opening => {
     request is :shared(_) and opening.group is some(group) and topic_key(group.topic) == wanted
   })
@@ -66,7 +67,7 @@ pub fn first_in_reach(openings: [Opening], request: Request, day: Date) -> Openi
 pub spec fn suits(opening: Opening, request: Request) -> Bool {
   match (opening.group, request) {
     (none, _) => true
-    (some(group), :shared(topic)) => have_one_key(group.topic, topic)
+    (some(group), :shared(topic)) => is_same_topic_spec(group.topic, topic)
     else => false
   }
 }

@@ -25,7 +25,7 @@ pub fn Booking.has(self, student_id: Str) -> Bool {
 pub fn Booking.joined_by(self, newcomers: Booking, seats: Int) -> Booking fails Refusal {
   claim succeeds
     == (@request is :shared(_)
-      and newcomers.request.asks_the_same(@request)
+      and newcomers.request.asks_the_same_spec(@request)
       and @guests.size + newcomers.guests.size <= seats
       and every guest in newcomers.guests { not @has(guest.student_id) })
   claim if succeeds {
@@ -37,7 +37,7 @@ pub fn Booking.joined_by(self, newcomers: Booking, seats: Int) -> Booking fails 
   claim if succeeds { result.guests.size <= seats }
 
   if @request is not :shared(_) or newcomers.request is not :shared(_) { fail Refusal.closed }
-  if not newcomers.request.matches(@request) { fail Refusal.other_topic }
+  if not newcomers.request.asks_the_same(@request) { fail Refusal.other_topic }
   if newcomers.guests.any(guest => @has(guest.student_id)) { fail Refusal.already_there }
   if @guests.size + newcomers.guests.size > seats { fail Refusal.no_room }
   Booking { request: @request, guests: @guests + copy newcomers.guests }

@@ -54,7 +54,7 @@ fn arrivals_are_a_group(
   (some(slot), some(hosts)) = (before.slots.get(slot_id), opened(was)) else return false
   before.slots_on(slot.course_id, slot.span.day).any(source => {
     opened(before.bookings.get(source.id)) is some(group)
-      and group.request.matches(hosts.request)
+      and group.request.asks_the_same(hosts.request)
       and group.guests == moved
       and (not after.bookings.has(source.id)
         or is_refilled(before, tx.now, source.id, after.bookings.get(source.id)))

@@ -85,8 +85,8 @@ pub fn load_of(db: State, student_id: Str, course_id: Str, request: Request, tim
   all = held + current_waits(db, course_id, student_id, time).map(wait => wait.request)
   Load {
     total: all.size,
-    for_it: all.count(other => request.question() == other.question()),
-    visits_for_it: held.count(other => request.question() == other.question()),
+    for_it: all.count(other => request.is_same_question(other)),
+    visits_for_it: held.count(other => request.is_same_question(other)),
   }
 }
 
@@ -138,7 +138,7 @@ pub spec fn holds(db: State, student_id: Str, slot_id: Str, time: Moment) -> Boo
 pub spec fn is_rival(db: State, other_id: Str, slot: Slot, request: Request) -> Bool {
   (some(other), some(booking)) = (db.slots.row(other_id), db.booking_in(other_id)) else return false
   (other.span.starts < slot.span.ends and slot.span.starts < other.span.ends)
-    or (other.course_id == slot.course_id and request.is_same_question(booking.request))
+    or (other.course_id == slot.course_id and request.is_same_question_spec(booking.request))
 }
 
 pub spec fn holds_three_others(

@@ -61,7 +61,7 @@ export mutation merge(user: User, edit db: State, edit tx: Tx, course_id: Text, 
 
   claim if succeeds {
     (db.booking_in(target), (old db).booking_in(source)) is (some(joined), some(moved))
-      and joined.request.asks_the_same(moved.request)
+      and joined.request.asks_the_same_spec(moved.request)
   }
 
   // Nobody finds that they're due sooner than they thought, with less than an hour to get there.
@@ -90,7 +90,7 @@ export mutation merge(user: User, edit db: State, edit tx: Tx, course_id: Text, 
 
   db.set_booking(course_id, from_id, none)
   db.set_booking(course_id, into_id, together)
-  prove db.booking_in(into_id) is some(saved) and saved.request.asks_the_same(movers.request)
+  prove db.booking_in(into_id) is some(saved) and saved.request.asks_the_same_spec(movers.request)
   prove db.guests_in(target) == (old db).guests_in(target) + (old db).guests_in(source)
 
   for guest in movers.guests {
@@ -153,7 +153,7 @@ spec fn may_merge(db: State, now: Moment, course_id: Str, source: Str, target: S
     and from.span.day == into.span.day
     and (into.span.starts >= from.span.starts or into.span.starts >= now + 60m)
     and movers.request is :shared(_)
-    and movers.request.asks_the_same(hosts.request)
+    and movers.request.asks_the_same_spec(hosts.request)
     and movers.guests.size + hosts.guests.size <= into.seats
     and every guest in movers.guests { not hosts.has(guest.student_id) }
 }

@@ -88,7 +88,8 @@ fn seat_waits(edit db: State, reader: Reader, now: Moment) -> List<(Text, SlotCa
     }
 
     seat(edit db, reader, student_id, wait, offer.slot, now)
-    prove db.booking_in(offer.slot.id) is some(saved) and wait.request.asks_the_same(saved.request)
+    prove db.booking_in(offer.slot.id) is some(saved)
+      and wait.request.asks_the_same_spec(saved.request)
     prove is_from_list(old db, db, now, offer.slot.id, Guest { student_id, note: wait.note })
     prove is_same_or_filled(old db, db, reader.owner, offer.slot.id, now)
     seated.push((student_id, offer.slot))
@@ -110,7 +111,7 @@ fn has_visit_for(db: State, slots: [SlotCard], student_id: Str, request: Request
   slots.any(slot => {
     opened(db.bookings.get(slot.id)) is some(booking)
       and booking.has(student_id)
-      and booking.request.question() == request.question()
+      and request.is_same_question(booking.request)
   })
 }
 
@@ -144,7 +145,7 @@ fn openings_in(db: State, slots: [SlotCard], now: Moment) -> List<Opening> {
 fn seat(edit db: State, reader: Reader, student_id: Str, wait: Wait, slot: SlotCard, now: Moment) {
   claim db.booking_in(slot.id) is some(saved)
     and saved.guests == (old db).guests_in(slot.id) + [Guest { student_id, note: wait.note }]
-    and wait.request.asks_the_same(saved.request)
+    and wait.request.asks_the_same_spec(saved.request)
     and saved.guests.size <= slot.seats
     and ((old db).booking_in(slot.id) is none
       or (saved.request is :shared(_) and (old db).booking_in(slot.id)?.request == saved.request))

@@ -4,7 +4,9 @@ part of serving
 // The slot is empty, or has a group on this topic with a chair to spare.
 spec fn has_room(db: State, slot: SlotCard, request: Request) -> Bool {
   group = db.booking_in(slot.id) else return true
-  request is :shared(_) and group.request.asks_the_same(request) and group.guests.size < slot.seats
+  request is :shared(_)
+    and group.request.asks_the_same_spec(request)
+    and group.guests.size < slot.seats
 }
 
 spec fn suits(db: State, slot: SlotCard, day: Date, request: Request, now: Moment) -> Bool {
@@ -14,7 +16,7 @@ spec fn suits(db: State, slot: SlotCard, day: Date, request: Request, now: Momen
 spec fn is_there_for(db: State, slot_id: Str, student_id: Str, request: Request) -> Bool {
   db.booking_in(slot_id) is some(booking)
     and booking.has(student_id)
-    and request.is_same_question(booking.request)
+    and request.is_same_question_spec(booking.request)
 }
 
 // The student has a visit for this question that hasn't ended.

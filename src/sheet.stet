@@ -60,11 +60,13 @@ fn waiters(db: State, professor: Professor, day: Date, now: Moment) -> List<Wait
 fn possible_merges(db: State, professor: Professor, lines: [Line], now: Moment) -> List<Merge> {
   movable = lines.filter(line => line.phase is :upcoming and line.request is some(:shared(_)))
   groups = movable.filter_map(line => some((line.slot, try professor.booking(db, line.slot.id))))
-  questions = groups.map(((_, group)) => group.request.question())
+
+  // `joined_by` would refuse another topic too. The keys are for speed, as every pair is tried.
+  keys = groups.map(((_, group)) => group.request.question_key())
   var merges = List<Merge>()
   for i, (from, movers) in groups {
     for j, (into, hosts) in groups {
-      if questions[i] != questions[j] or is_short_notice(from.span, into.span, now) { continue }
+      if keys[i] != keys[j] or is_short_notice(from.span, into.span, now) { continue }
       _ = hosts.joined_by(movers, into.seats) catch _ { continue }
       merges.push(Merge { from_id: from.id, into_id: into.id })
     }

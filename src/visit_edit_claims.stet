@@ -6,8 +6,8 @@ spec fn may_choose(screen: Board, slot_id: Str, seat: Seat, is_welcome: Bool) ->
   match (seat.request, is_welcome) {
     (:private, true) => false
     (:alone(topic), true) => (every visit in screen.visits {
-      visit.slot.id == slot_id or not visit.request.is_for(topic)
-    }) and every wait in screen.waits { not wait.request.is_for(topic) }
+      visit.slot.id == slot_id or not visit.request.is_about_spec(topic)
+    }) and every wait in screen.waits { not wait.request.is_about_spec(topic) }
     (:shared(_), false) => seat.companion_ids.is_empty()
     else => true
   }

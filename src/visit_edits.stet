@@ -4,7 +4,7 @@ part visit_edit_claims
 import calls { Edit }
 import server/backend { Tx, User }
 import ../share/offers { paused_reason }
-import ../share/requests { Note, Request, Topic, is_same_topic, topic_key }
+import ../share/requests { Note, Request, Topic, is_same_topic }
 import ./access
 import ./board { Board }
 import ./booking { Guest, Seat }
@@ -32,7 +32,7 @@ export mutation save(
       == (not (old db).is_paused(course_id)
         and (old db).is_upcoming(course_id, slot_id, old tx.now)
         and (old db).booking_in(slot_id)?.seen_by(user.id) is some(:own(held))
-        and held.request.is_for(topic)
+        and held.request.is_about_spec(topic)
         and change.over(details_of(held)) returns typed
         and may_choose(screen, slot_id, held, typed.welcomes_company))
   } else {
@@ -51,7 +51,7 @@ export mutation save(
   claim if succeeds {
     db.booking_in(slot_id) is some(saved)
       and (saved.request is :shared(_)) == result.welcomes_company
-      and saved.request.is_for(topic)
+      and saved.request.is_about_spec(topic)
   }
 
   // Everyone keeps their position, no other note changes, and any newcomer is from the list.
@@ -102,7 +102,7 @@ export mutation save(
   _ = db.upcoming_slot(course_id, slot_id, tx.now)
   booking = student.booking_to_change(db, tx, slot_id) else fail not_booked()
   :own(seat) = booking.seen_by(user.id) else fail not_booked()
-  if seat.request.question() != topic.map(words => topic_key(words)) { fail not_booked() }
+  if not seat.request.is_about(topic) { fail not_booked() }
 
   details = change.over(details_of(seat))
   shown = board.for_course(user, db, tx.now, course_id)
@@ -138,14 +138,17 @@ fn choose_company(shown: Board, slot_id: Str, seat: Seat, is_welcome: Bool) -> R
   claim if succeeds {
     match (seat.request, is_welcome) {
       (:shared(topic), false) => result == :alone(topic)
-      (:alone(topic), true) => result is :shared(_) and result.is_for(topic)
+      (:alone(topic), true) => result is :shared(_) and result.is_about_spec(topic)
       else => result == seat.request
     }
   }
 
   match (seat.request, is_welcome) {
     (:private, true) => fail calls.invalid("A private visit can't have company.")
-    (:alone(topic), true) => :shared(topic_to_share(shown, slot_id, topic))
+    (:alone(topic), true) => {
+      check_only_one_on(shown, slot_id, topic)
+      :shared(public_spelling(shown, topic))
+    }
     (:shared(topic), false) if seat.companion_ids.is_empty() => :alone(topic)
     (:shared(_), false) => fail calls.invalid(
       "You share this slot, so you can't turn company off. To meet alone, cancel and book another time."
@@ -154,15 +157,18 @@ fn choose_company(shown: Board, slot_id: Str, seat: Seat, is_welcome: Bool) -> R
   }
 }
 
-// A topic that's removed and added again keeps the spelling of its groups, but not that of a closed
-// visit. So one that opens takes the spelling that classmates now see.
-fn topic_to_share(shown: Board, slot_id: Str, topic: Topic) -> Topic {
+// An earlier release, or a clock that's set back, can leave a student with two on one topic.
+fn check_only_one_on(shown: Board, slot_id: Str, topic: Topic) {
   others = shown.visits.filter(visit => visit.slot.id != slot_id).map(visit => visit.request)
     + shown.waits.map(wait => wait.request)
   if others.any(other => other.is_about(topic)) {
     fail calls.invalid("You have another visit or a wait for this topic. Give that up first.")
   }
+}
 
+// A topic that's removed and added again keeps the spelling of its groups, but not that of a closed
+// visit. So one that opens takes the spelling that classmates now see.
+fn public_spelling(shown: Board, topic: Topic) -> Topic {
   spellings =
     shown.topics + shown.openings.filter_map(opening => Topic.of(try opening.group?.topic))
   spellings.first_where(words => is_same_topic(words, topic)) else topic

@@ -31,7 +31,7 @@ export mutation book(
   // The student is added with their note, nobody who was there is lost, and no other slot changes.
   claim if succeeds {
     db.booking_in(slot_id) is some(saved)
-      and saved.request.asks_the_same(request)
+      and saved.request.asks_the_same_spec(request)
       and saved.guests == (old db).guests_in(slot_id) + [Guest { student_id: user.id, note }]
       and db.bookings.differs_only_at(old db.bookings, slot_id)
   }
@@ -53,7 +53,7 @@ export mutation book(
 
   visits = board.my_visits(user, db, tx.now)
   waits = student.waits(db, tx.now)
-  prove waits.filter(wait => not request.is_same_question(wait.request))
+  prove waits.filter(wait => not request.is_same_question_spec(wait.request))
     == other_waits(user, db, tx.now, course_id, request)
   check_other_visits(visits, waits, course_id, slot.card(slot_id), request)
 
@@ -86,11 +86,7 @@ export mutation book(
 
   db.set_booking(course_id, slot_id, booking)
   prove db.bookings.differs_only_at(old db.bookings, slot_id)
-  db.set_waits(
-    course_id,
-    user.id,
-    waits.filter(wait => wait.request.question() != request.question()),
-  )
+  db.set_waits(course_id, user.id, waits.filter(wait => not request.is_same_question(wait.request)))
 }
 
 // `held` is the user's visits in all of their courses.
@@ -107,7 +103,7 @@ spec fn may_book(
   is_welcome = match db.booking_in(slot_id) {
     none => true
     some(group) => request is :shared(_)
-      and group.request.asks_the_same(request)
+      and group.request.asks_the_same_spec(request)
       and group.guests.size < slot.seats
       and not group.has(user.id)
   }
@@ -130,7 +126,7 @@ spec fn is_within_limits(
 ) -> Bool {
   held.count(visit => visit.course.id == course_id) + awaited < 3 and every visit in held {
     (visit.slot.span.ends <= span.starts or span.ends <= visit.slot.span.starts)
-      and not (visit.course.id == course_id and request.is_same_question(visit.request))
+      and not (visit.course.id == course_id and request.is_same_question_spec(visit.request))
   }
 }
 
@@ -144,7 +140,7 @@ spec fn other_waits(
 ) -> [Wait] {
   db.waits_in(course_id, user.id)
     .filter(wait => now < wait.ends)
-    .filter(wait => not request.is_same_question(wait.request))
+    .filter(wait => not request.is_same_question_spec(wait.request))
 }
 
 fn check_other_visits(
@@ -154,7 +150,7 @@ fn check_other_visits(
   slot: SlotCard,
   request: Request,
 ) {
-  spec others = waits.filter(wait => not request.is_same_question(wait.request))
+  spec others = waits.filter(wait => not request.is_same_question_spec(wait.request))
   claim succeeds == is_within_limits(held, others.size, course_id, slot.span, request)
 
   if held.any(visit => visit.slot.span.overlaps(slot.span)) {
@@ -164,7 +160,7 @@ fn check_other_visits(
   in_course = held.filter(visit => visit.course.id == course_id).map(visit => visit.request)
   awaited = waits.map(wait => wait.request)
   prove in_course.size == held.count(visit => visit.course.id == course_id)
-  prove awaited.count(other => not request.is_same_question(other)) == others.size
+  prove awaited.count(other => not request.is_same_question_spec(other)) == others.size
   if request.limit_reached(in_course, awaited) is some(reason) { fail calls.invalid(reason) }
 }
 

@@ -91,6 +91,7 @@ fn is_valid(db: State, course_id: Str, student_id: Str, wait: Wait) -> Bool {
   topics = db.courses.get(course_id)?.topics else return false
   if not db.enrollments.has((course_id, student_id)) or db.is_paused(course_id) { return false }
 
+  // A wait is nearly always spelled as its topic is listed, so `has` is only a shortcut for speed.
   words = wait.request.topic() else return true
   topics.has(words) or topics.any(topic => wait.request.is_about(topic))
 }
@@ -101,7 +102,7 @@ fn has_room_for(wait: Wait, slot: SlotCard, booking: Booking?) -> Bool {
   group = booking else return true
   wait.request is :shared(_)
     and group.guests.size < slot.seats
-    and group.request.matches(wait.request)
+    and group.request.asks_the_same(wait.request)
 }
 
 fn slots_in_reach(db: State, course_id: Str, time: Moment) -> List<SlotCard> {
@@ -152,7 +153,7 @@ data Outcome {
   day: Date,
   is_empty: Bool,
   has_chair: Bool,
-  shared_question: Text?,
+  shared_key: Text?,
   first_turn: Text,
   last_turn: Text,
 }
@@ -167,14 +168,15 @@ fn outcome_in(before: State, after: State, tx: Tx, slot: SlotCard) -> Outcome {
     day: slot.span.day,
     is_empty: booking is none,
     has_chair: turns.size < slot.seats,
-    shared_question: shared_question(booking?.request else :private),
+    shared_key: shared_key(booking?.request else :private),
     first_turn: turns.first() else "",
     last_turn: turns.max() else "",
   }
 }
 
-fn shared_question(request: Request) -> Text? {
-  if request is :shared(_) { request.question() } else { none }
+// Every wait is compared with every slot, so for speed each one's key is only worked out once.
+fn shared_key(request: Request) -> Text? {
+  if request is :shared(_) { request.question_key() } else { none }
 }
 
 // No slot in reach has room for a wait that's left, or gave a later wait a seat that would suit it.
@@ -187,14 +189,14 @@ fn list_is_served(before: State, after: State, tx: Tx, course_id: Str) -> Bool {
   slots = slots_in_reach(after, course_id, tx.now).map(slot => outcome_in(before, after, tx, slot))
   left.all(((student_id, wait)) => {
     // The first in a slot found it empty, which suits any wait. Those after them joined its topic.
-    wanted = shared_question(wait.request)
+    wanted = shared_key(wait.request)
     has_lost_out = slots.any(slot => {
       wait.day == slot.day
         and (slot.is_empty
           or wait.turn < slot.first_turn
           or ((slot.has_chair or wait.turn < slot.last_turn)
             and wanted is not none
-            and wanted == slot.shared_question))
+            and wanted == slot.shared_key))
     })
 
     not has_lost_out
@@ -242,7 +244,7 @@ fn ended_waits_are_told(
       or after.slots_on(course_id, wait.day).any(slot => {
         opened(after.bookings.get(slot.id)) is some(booking)
           and booking.guests.has(guest)
-          and booking.request.matches(wait.request)
+          and booking.request.asks_the_same(wait.request)
       })
   })
 }
@@ -307,12 +309,12 @@ spec fn has_wait_for(waits: Row?, day: Date, request: Request, note: Note) -> Bo
   opaque
 
   any wait in saved_waits(waits) {
-    wait.day == day and wait.note == note and wait.request.asks_the_same(request)
+    wait.day == day and wait.note == note and wait.request.asks_the_same_spec(request)
   }
 }
 
 fn asks_for(wait: Wait, slot: Slot, request: Request, guest: Guest) -> Bool {
-  wait.day == slot.span.day and wait.note == guest.note and wait.request.matches(request)
+  wait.day == slot.span.day and wait.note == guest.note and wait.request.asks_the_same(request)
 }
 
 pub spec fn is_from_list(

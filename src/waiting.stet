@@ -28,7 +28,7 @@ export mutation start(
     saved = db.waits_in(course_id, user.id)
     saved.last() is some(newest)
       and (newest.day, newest.note) == (day, note)
-      and newest.request.asks_the_same(request)
+      and newest.request.asks_the_same_spec(request)
       and saved == current(user, old db, old tx.now, course_id) + [newest]
       and db.waits.differs_only_at(old db.waits, (course_id, user.id))
   }
@@ -72,8 +72,8 @@ spec fn may_wait(
   waits = current(user, db, now, course_id)
   course = db.courses.row(course_id) else return false
   is_within_limits = screen.visits.size + waits.size < 3
-    and (every visit in screen.visits { not request.is_same_question(visit.request) })
-    and (every wait in waits { not request.is_same_question(wait.request) })
+    and (every visit in screen.visits { not request.is_same_question_spec(visit.request) })
+    and (every wait in waits { not request.is_same_question_spec(wait.request) })
   has_free_time = any opening in screen.openings {
     opening.slot.span.day == day and opening.is_in_reach and offers.suits(opening, request)
   }
@@ -98,15 +98,15 @@ export mutation stop(
   claim succeeds
     == (old db.courses.row(course_id) is not none
       and (old db).is_enrolled(user.id, course_id)
-      and any wait in held { wait.day == day and wait.request.asks_the_same(request) })
+      and any wait in held { wait.day == day and wait.request.asks_the_same_spec(request) })
   claim if succeeds {
     db.waits_in(course_id, user.id)
-        == held.filter(wait => wait.day != day or not wait.request.asks_the_same(request))
+        == held.filter(wait => wait.day != day or not wait.request.asks_the_same_spec(request))
       and db.waits.differs_only_at(old db.waits, (course_id, user.id))
   }
 
   waits = access.as_student(db, user, course_id).waits(db, tx.now)
-  others = waits.filter(wait => wait.day != day or not wait.request.matches(request))
+  others = waits.filter(wait => wait.day != day or not wait.request.asks_the_same(request))
   if others.size == waits.size {
     fail calls.invalid("You're no longer waiting for that. Check whether you were given a seat.")
   }

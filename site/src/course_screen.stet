@@ -78,6 +78,7 @@ view CourseScreen(id: Text) at "/courses/{id}" in Shell {
 }
 
 view Questions(shown: Board, edit question: Question?) {
+  // There may be hundreds of groups, so for speed each one's key is only worked out once.
   live group_keys = shown.openings.filter_map(opening => some(topic_key(try opening.group?.topic)))
 
   // On a phone, the times are below the questions, and would otherwise be out of sight.

@@ -115,7 +115,7 @@ view FullDays(shown: Board, request: Request, on.choose: Date) {
   live days =
     shown.days_in_reach.filter(day => first_in_reach(shown.openings, request, day) is none)
 
-  if shown.waits.first_where(wait => wait.request.question() == request.question()) is some(wait) {
+  if shown.waits.first_where(wait => wait.request.is_same_question(request)) is some(wait) {
     <p class="muted">
       "You're on the waiting list for {long_day(wait.day)}. Booking a time for this ends that wait."
     </p>

@@ -33,7 +33,7 @@ pub view VisitList(held: [Visit], names_course: Bool = false) {
   if @chosen is some(chosen) {
     // If the visit has gone, the dialog stays, so that the server can say why.
     current: read Visit? = held.first_where(visit => {
-      visit.slot.id == chosen.slot.id and visit.request.question() == chosen.request.question()
+      visit.slot.id == chosen.slot.id and visit.request.is_same_question(chosen.request)
     })
 
     <EditVisitDialog visit={current else chosen} on.close={@chosen = none}/>
