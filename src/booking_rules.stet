@@ -5,10 +5,10 @@ import server/saved_state { Tx }
 import ../share/requests { is_same_topic }
 import ./booking { Booking, Guest }
 import ./course_rules { teaches }
+import ./from_list { all_had_asked, rest_had_asked, was_just_seated }
 import ./limit_rules
 import ./notice { Notice }
 import ./state { Message, Slot, State }
-import ./wait_rules { is_filled_behind, is_refilled, was_served }
 
 pub type Row = Private<Booking>
 
@@ -46,7 +46,7 @@ fn arrivals_are_a_group(
   moved = guests_in(now).filter(guest => {
     guest.student_id != tx.user_id
       and not guests_in(was).has(guest)
-      and not was_served(before, after, tx.now, slot_id, guest)
+      and not was_just_seated(before, after, tx.now, slot_id, guest)
   })
 
   if moved.is_empty() { return true }
@@ -57,7 +57,7 @@ fn arrivals_are_a_group(
       and group.request.asks_the_same(hosts.request)
       and group.guests == moved
       and (not after.bookings.has(source.id)
-        or is_refilled(before, tx.now, source.id, after.bookings.get(source.id)))
+        or all_had_asked(before, tx.now, source.id, after.bookings.get(source.id)))
   })
 }
 
@@ -99,7 +99,7 @@ fn fate_of(before: State, after: State, tx: Tx, lost: Slot, student_id: Str) -> 
     guests = guests_in(after.bookings.get(slot.id))
     guest = guests.first_where(other => other.student_id == student_id) else continue
     if not sits_in(before, student_id, slot.id)
-        and not was_served(before, after, tx.now, slot.id, guest) {
+        and not was_just_seated(before, after, tx.now, slot.id, guest) {
       overlaps_another = not limit_rules.is_only_visit_then(after, student_id, slot, tx.now)
       return :moved(lost.span, slot.span, slot.place, overlaps_another)
     }
@@ -163,14 +163,14 @@ pub fn is_by_student_or_professor(
   // The server, as it starts, may only seat students from the list.
   if tx.user_id == ""
       and keeps_topic(was, now)
-      and is_filled_behind(guests_in(was), before, tx.now, slot, now) {
+      and rest_had_asked(guests_in(was), before, tx.now, slot, now) {
     return true
   }
 
   before.enrollments.has((course_id, tx.user_id))
     and (keeps_others(before, tx.now, slot, tx.user_id, was, now)
       or (is_lone_edit(tx.user_id, was, now)
-        and is_filled_behind(guests_in(now)[..1], before, tx.now, slot, now)))
+        and rest_had_asked(guests_in(now)[..1], before, tx.now, slot, now)))
 }
 
 // Only this student's seat differs, or else the list has filled the slot, which they may have left.
@@ -185,8 +185,8 @@ pub fn keeps_others(
   others = guests_in(was).filter(guest => guest.student_id != student_id)
   (others.is_empty() or keeps_topic(was, now))
     and (others == guests_in(now).filter(guest => guest.student_id != student_id)
-      or is_filled_behind(others, before, time, slot, now)
-      or is_filled_behind(guests_in(was), before, time, slot, now))
+      or rest_had_asked(others, before, time, slot, now)
+      or rest_had_asked(guests_in(was), before, time, slot, now))
 }
 
 pub fn is_in_time(before: State, after: State, tx: Tx, slot_id: Str, now: Row?) -> Bool {

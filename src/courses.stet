@@ -6,7 +6,6 @@ import ./access
 import ./account
 import ./join_codes
 import ./state { Course, CourseTitle, State }
-import ./wait_rules
 
 pub data CourseCard {
   key id: Text,
@@ -87,7 +86,7 @@ export mutation delete(user: User, edit db: State, edit tx: Tx, id: Text) {
   for (_, student_id) in db.enrollments.all().under(id).keys() { db.unenroll(id, student_id) }
 
   for key in db.waits.all().under(id).keys() {
-    invariant wait_rules.has_no_new_waits(old db, db)
+    invariant db.has_no_new_waits(old db)
 
     db.waits.remove(key)
   }

@@ -6,8 +6,9 @@ import ../share/requests { Request }
 import ../share/timetable { SlotCard }
 import ./booking_rules { Row, is_lone_edit, keeps_visit, opened, sits_in }
 import ./course_rules { teaches }
+import ./from_list { had_asked_in, was_just_seated }
 import ./state { Slot, State }
-import ./wait_rules { current_waits, is_from_list, new_waits, was_served }
+import ./wait_rules { current_waits, new_waits }
 
 pub fn guard(before: State, after: State, edit tx: Tx) {
   within_limits = after.bookings.all_changes(before.bookings, (id, _, now) => {
@@ -38,7 +39,7 @@ fn arrivals_are_within_limits(
     // A move or a seat from the list may clash with a visit in another course, since refusing it
     // would reveal that visit. Its student can still edit it.
     is_own_choice = id == tx.user_id
-      and not was_served(before, after, tx.now, slot_id, guest)
+      and not was_just_seated(before, after, tx.now, slot_id, guest)
       and not is_lone_edit(id, before.bookings.get(slot_id), now)
     fits_in_course(before, after, id, slot.course_id, booking.request, tx.now)
       and (not is_own_choice or is_only_visit_then(after, id, slot.card(slot_id), tx.now))
@@ -110,7 +111,7 @@ pub spec fn books_within_limits(before: State, after: State, tx: Tx, slot_id: St
   teaches(before, tx, slot.course_id)
     or before.is_seated(tx.user_id, slot_id)
     or (every guest in after.guests_in(slot_id) {
-      guest.student_id != tx.user_id or is_from_list(before, after, tx.now, slot_id, guest)
+      guest.student_id != tx.user_id or had_asked_in(before, after, tx.now, slot_id, guest)
     })
     or fits_with_other_visits(after, tx.user_id, slot_id, tx.now)
 }

@@ -5,13 +5,13 @@ import ../share/timetable { SlotCard }
 import ./access
 import ./booking { Refusal }
 import ./booking_rules { sits_in }
+import ./from_list
 import ./inbox
 import ./limit_rules
 import ./notice { Notice }
 import ./serving
 import ./sheet { Line }
 import ./state { Course, State }
-import ./wait_rules
 
 pub data Pair { from: Line, into: Line }
 
@@ -35,8 +35,8 @@ export mutation merge(user: User, edit db: State, edit tx: Tx, course_id: Text, 
   // waiting list, and no third slot loses anyone.
   spec both_groups = (old db).guests_in(target) + (old db).guests_in(source)
   claim if succeeds {
-    serving.has_then_list(old db, db, source, [], old tx.now)
-      and serving.has_then_list(old db, db, target, both_groups, old tx.now)
+    from_list.rest_had_asked_in(old db, db, source, [], old tx.now)
+      and from_list.rest_had_asked_in(old db, db, target, both_groups, old tx.now)
   }
 
   claim if succeeds {
@@ -51,7 +51,7 @@ export mutation merge(user: User, edit db: State, edit tx: Tx, course_id: Text, 
     every id: Text { serving.stays_sound(old db, db, course_id, id, old tx.now) }
   }
 
-  claim if succeeds { wait_rules.has_no_new_waits(old db, db) }
+  claim if succeeds { db.has_no_new_waits(old db) }
 
   // Nobody who is moved ends up without a chair, or in a talk about something else.
   claim if succeeds {

@@ -8,7 +8,6 @@ import ./notice { Notice }
 import ./roles
 import ./state { Course, State, database }
 import ./wait_endings { end_waits }
-import ./wait_rules
 
 // An earlier release may have changed accounts without pausing their courses.
 pub fn update_all() {
@@ -24,7 +23,7 @@ pub fn update(edit db: State, edit tx: Tx, professor_id: Str) {
     and roles.may_teach(member.role)
 
   for (id, course) in db.courses.all_with_key(it => it.professor, professor_id).to_list() {
-    invariant wait_rules.has_no_new_waits(old db, db)
+    invariant db.has_no_new_waits(old db)
 
     if is_teaching and db.is_paused(id) {
       db.paused.remove(id)

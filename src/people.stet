@@ -15,7 +15,6 @@ import ./roles
 import ./roles { Role }
 import ./state { database, State }
 import ./wait_endings
-import ./wait_rules
 
 // If the role went to whoever joined first, a stranger could take over a new server. If no admin
 // can sign in, a new ADMIN_EMAIL adds another, who can then disable the old ones.
@@ -109,7 +108,7 @@ export mutation set_disabled(
   id: Text,
   is_disabled: Bool,
 ) {
-  claim if succeeds { wait_rules.has_no_new_waits(old db, db) }
+  claim if succeeds { db.has_no_new_waits(old db) }
 
   if is_disabled {
     members.disable(edit tx, id, members.as_staff(staff), database)

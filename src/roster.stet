@@ -6,12 +6,12 @@ import ../share/offers { paused_reason }
 import ./access { Student }
 import ./account
 import ./courses { CourseCard }
+import ./from_list
 import ./join_codes
 import ./serving
 import ./state { Course, State }
 import ./inbox
 import ./booking_rules { opened }
-import ./wait_rules
 
 pub data RosterRow { key id: Text, name: Text, email: Text }
 pub RosterRow is fields.Fields
@@ -74,7 +74,7 @@ export mutation leave(user: User, edit db: State, edit tx: Tx, course_id: Text) 
   }
 
   // The proofs of `State.rules` see only an export's claims, so these say it in the rules' terms.
-  claim if succeeds { wait_rules.has_no_new_waits(old db, db) }
+  claim if succeeds { db.has_no_new_waits(old db) }
   claim if succeeds {
     every id: Text {
       serving.stays_sound(old db, db, course_id, id, old tx.now)
@@ -122,7 +122,7 @@ fn withdraw(edit db: State, tx: Tx, student: Student) {
   }
 
   claim every id: Text { is_same_but_for(student, old db, db, id, tx.now) }
-  claim wait_rules.has_no_new_waits(old db, db)
+  claim db.has_no_new_waits(old db)
   claim db.waits.row((student.course_id, student.id)) is none
 
   cards = db.unfinished_slots(student.course_id, tx.now)
@@ -175,7 +175,7 @@ proof fn refilling_is_sound(
   require time < time + 60m
   require identical(before.slots, vacated.slots) and identical(before.slots, after.slots)
   require is_same_but_for(student, before, vacated, slot_id, time)
-  require wait_rules.has_no_new_waits(before, vacated)
+  require vacated.has_no_new_waits(before)
   require serving.is_same_or_filled(vacated, after, student.course_id, slot_id, time)
   require vacated.waits.row((student.course_id, student.id)) is none
   require not vacated.is_expected(student.id, student.course_id, slot_id, time)
@@ -184,7 +184,7 @@ proof fn refilling_is_sound(
   claim serving.has_left_at_most(before, after, slot_id, student.id, time)
 
   prove every guest in after.guests_in(slot_id) {
-    wait_rules.is_from_list(before, after, time, slot_id, guest)
-      or not wait_rules.is_from_list(vacated, after, time, slot_id, guest)
+    from_list.had_asked_in(before, after, time, slot_id, guest)
+      or not from_list.had_asked_in(vacated, after, time, slot_id, guest)
   }
 }

@@ -10,18 +10,18 @@ import ../share/requests { Request }
 import ../share/timetable { SlotCard }
 import ./booking { Booking, Guest }
 import ./booking_rules { has_room_to_grow, keeps_others, keeps_topic, opened, stays_closed }
+import ./from_list { all_had_asked_spec, had_asked_in, rest_had_asked_in }
 import ./inbox
 import ./merging { has_another_visit_during }
 import ./notice { Notice }
 import ./state { Course, State, Wait, database }
-import ./wait_rules { has_no_new_waits, is_from_list, is_all_from_list }
 
 // Every change that can make room ends with this, so nobody else is ever offered that room first.
 // Its caller mustn't learn who is waiting, or of their other courses, so it returns nothing and
 // can't fail.
 pub fn serve(edit db: State, edit tx: Tx, course_id: Str, course: Course) fails nothing {
   claim every id: Text { is_same_or_filled(old db, db, course_id, id, old tx.now) }
-  claim has_no_new_waits(old db, db)
+  claim db.has_no_new_waits(old db)
 
   // Nobody is left waiting while a slot in reach that day suits them, unless they already have a
   // visit for that question.
@@ -50,7 +50,7 @@ pub fn serve_leftover_waits() {
 // no empty slot, where no later one can start a group, and nobody loses a visit meanwhile.
 fn seat_waits(edit db: State, reader: Reader, now: Moment) -> List<(Text, SlotCard)> {
   claim every id: Text { is_same_or_filled(old db, db, reader.owner, id, now) }
-  claim has_no_new_waits(old db, db)
+  claim db.has_no_new_waits(old db)
   claim db.is_paused(reader.owner) or leaves_none_suited(db, reader.owner, now)
 
   queue = db.queue(reader, now)
@@ -63,7 +63,7 @@ fn seat_waits(edit db: State, reader: Reader, now: Moment) -> List<(Text, SlotCa
   var unsuited = List<(Date, Request)>()
   for done, (student_id, wait) in queue {
     invariant every id: Text { is_same_or_filled(old db, db, reader.owner, id, now) }
-    invariant has_no_new_waits(old db, db)
+    invariant db.has_no_new_waits(old db)
     invariant identical(openings, openings_in(db, slots, now))
     invariant every (day, request) in unsuited {
       every slot in slots { not suits(db, slot, day, request, now) }
@@ -90,7 +90,7 @@ fn seat_waits(edit db: State, reader: Reader, now: Moment) -> List<(Text, SlotCa
     seat(edit db, reader, student_id, wait, offer.slot, now)
     prove db.booking_in(offer.slot.id) is some(saved)
       and wait.request.asks_the_same_spec(saved.request)
-    prove is_from_list(old db, db, now, offer.slot.id, Guest { student_id, note: wait.note })
+    prove had_asked_in(old db, db, now, offer.slot.id, Guest { student_id, note: wait.note })
     prove is_same_or_filled(old db, db, reader.owner, offer.slot.id, now)
     seated.push((student_id, offer.slot))
     openings = openings_in(db, slots, now)
@@ -151,7 +151,7 @@ fn seat(edit db: State, reader: Reader, student_id: Str, wait: Wait, slot: SlotC
       or (saved.request is :shared(_) and (old db).booking_in(slot.id)?.request == saved.request))
   claim db.bookings.row(slot.id)?.owner == reader.owner
   claim db.bookings.differs_only_at(old db.bookings, slot.id)
-  claim has_no_new_waits(old db, db)
+  claim db.has_no_new_waits(old db)
   claim not db.waits_in(reader.owner, student_id).has(wait)
   claim every id: Text {
     every other in db.waits_in(reader.owner, id) { (old db).waits_in(reader.owner, id).has(other) }

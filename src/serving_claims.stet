@@ -45,22 +45,6 @@ pub spec fn leaves_none_suited(db: State, course_id: Str, now: Moment) -> Bool {
   }
 }
 
-// The slot has these guests, in this order, and anyone after them is from the waiting list.
-pub spec fn has_then_list(
-  before: State,
-  after: State,
-  slot_id: Text,
-  stayers: [Guest],
-  time: Moment,
-) -> Bool {
-  guests = after.guests_in(slot_id)
-  stayers.size <= guests.size
-    and guests[..stayers.size] == stayers
-    and every i in stayers.size..guests.size {
-      is_from_list(before, after, time, slot_id, guests[i])
-    }
-}
-
 // The slot is as it was, or else was empty or a group, and has gained students from the list who
 // fit.
 pub spec fn is_same_or_filled(
@@ -80,7 +64,7 @@ pub spec fn is_same_or_filled(
     and slot.span.starts >= time + 60m
     and booking.guests.size <= slot.seats
     and (was is none or (booking.request is :shared(_) and opened(was)?.request == booking.request))
-    and has_then_list(before, after, slot_id, before.guests_in(slot_id), time)
+    and rest_had_asked_in(before, after, slot_id, before.guests_in(slot_id), time)
 }
 
 // A slot that has changed is one of this course's to come, isn't overfull, and kept its question
@@ -99,7 +83,7 @@ pub spec fn stays_sound(
       and (now is none or now?.owner == course_id)
       and has_room_to_grow(after, slot_id, was, now)
       and ((stays_closed(was, now) and keeps_topic(was, now))
-        or is_all_from_list(before, time, slot_id, now)))
+        or all_had_asked_spec(before, time, slot_id, now)))
 }
 
 // Nobody but this student has left the slot, and any newcomer is from the waiting list.
@@ -113,8 +97,8 @@ pub spec fn has_left_at_most(
   was = before.guests_in(slot_id)
   others = was.filter(guest => guest.student_id != student_id)
   (others.is_empty() or keeps_topic(before.bookings.row(slot_id), after.bookings.row(slot_id)))
-    and (has_then_list(before, after, slot_id, was, time)
-      or has_then_list(before, after, slot_id, others, time))
+    and (rest_had_asked_in(before, after, slot_id, was, time)
+      or rest_had_asked_in(before, after, slot_id, others, time))
 }
 
 // This says the same, in the form that the rule about a student's own seat needs.

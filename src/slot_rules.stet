@@ -2,8 +2,8 @@
 import server/saved_state { Tx }
 import ./booking_rules { guests_in, is_told }
 import ./course_rules { teaches }
+import ./from_list { was_just_seated }
 import ./state { Slot, State }
-import ./wait_rules { was_served }
 
 pub fn guard(before: State, after: State, edit tx: Tx) {
   apart = after.slots.all_changes(before.slots, (_, _, now) => overlaps_only_itself(after, now))
@@ -32,7 +32,7 @@ fn new_place_is_told(
 ) -> Bool {
   slot = now else return true
   was?.place == slot.place or guests_in(after.bookings.get(slot_id)).all(guest => {
-    was_served(before, after, tx.now, slot_id, guest)
+    was_just_seated(before, after, tx.now, slot_id, guest)
       or is_told(
         before,
         after,

@@ -17,6 +17,7 @@ import ./account_rules
 import ./booking { Booking, Guest }
 import ./booking_rules
 import ./course_rules
+import ./from_list
 import ./limit_rules
 import ./pause_rules
 import ./roles { Role }
@@ -292,7 +293,7 @@ pub State is saved_state.Stored {
     closed = bookings.all_changes(before.bookings, (id, was, now) => {
       booking_rules.stays_closed(was, now)
         or booking_rules.is_lone_edit(tx.user_id, was, now)
-        or wait_rules.is_refilled(before, tx.now, id, now)
+        or from_list.all_had_asked(before, tx.now, id, now)
     })
 
     kept_closed = tx.keeps_rule(
@@ -304,7 +305,7 @@ pub State is saved_state.Stored {
     same_topic = bookings.all_changes(before.bookings, (id, was, now) => {
       booking_rules.keeps_topic(was, now)
         or booking_rules.is_lone_edit(tx.user_id, was, now)
-        or wait_rules.is_refilled(before, tx.now, id, now)
+        or from_list.all_had_asked(before, tx.now, id, now)
     })
 
     kept_same_topic =

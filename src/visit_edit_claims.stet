@@ -32,7 +32,7 @@ spec fn is_sound_edit(
     and has_room_to_grow(after, slot_id, was, now)
     and if before.guests_in(slot_id).size == 1 {
       (if is_lone_edit(student_id, was, now) returns is_lone { is_lone })
-        and (if wait_rules.is_filled_behind(
+        and (if from_list.rest_had_asked(
           guests_in(now)[..1],
           before,
           time,

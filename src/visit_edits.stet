@@ -9,10 +9,10 @@ import ./access
 import ./board { Board }
 import ./booking { Guest, Seat }
 import ./booking_rules { guests_in, has_room_to_grow, is_lone_edit, keeps_topic, stays_closed }
+import ./from_list
 import ./serving
 import ./state { State }
 import ./visits { not_booked }
-import ./wait_rules
 
 pub data Details { note: Note, welcomes_company: Bool }
 
@@ -62,7 +62,7 @@ export mutation save(
       guest
     })
 
-    serving.has_then_list(old db, db, slot_id, stayers, old tx.now)
+    from_list.rest_had_asked_in(old db, db, slot_id, stayers, old tx.now)
   }
 
   claim if succeeds {
@@ -84,7 +84,7 @@ export mutation save(
   }
 
   // The proofs of `State.rules` see only an export's claims, so these say it in the rules' terms.
-  claim wait_rules.has_no_new_waits(old db, db)
+  claim db.has_no_new_waits(old db)
   claim if succeeds {
     is_sound_edit(old db, db, course_id, slot_id, user.id, old tx.now)
   }

@@ -8,10 +8,10 @@ import ./access
 import ./board { Visit }
 import ./booking { Booking, Guest }
 import ./booking_rules
+import ./from_list
 import ./limit_rules
 import ./serving
 import ./state { State, Wait }
-import ./wait_rules
 
 // The slot may have changed since the student saw it. They get it if it still suits their request,
 // so two who pick the same empty slot for the same topic end up sharing it.
@@ -184,7 +184,7 @@ export mutation cancel(
   // Just that seat is given up, and any newcomer, in any slot, is from the waiting list.
   claim if succeeds {
     stayers = (old db).guests_in(slot_id).filter(guest => guest.student_id != user.id)
-    serving.has_then_list(old db, db, slot_id, stayers, old tx.now)
+    from_list.rest_had_asked_in(old db, db, slot_id, stayers, old tx.now)
   }
 
   claim if succeeds {
@@ -197,7 +197,7 @@ export mutation cancel(
     every id: Text { serving.stays_sound(old db, db, course_id, id, old tx.now) }
   }
 
-  claim if succeeds { wait_rules.has_no_new_waits(old db, db) }
+  claim if succeeds { db.has_no_new_waits(old db) }
   claim if succeeds {
     every id: Text { serving.keeps_others_in(old db, db, id, user.id, old tx.now) }
   }

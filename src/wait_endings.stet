@@ -7,7 +7,6 @@ import ../share/requests { Topic }
 import ./inbox
 import ./notice { Notice }
 import ./state { Course, CourseTitle, State, Wait, database }
-import ./wait_rules { has_no_new_waits }
 
 pub type Ending = paused | topic_removed(Topic) | days_canceled(List<Date>)
 
@@ -22,12 +21,12 @@ fn Ending.covers(self, wait: Wait) -> Bool {
 // An admin mustn't learn who was waiting, so this returns nothing and can't fail.
 pub fn end_waits(edit db: State, edit tx: Tx, course_id: Str, course: Course, ending: Ending)
     fails nothing {
-  claim has_no_new_waits(old db, db)
+  claim db.has_no_new_waits(old db)
 
   reader = private_rows.read_as(course_id)
   var news = List<(Text, Notice)>()
   for (_, student_id) in db.waits.all().under(course_id).keys() {
-    invariant has_no_new_waits(old db, db)
+    invariant db.has_no_new_waits(old db)
 
     waits = db.waits_of(reader, student_id, tx.now)
     ended = waits.filter(wait => ending.covers(wait))
@@ -43,7 +42,7 @@ pub fn end_waits(edit db: State, edit tx: Tx, course_id: Str, course: Course, en
 // Ends every wait of each student who is disabled, since they could neither hear of a seat nor give
 // it back. As above, this returns nothing and can't fail.
 pub fn end_waits_of_disabled(edit db: State, edit tx: Tx) fails nothing {
-  claim has_no_new_waits(old db, db)
+  claim db.has_no_new_waits(old db)
   claim every key: (Text, Text) {
     if (old tx).members.get(key.1)?.disabled == true {
       db.waits.row(key) is none
@@ -55,7 +54,7 @@ pub fn end_waits_of_disabled(edit db: State, edit tx: Tx) fails nothing {
   var news = List<(Text, CourseTitle, Notice)>()
   keys = db.waits.all().keys()
   for done, (course_id, student_id) in keys {
-    invariant has_no_new_waits(old db, db)
+    invariant db.has_no_new_waits(old db)
     invariant every i in 0..done {
       tx.members.get(keys[i].1)?.disabled != true or db.waits.row(keys[i]) is none
     }

@@ -51,3 +51,14 @@ pub fn State.set_waits(edit self, course_id: Str, student_id: Str, waits: List<W
 pub spec fn State.waits_in(self, course_id: Str, student_id: Str) -> [Wait] {
   wait_rules.saved_waits(@waits.row((course_id, student_id)))
 }
+
+// Waits may have ended, but none has begun or been altered.
+pub spec fn State.has_no_new_waits(self, before: State) -> Bool {
+  every key: (Text, Text) {
+    (was, now) = (before.waits.row(key), @waits.row(key))
+    identical(was, now)
+      or now is none
+      or (now?.owner == key.0
+        and every wait in wait_rules.saved_waits(now) { wait_rules.saved_waits(was).has(wait) })
+  }
+}

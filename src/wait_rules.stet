@@ -3,13 +3,14 @@
 import time { Date }
 import server/private_rows { Private }
 import server/saved_state { Tx }
-import ../share/requests { Note, Request }
+import ../share/requests { Request }
 import ../share/timetable { SlotCard }
 import ./booking { Booking, Guest }
 import ./booking_rules { guests_in, is_told, keeps_visit, opened }
+import ./from_list { served_wait, was_just_seated }
 import ./limit_rules
 import ./notice { Notice }
-import ./state { Slot, State, Wait }
+import ./state { State, Wait }
 
 // One student's waits in one course.
 pub type Row = Private<List<Wait>>
@@ -207,7 +208,7 @@ fn list_is_served(before: State, after: State, tx: Tx, course_id: Str) -> Bool {
 fn newcomers_are_enabled(before: State, after: State, tx: Tx, slot_id: Str) -> Bool {
   guests_in(after.bookings.get(slot_id)).all(guest => {
     tx.members.get(guest.student_id)?.disabled != true
-      or not was_served(before, after, tx.now, slot_id, guest)
+      or not was_just_seated(before, after, tx.now, slot_id, guest)
   })
 }
 
@@ -218,7 +219,7 @@ fn newcomers_are_told(before: State, after: State, tx: Tx, slot_id: Str) -> Bool
   guests_in(after.bookings.get(slot_id)).all(guest => {
     id = guest.student_id
     has_booked = id == tx.user_id and not has_new_room(before, after, slot_id)
-    if has_booked or not was_served(before, after, tx.now, slot_id, guest) { return true }
+    if has_booked or not was_just_seated(before, after, tx.now, slot_id, guest) { return true }
 
     overlaps_another = not limit_rules.is_only_visit_then(after, id, slot.card(slot_id), tx.now)
     news = Notice.seated(slot.span, slot.place, overlaps_another)
@@ -283,116 +284,4 @@ pub fn current_waits(db: State, course_id: Str, student_id: Str, time: Moment) -
 pub fn new_waits(before: State, after: State, course_id: Str, student_id: Str) -> List<Wait> {
   earlier = saved_waits(before.waits.get((course_id, student_id)))
   saved_waits(after.waits.get((course_id, student_id))).filter(wait => not earlier.has(wait))
-}
-
-// The guest was waiting for this slot's day and question, with this note, and has an hour's notice.
-pub fn had_asked(before: State, time: Moment, slot: Slot, request: Request, guest: Guest) -> Bool {
-  claim result == was_waiting(before, time, slot, request, guest)
-
-  slot.span.starts >= time + 60m
-    and saved_waits(before.waits.get((slot.course_id, guest.student_id)))
-      .any(wait => asks_for(wait, slot, request, guest))
-}
-
-spec fn was_waiting(
-  before: State,
-  time: Moment,
-  slot: Slot,
-  request: Request,
-  guest: Guest,
-) -> Bool {
-  waits = before.waits.row((slot.course_id, guest.student_id))
-  slot.span.starts >= time + 60m and has_wait_for(waits, slot.span.day, request, guest.note)
-}
-
-spec fn has_wait_for(waits: Row?, day: Date, request: Request, note: Note) -> Bool {
-  opaque
-
-  any wait in saved_waits(waits) {
-    wait.day == day and wait.note == note and wait.request.asks_the_same_spec(request)
-  }
-}
-
-fn asks_for(wait: Wait, slot: Slot, request: Request, guest: Guest) -> Bool {
-  wait.day == slot.span.day and wait.note == guest.note and wait.request.asks_the_same(request)
-}
-
-pub spec fn is_from_list(
-  before: State,
-  after: State,
-  time: Moment,
-  slot_id: Str,
-  guest: Guest,
-) -> Bool {
-  (some(slot), some(booking)) =
-    (after.slots.row(slot_id), after.booking_in(slot_id)) else return false
-  was_waiting(before, time, slot, booking.request, guest)
-}
-
-// The wait that this change has turned into the guest's seat. Having asked isn't enough to tell,
-// since a student whose wait is passed over may be in just such a slot already.
-fn served_wait(before: State, after: State, time: Moment, slot_id: Str, guest: Guest) -> Wait? {
-  (slot, booking) = (try after.slots.get(slot_id), try opened(after.bookings.get(slot_id)))
-  if not had_asked(before, time, slot, booking.request, guest) { return none }
-
-  left = current_waits(after, slot.course_id, guest.student_id, time)
-  current_waits(before, slot.course_id, guest.student_id, time)
-    .first_where(wait => asks_for(wait, slot, booking.request, guest) and not left.has(wait))
-}
-
-pub fn was_served(before: State, after: State, time: Moment, slot_id: Str, guest: Guest) -> Bool {
-  served_wait(before, after, time, slot_id, guest) is not none
-}
-
-// The slot has these guests, in this order, and anyone after them is from the waiting list.
-pub fn is_filled_behind(
-  stayers: [Guest],
-  before: State,
-  time: Moment,
-  slot: Slot,
-  now: booking_rules.Row?,
-) -> Bool {
-  claim result == match opened(now) {
-    none => stayers.is_empty()
-    some(booking) => stayers.size <= booking.guests.size
-      and booking.guests[..stayers.size] == stayers
-      and every i in stayers.size..booking.guests.size {
-        was_waiting(before, time, slot, booking.request, booking.guests[i])
-      }
-  }
-
-  booking = opened(now) else return stayers.is_empty()
-  stayers.size <= booking.guests.size
-    and booking.guests[..stayers.size] == stayers
-    and booking.guests[stayers.size..].all(
-      guest => had_asked(before, time, slot, booking.request, guest)
-    )
-}
-
-// Everyone in the slot came from the list, so whatever it held before has ended. They may include a
-// student who has just left it, and was waiting with another question.
-pub fn is_refilled(before: State, time: Moment, slot_id: Str, now: booking_rules.Row?) -> Bool {
-  claim result == is_all_from_list(before, time, slot_id, now)
-
-  (some(slot), some(booking)) = (before.slots.get(slot_id), opened(now)) else return false
-  booking.guests.all(guest => had_asked(before, time, slot, booking.request, guest))
-}
-
-pub spec fn is_all_from_list(
-  before: State,
-  time: Moment,
-  slot_id: Str,
-  now: booking_rules.Row?,
-) -> Bool {
-  (some(slot), some(booking)) = (before.slots.row(slot_id), opened(now)) else return false
-  every guest in booking.guests { was_waiting(before, time, slot, booking.request, guest) }
-}
-
-pub spec fn has_no_new_waits(before: State, after: State) -> Bool {
-  every key: (Text, Text) {
-    (was, now) = (before.waits.row(key), after.waits.row(key))
-    identical(was, now)
-      or now is none
-      or (now?.owner == key.0 and every wait in saved_waits(now) { saved_waits(was).has(wait) })
-  }
 }
