@@ -11,14 +11,6 @@ import ./state { Course, Enrollment, EnrollmentTable, Message, State, Wait }
 
 const no_such_course = "That course doesn't exist, or you aren't in it."
 
-fn read_booking(db: State, reader: Reader, slot_id: Str) -> Booking? {
-  claim identical(result, db.booking_in(slot_id))
-
-  stored = try db.bookings.get(slot_id)
-  booking = stored.read(reader) else panic("the slot is in another course")
-  booking
-}
-
 // ## Professors
 
 // The professor of one course. Only this module can make one, so an export can't skip the test.
@@ -51,7 +43,7 @@ pub fn Professor.enrollments(self, db: State) -> List<(Text, Enrollment)> {
 }
 
 pub fn Professor.booking(self, db: State, slot_id: Str) -> Booking? {
-  read_booking(db, @reader, slot_id)
+  db.read_booking(@reader, slot_id)
 }
 
 // Gives the oldest first, and each with its student's id.
@@ -103,7 +95,7 @@ pub fn Student.glimpses(self, db: State, slots: [SlotCard]) -> List<(SlotCard, G
 }
 
 fn Student.glimpse(self, db: State, slot_id: Str) -> Glimpse {
-  booking = read_booking(db, @reader, slot_id) else return :empty
+  booking = db.read_booking(@reader, slot_id) else return :empty
   booking.seen_by(@id)
 }
 
@@ -112,7 +104,7 @@ pub fn Student.waits(self, db: State, now: Moment) -> List<Wait> { db.waits_of(@
 // Joining or leaving a slot takes its whole booking. Only a mutation has a Tx, so no query can get
 // one this way.
 pub fn Student.booking_to_change(self, db: State, _tx: Tx, slot_id: Str) -> Booking? {
-  read_booking(db, @reader, slot_id)
+  db.read_booking(@reader, slot_id)
 }
 
 // Whoever has a course's code may see its title, and join it.

@@ -4,11 +4,10 @@ import server/backend { Tx, User }
 import ../share/timetable { SlotCard }
 import ./access
 import ./booking { Refusal }
-import ./booking_rules { sits_in }
 import ./from_list
 import ./inbox
-import ./limit_rules
 import ./notice { Notice }
+import ./overlaps { has_another_visit_during }
 import ./serving
 import ./sheet { Line }
 import ./state { Course, State }
@@ -113,22 +112,6 @@ fn tell_of_move(
   overlaps_another = has_another_visit_during(db, student_id, into, tx.now)
   news = Notice.moved(from.span, into.span, into.place, overlaps_another)
   inbox.tell(edit db, edit tx, course, student_id, news)
-}
-
-pub fn has_another_visit_during(db: State, student_id: Str, slot: SlotCard, now: Moment) -> Bool {
-  claim result == any id: Text {
-    id != slot.id
-      and limit_rules.holds(db, student_id, id, now)
-      and db.slots.row(id) is some(other)
-      and other.span.starts < slot.span.ends
-      and slot.span.starts < other.span.ends
-  }
-
-  db.enrollments.all_with_key(it => it.student, student_id).keys().any(((course_id, _)) => {
-    db.unfinished_slots(course_id, now).any(other => {
-      other.id != slot.id and other.span.overlaps(slot.span) and sits_in(db, student_id, other.id)
-    })
-  })
 }
 
 // The user teaches the course, and what they saw of both slots is what the sheet shows now.

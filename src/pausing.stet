@@ -1,8 +1,8 @@
 // A course is paused while its professor is disabled or may not teach. A query can't see accounts,
 // so `State.paused` lists those courses, and whatever changes an account has to call `update`.
 import server/backend { Tx }
+import server/private_rows
 import server/rules
-import ./booking_rules { opened }
 import ./inbox
 import ./notice { Notice }
 import ./roles
@@ -40,8 +40,9 @@ pub fn update(edit db: State, edit tx: Tx, professor_id: Str) {
 // this returns nothing and can't fail.
 fn announce(edit db: State, edit tx: Tx, course_id: Str, course: Course, notice: Notice)
     fails nothing {
+  reader = private_rows.read_as(course_id)
   upcoming = db.unfinished_slots(course_id, tx.now).filter(slot => tx.now < slot.span.starts)
-  guests = upcoming.flat_map(slot => opened(db.bookings.get(slot.id))?.guests else [])
+  guests = upcoming.flat_map(slot => db.read_booking(reader, slot.id)?.guests else [])
   news = Map.of(guests, guest => (guest.student_id, notice)).map((id, told) => (id, told))
   inbox.tell_each(edit db, edit tx, course, news)
 }

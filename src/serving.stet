@@ -9,11 +9,11 @@ import ../share/offers { Group, Opening, first_in_reach }
 import ../share/requests { Request }
 import ../share/timetable { SlotCard }
 import ./booking { Booking, Guest }
-import ./booking_rules { has_room_to_grow, keeps_others, keeps_topic, opened, stays_closed }
+import ./booking_rules  // for claims only
 import ./from_list { all_had_asked_spec, had_asked_in, rest_had_asked_in }
 import ./inbox
-import ./merging { has_another_visit_during }
 import ./notice { Notice }
+import ./overlaps { has_another_visit_during }
 import ./state { Course, State, Wait, database }
 
 // Every change that can make room ends with this, so nobody else is ever offered that room first.
@@ -57,14 +57,14 @@ fn seat_waits(edit db: State, reader: Reader, now: Moment) -> List<(Text, SlotCa
   if queue.is_empty() or db.is_paused(reader.owner) { return [] }
 
   slots = db.unfinished_slots(reader.owner, now)
-  var openings = openings_in(db, slots, now), seated = List<(Text, SlotCard)>()
+  var openings = openings_in(db, reader, slots, now), seated = List<(Text, SlotCard)>()
 
   // Comparing topics is slow, and a long list asks for the same few things again and again.
   var unsuited = List<(Date, Request)>()
   for done, (student_id, wait) in queue {
     invariant every id: Text { is_same_or_filled(old db, db, reader.owner, id, now) }
     invariant db.has_no_new_waits(old db)
-    invariant identical(openings, openings_in(db, slots, now))
+    invariant identical(openings, openings_in(db, reader, slots, now))
     invariant every (day, request) in unsuited {
       every slot in slots { not suits(db, slot, day, request, now) }
     }
@@ -82,7 +82,7 @@ fn seat_waits(edit db: State, reader: Reader, now: Moment) -> List<(Text, SlotCa
       continue
     }
 
-    if has_visit_for(db, slots, student_id, wait.request) {
+    if has_visit_for(db, reader, slots, student_id, wait.request) {
       prove is_passed_over(db, reader.owner, student_id, wait.request, now)
       continue
     }
@@ -93,7 +93,7 @@ fn seat_waits(edit db: State, reader: Reader, now: Moment) -> List<(Text, SlotCa
     prove had_asked_in(old db, db, now, offer.slot.id, Guest { student_id, note: wait.note })
     prove is_same_or_filled(old db, db, reader.owner, offer.slot.id, now)
     seated.push((student_id, offer.slot))
-    openings = openings_in(db, slots, now)
+    openings = openings_in(db, reader, slots, now)
   }
 
   prove every id: Text {
@@ -105,17 +105,23 @@ fn seat_waits(edit db: State, reader: Reader, now: Moment) -> List<(Text, SlotCa
 
 // Nobody can start to wait for a question that they have a visit for, but a visit that had ended is
 // back if the clock is set back. An earlier release also let in a second spelling.
-fn has_visit_for(db: State, slots: [SlotCard], student_id: Str, request: Request) -> Bool {
+fn has_visit_for(
+  db: State,
+  reader: Reader,
+  slots: [SlotCard],
+  student_id: Str,
+  request: Request,
+) -> Bool {
   claim result == any slot in slots { is_there_for(db, slot.id, student_id, request) }
 
   slots.any(slot => {
-    opened(db.bookings.get(slot.id)) is some(booking)
+    db.read_booking(reader, slot.id) is some(booking)
       and booking.has(student_id)
       and request.is_same_question(booking.request)
   })
 }
 
-fn openings_in(db: State, slots: [SlotCard], now: Moment) -> List<Opening> {
+fn openings_in(db: State, reader: Reader, slots: [SlotCard], now: Moment) -> List<Opening> {
   claim every opening in result {
     slots.has(opening.slot) and opening.is_in_reach == opening.slot.span.is_in_reach(now)
   }
@@ -135,7 +141,7 @@ fn openings_in(db: State, slots: [SlotCard], now: Moment) -> List<Opening> {
   slots.filter_map(slot => {
     is_in_reach = slot.span.is_in_reach(now)
     booking =
-      opened(db.bookings.get(slot.id)) else return some(Opening { slot, group: none, is_in_reach })
+      db.read_booking(reader, slot.id) else return some(Opening { slot, group: none, is_in_reach })
     :shared(topic) = booking.request else return none
     if booking.guests.size >= slot.seats { return none }
     some(Opening { slot, group: Group { topic, size: booking.guests.size }, is_in_reach })
@@ -174,7 +180,7 @@ fn seat(edit db: State, reader: Reader, student_id: Str, wait: Wait, slot: SlotC
   }
 
   var booking = Booking { request: wait.request, guests: [Guest { student_id, note: wait.note }] }
-  if opened(db.bookings.get(slot.id)) is some(group) {
+  if db.read_booking(reader, slot.id) is some(group) {
     booking = group.joined_by(booking, slot.seats) catch _ {
       panic("the offer suits the wait, and its student isn't in that group")
     }

@@ -57,13 +57,15 @@ pub spec fn is_same_or_filled(
   (was, now) = (before.bookings.row(slot_id), after.bookings.row(slot_id))
   if identical(was, now) { return true }
 
-  (some(slot), some(booking)) = (before.slots.row(slot_id), opened(now)) else return false
+  (some(slot), some(booking)) =
+    (before.slots.row(slot_id), after.booking_in(slot_id)) else return false
   slot.course_id == course_id
     and now?.owner == course_id
     and not before.is_paused(course_id)
     and slot.span.starts >= time + 60m
     and booking.guests.size <= slot.seats
-    and (was is none or (booking.request is :shared(_) and opened(was)?.request == booking.request))
+    and (was is none
+      or (booking.request is :shared(_) and before.booking_in(slot_id)?.request == booking.request))
     and rest_had_asked_in(before, after, slot_id, before.guests_in(slot_id), time)
 }
 
@@ -81,8 +83,8 @@ pub spec fn stays_sound(
   identical(was, now)
     or (before.is_upcoming(course_id, slot_id, time)
       and (now is none or now?.owner == course_id)
-      and has_room_to_grow(after, slot_id, was, now)
-      and ((stays_closed(was, now) and keeps_topic(was, now))
+      and booking_rules.has_room_to_grow(after, slot_id, was, now)
+      and ((booking_rules.stays_closed(was, now) and booking_rules.keeps_topic(was, now))
         or all_had_asked_spec(before, time, slot_id, now)))
 }
 
@@ -96,7 +98,8 @@ pub spec fn has_left_at_most(
 ) -> Bool {
   was = before.guests_in(slot_id)
   others = was.filter(guest => guest.student_id != student_id)
-  (others.is_empty() or keeps_topic(before.bookings.row(slot_id), after.bookings.row(slot_id)))
+  (others.is_empty()
+      or booking_rules.keeps_topic(before.bookings.row(slot_id), after.bookings.row(slot_id)))
     and (rest_had_asked_in(before, after, slot_id, was, time)
       or rest_had_asked_in(before, after, slot_id, others, time))
 }
@@ -111,7 +114,9 @@ pub spec fn keeps_others_in(
 ) -> Bool {
   slot = before.slots.row(slot_id) else return true
   (was, now) = (before.bookings.row(slot_id), after.bookings.row(slot_id))
-  if keeps_others(before, time, slot, student_id, was, now) returns are_kept { are_kept }
+  if booking_rules.keeps_others(before, time, slot, student_id, was, now) returns are_kept {
+    are_kept
+  }
 }
 
 pub proof fn leaving_keeps_others(

@@ -121,6 +121,14 @@ pub type State {
 
 pub State is store.Tables
 
+pub fn State.read_booking(self, reader: Reader, slot_id: Str) -> Booking? {
+  claim identical(result, @booking_in(slot_id))
+
+  stored = try @bookings.get(slot_id)
+  booking = stored.read(reader) else panic("the slot is in another course")
+  booking
+}
+
 pub fn State.set_booking(edit self, course_id: Str, slot_id: Str, booking: Booking?) {
   claim identical(@booking_in(slot_id), booking)
 
