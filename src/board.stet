@@ -205,13 +205,7 @@ fn openings(slots: [(SlotCard, Glimpse)], now: Moment) -> List<Opening> {
   }
 
   slots.filter_map(((slot, glimpse)) => {
-    if slot.span.starts <= now { return none }
-    is_in_reach = slot.span.is_in_reach(now)
-    match glimpse {
-      :empty => some(Opening { slot, group: none, is_in_reach })
-      :group(group) if group.size < slot.seats => some(Opening { slot, group, is_in_reach })
-      else => none
-    }
+    if now < slot.span.starts { glimpse.opening(slot, now) } else { none }
   })
 }
 

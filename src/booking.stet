@@ -1,6 +1,7 @@
 // Who is in one slot, and how that may change. These are plain values, with no store or caller.
-import ../share/offers { Group }
+import ../share/offers { Group, Opening }
 import ../share/requests { Note, Request }
+import ../share/timetable { SlotCard }
 
 pub data Guest { student_id: Text, note: Note }
 
@@ -96,5 +97,19 @@ pub fn Booking.seen_by(self, student_id: Str) -> Glimpse {
     return :own(Seat { request: @request, note: own.note, companion_ids })
   }
 
+  @seen_from_outside()
+}
+
+pub fn Booking.seen_from_outside(self) -> Glimpse {
   if @request is :shared(topic) { :group(Group { topic, size: @guests.size }) } else { :taken }
+}
+
+// A slot has an opening if it's empty, or has a group with a chair to spare.
+pub fn Glimpse.opening(take self, slot: SlotCard, now: Moment) -> Opening? {
+  is_in_reach = slot.span.is_in_reach(now)
+  match take self {
+    :empty => Opening { slot, group: none, is_in_reach }
+    :group(group) if group.size < slot.seats => Opening { slot, group, is_in_reach }
+    else => none
+  }
 }

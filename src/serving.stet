@@ -5,7 +5,7 @@ import time { Date }
 import server/backend { Tx }
 import server/private_rows { Reader }
 import server/rules
-import ../share/offers { Group, Opening, first_in_reach }
+import ../share/offers { Opening, first_in_reach }
 import ../share/requests { Request }
 import ../share/timetable { SlotCard }
 import ./booking { Booking, Guest }
@@ -139,12 +139,8 @@ fn openings_in(db: State, reader: Reader, slots: [SlotCard], now: Moment) -> Lis
   }
 
   slots.filter_map(slot => {
-    is_in_reach = slot.span.is_in_reach(now)
-    booking =
-      db.read_booking(reader, slot.id) else return some(Opening { slot, group: none, is_in_reach })
-    :shared(topic) = booking.request else return none
-    if booking.guests.size >= slot.seats { return none }
-    some(Opening { slot, group: Group { topic, size: booking.guests.size }, is_in_reach })
+    glimpse = db.read_booking(reader, slot.id)?.seen_from_outside() else :empty
+    glimpse.opening(slot, now)
   })
 }
 
