@@ -160,8 +160,8 @@ pub fn is_by_student_or_professor(
   if now is some(row) and row.owner != course_id { return false }
   if teaches(before, tx, course_id) { return true }
 
-  // The server, as it starts, may only seat students from the list.
-  if tx.user_id == ""
+  // A repair may only seat students from the list.
+  if may_be_repair(tx)
       and keeps_topic(was, now)
       and rest_had_asked(guests_in(was), before, tx.now, slot, now) {
     return true
@@ -172,6 +172,9 @@ pub fn is_by_student_or_professor(
       or (is_lone_edit(tx.user_id, was, now)
         and rest_had_asked(guests_in(now)[..1], before, tx.now, slot, now)))
 }
+
+// The changes in repairs.stet have no caller. Nor does a visitor's or a job's, which look the same.
+fn may_be_repair(tx: Tx) -> Bool { tx.user_id == "" }
 
 // Only this student's seat differs, or else the list has filled the slot, which they may have left.
 pub fn keeps_others(

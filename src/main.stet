@@ -16,6 +16,7 @@ import ./access
 import ./merging
 import ./pausing
 import ./people
+import ./repairs
 import ./roster
 import ./routes
 import ./secrecy  // so that its claims are proved
@@ -48,9 +49,7 @@ fn main() {
   with saved_state.Store = database.open(state.store_options) {
     // After a deploy, a returning visitor then downloads only what has changed in the scripts.
     earlier_pages.remember(edit page, database.upload_folder().path)
-    pausing.update_all()  // Until this is done, `State.rules` may refuse to add an admin.
-    wait_endings.end_leftover_waits()
-    serving.serve_leftover_waits()
+    repairs.run()  // Until this is done, `State.rules` may refuse to add an admin.
     people.add_first_admin()
 
     // Up to four cores serve requests. They share what's provided above, and each has its own

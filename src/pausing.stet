@@ -2,19 +2,11 @@
 // so `State.paused` lists those courses, and whatever changes an account has to call `update`.
 import server/backend { Tx }
 import server/private_rows
-import server/rules
 import ./inbox
 import ./notice { Notice }
 import ./roles
-import ./state { Course, State, database }
+import ./state { Course, State }
 import ./wait_endings { end_waits }
-
-// An earlier release may have changed accounts without pausing their courses.
-pub fn update_all() {
-  for professor_id in Set.of(database.state().courses.all().map(row => row.value().professor_id)) {
-    database.change(rules.no_caller(), (db, tx) => update(edit db, edit tx, professor_id))
-  }
-}
 
 // Pauses or resumes each of this person's courses, to match their account.
 pub fn update(edit db: State, edit tx: Tx, professor_id: Str) {

@@ -4,7 +4,6 @@ part serving_claims
 import time { Date }
 import server/backend { Tx }
 import server/private_rows { Reader }
-import server/rules
 import ../share/offers { Opening, first_in_reach }
 import ../share/requests { Request }
 import ../share/timetable { SlotCard }
@@ -14,7 +13,7 @@ import ./from_list { all_had_asked_spec, had_asked_in, rest_had_asked_in }
 import ./inbox
 import ./notice { Notice }
 import ./overlaps { has_another_visit_during }
-import ./state { Course, State, Wait, database }
+import ./state { Course, State, Wait }
 
 // Every change that can make room ends with this, so nobody else is ever offered that room first.
 // Its caller mustn't learn who is waiting, or of their other courses, so it returns nothing and
@@ -34,16 +33,6 @@ pub fn serve(edit db: State, edit tx: Tx, course_id: Str, course: Course) fails 
   })
 
   inbox.tell_each(edit db, edit tx, course, news)
-}
-
-// An earlier release may have kept a wait from a group that spelled its topic differently.
-pub fn serve_leftover_waits() {
-  for course_id in Set.of(database.state().waits.all().keys().map(key => key.0)) {
-    database.change(rules.no_caller(), (db, tx) => {
-      course = db.courses.get(course_id) else panic("a deleted course leaves no waits")
-      serve(edit db, edit tx, course_id, course)
-    })
-  }
 }
 
 // Returns who was seated, and where. One pass is enough. A wait finds no offer only on a day with

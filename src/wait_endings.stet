@@ -2,11 +2,10 @@
 import time { Date }
 import server/backend { Tx }
 import server/private_rows
-import server/rules
 import ../share/requests { Topic }
 import ./inbox
 import ./notice { Notice }
-import ./state { Course, CourseTitle, State, Wait, database }
+import ./state { Course, CourseTitle, State, Wait }
 
 pub type Ending = paused | topic_removed(Topic) | days_canceled(List<Date>)
 
@@ -69,9 +68,4 @@ pub fn end_waits_of_disabled(edit db: State, edit tx: Tx) fails nothing {
   }
 
   inbox.tell_across_courses(edit db, edit tx, news)
-}
-
-// An earlier release let a disabled student go on waiting.
-pub fn end_leftover_waits() {
-  database.change(rules.no_caller(), (db, tx) => end_waits_of_disabled(edit db, edit tx))
 }
