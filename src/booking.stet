@@ -105,9 +105,9 @@ pub fn Booking.seen_from_outside(self) -> Glimpse {
 }
 
 // A slot has an opening if it's empty, or has a group with a chair to spare.
-pub fn Glimpse.opening(take self, slot: SlotCard, now: Moment) -> Opening? {
+pub fn Glimpse.opening(self, slot: SlotCard, now: Moment) -> Opening? {
   is_in_reach = slot.span.is_in_reach(now)
-  match take self {
+  match self {
     :empty => Opening { slot, group: none, is_in_reach }
     :group(group) if group.size < slot.seats => Opening { slot, group, is_in_reach }
     else => none
