@@ -18,11 +18,6 @@
 .subject h3 { color: var(--topic-ink); margin: 0; font-size: 1.05rem }
 .attendees { display: flex; flex-basis: 100%; flex-wrap: wrap; gap: 0.35rem 0.5rem }
 .attendees:empty { display: none }
-.attendee { display: flex; align-items: baseline; gap: 0.4rem }
-.attendee:has(.note) { flex-basis: 100% }
-.initials { flex: none; width: 1.5rem; height: 1.5rem; background: var(--card); font-size: 0.65rem }
-.name { margin-inline-end: 0.6rem; font-weight: 500 }
-.note { color: var(--muted-foreground) }
 
 @media (width < 40rem) {
   .line { grid-template-columns: minmax(0, 1fr) }

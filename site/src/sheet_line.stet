@@ -1,9 +1,8 @@
 // One slot on a professor's sheet.
-import avatar { Avatar }
-import icons { Icon }
-import ../../src/sheet { Attendee, Line }
+import ../../src/sheet { Line }
 import ./discretion
 import ./merge_groups { MoveGroup }
+import ./sheet_parts { Person, Subject }
 import ./slot_menu { SlotMenu }
 import ./slot_parts { SeatDots, clock, hue }
 
@@ -25,7 +24,16 @@ pub view SheetLine(
     </div>
     <div class="slot" class.vacant={line.request is none}>
       <div class="subject">
-        if @is_hidden { <h3>"Booked"</h3> } else { <Subject line={line}/> }
+        if @is_hidden {
+          <h3>"Booked"</h3>
+        } else if line.request is some(request) {
+          <Subject request={request}/>
+          if request is :shared(_) {
+            <SeatDots taken={line.attendees.size} seats={line.slot.seats}/>
+          }
+        } else {
+          <span class="muted">"Empty · {line.slot.seats.with_noun("seat", "seats")}"</span>
+        }
       </div>
       <MoveGroup course_id={course_id} line={line} targets={targets} has_waits={has_waits}/>
       if line.phase is :upcoming { <SlotMenu course_id={course_id} line={line}/> }
@@ -34,34 +42,4 @@ pub view SheetLine(
       </div>
     </div>
   </li>
-}
-
-pub view Person(attendee: Attendee) {
-  <div class="attendee">
-    <Avatar class="initials" name={attendee.name}/>
-    <span>
-      <span class="name">{attendee.name}</span>
-      if not discretion.is_on and not attendee.note.is_blank() {
-        <span class="note">{attendee.note}</span>
-      }
-    </span>
-  </div>
-}
-
-view Subject(line: Line) {
-  match line.request {
-    none => <span class="muted">"Empty · {line.slot.seats.with_noun("seat", "seats")}"</span>
-    some(:shared(topic)) => {
-      <h3>{topic}</h3>
-      <SeatDots taken={line.attendees.size} seats={line.slot.seats}/>
-    }
-    some(:alone(topic)) => {
-      <h3>{topic}</h3>
-      <span class="badge"><Icon name={icons.user}/>"No company"</span>
-    }
-    some(:private) => {
-      <h3>"Private visit"</h3>
-      <span class="badge"><Icon name={icons.lock}/>"Only you see this"</span>
-    }
-  }
 }

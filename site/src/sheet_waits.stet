@@ -1,9 +1,7 @@
 // The day's waiting list on a professor's sheet.
-import icons { Icon }
-import ../../share/requests { Request }
 import ../../src/sheet { Waiter }
 import ./discretion
-import ./sheet_line { Person }
+import ./sheet_parts { Person, Subject }
 import ./slot_parts { hue }
 
 pub view SheetWaits(waits: [Waiter], current_topics: [Text]) {
@@ -40,20 +38,9 @@ view WaitLine(wait: Waiter, current_topics: [Text]) {
       if @is_hidden {
         <h3>"Waiting"</h3>
       } else {
-        <Question request={wait.request}/>
+        <div class="subject"><Subject request={wait.request}/></div>
         <Person attendee={wait.student}/>
       }
     </div>
   </li>
-}
-
-view Question(request: Request) {
-  <div class="subject">
-    <h3>{request.topic() else "Private visit"}</h3>
-    match request {
-      :shared(_) => {}
-      :alone(_) => <span class="badge"><Icon name={icons.user}/>"No company"</span>
-      :private => <span class="badge"><Icon name={icons.lock}/>"Only you see this"</span>
-    }
-  </div>
 }

@@ -7,7 +7,7 @@ import ../../src/board { Visit, Waiting }
 import ../../src/visits
 import ../../src/waiting
 import ./edit_visit { EditVisitDialog }
-import ./slot_parts { clock, short_day }
+import ./slot_parts { clock, short_day, title_of }
 
 pub view VisitList(held: [Visit], names_course: Bool = false) {
   var chosen: Visit? = none
@@ -56,7 +56,7 @@ view VisitCard(visit: Visit, names_course: Bool, overlaps_another: Bool, on.choo
   <li class="visit">
     <div>
       <p class="when">{@when}</p>
-      <h3>{visit.request.topic() else "Private visit"}</h3>
+      <h3>{title_of(visit.request)}</h3>
       if visit.course.is_paused { <span class="badge warning">"On hold"</span> }
       if overlaps_another { <span class="badge danger">"Overlaps another visit"</span> }
       if names_course {
@@ -108,7 +108,7 @@ pub view WaitList(waits: [Waiting], names_course: Bool = false) {
 }
 
 view WaitCard(wait: Waiting, names_course: Bool) {
-  live subject = Text(wait.request.topic() else "Private visit")
+  live subject = title_of(wait.request)
 
   <li class="wait">
     <div>
