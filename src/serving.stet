@@ -53,7 +53,7 @@ fn seat_waits(edit db: State, reader: Reader, now: Moment) -> List<(Text, SlotCa
   for done, (student_id, wait) in queue {
     invariant every id: Text { is_same_or_filled(old db, db, reader.owner, id, now) }
     invariant db.has_no_new_waits(old db)
-    invariant identical(openings, openings_in(db, reader, slots, now))
+    invariant are_openings_in(openings, db, slots, now)
     invariant every (day, request) in unsuited {
       every slot in slots { not suits(db, slot, day, request, now) }
     }
@@ -111,21 +111,7 @@ fn has_visit_for(
 }
 
 fn openings_in(db: State, reader: Reader, slots: [SlotCard], now: Moment) -> List<Opening> {
-  claim every opening in result {
-    slots.has(opening.slot) and opening.is_in_reach == opening.slot.span.is_in_reach(now)
-  }
-
-  claim every opening in result {
-    (opening.group is none) == (db.booking_in(opening.slot.id) is none)
-  }
-
-  claim every slot in slots {
-    every request: Request {
-      if has_room(db, slot, request) {
-        any opening in result { opening.slot == slot and offers.suits(opening, request) }
-      }
-    }
-  }
+  claim are_openings_in(result, db, slots, now)
 
   slots.filter_map(slot => {
     glimpse = db.read_booking(reader, slot.id)?.seen_from_outside() else :empty

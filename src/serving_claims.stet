@@ -13,6 +13,24 @@ spec fn suits(db: State, slot: SlotCard, day: Date, request: Request, now: Momen
   slot.span.day == day and slot.span.starts >= now + 60m and has_room(db, slot, request)
 }
 
+// Each opening is true of one of these slots, and any slot with room for a request has one that
+// suits it.
+spec fn are_openings_in(openings: [Opening], db: State, slots: [SlotCard], now: Moment) -> Bool {
+  are_true = every opening in openings {
+    slots.has(opening.slot)
+      and opening.is_in_reach == opening.slot.span.is_in_reach(now)
+      and (opening.group is none) == (db.booking_in(opening.slot.id) is none)
+  }
+
+  are_true and every slot in slots {
+    every request: Request {
+      if has_room(db, slot, request) {
+        any opening in openings { opening.slot == slot and offers.suits(opening, request) }
+      }
+    }
+  }
+}
+
 spec fn is_there_for(db: State, slot_id: Str, student_id: Str, request: Request) -> Bool {
   db.booking_in(slot_id) is some(booking)
     and booking.has(student_id)
