@@ -1,12 +1,33 @@
 # Office Hours by Question
 
-An office hours sheet where students with the same question share a slot. A professor posts slots and topics, and gives the class a code. A student picks a topic, and is offered the groups that are already on it before the empty slots, or books a private visit. Until a visit starts, they can edit its note, and whether company is welcome. If a day has no room for them, they can wait for it, and a seat that comes free at least an hour ahead goes to the oldest wait that it suits. The professor sees each day as topics and names, with its waiting list, and can move one group into another. A course is paused while its professor is disabled or may not teach. Students who get a seat from the list, or whose visit is moved, canceled or put on hold, are told in the app and by email.
+This is a web app for a professor's office hours. Students with the same question share a slot, so a popular problem uses up only one of the professor's times.
+
+A professor posts slots and topics, and gives the class a code. A student picks a topic, and is offered the groups that are already on it before the empty slots. They can also ask for no company, or book a private visit, and classmates never see who booked either. Until a visit starts, its student can edit its note, and whether company is welcome.
+
+If a day has no room, a student can wait for it. A seat that comes free at least an hour ahead goes to the oldest wait that it suits.
+
+The professor sees each day as a sheet of topics and names, with its waiting list, and can move one group into another on the same topic. A course is paused while its professor is disabled or may not teach. Students who get a seat from the list, or whose visit is moved, canceled or put on hold, are told in the app and by email.
+
+## Trying it
+You need Stet, and Node 22.15 or later. Start the server from this folder:
 
     ADMIN_EMAIL=you@example.com ADMIN_PASSWORD=a-long-password stet run --watch
 
-Open http://127.0.0.1:8081, sign in as that admin, and create a course, or invite professors under People. Students make their own accounts, and `stet run` prints the mail that it would send. The server also starts with no settings, but nobody can teach until there's an admin, and a built server needs the mail settings below before anyone can join. `--watch` and the tests need Node 22.15 or later, and the tests need Chromium.
+The first build takes a minute or two. The server keeps its data in data/, and prints its mail in the terminal instead of sending it.
+
+1. Open http://127.0.0.1:8081, and sign in as `you@example.com` with `a-long-password`. You're an admin, so you may teach.
+2. Press **New course**, give it the title `Algebra`, and press **Create**.
+3. Press **Post hours**. The form suggests tomorrow from 2:00 PM until 4:00 PM, so press **Post 8 slots**.
+4. Under **Topics**, type `Rings` and press **Add topic**. Under **Students**, note the course's code.
+5. Open the same address in a private window, and press **Create an account**. Enter `ann@example.com`, the name `Ann` and the password `a-long-password`, and press **Join**. Enter the code that the terminal prints under "Your code to join", and press **Join** again.
+6. Enter the course's code, press **Join a course**, and pick **Rings**. Press **2:00 PM** and then **Book it**, and sign out.
+7. Do steps 5 and 6 again as `bo@example.com`, named `Bo`, as far as picking **Rings**. Ann's slot now comes first, under "Already on this topic". Press **Join** and then **Join the group**.
+8. Go back to the first window, and open **Sheet**. At 2:00 PM it shows Rings with Ann and Bo, in 2 of 4 seats.
+
+Students always make their own accounts. An admin invites other professors under **People**.
 
 ## What's proved and what's tested
+Stet proves some rules for every possible input. The server checks others before it saves each change, and the rest are only tested. This runs the proofs and the tests, which takes several minutes and needs Node and Chromium:
 
     stet prove --thorough && stet test --thorough --scripts
 
@@ -68,7 +89,14 @@ The rest of secrecy is only tested, by playing a scene with two different secret
 - A topic that's added is spelled as one of its upcoming groups has it.
 - A deleted course leaves no slots, bookings, waits or students behind.
 
-**Only tested:** the screens, their fit on a phone and the marks on visits, what the sheet lists and counts and the merges that it suggests, which of the slots that suit a wait it gets, that a new wait goes last, that no wait makes someone else's change fail, that a start opens an earlier release's data and serves the waits that are left, that a wait ends at midnight or when its day's slots are canceled, the list of a student's own waits, a visit's note and companions, the wording of messages, email and its order, times and time zones, accounts, SCHOOL_DOMAINS, and the limits on topics, posted hours and an account's changes in a day. The tests include races, stale screens, lost replies and crashes. They also compare the server with a plain model (src/plain_model.tests) over two random days in two courses, in which time passes, the clock is set back, slots and topics change, students come, go, edit and wait, accounts are disabled, and professors are given other roles.
+**Only tested:**
+- The screens are only tested, along with their fit on a phone and the marks on visits.
+- So is what the sheet lists and counts, and which merges it suggests. So are a visit's note and companions, and the list of a student's own waits.
+- It's only tested which of the slots that suit a wait it gets, that a new wait goes last, and that no wait makes someone else's change fail. The same goes for a wait's ending at midnight, or when its day's slots are canceled.
+- It's only tested that a start opens an earlier release's data, and serves the waits that are left.
+- The wording of messages, email and its order, times and time zones, accounts and SCHOOL_DOMAINS are only tested. So are the limits on topics, on posted hours and on an account's changes in a day.
+
+The tests include races, stale screens, lost replies and crashes. They also compare the server with a plain model (src/plain_model.tests) over two random days in two courses. In those, time passes, the clock is set back, slots and topics change, students come, go, edit and wait, accounts are disabled, and professors are given other roles.
 
 ## Limits
 - Topics that differ only in capitals or in white space are one topic. Other look-alikes stay distinct, such as a hyphen and a dash, a Latin and a Cyrillic "a", or a topic with a zero-width character in it.
@@ -79,24 +107,15 @@ The rest of secrecy is only tested, by playing a scene with two different secret
 - Setting the server's clock back can revive a visit that had ended. If its student has since begun to wait for the same question, that wait is passed over, and keeps its place. Once the visit is over, the wait is served by the next change that makes room in its course, or by a restart. Until then anyone can book a free seat, including its student.
 - Whoever runs the server can read its data files, including private visits.
 
-## Reading the code
-
-NOTES.md has the rules and the open questions. Start at src/booking.stet, which says who can be in a slot. src/state.stet has the saved data and its rules, and src/access.stet says who may see what. src/visits.stet books and cancels a visit, and src/visit_edits.stet edits one. src/waiting.stet starts a wait, src/serving.stet gives it a seat, and src/wait_endings.stet ends it without one. Most other files in src/ export what the screens in site/src/ call, and share/ has what both sides use.
-
-The page uses Stet's look, data tables, sortable list, dialogs, menus, tabs, toasts and combobox. It leaves three parts that might have fit:
-- The sheet isn't a data table, since it's a timeline with one order and no columns to sort. Nor is its waiting list, whose order is the point.
-- Groups aren't dragged with extra/sortable, which puts one row in order. A merge moves a whole group and emails it, so it goes through a dialog.
-- A course's sections are links and not tabs, since each has its own address.
-
 ## Putting it online
-Stet's pages are experimental.
+Stet's pages are experimental. Nobody can teach until there's an admin, and a built server needs the mail settings below before anyone can join.
 
 For a hosting service, run `stet release --verify --target x86_64-linux-gnu` and then `stet deploy docker`, which adds a Dockerfile and out/backup. Ship everything in out/, and give it these settings. `stet doc DEPLOY BACKUPS` has the rest.
 - HOST=0.0.0.0 serves other machines, and PORT is 8080 by default. HOSTS lists the names that people call it by, separated by commas, such as notes.example.com or a router's nas.lan or nas.fritz.box. The server refuses any other, apart from an address or a local name such as localhost.
 - STET_BEHIND_PROXY=https says that a proxy in front of it handles TLS. With no proxy, as on a local network, set it to `none`. Passwords and cookies then travel unencrypted.
 - DATA is the folder that it saves in, which has to be on a disk that lasts. After the first start, set DATA_THERE=1, so that it won't start empty if that disk is missing. Back it up with `out/backup --from FOLDER --to NEW_FOLDER`, and never with cp.
 - ADMIN_EMAIL and ADMIN_PASSWORD add an admin. Use an address that's yours, since its mail can reset the password. If no admin can sign in, a new address adds another.
-- SCHOOL_DOMAINS is optional, and we recommend it, since otherwise a stranger can make any number of accounts, and each has its own limits. List the school's domains with commas, as in `school.example, grad.school.example`. People can then make their own account only with an address that's at exactly one of those, in any capitals, and has no "+". Invitations and existing accounts aren't affected. It can't tell when one person has two school addresses.
+- SCHOOL_DOMAINS is optional, and we recommend it, since otherwise a stranger can make any number of accounts, and each has its own limits. List the school's domains with commas, as in `school.example, grad.school.example`, with no "@". People can then make their own account only with an address that's at exactly one of those, in any capitals, and has no "+". Invitations and existing accounts aren't affected. It can't tell when one person has two school addresses.
 - SMTP is the mail relay's HOST:PORT, and SMTP_LOGIN is user:password@HOST if it needs a login. MAIL_FROM is the sender's address, and SITE_URL is where a mail's links lead.
 
 ### Shutting out an admin
@@ -113,3 +132,11 @@ If a course listed one topic in two spellings, only the first shows, and moving 
 Two jobs are left to people:
 - An invitation from a release that didn't record its sender stays when that sender is shut out. Withdraw those under People, or send them again.
 - An older course's code of 8 characters still works, but a stranger could guess it. Its professor should replace it under Students.
+
+## Reading the code
+NOTES.md has the rules that must always hold, and AGENTS.md says where things are and how to add to them. Start at src/booking.stet, which says who can be in a slot.
+
+The page uses Stet's look, data tables, sortable list, dialogs, menus, tabs, toasts and combobox. It leaves three parts that might have fit:
+- The sheet isn't a data table, since it's a timeline with one order and no columns to sort. Nor is its waiting list, whose order is the point.
+- Groups aren't dragged with extra/sortable, which puts one row in order. A merge moves a whole group and emails it, so it goes through a dialog.
+- A course's sections are links and not tabs, since each has its own address.
