@@ -1,5 +1,5 @@
-import calls { Edit, Seen }
-import test_tabs { BrowserTab, css }
+import calls { Edit }
+import test_tabs { css }
 import server/scenarios { becomes_true, wait }
 import ../share/timetable { Hours }
 import ./account

@@ -1,5 +1,5 @@
 // Setting the server's clock back revives visits and waits that had ended.
-import calls { Edit, Seen }
+import calls { Edit }
 import server/scenarios { kill, move_clock, start }
 import ./board
 import ./courses

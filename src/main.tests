@@ -17,7 +17,7 @@ pub fn scene_settings() -> List<Text> {
   ]
 }
 
-// Changes an account as the last release did, which knew nothing of pauses.
+// Changes an account as an earlier release did, which neither paused courses nor ended waits.
 fn earlier_release() {
   with saved_state.Store = database.open(state.store_options) {
     (disabled, demoted) = (Env.get("DISABLED"), Env.get("DEMOTED"))
@@ -35,6 +35,7 @@ fn earlier_release() {
   }
 }
 
+// Give this the id of an account in DISABLED or DEMOTED.
 pub fn main_after_earlier_release() -> u8 {
   earlier_release() catch _ { return 1 }
   main()

@@ -1,7 +1,7 @@
-import calls { Edit, ExportCall }
+import calls
 import tasks
 import test_tabs { css }
-import server/scenarios { TestClient, checkpoint, wait }
+import server/scenarios { checkpoint, wait }
 import ../share/timetable { Hours }
 import ./helpers/classroom {
   Classroom, afternoon, at, emails, march, open_for_booking, updates, wait_until,

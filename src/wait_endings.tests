@@ -1,4 +1,4 @@
-import calls { Edit, Seen }
+import calls
 import tasks
 import test_tabs { css }
 import server/scenarios { TestClient, checkpoint, kill, start, wait }

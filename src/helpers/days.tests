@@ -1,5 +1,5 @@
 // The days that scenes begin with, on which students have already booked.
-import calls { Edit }
+import calls
 import server/scenarios { TestClient }
 import ../../share/requests { Note }
 import ../../share/timetable { Hours }

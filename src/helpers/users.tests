@@ -9,8 +9,8 @@ import ../people
 import ../reset
 import ../roles { Role }
 
-// `Server.FILE.NAME(…)` makes the call that the page would. A client's `send` sends it and returns
-// the result, or fails as it would on the page. `post_call` returns the whole reply.
+// `Server.FILE.NAME(…)` makes the call that the page would. A client's `send` sends it and
+// returns the result, or fails as it would on the page. `post_call` returns the whole reply.
 pub fn joined(name: Str) -> TestClient {
   if not anyone_may_join { return invited(name).0 }
   since = checkpoint()
